@@ -1,0 +1,35 @@
+// Takes fractions of amounts in paise, and shares a discount among a cart's lines.
+
+pub type Paise = Int where it >= 0
+
+// Returns amount * part / whole, rounded down.
+pub fn fraction_of(amount: Paise, part: Int, whole: Int) -> Paise {
+  require 0 <= part <= whole, whole > 0
+  claim result * whole <= amount * part < (result + 1) * whole
+  claim result <= amount
+
+  amount.mul_div(part, whole, :floor) else never
+}
+
+// Shares a discount among lines, in proportion to their amounts. It rounds the running total of
+// the shares, and not each share, so no paisa is lost and each is within a paisa of exact.
+pub fn share_out(discount: Paise, amounts: [Paise]) -> List<Paise> {
+  require 0 < discount <= amounts.sum()
+  claim result.size == amounts.size and result.sum() == discount
+  claim every at, share in result { share <= amounts[at] }
+
+  whole = amounts.sum()
+  var shares = List<Paise>(), so_far = 0, given = 0
+  for at, amount in amounts {
+    invariant shares.size == at and so_far == amounts[..at].sum() and given == shares.sum()
+    invariant given * whole <= so_far * discount < (given + 1) * whole
+    invariant every line, share in shares { share <= amounts[line] }
+
+    so_far += amount
+    due = fraction_of(so_far, discount, whole)
+    shares.push(due - given)
+    given = due
+  }
+
+  shares
+}

@@ -1,0 +1,13 @@
+test "the odd paisa isn't lost" {
+  expect share_out(100, [500, 500, 500]) == [33, 33, 34]
+  expect share_out(2, [1, 1, 1]) == [0, 1, 1]
+}
+
+test "a line with nothing left gets no share" {
+  expect share_out(5, [0, 3, 0, 4, 0]) == [0, 2, 0, 3, 0]
+}
+
+test "the largest amounts are shared exactly" {
+  half = Int.max_value() / 2
+  expect share_out(2 * half - 1, [half, half]) == [half - 1, half]
+}
