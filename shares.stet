@@ -14,7 +14,7 @@ pub fn fraction_of(amount: Paise, part: Int, whole: Int) -> Paise {
 // Shares a discount among lines, in proportion to their amounts. It rounds the running total of
 // the shares, and not each share, so no paisa is lost and each is within a paisa of exact.
 pub fn share_out(discount: Paise, amounts: [Paise]) -> List<Paise> {
-  require 0 < discount <= amounts.sum()
+  proved require 0 < discount <= amounts.sum() <= Int.max_value()
   claim result.size == amounts.size and result.sum() == discount
   claim every at, share in result { share <= amounts[at] }
 
