@@ -1,0 +1,69 @@
+// A slow model of a sale, written from README.md's words. It calls none of the package's code.
+import ../sale { Cart, Sale }
+
+// Amounts are in paise. `spent` has one for every promotion, which is 0 if it didn't apply.
+pub data Outcome { total: Int, cost: Int, item_discounts: List<Int>, spent: List<Int> }
+
+pub fn Outcome.applied(self) -> List<Size> {
+  var positions = List<Size>()
+  for position, amount in @spent {
+    if amount > 0 { positions.push(position) }
+  }
+
+  positions
+}
+
+pub fn outcome(sale: Sale, cart: Cart) -> Outcome {
+  var spent = List.filled(sale.promotions.size, 0), off = List.filled(cart.lines.size, 0)
+  if cart.lines.is_empty() {
+    return Outcome { total: 0, cost: 0, item_discounts: off, spent }
+  }
+
+  prices = cart.lines.map(line => sale.items[line.item].price.units * line.quantity)
+  var fee: Int = sale.delivery_fee.units, used_groups = Set<Text>()
+  for position, promotion in sale.promotions {
+    var covered = List<Int>()
+    for at, line in cart.lines {
+      category = sale.items[line.item].category
+      if promotion.categories.size == 0 or promotion.categories.has(category) { covered.push(at) }
+    }
+
+    spend = covered.sum(at => prices[at] - off[at])
+    qualifies = (promotion.coupon is none or cart.coupons.any(code => promotion.coupon == code))
+      and (promotion.cards.size == 0 or promotion.cards.any(card => cart.card == card))
+      and promotion.exclusive_groups.all(group => not used_groups.has(group))
+      and covered.size > 0
+      and spend >= promotion.min_spend.units
+
+    if not qualifies { continue }
+
+    var limits: List<Int> = match promotion.benefit {
+      :percent_off(percent) => [Int(i128(spend) * percent.units / 10_000)]
+      :amount_off(amount) => [amount.units, spend]
+      :free_delivery => [fee]
+    }
+
+    is_on_items = promotion.benefit != :free_delivery
+    if promotion.cap is some(cap) { limits.push(cap.units) }
+    if is_on_items and sale.cart_cap is some(cap) { limits.push(cap.units - off.sum()) }
+    given = limits.sorted()[0]
+    if given == 0 { continue }
+
+    spent[position] = given
+    used_groups.extend(promotion.exclusive_groups)
+    if is_on_items {
+      var before: i128 = 0
+      for at in covered {
+        through = before + prices[at] - off[at]
+        off[at] += Int(given * through / spend - given * before / spend)
+        before = through
+      }
+    } else {
+      fee -= given
+    }
+  }
+
+  goods = cart.lines.sum(line => sale.items[line.item].cost.units * line.quantity)
+  total = prices.sum() - off.sum() + fee
+  Outcome { total, cost: goods + sale.delivery_cost.units, item_discounts: off, spent }
+}
