@@ -3,6 +3,10 @@
 
 pub module
 
+import parallel
+
+import ./batch { Batch, batch_size }
+import ./plan { Plan }
 import ./pricing
 import ./sale as terms
 
@@ -22,6 +26,21 @@ pub type Cart = terms.Cart
 pub type Receipt = pricing.Receipt
 pub type Saving = pricing.Saving
 pub type CartProblem = pricing.CartProblem
+pub type BadCart = batch.BadCart
 
 // Prices one cart, and shows what each promotion gave and how the discount falls on its lines.
 pub fn price(sale: Sale, cart: Cart) -> Receipt fails CartProblem { pricing.price(sale, cart) }
+
+// Returns what each cart pays, or fails with the first that can't be priced.
+pub fn totals(sale: Sale, carts: [Cart]) -> List<Amount> fails BadCart {
+  tested claim if succeeds { result == carts.map(cart => price(sale, cart).total) }
+
+  plan = Plan(sale)
+  parts = parallel.filled_by(carts.size.ceil_div(batch_size), number => {
+    start = number * batch_size
+    priced = Batch(sale, plan, carts, start, min(start + batch_size, carts.size))
+    priced.carts.map(cart => Amount.units(cart.total))
+  })
+
+  parts.flatten()
+}

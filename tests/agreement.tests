@@ -1,5 +1,5 @@
 // Compares the package with the model, on made-up sales.
-import promostack { price }
+import promostack { price, totals }
 import random
 
 import ./made_up { any_carts, any_sale, scales }
@@ -18,4 +18,15 @@ test "a receipt matches the model" (seed: u32) {
       expect receipt.savings.all(saving => saving.amount.units == expected.spent[saving.promotion])
     }
   }
+}
+
+// These are on both sides of the sizes at which a set of promotions needs another word.
+const promotion_counts = [0, 1, 3, 6, 12, 32, 33, 70]
+
+test "the lanes' totals match the model" (seed: u32) {
+  var rng = random.new(seed)
+  sale = any_sale(edit rng, promotion_counts[rng.below(8)], scales[rng.below(4)])
+  carts = any_carts(edit rng, sale, rng.below(50))
+  expect totals(sale, carts).map(total => total.units)
+    == carts.map(cart => model.outcome(sale, cart).total)
 }
