@@ -8,6 +8,7 @@ import parallel
 import ./batch { Batch, batch_size }
 import ./plan { Plan }
 import ./pricing
+import ./report
 import ./sale as terms
 
 pub type Rate = terms.Rate
@@ -28,6 +29,11 @@ pub type Saving = pricing.Saving
 pub type CartProblem = pricing.CartProblem
 pub type BadCart = batch.BadCart
 
+pub type Report = report.Report
+pub type Spending = report.Spending
+pub type Combination = report.Combination
+pub type SumTooLarge = report.SumTooLarge
+
 // Prices one cart, and shows what each promotion gave and how the discount falls on its lines.
 pub fn price(sale: Sale, cart: Cart) -> Receipt fails CartProblem { pricing.price(sale, cart) }
 
@@ -43,4 +49,9 @@ pub fn totals(sale: Sale, carts: [Cart]) -> List<Amount> fails BadCart {
   })
 
   parts.flatten()
+}
+
+// Runs every cart through the sale, and reports what the promotions spent.
+pub fn run(sale: Sale, carts: [Cart]) -> Report fails BadCart | SumTooLarge {
+  report.run(sale, carts)
 }

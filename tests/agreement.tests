@@ -1,9 +1,9 @@
 // Compares the package with the model, on made-up sales.
-import promostack { price, totals }
+import promostack { Cart, Report, Sale, Spending, price, run, totals }
 import random
 
 import ./made_up { any_carts, any_sale, scales }
-import ./model
+import ./model { Outcome }
 
 test "a receipt matches the model" (seed: u32) {
   var rng = random.new(seed)
@@ -23,10 +23,63 @@ test "a receipt matches the model" (seed: u32) {
 // These are on both sides of the sizes at which a set of promotions needs another word.
 const promotion_counts = [0, 1, 3, 6, 12, 32, 33, 70]
 
-test "the lanes' totals match the model" (seed: u32) {
+fn any_sample(seed: u32) -> (Sale, List<Cart>) {
   var rng = random.new(seed)
   sale = any_sale(edit rng, promotion_counts[rng.below(8)], scales[rng.below(4)])
   carts = any_carts(edit rng, sale, rng.below(50))
+  (sale, carts)
+}
+
+test "the lanes' totals match the model" (seed: u32) {
+  (sale, carts) = any_sample(seed)
   expect totals(sale, carts).map(total => total.units)
     == carts.map(cart => model.outcome(sale, cart).total)
+}
+
+test "a report matches the model" (seed: u32) {
+  (sale, carts) = any_sample(seed)
+  expect_model_report(sale, carts)
+}
+
+test "a report on several batches matches the model" {
+  set_time_limit(120s)
+  var rng = random.new(each(1, 2))
+  sale = any_sale(edit rng, 6, scales[1])
+  expect_model_report(sale, any_carts(edit rng, sale, 2100))
+}
+
+fn expect_model_report(sale: Sale, carts: [Cart]) {
+  report = run(sale, carts)
+  outcomes = carts.map(cart => model.outcome(sale, cart))
+  expect report.revenue.units == outcomes.sum(outcome => outcome.total)
+  expect report.cost.units == outcomes.sum(outcome => outcome.cost)
+  expect_spending(report.overall, outcomes.map(outcome => outcome.spent.sum()))
+  expect report.by_promotion.size == sale.promotions.size
+  for position, spending in report.by_promotion {
+    expect_spending(spending, outcomes.map(outcome => outcome.spent[position]))
+  }
+
+  expect_combinations(report, outcomes)
+}
+
+fn expect_spending(spending: Spending, by_cart: [Int]) {
+  expect spending.spent.units == by_cart.sum()
+  expect spending.carts == by_cart.count(amount => amount > 0)
+}
+
+fn expect_combinations(report: Report, outcomes: [Outcome]) {
+  var expected = Map<List<Size>, (Int, Int)>()
+  for outcome in outcomes { count_in(edit expected, outcome, outcome.spent.sum()) }
+  expect report.combinations.map(each => (each.promotions, Int(each.carts), each.spent.units))
+    == largest_first(expected)
+}
+
+// Adds one cart, and an amount, to the entry for the cart's promotions.
+fn count_in(edit sums: Map<List<Size>, (Int, Int)>, outcome: Outcome, amount: Int) {
+  (carts, sum) = sums.get(outcome.applied()) else (0, 0)
+  sums[outcome.applied()] = (carts + 1, sum + amount)
+}
+
+fn largest_first(sums: Map<List<Size>, (Int, Int)>) -> List<(List<Size>, Int, Int)> {
+  sums.map((promotions, (carts, sum)) => (promotions, carts, sum)).sorted_by(entry => -entry.2)
 }

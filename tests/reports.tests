@@ -1,0 +1,40 @@
+import promostack { BadCart, Cart, Combination, Item, Line, Promotion, Sale, SumTooLarge, run }
+
+const sale = Sale {
+  items: [Item { name: "Kurta", price: 1000, cost: 750 }],
+  promotions: [
+    Promotion { name: "Coupon", benefit: :percent_off(20), coupon: "FEST" },
+    Promotion { name: "Card", benefit: :amount_off(100), cards: ["Lotus"] },
+    Promotion { name: "Unused", benefit: :amount_off(1), coupon: "SECRET" },
+  ],
+}
+
+const plain = Cart { lines: [Line { item: 0 }] }
+const with_card = Cart { ..plain, card: "Lotus" }
+const with_both = Cart { ..with_card, coupons: ["FEST"] }
+
+test "spending is given for each promotion and each combination" {
+  report = run(sale, [plain, with_card, with_both, with_card])
+  expect report.revenue == 3500 and report.cost == 3000
+  expect report.overall.carts == 3 and report.overall.spent == 500
+  expect report.by_promotion.map(spending => spending.carts) == [1, 3, 0]
+  expect report.by_promotion.map(spending => spending.spent) == [200, 300, 0]
+  expect report.combinations == [
+    Combination { promotions: [0, 1], carts: 1, spent: 300 },
+    Combination { promotions: [1], carts: 2, spent: 200 },
+    Combination { promotions: [], carts: 1, spent: 0 },
+  ]
+}
+
+test "no carts spend nothing" {
+  report = run(sale, [])
+  expect report.overall.spent == 0 and report.combinations.is_empty()
+  expect report.by_promotion.map(spending => spending.spent) == [0, 0, 0]
+}
+
+test "a run with a bad cart, or a sum that's too large, is refused" {
+  expect run(sale, [plain, Cart { lines: [Line { item: 1 }] }]) fails BadCart { cart: 1, .. }
+  vast = Cart { lines: [Line { item: 0, quantity: Int.max_value() / 100_000 }] }
+  expect run(sale, [vast]).overall.spent == 0
+  expect run(sale, [vast, vast]) fails SumTooLarge {}
+}
