@@ -51,7 +51,8 @@ pub fn totals(sale: Sale, carts: [Cart]) -> List<Amount> fails BadCart {
   parts.flatten()
 }
 
-// Runs every cart through the sale, and reports what the promotions spent.
+// Runs every cart through the sale, and reports what the promotions spent and where budgets ran
+// out.
 pub fn run(sale: Sale, carts: [Cart]) -> Report fails BadCart | SumTooLarge {
   report.run(sale, carts)
 }

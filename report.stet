@@ -1,6 +1,9 @@
 // Turns a run's sums into what the caller gets back.
 
+import parallel
+
 import ./batch { BadCart }
+import ./budgets { Account, first_cart_over }
 import ./plan { Plan, members }
 import ./sale { Amount, Cart, Rupees, Sale }
 import ./tally { Tally }
@@ -10,6 +13,9 @@ pub data Spending {
   // The number of carts that got something.
   carts: Size,
   spent: Amount,
+
+  // The position of the first cart that took spending over the budget, if any did.
+  over_budget_at: Size?,
 }
 
 // The carts that got exactly these promotions, which are positions in the sale's promotions.
@@ -46,24 +52,33 @@ pub fn run(sale: Sale, carts: [Cart]) -> Report fails BadCart | SumTooLarge {
     for position in combination.promotions { uses[position] += combination.carts }
   }
 
-  var by_promotion = List<Spending>()
-  for position, count in uses {
-    by_promotion.push(spending(tally, count, spent => spent[position]))
-  }
+  by_promotion = parallel.filled_by(uses.size, position => {
+    spending(sale, plan, carts, tally, :promotion(position), uses[position])
+  })
 
   discounted = combinations.sum(each => if each.promotions.is_empty() { 0 } else { each.carts })
   Report {
     revenue: amount_of(tally.revenue),
     cost: amount_of(tally.cost),
-    overall: spending(tally, discounted, spent => spent.sum()),
+    overall: spending(sale, plan, carts, tally, :whole_sale, discounted),
     by_promotion,
     combinations,
   }
 }
 
-// `charged` picks out the spending that counts, from what each promotion gave.
-fn spending(tally: Tally, uses: Size, charged: fn([i128]) -> i128) -> Spending fails SumTooLarge {
-  Spending { carts: uses, spent: amount_of(tally.spent_by_batch.sum(spent => charged(spent))) }
+fn spending(
+  sale: Sale,
+  plan: Plan,
+  carts: [Cart],
+  tally: Tally,
+  account: Account,
+  uses: Size,
+) -> Spending fails BadCart | SumTooLarge {
+  Spending {
+    carts: uses,
+    spent: amount_of(tally.spent_by_batch.sum(spent => account.charge(spent))),
+    over_budget_at: first_cart_over(sale, plan, carts, tally, account),
+  }
 }
 
 fn combinations_of(tally: Tally) -> List<Combination> fails SumTooLarge {

@@ -1,5 +1,5 @@
 // Compares the package with the model, on made-up sales.
-import promostack { Cart, Report, Sale, Spending, price, run, totals }
+import promostack { Amount, Cart, Report, Sale, Spending, price, run, totals }
 import random
 
 import ./made_up { any_carts, any_sale, scales }
@@ -53,18 +53,27 @@ fn expect_model_report(sale: Sale, carts: [Cart]) {
   outcomes = carts.map(cart => model.outcome(sale, cart))
   expect report.revenue.units == outcomes.sum(outcome => outcome.total)
   expect report.cost.units == outcomes.sum(outcome => outcome.cost)
-  expect_spending(report.overall, outcomes.map(outcome => outcome.spent.sum()))
+  expect_spending(report.overall, sale.budget, outcomes.map(outcome => outcome.spent.sum()))
   expect report.by_promotion.size == sale.promotions.size
   for position, spending in report.by_promotion {
-    expect_spending(spending, outcomes.map(outcome => outcome.spent[position]))
+    budget = sale.promotions[position].budget
+    expect_spending(spending, budget, outcomes.map(outcome => outcome.spent[position]))
   }
 
   expect_combinations(report, outcomes)
 }
 
-fn expect_spending(spending: Spending, by_cart: [Int]) {
+fn expect_spending(spending: Spending, budget: Amount?, by_cart: [Int]) {
   expect spending.spent.units == by_cart.sum()
   expect spending.carts == by_cart.count(amount => amount > 0)
+
+  var spent = 0, over_at: Size? = none
+  for at, amount in by_cart {
+    spent += amount
+    if over_at is none and budget is some(limit) and spent > limit.units { over_at = at }
+  }
+
+  expect spending.over_budget_at == over_at
 }
 
 fn expect_combinations(report: Report, outcomes: [Outcome]) {

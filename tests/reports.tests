@@ -1,4 +1,6 @@
-import promostack { BadCart, Cart, Combination, Item, Line, Promotion, Sale, SumTooLarge, run }
+import promostack {
+  BadCart, Cart, Combination, Item, Line, Promotion, Rupees, Sale, SumTooLarge, run,
+}
 
 const sale = Sale {
   items: [Item { name: "Kurta", price: 1000, cost: 750 }],
@@ -37,4 +39,21 @@ test "a run with a bad cart, or a sum that's too large, is refused" {
   vast = Cart { lines: [Line { item: 0, quantity: Int.max_value() / 100_000 }] }
   expect run(sale, [vast]).overall.spent == 0
   expect run(sale, [vast, vast]) fails SumTooLarge {}
+}
+
+test "a budget that's spent exactly hasn't run out" {
+  carts = [plain, with_card, with_both, plain]
+  expect run(Sale { ..sale, budget: 400 }, carts).overall.over_budget_at is none
+  expect run(Sale { ..sale, budget: 399.99 }, carts).overall.over_budget_at == 2
+  expect run(Sale { ..sale, budget: 0 }, carts).overall.over_budget_at == 1
+}
+
+test "a promotion's budget runs out at the right cart, at the edges of a batch too" {
+  set_time_limit(120s)
+  paid_for = each(0, 700, 1023, 1024, 1025, 1099)
+  var limited = copy sale
+  limited.promotions[1].budget = Rupees(100 * paid_for)
+  report = run(limited, List.filled(1100, with_both))
+  expect report.by_promotion.map(spending => spending.over_budget_at) == [none, paid_for, none]
+  expect report.by_promotion[1].spent == 110_000 and report.overall.over_budget_at is none
 }
