@@ -1,0 +1,109 @@
+// Shrinks a cart that sells below cost to a small one that does so with the same promotions.
+
+import ./pricing { Receipt, price }
+import ./sale { Cart, Sale }
+
+pub data Example { cart: Cart, receipt: Receipt }
+
+// Whether the receipt is the cart's own, is below cost, and has exactly these promotions.
+pub fn shows_loss(sale: Sale, promotions: [Size], example: Example) -> Bool {
+  receipt = price(sale, example.cart) catch _ { return false }
+  receipt == example.receipt and receipt.total < receipt.cost and receipt.promotions() == promotions
+}
+
+// Returns a part of the cart from which no line, unit, coupon or card can be taken away without
+// ending the loss or changing the promotions. If the cart isn't such a loss, it may return none.
+pub fn shrink(sale: Sale, promotions: [Size], cart: Cart) -> Example? {
+  claim if result is some(smallest) { shows_loss(sale, promotions, smallest) }
+
+  var example = try example_of(sale, promotions, without_idle_offers(sale, promotions, cart))
+  drop_runs_of_lines(sale, promotions, edit example)
+
+  // Shrinking one line can free another, so this goes round until no line has changed in a lap.
+  var at: Size = 0, unchanged = 0
+  while unchanged < example.cart.lines.size {
+    invariant shows_loss(sale, promotions, example)
+
+    at %= example.cart.lines.size
+    if with_less_of(sale, promotions, example.cart, at) is some(smaller) {
+      (example, unchanged) = (smaller, 0)
+    } else {
+      at += 1
+      unchanged += 1
+    }
+  }
+
+  example
+}
+
+// Keeps only the coupons and the card that the promotions ask for. The others could only let in
+// promotions that didn't apply.
+fn without_idle_offers(sale: Sale, promotions: [Size], cart: Cart) -> Cart {
+  var kept = Cart { lines: cart.lines }
+  for position in promotions {
+    promotion = sale.promotions[position]
+    if promotion.coupon is some(code) and cart.coupons.has(code) { kept.coupons.push_unique(code) }
+    if not promotion.cards.is_empty() { kept.card = cart.card }
+  }
+
+  kept
+}
+
+// Drops many lines at a time, so that a long cart needn't be priced again for each of its lines.
+fn drop_runs_of_lines(sale: Sale, promotions: [Size], edit example: Example) {
+  proved require shows_loss(sale, promotions, example)
+  claim shows_loss(sale, promotions, example)
+
+  var length = example.cart.lines.size / 2, at: Size = 0
+  while length > 1 {
+    invariant shows_loss(sale, promotions, example)
+
+    if at + length > example.cart.lines.size {
+      (length, at) = (length / 2, 0)
+      continue
+    }
+
+    var smaller = copy example.cart
+    smaller.lines.remove_range(at, at + length)
+    if example_of(sale, promotions, smaller) is some(found) {
+      example = found
+    } else {
+      at += length
+    }
+  }
+}
+
+// Tries taking away all of a line's units, then all but one, and then half as many each time.
+fn with_less_of(sale: Sale, promotions: [Size], cart: Cart, at: Size) -> Example? {
+  require at < cart.lines.size
+  claim if result is some(found) { shows_loss(sale, promotions, found) }
+
+  quantity = cart.lines[at].quantity
+  var removed: Int = quantity
+  while removed > 0 {
+    decreases removed
+
+    var smaller = copy cart
+    if removed == quantity {
+      _ = smaller.lines.remove(at)
+    } else {
+      smaller.lines[at].quantity = quantity - removed
+    }
+
+    if example_of(sale, promotions, smaller) is some(example) { return example }
+    removed = if removed == quantity { quantity - 1 } else { removed / 2 }
+  }
+
+  none
+}
+
+fn example_of(sale: Sale, promotions: [Size], take cart: Cart) -> Example? {
+  claim if result is some(example) { shows_loss(sale, promotions, example) }
+
+  receipt = price(sale, cart) catch _ { panic("only parts of carts that were priced are tried") }
+  if receipt.is_below_cost() and receipt.promotions() == promotions {
+    Example { cart, receipt }
+  } else {
+    none
+  }
+}
