@@ -10,6 +10,7 @@ import ./plan { Plan }
 import ./pricing
 import ./report
 import ./sale as terms
+import ./shrinking
 
 pub type Rate = terms.Rate
 
@@ -32,6 +33,8 @@ pub type BadCart = batch.BadCart
 pub type Report = report.Report
 pub type Spending = report.Spending
 pub type Combination = report.Combination
+pub type Loss = report.Loss
+pub type Example = shrinking.Example
 pub type SumTooLarge = report.SumTooLarge
 
 // Prices one cart, and shows what each promotion gave and how the discount falls on its lines.
@@ -51,8 +54,10 @@ pub fn totals(sale: Sale, carts: [Cart]) -> List<Amount> fails BadCart {
   parts.flatten()
 }
 
-// Runs every cart through the sale, and reports what the promotions spent and where budgets ran
-// out.
+// Runs every cart through the sale. It reports what the promotions spent, where each budget ran
+// out, and a small example of each kind of cart that sold below cost.
 pub fn run(sale: Sale, carts: [Cart]) -> Report fails BadCart | SumTooLarge {
+  claim if succeeds { report.are_real(sale, result.losses) }
+
   report.run(sale, carts)
 }

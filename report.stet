@@ -6,7 +6,8 @@ import ./batch { BadCart }
 import ./budgets { Account, first_cart_over }
 import ./plan { Plan, members }
 import ./sale { Amount, Cart, Rupees, Sale }
-import ./tally { Tally }
+import ./shrinking { Example, shows_loss, shrink }
+import ./tally { Losing, Tally }
 
 // What one promotion gave, or all of them together.
 pub data Spending {
@@ -21,6 +22,9 @@ pub data Spending {
 // The carts that got exactly these promotions, which are positions in the sale's promotions.
 pub data Combination { promotions: List<Size>, carts: Size, spent: Amount }
 
+// A kind of money-losing cart: those that got exactly these promotions and sold below cost.
+pub data Loss { promotions: List<Size>, carts: Size, lost: Amount, example: Example }
+
 pub data Report {
   // What all the carts paid, and what they cost the shop.
   revenue: Amount,
@@ -33,6 +37,9 @@ pub data Report {
 
   // Every combination that some cart got, with the one that spent most first.
   combinations: List<Combination>,
+
+  // Every kind of money-losing cart, with the one that lost most first.
+  losses: List<Loss>,
 }
 
 // Each cart could be priced, but a sum over them doesn't fit in an Amount.
@@ -43,6 +50,8 @@ pub SumTooLarge is Shown {
 }
 
 pub fn run(sale: Sale, carts: [Cart]) -> Report fails BadCart | SumTooLarge {
+  claim if succeeds { are_real(sale, result.losses) }
+
   plan = Plan(sale)
   tally = Tally(sale, plan, carts)
   combinations = combinations_of(tally)
@@ -63,6 +72,7 @@ pub fn run(sale: Sale, carts: [Cart]) -> Report fails BadCart | SumTooLarge {
     overall: spending(sale, plan, carts, tally, :whole_sale, discounted),
     by_promotion,
     combinations,
+    losses: losses_of(sale, carts, tally),
   }
 }
 
@@ -88,6 +98,28 @@ fn combinations_of(tally: Tally) -> List<Combination> fails SumTooLarge {
 
   combinations.sort_by_int(combination => -combination.spent.units)
   combinations
+}
+
+fn losses_of(sale: Sale, carts: [Cart], tally: Tally) -> List<Loss> fails SumTooLarge {
+  claim if succeeds { are_real(sale, result) }
+
+  var kinds =
+    tally.groups.filter_map((set, group) => group.losing.map(losing => (members(set), losing)))
+  kinds.sort_by(((_, losing)) => -losing.lost)
+  parallel.map(kinds, ((promotions, losing)) => loss_of(sale, carts, promotions, losing))
+}
+
+fn loss_of(sale: Sale, carts: [Cart], promotions: [Size], losing: Losing) -> Loss
+    fails SumTooLarge {
+  claim if succeeds { shows_loss(sale, result.promotions, result.example) }
+
+  example = shrink(sale, promotions, carts[losing.shortest])
+    else panic("a cart that loses in the lanes loses in the plain calculation")
+  Loss { promotions, carts: losing.carts, lost: amount_of(losing.lost), example }
+}
+
+pub spec fn are_real(sale: Sale, losses: [Loss]) -> Bool {
+  every loss in losses { shows_loss(sale, loss.promotions, loss.example) }
 }
 
 fn amount_of(paise: i128) -> Amount fails SumTooLarge {

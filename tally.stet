@@ -11,7 +11,10 @@ import ./sale { Cart, Sale }
 const part_count = 16
 
 // The carts that got one combination of promotions.
-pub data Group { carts: Size = 0, spent: i128 = 0 }
+pub data Group { carts: Size = 0, spent: i128 = 0, losing: Losing? = none }
+
+// Those of a group that sold below cost. `shortest` is the first that has the fewest lines.
+pub data Losing { carts: Size, lost: i128, shortest: Size, fewest_lines: Size }
 
 pub data Tally {
   revenue: i128 = 0,
@@ -31,19 +34,29 @@ pub fn Tally.new(sale: Sale, plan: Plan, carts: [Cart]) -> Tally fails BadCart {
     Tally {},
     (edit tally, number) => {
       start = number * batch_size
-      tally.add(Batch(sale, plan, carts, start, min(start + batch_size, carts.size)))
+      tally.add(Batch(sale, plan, carts, start, min(start + batch_size, carts.size)), carts, start)
     },
     (edit tally, take later) => tally.join(later),
   )
 }
 
-fn Tally.add(edit self, batch: Batch) {
+fn Tally.add(edit self, batch: Batch, carts: [Cart], start: Size) {
   for at, priced in batch.carts {
     @revenue += priced.total
     @cost += priced.cost
     edit group = @groups.get_or_insert(batch.applied_to(at), Group {})
     group.carts += 1
     group.spent += priced.spent
+    if priced.total < priced.cost {
+      lost = priced.cost - priced.total
+      cart = start + at
+      group.add_losing(Losing {
+        carts: 1,
+        lost,
+        shortest: cart,
+        fewest_lines: carts[cart].lines.size,
+      })
+    }
   }
 
   @spent_by_batch.push(batch.spent)
@@ -59,4 +72,18 @@ fn Tally.join(edit self, take later: Tally) {
 fn Group.join(edit self, later: Group) {
   @carts += later.carts
   @spent += later.spent
+  if later.losing is some(losing) { @add_losing(losing) }
+}
+
+fn Group.add_losing(edit self, later: Losing) {
+  edit losing = @losing else {
+    @losing = later
+    return
+  }
+
+  losing.carts += later.carts
+  losing.lost += later.lost
+  if later.fewest_lines < losing.fewest_lines {
+    (losing.shortest, losing.fewest_lines) = (later.shortest, later.fewest_lines)
+  }
 }

@@ -1,5 +1,5 @@
 // Compares the package with the model, on made-up sales.
-import promostack { Amount, Cart, Report, Sale, Spending, price, run, totals }
+import promostack { Amount, Cart, Loss, Report, Sale, Spending, price, run, totals }
 import random
 
 import ./made_up { any_carts, any_sale, scales }
@@ -61,6 +61,8 @@ fn expect_model_report(sale: Sale, carts: [Cart]) {
   }
 
   expect_combinations(report, outcomes)
+  expect_kinds_of_loss(report, outcomes)
+  for loss in report.losses { expect_small_example(sale, loss) }
 }
 
 fn expect_spending(spending: Spending, budget: Amount?, by_cart: [Int]) {
@@ -81,6 +83,48 @@ fn expect_combinations(report: Report, outcomes: [Outcome]) {
   for outcome in outcomes { count_in(edit expected, outcome, outcome.spent.sum()) }
   expect report.combinations.map(each => (each.promotions, Int(each.carts), each.spent.units))
     == largest_first(expected)
+}
+
+fn expect_kinds_of_loss(report: Report, outcomes: [Outcome]) {
+  var expected = Map<List<Size>, (Int, Int)>()
+  for outcome in outcomes {
+    if outcome.total < outcome.cost {
+      count_in(edit expected, outcome, outcome.cost - outcome.total)
+    }
+  }
+
+  expect report.losses.size == expected.size
+  expect Map.of(report.losses, loss => (loss.promotions, (Int(loss.carts), loss.lost.units)))
+    == expected
+  expect report.losses.map(loss => -loss.lost.units).is_sorted()
+}
+
+fn expect_small_example(sale: Sale, loss: Loss) {
+  cart = loss.example.cart
+  expect is_of_kind(sale, cart, loss)
+  for at, line in cart.lines {
+    var shorter = copy cart
+    _ = shorter.lines.remove(at)
+    expect not is_of_kind(sale, shorter, loss)
+    if line.quantity > 1 {
+      var fewer = copy cart
+      fewer.lines[at].quantity -= 1
+      expect not is_of_kind(sale, fewer, loss)
+    }
+  }
+
+  for at in 0..cart.coupons.size {
+    var fewer = copy cart
+    _ = fewer.coupons.remove(at)
+    expect not is_of_kind(sale, fewer, loss)
+  }
+
+  expect cart.card is none or not is_of_kind(sale, Cart { ..cart, card: none }, loss)
+}
+
+fn is_of_kind(sale: Sale, cart: Cart, loss: Loss) -> Bool {
+  outcome = model.outcome(sale, cart)
+  outcome.total < outcome.cost and outcome.applied() == loss.promotions
 }
 
 // Adds one cart, and an amount, to the entry for the cart's promotions.

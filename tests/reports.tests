@@ -57,3 +57,22 @@ test "a promotion's budget runs out at the right cart, at the edges of a batch t
   expect report.by_promotion.map(spending => spending.over_budget_at) == [none, paid_for, none]
   expect report.by_promotion[1].spent == 110_000 and report.overall.over_budget_at is none
 }
+
+test "two promotions that are safe alone are reported as losing together" {
+  large = Cart { ..with_both, lines: [Line { item: 0, quantity: 3 }] }
+  report = run(sale, [with_card, Cart { ..with_both, card: none }, with_both, large, with_both])
+  [loss] = report.losses else panic("there's one kind of loss")
+  expect loss.promotions == [0, 1] and loss.carts == 2 and loss.lost == 100
+  expect loss.example.cart == with_both and loss.example.receipt.total == 700
+}
+
+test "selling at cost isn't a loss, and a paisa less is" {
+  two = Cart { ..with_both, lines: [Line { item: 0, quantity: 2 }] }
+  expect run(sale, [two]).losses.is_empty()
+  expect run(Sale { ..sale, delivery_cost: 0.01 }, [two]).losses.map(loss => loss.lost) == [0.01]
+}
+
+test "a cart that loses with no promotion is reported too" {
+  [loss] = run(Sale { ..sale, delivery_cost: 300 }, [plain]).losses else panic("there's one kind")
+  expect loss.promotions.is_empty() and loss.lost == 50 and loss.example.cart == plain
+}
