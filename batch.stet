@@ -9,6 +9,12 @@ import ./sale { Cart, Sale }
 // A batch of this many carts stays in one core's cache.
 pub const batch_size = 1024
 
+// A cart's lists are fetched from memory this many carts before they're needed.
+const look_ahead = 12
+
+// Carts with fewer lines than this are sorted by counting.
+const long_cart = 32
+
 // The cart is a position in the caller's list.
 pub data BadCart { cart: Size, problem: CartProblem }
 
@@ -42,14 +48,18 @@ pub fn Batch.new(sale: Sale, plan: Plan, all_carts: [Cart], start: Size, end: Si
   }
 
   // A block takes as long as its longest cart, so carts of the same length go together.
-  var order = List.filled_by(carts.size, at => at)
-  order.sort_by_int(at => carts[at].lines.size)
+  order = shortest_first(carts)
 
   var block = Block(), left_out = List<Int>()
-  for group in order.chunks(lane_count) {
+  for first in 0..order.size by lane_count {
+    group = order[first..].first_items(lane_count)
     block.reset(plan, carts[group[group.size - 1]].lines.size)
     var is_loaded = [false; lane_count]
-    for lane, at in group { is_loaded[lane] = block.load(lane, sale, plan, carts[at]) }
+    for lane, at in group {
+      if order.get(first + lane + look_ahead) is some(soon) { prefetch(carts[soon]) }
+      is_loaded[lane] = block.load(lane, sale, plan, carts[at])
+    }
+
     block.run(plan, edit batch.spent)
     for lane, at in group {
       if is_loaded[lane] { batch.record_lane(at, block, lane) } else { left_out.push(at) }
@@ -83,4 +93,28 @@ fn Batch.record_receipt(edit self, at: Size, receipt: Receipt) {
     @spent[saving.promotion] += saving.amount.units
     add_to_set(edit @applied[at * @words..], saving.promotion)
   }
+}
+
+// Returns the carts' positions, in order of how many lines they have.
+fn shortest_first(carts: [Cart]) -> List<Size> {
+  var starts = [0; long_cart + 2]
+  for cart in carts { starts[min(cart.lines.size, long_cart) + 1] += 1 }
+  for length in 1..starts.size { starts[length] += starts[length - 1] }
+  first_long = starts[long_cart]
+
+  var order = List<Size>.filled(carts.size, 0)
+  for at, cart in carts {
+    edit next = starts[min(cart.lines.size, long_cart)]
+    order[next] = at
+    next += 1
+  }
+
+  order[first_long..].sort_by_int(at => carts[at].lines.size)
+  order
+}
+
+inline fn prefetch(cart: Cart) {
+  cart.lines.prefetch(0)
+  cart.lines.prefetch(cart.lines.size - 1)
+  cart.coupons.prefetch(0)
 }

@@ -1,4 +1,4 @@
-// Takes 16 carts through the promotions side by side, one in each vector lane.
+// Takes a block of carts through the promotions side by side, one in each vector lane.
 //
 // A lane only gets a cart whose full price is within lane_limit, and amounts only shrink from
 // there. So the sums and differences of rows never wrap, and use +% and -% to go without guards.

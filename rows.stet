@@ -1,6 +1,7 @@
 // Exact fractions in vector lanes, which have no integer division.
 
-pub const lane_count = 16
+// This fills two to four vectors, so the processor has other work while one waits for a result.
+pub const lane_count = 32
 
 // One number for each lane.
 pub type Row = [u32; lane_count]

@@ -26,7 +26,7 @@ const promotion_counts = [0, 1, 3, 6, 12, 32, 33, 70]
 fn any_sample(seed: u32) -> (Sale, List<Cart>) {
   var rng = random.new(seed)
   sale = any_sale(edit rng, promotion_counts[rng.below(8)], scales[rng.below(4)])
-  carts = any_carts(edit rng, sale, rng.below(50))
+  carts = any_carts(edit rng, sale, rng.below(80))
   (sale, carts)
 }
 

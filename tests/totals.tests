@@ -22,6 +22,12 @@ test "totals keep the carts' order from one batch to the next" {
   expect totals(third_off([100]), carts) == List.filled_by(1100, at => by_length[at % 3])
 }
 
+test "long carts share a block with short ones, in any order" {
+  carts =
+    [100, 1, 32, 0, 300, 31].map(length => Cart { lines: List.filled(length, Line { item: 0 }) })
+  expect totals(third_off([100]), carts) == [6668, 67.67, 2134.44, 0, 20_002, 2067.77]
+}
+
 test "the first bad cart is the one that's named" {
   var carts = List.filled(1100, buying(0))
   carts[1030].lines.push(Line { item: 7 })
