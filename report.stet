@@ -4,7 +4,7 @@ import parallel
 
 import ./batch { BadCart }
 import ./budgets { Account, first_cart_over }
-import ./plan { Plan, members }
+import ./plan { Plan }
 import ./sale { Amount, Cart, Rupees, Sale }
 import ./shrinking { Example, shows_loss, shrink }
 import ./tally { Losing, Tally }
@@ -92,9 +92,15 @@ fn spending(
 }
 
 fn combinations_of(tally: Tally) -> List<Combination> fails SumTooLarge {
-  var combinations = tally.groups.map((set, group) => {
-    Combination { promotions: members(set), carts: group.carts, spent: amount_of(group.spent) }
-  })
+  var combinations = List<Combination>()
+  for number, group in tally.groups {
+    spent = amount_of(group.spent)
+    combinations.push(Combination {
+      promotions: tally.promotions(number),
+      carts: group.carts,
+      spent,
+    })
+  }
 
   combinations.sort_by_int(combination => -combination.spent.units)
   combinations
@@ -103,8 +109,7 @@ fn combinations_of(tally: Tally) -> List<Combination> fails SumTooLarge {
 fn losses_of(sale: Sale, carts: [Cart], tally: Tally) -> List<Loss> fails SumTooLarge {
   claim if succeeds { are_real(sale, result) }
 
-  var kinds =
-    tally.groups.filter_map((set, group) => group.losing.map(losing => (members(set), losing)))
+  var kinds = tally.losing.map((number, losing) => (tally.promotions(number), losing))
   kinds.sort_by(((_, losing)) => -losing.lost)
   parallel.map(kinds, ((promotions, losing)) => loss_of(sale, carts, promotions, losing))
 }

@@ -4,34 +4,38 @@
 import parallel
 
 import ./batch { BadCart, Batch, batch_size }
-import ./plan { Plan }
+import ./numbering { Numbering }
+import ./plan { Plan, members }
 import ./sale { Cart, Sale }
 
-// The batches are added up in this many parts, which cores can take side by side.
-const part_count = 16
+// The batches are added up in this many parts, which cores can take side by side. Each part has a
+// table of its own, and one core joins them.
+const part_count = 8
 
 // The carts that got one combination of promotions.
-pub data Group { carts: Size = 0, spent: i128 = 0, losing: Losing? = none }
+pub data Group { carts: Size = 0, spent: i128 = 0 }
 
 // Those of a group that sold below cost. `shortest` is the first that has the fewest lines.
 pub data Losing { carts: Size, lost: i128, shortest: Size, fewest_lines: Size }
 
-pub data Tally {
-  revenue: i128 = 0,
-  cost: i128 = 0,
+pub type Tally {
+  pub readonly revenue: i128 = 0,
+  pub readonly cost: i128 = 0,
 
-  // The key is the set of promotions.
-  groups: Map<List<u32>, Group> = Map(),
+  // A combination's number is its position in `groups`, and its key in `losing`.
+  combinations: Numbering,
+  pub readonly groups: List<Group> = [],
+  pub readonly losing: Map<Size, Losing> = Map(),
 
   // For each batch in order, what each promotion gave.
-  spent_by_batch: List<List<i128>> = [],
+  pub readonly spent_by_batch: List<List<i128>> = [],
 }
 
 pub fn Tally.new(sale: Sale, plan: Plan, carts: [Cart]) -> Tally fails BadCart {
   parallel.fold(
     carts.size.ceil_div(batch_size),
     part_count,
-    Tally {},
+    Tally { combinations: Numbering(plan.words) },
     (edit tally, number) => {
       start = number * batch_size
       tally.add(Batch(sale, plan, carts, start, min(start + batch_size, carts.size)), carts, start)
@@ -40,22 +44,18 @@ pub fn Tally.new(sale: Sale, plan: Plan, carts: [Cart]) -> Tally fails BadCart {
   )
 }
 
+// Returns the promotions in the combination that has this number.
+pub fn Tally.promotions(self, number: Size) -> List<Size> { members(@combinations.set(number)) }
+
 fn Tally.add(edit self, batch: Batch, carts: [Cart], start: Size) {
   for at, priced in batch.carts {
     @revenue += priced.total
     @cost += priced.cost
-    edit group = @groups.get_or_insert(batch.applied_to(at), Group {})
-    group.carts += 1
-    group.spent += priced.spent
+    number = @add_group(batch.applied_to(at), Group { carts: 1, spent: priced.spent })
     if priced.total < priced.cost {
       lost = priced.cost - priced.total
-      cart = start + at
-      group.add_losing(Losing {
-        carts: 1,
-        lost,
-        shortest: cart,
-        fewest_lines: carts[cart].lines.size,
-      })
+      fewest_lines = carts[start + at].lines.size
+      @add_losing(number, Losing { carts: 1, lost, shortest: start + at, fewest_lines })
     }
   }
 
@@ -65,22 +65,26 @@ fn Tally.add(edit self, batch: Batch, carts: [Cart], start: Size) {
 fn Tally.join(edit self, take later: Tally) {
   @revenue += later.revenue
   @cost += later.cost
-  for set, group in later.groups { @groups.get_or_insert(set, Group {}).join(group) }
+  for number, group in later.groups { _ = @add_group(later.combinations.set(number), group) }
+  for later_number, losing in later.losing {
+    number = @combinations.number_of(later.combinations.set(later_number))
+    @add_losing(number, losing)
+  }
+
   @spent_by_batch.append(later.spent_by_batch)
 }
 
-fn Group.join(edit self, later: Group) {
-  @carts += later.carts
-  @spent += later.spent
-  if later.losing is some(losing) { @add_losing(losing) }
+// Adds carts to a combination's group, and returns its number.
+inline fn Tally.add_group(edit self, set: [u32], later: Group) -> Size {
+  number = @combinations.number_of(set)
+  if number == @groups.size { @groups.push(Group {}) }
+  @groups[number].carts += later.carts
+  @groups[number].spent += later.spent
+  number
 }
 
-fn Group.add_losing(edit self, later: Losing) {
-  edit losing = @losing else {
-    @losing = later
-    return
-  }
-
+fn Tally.add_losing(edit self, number: Size, later: Losing) {
+  edit losing = @losing.get_or_insert(number, Losing { ..later, carts: 0, lost: 0 })
   losing.carts += later.carts
   losing.lost += later.lost
   if later.fewest_lines < losing.fewest_lines {
