@@ -91,9 +91,11 @@ pub simd fn Block.run(edit self, plan: Plan, edit spent: [i128]) {
     covering = @covering.chunk(word, depth)
     var to_try = close_uncovered(edit @open[word], covering)
     while to_try != 0 {
+      decreases to_try
+
       position = word * word_bits + to_try.trailing_zeros()
       bit = to_try & ~(to_try - 1)
-      to_try ^= bit
+      to_try &= to_try - 1
 
       rule = plan.rules[position]
       spend = covered_spend(@left, covering, bit)

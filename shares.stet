@@ -17,6 +17,9 @@ pub fn share_out(discount: Paise, amounts: [Paise]) -> List<Paise> {
   proved require 0 < discount <= amounts.sum() <= Int.max_value()
   claim result.size == amounts.size and result.sum() == discount
   claim every at, share in result { share <= amounts[at] }
+  claim every at, share in result {
+    is_within_a_paisa(share, amounts[at] * discount, amounts.sum())
+  }
 
   whole = amounts.sum()
   var shares = List<Paise>(), so_far = 0, given = 0
@@ -24,6 +27,9 @@ pub fn share_out(discount: Paise, amounts: [Paise]) -> List<Paise> {
     invariant shares.size == at and so_far == amounts[..at].sum() and given == shares.sum()
     invariant given * whole <= so_far * discount < (given + 1) * whole
     invariant every line, share in shares { share <= amounts[line] }
+    invariant every line, share in shares {
+      is_within_a_paisa(share, amounts[line] * discount, whole)
+    }
 
     so_far += amount
     due = fraction_of(so_far, discount, whole)
@@ -32,4 +38,8 @@ pub fn share_out(discount: Paise, amounts: [Paise]) -> List<Paise> {
   }
 
   shares
+}
+
+spec fn is_within_a_paisa(share: Int, numerator: Int, denominator: Int) -> Bool {
+  (share - 1) * denominator < numerator < (share + 1) * denominator
 }

@@ -8,13 +8,16 @@ pub data Example { cart: Cart, receipt: Receipt }
 // Whether the receipt is the cart's own, is below cost, and has exactly these promotions.
 pub fn shows_loss(sale: Sale, promotions: [Size], example: Example) -> Bool {
   receipt = price(sale, example.cart) catch _ { return false }
-  receipt == example.receipt and receipt.total < receipt.cost and receipt.promotions() == promotions
+  receipt == example.receipt
+    and receipt.total < receipt.cost
+    and receipt.savings.map(saving => saving.promotion) == promotions
 }
 
 // Returns a part of the cart from which no line, unit, coupon or card can be taken away without
 // ending the loss or changing the promotions. If the cart isn't such a loss, it may return none.
 pub fn shrink(sale: Sale, promotions: [Size], cart: Cart) -> Example? {
   claim if result is some(smallest) { shows_loss(sale, promotions, smallest) }
+  claim terminates
 
   var example = try example_of(sale, promotions, without_idle_offers(sale, promotions, cart))
   drop_runs_of_lines(sale, promotions, edit example)
@@ -23,6 +26,7 @@ pub fn shrink(sale: Sale, promotions: [Size], cart: Cart) -> Example? {
   var at: Size = 0, unchanged = 0
   while unchanged < example.cart.lines.size {
     invariant shows_loss(sale, promotions, example)
+    decreases (units(example.cart), example.cart.lines.size - unchanged)
 
     at %= example.cart.lines.size
     if with_less_of(sale, promotions, example.cart, at) is some(smaller) {
@@ -57,6 +61,7 @@ fn drop_runs_of_lines(sale: Sale, promotions: [Size], edit example: Example) {
   var length = example.cart.lines.size / 2, at: Size = 0
   while length > 1 {
     invariant shows_loss(sale, promotions, example)
+    decreases (length, example.cart.lines.size - at)
 
     if at + length > example.cart.lines.size {
       (length, at) = (length / 2, 0)
@@ -77,6 +82,7 @@ fn drop_runs_of_lines(sale: Sale, promotions: [Size], edit example: Example) {
 fn with_less_of(sale: Sale, promotions: [Size], cart: Cart, at: Size) -> Example? {
   require at < cart.lines.size
   claim if result is some(found) { shows_loss(sale, promotions, found) }
+  claim if result is some(found) { 0 <= units(found.cart) < units(cart) }
 
   quantity = cart.lines[at].quantity
   var removed: Int = quantity
@@ -99,6 +105,7 @@ fn with_less_of(sale: Sale, promotions: [Size], cart: Cart, at: Size) -> Example
 
 fn example_of(sale: Sale, promotions: [Size], take cart: Cart) -> Example? {
   claim if result is some(example) { shows_loss(sale, promotions, example) }
+  claim if result is some(example) { example.cart == old cart }
 
   receipt = price(sale, cart) catch _ { panic("only parts of carts that were priced are tried") }
   if receipt.is_below_cost() and receipt.promotions() == promotions {
@@ -107,3 +114,5 @@ fn example_of(sale: Sale, promotions: [Size], take cart: Cart) -> Example? {
     none
   }
 }
+
+spec fn units(cart: Cart) -> Int { cart.lines.sum(line => line.quantity) }
