@@ -1,4 +1,4 @@
-// A made-up Diwali sale with three dozen promotions, and shoppers for it.
+// A made-up Diwali sale with 34 promotions, and shoppers for it.
 import promostack { Amount, Cart, Item, Line, Percent, Promotion, Sale }
 import random { Rng }
 
