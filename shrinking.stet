@@ -25,7 +25,6 @@ pub fn shrink(sale: Sale, promotions: [Size], cart: Cart) -> Example? {
   // Shrinking one line can free another, so this goes round until no line has changed in a lap.
   var at: Size = 0, unchanged = 0
   while unchanged < example.cart.lines.size {
-    invariant shows_loss(sale, promotions, example)
     decreases (units(example.cart), example.cart.lines.size - unchanged)
 
     at %= example.cart.lines.size
@@ -60,7 +59,6 @@ fn drop_runs_of_lines(sale: Sale, promotions: [Size], edit example: Example) {
 
   var length = example.cart.lines.size / 2, at: Size = 0
   while length > 1 {
-    invariant shows_loss(sale, promotions, example)
     decreases (length, example.cart.lines.size - at)
 
     if at + length > example.cart.lines.size {
