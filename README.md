@@ -12,7 +12,7 @@ fn main() {
     items: [Item { name: "Kurta", price: 1000, cost: 750 }, Item { name: "Diya", price: 50, cost: 30 }],
     promotions: [
       Promotion { name: "FEST", benefit: :percent_off(20), coupon: "FEST", cap: 500 },
-      Promotion { name: "Lotus card", benefit: :amount_off(100), cards: ["Lotus"], budget: 150 },
+      Promotion { name: "Lotus card", benefit: :amount_off(100), cards: ["Lotus"], min_spend: 500, budget: 150 },
     ],
   }
 
