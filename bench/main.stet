@@ -1,23 +1,34 @@
-// Times the lanes against the plain calculation, on the demo's million carts.
-import promostack
+// Times a shop that tries 20 drafts of its sale on the same million carts. It asks for the report
+// on each draft, and for every cart's total on the last.
+import promostack { Report }
 
-import ../demo/festival
+import ./drafts { draft_count }
+
+const rounds = 5
 
 fn main() {
-  sale = festival.sale()
-  carts = festival.carts(sale, 1_000_000)
-  time("price, on each cart", 2, () => carts.sum(cart => promostack.price(sale, cart).total.units))
-  time("totals", 20, () => promostack.totals(sale, carts).sum(total => total.units))
-  time("run", 20, () => promostack.run(sale, carts).revenue.units)
+  items = drafts.catalogue()
+  sales = List.filled_by(draft_count, number => drafts.draft(items, number))
+  carts = drafts.carts(1_000_000)
+  for round in 0..rounds {
+    start = Clock.monotonic()
+    for sale in sales {
+      report = promostack.run(sale, carts)
+      if round == 0 { Console.print(summary(report)) }
+    }
+
+    reported = Clock.monotonic()
+    totals = promostack.totals(sales[draft_count - 1], carts)
+    Log.line("reports in {reported - start}, totals in {Clock.monotonic() - reported}")
+    if round == 0 {
+      Console.print("the last draft's totals come to {totals.sum()}")
+    }
+  }
 }
 
-fn time<E>(name: Str, rounds: Int, revenue: fn() -> Int fails E) fails E {
-  var best = 24h, paise = 0
-  for _ in 0..rounds {
-    start = Clock.monotonic()
-    paise = revenue()
-    best = min(best, Clock.monotonic() - start)
-  }
-
-  Console.print("{name.pad_end(20)} {paise} paise, at best in {best}")
+fn summary(report: Report) -> Text {
+  run_out = report.by_promotion.count(spending => spending.over_budget_at is not none)
+  losing = report.losses.sum(loss => loss.carts)
+  "spent {report.overall.spent} in {report.combinations.size} combinations, "
+    + "{run_out} budgets ran out, {losing} carts lost in {report.losses.size} ways"
 }

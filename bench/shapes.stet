@@ -1,0 +1,70 @@
+// Times inputs that are unlike main.stet's, so that tuning for that load doesn't slow others.
+import promostack { Cart, Item, Line, Promotion, Sale }
+
+import ../demo/festival
+import ./drafts
+
+fn main() {
+  demo = festival.sale()
+  time("2 carts", 2000, demo, festival.carts(demo, 2))
+  time("1,000 carts", 200, demo, festival.carts(demo, 1000))
+  time("the demo's million carts", 10, demo, festival.carts(demo, 1_000_000))
+
+  sale = drafts.draft(drafts.catalogue(), 10)
+  carts = drafts.carts(100_000)
+  time("no promotions", 10, Sale { ..sale, promotions: [] }, carts)
+  time("120 promotions", 3, Sale { ..sale, promotions: sale.promotions.repeat(2) }, carts)
+  time(
+    "1,020 promotions",
+    3,
+    Sale { ..sale, promotions: sale.promotions.repeat(17) },
+    carts[..10_000],
+  )
+  time("a million items", 3, Sale { ..sale, items: sale.items.repeat(50) }, carts)
+  time("every cart loses", 3, Sale { ..sale, delivery_cost: 1_000_000 }, carts)
+  time("carts over a crore", 3, sale, carts.map(cart => in_bulk(cart)))
+  time("long coupon codes", 10, with_long_codes(sale), carts.map(cart => entering_long_codes(cart)))
+
+  lines = List.filled_by(1_000_000, at => Line { item: at % 2 })
+  pins = Item { name: "Pin", category: "stationery", price: 1, cost: 0.50 }
+  time("a million lines", 3, Sale { ..sale, items: [pins, pins] }, [Cart { lines }])
+}
+
+fn in_bulk(cart: Cart) -> Cart {
+  Cart { ..cart, lines: cart.lines.map(line => Line { ..line, quantity: 100_000 }) }
+}
+
+fn long_code(code: Str) -> Text { "THE-GREAT-FESTIVAL-{code}" }
+
+fn with_long_codes(sale: Sale) -> Sale {
+  promotions = sale.promotions.map(promotion => Promotion {
+    ..promotion,
+    coupon: promotion.coupon.map(code => long_code(code)),
+  })
+
+  Sale { ..sale, promotions }
+}
+
+fn entering_long_codes(cart: Cart) -> Cart {
+  Cart { ..cart, coupons: cart.coupons.map(code => long_code(code)) }
+}
+
+fn time(name: Str, rounds: Int, sale: Sale, carts: [Cart]) {
+  run = best_of(rounds, () => promostack.run(sale, carts).revenue.units)
+  totals = best_of(rounds, () => promostack.totals(sale, carts).sum(total => total.units))
+  if run.paise != totals.paise { panic("the report's revenue is the sum of the totals") }
+  Console.print("{name.pad_end(26)} run {"{run.time}".pad_start(10)}   totals {totals.time}")
+}
+
+data Timed { paise: Int, time: Duration }
+
+fn best_of<E>(rounds: Int, revenue: fn() -> Int fails E) -> Timed fails E {
+  var best = Timed { paise: 0, time: 24h }
+  for _ in 0..rounds {
+    start = Clock.monotonic()
+    best.paise = revenue()
+    best.time = min(best.time, Clock.monotonic() - start)
+  }
+
+  best
+}
