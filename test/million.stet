@@ -1,6 +1,7 @@
 // Runs a million carts through the lanes, and checks the answers against pricing each one plainly.
-import promostack { Amount, Spending }
+import promostack { Amount, Cart, Sale, Spending }
 
+import ../bench/drafts { draft_count }
 import ../demo/festival
 
 // Adds what one cart got to the spending against a budget.
@@ -19,14 +20,24 @@ fn check(holds: Bool, what: Str) {
 }
 
 fn main() {
-  sale = festival.sale()
-  carts = festival.carts(sale, 1_000_000)
+  demo = festival.sale()
+  compare(demo, festival.carts(demo, 1_000_000))
+
+  draft = drafts.draft(drafts.catalogue(), draft_count - 1)
+  carts = drafts.carts(1_000_000)
+  compare(draft, carts)
+
+  // With over 64 promotions, the sets of them take several words.
+  compare(Sale { ..draft, promotions: draft.promotions.repeat(3) }, carts[..50_000])
+}
+
+fn compare(sale: Sale, carts: [Cart]) {
   totals = promostack.totals(sale, carts)
   report = promostack.run(sale, carts)
 
   var overall = Spending { carts: 0, spent: 0, over_budget_at: none }
   var by_promotion = List.filled(sale.promotions.size, overall)
-  var spent = Map<List<Size>, Amount>(), lost = Map<List<Size>, Amount>()
+  var spent = Sums(), lost = Sums()
   for at, cart in carts {
     receipt = promostack.price(sale, cart)
     check(totals[at] == receipt.total, "a total")
@@ -37,13 +48,35 @@ fn main() {
 
     saved = receipt.savings.sum(saving => saving.amount)
     if saved > 0 { charge(edit overall, sale.budget, at, saved) }
-    spent.get_or_insert(receipt.promotions(), 0) += saved
+    count_in(edit spent, receipt.promotions(), saved)
     if receipt.is_below_cost() {
-      lost.get_or_insert(receipt.promotions(), 0) += receipt.cost - receipt.total
+      count_in(edit lost, receipt.promotions(), receipt.cost - receipt.total)
     }
   }
 
+  check(report.revenue == totals.sum(), "revenue")
   check(report.overall == overall and report.by_promotion == by_promotion, "spending")
-  check(Map.of(report.combinations, each => (each.promotions, each.spent)) == spent, "combinations")
-  check(Map.of(report.losses, loss => (loss.promotions, loss.lost)) == lost, "losses")
+  combinations = report.combinations.map(each => (each.promotions, each.carts, each.spent))
+  check(combinations == largest_first(spent), "combinations")
+  losses = report.losses.map(loss => (loss.promotions, loss.carts, loss.lost))
+  check(losses == largest_first(lost), "losses")
+  for loss in report.losses {
+    receipt = promostack.price(sale, loss.example.cart)
+    check(receipt == loss.example.receipt, "an example's receipt")
+    check(receipt.is_below_cost() and receipt.promotions() == loss.promotions, "an example")
+  }
+}
+
+// The number of carts, and an amount, for each set of promotions.
+type Sums = Map<List<Size>, (Size, Amount)>
+
+fn count_in(edit sums: Sums, promotions: [Size], amount: Amount) {
+  edit sum = sums.get_or_insert(promotions, (0, 0))
+  sum = (sum.0 + 1, sum.1 + amount)
+}
+
+fn largest_first(sums: Sums) -> List<(List<Size>, Size, Amount)> {
+  sums
+    .map((promotions, (carts, sum)) => (promotions, carts, sum))
+    .sorted_by(entry => -entry.2.units)
 }

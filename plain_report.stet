@@ -1,0 +1,89 @@
+// The plain way to make a report, one cart at a time. The tests compare `run` with it, and nothing
+// else calls it.
+
+import ./batch { BadCart }
+import ./pricing { price }
+import ./report { Combination, Loss, Report, Spending, SumTooLarge }
+import ./sale { Amount, Cart, Rupees, Sale }
+import ./shrinking { shows_loss, shrink }
+
+// Sums are in paise.
+data Account { carts: Size = 0, spent: i128 = 0, over_budget_at: Size? = none }
+
+// `shortest` is the first of the carts that has the fewest lines.
+data Losing { carts: Size = 0, lost: i128 = 0, shortest: Size }
+
+pub fn plain_run(sale: Sale, carts: [Cart]) -> Report fails BadCart | SumTooLarge {
+  claim if succeeds { are_real(sale, result.losses) }
+
+  var revenue: i128 = 0, cost: i128 = 0, overall = Account {}
+  var by_promotion = List.filled(sale.promotions.size, Account {})
+  var by_combination = Map<List<Size>, Account>(), losing = Map<List<Size>, Losing>()
+  for at, cart in carts {
+    receipt = price(sale, cart) catch problem { fail BadCart { cart: at, problem } }
+    revenue += receipt.total.units
+    cost += receipt.cost.units
+    for saving in receipt.savings {
+      budget = sale.promotions[saving.promotion].budget
+      by_promotion[saving.promotion].charge(budget, at, saving.amount.units)
+    }
+
+    saved = receipt.savings.sum(saving => saving.amount.units)
+    if saved > 0 { overall.charge(sale.budget, at, saved) }
+    by_combination.get_or_insert(receipt.promotions(), Account {}).charge(none, at, saved)
+    if receipt.is_below_cost() {
+      edit kind = losing.get_or_insert(receipt.promotions(), Losing { shortest: at })
+      kind.carts += 1
+      kind.lost += receipt.cost.units - receipt.total.units
+      if cart.lines.size < carts[kind.shortest].lines.size { kind.shortest = at }
+    }
+  }
+
+  combinations = by_combination.map((promotions, account) => {
+    Combination { promotions, carts: account.carts, spent: amount_of(account.spent) }
+  })
+
+  Report {
+    revenue: amount_of(revenue),
+    cost: amount_of(cost),
+    overall: overall.spending(),
+    by_promotion: by_promotion.map(account => account.spending()),
+    combinations: combinations.sorted_by(combination => -combination.spent.units),
+    losses: losses_of(sale, carts, losing),
+  }
+}
+
+fn Account.charge(edit self, budget: Amount?, cart: Size, paise: Int) {
+  @carts += 1
+  @spent += paise
+  if @over_budget_at is none and budget is some(limit) and @spent > limit.units {
+    @over_budget_at = cart
+  }
+}
+
+fn Account.spending(self) -> Spending fails SumTooLarge {
+  Spending { carts: @carts, spent: amount_of(@spent), over_budget_at: @over_budget_at }
+}
+
+fn losses_of(sale: Sale, carts: [Cart], losing: Map<List<Size>, Losing>) -> List<Loss>
+    fails SumTooLarge {
+  claim if succeeds { are_real(sale, result) }
+
+  kinds = losing.map((promotions, kind) => (promotions, kind)).sorted_by(((_, kind)) => -kind.lost)
+  kinds.map(((promotions, kind)) => loss_of(sale, carts, promotions, kind))
+}
+
+fn loss_of(sale: Sale, carts: [Cart], promotions: [Size], kind: Losing) -> Loss fails SumTooLarge {
+  claim if succeeds { shows_loss(sale, result.promotions, result.example) }
+
+  example = shrink(sale, promotions, carts[kind.shortest]) else panic("the cart sold below cost")
+  Loss { promotions, carts: kind.carts, lost: amount_of(kind.lost), example }
+}
+
+fn amount_of(paise: i128) -> Amount fails SumTooLarge {
+  Rupees.units(Int.of(paise) else fail SumTooLarge {})
+}
+
+pub spec fn are_real(sale: Sale, losses: [Loss]) -> Bool {
+  every loss in losses { shows_loss(sale, loss.promotions, loss.example) }
+}
