@@ -1,16 +1,14 @@
 // Prices a batch of carts in the vector lanes.
 
 import ./block { Block, Lane }
-import ./plan { Plan, add_to_set }
+import ./plan { Plan }
 import ./pricing { CartProblem, Receipt }
 import ./rows { lane_count }
 import ./sale { Cart, Sale }
+import ./sets { add_to_set }
 
 // A batch of this many carts stays in one core's cache.
 pub const batch_size = 1024
-
-// A cart's lists are fetched from memory this many carts before they're needed.
-const look_ahead = 12
 
 // Carts with fewer lines than this are sorted by counting.
 const long_cart = 32
@@ -32,7 +30,7 @@ pub type Batch {
   pub readonly spent: List<i128>,
 
   // The promotions that applied to each cart, as a table of sets.
-  applied: List<u32>,
+  applied: List<u64>,
   words: Size,
 }
 
@@ -43,28 +41,28 @@ pub fn Batch.new(sale: Sale, plan: Plan, all_carts: [Cart], start: Size, end: Si
   var batch = Batch {
     carts: List.filled(carts.size, Priced {}),
     spent: List.filled(plan.rules.size, i128(0)),
-    applied: List.filled(carts.size * plan.words, u32(0)),
+    applied: List.filled(carts.size * plan.words, u64(0)),
     words: plan.words,
   }
 
   // A block takes as long as its longest cart, so carts of the same length go together.
-  order = shortest_first(carts)
+  order = longest_first(carts)
 
-  var block = Block(), left_out = List<Int>()
+  var block = Block(plan), left_out = List<Int>()
   for first in 0..order.size by lane_count {
-    group = order[first..].first_items(lane_count)
-    block.reset(plan, carts[group[group.size - 1]].lines.size)
-    var is_loaded = [false; lane_count]
-    for lane, at in group {
-      if order.get(first + lane + look_ahead) is some(soon) { prefetch(carts[soon]) }
-      is_loaded[lane] = block.load(lane, sale, plan, carts[at])
-    }
-
-    block.run(plan, edit batch.spent)
-    for lane, at in group {
-      if is_loaded[lane] { batch.record_lane(at, block, lane) } else { left_out.push(at) }
+    places = order[first..].first_items(lane_count)
+    refused = block.load(sale, plan, carts, places)
+    block.run(plan)
+    for lane, at in places {
+      if ((refused >> lane) & 1) == 0 {
+        batch.record_lane(at, block, lane)
+      } else {
+        left_out.push(at)
+      }
     }
   }
+
+  for position, edit spent in batch.spent { spent = block.given_by(position).1 }
 
   for at in left_out.sorted() {
     receipt = pricing.price(sale, carts[at]) catch problem {
@@ -78,12 +76,12 @@ pub fn Batch.new(sale: Sale, plan: Plan, all_carts: [Cart], start: Size, end: Si
 }
 
 // Returns the set of promotions that applied to one of the batch's carts.
-pub fn Batch.applied_to(self, at: Size) -> [u32] { @applied[at * @words..(at + 1) * @words] }
+pub fn Batch.applied_to(self, at: Size) -> [u64] { @applied[at * @words..(at + 1) * @words] }
 
 fn Batch.record_lane(edit self, at: Size, block: Block, lane: Lane) {
   total = Int(block.total[lane])
   @carts[at] = Priced { total, cost: block.cost[lane], spent: block.full_price[lane] - total }
-  for word, row in block.applied { @applied[at * @words + word] = row[lane] }
+  for word in 0..@words { @applied[at * @words + word] = block.applied_to(lane, word) }
 }
 
 fn Batch.record_receipt(edit self, at: Size, receipt: Receipt) {
@@ -95,21 +93,25 @@ fn Batch.record_receipt(edit self, at: Size, receipt: Receipt) {
   }
 }
 
-// Returns the carts' positions, in order of how many lines they have.
-fn shortest_first(carts: [Cart]) -> List<Size> {
+// Returns the carts' places, with the carts that have the most lines first.
+fn longest_first(carts: [Cart]) -> List<u16> {
   var starts = [0; long_cart + 2]
-  for cart in carts { starts[min(cart.lines.size, long_cart) + 1] += 1 }
-  for length in 1..starts.size { starts[length] += starts[length - 1] }
-  first_long = starts[long_cart]
+  for cart in carts {
+    starts[long_cart + 1 - min(cart.lines.size, long_cart)] += 1
+    prefetch(cart)
+  }
 
-  var order = List<Size>.filled(carts.size, 0)
-  for at, cart in carts {
-    edit next = starts[min(cart.lines.size, long_cart)]
-    order[next] = at
+  long_count = starts[1]
+  for rank in 1..starts.size { starts[rank] += starts[rank - 1] }
+
+  var order = List.filled(carts.size, u16(0))
+  for place, cart in carts {
+    edit next = starts[long_cart - min(cart.lines.size, long_cart)]
+    order[next] = u16(place)
     next += 1
   }
 
-  order[first_long..].sort_by_int(at => carts[at].lines.size)
+  order[..long_count].sort_by_int(place => -carts[place].lines.size)
   order
 }
 

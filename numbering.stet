@@ -6,7 +6,7 @@
 pub type Numbering {
   words: Size,
   pub readonly size: Size = 0,
-  sets: List<u32> = [],
+  sets: List<u64> = [],
 
   // An open-addressed hash table that's at most half full, and whose size is a power of two. A
   // slot holds one more than a set's number, or 0 if it's empty.
@@ -15,10 +15,10 @@ pub type Numbering {
 
 pub fn Numbering.new(words: Size) -> Numbering { Numbering { words } }
 
-pub inline fn Numbering.set(self, number: Size) -> [u32] { @sets.chunk(number, @words) }
+pub inline fn Numbering.set(self, number: Size) -> [u64] { @sets.chunk(number, @words) }
 
 // Returns the set's number, after giving it the next one if it's new.
-pub inline fn Numbering.number_of(edit self, set: [u32]) -> Size {
+pub inline fn Numbering.number_of(edit self, set: [u64]) -> Size {
   slot = @slot_for(set)
   if @slots[slot] != 0 { return @slots[slot] - 1 }
 
@@ -30,10 +30,10 @@ pub inline fn Numbering.number_of(edit self, set: [u32]) -> Size {
 }
 
 // Returns the slot that has the set, or else the empty one where it belongs.
-inline fn Numbering.slot_for(self, set: [u32]) -> Size {
+inline fn Numbering.slot_for(self, set: [u64]) -> Size {
   var hash: u64 = 0
   for word in set {
-    hash = (hash.rotate_left(32) ^ u64(word)) *% 0x9e37_79b9_7f4a_7c15
+    hash = (hash.rotate_left(32) ^ word) *% 0x9e37_79b9_7f4a_7c15
   }
 
   home = Int(hash.mul_high(u64(@slots.size)))

@@ -2,10 +2,10 @@ import random
 
 test "it numbers sets as a Map orders its keys" (seed: u32) {
   words = Int(seed % 4)
-  var rng = random.new(seed), numbering = Numbering(words), model = Map<List<u32>, Bool>()
+  var rng = random.new(seed), numbering = Numbering(words), model = Map<List<u64>, Bool>()
   for _ in 0..200 {
-    var set = List<u32>()
-    for _ in 0..words { set.push(u32(1) << (4 * rng.below(8))) }
+    var set = List<u64>()
+    for _ in 0..words { set.push(u64(1) << (8 * rng.below(8))) }
     number = numbering.number_of(set)
     expect number == model.position_or_insert(set, true) and numbering.set(number) == set
   }

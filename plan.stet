@@ -1,124 +1,124 @@
 // A sale as tables of numbers, which is how the lanes read it.
-//
-// A set of promotions has a bit for each, in as many 32-bit words as the sale needs. A table of
-// sets has them end to end.
 
+import parallel
+
+import ./names { Names }
+import ./pages { Page, pages_of }
 import ./pricing { hundred_percent }
-import ./rows { Fraction, lane_limit }
+import ./rows { lane_limit }
 import ./sale { Amount, Promotion, Sale }
+import ./sets { add_to_set, word_bits }
 
-pub const word_bits = 32
+// Amounts are in paise. The rate is in hundredths of a percent, and an amount off is the whole
+// spend with a cap.
+pub data Rule { is_delivery: Bool, rate: Int, min_spend: Int, cap: Int }
 
-// An amount off is the whole spend, with a cap.
-pub type Effect = part_of_spend(Fraction) | whole_spend | whole_delivery
-
-pub data Rule { effect: Effect, min_spend: u32, cap: u32 }
+// An item, in a fifth of the space. A price or a cost that's over lane_limit is stored as one more
+// than the limit, which keeps the item out of the lanes. The category is its number in its gate.
+pub data Goods { price: u32, cost: u32, category: u32 }
 
 pub data Plan {
   rules: List<Rule>,
-  cart_cap: u32,
+  cart_cap: Int,
+  goods: List<Goods>,
 
   // The number of words in each set.
   words: Size,
 
   // For each promotion, the ones that it excludes.
-  rivals: List<u32>,
+  rivals: List<u64>,
 
-  // For each item, the promotions that cover it.
-  covering: List<u32>,
-
+  categories: Gate,
   coupons: Gate,
   cards: Gate,
+
+  // The same promotions, laid out for the lanes.
+  pages: List<Page> = [],
 }
 
-// The promotions that each coupon, or each card, lets a cart have. The first set is of those that
-// ask for none, and every other set includes it.
-pub data Gate { starts: Map<Text, Size>, sets: List<u32> }
+// The promotions that each category, coupon or card lets a cart have, by its name's number. The
+// first set is of those that ask for none, and every other set includes it.
+pub data Gate { names: Names, sets: List<u64> }
 
 pub fn Plan.new(sale: Sale) -> Plan {
-  var rivals = List<u32>(), covering = List<u32>(), by_category = Map<Text, List<u32>>()
-  for promotion in sale.promotions {
-    rivals.extend(set_where(sale, other => promotion.excludes(other)))
-  }
-
-  for item in sale.items {
-    covering.extend(by_category.get_or_insert_by(item.category, () => {
-      set_where(sale, promotion => promotion.covers(item))
-    }))
-  }
-
-  Plan {
+  words = max(sale.promotions.size.ceil_div(word_bits), 1)
+  categories = Gate(sale, words, promotion => borrowed(promotion.categories))
+  var plan = Plan {
     rules: sale.promotions.map(Rule.new),
-    cart_cap: lane_cap(sale.cart_cap),
-    words: word_count(sale),
-    rivals,
-    covering,
-    coupons: Gate(sale, promotion => if promotion.coupon is some(code) { [code] } else { [] }),
-    cards: Gate(sale, promotion => promotion.cards),
+    cart_cap: paise_of_cap(sale.cart_cap),
+    goods: parallel.map(sale.items, item => Goods {
+      price: for_lanes(item.price.units),
+      cost: for_lanes(item.cost.units),
+      category: categories.names.number_of(item.category),
+    }),
+    words,
+    rivals: rivals_in(sale, words),
+    categories,
+    coupons: Gate(sale, words, promotion => if promotion.coupon is some(code) {
+      [code[..]]
+    } else {
+      []
+    }),
+    cards: Gate(sale, words, promotion => borrowed(promotion.cards)),
   }
+
+  plan.pages = pages_of(plan)
+  plan
 }
+
+// To a cart in a lane, all amounts that are over the limit are alike.
+pub fn for_lanes(paise: Int) -> u32 { u32(min(paise, lane_limit + 1)) }
 
 fn Rule.new(promotion: Promotion) -> Rule {
-  cap = lane_cap(promotion.cap)
+  whole = Rule {
+    is_delivery: false,
+    rate: hundred_percent,
+    min_spend: promotion.min_spend.units,
+    cap: paise_of_cap(promotion.cap),
+  }
 
-  // No cart in a lane reaches a minimum that's over the limit, however far over it is.
-  min_spend = u32(min(promotion.min_spend.units, lane_limit + 1))
   match promotion.benefit {
-    :percent_off(percent) => {
-      Rule { effect: :part_of_spend(Fraction(u32(percent.units), hundred_percent)), min_spend, cap }
-    }
-    :amount_off(amount) => Rule { effect: :whole_spend, min_spend, cap: min(cap, lane_cap(amount)) }
-    :free_delivery => Rule { effect: :whole_delivery, min_spend, cap }
+    :percent_off(percent) => Rule { ..whole, rate: percent.units }
+    :amount_off(amount) => Rule { ..whole, cap: min(whole.cap, amount.units) }
+    :free_delivery => Rule { ..whole, is_delivery: true }
   }
 }
 
-// To a cart in a lane, a cap of lane_limit is the same as a higher one, or none.
-fn lane_cap(cap: Amount?) -> u32 {
-  if cap is some(amount) { u32(min(amount.units, lane_limit)) } else { lane_limit }
-}
+fn paise_of_cap(cap: Amount?) -> Int { cap?.units else Int.max_value() }
 
-fn Gate.new(sale: Sale, accepted: fn(Promotion) -> List<Text>) -> Gate {
-  for_anyone = set_where(sale, promotion => accepted(promotion).is_empty())
-  var starts = Map<Text, Size>(), sets = copy for_anyone
+fn rivals_in(sale: Sale, words: Size) -> List<u64> {
+  groups = Gate(sale, words, promotion => borrowed(promotion.exclusive_groups))
+  var rivals = List.filled(sale.promotions.size * words, u64(0))
   for position, promotion in sale.promotions {
-    for name in accepted(promotion) {
-      start = starts.get_or_insert(name, sets.size)
-      if start == sets.size { sets.extend(for_anyone) }
-      add_to_set(edit sets[start..], position)
+    for name in promotion.exclusive_groups {
+      group = groups.sets.chunk(groups.names.number_of(name), words)
+
+      // The gate's first set is of the promotions that are in no group.
+      for word in 0..words {
+        rivals[position * words + word] |= group[word] & ~groups.sets[word]
+      }
     }
   }
 
-  Gate { starts, sets }
+  rivals
 }
 
-// Returns where a name's set starts. A name that no promotion asks for gets the first set.
-pub fn Gate.start_of(self, name: Str) -> Size { @starts.get(name) else 0 }
-
-fn word_count(sale: Sale) -> Size { sale.promotions.size.ceil_div(word_bits) }
-
-fn set_where(sale: Sale, is_member: fn(Promotion) -> Bool) -> List<u32> {
-  var set = List.filled(word_count(sale), u32(0))
-  for position, promotion in sale.promotions {
-    if is_member(promotion) { add_to_set(edit set, position) }
+fn Gate.new(sale: Sale, words: Size, accepted: fn(Promotion) -> List<Str>) -> Gate {
+  by_promotion = sale.promotions.map(promotion => accepted(promotion))
+  var for_anyone = List.filled(words, u64(0))
+  for position, asked_for in by_promotion {
+    if asked_for.is_empty() { add_to_set(edit for_anyone, position) }
   }
 
-  set
-}
-
-pub fn add_to_set(edit set: [u32], position: Size) {
-  set[position / word_bits] |= u32(1) << (position % word_bits)
-}
-
-// Returns the positions of a set's promotions, in order.
-pub fn members(set: [u32]) -> List<Size> {
-  var positions = List<Size>()
-  for at, word in set {
-    var rest = word
-    while rest != 0 {
-      positions.push(at * word_bits + rest.trailing_zeros())
-      rest &= rest - 1
+  names = Names(by_promotion.flatten())
+  var sets = for_anyone.repeat(1 + names.count())
+  for position, asked_for in by_promotion {
+    for name in asked_for {
+      add_to_set(edit sets.chunk(names.number_of(name), words), position)
     }
   }
 
-  positions
+  Gate { names, sets }
 }
+
+fn borrowed(names: [Text]) -> List<Str> { names.map(name => name[..]) }

@@ -5,8 +5,9 @@ import parallel
 
 import ./batch { BadCart, Batch, batch_size }
 import ./numbering { Numbering }
-import ./plan { Plan, members }
+import ./plan { Plan }
 import ./sale { Cart, Sale }
+import ./sets { members }
 
 // The batches are added up in this many parts, which cores can take side by side. Each part has a
 // table of its own, and one core joins them.
@@ -75,7 +76,7 @@ fn Tally.join(edit self, take later: Tally) {
 }
 
 // Adds carts to a combination's group, and returns its number.
-inline fn Tally.add_group(edit self, set: [u32], later: Group) -> Size {
+inline fn Tally.add_group(edit self, set: [u64], later: Group) -> Size {
   number = @combinations.number_of(set)
   if number == @groups.size { @groups.push(Group {}) }
   @groups[number].carts += later.carts

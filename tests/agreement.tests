@@ -20,12 +20,13 @@ test "a receipt matches the model" (seed: u32) {
   }
 }
 
-// These are on both sides of the sizes at which a set of promotions needs another word.
-const promotion_counts = [0, 1, 3, 6, 12, 32, 33, 70]
+// These are on both sides of the sizes at which a set of promotions needs another page or word.
+const promotion_counts = [0, 1, 3, 6, 12, 32, 33, 64, 65, 70]
 
 fn any_sample(seed: u32) -> (Sale, List<Cart>) {
   var rng = random.new(seed)
-  sale = any_sale(edit rng, promotion_counts[rng.below(8)], scales[rng.below(4)])
+  sale =
+    any_sale(edit rng, promotion_counts[rng.below(promotion_counts.size)], scales[rng.below(4)])
   carts = any_carts(edit rng, sale, rng.below(80))
   (sale, carts)
 }

@@ -38,3 +38,20 @@ test "the first bad cart is the one that's named" {
 }
 
 expect totals(third_off([]), []) == []
+
+test "a sale can name more categories, coupons and cards than a page's table holds" {
+  names = List.filled_by(each(31, 32, 40), at => "name {at}")
+  sale = Sale {
+    items: names.map(name => Item { name, category: name, price: 100, cost: 0 }),
+    promotions: List.filled_by(names.size, at => Promotion {
+      name: names[at],
+      benefit: :amount_off(Amount(at + 1)),
+      coupon: names[at],
+      cards: [names[at]],
+      categories: [names[at]],
+    }),
+  }
+
+  carts = List.filled_by(names.size, at => Cart { ..buying(at), coupons: names, card: names[at] })
+  expect totals(sale, carts) == List.filled_by(names.size, at => Amount(99 - at))
+}
