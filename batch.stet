@@ -6,6 +6,7 @@ import ./pricing { CartProblem, Receipt }
 import ./rows { lane_count }
 import ./sale { Cart, Sale }
 import ./sets { add_to_set }
+import ./till { Till }
 
 // A batch of this many carts stays in one core's cache.
 pub const batch_size = 1024
@@ -64,12 +65,10 @@ pub fn Batch.new(sale: Sale, plan: Plan, all_carts: [Cart], start: Size, end: Si
 
   for position, edit spent in batch.spent { spent = block.given_by(position).1 }
 
+  var till = Till(plan)
   for at in left_out.sorted() {
-    receipt = pricing.price(sale, carts[at]) catch problem {
-      fail BadCart { cart: start + at, problem }
-    }
-
-    batch.record_receipt(at, receipt)
+    till.price(sale, plan, carts[at]) catch problem { fail BadCart { cart: start + at, problem } }
+    batch.record_receipt(at, till.receipt())
   }
 
   batch

@@ -1,4 +1,4 @@
-// A sale as tables of numbers, which is how the lanes read it.
+// A sale as tables of numbers, which is how the lanes and the till read it.
 
 import parallel
 
@@ -6,7 +6,7 @@ import ./names { Names }
 import ./pages { Page, pages_of }
 import ./pricing { hundred_percent }
 import ./rows { lane_limit }
-import ./sale { Amount, Promotion, Sale }
+import ./sale { Amount, Cart, Promotion, Sale }
 import ./sets { add_to_set, word_bits }
 
 // Amounts are in paise. The rate is in hundredths of a percent, and an amount off is the whole
@@ -16,6 +16,8 @@ pub data Rule { is_delivery: Bool, rate: Int, min_spend: Int, cap: Int }
 // An item, in a fifth of the space. A price or a cost that's over lane_limit is stored as one more
 // than the limit, which keeps the item out of the lanes. The category is its number in its gate.
 pub data Goods { price: u32, cost: u32, category: u32 }
+
+pub fn Goods.is_exact(self) -> Bool { max(@price, @cost) <= lane_limit }
 
 pub data Plan {
   rules: List<Rule>,
@@ -64,6 +66,18 @@ pub fn Plan.new(sale: Sale) -> Plan {
 
   plan.pages = pages_of(plan)
   plan
+}
+
+// Finds the promotions that a cart has the coupon and the card for.
+pub fn Plan.find_offers(self, cart: Cart, edit offers: [u64]) {
+  for word, edit offered in offers { offered = @coupons.sets[word] }
+  for code in cart.coupons {
+    start = @coupons.names.number_of(code) * @words
+    for word, edit offered in offers { offered |= @coupons.sets[start + word] }
+  }
+
+  start = if cart.card is some(card) { @cards.names.number_of(card) * @words } else { 0 }
+  for word, edit offered in offers { offered &= @cards.sets[start + word] }
 }
 
 // To a cart in a lane, all amounts that are over the limit are alike.

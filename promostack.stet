@@ -6,7 +6,7 @@ pub module
 import parallel
 
 import ./batch { Batch, batch_size }
-import ./plain_report { plain_run }
+import ./plain_report { are_real, plain_run }
 import ./plan { Plan }
 import ./pricing
 import ./report
@@ -58,7 +58,7 @@ pub fn totals(sale: Sale, carts: [Cart]) -> List<Amount> fails BadCart {
 // Runs every cart through the sale. It reports what the promotions spent, where each budget ran
 // out, and a small example of each kind of cart that sold below cost.
 pub fn run(sale: Sale, carts: [Cart]) -> Report fails BadCart | SumTooLarge {
-  claim if succeeds { report.are_real(sale, result.losses) }
+  tested claim if succeeds { are_real(sale, result.losses) }
   tested claim same as plain_run
 
   report.run(sale, carts)

@@ -4,10 +4,11 @@ import parallel
 
 import ./batch { BadCart }
 import ./budgets { Account, first_cart_over }
+import ./examples { Shrinker }
 import ./plan { Plan }
 import ./sale { Amount, Cart, Rupees, Sale }
-import ./shrinking { Example, shows_loss, shrink }
-import ./tally { Losing, Tally }
+import ./shrinking { Example }
+import ./tally { Tally }
 
 // What one promotion gave, or all of them together.
 pub data Spending {
@@ -50,8 +51,6 @@ pub SumTooLarge is Shown {
 }
 
 pub fn run(sale: Sale, carts: [Cart]) -> Report fails BadCart | SumTooLarge {
-  claim if succeeds { are_real(sale, result.losses) }
-
   plan = Plan(sale)
   tally = Tally(sale, plan, carts)
   combinations = combinations_of(tally)
@@ -72,7 +71,7 @@ pub fn run(sale: Sale, carts: [Cart]) -> Report fails BadCart | SumTooLarge {
     overall: spending(sale, plan, carts, tally, :whole_sale, discounted),
     by_promotion,
     combinations,
-    losses: losses_of(sale, carts, tally),
+    losses: losses_of(sale, plan, carts, tally),
   }
 }
 
@@ -106,25 +105,19 @@ fn combinations_of(tally: Tally) -> List<Combination> fails SumTooLarge {
   combinations
 }
 
-fn losses_of(sale: Sale, carts: [Cart], tally: Tally) -> List<Loss> fails SumTooLarge {
-  claim if succeeds { are_real(sale, result) }
-
-  var kinds = tally.losing.map((number, losing) => (tally.promotions(number), losing))
+fn losses_of(sale: Sale, plan: Plan, carts: [Cart], tally: Tally) -> List<Loss> fails SumTooLarge {
+  var kinds = tally.losing.map((number, losing) => (number, losing))
   kinds.sort_by(((_, losing)) => -losing.lost)
-  parallel.map(kinds, ((promotions, losing)) => loss_of(sale, carts, promotions, losing))
-}
-
-fn loss_of(sale: Sale, carts: [Cart], promotions: [Size], losing: Losing) -> Loss
-    fails SumTooLarge {
-  claim if succeeds { shows_loss(sale, result.promotions, result.example) }
-
-  example = shrink(sale, promotions, carts[losing.shortest])
-    else panic("a cart that loses in the lanes loses in the plain calculation")
-  Loss { promotions, carts: losing.carts, lost: amount_of(losing.lost), example }
-}
-
-pub spec fn are_real(sale: Sale, losses: [Loss]) -> Bool {
-  every loss in losses { shows_loss(sale, loss.promotions, loss.example) }
+  parallel
+    .map(kinds.chunks(64).list(), some_kinds => {
+      var shrinker = Shrinker(plan)
+      some_kinds.map(((number, losing)) => {
+        promotions = tally.promotions(number)
+        example = shrinker.shrink(sale, plan, tally.set(number), promotions, carts[losing.shortest])
+        Loss { promotions, carts: losing.carts, lost: amount_of(losing.lost), example }
+      })
+    })
+    .flatten()
 }
 
 fn amount_of(paise: i128) -> Amount fails SumTooLarge {

@@ -45,6 +45,8 @@ pub fn Tally.new(sale: Sale, plan: Plan, carts: [Cart]) -> Tally fails BadCart {
   )
 }
 
+pub fn Tally.set(self, number: Size) -> [u64] { @combinations.set(number) }
+
 // Returns the promotions in the combination that has this number.
 pub fn Tally.promotions(self, number: Size) -> List<Size> { members(@combinations.set(number)) }
 

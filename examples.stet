@@ -1,0 +1,137 @@
+// Finds the example that shrinking.shrink finds, by the same steps, but with a till.
+
+import ./plan { Plan }
+import ./sale { Cart, Line, Sale }
+import ./shrinking { Example }
+import ./till { Till }
+
+// It keeps its lists from one cart to the next.
+pub type Shrinker {
+  till: Till,
+
+  // The promotions that the example has to get, and those that its coupons and card let it try.
+  kind: List<u64> = [],
+  offers: List<u64>,
+
+  // The smallest lines that have lost money so far, and the ones that are being tried.
+  lines: List<Line> = [],
+  smaller: List<Line> = [],
+}
+
+pub fn Shrinker.new(plan: Plan) -> Shrinker {
+  Shrinker { till: Till(plan), offers: List.filled(plan.words, u64(0)) }
+}
+
+// The cart has to sell below cost with exactly these promotions, given both as a set and in order.
+pub fn Shrinker.shrink(
+  edit self,
+  sale: Sale,
+  plan: Plan,
+  kind: [u64],
+  promotions: [Size],
+  cart: Cart,
+) -> Example {
+  var small = offers_asked_for(sale, promotions, cart)
+  plan.find_offers(small, edit @offers)
+  refill(edit @kind, kind)
+  refill(edit @lines, cart.lines)
+  @drop_runs_of_lines(sale, plan)
+
+  // Shrinking one line can free another, so this goes round until no line has changed in a lap.
+  var at: Size = 0, unchanged = 0
+  while unchanged < @lines.size {
+    if at >= @lines.size { at = 0 }
+    if @take_less_of(sale, plan, at) {
+      unchanged = 0
+    } else {
+      at += 1
+      unchanged += 1
+    }
+  }
+
+  small.lines = @lines
+  if not @loses(sale, plan, small.lines) {
+    panic("a cart that loses in the lanes loses at the till")
+  }
+
+  Example { cart: small, receipt: @till.receipt() }
+}
+
+// Returns a cart with no lines, and only the coupons and the card that the promotions ask for.
+fn offers_asked_for(sale: Sale, promotions: [Size], cart: Cart) -> Cart {
+  var kept = Cart { lines: [] }
+  for position in promotions {
+    promotion = sale.promotions[position]
+    if promotion.coupon is some(code) { kept.coupons.push_unique(code) }
+    if not promotion.cards.is_empty() { kept.card = cart.card }
+  }
+
+  kept
+}
+
+// Drops many lines at a time, so that a long cart needn't be priced again for each of its lines.
+fn Shrinker.drop_runs_of_lines(edit self, sale: Sale, plan: Plan) {
+  var length = @lines.size / 2, at: Size = 0
+  while length > 1 {
+    if at + length > @lines.size {
+      (length, at) = (length / 2, 0)
+    } else if not @drop(sale, plan, at, at + length) {
+      at += length
+    }
+  }
+}
+
+// Tries taking away all of a line's units, then all but one, and then half as many each time.
+fn Shrinker.take_less_of(edit self, sale: Sale, plan: Plan, at: Size) -> Bool {
+  if @drop(sale, plan, at, at + 1) { return true }
+
+  quantity = @lines[at].quantity
+  var removed: Int = quantity - 1
+  while removed > 0 {
+    refill(edit @smaller, @lines)
+    @smaller[at].quantity = quantity - removed
+    if @keep_smaller(sale, plan) { return true }
+    removed /= 2
+  }
+
+  false
+}
+
+// Drops the lines from `start` up to `end`, if the rest lose money in the same way.
+fn Shrinker.drop(edit self, sale: Sale, plan: Plan, start: Size, end: Size) -> Bool {
+  // Most tries take away the only line that some promotion covers, and needn't be priced.
+  for word, wanted in @kind {
+    var covered: u64 = 0
+    for at, line in @lines {
+      covering = plan.categories.sets[plan.goods[line.item].category * plan.words + word]
+      covered |= if start <= at < end { 0 } else { covering }
+    }
+
+    if (wanted & ~covered) != 0 { return false }
+  }
+
+  refill(edit @smaller, @lines[..start])
+  @smaller.extend(@lines[end..])
+  @keep_smaller(sale, plan)
+}
+
+fn Shrinker.keep_smaller(edit self, sale: Sale, plan: Plan) -> Bool {
+  if not @loses(sale, plan, @smaller) { return false }
+  swap(edit @lines, edit @smaller)
+  true
+}
+
+fn Shrinker.loses(edit self, sale: Sale, plan: Plan, lines: [Line]) -> Bool {
+  @till.price_lines(sale, plan, lines, @offers) catch _ {
+    panic("only parts of carts that were priced are tried")
+  }
+
+  @till.total() < @till.cost and @till.applied == @kind
+}
+
+inline fn refill<T: Copy>(edit list: List<T>, items: [T]) {
+  from items
+
+  list.clear()
+  list.extend(items)
+}

@@ -1,0 +1,23 @@
+import random
+
+import ./shrinking
+import ./tests/made_up { any_carts, any_sale, scales }
+
+test "it finds the plain shrinker's example, for long carts too" (seed: u32) {
+  var rng = random.new(seed)
+  var sale = any_sale(edit rng, [0, 4, 12, 66][rng.below(4)], scales[rng.below(4)])
+  for edit item in sale.items { item.cost = max(item.cost, item.price) }
+
+  plan = Plan(sale)
+  var shrinker = Shrinker(plan), till = Till(plan)
+  for _ in 0..4 {
+    parts = any_carts(edit rng, sale, 1 + rng.below(4))
+    cart = Cart { ..parts[0], lines: parts.flat_map(part => part.lines) }
+    till.price(sale, plan, cart)
+    if till.receipt().is_below_cost() {
+      promotions = till.receipt().promotions()
+      expect shrinker.shrink(sale, plan, till.applied, promotions, cart)
+        == shrinking.shrink(sale, promotions, cart)
+    }
+  }
+}
