@@ -27,11 +27,12 @@ pub data Priced { total: Int = 0, cost: Int = 0, spent: Int = 0 }
 pub type Batch {
   pub readonly carts: List<Priced>,
 
-  // What each promotion gave to all of the carts, in paise.
+  // How many of the carts got each promotion, and what it gave them in paise.
+  pub readonly uses: List<Size>,
   pub readonly spent: List<i128>,
 
   // The promotions that applied to each cart, as a table of sets.
-  applied: List<u64>,
+  pub readonly applied: List<u64>,
   words: Size,
 }
 
@@ -41,6 +42,7 @@ pub fn Batch.new(sale: Sale, plan: Plan, all_carts: [Cart], start: Size, end: Si
   carts = all_carts[start..end]
   var batch = Batch {
     carts: List.filled(carts.size, Priced {}),
+    uses: List.filled(plan.rules.size, 0),
     spent: List.filled(plan.rules.size, i128(0)),
     applied: List.filled(carts.size * plan.words, u64(0)),
     words: plan.words,
@@ -63,7 +65,10 @@ pub fn Batch.new(sale: Sale, plan: Plan, all_carts: [Cart], start: Size, end: Si
     }
   }
 
-  for position, edit spent in batch.spent { spent = block.given_by(position).1 }
+  for position in 0..plan.rules.size {
+    (uses, spent) = block.given_by(position)
+    (batch.uses[position], batch.spent[position]) = (uses, spent)
+  }
 
   var till = Till(plan)
   for at in left_out.sorted() {
@@ -73,9 +78,6 @@ pub fn Batch.new(sale: Sale, plan: Plan, all_carts: [Cart], start: Size, end: Si
 
   batch
 }
-
-// Returns the set of promotions that applied to one of the batch's carts.
-pub fn Batch.applied_to(self, at: Size) -> [u64] { @applied[at * @words..(at + 1) * @words] }
 
 fn Batch.record_lane(edit self, at: Size, block: Block, lane: Lane) {
   total = Int(block.total[lane])
@@ -87,6 +89,7 @@ fn Batch.record_receipt(edit self, at: Size, receipt: Receipt) {
   spent = receipt.savings.sum(saving => saving.amount.units)
   @carts[at] = Priced { total: receipt.total.units, cost: receipt.cost.units, spent }
   for saving in receipt.savings {
+    @uses[saving.promotion] += 1
     @spent[saving.promotion] += saving.amount.units
     add_to_set(edit @applied[at * @words..], saving.promotion)
   }

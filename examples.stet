@@ -2,6 +2,7 @@
 
 import ./plan { Plan }
 import ./sale { Cart, Line, Sale }
+import ./sets { add_to_set }
 import ./shrinking { Example }
 import ./till { Till }
 
@@ -10,7 +11,7 @@ pub type Shrinker {
   till: Till,
 
   // The promotions that the example has to get, and those that its coupons and card let it try.
-  kind: List<u64> = [],
+  kind: List<u64>,
   offers: List<u64>,
 
   // The smallest lines that have lost money so far, and the ones that are being tried.
@@ -19,21 +20,22 @@ pub type Shrinker {
 }
 
 pub fn Shrinker.new(plan: Plan) -> Shrinker {
-  Shrinker { till: Till(plan), offers: List.filled(plan.words, u64(0)) }
+  nothing = List.filled(plan.words, u64(0))
+  Shrinker { till: Till(plan), kind: nothing, offers: nothing }
 }
 
-// The cart has to sell below cost with exactly these promotions, given both as a set and in order.
+// The cart has to sell below cost with exactly these promotions.
 pub fn Shrinker.shrink(
   edit self,
   sale: Sale,
   plan: Plan,
-  kind: [u64],
   promotions: [Size],
   cart: Cart,
 ) -> Example {
   var small = offers_asked_for(sale, promotions, cart)
   plan.find_offers(small, edit @offers)
-  refill(edit @kind, kind)
+  @kind.fill(0)
+  for position in promotions { add_to_set(edit @kind, position) }
   refill(edit @lines, cart.lines)
   @drop_runs_of_lines(sale, plan)
 

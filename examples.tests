@@ -16,7 +16,7 @@ test "it finds the plain shrinker's example, for long carts too" (seed: u32) {
     till.price(sale, plan, cart)
     if till.receipt().is_below_cost() {
       promotions = till.receipt().promotions()
-      expect shrinker.shrink(sale, plan, till.applied, promotions, cart)
+      expect shrinker.shrink(sale, plan, promotions, cart)
         == shrinking.shrink(sale, promotions, cart)
     }
   }

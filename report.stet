@@ -5,10 +5,12 @@ import parallel
 import ./batch { BadCart }
 import ./budgets { Account, first_cart_over }
 import ./examples { Shrinker }
+import ./ledger { Group, Sheet, groups_in, pile_count_for }
 import ./plan { Plan }
+import ./ranking { Ranking }
 import ./sale { Amount, Cart, Rupees, Sale }
 import ./shrinking { Example }
-import ./tally { Tally }
+import ./tally { Keys, Tally }
 
 // What one promotion gave, or all of them together.
 pub data Spending {
@@ -52,27 +54,20 @@ pub SumTooLarge is Shown {
 
 pub fn run(sale: Sale, carts: [Cart]) -> Report fails BadCart | SumTooLarge {
   plan = Plan(sale)
-  tally = Tally(sale, plan, carts)
-  combinations = combinations_of(tally)
-
-  var uses = List<Size>.filled(sale.promotions.size, 0)
-  for combination in combinations {
-    for position in combination.promotions { uses[position] += combination.carts }
-  }
-
-  by_promotion = parallel.filled_by(uses.size, position => {
-    spending(sale, plan, carts, tally, :promotion(position), uses[position])
+  var tally = Tally(sale, plan, carts)
+  (revenue, cost) = (amount_of(tally.revenue), amount_of(tally.cost))
+  overall = spending(sale, plan, carts, tally, :whole_sale, tally.discounted)
+  by_promotion = parallel.filled_by(tally.uses.size, position => {
+    spending(sale, plan, carts, tally, :promotion(position), tally.uses[position])
   })
 
-  discounted = combinations.sum(each => if each.promotions.is_empty() { 0 } else { each.carts })
-  Report {
-    revenue: amount_of(tally.revenue),
-    cost: amount_of(tally.cost),
-    overall: spending(sale, plan, carts, tally, :whole_sale, discounted),
-    by_promotion,
-    combinations,
-    losses: losses_of(sale, plan, carts, tally),
-  }
+  // The sheets are used up first, so that the report's lists can have their memory.
+  pile_count = pile_count_for(carts.size)
+  by_spending = rank_spending(tally.spent.take(), pile_count, tally.keys)
+  kinds = kinds_of_loss(tally.lost.take(), pile_count, tally.keys)
+  combinations = combinations_of(by_spending, tally.keys)
+  losses = losses_of(sale, plan, carts, kinds, tally.keys)
+  Report { revenue, cost, overall, by_promotion, combinations, losses }
 }
 
 fn spending(
@@ -90,34 +85,68 @@ fn spending(
   }
 }
 
-fn combinations_of(tally: Tally) -> List<Combination> fails SumTooLarge {
-  var combinations = List<Combination>()
-  for number, group in tally.groups {
-    spent = amount_of(group.spent)
-    combinations.push(Combination {
-      promotions: tally.promotions(number),
-      carts: group.carts,
-      spent,
-    })
-  }
+fn rank_spending(take sheets: List<Sheet>, pile_count: Size, keys: Keys) -> Ranking<()>
+    fails SumTooLarge {
+  Ranking<()>.new(pile_count, pile => {
+    groups_in(sheets, pile, (one, other) => keys.are_alike(one, other), (), (_, _, _) => {})
+  })
+}
 
-  combinations.sort_by_int(combination => -combination.spent.units)
+fn combinations_of(take ranking: Ranking<()>, keys: Keys) -> List<Combination> {
+  var combinations = List.filled(ranking.size(), Combination { promotions: [], carts: 0, spent: 0 })
+  ranking.fill(edit combinations, group => Combination {
+    promotions: keys.promotions(group.key, group.first),
+    carts: group.carts,
+    spent: Rupees.units(group.paise),
+  })
+
   combinations
 }
 
-fn losses_of(sale: Sale, plan: Plan, carts: [Cart], tally: Tally) -> List<Loss> fails SumTooLarge {
-  var kinds = tally.losing.map((number, losing) => (number, losing))
-  kinds.sort_by(((_, losing)) => -losing.lost)
-  parallel
-    .map(kinds.chunks(64).list(), some_kinds => {
-      var shrinker = Shrinker(plan)
-      some_kinds.map(((number, losing)) => {
-        promotions = tally.promotions(number)
-        example = shrinker.shrink(sale, plan, tally.set(number), promotions, carts[losing.shortest])
-        Loss { promotions, carts: losing.carts, lost: amount_of(losing.lost), example }
-      })
+// The first of a kind's carts that has the fewest lines.
+data Shortest { lines: Int = Int.max_value(), cart: Size = 0 }
+
+inline fn Shortest.consider(edit self, cart: Size, lines: Size) {
+  if (lines, cart) < (@lines, @cart) { self = Shortest { lines, cart } }
+}
+
+fn kinds_of_loss(take sheets: List<Sheet>, pile_count: Size, keys: Keys) -> List<Group<Shortest>>
+    fails SumTooLarge {
+  ranking = Ranking<Shortest>.new(pile_count, pile => {
+    groups_in(
+      sheets,
+      pile,
+      (one, other) => keys.are_alike(one, other),
+      Shortest {},
+      Shortest.consider,
+    )
+  })
+
+  var kinds = List.filled(ranking.size(), Group { note: Shortest {} })
+  ranking.fill(edit kinds, kind => kind)
+  kinds
+}
+
+fn losses_of(
+  sale: Sale,
+  plan: Plan,
+  carts: [Cart],
+  kinds: [Group<Shortest>],
+  keys: Keys,
+) -> List<Loss> {
+  parts = parallel.map(kinds.chunks(64).list(), some_kinds => {
+    var shrinker = Shrinker(plan)
+    some_kinds.map(kind => {
+      promotions = keys.promotions(kind.key, kind.first)
+      example = shrinker.shrink(sale, plan, promotions, carts[kind.note.cart])
+      Loss { promotions, carts: kind.carts, lost: Rupees.units(kind.paise), example }
     })
-    .flatten()
+  })
+
+  var losses = List<Loss>()
+  losses.reserve_exact(kinds.size)
+  for part in take parts { losses.append(part) }
+  losses
 }
 
 fn amount_of(paise: i128) -> Amount fails SumTooLarge {

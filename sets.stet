@@ -7,16 +7,24 @@ pub fn add_to_set(edit set: [u64], position: Size) {
   set[position / word_bits] |= u64(1) << (position % word_bits)
 }
 
-// Returns the positions of a set's promotions, in order.
-pub fn members(set: [u64]) -> List<Size> {
-  var positions = List<Size>()
-  for at, word in set {
-    var rest = word
-    while rest != 0 {
-      positions.push(at * word_bits + rest.trailing_zeros())
-      rest &= rest - 1
-    }
-  }
+// Returns a hash of a set, which for a set of one word is that word.
+pub inline fn key_of(set: [u64]) -> u64 {
+  var key: u64 = 0
+  for word in set { key = (key *% 0x9e37_79b9_7f4a_7c15).rotate_left(32) ^ word }
+  key
+}
 
-  positions
+// Returns the positions of a set's promotions, in order.
+pub inline fn members(set: [u64]) -> List<Size> {
+  var word: Size = 0, rest = set[0]
+  List.filled_by(set.sum(bits => bits.count_ones()), _ => {
+    while rest == 0 {
+      word += 1
+      rest = set[word]
+    }
+
+    position = word * word_bits + rest.trailing_zeros()
+    rest &= rest - 1
+    position
+  })
 }

@@ -1,0 +1,147 @@
+// Adds up an amount for each combination of promotions, over any number of carts.
+//
+// A million carts can have half a million combinations, which is too many for one table to stay in
+// the cache. So the carts are dealt into piles by a hash of their combination, and each pile is
+// added up by itself.
+
+import hint
+
+import ./piles { Piles }
+import ./report { SumTooLarge }
+
+// The most carts that one sheet can cover.
+pub const sheet_span = 1 << 16
+
+// A pile's table stays in one core's cache at this size.
+const carts_per_pile = 8192
+
+// With more piles, a sheet's part of each would be too short to be worth fetching.
+const most_piles = 256
+
+// The table is mostly empty, so that nearly every key is in the first slot that's tried.
+const slots_per_group = 4
+
+// One cart. The key stands for its combination, and its place counts from the start of its sheet.
+pub data Entry { key: u64 = 0, paise: u32 = 0, place: u16 = 0, lines: u16 = 0 }
+
+// An entry that has this for its lines is of a large cart, and its paise say which.
+pub const see_large: u16 = 0xffff
+
+// A cart whose amount or number of lines doesn't fit in an entry.
+data Large { paise: Int, lines: Size }
+
+// The entries for a stretch of carts, in any order.
+pub type Journal { pub entries: List<Entry> = [], large: List<Large> = [] }
+
+pub fn Journal.new() -> Journal { Journal {} }
+
+pub inline fn Journal.add(edit self, key: u64, paise: Int, place: u16, lines: Size) {
+  if u32.of(paise) is some(small) and lines < see_large {
+    @entries.push(Entry { key, paise: small, place, lines: u16(lines) })
+  } else {
+    @entries.push(Entry { key, paise: u32(@large.size), place, lines: see_large })
+    @large.push(Large { paise, lines })
+  }
+}
+
+// A journal that has been dealt into piles. `start` is the position of its stretch's first cart.
+pub type Sheet { start: Size, entries: Piles<Entry>, large: List<Large> }
+
+pub fn pile_count_for(carts: Size) -> Size { carts.ceil_div(carts_per_pile).clamp(1, most_piles) }
+
+pub fn Sheet.new(journal: Journal, start: Size, pile_count: Size) -> Sheet {
+  entries = Piles<Entry>.new(journal.entries, pile_count, entry => {
+    Size((entry.key *% 0x9e37_79b9_7f4a_7c15).mul_high(u64(pile_count)))
+  })
+
+  Sheet { start, entries, large: journal.large }
+}
+
+// The carts that have one combination. `first` is the position of the earliest.
+pub data Group<Note: Plain> {
+  key: u64 = 0,
+  paise: Int = 0,
+  carts: Size = 0,
+  first: Size = 0,
+  note: Note,
+}
+
+// Adds up one pile of every sheet. `are_alike` is asked whether two carts that have the same key
+// belong together. A group's note starts as `blank`, and `take_note` is given it with the position
+// and the number of lines of each of its carts.
+pub inline fn groups_in<Note: Plain>(
+  sheets: [Sheet],
+  pile: Size,
+  are_alike: fn(Size, Size) -> Bool,
+  blank: Note,
+  take_note: fn(edit Note, Size, Size),
+) -> List<Group<Note>> fails SumTooLarge {
+  empty = Group { note: blank }
+  expected = min(sheets.sum(sheet => sheet.entries.pile(pile).size), carts_per_pile)
+  var groups = List<Group<Note>>(), count: Size = 0
+  var slots = slots_for(groups, expected)
+  groups.reserve(expected)
+  for number, sheet in sheets {
+    if sheets.get(number + 1) is some(next) { next.entries.prefetch(pile) }
+
+    for entries in sheet.entries.pile(pile).chunks(256) {
+      groups.grow_to(count + entries.size, empty)
+      if 2 * groups.size > slots.size { slots = slots_for(groups[..count], 2 * groups.size) }
+
+      for entry in entries {
+        cart = sheet.start + entry.place
+        var paise = Int(entry.paise), lines = Size(entry.lines)
+        if entry.lines == see_large {
+          hint.cold_path()
+          (paise, lines) = (sheet.large[entry.paise].paise, sheet.large[entry.paise].lines)
+        }
+
+        // Whether a key is new is hard to predict, so a group is made ready for it either way.
+        groups[count] = Group { ..empty, key: entry.key, first: cart }
+        found = find_or_add(edit slots, groups, count, are_alike)
+        count += Int(found == count)
+
+        edit group = groups[found]
+        group.paise = group.paise.checked_add(paise) else fail SumTooLarge {}
+        group.carts += 1
+        group.first = min(group.first, cart)
+        take_note(edit group.note, cart, lines)
+      }
+    }
+  }
+
+  groups.truncate(count)
+  groups
+}
+
+// A slot of an open-addressed hash table has a group's position, or else this.
+const vacant: u32 = 0xffff_ffff
+
+fn slots_for<Note: Plain>(groups: [Group<Note>], room: Size) -> List<u32> {
+  var slots = List.filled(slots_per_group * room, vacant)
+  for at in 0..groups.size {
+    _ = find_or_add(edit slots, groups, at, (one, other) => one == other)
+  }
+
+  slots
+}
+
+// Returns the position of the first group that is for the same carts as the one at `latest`.
+inline fn find_or_add<Note: Plain>(
+  edit slots: [u32],
+  groups: [Group<Note>],
+  latest: Size,
+  are_alike: fn(Size, Size) -> Bool,
+) -> Size {
+  key = groups[latest].key
+  var at = Size((key *% 0xc2b2_ae3d_27d4_eb4f).mul_high(u64(slots.size)))
+  loop {
+    found = min(slots[at], u32(latest))
+    if groups[found].key == key and are_alike(groups[found].first, groups[latest].first) {
+      slots[at] = found
+      return found
+    }
+
+    at = if at + 1 < slots.size { at + 1 } else { 0 }
+  }
+}

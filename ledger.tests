@@ -1,0 +1,60 @@
+import random
+
+// The note is the sum of the carts' lines.
+fn all_groups(sheets: [Sheet], pile_count: Size) -> List<Group<Int>> {
+  var groups = List<Group<Int>>()
+  for pile in 0..pile_count {
+    groups.append(groups_in(sheets, pile, (_, _) => true, 0, (edit sum, _, lines) => {
+      sum += lines
+    }))
+  }
+
+  groups.sorted_by(group => group.first)
+}
+
+test "it adds up as a Map does, with entries that are small or large" (seed: u32) {
+  var rng = random.new(seed), sheets = List<Sheet>(), model = Map<u64, Group<Int>>()
+  pile_count = 1 + rng.below(4)
+  for start in 0..150 by 50 {
+    var journal = Journal()
+    for place in 0..rng.below(50) {
+      key = u64(rng.below(8)) << (20 * rng.below(4))
+      paise = [0, 7, (1 << 32) - 1, 1 << 32, 1 << 50][rng.below(5)]
+      lines = [0, 3, 65_534, 65_535, 65_536][rng.below(5)]
+      journal.add(key, paise, u16(place), lines)
+
+      edit group =
+        model.get_or_insert(key, Group { key, paise: 0, carts: 0, first: start + place, note: 0 })
+      group.paise += paise
+      group.carts += 1
+      group.note += lines
+    }
+
+    rng.shuffle(edit journal.entries)
+    sheets.push(Sheet(journal, start, pile_count))
+  }
+
+  expect all_groups(sheets, pile_count) == model.values()
+}
+
+test "a pile's table grows when it has more keys than expected" {
+  keys = 3 * carts_per_pile
+  var journal = Journal()
+  for place in 0..2 * keys { journal.add(u64(place % keys), 5, u16(place), 1) }
+  expect all_groups([Sheet(journal, 0, 1)], 1)
+    == List.filled_by(keys, first => Group { key: u64(first), paise: 10, carts: 2, first, note: 2 })
+}
+
+test "a sum that doesn't fit is refused" {
+  var journal = Journal()
+  journal.add(1, Int.max_value(), 0, 1)
+  journal.add(1, 1, 1, 1)
+  expect all_groups([Sheet(journal, 0, 1)], 1) fails SumTooLarge {}
+}
+
+test "carts that have the same key but aren't alike stay apart" {
+  var journal = Journal()
+  for place in 0..5 { journal.add(1, 10, u16(place), 1) }
+  groups = groups_in([Sheet(journal, 0, 1)], 0, (a, b) => a % 2 == b % 2, (), (_, _, _) => {})
+  expect groups.map(group => (group.first, group.paise)) == [(0, 30), (1, 20)]
+}
