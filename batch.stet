@@ -1,18 +1,25 @@
 // Prices a batch of carts in the vector lanes.
 
-import ./block { Block, Lane }
+import ./baskets { Basket, Baskets }
+import ./block { Block }
+import ./piles { Piles }
 import ./plan { Plan }
-import ./pricing { CartProblem, Receipt }
+import ./pricing { CartProblem }
 import ./rows { lane_count }
 import ./sale { Cart, Sale }
-import ./sets { add_to_set }
 import ./till { Till }
 
-// A batch of this many carts stays in one core's cache.
-pub const batch_size = 1024
+// A larger batch has more carts that are alike to fill a block with, but it has to stay in one
+// core's cache, and there have to be enough batches to keep every core busy.
+const smallest_batch = 1024
+const largest_batch = 8192
+const enough_batches = 32
 
 // Carts with fewer lines than this are sorted by counting.
 const long_cart = 32
+
+// The number of ranks that the carts of one length are sorted into.
+const ranks_per_length = 16
 
 // The cart is a position in the caller's list.
 pub data BadCart { cart: Size, problem: CartProblem }
@@ -21,104 +28,64 @@ pub BadCart is Shown {
   fn text(self) -> Text { "can't price cart {@cart}: {@problem}" }
 }
 
-// What a cart paid, what it cost the shop and what the promotions gave it, in paise.
-pub data Priced { total: Int = 0, cost: Int = 0, spent: Int = 0 }
+// How many carts got a promotion, and what it gave them in paise.
+pub data Usage { carts: Size = 0, spent: i128 = 0 }
 
-pub type Batch {
-  pub readonly carts: List<Priced>,
+// A block of carts that have been priced, or one that didn't fit a lane, with its place.
+pub type Priced = block(read Block) | till(u16, read Till)
 
-  // How many of the carts got each promotion, and what it gave them in paise.
-  pub readonly uses: List<Size>,
-  pub readonly spent: List<i128>,
-
-  // The promotions that applied to each cart, as a table of sets.
-  pub readonly applied: List<u64>,
-  words: Size,
+pub fn batch_size_for(carts: Size) -> Size {
+  (carts / enough_batches).clamp(smallest_batch, largest_batch)
 }
 
-// Prices the carts from `start` up to `end`, or fails with the first that can't be priced.
-pub fn Batch.new(sale: Sale, plan: Plan, all_carts: [Cart], start: Size, end: Size) -> Batch
-    fails BadCart {
-  carts = all_carts[start..end]
-  var batch = Batch {
-    carts: List.filled(carts.size, Priced {}),
-    uses: List.filled(plan.rules.size, 0),
-    spent: List.filled(plan.rules.size, i128(0)),
-    applied: List.filled(carts.size * plan.words, u64(0)),
-    words: plan.words,
+// Prices the carts in no particular order, and passes them to `on_priced`. It returns each
+// promotion's usage, or fails with the first cart that can't be priced. `start` is the batch's
+// position in the caller's list.
+pub inline fn price_batch(
+  sale: Sale,
+  plan: Plan,
+  carts: [Cart],
+  start: Size,
+  on_priced: fn(Priced),
+) -> List<Usage> fails BadCart {
+  batch = Baskets(sale, plan, carts)
+  var block = Block(sale, plan)
+  for baskets in alike_together(batch, plan.words).chunks(lane_count) {
+    block.load(batch, baskets, plan.words)
+    block.run(plan)
+    on_priced(:block(block))
   }
 
-  // A block takes as long as its longest cart, so carts of the same length go together.
-  order = longest_first(carts)
+  var usage = List.filled_by(plan.rules.size, position => block.usage_of(position))
+  var till = Till(plan)
+  for place in batch.left_out {
+    till.price(sale, plan, carts[place]) catch problem {
+      fail BadCart { cart: start + place, problem }
+    }
 
-  var block = Block(plan), left_out = List<Int>()
-  for first in 0..order.size by lane_count {
-    places = order[first..].first_items(lane_count)
-    refused = block.load(sale, plan, carts, places)
-    block.run(plan)
-    for lane, at in places {
-      if ((refused >> lane) & 1) == 0 {
-        batch.record_lane(at, block, lane)
-      } else {
-        left_out.push(at)
-      }
+    on_priced(:till(place, till))
+    for saving in till.savings {
+      usage[saving.promotion].carts += 1
+      usage[saving.promotion].spent += saving.amount.units
     }
   }
 
-  for position in 0..plan.rules.size {
-    (uses, spent) = block.given_by(position)
-    (batch.uses[position], batch.spent[position]) = (uses, spent)
-  }
-
-  var till = Till(plan)
-  for at in left_out.sorted() {
-    till.price(sale, plan, carts[at]) catch problem { fail BadCart { cart: start + at, problem } }
-    batch.record_receipt(at, till.receipt())
-  }
-
-  batch
+  usage
 }
 
-fn Batch.record_lane(edit self, at: Size, block: Block, lane: Lane) {
-  total = Int(block.total[lane])
-  @carts[at] = Priced { total, cost: block.cost[lane], spent: block.full_price[lane] - total }
-  for word in 0..@words { @applied[at * @words + word] = block.applied_to(lane, word) }
-}
+// Returns the baskets, with those that have the most lines first.
+//
+// A block takes as many steps on each page as its busiest cart, and each step takes as long as its
+// longest. So the carts of one length are sorted by their numbers of offers on the first two pages.
+fn alike_together(batch: Baskets, words: Size) -> List<Basket> {
+  var piles = Piles<Basket>.new(batch.baskets, (long_cart + 1) * ranks_per_length, basket => {
+    offered = batch.offers[basket.place * words]
+    busyness = (3 * u32.wrap(offered).count_ones() + offered.count_ones()) % ranks_per_length
+    (long_cart - min(Int(basket.lines), long_cart)) * ranks_per_length + busyness
+  })
 
-fn Batch.record_receipt(edit self, at: Size, receipt: Receipt) {
-  spent = receipt.savings.sum(saving => saving.amount.units)
-  @carts[at] = Priced { total: receipt.total.units, cost: receipt.cost.units, spent }
-  for saving in receipt.savings {
-    @uses[saving.promotion] += 1
-    @spent[saving.promotion] += saving.amount.units
-    add_to_set(edit @applied[at * @words..], saving.promotion)
-  }
-}
-
-// Returns the carts' places, with the carts that have the most lines first.
-fn longest_first(carts: [Cart]) -> List<u16> {
-  var starts = [0; long_cart + 2]
-  for cart in carts {
-    starts[long_cart + 1 - min(cart.lines.size, long_cart)] += 1
-    prefetch(cart)
-  }
-
-  long_count = starts[1]
-  for rank in 1..starts.size { starts[rank] += starts[rank - 1] }
-
-  var order = List.filled(carts.size, u16(0))
-  for place, cart in carts {
-    edit next = starts[long_cart - min(cart.lines.size, long_cart)]
-    order[next] = u16(place)
-    next += 1
-  }
-
-  order[..long_count].sort_by_int(place => -carts[place].lines.size)
-  order
-}
-
-inline fn prefetch(cart: Cart) {
-  cart.lines.prefetch(0)
-  cart.lines.prefetch(cart.lines.size - 1)
-  cart.coupons.prefetch(0)
+  long_count = piles.starts[ranks_per_length]
+  var baskets = piles.into_items()
+  baskets[..long_count].sort_by_int(basket => -Int(basket.lines))
+  baskets
 }

@@ -6,42 +6,42 @@
 // A lane only gets a cart whose full price is within lane_limit, and amounts only shrink from
 // there. So the sums and differences of rows never wrap, and use +% and -% to go without guards.
 
-import masks
-
+import ./baskets { Basket, Baskets, Charge }
+import ./batch { Usage }
 import ./pages { Page, look_up, page_size }
 import ./plan { Plan, for_lanes }
 import ./pricing { hundred_percent }
 import ./rows { Fraction, Row, lane_count, lane_limit, zeros }
-import ./sale { Cart, Sale }
+import ./sale { Sale }
 
 pub type Lane = Int where 0 <= it < lane_count
 
 // One line of each cart: what's left to pay on it, its category, and the promotions on the current
-// page that cover it. A shorter cart has zeros after its last line.
+// page that cover it. Nothing covers a shorter cart's lane after its last line.
 data Lines { left: Row = zeros, category: Row = zeros, covering: Row = zeros }
 
 // What the lanes have given for one promotion. The number of carts is in the high bits, and the
 // paise are in the low ones. Lanes take turns among the sums, so that one needn't wait for another.
 type Given = [u64; 4]
 
+// That's enough for a batch, whose places are u16s.
 const paise_bits = 47
 
-// The most carts that a block can price before `Given` could overflow.
-pub const most_carts = 1 << 16
-
 pub type Block {
+  // The number of lanes that have a cart. The others have no lines, and pay and cost nothing.
+  pub readonly size: Int where 0 <= it <= lane_count = 0,
+
+  // Each cart's place in its batch.
+  pub readonly places: [u16; lane_count] = [0; lane_count],
+  pub readonly line_count: Row = zeros,
   lines: List<Lines> = [],
-  line_count: Row = zeros,
-  delivery: Row = zeros,
 
-  // The numbers of each cart's coupons and its card, or 0.
-  coupons: List<Row> = [],
-  card: Row = zeros,
-
-  // For each page, the promotions that each cart is excluded from, and those that it has got.
-  excluded: List<Row>,
+  // For each page, the promotions that each cart is offered and isn't yet excluded from, and those
+  // that it has got.
+  allowed: List<Row>,
   applied: List<Row>,
 
+  fee: u32,
   pub readonly full_price: Row = zeros,
   pub readonly total: Row = zeros,
   pub readonly cost: Row = zeros,
@@ -49,123 +49,70 @@ pub type Block {
   given: List<[Given; page_size]>,
 }
 
-pub fn Block.new(plan: Plan) -> Block {
+pub fn Block.new(sale: Sale, plan: Plan) -> Block {
   Block {
-    excluded: List.filled(2 * plan.words, zeros),
+    allowed: List.filled(2 * plan.words, zeros),
     applied: List.filled(2 * plan.words, zeros),
+    fee: for_lanes(sale.delivery_fee.units),
     given: List.filled(plan.pages.size, [[u64(0); 4]; page_size]),
   }
 }
 
-// Returns a word of the set of promotions that a lane's cart got.
-pub inline fn Block.applied_to(self, lane: Lane, word: Size) -> u64 {
-  u64(@applied[2 * word][lane]) | (u64(@applied[2 * word + 1][lane]) << page_size)
+// Returns one word of the set of promotions that each cart got.
+pub inline fn Block.applied_in(self, word: Size) -> [u64; lane_count] {
+  (low, high) = (@applied[2 * word], @applied[2 * word + 1])
+  var sets = [u64(0); lane_count]
+  for lane in 0..lane_count { sets[lane] = u64(low[lane]) | (u64(high[lane]) << page_size) }
+  sets
 }
 
-// Returns how many of all the carts so far got a promotion, and what it gave them in paise.
-pub fn Block.given_by(self, position: Size) -> (Size, Int) {
+// It counts all of the carts that the block has priced.
+pub fn Block.usage_of(self, position: Size) -> Usage {
   sums = @given[position / page_size][position % page_size]
-  (Size(sums.sum(sum => sum >> paise_bits)), Int(sums.sum(sum => sum % (1 << paise_bits))))
+  Usage {
+    carts: Size(sums.sum(sum => sum >> paise_bits)),
+    spent: sums.sum(sum => sum % (1 << paise_bits)),
+  }
 }
 
-// Puts the carts at these places in the lanes. The first has to be the longest. It returns a bit
-// for each lane that was left empty, because its cart is too large or has an unknown item.
-pub simd fn Block.load(edit self, sale: Sale, plan: Plan, carts: [Cart], places: [u16]) -> u32 {
-  require 1 <= places.size <= lane_count
+// Puts some of a batch's baskets in the lanes. The first has to be the longest.
+pub simd fn Block.load(edit self, batch: Baskets, baskets: [Basket], words: Size) {
+  require 1 <= baskets.size <= lane_count
 
-  @lines.clear()
-  @lines.grow_to(carts[places[0]].lines.size, Lines {})
+  @size = baskets.size
+  @lines.truncate(baskets[0].lines)
+  @lines.grow_to(baskets[0].lines, Lines {})
   (@line_count, @full_price, @cost) = (zeros, zeros, zeros)
+  for lane, basket in baskets {
+    (@places[lane], @line_count[lane]) = (basket.place, basket.lines)
+    (@full_price[lane], @cost[lane]) = (basket.full_price, basket.cost)
+    load_lane(edit @lines[..basket.lines], lane, batch.charges[basket.first_line..][..basket.lines])
+  }
 
-  fee = Int(for_lanes(sale.delivery_fee.units))
-  postage = Int(for_lanes(sale.delivery_cost.units))
-  var refused: u32 = 0, with_card: u32 = 0, coupon_counts = [0; lane_count]
-  for lane, place in places {
-    cart = carts[place]
-    with_card |= u32(cart.card is not none) << lane
-    coupon_counts[lane] = cart.coupons.size
-    if cart.lines.is_empty() { continue }
-
-    if load_lines(edit @lines, lane, plan, cart, fee, postage) is some((full_price, cost)) {
-      @line_count[lane] = u32(cart.lines.size)
-      (@full_price[lane], @cost[lane]) = (full_price, cost)
-    } else {
-      refused |= u32(1) << lane
+  for word in 0..words {
+    edit pages = @allowed.chunk(word, 2)
+    for lane, basket in baskets {
+      offered = batch.offers[basket.place * words + word]
+      (pages[0][lane], pages[1][lane]) = (u32.wrap(offered), u32(offered >> page_size))
     }
   }
-
-  for lane in 0..lane_count {
-    @delivery[lane] = if @line_count[lane] != 0 { u32(fee) } else { 0 }
-  }
-
-  @load_cards(plan, carts, places, with_card)
-  @load_coupons(plan, carts, places, coupon_counts)
-  refused
 }
 
-// Returns the cart's full price and its cost, if both fit in a lane.
-inline fn load_lines(
-  edit lines: [Lines],
-  lane: Lane,
-  plan: Plan,
-  cart: Cart,
-  fee: Int,
-  postage: Int,
-) -> (u32, u32)? {
-  require cart.lines.size <= lines.size
+inline fn load_lane(edit lines: [Lines], lane: Lane, charges: [Charge]) {
+  require lines.size == charges.size
 
-  var full_price = fee, cost = postage
-  for at, line in cart.lines {
-    goods = try plan.goods.get(line.item)
-    if line.quantity > lane_limit { return none }
-
-    amount = Int(goods.price) * line.quantity
-    full_price += amount
-    cost += Int(goods.cost) * line.quantity
-    if full_price > lane_limit or cost > lane_limit { return none }
-
-    lines[at].left[lane] = u32(amount)
-    lines[at].category[lane] = goods.category
-  }
-
-  (u32(full_price), u32(cost))
-}
-
-// This and load_coupons go through a mask, since a test for each cart would be hard to predict.
-inline fn Block.load_cards(edit self, plan: Plan, carts: [Cart], places: [u16], with_card: u32) {
-  @card = zeros
-  var rest = with_card
-  while rest != 0 {
-    lane = rest.trailing_zeros()
-    rest &= rest - 1
-    if carts[places[lane]].card is some(card) { @card[lane] = plan.cards.names.number_of(card) }
-  }
-}
-
-inline fn Block.load_coupons(
-  edit self,
-  plan: Plan,
-  carts: [Cart],
-  places: [u16],
-  counts: [Int; lane_count],
-) {
-  @coupons.clear()
-  for at in 0..(counts.max() else 0) {
-    var rest = masks.bitmask_x32(lane => counts[lane] > at)
-    @coupons.push(zeros)
-    edit numbers = @coupons[at]
-    while rest != 0 {
-      lane = rest.trailing_zeros()
-      rest &= rest - 1
-      numbers[lane] = plan.coupons.names.number_of(carts[places[lane]].coupons[at])
-    }
+  for at, charge in charges {
+    (lines[at].left[lane], lines[at].category[lane]) = (charge.amount, charge.category)
   }
 }
 
 // Applies the promotions to every lane.
 pub simd fn Block.run(edit self, plan: Plan) {
-  @excluded.fill(zeros)
-  var delivery = copy @delivery, total = @full_price, room = [for_lanes(plan.cart_cap); lane_count]
+  var delivery = zeros, total = @full_price, room = [for_lanes(plan.cart_cap); lane_count]
+  for lane in 0..lane_count {
+    delivery[lane] = if @line_count[lane] != 0 { @fee } else { 0 }
+  }
+
   for number, page in plan.pages {
     var open = @open_on(page, number), applied = zeros
     while is_any_set(open) {
@@ -189,12 +136,12 @@ pub simd fn Block.run(edit self, plan: Plan) {
 
       if is_any_set(discount) { share_out(edit @lines, bit, discount, spend) }
       for rivals in page.rivals {
-        exclude(edit @excluded[rivals.page], amount, look_up(rivals.sets, place))
+        exclude(edit @allowed[rivals.page], amount, look_up(rivals.sets, place))
       }
 
       for lane in 0..lane_count {
         pointless = if delivery[lane] == 0 { page.free_deliveries } else { 0 }
-        open[lane] &= ~(@excluded[number][lane] | pointless)
+        open[lane] &= @allowed[number][lane] & ~pointless
       }
 
       record(edit @given[number], place, amount)
@@ -220,18 +167,8 @@ inline fn Block.open_on(edit self, page: Page, number: Size) -> Row {
     at += 1
   }
 
-  var open = page.coupons.sets_for(zeros)
-  for coupon in @coupons {
-    sets = page.coupons.sets_for(coupon)
-    for lane in 0..lane_count { open[lane] |= sets[lane] }
-  }
-
-  by_card = page.cards.sets_for(@card)
-  for lane in 0..lane_count {
-    open[lane] &= covered[lane] & by_card[lane] & ~@excluded[number][lane]
-  }
-
-  open
+  for lane in 0..lane_count { covered[lane] &= @allowed[number][lane] }
+  covered
 }
 
 inline fn is_any_set(row: Row) -> Bool {
@@ -299,9 +236,9 @@ inline fn share_out(edit lines: [Lines], bit: Row, discount: Row, spend: Row) {
 }
 
 // Excludes each cart that got something from its promotion's rivals.
-inline fn exclude(edit excluded: Row, amount: Row, rivals: Row) {
+inline fn exclude(edit allowed: Row, amount: Row, rivals: Row) {
   for lane in 0..lane_count {
-    excluded[lane] |= if amount[lane] != 0 { rivals[lane] } else { 0 }
+    allowed[lane] &= ~(if amount[lane] != 0 { rivals[lane] } else { 0 })
   }
 }
 

@@ -1,9 +1,10 @@
 // Finds the cart at which a budget runs out.
 
-import ./batch { BadCart, Batch, batch_size }
+import ./batch { Usage }
 import ./plan { Plan }
 import ./sale { Amount, Cart, Sale }
-import ./tally { Tally }
+import ./tally { Sums, Tally }
+import ./till { Till }
 
 // What a budget pays for.
 pub type Account = whole_sale | promotion(Size)
@@ -15,11 +16,10 @@ pub fn Account.budget(self, sale: Sale) -> Amount? {
   }
 }
 
-// Returns the account's part of what each promotion gave.
-pub fn Account.charge(self, spent: [i128]) -> i128 {
+pub fn Account.usage(self, sums: Sums) -> Usage {
   match self {
-    :whole_sale => spent.sum()
-    :promotion(position) => spent[position]
+    :whole_sale => sums.overall
+    :promotion(position) => sums.by_promotion[position]
   }
 }
 
@@ -30,31 +30,31 @@ pub fn first_cart_over(
   carts: [Cart],
   tally: Tally,
   account: Account,
-) -> Size? fails BadCart {
-  var unspent = i128((try account.budget(sale)).units)
-  for number, spent in tally.spent_by_batch {
-    if account.charge(spent) <= unspent {
-      unspent -= account.charge(spent)
-      continue
-    }
+) -> Size? {
+  var unspent = i128((try account.budget(sale)).units), batch: Size = 0
+  while account.usage(try tally.sums.get(batch)).spent <= unspent {
+    unspent -= account.usage(tally.sums[batch]).spent
+    batch += 1
+  }
 
-    // The run didn't keep what each cart got. Halving prices about one batch again in all.
-    var start = number * batch_size, end = min(start + batch_size, carts.size)
-    while end - start > 1 {
-      decreases end - start
+  charged = tally.spent[batch].postings(posting => match account {
+    :whole_sale => posting.paise > 0
+    :promotion(position) => tally.keys.has(posting.key, posting.cart, position)
+  })
 
-      middle = (start + end) / 2
-      first_half = account.charge(Batch(sale, plan, carts, start, middle).spent)
-      if first_half > unspent {
-        end = middle
-      } else {
-        unspent -= first_half
-        start = middle
+  // The run only kept what each cart got in all, so a promotion's carts are priced again.
+  var till = Till(plan)
+  for posting in charged {
+    unspent -= match account {
+      :whole_sale => posting.paise
+      :promotion(position) => {
+        till.price(sale, plan, carts[posting.cart]) catch _ { panic("the run priced this cart") }
+        till.given_by(position)
       }
     }
 
-    return start
+    if unspent < 0 { return posting.cart }
   }
 
-  none
+  panic("a batch spends what its carts do")
 }

@@ -9,9 +9,6 @@ import hint
 import ./piles { Piles }
 import ./report { SumTooLarge }
 
-// The most carts that one sheet can cover.
-pub const sheet_span = 1 << 16
-
 // A pile's table stays in one core's cache at this size.
 const carts_per_pile = 8192
 
@@ -21,16 +18,16 @@ const most_piles = 256
 // The table is mostly empty, so that nearly every key is in the first slot that's tried.
 const slots_per_group = 4
 
-// One cart. The key stands for its combination, and its place counts from the start of its sheet.
+// One cart. The key stands for its combination, and its place counts from the start of its batch.
 pub data Entry { key: u64 = 0, paise: u32 = 0, place: u16 = 0, lines: u16 = 0 }
 
 // An entry that has this for its lines is of a large cart, and its paise say which.
-pub const see_large: u16 = 0xffff
+const see_large: u16 = 0xffff
 
 // A cart whose amount or number of lines doesn't fit in an entry.
 data Large { paise: Int, lines: Size }
 
-// The entries for a stretch of carts, in any order.
+// The entries for a batch of carts, in any order.
 pub type Journal { pub entries: List<Entry> = [], large: List<Large> = [] }
 
 pub fn Journal.new() -> Journal { Journal {} }
@@ -44,7 +41,7 @@ pub inline fn Journal.add(edit self, key: u64, paise: Int, place: u16, lines: Si
   }
 }
 
-// A journal that has been dealt into piles. `start` is the position of its stretch's first cart.
+// A journal that has been dealt into piles. `start` is the position of its batch's first cart.
 pub type Sheet { start: Size, entries: Piles<Entry>, large: List<Large> }
 
 pub fn pile_count_for(carts: Size) -> Size { carts.ceil_div(carts_per_pile).clamp(1, most_piles) }
@@ -55,6 +52,32 @@ pub fn Sheet.new(journal: Journal, start: Size, pile_count: Size) -> Sheet {
   })
 
   Sheet { start, entries, large: journal.large }
+}
+
+// An entry in full. The cart is a position in the caller's list.
+pub data Posting { key: u64, paise: Int, cart: Size, lines: Size }
+
+inline fn Sheet.read(self, entry: Entry) -> Posting {
+  var posting = Posting {
+    key: entry.key,
+    paise: entry.paise,
+    cart: @start + entry.place,
+    lines: entry.lines,
+  }
+
+  if entry.lines == see_large {
+    hint.cold_path()
+    (posting.paise, posting.lines) = (@large[entry.paise].paise, @large[entry.paise].lines)
+  }
+
+  posting
+}
+
+// Returns the postings that are wanted, in the carts' order.
+pub inline fn Sheet.postings(self, is_wanted: fn(Posting) -> Bool) -> List<Posting> {
+  var wanted = @entries.items.filter(entry => is_wanted(@read(entry)))
+  wanted.sort_by_int(entry => entry.place)
+  wanted.map(entry => @read(entry))
 }
 
 // The carts that have one combination. `first` is the position of the earliest.
@@ -89,15 +112,10 @@ pub inline fn groups_in<Note: Plain>(
       if 2 * groups.size > slots.size { slots = slots_for(groups[..count], 2 * groups.size) }
 
       for entry in entries {
-        cart = sheet.start + entry.place
-        var paise = Int(entry.paise), lines = Size(entry.lines)
-        if entry.lines == see_large {
-          hint.cold_path()
-          (paise, lines) = (sheet.large[entry.paise].paise, sheet.large[entry.paise].lines)
-        }
+        Posting { key, paise, cart, lines } = sheet.read(entry)
 
         // Whether a key is new is hard to predict, so a group is made ready for it either way.
-        groups[count] = Group { ..empty, key: entry.key, first: cart }
+        groups[count] = Group { ..empty, key, first: cart }
         found = find_or_add(edit slots, groups, count, are_alike)
         count += Int(found == count)
 

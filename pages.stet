@@ -26,8 +26,6 @@ pub data Page {
   rivals: List<Rivals> = [],
 
   categories: PageGate,
-  coupons: PageGate,
-  cards: PageGate,
 }
 
 // For each promotion, those that it excludes on one page.
@@ -41,12 +39,7 @@ pub fn pages_of(plan: Plan) -> List<Page> {
 }
 
 fn Page.new(plan: Plan, number: Size) -> Page {
-  var page = Page {
-    categories: part_of_gate(plan, plan.categories, number),
-    coupons: part_of_gate(plan, plan.coupons, number),
-    cards: part_of_gate(plan, plan.cards, number),
-  }
-
+  var page = Page { categories: part_of_gate(plan, plan.categories, number) }
   rules = plan.rules.chunk_up_to(number, page_size)
   for at, rule in rules {
     page.min_spend[at] = for_lanes(rule.min_spend)
@@ -79,7 +72,7 @@ fn part_of_gate(plan: Plan, gate: Gate, page: Size) -> PageGate {
 
 fn part_of_set(set: [u64], page: Size) -> u32 { u32.wrap(set[page / 2] >> (page % 2 * page_size)) }
 
-// Returns the set for each lane's category, coupon or card.
+// Returns the set for each lane's category.
 pub inline fn PageGate.sets_for(self, numbers: Row) -> Row {
   match self {
     :few(table) => look_up(table, numbers)

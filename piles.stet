@@ -6,7 +6,7 @@
 // A cache line holds about this many items, or more.
 const items_per_fetch = 2
 
-pub type Piles<Item: Plain> { items: List<Item>, pub readonly starts: List<Size> }
+pub type Piles<Item: Plain> { pub readonly items: List<Item>, pub readonly starts: List<Size> }
 
 // Each pile keeps its items in the order that they're given.
 pub inline fn Piles.new(items: [Item], count: Size, pile_of: fn(Item) -> Size) -> Piles<Item> {
@@ -31,3 +31,5 @@ pub inline fn Piles.pile(self, number: Size) -> [Item] {
 pub inline fn Piles.prefetch(self, number: Size) {
   for at in @starts[number]..@starts[number + 1] by items_per_fetch { @items.prefetch(at) }
 }
+
+pub fn Piles.into_items(take self) -> List<Item> { take @items }

@@ -69,14 +69,14 @@ pub fn Plan.new(sale: Sale) -> Plan {
 }
 
 // Finds the promotions that a cart has the coupon and the card for.
-pub fn Plan.find_offers(self, cart: Cart, edit offers: [u64]) {
+pub inline fn Plan.find_offers(self, cart: Cart, edit offers: [u64]) {
   for word, edit offered in offers { offered = @coupons.sets[word] }
   for code in cart.coupons {
-    start = @coupons.names.number_of(code) * @words
+    start = @coupons.names.number_of(code) * offers.size
     for word, edit offered in offers { offered |= @coupons.sets[start + word] }
   }
 
-  start = if cart.card is some(card) { @cards.names.number_of(card) * @words } else { 0 }
+  start = if cart.card is some(card) { @cards.names.number_of(card) * offers.size } else { 0 }
   for word, edit offered in offers { offered &= @cards.sets[start + word] }
 }
 

@@ -3,9 +3,7 @@
 
 pub module
 
-import parallel
-
-import ./batch { Batch, batch_size }
+import ./batch { batch_size_for, price_batch }
 import ./plain_report { are_real, plain_run }
 import ./plan { Plan }
 import ./pricing
@@ -46,13 +44,17 @@ pub fn totals(sale: Sale, carts: [Cart]) -> List<Amount> fails BadCart {
   tested claim if succeeds { result == carts.map(cart => price(sale, cart).total) }
 
   plan = Plan(sale)
-  parts = parallel.filled_by(carts.size.ceil_div(batch_size), number => {
-    start = number * batch_size
-    priced = Batch(sale, plan, carts, start, min(start + batch_size, carts.size))
-    priced.carts.map(cart => Amount.units(cart.total))
+  var paid = List<Amount>.filled(carts.size, 0)
+  paid.parallel_chunks(batch_size_for(carts.size), (start, edit part) => {
+    _ = price_batch(sale, plan, carts[start..start + part.size], start, priced => match priced {
+      :block(block) => for lane in 0..block.size {
+        part[block.places[lane]] = Amount.units(block.total[lane])
+      }
+      :till(place, till) => part[place] = Amount.units(till.total())
+    })
   })
 
-  parts.flatten()
+  paid
 }
 
 // Runs every cart through the sale. It reports what the promotions spent, where each budget ran

@@ -55,11 +55,13 @@ pub SumTooLarge is Shown {
 pub fn run(sale: Sale, carts: [Cart]) -> Report fails BadCart | SumTooLarge {
   plan = Plan(sale)
   var tally = Tally(sale, plan, carts)
-  (revenue, cost) = (amount_of(tally.revenue), amount_of(tally.cost))
-  overall = spending(sale, plan, carts, tally, :whole_sale, tally.discounted)
-  by_promotion = parallel.filled_by(tally.uses.size, position => {
-    spending(sale, plan, carts, tally, :promotion(position), tally.uses[position])
+  revenue = amount_of(tally.sums.sum(sums => sums.revenue))
+  cost = amount_of(tally.sums.sum(sums => sums.cost))
+  var by_promotion = parallel.filled_by(1 + plan.rules.size, at => {
+    spending(sale, plan, carts, tally, if at == 0 { :whole_sale } else { :promotion(at - 1) })
   })
+
+  overall = by_promotion.remove(0)
 
   // The sheets are used up first, so that the report's lists can have their memory.
   pile_count = pile_count_for(carts.size)
@@ -70,17 +72,11 @@ pub fn run(sale: Sale, carts: [Cart]) -> Report fails BadCart | SumTooLarge {
   Report { revenue, cost, overall, by_promotion, combinations, losses }
 }
 
-fn spending(
-  sale: Sale,
-  plan: Plan,
-  carts: [Cart],
-  tally: Tally,
-  account: Account,
-  uses: Size,
-) -> Spending fails BadCart | SumTooLarge {
+fn spending(sale: Sale, plan: Plan, carts: [Cart], tally: Tally, account: Account) -> Spending
+    fails SumTooLarge {
   Spending {
-    carts: uses,
-    spent: amount_of(tally.spent_by_batch.sum(spent => account.charge(spent))),
+    carts: tally.sums.sum(sums => account.usage(sums).carts),
+    spent: amount_of(tally.sums.sum(sums => account.usage(sums).spent)),
     over_budget_at: first_cart_over(sale, plan, carts, tally, account),
   }
 }

@@ -7,11 +7,13 @@ pub fn add_to_set(edit set: [u64], position: Size) {
   set[position / word_bits] |= u64(1) << (position % word_bits)
 }
 
-// Returns a hash of a set, which for a set of one word is that word.
-pub inline fn key_of(set: [u64]) -> u64 {
-  var key: u64 = 0
-  for word in set { key = (key *% 0x9e37_79b9_7f4a_7c15).rotate_left(32) ^ word }
-  key
+pub inline fn is_in_set(set: [u64], position: Size) -> Bool {
+  ((set[position / word_bits] >> (position % word_bits)) & 1) != 0
+}
+
+// Adds a set's next word to its hash, which starts at 0. So a set of one word is its own hash.
+pub inline fn extend_key(key: u64, word: u64) -> u64 {
+  (key *% 0x9e37_79b9_7f4a_7c15).rotate_left(32) ^ word
 }
 
 // Returns the positions of a set's promotions, in order.

@@ -1,30 +1,29 @@
-// Prices all of the carts, in stretches that cores take side by side, and keeps what a report needs
+// Prices all of the carts, in batches that cores take side by side, and keeps what a report needs
 // from them. Sums are in paise, and are wide enough for any number of carts.
 
+import masks
 import parallel
 
-import ./batch { BadCart, Batch, batch_size }
-import ./ledger { Journal, Sheet, pile_count_for }
+import ./batch { BadCart, Usage, batch_size_for, price_batch }
+import ./block { Block }
+import ./ledger { Entry, Journal, Sheet, pile_count_for }
 import ./plan { Plan }
+import ./rows { lane_count }
 import ./sale { Cart, Sale }
-import ./sets { key_of, members }
+import ./sets { extend_key, is_in_set, members }
+import ./till { Till }
 
-// A stretch is as short as it has to be to make this many, so that every core has work.
-const fewest_stretches = 32
-
-// A stretch's journal stays in one core's cache at this size.
-const most_batches = 8
-
-pub data Tally {
+// What one batch's carts come to.
+pub data Sums {
   revenue: i128 = 0,
   cost: i128 = 0,
+  overall: Usage = Usage {},
+  by_promotion: List<Usage> = [],
+}
 
-  // How many carts got any promotion, and how many got each.
-  discounted: Size = 0,
-  uses: List<Size>,
-
-  // For each batch in order, what each promotion gave.
-  spent_by_batch: List<List<i128>> = [],
+// Each list has an item for each batch.
+pub data Tally {
+  sums: List<Sums> = [],
 
   // What each cart was given, and what each that sold below cost lost.
   spent: List<Sheet> = [],
@@ -33,61 +32,115 @@ pub data Tally {
 }
 
 pub fn Tally.new(sale: Sale, plan: Plan, carts: [Cart]) -> Tally fails BadCart {
-  span = batch_size * (carts.size / batch_size / fewest_stretches).clamp(1, most_batches)
-  stretches = parallel.filled_by(carts.size.ceil_div(span), number => {
-    Tally.of_stretch(sale, plan, carts, number * span, min((number + 1) * span, carts.size))
+  (batch_size, pile_count) = (batch_size_for(carts.size), pile_count_for(carts.size))
+  batches = parallel.filled_by(carts.size.ceil_div(batch_size), number => {
+    start = number * batch_size
+    var books = Books(sale, plan, carts.chunk_up_to(number, batch_size), start)
+    (spent, lost) = (Sheet(books.spent, start, pile_count), Sheet(books.lost, start, pile_count))
+    (take books.sums, spent, lost, take books.sets)
   })
 
-  var tally = Tally.empty(plan)
-  for stretch in take stretches { tally.join(stretch) }
-  tally
-}
-
-fn Tally.empty(plan: Plan) -> Tally {
-  Tally { uses: List.filled(plan.rules.size, 0), keys: Keys { words: plan.words } }
-}
-
-fn Tally.of_stretch(sale: Sale, plan: Plan, carts: [Cart], start: Size, end: Size) -> Tally
-    fails BadCart {
-  var tally = Tally.empty(plan), spent = Journal(), lost = Journal()
-  spent.entries.reserve(end - start)
-  for first in start..end by batch_size {
-    batch = Batch(sale, plan, carts, first, min(first + batch_size, end))
-    for at, priced in batch.carts {
-      tally.revenue += priced.total
-      tally.cost += priced.cost
-      tally.discounted += Int(priced.spent > 0)
-
-      key = key_of(batch.applied.chunk(at, plan.words))
-      (place, lines) = (u16(first - start + at), carts[first + at].lines.size)
-      spent.add(key, priced.spent, place, lines)
-      if priced.total < priced.cost { lost.add(key, priced.cost - priced.total, place, lines) }
-    }
-
-    for position, uses in batch.uses { tally.uses[position] += uses }
-    tally.spent_by_batch.push(batch.spent)
-    if plan.words > 1 { tally.keys.sets_by_batch.push(batch.applied) }
+  var tally = Tally { keys: Keys { words: plan.words, batch_size } }
+  for (sums, spent, lost, sets) in take batches {
+    tally.sums.push(sums)
+    tally.spent.push(spent)
+    tally.lost.push(lost)
+    tally.keys.sets_by_batch.push(sets)
   }
 
-  tally.spent.push(Sheet(spent, start, pile_count_for(carts.size)))
-  tally.lost.push(Sheet(lost, start, pile_count_for(carts.size)))
   tally
 }
 
-fn Tally.join(edit self, take later: Tally) {
-  @revenue += later.revenue
-  @cost += later.cost
-  @discounted += later.discounted
-  for position, uses in later.uses { @uses[position] += uses }
-  @spent_by_batch.append(take later.spent_by_batch)
-  @spent.append(take later.spent)
-  @lost.append(take later.lost)
-  @keys.sets_by_batch.append(take later.keys.sets_by_batch)
+// What's written down while a batch is priced.
+type Books {
+  sums: Sums = Sums {},
+  spent: Journal = Journal(),
+  lost: Journal = Journal(),
+  sets: List<u64> = [],
+}
+
+fn Books.new(sale: Sale, plan: Plan, carts: [Cart], start: Size) -> Books fails BadCart {
+  var books = Books {}
+  books.spent.entries.reserve_exact(carts.size)
+  if plan.words > 1 { books.sets.grow_to(carts.size * plan.words, 0) }
+
+  by_promotion = price_batch(sale, plan, carts, start, priced => match priced {
+    :block(block) => books.add_block(block, plan.words)
+    :till(place, till) => books.add_from_till(till, place, carts[place].lines.size)
+  })
+
+  books.sums.by_promotion = by_promotion
+  books
+}
+
+simd fn Books.add_block(edit self, block: Block, words: Size) {
+  var keys = [u64(0); lane_count]
+  for word in 0..words {
+    applied = block.applied_in(word)
+    if words == 1 {
+      keys = copy applied
+      break
+    }
+
+    for lane in 0..block.size {
+      keys[lane] = extend_key(keys[lane], applied[lane])
+      @sets[block.places[lane] * words + word] = applied[lane]
+    }
+  }
+
+  var full_price = 0, revenue = 0, cost = 0
+  for lane in 0..lane_count {
+    full_price += block.full_price[lane]
+    revenue += block.total[lane]
+    cost += block.cost[lane]
+  }
+
+  discounted = masks.bitmask_x32(lane => block.total[lane] < block.full_price[lane])
+  @sums.add(revenue, cost, Usage { carts: discounted.count_ones(), spent: full_price - revenue })
+
+  var entries = [Entry {}; lane_count]
+  for lane in 0..lane_count {
+    entries[lane] = Entry {
+      key: keys[lane],
+      paise: block.full_price[lane] - block.total[lane],
+      place: block.places[lane],
+      lines: u16(block.line_count[lane]),
+    }
+  }
+
+  @spent.entries.extend(entries[..block.size])
+
+  var losing = masks.bitmask_x32(lane => block.total[lane] < block.cost[lane])
+  while losing != 0 {
+    lane = losing.trailing_zeros()
+    losing &= losing - 1
+    @lost.entries.push(Entry { ..entries[lane], paise: block.cost[lane] - block.total[lane] })
+  }
+}
+
+fn Books.add_from_till(edit self, till: Till, place: u16, lines: Size) {
+  var key: u64 = 0
+  for word in till.applied { key = extend_key(key, word) }
+  if till.applied.size > 1 {
+    @sets.chunk(place, till.applied.size).copy_from(till.applied)
+  }
+
+  spent = till.savings.sum(saving => saving.amount.units)
+  @sums.add(till.total(), till.cost, Usage { carts: Int(spent > 0), spent })
+  @spent.add(key, spent, place, lines)
+  if till.total() < till.cost { @lost.add(key, till.cost - till.total(), place, lines) }
+}
+
+inline fn Sums.add(edit self, revenue: Int, cost: Int, usage: Usage) {
+  @revenue += revenue
+  @cost += cost
+  @overall.carts += usage.carts
+  @overall.spent += usage.spent
 }
 
 // What the sheets' keys stand for. A set of one word is its own key. A longer one's key is only a
 // hash, so then each cart's set is kept too.
-pub type Keys { words: Size, sets_by_batch: List<List<u64>> = [] }
+pub type Keys { words: Size, batch_size: Size, sets_by_batch: List<List<u64>> = [] }
 
 // Whether two carts that have the same key got the same promotions.
 pub inline fn Keys.are_alike(self, cart: Size, other: Size) -> Bool {
@@ -99,6 +152,10 @@ pub inline fn Keys.promotions(self, key: u64, cart: Size) -> List<Size> {
   if @words == 1 { members([key]) } else { members(@set_of(cart)) }
 }
 
+pub inline fn Keys.has(self, key: u64, cart: Size, promotion: Size) -> Bool {
+  if @words == 1 { is_in_set([key], promotion) } else { is_in_set(@set_of(cart), promotion) }
+}
+
 fn Keys.set_of(self, cart: Size) -> [u64] {
-  @sets_by_batch[cart / batch_size].chunk(cart % batch_size, @words)
+  @sets_by_batch[cart / @batch_size].chunk(cart % @batch_size, @words)
 }

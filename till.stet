@@ -31,6 +31,10 @@ pub fn Till.new(plan: Plan) -> Till {
 
 pub fn Till.total(self) -> Int { @subtotal - @discount + @delivery }
 
+pub fn Till.given_by(self, position: Size) -> Int {
+  @savings.sum(saving => if saving.promotion == position { saving.amount.units } else { 0 })
+}
+
 pub fn Till.receipt(self) -> Receipt {
   Receipt {
     subtotal: Rupees.units(@subtotal),

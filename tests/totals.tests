@@ -28,6 +28,12 @@ test "long carts share a block with short ones, in any order" {
   expect totals(third_off([100]), carts) == [6668, 67.67, 2134.44, 0, 20_002, 2067.77]
 }
 
+test "carts on both sides of the longest that fits a lane are exact" {
+  set_time_limit(120s)
+  carts = [4097, 2, 4096].map(length => Cart { lines: List.filled(length, Line { item: 0 }) })
+  expect totals(third_off([100]), carts) == [273_147.99, 134.34, 273_081.32]
+}
+
 test "the first bad cart is the one that's named" {
   var carts = List.filled(1100, buying(0))
   carts[1030].lines.push(Line { item: 7 })
