@@ -4,8 +4,8 @@ import parallel
 
 import ./batch { BadCart }
 import ./budgets { Account, first_cart_over }
-import ./examples { Shrinker }
 import ./ledger { Group, Sheet, groups_in, pile_count_for }
+import ./losses { losses_of }
 import ./plan { Plan }
 import ./ranking { Ranking }
 import ./sale { Amount, Cart, Rupees, Sale }
@@ -63,12 +63,15 @@ pub fn run(sale: Sale, carts: [Cart]) -> Report fails BadCart | SumTooLarge {
 
   overall = by_promotion.remove(0)
 
-  // The sheets are used up first, so that the report's lists can have their memory.
-  pile_count = pile_count_for(carts.size)
-  by_spending = rank_spending(tally.spent.take(), pile_count, tally.keys)
-  kinds = kinds_of_loss(tally.lost.take(), pile_count, tally.keys)
-  combinations = combinations_of(by_spending, tally.keys)
-  losses = losses_of(sale, plan, carts, kinds, tally.keys)
+  var spent = tally.spent.take(), lost = tally.lost.take()
+  (combinations, losses) = parallel.both_complete(
+    () => combinations_of(
+      rank_spending(spent.take(), pile_count_for(carts.size), tally.keys),
+      tally.keys,
+    ),
+    () => losses_of(sale, plan, carts, lost.take(), tally.keys),
+  )
+
   Report { revenue, cost, overall, by_promotion, combinations, losses }
 }
 
@@ -97,52 +100,6 @@ fn combinations_of(take ranking: Ranking<()>, keys: Keys) -> List<Combination> {
   })
 
   combinations
-}
-
-// The first of a kind's carts that has the fewest lines.
-data Shortest { lines: Int = Int.max_value(), cart: Size = 0 }
-
-inline fn Shortest.consider(edit self, cart: Size, lines: Size) {
-  if (lines, cart) < (@lines, @cart) { self = Shortest { lines, cart } }
-}
-
-fn kinds_of_loss(take sheets: List<Sheet>, pile_count: Size, keys: Keys) -> List<Group<Shortest>>
-    fails SumTooLarge {
-  ranking = Ranking<Shortest>.new(pile_count, pile => {
-    groups_in(
-      sheets,
-      pile,
-      (one, other) => keys.are_alike(one, other),
-      Shortest {},
-      Shortest.consider,
-    )
-  })
-
-  var kinds = List.filled(ranking.size(), Group { note: Shortest {} })
-  ranking.fill(edit kinds, kind => kind)
-  kinds
-}
-
-fn losses_of(
-  sale: Sale,
-  plan: Plan,
-  carts: [Cart],
-  kinds: [Group<Shortest>],
-  keys: Keys,
-) -> List<Loss> {
-  parts = parallel.map(kinds.chunks(64).list(), some_kinds => {
-    var shrinker = Shrinker(plan)
-    some_kinds.map(kind => {
-      promotions = keys.promotions(kind.key, kind.first)
-      example = shrinker.shrink(sale, plan, promotions, carts[kind.note.cart])
-      Loss { promotions, carts: kind.carts, lost: Rupees.units(kind.paise), example }
-    })
-  })
-
-  var losses = List<Loss>()
-  losses.reserve_exact(kinds.size)
-  for part in take parts { losses.append(part) }
-  losses
 }
 
 fn amount_of(paise: i128) -> Amount fails SumTooLarge {
