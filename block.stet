@@ -6,6 +6,9 @@
 // A lane only gets a cart whose full price is within lane_limit, and amounts only shrink from
 // there. So the sums and differences of rows never wrap, and use +% and -% to go without guards.
 
+import masks
+import cpu/simd
+
 import ./baskets { Basket, Baskets, Charge }
 import ./batch { Usage }
 import ./pages { Page, look_up, page_size }
@@ -20,9 +23,12 @@ pub type Lane = Int where 0 <= it < lane_count
 // page that cover it. Nothing covers a shorter cart's lane after its last line.
 data Lines { left: Row = zeros, category: Row = zeros, covering: Row = zeros }
 
-// What the lanes have given for one promotion. The number of carts is in the high bits, and the
-// paise are in the low ones. Lanes take turns among the sums, so that one needn't wait for another.
-type Given = [u64; 4]
+// What the lanes have given for each of a page's promotions. The number of carts is in the high
+// bits, and the paise are in the low ones. Lanes take turns among a promotion's sums, so that one
+// needn't wait for another.
+type Given = [u64; page_size * turns]
+
+const turns = 8
 
 // That's enough for a batch, whose places are u16s.
 const paise_bits = 47
@@ -46,7 +52,7 @@ pub type Block {
   pub readonly total: Row = zeros,
   pub readonly cost: Row = zeros,
 
-  given: List<[Given; page_size]>,
+  given: List<Given>,
 }
 
 pub fn Block.new(sale: Sale, plan: Plan) -> Block {
@@ -54,7 +60,7 @@ pub fn Block.new(sale: Sale, plan: Plan) -> Block {
     allowed: List.filled(2 * plan.words, zeros),
     applied: List.filled(2 * plan.words, zeros),
     fee: for_lanes(sale.delivery_fee.units),
-    given: List.filled(plan.pages.size, [[u64(0); 4]; page_size]),
+    given: List.filled(plan.pages.size, [u64(0); page_size * turns]),
   }
 }
 
@@ -68,7 +74,7 @@ pub inline fn Block.applied_in(self, word: Size) -> [u64; lane_count] {
 
 // It counts all of the carts that the block has priced.
 pub fn Block.usage_of(self, position: Size) -> Usage {
-  sums = @given[position / page_size][position % page_size]
+  sums = @given[position / page_size].chunk(position % page_size, turns)
   Usage {
     carts: Size(sums.sum(sum => sum >> paise_bits)),
     spent: sums.sum(sum => sum % (1 << paise_bits)),
@@ -79,14 +85,27 @@ pub fn Block.usage_of(self, position: Size) -> Usage {
 pub simd fn Block.load(edit self, batch: Baskets, baskets: [Basket], words: Size) {
   require 1 <= baskets.size <= lane_count
 
+  simd.enable_gathers()
   @size = baskets.size
   @lines.truncate(baskets[0].lines)
   @lines.grow_to(baskets[0].lines, Lines {})
   (@line_count, @full_price, @cost) = (zeros, zeros, zeros)
+  var next_line = zeros
   for lane, basket in baskets {
     (@places[lane], @line_count[lane]) = (basket.place, basket.lines)
     (@full_price[lane], @cost[lane]) = (basket.full_price, basket.cost)
-    load_lane(edit @lines[..basket.lines], lane, batch.charges[basket.first_line..][..basket.lines])
+    next_line[lane] = basket.first_line
+  }
+
+  // A shorter cart's lane gets the lines that follow its own, which nothing will cover.
+  for edit line in @lines {
+    last = u32(batch.charges.size - 1)
+    for lane in 0..lane_count {
+      charge = batch.charges[min(next_line[lane], last)]
+      (line.left[lane], line.category[lane]) = (charge.amount, charge.category)
+    }
+
+    for lane in 0..lane_count { next_line[lane] += 1 }
   }
 
   for word in 0..words {
@@ -95,14 +114,6 @@ pub simd fn Block.load(edit self, batch: Baskets, baskets: [Basket], words: Size
       offered = batch.offers[basket.place * words + word]
       (pages[0][lane], pages[1][lane]) = (u32.wrap(offered), u32(offered >> page_size))
     }
-  }
-}
-
-inline fn load_lane(edit lines: [Lines], lane: Lane, charges: [Charge]) {
-  require lines.size == charges.size
-
-  for at, charge in charges {
-    (lines[at].left[lane], lines[at].category[lane]) = (charge.amount, charge.category)
   }
 }
 
@@ -171,11 +182,7 @@ inline fn Block.open_on(edit self, page: Page, number: Size) -> Row {
   covered
 }
 
-inline fn is_any_set(row: Row) -> Bool {
-  var bits: u32 = 0
-  for lane in 0..lane_count { bits |= row[lane] }
-  bits != 0
-}
+inline fn is_any_set(row: Row) -> Bool { masks.bitmask_x32(lane => row[lane] != 0) != 0 }
 
 inline fn covered_spend(lines: [Lines], bit: Row) -> Row {
   var spend = zeros
@@ -242,14 +249,15 @@ inline fn exclude(edit allowed: Row, amount: Row, rivals: Row) {
   }
 }
 
-inline fn record(edit given: [Given; page_size], place: Row, amount: Row) {
-  var entries = [u64(0); lane_count]
+inline fn record(edit given: Given, place: Row, amount: Row) {
+  var entries = [u64(0); lane_count], sums = [u8(0); lane_count]
   for lane in 0..lane_count {
     entries[lane] = u64(amount[lane]) | (u64(min(amount[lane], 1)) << paise_bits)
   }
 
   for lane in 0..lane_count {
-    edit sum = given[Int(place[lane] & 31)][lane % 4]
-    sum = sum +% entries[lane]
+    sums[lane] = u8((place[lane] & 31) * turns + u32(lane % turns))
   }
+
+  for lane in 0..lane_count { given[sums[lane]] = given[sums[lane]] +% entries[lane] }
 }

@@ -100,18 +100,19 @@ pub inline fn groups_in<Note: Plain>(
   take_note: fn(edit Note, Size, Size),
 ) -> List<Group<Note>> fails SumTooLarge {
   empty = Group { note: blank }
-  expected = min(sheets.sum(sheet => sheet.entries.pile(pile).size), carts_per_pile)
+  parts = sheets.map(sheet => sheet.entries.pile(pile))
+  expected = min(parts.sum(part => part.size), carts_per_pile)
   var groups = List<Group<Note>>(), count: Size = 0
   var slots = slots_for(groups, expected)
   groups.reserve(expected)
   for number, sheet in sheets {
-    if sheets.get(number + 1) is some(next) { next.entries.prefetch(pile) }
-
-    for entries in sheet.entries.pile(pile).chunks(256) {
+    upcoming = parts[min(number + 2, parts.size - 1)]
+    for entries in parts[number].chunks(256) {
       groups.grow_to(count + entries.size, empty)
       if 2 * groups.size > slots.size { slots = slots_for(groups[..count], 2 * groups.size) }
 
-      for entry in entries {
+      for at, entry in entries {
+        upcoming.prefetch(at)
         Posting { key, paise, cart, lines } = sheet.read(entry)
 
         // Whether a key is new is hard to predict, so a group is made ready for it either way.

@@ -10,13 +10,20 @@ pub type Piles<Item: Plain> { pub readonly items: List<Item>, pub readonly start
 
 // Each pile keeps its items in the order that they're given.
 pub inline fn Piles.new(items: [Item], count: Size, pile_of: fn(Item) -> Size) -> Piles<Item> {
+  require count <= 1 << 16
+
   var starts = List<Size>.filled(count + 1, 0)
-  for item in items { starts[pile_of(item)] += 1 }
+  piles = items.map(item => {
+    pile = pile_of(item)
+    starts[pile] += 1
+    u16(pile)
+  })
+
   for pile in 1..starts.size { starts[pile] += starts[pile - 1] }
 
   var dealt = copy items
-  for item in reverse items {
-    edit start = starts[pile_of(item)]
+  for at, item in reverse items {
+    edit start = starts[piles[at]]
     start -= 1
     dealt[start] = item
   }
