@@ -1,5 +1,5 @@
 import ./sale { Item }
-import ./sets { members }
+import ./sets { SparseSets, members }
 
 const anyone = Promotion { name: "Ten off", benefit: :amount_off(10) }
 
@@ -7,8 +7,8 @@ test "a coupon's set has its own promotions and those that need no coupon" {
   ten = Promotion { ..anyone, coupon: "TEN" }
   promotions: List<Promotion> = [ten, anyone, Promotion { ..anyone, coupon: "MORE" }, ten]
   gate = Plan(Sale { items: [], promotions }).coupons
-  expect members([gate.sets[gate.names.number_of("TEN")]]) == [0, 1, 3]
-  expect members([gate.sets[gate.names.number_of("EXPIRED")]]) == [1]
+  expect members(gate.sets[gate.names.number_of("TEN")]) == [0, 1, 3]
+  expect members(gate.sets[gate.names.number_of("EXPIRED")]) == [1]
 }
 
 test "sets go on past their first word" {
@@ -20,8 +20,8 @@ test "sets go on past their first word" {
   novel = Item { name: "Novel", category: "books", price: 300, cost: 200 }
   plan = Plan(Sale { items: [novel], promotions })
   expect plan.words == 3
-  expect members(plan.categories.sets.chunk(plan.goods[0].category, 3)) == [63, 64, 139]
-  expect members(plan.rivals.chunk(63, 3)) == [63, 64, 139]
+  expect SparseSets(plan.categories.sets, 3).members(plan.goods[0].category) == [63, 64, 139]
+  expect SparseSets(plan.rivals, 3).members(63) == [63, 64, 139]
 }
 
 test "a minimum that's too large for a lane stays out of reach" {

@@ -16,17 +16,37 @@ pub inline fn extend_key(key: u64, word: u64) -> u64 {
   (key *% 0x9e37_79b9_7f4a_7c15).rotate_left(32) ^ word
 }
 
-// Returns the positions of a set's promotions, in order.
-pub inline fn members(set: [u64]) -> List<Size> {
-  var word: Size = 0, rest = set[0]
-  List.filled_by(set.sum(bits => bits.count_ones()), _ => {
-    while rest == 0 {
-      word += 1
-      rest = set[word]
-    }
-
-    position = word * word_bits + rest.trailing_zeros()
+// Returns the positions in a set of one word, in order.
+pub inline fn members(word: u64) -> List<Size> {
+  var rest = word
+  List.filled_by(word.count_ones(), _ => {
+    position = rest.trailing_zeros()
     rest &= rest - 1
     position
   })
+}
+
+// A table of sets, as lists of their members. A cart gets few promotions, so this stays small
+// however many the sale has.
+pub type SparseSets { positions: List<u32> = [], starts: List<Size> = [0] }
+
+pub fn SparseSets.new(sets: [u64], words: Size) -> SparseSets {
+  var sparse = SparseSets {}
+  for set in sets.chunks(words) {
+    for at, word in set {
+      var rest = word
+      while rest != 0 {
+        sparse.positions.push(u32(at * word_bits + rest.trailing_zeros()))
+        rest &= rest - 1
+      }
+    }
+
+    sparse.starts.push(sparse.positions.size)
+  }
+
+  sparse
+}
+
+pub fn SparseSets.members(self, number: Size) -> [u32] {
+  @positions[@starts[number]..@starts[number + 1]]
 }

@@ -10,7 +10,7 @@ import ./ledger { Entry, Journal, Sheet, pile_count_for }
 import ./plan { Plan }
 import ./rows { lane_count }
 import ./sale { Cart, Sale }
-import ./sets { extend_key, is_in_set, members }
+import ./sets { SparseSets, extend_key, is_in_set, members }
 import ./till { Till }
 
 // What one batch's carts come to.
@@ -37,7 +37,7 @@ pub fn Tally.new(sale: Sale, plan: Plan, carts: [Cart]) -> Tally fails BadCart {
     start = number * batch_size
     var books = Books(sale, plan, carts.chunk_up_to(number, batch_size), start)
     (spent, lost) = (Sheet(books.spent, start, pile_count), Sheet(books.lost, start, pile_count))
-    (take books.sums, spent, lost, take books.sets)
+    (take books.sums, spent, lost, SparseSets(books.sets, plan.words))
   })
 
   var tally = Tally { keys: Keys { words: plan.words, batch_size } }
@@ -56,6 +56,8 @@ type Books {
   sums: Sums = Sums {},
   spent: Journal = Journal(),
   lost: Journal = Journal(),
+
+  // Each cart's set of promotions, if a set has more than one word.
   sets: List<u64> = [],
 }
 
@@ -140,7 +142,7 @@ inline fn Sums.add(edit self, revenue: Int, cost: Int, usage: Usage) {
 
 // What the sheets' keys stand for. A set of one word is its own key. A longer one's key is only a
 // hash, so then each cart's set is kept too.
-pub type Keys { words: Size, batch_size: Size, sets_by_batch: List<List<u64>> = [] }
+pub type Keys { words: Size, batch_size: Size, sets_by_batch: List<SparseSets> = [] }
 
 // Whether two carts that have the same key got the same promotions.
 pub inline fn Keys.are_alike(self, cart: Size, other: Size) -> Bool {
@@ -149,13 +151,13 @@ pub inline fn Keys.are_alike(self, cart: Size, other: Size) -> Bool {
 
 // Returns the promotions that a cart with this key got.
 pub inline fn Keys.promotions(self, key: u64, cart: Size) -> List<Size> {
-  if @words == 1 { members([key]) } else { members(@set_of(cart)) }
+  if @words == 1 { members(key) } else { @set_of(cart).map(position => Size(position)) }
 }
 
 pub inline fn Keys.has(self, key: u64, cart: Size, promotion: Size) -> Bool {
-  if @words == 1 { is_in_set([key], promotion) } else { is_in_set(@set_of(cart), promotion) }
+  if @words == 1 { is_in_set([key], promotion) } else { @set_of(cart).has(u32(promotion)) }
 }
 
-fn Keys.set_of(self, cart: Size) -> [u64] {
-  @sets_by_batch[cart / @batch_size].chunk(cart % @batch_size, @words)
+fn Keys.set_of(self, cart: Size) -> [u32] {
+  @sets_by_batch[cart / @batch_size].members(cart % @batch_size)
 }

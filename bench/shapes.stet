@@ -20,6 +20,7 @@ fn main() {
     Sale { ..sale, promotions: sale.promotions.repeat(17) },
     carts[..10_000],
   )
+  time("20,000 coupons", 3, Sale { ..sale, promotions: sale.promotions + vouchers(20_000) }, carts)
   time("a million items", 3, Sale { ..sale, items: sale.items.repeat(50) }, carts)
   time("every cart loses", 3, Sale { ..sale, delivery_cost: 1_000_000 }, carts)
   time("carts over a crore", 3, sale, carts.map(cart => in_bulk(cart)))
@@ -28,6 +29,14 @@ fn main() {
   lines = List.filled_by(1_000_000, at => Line { item: at % 2 })
   pins = Item { name: "Pin", category: "stationery", price: 1, cost: 0.50 }
   time("a million lines", 3, Sale { ..sale, items: [pins, pins] }, [Cart { lines }])
+}
+
+fn vouchers(count: Size) -> List<Promotion> {
+  List.filled_by(count, at => Promotion {
+    name: "Voucher",
+    benefit: :amount_off(100),
+    coupon: "GIFT{at}",
+  })
 }
 
 fn in_bulk(cart: Cart) -> Cart {

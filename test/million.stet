@@ -27,8 +27,15 @@ fn main() {
   carts = drafts.carts(1_000_000)
   compare(draft, carts)
 
+  // Carts that are too large for a lane share their combinations with those that aren't.
+  var mixed = copy carts[..50_000]
+  for at in 0..mixed.size by 7 { mixed[at].lines[0].quantity = 100_000 }
+  compare(draft, mixed)
+
   // With over 64 promotions, the sets of them take several words.
-  compare(Sale { ..draft, promotions: draft.promotions.repeat(3) }, carts[..50_000])
+  tripled = Sale { ..draft, promotions: draft.promotions.repeat(3) }
+  compare(tripled, carts[..50_000])
+  compare(tripled, mixed)
 }
 
 fn compare(sale: Sale, carts: [Cart]) {
