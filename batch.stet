@@ -80,7 +80,8 @@ pub inline fn price_batch(
 fn alike_together(batch: Baskets, words: Size) -> List<Basket> {
   var piles = Piles<Basket>.new(batch.baskets, (long_cart + 1) * ranks_per_length, basket => {
     offered = batch.offers[basket.place * words]
-    busyness = (3 * u32.wrap(offered).count_ones() + offered.count_ones()) % ranks_per_length
+    (first_page, second_page) = (u32.wrap(offered).count_ones(), (offered >> 32).count_ones())
+    busyness = (4 * first_page + second_page) % ranks_per_length
     (long_cart - min(Int(basket.lines), long_cart)) * ranks_per_length + busyness
   })
 

@@ -9,15 +9,13 @@
 import masks
 import cpu/simd
 
-import ./baskets { Basket, Baskets, Charge }
+import ./baskets { Basket, Baskets }
 import ./batch { Usage }
 import ./pages { Page, look_up, page_size }
 import ./plan { Plan, for_lanes }
 import ./pricing { hundred_percent }
-import ./rows { Fraction, Row, lane_count, lane_limit, zeros }
+import ./rows { Fraction, Row, lane_count, zeros }
 import ./sale { Sale }
-
-pub type Lane = Int where 0 <= it < lane_count
 
 // One line of each cart: what's left to pay on it, its category, and the promotions on the current
 // page that cover it. Nothing covers a shorter cart's lane after its last line.
@@ -30,7 +28,7 @@ type Given = [u64; page_size * turns]
 
 const turns = 8
 
-// That's enough for a batch, whose places are u16s.
+// Both parts of a sum have room for 2^16 carts, which is more than a batch has.
 const paise_bits = 47
 
 pub type Block {
@@ -72,7 +70,7 @@ pub inline fn Block.applied_in(self, word: Size) -> [u64; lane_count] {
   sets
 }
 
-// It counts all of the carts that the block has priced.
+// Returns a promotion's usage by all of the carts that the block has priced.
 pub fn Block.usage_of(self, position: Size) -> Usage {
   sums = @given[position / page_size].chunk(position % page_size, turns)
   Usage {

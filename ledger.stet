@@ -4,8 +4,6 @@
 // the cache. So the carts are dealt into piles by a hash of their combination, and each pile is
 // added up by itself.
 
-import hint
-
 import ./piles { Piles }
 import ./report { SumTooLarge }
 
@@ -66,7 +64,6 @@ inline fn Sheet.read(self, entry: Entry) -> Posting {
   }
 
   if entry.lines == see_large {
-    hint.cold_path()
     (posting.paise, posting.lines) = (@large[entry.paise].paise, @large[entry.paise].lines)
   }
 

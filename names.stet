@@ -3,8 +3,6 @@
 // Each cart looks up a name or two. A Map would branch on each name's length, which the processor
 // can't predict, so the names of the usual lengths are also kept as two numbers each.
 
-import hint
-
 const shortest = 4
 const longest = 16
 
@@ -38,13 +36,8 @@ pub fn Names.count(self) -> Size { @numbers.size }
 
 // Returns 0 for a name that isn't one of these.
 pub inline fn Names.number_of(self, name: Str) -> u32 {
-  spelling = Spelling.of(name.bytes) else return @number_in_map(name)
+  spelling = Spelling.of(name.bytes) else { return @numbers.get(name) else 0 }
   @slots[slot_for(@slots, spelling)].number
-}
-
-fn Names.number_in_map(self, name: Str) -> u32 {
-  hint.no_inline()
-  @numbers.get(name) else 0
 }
 
 inline fn Spelling.of(name: [u8]) -> Spelling? {

@@ -63,6 +63,8 @@ pub fn run(sale: Sale, carts: [Cart]) -> Report fails BadCart | SumTooLarge {
 
   overall = by_promotion.remove(0)
 
+  // Each list starts with a step that only one core can do, so the two are made side by side. The
+  // sheets are handed over, so that they're freed before the lists need the memory.
   var spent = tally.spent.take(), lost = tally.lost.take()
   (combinations, losses) = parallel.both_complete(
     () => combinations_of(
