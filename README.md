@@ -67,15 +67,23 @@ A cart sells below cost if it pays less than its items and its delivery cost the
 
 ## Speed
 
-bench/main.stet times the demo's million carts. On an AMD EPYC with AVX-512:
+bench/main.stet times 20 drafts of a sale with 60 promotions, over the same million carts. Each report has about 440,000 combinations, and 7,000 to 62,000 kinds of loss. On a shared Intel Xeon with AVX-512, counting the time to free each report:
 
 | | One core | Four cores |
 |-|-:|-:|
-| `price` on each cart | 530 ms | |
-| `totals` | 91 ms | 24 ms |
-| `run` | 110 ms | 32 ms |
+| `run`, for each draft | 150 ms | 65 ms |
+| `totals` | 70 ms | 27 ms |
 
-A lane holds a cart of up to one crore rupees. A larger one is priced by `price`, and is just as exact.
+Its memory peaks at about 400 MB, of which 265 MB is the caller's carts and sales. bench/shapes.stet times tiny and unusual inputs.
+
+A lane holds a cart of up to one crore rupees and 4,096 lines. A larger one is priced by itself, at the *till*, and is just as exact.
+
+`run` takes these steps, each on every core:
+
+1. The sale becomes tables of numbers (plan.stet), and each batch of carts becomes compact baskets (baskets.stet).
+2. Baskets that are alike go through the promotions 32 at a time (batch.stet, block.stet), and what each got is written down (tally.stet).
+3. Those entries are added up by combination (ledger.stet), and sorted (ranking.stet).
+4. The till (till.stet) finds where each budget ran out (budgets.stet), and shrinks the examples (losses.stet, examples.stet).
 
 ## What's proved and what's tested
 
@@ -86,9 +94,12 @@ Proved of `price`, for every sale and cart:
 - No promotion applies twice or gives more than its cap, and the cart's discount keeps to the cart cap.
 - It never panics, and fails only for the two reasons above.
 
-Every example that `run` reports sells below cost by `price`, with exactly the promotions listed. That's checked on every call, as the cart is shrunk, and it's proved that no example skips the check.
+Nothing is proved of `totals` and `run`, which price carts in the lanes and at the till, and not by `price`. The tests compare `run` with a plain version (plain_report.stet), down to the order of ties and the examples chosen. That version checks each example by `price` as it shrinks it, and it's proved that none of its examples skips the check.
 
 Only tested, against a separate slow model on made-up sales:
 - Which promotions a cart gets, how much each gives, and which lines it falls on.
-- That the lanes give the same totals and promotions, so the rules above are only tested for `totals` and `run`. test/million.stet also compares the lanes with `price` on a million carts.
+- That the lanes and the till give the same totals and promotions, so the rules above are only tested for `totals` and `run`.
+- That every example that `run` reports sells below cost, with exactly the promotions listed. `run` also checks that at the till on every call.
 - The report's sums, where budgets run out, that no kind of loss is missed, and that examples can't shrink further.
+
+test/million.stet also checks the totals, the report and its examples against `price`, on a million carts of the demo and of a draft.
