@@ -2,6 +2,13 @@
 
 must not panic
 
+part proofs/pricing
+
+import ./rules {
+  applied_by, can_price, covers_a_line, covers_line, delivery_at, discount_at, fee, full_cost,
+  full_price, gift, has_known_items, is_excluded, is_offered, left_at, line_price, shared_among,
+  spend_on, total_of,
+}
 import ./sale { Amount, Cart, Line, Promotion, Rupees, Sale }
 import ./shares { Paise, fraction_of, share_out }
 
@@ -48,6 +55,8 @@ pub fn Receipt.promotions(self) -> List<Size> { @savings.map(saving => saving.pr
 // Prices one cart.
 pub fn price(sale: Sale, cart: Cart) -> Receipt fails CartProblem {
   claim succeeds == can_price(sale, cart)
+  claim if succeeds { is_receipt_of(sale, cart, result) }
+  claim if succeeds { are_earned(sale, cart, result.savings) }
   claim if succeeds {
     adds_up(sale, cart, result) and is_never_negative(sale, cart, result)
   }
@@ -69,6 +78,17 @@ pub fn price(sale: Sale, cart: Cart) -> Receipt fails CartProblem {
     invariant every saving in savings { saving.promotion < position }
     invariant keeps_exclusions(sale, savings) and keeps_caps(sale, savings)
     invariant if sale.cart_cap is some(cap) { discount <= cap.units }
+    invariant every at, amount in left { amount == left_at(sale, cart, position, at) }
+    invariant discount == discount_at(sale, cart, position)
+    invariant delivery == delivery_at(sale, cart, position)
+    invariant lists_gifts(sale, cart, position, savings) and are_earned(sale, cart, savings)
+
+    proof if rules.off_items(sale, cart, position) == 0 {
+      rules.leaves_lines_alone(sale, cart, position)
+    }
+
+    proof conditions_agree(sale, cart, position, savings)
+    proof unfold gift(sale, cart, position)
 
     if not promotion.is_offered_to(cart) { continue }
     if not cart.lines.any(line => promotion.covers(sale.items[line.item])) { continue }
@@ -76,12 +96,15 @@ pub fn price(sale: Sale, cart: Cart) -> Receipt fails CartProblem {
 
     covered = covered_amounts(sale, cart, promotion, left)
     spend = covered.sum()
+    proof sums_to_spend(sale, cart, position, covered, covered.size)
     if spend < promotion.min_spend.units { continue }
 
     var amount = promotion_worth(promotion, spend, delivery)
     if promotion.benefit is not :free_delivery and sale.cart_cap is some(cap) {
       amount = min(amount, cap.units - discount)
     }
+
+    prove amount == gift(sale, cart, position)
 
     // A promotion that gives nothing hasn't applied, so it excludes no other.
     if amount == 0 { continue }
@@ -90,6 +113,12 @@ pub fn price(sale: Sale, cart: Cart) -> Receipt fails CartProblem {
       delivery -= amount
     } else {
       subtract(edit left, share_out(amount, covered))
+      prove every at, rest in left { rest == left_at(sale, cart, position + 1, at) } by {
+        rules.takes_its_share(sale, cart, position, at)
+        sums_to_spend(sale, cart, position, covered, at)
+        sums_to_spend(sale, cart, position, covered, at + 1)
+      }
+
       discount += amount
     }
 
@@ -119,7 +148,9 @@ fn list_prices(sale: Sale, cart: Cart) -> Listed fails CartProblem {
 
   claim if succeeds { result.subtotal == result.lines.sum() }
   claim if succeeds { result.subtotal + result.delivery == full_price(sale, cart) }
-  claim if succeeds { result.cost == full_cost(sale, cart) }
+  claim if succeeds {
+    result.cost == full_cost(sale, cart) and result.delivery == fee(sale, cart)
+  }
 
   is_delivered = not cart.lines.is_empty()
   delivery: Paise = if is_delivered { sale.delivery_fee.units } else { 0 }
@@ -141,7 +172,9 @@ fn list_prices(sale: Sale, cart: Cart) -> Listed fails CartProblem {
 fn covered_amounts(sale: Sale, cart: Cart, promotion: Promotion, left: [Paise]) -> List<Paise> {
   proved require left.size == cart.lines.size and has_known_items(sale, cart)
   claim result.size == left.size and result.sum() <= left.sum()
-  claim every at, amount in result { amount <= left[at] }
+  claim every at, amount in result {
+    amount == if promotion.covers(sale.items[cart.lines[at].item]) { left[at] } else { 0 }
+  }
 
   var covered = copy left
   for at, line in cart.lines {
@@ -180,35 +213,39 @@ fn differences(listed: [Paise], left: [Paise]) -> List<Amount> {
   amounts
 }
 
-// The claims above are written in terms of these definitions.
+// The claims above are written in terms of rules.stet, and of these definitions.
 
-spec fn has_known_items(sale: Sale, cart: Cart) -> Bool {
-  every line in cart.lines { line.item < sale.items.size }
+// Every number on the receipt is the one that the rules give.
+pub spec fn is_receipt_of(sale: Sale, cart: Cart, receipt: Receipt) -> Bool {
+  end = sale.promotions.size
+  receipt.subtotal.units == full_price(sale, cart) - fee(sale, cart)
+    and receipt.discount.units == discount_at(sale, cart, end)
+    and receipt.delivery.units == delivery_at(sale, cart, end)
+    and receipt.total.units == total_of(sale, cart)
+    and receipt.cost.units == full_cost(sale, cart)
+    and lists_gifts(sale, cart, end, receipt.savings)
+    and receipt.item_discounts.size == cart.lines.size
+    and every at, discount in receipt.item_discounts {
+      discount.units == line_price(sale, cart.lines[at]) - left_at(sale, cart, end, at)
+    }
 }
 
-spec fn line_price(sale: Sale, line: Line) -> Int {
-  if sale.items.get(line.item) is some(item) { item.price.units * line.quantity } else { 0 }
+// The savings are of just the promotions that applied before this turn, with what each gave.
+pub spec fn lists_gifts(sale: Sale, cart: Cart, turn: Int, savings: [Saving]) -> Bool {
+  applied = applied_by(sale, cart, turn)
+  savings.size == applied.size and every at, saving in savings {
+    saving.promotion == applied[at] and saving.amount.units == gift(sale, cart, saving.promotion)
+  }
 }
 
-spec fn line_cost(sale: Sale, line: Line) -> Int {
-  if sale.items.get(line.item) is some(item) { item.cost.units * line.quantity } else { 0 }
-}
-
-// What the shopper would pay with no promotions, in paise.
-pub spec fn full_price(sale: Sale, cart: Cart) -> Int {
-  fee = if cart.lines.is_empty() { 0 } else { sale.delivery_fee.units }
-  fee + cart.lines.sum(line => line_price(sale, line))
-}
-
-pub spec fn full_cost(sale: Sale, cart: Cart) -> Int {
-  delivery = if cart.lines.is_empty() { 0 } else { sale.delivery_cost.units }
-  delivery + cart.lines.sum(line => line_cost(sale, line))
-}
-
-spec fn can_price(sale: Sale, cart: Cart) -> Bool {
-  has_known_items(sale, cart)
-    and full_price(sale, cart) <= Int.max_value()
-    and full_cost(sale, cart) <= Int.max_value()
+// The shop gives nothing to a shopper who lacks the coupon or the card, or who bought less than the
+// minimum spend.
+spec fn are_earned(sale: Sale, cart: Cart, savings: [Saving]) -> Bool {
+  every saving in savings {
+    sale.promotions.get(saving.promotion) is some(promotion)
+      and is_offered(sale, cart, saving.promotion)
+      and promotion.min_spend.units <= full_price(sale, cart) - fee(sale, cart)
+  }
 }
 
 spec fn adds_up(sale: Sale, cart: Cart, receipt: Receipt) -> Bool {

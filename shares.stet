@@ -1,12 +1,14 @@
 // Takes fractions of amounts in paise, and shares a discount among a cart's lines.
 
+import ./rules { portion }
+
 pub type Paise = Int where it >= 0
 
 // Returns amount * part / whole, rounded down.
 pub fn fraction_of(amount: Paise, part: Int, whole: Int) -> Paise {
   require 0 <= part <= whole, whole > 0
   claim result * whole <= amount * part < (result + 1) * whole
-  claim result <= amount
+  claim result <= amount and result == portion(amount, part, whole)
 
   amount.mul_div(part, whole, :floor) else never
 }
@@ -21,6 +23,8 @@ pub fn share_out(discount: Paise, amounts: [Paise]) -> List<Paise> {
     is_within_a_paisa(share, amounts[at] * discount, amounts.sum())
   }
 
+  claim every at, share in result { share == share_of(discount, amounts, at) }
+
   whole = amounts.sum()
   var shares = List<Paise>(), so_far = 0, given = 0
   for at, amount in amounts {
@@ -30,6 +34,9 @@ pub fn share_out(discount: Paise, amounts: [Paise]) -> List<Paise> {
     invariant every line, share in shares {
       is_within_a_paisa(share, amounts[line] * discount, whole)
     }
+
+    invariant given == portion(so_far, discount, whole)
+    invariant every line, share in shares { share == share_of(discount, amounts, line) }
 
     so_far += amount
     due = fraction_of(so_far, discount, whole)
@@ -42,4 +49,11 @@ pub fn share_out(discount: Paise, amounts: [Paise]) -> List<Paise> {
 
 spec fn is_within_a_paisa(share: Int, numerator: Int, denominator: Int) -> Bool {
   (share - 1) * denominator < numerator < (share + 1) * denominator
+}
+
+spec fn share_of(discount: Int, amounts: [Paise], at: Int) -> Int {
+  require 0 <= at < amounts.size
+
+  portion(amounts[..at + 1].sum(), discount, amounts.sum())
+    - portion(amounts[..at].sum(), discount, amounts.sum())
 }

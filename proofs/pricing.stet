@@ -1,0 +1,37 @@
+// Ties the plain calculation's tests and sums to the rules.
+
+part of pricing
+
+proof fn conditions_agree(sale: Sale, cart: Cart, turn: Size, savings: [Saving]) {
+  require turn < sale.promotions.size, has_known_items(sale, cart)
+  require lists_gifts(sale, cart, turn, savings),
+    every saving in savings { saving.promotion < turn }
+
+  spec promotion = sale.promotions[turn]
+  claim is_offered(sale, cart, turn) == promotion.is_offered_to(cart)
+  claim covers_a_line(sale, cart, turn)
+    == cart.lines.any(line => promotion.covers(sale.items[line.item]))
+  claim is_excluded(sale, cart, turn, turn)
+    == savings.any(saving => promotion.excludes(sale.promotions[saving.promotion]))
+
+  rules.applied_are_the_givers(sale, cart, turn)
+  unfold is_excluded(sale, cart, turn, turn)
+  prove every at, line in cart.lines {
+    covers_line(sale, cart, turn, at) == promotion.covers(sale.items[line.item])
+  }
+
+  prove every earlier in 0..turn {
+    rules.are_rivals(sale, earlier, turn) == promotion.excludes(sale.promotions[earlier])
+  }
+}
+
+proof fn sums_to_spend(sale: Sale, cart: Cart, turn: Int, covered: [Paise], count: Int) {
+  require 0 <= count <= covered.size
+  require every at, amount in covered {
+    amount == if covers_line(sale, cart, turn, at) { left_at(sale, cart, turn, at) } else { 0 }
+  }
+
+  claim covered[..count].sum() == spend_on(sale, cart, turn, count)
+
+  if count > 0 { sums_to_spend(sale, cart, turn, covered, count - 1) }
+}

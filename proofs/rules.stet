@@ -1,0 +1,165 @@
+// What follows from the rules, for the proofs of the three ways to price a cart.
+
+part of rules
+
+// What's left on the first `count` lines, covered or not.
+pub spec fn left_on(sale: Sale, cart: Cart, turn: Int, count: Int) -> Int {
+  if count <= 0 { return 0 }
+  left_on(sale, cart, turn, count - 1) + left_at(sale, cart, turn, count - 1)
+}
+
+// Nothing has gone negative or over the cart's cap, and the lines add up.
+pub spec fn is_in_bounds(sale: Sale, cart: Cart, turn: Int) -> Bool {
+  discount = discount_at(sale, cart, turn)
+  subtotal = full_price(sale, cart) - fee(sale, cart)
+  (every at, line in cart.lines { 0 <= left_at(sale, cart, turn, at) <= line_price(sale, line) })
+    and left_on(sale, cart, turn, cart.lines.size) + discount == subtotal
+    and 0 <= delivery_at(sale, cart, turn) <= fee(sale, cart)
+    and 0 <= discount <= subtotal
+    and if sale.cart_cap is some(cap) { discount <= cap.units }
+}
+
+pub proof fn stays_in_bounds(sale: Sale, cart: Cart, turn: Int) {
+  require turn >= 0
+  decreases turn
+  claim is_in_bounds(sale, cart, turn)
+
+  if turn == 0 {
+    starts_at_list_prices(sale, cart, cart.lines.size)
+    prove every at, line in cart.lines { left_at(sale, cart, 0, at) == line_price(sale, line) >= 0 }
+  } else {
+    stays_in_bounds(sale, cart, turn - 1)
+    turn_keeps_bounds(sale, cart, turn - 1)
+  }
+}
+
+proof fn starts_at_list_prices(sale: Sale, cart: Cart, count: Int) {
+  require 0 <= count <= cart.lines.size
+  claim left_on(sale, cart, 0, count) == cart.lines[..count].sum(line => line_price(sale, line))
+
+  if count > 0 {
+    starts_at_list_prices(sale, cart, count - 1)
+    unfold left_at(sale, cart, 0, count - 1)
+  }
+}
+
+proof fn turn_keeps_bounds(sale: Sale, cart: Cart, turn: Int) {
+  require turn >= 0, is_in_bounds(sale, cart, turn)
+  claim is_in_bounds(sale, cart, turn + 1)
+
+  size = cart.lines.size
+  gift_is_affordable(sale, cart, turn)
+  spend_is_part(sale, cart, turn, 0, size)
+  shares_add_up(sale, cart, turn, size)
+  portion_ends(off_items(sale, cart, turn), spend_on(sale, cart, turn, size))
+  prove every at in 0..size {
+    0 <= left_at(sale, cart, turn + 1, at) <= left_at(sale, cart, turn, at)
+  } by {
+    takes_its_share(sale, cart, turn, at)
+    spend_is_part(sale, cart, turn, at, at + 1)
+    portion_grows(
+      spend_on(sale, cart, turn, at),
+      spend_on(sale, cart, turn, at + 1),
+      off_items(sale, cart, turn),
+      spend_on(sale, cart, turn, size),
+    )
+  }
+}
+
+proof fn gift_is_affordable(sale: Sale, cart: Cart, turn: Int) {
+  require is_in_bounds(sale, cart, turn)
+  claim 0 <= off_items(sale, cart, turn) <= spend_on(sale, cart, turn, cart.lines.size)
+  claim 0 <= gift(sale, cart, turn) - off_items(sale, cart, turn) <= delivery_at(sale, cart, turn)
+
+  spend_is_part(sale, cart, turn, 0, cart.lines.size)
+  unfold gift(sale, cart, turn)
+}
+
+proof fn spend_is_part(sale: Sale, cart: Cart, turn: Int, fewer: Int, count: Int) {
+  require 0 <= fewer <= count <= cart.lines.size
+  require every at in 0..cart.lines.size { left_at(sale, cart, turn, at) >= 0 }
+  decreases count
+  claim 0 <= spend_on(sale, cart, turn, fewer) <= spend_on(sale, cart, turn, count)
+  claim spend_on(sale, cart, turn, count) <= left_on(sale, cart, turn, count)
+
+  if count > 0 {
+    spend_is_part(sale, cart, turn, min(fewer, count - 1), count - 1)
+  }
+}
+
+proof fn shares_add_up(sale: Sale, cart: Cart, turn: Int, count: Int) {
+  require turn >= 0, 0 <= count <= cart.lines.size
+  claim left_on(sale, cart, turn + 1, count)
+    == left_on(sale, cart, turn, count) - shared_among(sale, cart, turn, count)
+
+  if count > 0 {
+    shares_add_up(sale, cart, turn, count - 1)
+    takes_its_share(sale, cart, turn, count - 1)
+  }
+}
+
+// This holds past the cart's last line too, where nothing is left.
+pub proof fn takes_its_share(sale: Sale, cart: Cart, turn: Int, at: Int) {
+  require turn >= 0, at >= 0
+  claim left_at(sale, cart, turn, at) - left_at(sale, cart, turn + 1, at)
+    == shared_among(sale, cart, turn, at + 1) - shared_among(sale, cart, turn, at)
+
+  unfold left_at(sale, cart, turn + 1, at)
+  if at >= cart.lines.size { unfold left_at(sale, cart, turn, at) }
+}
+
+pub proof fn portion_ends(part: Int, whole: Int) {
+  require 0 <= part <= whole
+  claim portion(0, part, whole) == 0 and portion(whole, part, whole) == part
+}
+
+pub proof fn portion_grows(less: Int, more: Int, part: Int, whole: Int) {
+  require 0 <= less <= more, 0 <= part <= whole
+  claim 0 <= portion(more, part, whole) - portion(less, part, whole) <= more - less
+}
+
+pub proof fn gift_is_in_bounds(sale: Sale, cart: Cart, turn: Int) {
+  require turn >= 0
+  claim 0 <= off_items(sale, cart, turn) <= spend_on(sale, cart, turn, cart.lines.size)
+  claim 0 <= gift(sale, cart, turn) - off_items(sale, cart, turn) <= delivery_at(sale, cart, turn)
+
+  stays_in_bounds(sale, cart, turn)
+  gift_is_affordable(sale, cart, turn)
+}
+
+pub proof fn applied_are_the_givers(sale: Sale, cart: Cart, turn: Int) {
+  spec applied = applied_by(sale, cart, turn)
+  claim every position in applied { 0 <= position < turn and gift(sale, cart, position) > 0 }
+  claim every position in 0..turn { applied.has(position) == (gift(sale, cart, position) > 0) }
+  claim every later in 0..applied.size {
+    every earlier in 0..later { applied[earlier] < applied[later] }
+  }
+
+  if turn > 0 { applied_are_the_givers(sale, cart, turn - 1) }
+}
+
+// Promotions that give nothing can be passed over.
+pub proof fn idle_turns(sale: Sale, cart: Cart, start: Int, end: Int) {
+  require 0 <= start <= end, every turn in start..end { gift(sale, cart, turn) == 0 }
+  decreases end
+  claim discount_at(sale, cart, end) == discount_at(sale, cart, start)
+  claim delivery_at(sale, cart, end) == delivery_at(sale, cart, start)
+  claim applied_by(sale, cart, end) == applied_by(sale, cart, start)
+  claim every at in 0..cart.lines.size {
+    left_at(sale, cart, end, at) == left_at(sale, cart, start, at)
+  }
+
+  if start < end {
+    idle_turns(sale, cart, start, end - 1)
+    leaves_lines_alone(sale, cart, end - 1)
+  }
+}
+
+pub proof fn leaves_lines_alone(sale: Sale, cart: Cart, turn: Int) {
+  require turn >= 0, off_items(sale, cart, turn) == 0
+  claim every at in 0..cart.lines.size {
+    left_at(sale, cart, turn + 1, at) == left_at(sale, cart, turn, at)
+  } by {
+    takes_its_share(sale, cart, turn, at)
+  }
+}
