@@ -1,5 +1,7 @@
 // Exact fractions in vector lanes, which have no integer division.
 
+import ./rules { portion }
+
 // This fills two to four vectors, so the processor has other work while one waits for a result.
 pub const lane_count = 32
 
@@ -13,11 +15,21 @@ pub const zeros: Row = [0; lane_count]
 pub const lane_limit = 1_000_000_000
 
 // Stands for part / whole, where part <= whole <= lane_limit. The ratio is that in units of 2^-31.
-// It's never too high, and is at most about two units too low.
 pub data Fraction { part: u32, whole: u32, ratio: u32 }
+
+// The ratio is never too high, and is at most 2.1 units too low.
+pub spec fn is_ratio_of(ratio: Int, part: Int, whole: Int) -> Bool {
+  opaque
+
+  shortfall = part * (1 << 31) - ratio * whole
+  part <= whole and 1 <= whole <= lane_limit and 0 <= 10 * shortfall <= 21 * whole
+}
 
 // A whole of 0 gives the fraction 0, so that an idle lane needs no branch.
 pub inline fn Fraction.new(part: u32, whole: u32) -> Fraction {
+  claim result.part == part and result.whole == max(whole, 1)
+  claim if part <= whole <= lane_limit { is_ratio_of(result.ratio, part, result.whole) }
+
   divisor = max(whole, 1)
 
   // Scaling by one less than 2^31 takes off more than the floats' rounding can add.
@@ -27,9 +39,32 @@ pub inline fn Fraction.new(part: u32, whole: u32) -> Fraction {
 
 // Returns this fraction of an amount of at most lane_limit, rounded down.
 pub inline fn Fraction.of(self, amount: u32) -> u32 {
+  spec is_in_range = amount <= lane_limit and is_ratio_of(@ratio, @part, @whole)
+  claim if is_in_range { result == portion(amount, @part, @whole) }
+
   // The guess is right or one too low. So the remainder is under twice the whole, and comes out
   // exactly even though the products wrap.
   guess = u32.wrap((u64(amount <<% 1) * u64(@ratio)) >> 32)
   remainder = amount *% @part -% guess *% @whole
+  proof if is_in_range {
+    prove guess == Int(amount) * @ratio / (1 << 31)
+    guess_is_close(amount, @part, @whole, @ratio, guess)
+    prove remainder == Int(amount) * @part - Int(guess) * @whole
+  }
+
   if remainder >= @whole { guess +% 1 } else { guess }
+}
+
+proof fn guess_is_close(amount: Int, part: Int, whole: Int, ratio: Int, guess: Int) {
+  require 0 <= amount <= lane_limit, ratio >= 0, is_ratio_of(ratio, part, whole)
+  require guess == amount * ratio / (1 << 31)
+  claim 0 <= amount * part - guess * whole < 2 * whole
+  claim guess <= amount
+
+  unfold is_ratio_of(ratio, part, whole)
+  shortfall = part * (1 << 31) - ratio * whole
+  dropped = amount * ratio - guess * (1 << 31)
+  prove 0 <= amount * shortfall <= lane_limit * shortfall
+  prove 0 <= dropped * whole < (1 << 31) * whole
+  prove (amount * part - guess * whole) * (1 << 31) == amount * shortfall + dropped * whole
 }
