@@ -3,8 +3,63 @@
 
 pub const word_bits = 64
 
+pub spec fn set_has(set: [u64], position: Int) -> Bool {
+  position >= 0 and has_bit(set.get(position / word_bits) else 0, position % word_bits)
+}
+
+// The same, for the set that has this number in a table.
+pub spec fn table_has(sets: [u64], words: Int, number: Int, position: Int) -> Bool {
+  position >= 0
+    and has_bit(table_word(sets, words, number, position / word_bits), position % word_bits)
+}
+
+pub spec fn table_word(sets: [u64], words: Int, number: Int, word: Int) -> u64 {
+  sets.get(number * words + word) else 0
+}
+
+// Whether two tables are the same, but for one set.
+pub spec fn differ_only_in(before: [u64], after: [u64], words: Int, number: Int) -> Bool {
+  before.size == after.size and every at, word in after {
+    number * words <= at < number * words + words or word == before[at]
+  }
+}
+
+pub proof fn keeps_other_sets(before: [u64], after: [u64], words: Int, number: Int) {
+  require words >= 0, differ_only_in(before, after, words, number)
+  claim every other: Size {
+    every word in 0..words {
+      other == number
+        or table_word(after, words, other, word) == table_word(before, words, other, word)
+    }
+  } by {
+    scaling_keeps_order(other, number, words)
+  }
+}
+
 pub fn add_to_set(edit set: [u64], position: Size) {
+  claim every other in 0..set.size * word_bits {
+    set_has(set, other) == (other == position or set_has(old set, other))
+  }
+
+  proof set_bit_if(set.get(position / word_bits) else 0, position % word_bits, true)
   set[position / word_bits] |= u64(1) << (position % word_bits)
+}
+
+pub fn add_to_table(edit sets: [u64], words: Size, number: Size, position: Size) {
+  claim every set: Size {
+    every other in 0..words * word_bits {
+      table_has(sets, words, set, other)
+        == ((set == number and other == position) or table_has(old sets, words, set, other))
+    }
+  }
+
+  add_to_set(edit sets.chunk(number, words), position)
+  proof keeps_other_sets(old sets, sets, words, number)
+  prove every other in 0..words * word_bits {
+    table_has(sets, words, number, other) == set_has(sets.chunk(number, words), other)
+      and table_has(old sets, words, number, other)
+        == set_has((old sets).chunk(number, words), other)
+  }
 }
 
 pub inline fn is_in_set(set: [u64], position: Size) -> Bool {
