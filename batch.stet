@@ -48,6 +48,8 @@ pub inline fn price_batch(
   start: Size,
   on_priced: fn(Priced),
 ) -> List<Usage> fails BadCart {
+  proved require plan.is_for(sale)
+
   batch = Baskets(sale, plan, carts)
   var block = Block(sale, plan)
   for baskets in alike_together(batch, plan.words).chunks(lane_count) {

@@ -31,6 +31,8 @@ pub fn first_cart_over(
   tally: Tally,
   account: Account,
 ) -> Size? {
+  proved require plan.is_for(sale)
+
   var unspent = i128((try account.budget(sale)).units), batch: Size = 0
   while account.usage(try tally.sums.get(batch)).spent <= unspent {
     unspent -= account.usage(tally.sums[batch]).spent

@@ -1,6 +1,6 @@
 // Finds the example that shrinking.shrink finds, by the same steps, but with a till.
 
-import ./plan { Plan }
+import ./plan { Plan, are_offers_to }
 import ./sale { Cart, Line, Sale }
 import ./sets { add_to_set }
 import ./shrinking { Example }
@@ -14,12 +14,17 @@ pub type Shrinker {
   kind: List<u64>,
   offers: List<u64>,
 
+  // A cart that has the example's coupons and card.
+  shopper: ProofOnly<Cart> = proof_only(Cart { lines: [] }),
+
   // The smallest lines that have lost money so far, and the ones that are being tried.
   lines: List<Line> = [],
   smaller: List<Line> = [],
 }
 
 pub fn Shrinker.new(plan: Plan) -> Shrinker {
+  claim result.fits(plan)
+
   nothing = List.filled(plan.words, u64(0))
   Shrinker { till: Till(plan), kind: nothing, offers: nothing }
 }
@@ -32,8 +37,12 @@ pub fn Shrinker.shrink(
   promotions: [Size],
   cart: Cart,
 ) -> Example {
+  proved require plan.is_for(sale) and @fits(plan)
+  claim @fits(plan)
+
   var small = offers_asked_for(sale, promotions, cart)
   plan.find_offers(small, edit @offers)
+  @shopper = proof_only(small)
   @kind.fill(0)
   for position in promotions { add_to_set(edit @kind, position) }
   refill(edit @lines, cart.lines)
@@ -42,6 +51,8 @@ pub fn Shrinker.shrink(
   // Shrinking one line can free another, so this goes round until no line has changed in a lap.
   var at: Size = 0, unchanged = 0
   while unchanged < @lines.size {
+    invariant @is_ready(sale, plan)
+
     if at >= @lines.size { at = 0 }
     if @take_less_of(sale, plan, at) {
       unchanged = 0
@@ -73,8 +84,13 @@ fn offers_asked_for(sale: Sale, promotions: [Size], cart: Cart) -> Cart {
 
 // Drops many lines at a time, so that a long cart needn't be priced again for each of its lines.
 fn Shrinker.drop_runs_of_lines(edit self, sale: Sale, plan: Plan) {
+  proved require @is_ready(sale, plan)
+  claim @is_ready(sale, plan)
+
   var length = @lines.size / 2, at: Size = 0
   while length > 1 {
+    invariant @is_ready(sale, plan)
+
     if at + length > @lines.size {
       (length, at) = (length / 2, 0)
     } else if not @drop(sale, plan, at, at + length) {
@@ -85,11 +101,16 @@ fn Shrinker.drop_runs_of_lines(edit self, sale: Sale, plan: Plan) {
 
 // Tries taking away all of a line's units, then all but one, and then half as many each time.
 fn Shrinker.take_less_of(edit self, sale: Sale, plan: Plan, at: Size) -> Bool {
+  proved require @is_ready(sale, plan)
+  claim @is_ready(sale, plan)
+
   if @drop(sale, plan, at, at + 1) { return true }
 
   quantity = @lines[at].quantity
   var removed: Int = quantity - 1
   while removed > 0 {
+    invariant @is_ready(sale, plan)
+
     refill(edit @smaller, @lines)
     @smaller[at].quantity = quantity - removed
     if @keep_smaller(sale, plan) { return true }
@@ -101,6 +122,9 @@ fn Shrinker.take_less_of(edit self, sale: Sale, plan: Plan, at: Size) -> Bool {
 
 // Drops the lines from `start` up to `end`, if the rest lose money in the same way.
 fn Shrinker.drop(edit self, sale: Sale, plan: Plan, start: Size, end: Size) -> Bool {
+  proved require @is_ready(sale, plan)
+  claim @is_ready(sale, plan)
+
   // Most tries take away the only line that some promotion covers, and needn't be priced.
   for word, wanted in @kind {
     var covered: u64 = 0
@@ -118,13 +142,19 @@ fn Shrinker.drop(edit self, sale: Sale, plan: Plan, start: Size, end: Size) -> B
 }
 
 fn Shrinker.keep_smaller(edit self, sale: Sale, plan: Plan) -> Bool {
+  proved require @is_ready(sale, plan)
+  claim @is_ready(sale, plan)
+
   if not @loses(sale, plan, @smaller) { return false }
   swap(edit @lines, edit @smaller)
   true
 }
 
 fn Shrinker.loses(edit self, sale: Sale, plan: Plan, lines: [Line]) -> Bool {
-  @till.price_lines(sale, plan, lines, @offers) catch _ {
+  proved require @is_ready(sale, plan)
+  claim @is_ready(sale, plan)
+
+  @till.price_lines(sale, plan, lines, @offers, proof_only(Cart { ..@shopper, lines })) catch _ {
     panic("only parts of carts that were priced are tried")
   }
 
@@ -136,4 +166,12 @@ inline fn refill<T: Copy>(edit list: List<T>, items: [T]) {
 
   list.clear()
   list.extend(items)
+}
+
+pub spec fn Shrinker.fits(self, plan: Plan) -> Bool {
+  @till.fits(plan) and @kind.size == plan.words and @offers.size == plan.words
+}
+
+spec fn Shrinker.is_ready(self, sale: Sale, plan: Plan) -> Bool {
+  plan.is_for(sale) and @fits(plan) and are_offers_to(sale, @shopper, @offers)
 }

@@ -19,6 +19,8 @@ pub fn losses_of(
   take sheets: List<Sheet>,
   keys: Keys,
 ) -> List<Loss> fails SumTooLarge {
+  proved require plan.is_for(sale)
+
   kinds = kinds_of_loss(sheets, pile_count_for(carts.size), keys)
   var losses = List.filled_by(kinds.size, _ => blank_loss())
   losses.parallel_chunks(kinds_per_job, (start, edit part) => {

@@ -79,6 +79,8 @@ pub fn run(sale: Sale, carts: [Cart]) -> Report fails BadCart | SumTooLarge {
 
 fn spending(sale: Sale, plan: Plan, carts: [Cart], tally: Tally, account: Account) -> Spending
     fails SumTooLarge {
+  proved require plan.is_for(sale)
+
   Spending {
     carts: tally.sums.sum(sums => account.usage(sums).carts),
     spent: amount_of(tally.sums.sum(sums => account.usage(sums).spent)),

@@ -105,3 +105,10 @@ pub fn SparseSets.new(sets: [u64], words: Size) -> SparseSets {
 pub fn SparseSets.members(self, number: Size) -> [u32] {
   @positions[@starts[number]..@starts[number + 1]]
 }
+
+pub proof fn lowest_bit(word: u64, place: Int) {
+  require word != 0, place == word.trailing_zeros()
+  claim place < word_bits and (word & ~(word - 1)) == u64(1) << place
+  claim has_bit(word, place) and every lower in 0..place { not has_bit(word, lower) }
+  claim every other: u64 { ((other & (u64(1) << place)) != 0) == has_bit(other, place) }
+}

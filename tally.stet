@@ -32,6 +32,8 @@ pub data Tally {
 }
 
 pub fn Tally.new(sale: Sale, plan: Plan, carts: [Cart]) -> Tally fails BadCart {
+  proved require plan.is_for(sale)
+
   (batch_size, pile_count) = (batch_size_for(carts.size), pile_count_for(carts.size))
   batches = parallel.filled_by(carts.size.ceil_div(batch_size), number => {
     start = number * batch_size
@@ -62,6 +64,8 @@ type Books {
 }
 
 fn Books.new(sale: Sale, plan: Plan, carts: [Cart], start: Size) -> Books fails BadCart {
+  proved require plan.is_for(sale)
+
   var books = Books {}
   books.spent.entries.reserve_exact(carts.size)
   if plan.words > 1 { books.sets.grow_to(carts.size * plan.words, 0) }

@@ -158,3 +158,32 @@ proof fn repeats_as_table(set: [u64], count: Int) {
 
   if count > 0 { repeats_as_table(set, count - 1) }
 }
+
+// What a rule gives to a cart that it's open to. `room` is what's left of the cart's cap.
+pub spec fn Rule.worth(self, spend: Int, delivery: Int, room: Int) -> Int {
+  if spend < @min_spend { return 0 }
+  min(
+    @cap,
+    if @is_delivery { delivery } else { min(rules.portion(spend, @rate, hundred_percent), room) },
+  )
+}
+
+pub proof fn Plan.gives_the_gift(self, sale: Sale, cart: Cart, turn: Int) {
+  require @is_for(sale), rules.can_price(sale, cart), rules.is_open(sale, cart, turn, turn)
+  claim 0 <= turn < @rules.size and @rules[turn].is_for(sale.promotions[turn])
+  claim rules.gift(sale, cart, turn) == @rules[turn].worth(
+    rules.spend_on(sale, cart, turn, cart.lines.size),
+    rules.delivery_at(sale, cart, turn),
+    @cart_cap - rules.discount_at(sale, cart, turn),
+  )
+
+  unfold are_rules_of(sale, @rules)
+  unfold rules.gift(sale, cart, turn)
+  rules.stays_in_bounds(sale, cart, turn)
+  rules.spend_is_part(sale, cart, turn, 0, cart.lines.size)
+  unfold rules.portion(
+    rules.spend_on(sale, cart, turn, cart.lines.size),
+    @rules[turn].rate,
+    hundred_percent,
+  )
+}

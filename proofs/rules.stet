@@ -75,7 +75,7 @@ proof fn gift_is_affordable(sale: Sale, cart: Cart, turn: Int) {
   unfold gift(sale, cart, turn)
 }
 
-proof fn spend_is_part(sale: Sale, cart: Cart, turn: Int, fewer: Int, count: Int) {
+pub proof fn spend_is_part(sale: Sale, cart: Cart, turn: Int, fewer: Int, count: Int) {
   require 0 <= fewer <= count <= cart.lines.size
   require every at in 0..cart.lines.size { left_at(sale, cart, turn, at) >= 0 }
   decreases count
@@ -142,16 +142,12 @@ pub proof fn applied_are_the_givers(sale: Sale, cart: Cart, turn: Int) {
 pub proof fn idle_turns(sale: Sale, cart: Cart, start: Int, end: Int) {
   require 0 <= start <= end, every turn in start..end { gift(sale, cart, turn) == 0 }
   decreases end
-  claim discount_at(sale, cart, end) == discount_at(sale, cart, start)
-  claim delivery_at(sale, cart, end) == delivery_at(sale, cart, start)
-  claim applied_by(sale, cart, end) == applied_by(sale, cart, start)
-  claim every at in 0..cart.lines.size {
-    left_at(sale, cart, end, at) == left_at(sale, cart, start, at)
-  }
+  claim is_unchanged(sale, cart, start, end)
 
   if start < end {
     idle_turns(sale, cart, start, end - 1)
     leaves_lines_alone(sale, cart, end - 1)
+    excludes_its_rivals(sale, cart, end - 1)
   }
 }
 
@@ -162,4 +158,87 @@ pub proof fn leaves_lines_alone(sale: Sale, cart: Cart, turn: Int) {
   } by {
     takes_its_share(sale, cart, turn, at)
   }
+}
+
+// Whether the cart has the promotion's coupon and card, and no rival has applied before this turn.
+pub spec fn is_allowed(sale: Sale, cart: Cart, turn: Int, position: Int) -> Bool {
+  is_offered(sale, cart, position) and not is_excluded(sale, cart, turn, position)
+}
+
+pub spec fn is_open(sale: Sale, cart: Cart, turn: Int, position: Int) -> Bool {
+  is_allowed(sale, cart, turn, position) and covers_a_line(sale, cart, position)
+}
+
+// The till and the lanes keep a set of promotions to try. All that it has are open, and it only
+// leaves out those that are past, or that will give nothing.
+pub spec fn is_queued_right(
+  sale: Sale,
+  cart: Cart,
+  turn: Int,
+  position: Int,
+  is_queued: Bool,
+) -> Bool {
+  if is_queued {
+    position >= turn and is_open(sale, cart, turn, position)
+  } else {
+    position < turn or gift(sale, cart, position) == 0
+  }
+}
+
+pub proof fn closed_gives_nothing(sale: Sale, cart: Cart, turn: Int, position: Int) {
+  claim if position >= turn and not is_open(sale, cart, turn, position) {
+    gift(sale, cart, position) == 0
+  }
+
+  unfold gift(sale, cart, position)
+  unfold is_excluded(sale, cart, turn, position)
+  unfold is_excluded(sale, cart, position, position)
+}
+
+pub proof fn excludes_its_rivals(sale: Sale, cart: Cart, turn: Int) {
+  require turn >= 0
+  claim every position: Int {
+    is_excluded(sale, cart, turn + 1, position)
+      == (is_excluded(sale, cart, turn, position)
+        or (gift(sale, cart, turn) > 0 and are_rivals(sale, turn, position)))
+  } by {
+    unfold is_excluded(sale, cart, turn, position)
+    unfold is_excluded(sale, cart, turn + 1, position)
+  }
+}
+
+pub spec fn is_unchanged(sale: Sale, cart: Cart, start: Int, end: Int) -> Bool {
+  discount_at(sale, cart, end) == discount_at(sale, cart, start)
+    and delivery_at(sale, cart, end) == delivery_at(sale, cart, start)
+    and applied_by(sale, cart, end) == applied_by(sale, cart, start)
+    and (every at in 0..cart.lines.size {
+      left_at(sale, cart, end, at) == left_at(sale, cart, start, at)
+    })
+    and every position: Int {
+      is_excluded(sale, cart, end, position) == is_excluded(sale, cart, start, position)
+    }
+}
+
+pub proof fn ends_with_the_sale(sale: Sale, cart: Cart, end: Int) {
+  require end >= sale.promotions.size
+  claim is_unchanged(sale, cart, sale.promotions.size, end)
+
+  prove every turn in sale.promotions.size..end { gift(sale, cart, turn) == 0 } by {
+    unfold gift(sale, cart, turn)
+  }
+
+  idle_turns(sale, cart, sale.promotions.size, end)
+}
+
+// A line adds to the running price and cost, which never pass the whole cart's.
+pub proof fn adds_a_line(sale: Sale, cart: Cart, at: Int) {
+  require 0 <= at < cart.lines.size
+
+  spec line = cart.lines[at]
+  spec price = cart.lines[..at].sum(each => line_price(sale, each))
+  spec cost = cart.lines[..at].sum(each => line_cost(sale, each))
+  claim price >= 0
+    and sale.delivery_fee.units + price + line_price(sale, line) <= full_price(sale, cart)
+  claim cost >= 0
+    and sale.delivery_cost.units + cost + line_cost(sale, line) <= full_cost(sale, cart)
 }
