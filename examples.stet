@@ -1,9 +1,15 @@
 // Finds the example that shrinking.shrink finds, by the same steps, but with a till.
 
+part proofs/examples
+
 import ./plan { Plan, are_offers_to }
+import ./pricing { is_receipt_of }
+import ./rules {
+  can_price, gift, is_loss, is_offered, kind_of, left_at, sells_below_cost, spend_on,
+}
 import ./sale { Cart, Line, Sale }
-import ./sets { add_to_set }
-import ./shrinking { Example }
+import ./sets { fill_set, is_set_of, same_set_is_same_kind }
+import ./shrinking { Example, shows_loss }
 import ./till { Till }
 
 // It keeps its lists from one cart to the next.
@@ -39,41 +45,46 @@ pub fn Shrinker.shrink(
 ) -> Example {
   proved require plan.is_for(sale) and @fits(plan)
   claim @fits(plan)
+  claim if is_loss(sale, cart, promotions) { shows_loss(sale, promotions, result) }
+  claim terminates
 
   var small = offers_asked_for(sale, promotions, cart)
   plan.find_offers(small, edit @offers)
   @shopper = proof_only(small)
-  @kind.fill(0)
-  for position in promotions { add_to_set(edit @kind, position) }
+  fill_set(edit @kind, promotions)
   refill(edit @lines, cart.lines)
-  @drop_runs_of_lines(sale, plan)
-
-  // Shrinking one line can free another, so this goes round until no line has changed in a lap.
-  var at: Size = 0, unchanged = 0
-  while unchanged < @lines.size {
-    invariant @is_ready(sale, plan)
-
-    if at >= @lines.size { at = 0 }
-    if @take_less_of(sale, plan, at) {
-      unchanged = 0
-    } else {
-      at += 1
-      unchanged += 1
-    }
+  proof if is_loss(sale, cart, promotions) {
+    rules.applied_are_the_givers(sale, cart, sale.promotions.size)
+    loses_without_idle_offers(sale, cart, @cart_with(@lines), promotions)
+    prove @is_losing(sale, @lines)
   }
+
+  @drop_runs_of_lines(sale, plan)
+  @take_less_of_each(sale, plan)
 
   small.lines = @lines
   if not @loses(sale, plan, small.lines) {
     panic("a cart that loses in the lanes loses at the till")
   }
 
-  Example { cart: small, receipt: @till.receipt() }
+  example = Example { cart: small, receipt: @till.receipt() }
+  proof if is_loss(sale, cart, promotions) {
+    same_set_is_same_kind(sale, cart, example.cart, @kind)
+    price_shows_the_loss(sale, promotions, example)
+  }
+
+  example
 }
 
 // Returns a cart with no lines, and only the coupons and the card that the promotions ask for.
 fn offers_asked_for(sale: Sale, promotions: [Size], cart: Cart) -> Cart {
+  spec are_offered = every position in promotions { is_offered(sale, cart, position) }
+  claim if are_offered { keeps_offers(sale, cart, result, promotions) }
+
   var kept = Cart { lines: [] }
-  for position in promotions {
+  for at, position in promotions {
+    invariant if are_offered { keeps_offers(sale, cart, kept, promotions[..at]) }
+
     promotion = sale.promotions[position]
     if promotion.coupon is some(code) { kept.coupons.push_unique(code) }
     if not promotion.cards.is_empty() { kept.card = cart.card }
@@ -85,11 +96,12 @@ fn offers_asked_for(sale: Sale, promotions: [Size], cart: Cart) -> Cart {
 // Drops many lines at a time, so that a long cart needn't be priced again for each of its lines.
 fn Shrinker.drop_runs_of_lines(edit self, sale: Sale, plan: Plan) {
   proved require @is_ready(sale, plan)
-  claim @is_ready(sale, plan)
+  claim @follows(sale, plan, old self)
 
   var length = @lines.size / 2, at: Size = 0
   while length > 1 {
-    invariant @is_ready(sale, plan)
+    invariant @follows(sale, plan, old self) and at <= @lines.size
+    decreases (length, @lines.size - at)
 
     if at + length > @lines.size {
       (length, at) = (length / 2, 0)
@@ -99,17 +111,40 @@ fn Shrinker.drop_runs_of_lines(edit self, sale: Sale, plan: Plan) {
   }
 }
 
+// Shrinking one line can free another, so this goes round until no line has changed in a lap.
+fn Shrinker.take_less_of_each(edit self, sale: Sale, plan: Plan) {
+  proved require @is_ready(sale, plan)
+  claim @follows(sale, plan, old self)
+
+  var at: Size = 0, unchanged = 0
+  while unchanged < @lines.size {
+    invariant @follows(sale, plan, old self)
+    decreases (units(@lines), @lines.size - unchanged)
+
+    if at >= @lines.size { at = 0 }
+    if @take_less_of(sale, plan, at) {
+      unchanged = 0
+    } else {
+      at += 1
+      unchanged += 1
+    }
+  }
+}
+
 // Tries taking away all of a line's units, then all but one, and then half as many each time.
 fn Shrinker.take_less_of(edit self, sale: Sale, plan: Plan, at: Size) -> Bool {
-  proved require @is_ready(sale, plan)
-  claim @is_ready(sale, plan)
+  proved require @is_ready(sale, plan) and at < @lines.size
+  claim @follows(sale, plan, old self)
+  claim if result { 0 <= units(@lines) < units(old @lines) } else { @lines == old @lines }
 
+  proof sum_without(@lines, at, line => line.quantity)
   if @drop(sale, plan, at, at + 1) { return true }
 
   quantity = @lines[at].quantity
   var removed: Int = quantity - 1
   while removed > 0 {
-    invariant @is_ready(sale, plan)
+    invariant @follows(sale, plan, old self) and @lines == old @lines
+    decreases removed
 
     refill(edit @smaller, @lines)
     @smaller[at].quantity = quantity - removed
@@ -122,8 +157,9 @@ fn Shrinker.take_less_of(edit self, sale: Sale, plan: Plan, at: Size) -> Bool {
 
 // Drops the lines from `start` up to `end`, if the rest lose money in the same way.
 fn Shrinker.drop(edit self, sale: Sale, plan: Plan, start: Size, end: Size) -> Bool {
-  proved require @is_ready(sale, plan)
-  claim @is_ready(sale, plan)
+  proved require @is_ready(sale, plan) and start <= end <= @lines.size
+  claim @follows(sale, plan, old self)
+  claim @lines == if result { (old @lines)[..start] + (old @lines)[end..] } else { old @lines }
 
   // Most tries take away the only line that some promotion covers, and needn't be priced.
   for word, wanted in @kind {
@@ -143,7 +179,8 @@ fn Shrinker.drop(edit self, sale: Sale, plan: Plan, start: Size, end: Size) -> B
 
 fn Shrinker.keep_smaller(edit self, sale: Sale, plan: Plan) -> Bool {
   proved require @is_ready(sale, plan)
-  claim @is_ready(sale, plan)
+  claim @follows(sale, plan, old self)
+  claim @lines == if result { old @smaller } else { old @lines }
 
   if not @loses(sale, plan, @smaller) { return false }
   swap(edit @lines, edit @smaller)
@@ -152,12 +189,14 @@ fn Shrinker.keep_smaller(edit self, sale: Sale, plan: Plan) -> Bool {
 
 fn Shrinker.loses(edit self, sale: Sale, plan: Plan, lines: [Line]) -> Bool {
   proved require @is_ready(sale, plan)
-  claim @is_ready(sale, plan)
+  claim @is_ready(sale, plan) and result == @is_losing(sale, lines)
+  claim @till.has_priced(sale, @cart_with(lines))
 
-  @till.price_lines(sale, plan, lines, @offers, proof_only(Cart { ..@shopper, lines })) catch _ {
+  @till.price_lines(sale, plan, lines, @offers, proof_only(@cart_with(lines))) catch _ {
     panic("only parts of carts that were priced are tried")
   }
 
+  proof sets.same_members_are_equal(@till.applied, @kind)
   @till.total() < @till.cost and @till.applied == @kind
 }
 
@@ -166,12 +205,4 @@ inline fn refill<T: Copy>(edit list: List<T>, items: [T]) {
 
   list.clear()
   list.extend(items)
-}
-
-pub spec fn Shrinker.fits(self, plan: Plan) -> Bool {
-  @till.fits(plan) and @kind.size == plan.words and @offers.size == plan.words
-}
-
-spec fn Shrinker.is_ready(self, sale: Sale, plan: Plan) -> Bool {
-  plan.is_for(sale) and @fits(plan) and are_offers_to(sale, @shopper, @offers)
 }

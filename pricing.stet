@@ -55,6 +55,7 @@ pub fn Receipt.promotions(self) -> List<Size> { @savings.map(saving => saving.pr
 // Prices one cart.
 pub fn price(sale: Sale, cart: Cart) -> Receipt fails CartProblem {
   claim succeeds == can_price(sale, cart)
+  claim terminates
   claim if succeeds { is_receipt_of(sale, cart, result) }
   claim if succeeds { are_earned(sale, cart, result.savings) }
   claim if succeeds {

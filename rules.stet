@@ -202,3 +202,8 @@ pub spec fn total_of(sale: Sale, cart: Cart) -> Int {
 pub spec fn sells_below_cost(sale: Sale, cart: Cart) -> Bool {
   total_of(sale, cart) < full_cost(sale, cart)
 }
+
+// Whether the cart sells below cost with just these promotions.
+pub spec fn is_loss(sale: Sale, cart: Cart, promotions: [Size]) -> Bool {
+  can_price(sale, cart) and sells_below_cost(sale, cart) and kind_of(sale, cart) == promotions
+}

@@ -1,6 +1,9 @@
 // Sets of promotions. A set has a bit for each promotion, in as many words as the sale needs, and a
 // table of sets has them end to end.
 
+import ./rules { applied_by, gift, kind_of }
+import ./sale { Cart, Sale }
+
 pub const word_bits = 64
 
 pub spec fn set_has(set: [u64], position: Int) -> Bool {
@@ -43,6 +46,21 @@ pub fn add_to_set(edit set: [u64], position: Size) {
 
   proof set_bit_if(set.get(position / word_bits) else 0, position % word_bits, true)
   set[position / word_bits] |= u64(1) << (position % word_bits)
+}
+
+pub fn fill_set(edit set: [u64], positions: [Size]) {
+  claim every position in 0..set.size * word_bits {
+    set_has(set, position) == any each in positions { each == position }
+  }
+
+  set.fill(0)
+  for at, position in positions {
+    invariant every other in 0..set.size * word_bits {
+      set_has(set, other) == any done in 0..at { positions[done] == other }
+    }
+
+    add_to_set(edit set, position)
+  }
 }
 
 pub fn add_to_table(edit sets: [u64], words: Size, number: Size, position: Size) {
@@ -111,4 +129,37 @@ pub proof fn lowest_bit(word: u64, place: Int) {
   claim place < word_bits and (word & ~(word - 1)) == u64(1) << place
   claim has_bit(word, place) and every lower in 0..place { not has_bit(word, lower) }
   claim every other: u64 { ((other & (u64(1) << place)) != 0) == has_bit(other, place) }
+}
+
+pub proof fn same_members_are_equal(one: [u64], other: [u64]) {
+  require one.size == other.size
+  claim (one == other) == every position in 0..one.size * word_bits {
+    set_has(one, position) == set_has(other, position)
+  }
+
+  if every position in 0..one.size * word_bits {
+    set_has(one, position) == set_has(other, position)
+  } {
+    prove every word in 0..one.size { one[word] == other[word] } by {
+      place = (one[word] ^ other[word]).trailing_zeros()
+      lowest_bit(one[word] ^ other[word], place)
+      prove set_has(one, word * word_bits + place) == set_has(other, word * word_bits + place)
+    }
+  }
+}
+
+// Whether this is the set of the promotions that the cart gets.
+pub spec fn is_set_of(sale: Sale, cart: Cart, set: [u64]) -> Bool {
+  sale.promotions.size <= set.size * word_bits and every position in 0..set.size * word_bits {
+    set_has(set, position) == (gift(sale, cart, position) > 0)
+  }
+}
+
+pub proof fn same_set_is_same_kind(sale: Sale, one: Cart, other: Cart, set: [u64]) {
+  require is_set_of(sale, one, set), is_set_of(sale, other, set)
+  claim kind_of(sale, one) == kind_of(sale, other)
+
+  prove every turn in 0..=sale.promotions.size {
+    applied_by(sale, one, turn) == applied_by(sale, other, turn)
+  }
 }

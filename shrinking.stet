@@ -1,16 +1,18 @@
 // Shrinks a cart that sells below cost to a small one that does so with the same promotions.
 
 import ./pricing { Receipt, price }
+import ./rules { can_price }
 import ./sale { Cart, Sale }
 
 pub data Example { cart: Cart, receipt: Receipt }
 
-// Whether the receipt is the cart's own, is below cost, and has exactly these promotions.
-pub fn shows_loss(sale: Sale, promotions: [Size], example: Example) -> Bool {
-  receipt = price(sale, example.cart) catch _ { return false }
-  receipt == example.receipt
-    and receipt.total < receipt.cost
-    and receipt.savings.map(saving => saving.promotion) == promotions
+// Whether the receipt is the one that `price` gives the cart, is below cost, and has exactly these
+// promotions. Where `can_price` holds, `price` returns unless it runs out of memory.
+pub spec fn shows_loss(sale: Sale, promotions: [Size], example: Example) -> Bool {
+  can_price(sale, example.cart)
+    and (if price(sale, example.cart) returns receipt { receipt == example.receipt })
+    and example.receipt.total < example.receipt.cost
+    and example.receipt.savings.map(saving => saving.promotion) == promotions
 }
 
 // Returns a part of the cart from which no line, unit, coupon or card can be taken away without

@@ -242,3 +242,11 @@ pub proof fn adds_a_line(sale: Sale, cart: Cart, at: Int) {
   claim cost >= 0
     and sale.delivery_cost.units + cost + line_cost(sale, line) <= full_cost(sale, cart)
 }
+
+pub proof fn only_offers_give(sale: Sale, cart: Cart) {
+  claim every position: Int {
+    gift(sale, cart, position) == 0 or is_offered(sale, cart, position)
+  } by {
+    unfold gift(sale, cart, position)
+  }
+}

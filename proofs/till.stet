@@ -12,9 +12,7 @@ pub spec fn Till.has_priced(self, sale: Sale, cart: Cart) -> Bool {
     and @is_at(sale, cart, sale.promotions.size)
     and (every at, rung in @lines { rung.listed == line_price(sale, cart.lines[at]) })
     and lists_gifts(sale, cart, sale.promotions.size, @savings)
-    and every position in 0..@applied.size * word_bits {
-      set_has(@applied, position) == (gift(sale, cart, position) > 0)
-    }
+    and sets.is_set_of(sale, cart, @applied)
 }
 
 spec fn Rung.is_for(self, sale: Sale, plan: Plan, line: Line) -> Bool {

@@ -1,0 +1,129 @@
+// Why a shrinker's lines keep losing money in the same way.
+
+part of examples
+
+pub spec fn Shrinker.fits(self, plan: Plan) -> Bool {
+  @till.fits(plan) and @kind.size == plan.words and @offers.size == plan.words
+}
+
+spec fn Shrinker.is_ready(self, sale: Sale, plan: Plan) -> Bool {
+  plan.is_for(sale) and @fits(plan) and are_offers_to(sale, @shopper, @offers)
+}
+
+spec fn Shrinker.cart_with(self, lines: [Line]) -> Cart { Cart { ..@shopper, lines } }
+
+spec fn Shrinker.is_losing(self, sale: Sale, lines: [Line]) -> Bool {
+  loses_with(sale, @cart_with(lines), @kind)
+}
+
+spec fn loses_with(sale: Sale, cart: Cart, kind: [u64]) -> Bool {
+  opaque
+
+  can_price(sale, cart) and sells_below_cost(sale, cart) and is_set_of(sale, cart, kind)
+}
+
+// Every step keeps a loss that it was given.
+spec fn Shrinker.follows(self, sale: Sale, plan: Plan, before: Shrinker) -> Bool {
+  @is_ready(sale, plan) and if before.is_losing(sale, before.lines) { @is_losing(sale, @lines) }
+}
+
+spec fn units(lines: [Line]) -> Int { lines.sum(line => line.quantity) }
+
+// `kept` has only coupons and a card of the cart's, but enough of them for these promotions.
+spec fn keeps_offers(sale: Sale, cart: Cart, kept: Cart, promotions: [Size]) -> Bool {
+  (every code in kept.coupons { cart.coupons.has(code) })
+    and (kept.card is none or kept.card == cart.card)
+    and every position in promotions { is_offered(sale, kept, position) }
+}
+
+proof fn loses_without_idle_offers(sale: Sale, cart: Cart, kept: Cart, promotions: [Size]) {
+  require is_loss(sale, cart, promotions), kept.lines == cart.lines
+  require if every position in promotions { is_offered(sale, cart, position) } {
+    keeps_offers(sale, cart, kept, promotions)
+  }
+
+  claim can_price(sale, kept) and sells_below_cost(sale, kept)
+  claim every position: Int { gift(sale, kept, position) == gift(sale, cart, position) }
+  claim every position: Int {
+    position < sale.promotions.size or gift(sale, cart, position) == 0
+  }
+
+  rules.only_offers_give(sale, cart)
+  rules.only_offers_give(sale, kept)
+  rules.applied_are_the_givers(sale, cart, sale.promotions.size)
+  prove keeps_offers(sale, cart, kept, promotions)
+  goes_the_same_way(sale, cart, kept, sale.promotions.size)
+}
+
+proof fn goes_the_same_way(sale: Sale, cart: Cart, kept: Cart, turn: Int) {
+  require turn >= 0, kept.lines == cart.lines
+  require every position in 0..turn {
+    if is_offered(sale, kept, position) {
+      is_offered(sale, cart, position)
+    } else {
+      gift(sale, cart, position) <= 0
+    }
+  }
+
+  decreases turn
+  claim are_level(sale, cart, kept, turn)
+
+  if turn > 0 {
+    goes_the_same_way(sale, cart, kept, turn - 1)
+    stay_level(sale, cart, kept, turn - 1)
+  }
+}
+
+spec fn are_level(sale: Sale, cart: Cart, kept: Cart, turn: Int) -> Bool {
+  rules.discount_at(sale, kept, turn) == rules.discount_at(sale, cart, turn)
+    and rules.delivery_at(sale, kept, turn) == rules.delivery_at(sale, cart, turn)
+    and (every at in 0..cart.lines.size {
+      left_at(sale, kept, turn, at) == left_at(sale, cart, turn, at)
+    })
+    and every earlier in 0..turn { gift(sale, kept, earlier) == gift(sale, cart, earlier) }
+}
+
+proof fn stay_level(sale: Sale, cart: Cart, kept: Cart, turn: Int) {
+  require turn >= 0, kept.lines == cart.lines, are_level(sale, cart, kept, turn)
+  require if is_offered(sale, kept, turn) {
+    is_offered(sale, cart, turn)
+  } else {
+    gift(sale, cart, turn) <= 0
+  }
+
+  claim are_level(sale, cart, kept, turn + 1)
+
+  rules.gift_is_in_bounds(sale, cart, turn)
+  prove every count in 0..=cart.lines.size {
+    spend_on(sale, kept, turn, count) == spend_on(sale, cart, turn, count)
+  }
+
+  prove rules.is_excluded(sale, kept, turn, turn) == rules.is_excluded(sale, cart, turn, turn)
+  prove rules.covers_a_line(sale, kept, turn) == rules.covers_a_line(sale, cart, turn)
+  prove gift(sale, kept, turn) == gift(sale, cart, turn) by {
+    unfold gift(sale, kept, turn)
+    unfold gift(sale, cart, turn)
+  }
+
+  prove every at in 0..cart.lines.size {
+    left_at(sale, kept, turn + 1, at) == left_at(sale, cart, turn + 1, at)
+  } by {
+    rules.takes_its_share(sale, cart, turn, at)
+    rules.takes_its_share(sale, kept, turn, at)
+  }
+}
+
+// The rules allow a cart only one receipt, so it's the one that `price` gives.
+proof fn price_shows_the_loss(sale: Sale, promotions: [Size], example: Example) {
+  require is_loss(sale, example.cart, promotions),
+    is_receipt_of(sale, example.cart, example.receipt)
+  claim shows_loss(sale, promotions, example)
+
+  prove example.receipt.savings.map(saving => saving.promotion) == promotions
+  prove every receipt: pricing.Receipt {
+    if is_receipt_of(sale, example.cart, receipt) { receipt == example.receipt }
+  } by {
+    prove receipt.item_discounts == example.receipt.item_discounts
+    prove receipt.savings == example.receipt.savings
+  }
+}
