@@ -3,9 +3,13 @@
 // The caller's carts are several times larger, and scattered over memory. They're read just once,
 // in order, so that they can be fetched ahead.
 
-import ./plan { Plan, for_lanes }
+part proofs/baskets
+
+import ./plan { Plan, are_goods_of, for_lanes }
 import ./rows { lane_limit }
+import ./rules { can_price, full_cost, is_offered, line_cost, line_price }
 import ./sale { Cart, Line, Sale }
+import ./sets { keeps_other_sets, set_has, table_has, word_bits }
 
 // A longer cart is left out, since its block could take many times the cart's own memory.
 const most_lines = 4096
@@ -31,6 +35,9 @@ pub data Baskets {
 }
 
 pub fn Baskets.new(sale: Sale, plan: Plan, carts: [Cart]) -> Baskets {
+  proved require plan.is_for(sale)
+  claim result.is_for(sale, plan, carts)
+
   // A literal lets the compiler drop the loops over words.
   if plan.words == 1 {
     read_carts(sale, plan, carts, 1)
@@ -40,12 +47,23 @@ pub fn Baskets.new(sale: Sale, plan: Plan, carts: [Cart]) -> Baskets {
 }
 
 inline fn read_carts(sale: Sale, plan: Plan, carts: [Cart], words: Size) -> Baskets {
+  proved require plan.is_for(sale) and words == plan.words
+  claim result.is_for(sale, plan, carts)
+
   (fee, postage) = (for_lanes(sale.delivery_fee.units), for_lanes(sale.delivery_cost.units))
   var baskets = List<Basket>(), charges = List<Charge>(), left_out = List<u16>()
   var offers = List.filled(carts.size * words, u64(0))
   baskets.reserve_exact(carts.size)
   charges.reserve(4 * carts.size)
   for place, cart in carts {
+    invariant every done in 0..place { lists_offers(sale, carts[done], offers, words, done) }
+    invariant every basket in baskets {
+      basket.place < place and basket.is_for(sale, plan, charges, carts[basket.place])
+    }
+
+    invariant is_permutation(places_of(baskets, left_out), range_list(0, place))
+    invariant is_ascending(left_out) and every each in left_out { each < place }
+
     carts.prefetch(place + 2 * lookahead)
     if carts.get(place + lookahead) is some(later) {
       later.lines.prefetch(0)
@@ -53,10 +71,12 @@ inline fn read_carts(sale: Sale, plan: Plan, carts: [Cart], words: Size) -> Bask
       later.coupons.prefetch(0)
     }
 
-    plan.find_offers(cart, edit offers.chunk(place, words))
+    note_offers(sale, plan, cart, edit offers, words, place)
     first_line = charges.size
-    (full_price, cost) = ring_up(plan, cart.lines, fee, postage, edit charges) else {
+    spec earlier = charges
+    (full_price, cost) = ring_up(sale, plan, cart, fee, postage, edit charges) else {
       charges.truncate(first_line)
+      prove charges == earlier
       left_out.push(u16(place))
       continue
     }
@@ -73,19 +93,64 @@ inline fn read_carts(sale: Sale, plan: Plan, carts: [Cart], words: Size) -> Bask
   Baskets { baskets, charges, offers, left_out }
 }
 
+inline fn note_offers(
+  sale: Sale,
+  plan: Plan,
+  cart: Cart,
+  edit offers: [u64],
+  words: Size,
+  place: Size,
+) {
+  proved require plan.is_for(sale) and words == plan.words
+  claim lists_offers(sale, cart, offers, words, place)
+  claim every other in 0..place {
+    every position in 0..words * word_bits {
+      table_has(offers, words, other, position) == table_has(old offers, words, other, position)
+    }
+  }
+
+  plan.find_offers(cart, edit offers.chunk(place, words))
+  proof keeps_other_sets(old offers, offers, words, place)
+  prove every position in 0..words * word_bits {
+    table_has(offers, words, place, position) == set_has(offers.chunk(place, words), position)
+  }
+}
+
 // Adds a cart's charges, and returns its full price and its cost, if it fits in a lane.
 inline fn ring_up(
+  sale: Sale,
   plan: Plan,
-  lines: [Line],
+  cart: Cart,
   fee: u32,
   postage: u32,
   edit charges: List<Charge>,
 ) -> (u32, u32)? {
+  proved require are_goods_of(sale, plan.goods)
+  proved require fee == min(sale.delivery_fee.units, lane_limit + 1)
+  proved require postage == min(sale.delivery_cost.units, lane_limit + 1)
+  claim (old charges).is_prefix_of(charges)
+  claim if result is some((price, outlay)) {
+    fits_a_lane(sale, cart)
+      and price == rules.full_price(sale, cart)
+      and outlay == full_cost(sale, cart)
+      and are_charges_for(sale, plan, charges, old charges.size, cart.lines)
+  }
+
+  lines = cart.lines
+  proof unfold are_goods_of(sale, plan.goods)
   if lines.is_empty() { return (0, 0) }
   if lines.size > most_lines { return none }
 
   var full_price = Int(fee), cost = Int(postage)
-  for line in lines {
+  for at, line in lines {
+    invariant full_price == fee + lines[..at].sum(each => line_price(sale, each))
+    invariant cost == postage + lines[..at].sum(each => line_cost(sale, each))
+    invariant full_price >= fee
+      and cost >= postage
+      and (at == 0 or max(full_price, cost) <= lane_limit)
+    invariant (old charges).is_prefix_of(charges) and charges.size == old charges.size + at
+    invariant are_charges_for(sale, plan, charges, old charges.size, lines[..at])
+
     goods = try plan.goods.get(line.item)
     if line.quantity > lane_limit { return none }
 
@@ -94,6 +159,9 @@ inline fn ring_up(
     cost += Int(goods.cost) * line.quantity
     if full_price > lane_limit or cost > lane_limit { return none }
 
+    prove goods.is_exact()
+    prove amount == line_price(sale, line)
+      and Int(goods.cost) * line.quantity == line_cost(sale, line)
     charges.push(Charge { amount: u32(amount), category: goods.category })
   }
 

@@ -1,9 +1,14 @@
 // A plan's promotions in pages of 32. A page's facts are in tables that fit in vector registers, so
 // each lane can look up a different promotion.
 
-import ./plan { Gate, Plan, for_lanes }
+part proofs/pages
+
+import ./plan { Gate, Goods, Plan, Rule, are_covers_of, are_rivals_of, are_rules_of, for_lanes }
 import ./pricing { hundred_percent }
-import ./rows { Fraction, Row, lane_count, zeros }
+import ./rows { Fraction, Row, is_ratio_of, lane_count, zeros }
+import ./rules { are_rivals, covers_item }
+import ./sale { Sale }
+import ./sets { table_has, word_bits }
 
 pub const page_size = 32
 
@@ -35,34 +40,74 @@ pub data Rivals { page: Size, sets: Table }
 pub type PageGate = few(Table) | many(List<u32>)
 
 pub fn pages_of(plan: Plan) -> List<Page> {
+  proved require has_room(plan)
+  claim are_pages_of(plan, result)
+
   List.filled_by(plan.rules.size.ceil_div(page_size), number => Page(plan, number))
 }
 
 fn Page.new(plan: Plan, number: Size) -> Page {
-  var page = Page { categories: part_of_gate(plan, plan.categories, number) }
-  rules = plan.rules.chunk_up_to(number, page_size)
-  for at, rule in rules {
+  proved require has_room(plan) and number * page_size < plan.rules.size
+  claim result.is_for(plan, number)
+
+  var page = Page {
+    rivals: rivals_of(plan, number),
+    categories: part_of_gate(plan, plan.categories, number),
+  }
+
+  for at, rule in plan.rules.chunk_up_to(number, page_size) {
+    invariant every place in 0..at { page.has_rule(place, plan.rules[number * page_size + place]) }
+    invariant every place in at..page_size { not has_bit32(page.free_deliveries, place) }
+
+    proof set_bit_if32(page.free_deliveries, at, rule.is_delivery)
     page.min_spend[at] = for_lanes(rule.min_spend)
     page.cap[at] = for_lanes(rule.cap)
     page.rate[at] = u32(rule.rate)
     page.ratio[at] = Fraction(u32(rule.rate), hundred_percent).ratio
-    page.free_deliveries |= u32(rule.is_delivery) << at
-  }
-
-  for other in number..plan.rules.size.ceil_div(page_size) {
-    var sets = blank
-    for at in 0..rules.size {
-      sets[at] = part_of_set(plan.rivals.chunk(number * page_size + at, plan.words), other)
-    }
-
-    if sets != blank { page.rivals.push(Rivals { page: other, sets }) }
+    page.free_deliveries |= if rule.is_delivery { u32(1) << at } else { 0 }
   }
 
   page
 }
 
+fn rivals_of(plan: Plan, number: Size) -> List<Rivals> {
+  proved require has_room(plan) and number * page_size < plan.rules.size
+  claim lists_rivals(plan, number, result, plan.rules.size.ceil_div(page_size))
+
+  var rivals = List<Rivals>()
+  for other in number..plan.rules.size.ceil_div(page_size) {
+    invariant lists_rivals(plan, number, rivals, other)
+
+    sets = rivals_on(plan, number, other)
+    if sets != blank { rivals.push(Rivals { page: other, sets }) }
+  }
+
+  rivals
+}
+
+fn rivals_on(plan: Plan, number: Size, other: Size) -> Table {
+  claim are_rivals_on(plan, number, other, result)
+
+  var sets = blank
+  for at in 0..min(page_size, plan.rules.size - number * page_size) {
+    invariant every done in 0..at {
+      is_part_of_set(sets[done], plan.rivals, plan.words, number * page_size + done, other)
+    }
+
+    sets[at] = part_of_set(plan.rivals, plan.words, number * page_size + at, other)
+  }
+
+  sets
+}
+
 fn part_of_gate(plan: Plan, gate: Gate, page: Size) -> PageGate {
-  sets = gate.sets.chunks(plan.words).map(set => part_of_set(set, page))
+  proved require plan.words > 0
+  claim result.is_part_of(gate.sets, plan.words, page)
+
+  sets = List.filled_by(
+    gate.sets.size / plan.words,
+    number => part_of_set(gate.sets, plan.words, number, page),
+  )
   if sets.size > page_size { return :many(sets) }
 
   var table = blank
@@ -70,10 +115,18 @@ fn part_of_gate(plan: Plan, gate: Gate, page: Size) -> PageGate {
   :few(table)
 }
 
-fn part_of_set(set: [u64], page: Size) -> u32 { u32.wrap(set[page / 2] >> (page % 2 * page_size)) }
+fn part_of_set(sets: [u64], words: Size, number: Size, page: Size) -> u32 {
+  claim is_part_of_set(result, sets, words, number, page)
+
+  word = sets[number * words + page / 2]
+  proof halves(word)
+  if page % 2 == 0 { u32.wrap(word) } else { u32(word >> page_size) }
+}
 
 // Returns the set for each lane's category.
 pub inline fn PageGate.sets_for(self, numbers: Row) -> Row {
+  claim every lane in 0..lane_count { result[lane] == @set_for(numbers[lane]) }
+
   match self {
     :few(table) => look_up(table, numbers)
     :many(sets) => {
@@ -85,6 +138,8 @@ pub inline fn PageGate.sets_for(self, numbers: Row) -> Row {
 }
 
 pub inline fn look_up(table: Table, places: Row) -> Row {
+  claim every lane in 0..lane_count { result[lane] == table[places[lane] % page_size] }
+
   var found = zeros
   for lane in 0..lane_count { found[lane] = table[Int(places[lane] & 31)] }
   found

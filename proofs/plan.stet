@@ -13,6 +13,7 @@ pub spec fn Plan.is_for(self, sale: Sale) -> Bool {
     and are_rivals_of(sale, @words, @rivals)
     and @coupons.is_for(sale, @words, :coupon)
     and @cards.is_for(sale, @words, :card)
+    and pages.are_pages_of(self, @pages)
 }
 
 pub spec fn are_rules_of(sale: Sale, all: [Rule]) -> Bool {

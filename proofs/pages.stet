@@ -1,0 +1,120 @@
+// What a page's tables say about its plan.
+
+part of pages
+
+pub spec fn has_room(plan: Plan) -> Bool {
+  plan.words > 0
+    and plan.rules.size <= plan.words * word_bits
+    and every rule in plan.rules { rule.rate <= hundred_percent }
+}
+
+pub spec fn are_pages_of(plan: Plan, all: [Page]) -> Bool {
+  all.size == plan.rules.size.ceil_div(page_size)
+    and every number, page in all { page.is_for(plan, number) }
+}
+
+pub spec fn Page.is_for(self, plan: Plan, number: Int) -> Bool {
+  opaque
+
+  plan.words > 0
+    and @categories.is_part_of(plan.categories.sets, plan.words, number)
+    and lists_rivals(plan, number, @rivals, plan.rules.size.ceil_div(page_size))
+    and every place in 0..page_size {
+      if plan.rules.get(number * page_size + place) is some(rule) { @has_rule(place, rule) }
+    }
+}
+
+pub spec fn Page.has_rule(self, place: Int, rule: Rule) -> Bool {
+  0 <= place < page_size
+    and @min_spend[place] == min(rule.min_spend, rows.lane_limit + 1)
+    and @cap[place] == min(rule.cap, rows.lane_limit + 1)
+    and @rate[place] == rule.rate
+    and is_ratio_of(@ratio[place], @rate[place], hundred_percent)
+    and has_bit32(@free_deliveries, place) == rule.is_delivery
+}
+
+pub spec fn is_part_of_set(part: u32, sets: [u64], words: Int, number: Int, page: Int) -> Bool {
+  every place in 0..page_size {
+    has_bit32(part, place) == table_has(sets, words, number, page * page_size + place)
+  }
+}
+
+spec fn are_rivals_on(plan: Plan, number: Int, other: Int, sets: Table) -> Bool {
+  every place in 0..min(page_size, plan.rules.size - number * page_size) {
+    is_part_of_set(sets[place], plan.rivals, plan.words, number * page_size + place, other)
+  }
+}
+
+spec fn lists_rivals(plan: Plan, number: Int, all: [Rivals], end: Int) -> Bool {
+  (every rivals in all { are_rivals_on(plan, number, rivals.page, rivals.sets) })
+    and every other in number..end {
+      are_rivals_on(plan, number, other, blank) or any rivals in all { rivals.page == other }
+    }
+}
+
+pub spec fn PageGate.set_for(self, number: Int) -> u32 {
+  match self {
+    :few(table) => table[number.floor_mod(page_size)]
+    :many(sets) => sets.get(number) else 0
+  }
+}
+
+spec fn PageGate.is_part_of(self, sets: [u64], words: Int, page: Int) -> Bool {
+  words > 0 and every number in 0..sets.size / words {
+    is_part_of_set(@set_for(number), sets, words, number, page)
+  }
+}
+
+// Whether these tables have the promotion at `place` exclude one on a page.
+pub spec fn rules_out(all: [Rivals], place: Int, page: Int, rival: Int) -> Bool {
+  0 <= place < page_size
+    and any rivals in all { rivals.page == page and has_bit32(rivals.sets[place], rival) }
+}
+
+pub proof fn rules_out_the_rivals(sale: Sale, plan: Plan, number: Int, place: Int) {
+  require plan.is_for(sale),
+    number >= 0,
+    0 <= place < page_size,
+    number * page_size + place < plan.rules.size
+  claim every page in number..plan.pages.size {
+    every rival in 0..page_size {
+      rules_out(plan.pages[number].rivals, place, page, rival)
+        == are_rivals(sale, number * page_size + place, page * page_size + rival)
+    }
+  } by {
+    unfold plan.pages[number].is_for(plan, number)
+    unfold are_rivals_of(sale, plan.words, plan.rivals)
+    prove table_has(plan.rivals, plan.words, number * page_size + place, page * page_size + rival)
+      == are_rivals(sale, number * page_size + place, page * page_size + rival)
+    prove not has_bit32(blank[place], rival)
+    cases are_rivals_on(plan, number, page, blank)
+  }
+}
+
+pub proof fn covers_the_item(sale: Sale, plan: Plan, number: Int, item: Int) {
+  require plan.is_for(sale), 0 <= number < plan.pages.size, 0 <= item < plan.goods.size
+
+  spec category = plan.goods[item].category
+  claim every place in 0..page_size {
+    has_bit32(plan.pages[number].categories.set_for(category), place)
+      == covers_item(sale, number * page_size + place, item)
+  }
+
+  unfold plan.pages[number].is_for(plan, number)
+  unfold are_covers_of(sale, plan.words, plan.goods, plan.categories.sets)
+  prove category < plan.categories.sets.size / plan.words
+  prove is_part_of_set(
+    plan.pages[number].categories.set_for(category),
+    plan.categories.sets,
+    plan.words,
+    category,
+    number,
+  )
+}
+
+pub proof fn halves(word: u64) {
+  claim every place in 0..page_size { has_bit32(u32.wrap(word), place) == has_bit(word, place) }
+  claim every place in 0..page_size {
+    has_bit32(u32(word >> page_size), place) == has_bit(word, page_size + place)
+  }
+}
