@@ -1,11 +1,9 @@
-// Prices a batch of carts in the vector lanes.
+// Gets a batch of carts ready for the lanes, and prices those that don't fit in one.
 
 import ./baskets { Basket, Baskets }
-import ./block { Block }
 import ./piles { Piles }
 import ./plan { Plan }
 import ./pricing { CartProblem }
-import ./rows { lane_count }
 import ./sale { Cart, Sale }
 import ./till { Till }
 
@@ -31,48 +29,29 @@ pub BadCart is Shown {
 // How many carts got a promotion, and what it gave them in paise.
 pub data Usage { carts: Size = 0, spent: i128 = 0 }
 
-// A block of carts that have been priced, or one that didn't fit a lane, with its place.
-pub type Priced = block(read Block) | till(u16, read Till)
-
 pub fn batch_size_for(carts: Size) -> Size {
   (carts / enough_batches).clamp(smallest_batch, largest_batch)
 }
 
-// Prices the carts in no particular order, and passes them to `on_priced`. It returns each
-// promotion's usage, or fails with the first cart that can't be priced. `start` is the batch's
-// position in the caller's list.
-pub inline fn price_batch(
-  sale: Sale,
-  plan: Plan,
-  carts: [Cart],
-  start: Size,
-  on_priced: fn(Priced),
-) -> List<Usage> fails BadCart {
+// Reads a batch of carts, and puts its baskets in a good order for filling blocks.
+pub fn read_batch(sale: Sale, plan: Plan, carts: [Cart]) -> Baskets {
   proved require plan.is_for(sale)
+  claim result.is_for(sale, plan, carts)
 
-  batch = Baskets(sale, plan, carts)
-  var block = Block(sale, plan)
-  for baskets in alike_together(batch, plan.words).chunks(lane_count) {
-    block.load(batch, baskets, plan.words)
-    block.run(plan)
-    on_priced(:block(block))
-  }
+  var batch = Baskets(sale, plan, carts)
+  sorted = alike_together(batch, plan.words)
+  proof permutation_map(sorted, batch.baskets, basket => Int(basket.place))
+  batch.baskets = sorted
+  batch
+}
 
-  var usage = List.filled_by(plan.rules.size, position => block.usage_of(position))
-  var till = Till(plan)
-  for place in batch.left_out {
-    till.price(sale, plan, carts[place]) catch problem {
-      fail BadCart { cart: start + place, problem }
-    }
+// Prices a cart that was left out of the lanes. `position` is its position in the caller's list.
+pub inline fn price_alone(edit till: Till, sale: Sale, plan: Plan, cart: Cart, position: Size)
+    fails BadCart {
+  proved require plan.is_for(sale) and till.fits(plan)
+  claim till.fits(plan)
 
-    on_priced(:till(place, till))
-    for saving in till.savings {
-      usage[saving.promotion].carts += 1
-      usage[saving.promotion].spent += saving.amount.units
-    }
-  }
-
-  usage
+  till.price(sale, plan, cart) catch problem { fail BadCart { cart: position, problem } }
 }
 
 // Returns the baskets, with those that have the most lines first.
@@ -80,6 +59,8 @@ pub inline fn price_batch(
 // A block takes as many steps on each page as its busiest cart, and each step takes as long as its
 // longest. So the carts of one length are sorted by their numbers of offers on the first two pages.
 fn alike_together(batch: Baskets, words: Size) -> List<Basket> {
+  claim is_permutation(result, batch.baskets)
+
   var piles = Piles<Basket>.new(batch.baskets, (long_cart + 1) * ranks_per_length, basket => {
     offered = batch.offers[basket.place * words]
     (first_page, second_page) = (u32.wrap(offered).count_ones(), (offered >> 32).count_ones())

@@ -9,9 +9,9 @@
 import masks
 import cpu/simd
 
-import ./baskets { Basket, Baskets }
+import ./baskets { Basket, Baskets, Charge }
 import ./batch { Usage }
-import ./pages { Page, look_up, page_size }
+import ./pages { Page, Rivals, look_up, page_size }
 import ./plan { Plan, for_lanes }
 import ./pricing { hundred_percent }
 import ./rows { Fraction, Row, lane_count, zeros }
@@ -20,6 +20,13 @@ import ./sale { Sale }
 // One line of each cart: what's left to pay on it, its category, and the promotions on the current
 // page that cover it. Nothing covers a shorter cart's lane after its last line.
 data Lines { left: Row = zeros, category: Row = zeros, covering: Row = zeros }
+
+// What's left of each cart's total, its delivery fee and its cap.
+data Balances { total: Row, delivery: Row, room: Row }
+
+// The promotion that each lane is trying, as a bit and as a place on its page. A lane that has none
+// left has no bit, and the place 0.
+data Picks { bit: Row = zeros, place: Row = zeros }
 
 // What the lanes have given for each of a page's promotions. The number of carts is in the high
 // bits, and the paise are in the low ones. Lanes take turns among a promotion's sums, so that one
@@ -79,37 +86,46 @@ pub fn Block.usage_of(self, position: Size) -> Usage {
   }
 }
 
-// Puts some of a batch's baskets in the lanes. The first has to be the longest.
+// Puts some of a batch's baskets in the lanes.
 pub simd fn Block.load(edit self, batch: Baskets, baskets: [Basket], words: Size) {
   require 1 <= baskets.size <= lane_count
 
   simd.enable_gathers()
   @size = baskets.size
-  @lines.truncate(baskets[0].lines)
-  @lines.grow_to(baskets[0].lines, Lines {})
   (@line_count, @full_price, @cost) = (zeros, zeros, zeros)
-  var next_line = zeros
+  var first_line = zeros
   for lane, basket in baskets {
     (@places[lane], @line_count[lane]) = (basket.place, basket.lines)
     (@full_price[lane], @cost[lane]) = (basket.full_price, basket.cost)
-    next_line[lane] = basket.first_line
+    first_line[lane] = basket.first_line
   }
 
-  // A shorter cart's lane gets the lines that follow its own, which nothing will cover.
-  for edit line in @lines {
-    last = u32(batch.charges.size - 1)
+  load_lines(edit @lines, batch.charges, first_line, @line_count)
+  load_offers(edit @allowed, batch.offers, baskets, words)
+}
+
+// A shorter cart's lane gets the lines that follow its own, which nothing will cover.
+inline fn load_lines(edit lines: List<Lines>, charges: [Charge], first_line: Row, line_count: Row) {
+  var longest: u32 = 0, next_line = first_line
+  for lane in 0..lane_count { longest = max(longest, line_count[lane]) }
+  lines.truncate(longest)
+  lines.grow_to(longest, Lines {})
+  for edit line in lines {
+    last = u32(charges.size - 1)
     for lane in 0..lane_count {
-      charge = batch.charges[min(next_line[lane], last)]
+      charge = charges[min(next_line[lane], last)]
       (line.left[lane], line.category[lane]) = (charge.amount, charge.category)
     }
 
     for lane in 0..lane_count { next_line[lane] += 1 }
   }
+}
 
+inline fn load_offers(edit allowed: [Row], offers: [u64], baskets: [Basket], words: Size) {
   for word in 0..words {
-    edit pages = @allowed.chunk(word, 2)
+    edit pages = allowed.chunk(word, 2)
     for lane, basket in baskets {
-      offered = batch.offers[basket.place * words + word]
+      offered = offers[basket.place * words + word]
       (pages[0][lane], pages[1][lane]) = (u32.wrap(offered), u32(offered >> page_size))
     }
   }
@@ -117,66 +133,83 @@ pub simd fn Block.load(edit self, batch: Baskets, baskets: [Basket], words: Size
 
 // Applies the promotions to every lane.
 pub simd fn Block.run(edit self, plan: Plan) {
-  var delivery = zeros, total = @full_price, room = [for_lanes(plan.cart_cap); lane_count]
+  var balances = Balances {
+    total: @full_price,
+    delivery: zeros,
+    room: [for_lanes(plan.cart_cap); lane_count],
+  }
+
   for lane in 0..lane_count {
-    delivery[lane] = if @line_count[lane] != 0 { @fee } else { 0 }
+    balances.delivery[lane] = if @line_count[lane] != 0 { @fee } else { 0 }
   }
 
   for number, page in plan.pages {
-    var open = @open_on(page, number), applied = zeros
-    while is_any_set(open) {
-      var bit = zeros, place = zeros
-      for lane in 0..lane_count {
-        bit[lane] = open[lane] & (0 -% open[lane])
-        place[lane] = u32(open[lane].trailing_zeros()) & 31
-        open[lane] ^= bit[lane]
-      }
-
-      spend = covered_spend(@lines, bit)
-      amount = worth(page, place, bit, spend, delivery, room)
-      var discount = zeros
-      for lane in 0..lane_count {
-        discount[lane] = if (bit[lane] & page.free_deliveries) == 0 { amount[lane] } else { 0 }
-        delivery[lane] = delivery[lane] -% (amount[lane] -% discount[lane])
-        room[lane] = room[lane] -% discount[lane]
-        total[lane] = total[lane] -% amount[lane]
-        applied[lane] |= if amount[lane] != 0 { bit[lane] } else { 0 }
-      }
-
-      if is_any_set(discount) { share_out(edit @lines, bit, discount, spend) }
-      for rivals in page.rivals {
-        exclude(edit @allowed[rivals.page], amount, look_up(rivals.sets, place))
-      }
-
-      for lane in 0..lane_count {
-        pointless = if delivery[lane] == 0 { page.free_deliveries } else { 0 }
-        open[lane] &= @allowed[number][lane] & ~pointless
-      }
-
-      record(edit @given[number], place, amount)
-    }
-
+    applied = @run_page(page, number, edit balances)
     @applied[number] = applied
   }
 
-  @total = total
+  @total = balances.total
 }
 
-// Works out which of a page's promotions cover each line, and returns those that each cart has an
-// item, the coupon and the card for.
-inline fn Block.open_on(edit self, page: Page, number: Size) -> Row {
+// Tries one page's promotions, and returns those that each cart got.
+inline fn Block.run_page(edit self, page: Page, number: Size, edit balances: Balances) -> Row {
+  var open = find_covering(edit @lines, @line_count, page), applied = zeros
+  for lane in 0..lane_count { open[lane] &= @allowed[number][lane] }
+  while is_any_set(open) {
+    picks = first_of(open)
+    amount = give(edit @lines, edit balances, page, picks)
+    exclude_rivals(edit @allowed, page.rivals, picks.place, amount)
+    for lane in 0..lane_count {
+      pointless = if balances.delivery[lane] == 0 { page.free_deliveries } else { 0 }
+      open[lane] = (open[lane] ^ picks.bit[lane]) & @allowed[number][lane] & ~pointless
+      applied[lane] |= if amount[lane] != 0 { picks.bit[lane] } else { 0 }
+    }
+
+    record(edit @given[number], picks.place, amount)
+  }
+
+  applied
+}
+
+inline fn first_of(open: Row) -> Picks {
+  var picks = Picks {}
+  for lane in 0..lane_count {
+    picks.bit[lane] = open[lane] & (0 -% open[lane])
+    picks.place[lane] = u32(open[lane].trailing_zeros()) & 31
+  }
+
+  picks
+}
+
+// Applies each lane's promotion, and returns what it gave.
+inline fn give(edit lines: [Lines], edit balances: Balances, page: Page, picks: Picks) -> Row {
+  spend = covered_spend(lines, picks.bit)
+  amount = worth(page, picks, spend, balances)
+  var discount = zeros
+  for lane in 0..lane_count {
+    discount[lane] = if (picks.bit[lane] & page.free_deliveries) == 0 { amount[lane] } else { 0 }
+    balances.delivery[lane] = balances.delivery[lane] -% (amount[lane] -% discount[lane])
+    balances.room[lane] = balances.room[lane] -% discount[lane]
+    balances.total[lane] = balances.total[lane] -% amount[lane]
+  }
+
+  if is_any_set(discount) { share_out(edit lines, picks.bit, discount, spend) }
+  amount
+}
+
+// Notes which of a page's promotions cover each line, and returns those that cover any.
+inline fn find_covering(edit lines: [Lines], line_count: Row, page: Page) -> Row {
   var covered = zeros, at: u32 = 0
-  for edit line in @lines {
+  for edit line in lines {
     covering = page.categories.sets_for(line.category)
     for lane in 0..lane_count {
-      line.covering[lane] = if at < @line_count[lane] { covering[lane] } else { 0 }
+      line.covering[lane] = if at < line_count[lane] { covering[lane] } else { 0 }
       covered[lane] |= line.covering[lane]
     }
 
     at += 1
   }
 
-  for lane in 0..lane_count { covered[lane] &= @allowed[number][lane] }
   covered
 }
 
@@ -195,19 +228,20 @@ inline fn add_if_covered(edit sum: Row, line: Lines, bit: Row) {
   }
 }
 
-// Returns what each lane's promotion gives to its cart. `room` is what's left of the cart's cap. A
-// lane that has no promotion left has no bit and no spend, so it gets nothing.
-inline fn worth(page: Page, place: Row, bit: Row, spend: Row, delivery: Row, room: Row) -> Row {
-  rate = look_up(page.rate, place)
-  ratio = look_up(page.ratio, place)
-  cap = look_up(page.cap, place)
-  min_spend = look_up(page.min_spend, place)
+// Returns what each lane's promotion gives to its cart. A lane that has no promotion left has no
+// bit and no spend, so it gets nothing.
+inline fn worth(page: Page, picks: Picks, spend: Row, balances: Balances) -> Row {
+  rate = look_up(page.rate, picks.place)
+  ratio = look_up(page.ratio, picks.place)
+  cap = look_up(page.cap, picks.place)
+  min_spend = look_up(page.min_spend, picks.place)
 
   var amount = zeros
   for lane in 0..lane_count {
     fraction = Fraction { part: rate[lane], whole: hundred_percent, ratio: ratio[lane] }
-    off_items = min(fraction.of(spend[lane]), room[lane])
-    uncapped = if (bit[lane] & page.free_deliveries) == 0 { off_items } else { delivery[lane] }
+    off_items = min(fraction.of(spend[lane]), balances.room[lane])
+    is_on_items = (picks.bit[lane] & page.free_deliveries) == 0
+    uncapped = if is_on_items { off_items } else { balances.delivery[lane] }
     amount[lane] = if spend[lane] >= min_spend[lane] { min(uncapped, cap[lane]) } else { 0 }
   }
 
@@ -241,6 +275,12 @@ inline fn share_out(edit lines: [Lines], bit: Row, discount: Row, spend: Row) {
 }
 
 // Excludes each cart that got something from its promotion's rivals.
+inline fn exclude_rivals(edit allowed: [Row], tables: [Rivals], place: Row, amount: Row) {
+  for rivals in tables {
+    exclude(edit allowed[rivals.page], amount, look_up(rivals.sets, place))
+  }
+}
+
 inline fn exclude(edit allowed: Row, amount: Row, rivals: Row) {
   for lane in 0..lane_count {
     allowed[lane] &= ~(if amount[lane] != 0 { rivals[lane] } else { 0 })

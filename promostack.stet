@@ -3,13 +3,13 @@
 
 pub module
 
-import ./batch { batch_size_for, price_batch }
+import ./batch
 import ./plain_report { are_real, plain_run }
-import ./plan { Plan }
 import ./pricing
 import ./report
 import ./sale as terms
 import ./shrinking
+import ./totals as totalling { totals_of }
 
 pub type Rate = terms.Rate
 
@@ -43,18 +43,7 @@ pub fn price(sale: Sale, cart: Cart) -> Receipt fails CartProblem { pricing.pric
 pub fn totals(sale: Sale, carts: [Cart]) -> List<Amount> fails BadCart {
   tested claim if succeeds { result == carts.map(cart => price(sale, cart).total) }
 
-  plan = Plan(sale)
-  var paid = List<Amount>.filled(carts.size, 0)
-  paid.parallel_chunks(batch_size_for(carts.size), (start, edit part) => {
-    _ = price_batch(sale, plan, carts[start..start + part.size], start, priced => match priced {
-      :block(block) => for lane in 0..block.size {
-        part[block.places[lane]] = Amount.units(block.total[lane])
-      }
-      :till(place, till) => part[place] = Amount.units(till.total())
-    })
-  })
-
-  paid
+  totals_of(sale, carts)
 }
 
 // Runs every cart through the sale. It reports what the promotions spent, where each budget ran

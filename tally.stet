@@ -4,7 +4,7 @@
 import masks
 import parallel
 
-import ./batch { BadCart, Usage, batch_size_for, price_batch }
+import ./batch { BadCart, Usage, batch_size_for, price_alone, read_batch }
 import ./block { Block }
 import ./ledger { Entry, Journal, Sheet, pile_count_for }
 import ./plan { Plan }
@@ -70,12 +70,21 @@ fn Books.new(sale: Sale, plan: Plan, carts: [Cart], start: Size) -> Books fails 
   books.spent.entries.reserve_exact(carts.size)
   if plan.words > 1 { books.sets.grow_to(carts.size * plan.words, 0) }
 
-  by_promotion = price_batch(sale, plan, carts, start, priced => match priced {
-    :block(block) => books.add_block(block, plan.words)
-    :till(place, till) => books.add_from_till(till, place, carts[place].lines.size)
-  })
+  batch = read_batch(sale, plan, carts)
+  var block = Block(sale, plan)
+  for baskets in batch.baskets.chunks(lane_count) {
+    block.load(batch, baskets, plan.words)
+    block.run(plan)
+    books.add_block(block, plan.words)
+  }
 
-  books.sums.by_promotion = by_promotion
+  books.sums.by_promotion = List.filled_by(plan.rules.size, position => block.usage_of(position))
+  var till = Till(plan)
+  for place in batch.left_out {
+    price_alone(edit till, sale, plan, carts[place], start + place)
+    books.add_from_till(till, place, carts[place].lines.size)
+  }
+
   books
 }
 
@@ -129,6 +138,11 @@ fn Books.add_from_till(edit self, till: Till, place: u16, lines: Size) {
   for word in till.applied { key = extend_key(key, word) }
   if till.applied.size > 1 {
     @sets.chunk(place, till.applied.size).copy_from(till.applied)
+  }
+
+  for saving in till.savings {
+    @sums.by_promotion[saving.promotion].carts += 1
+    @sums.by_promotion[saving.promotion].spent += saving.amount.units
   }
 
   spent = till.savings.sum(saving => saving.amount.units)
