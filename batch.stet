@@ -1,9 +1,11 @@
 // Gets a batch of carts ready for the lanes, and prices those that don't fit in one.
 
 import ./baskets { Basket, Baskets }
+import ./block { Block, Cargo }
 import ./piles { Piles }
 import ./plan { Plan }
 import ./pricing { CartProblem }
+import ./rules { cart_at }
 import ./sale { Cart, Sale }
 import ./till { Till }
 
@@ -72,4 +74,27 @@ fn alike_together(batch: Baskets, words: Size) -> List<Basket> {
   var baskets = piles.into_items()
   baskets[..long_count].sort_by_int(basket => -Int(basket.lines))
   baskets
+}
+
+// Prices the carts that are in some of a batch's baskets.
+pub inline fn price_together(
+  edit block: Block,
+  sale: Sale,
+  plan: Plan,
+  carts: [Cart],
+  batch: Baskets,
+  some_baskets: [Basket],
+) {
+  proved require plan.is_for(sale) and block.fits(sale, plan) and batch.is_for(sale, plan, carts)
+  proved require every basket in some_baskets { batch.baskets.has(basket) }
+  spec cargo = Cargo { sale, plan, carts: carts_in(carts, some_baskets) }
+  claim block.has_priced(cargo)
+  claim every lane, basket in some_baskets { block.places[lane] == basket.place }
+
+  block.load(batch, some_baskets, plan.words, proof_only(cargo))
+  block.run(plan, proof_only(cargo))
+}
+
+pub spec fn carts_in(carts: [Cart], some_baskets: [Basket]) -> List<Cart> {
+  some_baskets.map(basket => cart_at(carts, basket.place))
 }

@@ -55,6 +55,43 @@ pub inline fn Fraction.of(self, amount: u32) -> u32 {
   if remainder >= @whole { guess +% 1 } else { guess }
 }
 
+// A Fraction for each lane.
+pub data Fractions { part: Row, whole: Row, ratio: Row }
+
+pub inline fn Fractions.new(part: Row, whole: Row) -> Fractions {
+  proved require every lane in 0..lane_count { part[lane] <= whole[lane] <= lane_limit }
+  claim result.part == part and every lane in 0..lane_count {
+    result.whole[lane] == max(whole[lane], 1)
+      and is_ratio_of(result.ratio[lane], part[lane], result.whole[lane])
+  }
+
+  var divisor = zeros, ratio = zeros
+  for lane in 0..lane_count {
+    fraction = Fraction(part[lane], whole[lane])
+    (divisor[lane], ratio[lane]) = (fraction.whole, fraction.ratio)
+  }
+
+  Fractions { part, whole: divisor, ratio }
+}
+
+pub inline fn Fractions.of(self, amount: Row) -> Row {
+  proved require every lane in 0..lane_count {
+    amount[lane] <= lane_limit and is_ratio_of(@ratio[lane], @part[lane], @whole[lane])
+  }
+
+  claim every lane in 0..lane_count {
+    result[lane] == portion(amount[lane], @part[lane], @whole[lane])
+  }
+
+  var portions = zeros
+  for lane in 0..lane_count {
+    fraction = Fraction { part: @part[lane], whole: @whole[lane], ratio: @ratio[lane] }
+    portions[lane] = fraction.of(amount[lane])
+  }
+
+  portions
+}
+
 proof fn guess_is_close(amount: Int, part: Int, whole: Int, ratio: Int, guess: Int) {
   require 0 <= amount <= lane_limit, ratio >= 0, is_ratio_of(ratio, part, whole)
   require guess == amount * ratio / (1 << 31)
@@ -67,4 +104,19 @@ proof fn guess_is_close(amount: Int, part: Int, whole: Int, ratio: Int, guess: I
   prove 0 <= amount * shortfall <= lane_limit * shortfall
   prove 0 <= dropped * whole < (1 << 31) * whole
   prove (amount * part - guess * whole) * (1 << 31) == amount * shortfall + dropped * whole
+}
+
+// These go without guards, so every caller has to prove that they don't wrap.
+pub inline fn plus(one: u32, other: u32) -> u32 {
+  proved require one + other <= lane_limit
+  claim result == one + other
+
+  one +% other
+}
+
+pub inline fn minus(amount: u32, less: u32) -> u32 {
+  proved require less <= amount
+  claim result == amount - less
+
+  amount -% less
 }

@@ -4,7 +4,7 @@
 import masks
 import parallel
 
-import ./batch { BadCart, Usage, batch_size_for, price_alone, read_batch }
+import ./batch { BadCart, Usage, batch_size_for, price_alone, price_together, read_batch }
 import ./block { Block }
 import ./ledger { Entry, Journal, Sheet, pile_count_for }
 import ./plan { Plan }
@@ -73,8 +73,9 @@ fn Books.new(sale: Sale, plan: Plan, carts: [Cart], start: Size) -> Books fails 
   batch = read_batch(sale, plan, carts)
   var block = Block(sale, plan)
   for baskets in batch.baskets.chunks(lane_count) {
-    block.load(batch, baskets, plan.words)
-    block.run(plan)
+    invariant block.fits(sale, plan)
+
+    price_together(edit block, sale, plan, carts, batch, baskets)
     books.add_block(block, plan.words)
   }
 

@@ -1,6 +1,6 @@
 // Works out what each cart pays.
 
-import ./batch { BadCart, batch_size_for, price_alone, read_batch }
+import ./batch { BadCart, batch_size_for, price_alone, price_together, read_batch }
 import ./block { Block }
 import ./plan { Plan }
 import ./rows { lane_count }
@@ -25,8 +25,9 @@ fn total_batch(sale: Sale, plan: Plan, carts: [Cart], start: Size, edit paid: [A
   batch = read_batch(sale, plan, carts)
   var block = Block(sale, plan)
   for baskets in batch.baskets.chunks(lane_count) {
-    block.load(batch, baskets, plan.words)
-    block.run(plan)
+    invariant block.fits(sale, plan)
+
+    price_together(edit block, sale, plan, carts, batch, baskets)
     for lane in 0..block.size { paid[block.places[lane]] = Amount.units(block.total[lane]) }
   }
 

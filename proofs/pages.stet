@@ -118,3 +118,28 @@ pub proof fn halves(word: u64) {
     has_bit32(u32(word >> page_size), place) == has_bit(word, page_size + place)
   }
 }
+
+pub proof fn has_the_rule(sale: Sale, plan: Plan, number: Int, place: Int) {
+  spec position = number * page_size + place
+
+  require plan.is_for(sale), number >= 0, 0 <= place < page_size, position < plan.rules.size
+
+  claim plan.pages[number].has_rule(place, plan.rules[position])
+  claim plan.rules[position].is_for(sale.promotions[position])
+
+  unfold plan.pages[number].is_for(plan, number)
+  unfold are_rules_of(sale, plan.rules)
+}
+
+pub proof fn rules_out_more(all: [Rivals], at: Size) {
+  require at < all.size
+  claim every place in 0..page_size {
+    every page: Int {
+      every rival in 0..page_size {
+        rules_out(all[..at + 1], place, page, rival)
+          == (rules_out(all[..at], place, page, rival)
+            or (all[at].page == page and has_bit32(all[at].sets[place], rival)))
+      }
+    }
+  }
+}

@@ -250,3 +250,18 @@ pub proof fn only_offers_give(sale: Sale, cart: Cart) {
     unfold gift(sale, cart, position)
   }
 }
+
+pub proof fn delivery_is_waived_once(sale: Sale, cart: Cart, turn: Int, later: Int) {
+  require 0 <= turn <= later, delivery_at(sale, cart, turn) == 0
+  decreases later
+  claim delivery_at(sale, cart, later) == 0
+  claim if is_free_delivery(sale, later) { gift(sale, cart, later) == 0 }
+
+  gift_is_in_bounds(sale, cart, later)
+  if turn < later { delivery_is_waived_once(sale, cart, turn, later - 1) }
+}
+
+// The cart at a position, or an empty one if there's none.
+pub spec fn cart_at(carts: [Cart], position: Int) -> Cart {
+  carts.get(position) else Cart { lines: [] }
+}
