@@ -5,7 +5,7 @@ import ./block { Block, Cargo }
 import ./piles { Piles }
 import ./plan { Plan }
 import ./pricing { CartProblem }
-import ./rules { cart_at }
+import ./rules { can_price, cart_at }
 import ./sale { Cart, Sale }
 import ./till { Till }
 
@@ -27,6 +27,18 @@ pub data BadCart { cart: Size, problem: CartProblem }
 pub BadCart is Shown {
   fn text(self) -> Text { "can't price cart {@cart}: {@problem}" }
 }
+
+// Whether it names the first of these carts that can't be priced, counting them from `start`.
+pub spec fn BadCart.is_first_in(self, sale: Sale, carts: [Cart], start: Int) -> Bool {
+  place = @cart - start
+  0 <= place < carts.size
+    and not can_price(sale, carts[place])
+    and every earlier in 0..place { can_price(sale, carts[earlier]) }
+}
+
+// What a core makes of a batch. It doesn't fail, since a proof can't follow a parallel loop whose
+// passes may.
+pub type Outcome<T: Owned> = priced(T) | refused(BadCart)
 
 // How many carts got a promotion, and what it gave them in paise.
 pub data Usage { carts: Size = 0, spent: i128 = 0 }
@@ -51,7 +63,9 @@ pub fn read_batch(sale: Sale, plan: Plan, carts: [Cart]) -> Baskets {
 pub inline fn price_alone(edit till: Till, sale: Sale, plan: Plan, cart: Cart, position: Size)
     fails BadCart {
   proved require plan.is_for(sale) and till.fits(plan)
-  claim till.fits(plan)
+  claim till.fits(plan) and succeeds == can_price(sale, cart)
+  claim if succeeds { till.has_priced(sale, cart) }
+  claim if fails bad { bad.cart == position }
 
   till.price(sale, plan, cart) catch problem { fail BadCart { cart: position, problem } }
 }

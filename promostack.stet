@@ -7,6 +7,7 @@ import ./batch
 import ./plain_report { are_real, plain_run }
 import ./pricing
 import ./report
+import ./rules { can_price }
 import ./sale as terms
 import ./shrinking
 import ./totals as totalling { totals_of }
@@ -41,7 +42,14 @@ pub fn price(sale: Sale, cart: Cart) -> Receipt fails CartProblem { pricing.pric
 
 // Returns what each cart pays, or fails with the first that can't be priced.
 pub fn totals(sale: Sale, carts: [Cart]) -> List<Amount> fails BadCart {
-  tested claim if succeeds { result == carts.map(cart => price(sale, cart).total) }
+  claim succeeds == every cart in carts { can_price(sale, cart) }
+  claim if succeeds {
+    result.size == carts.size and every at, cart in carts {
+      if price(sale, cart) returns receipt { result[at] == receipt.total }
+    }
+  }
+
+  claim if fails bad { bad.is_first_in(sale, carts, 0) }
 
   totals_of(sale, carts)
 }

@@ -1,39 +1,102 @@
 // Works out what each cart pays.
 
-import ./batch { BadCart, batch_size_for, price_alone, price_together, read_batch }
+import parallel
+
+import ./batch { BadCart, Outcome, batch_size_for, price_alone, price_together, read_batch }
 import ./block { Block }
 import ./plan { Plan }
 import ./rows { lane_count }
+import ./rules { can_price, total_of }
 import ./sale { Amount, Cart, Sale }
 import ./till { Till }
 
 pub fn totals_of(sale: Sale, carts: [Cart]) -> List<Amount> fails BadCart {
+  claim succeeds == every cart in carts { can_price(sale, cart) }
+  claim if succeeds { are_totals_of(sale, carts, result) }
+  claim if fails bad { bad.is_first_in(sale, carts, 0) }
+
   plan = Plan(sale)
-  var paid = List<Amount>.filled(carts.size, 0)
-  paid.parallel_chunks(batch_size_for(carts.size), (start, edit part) => {
-    total_batch(sale, plan, carts[start..start + part.size], start, edit part)
+  size = batch_size_for(carts.size)
+  batches = parallel.filled_by(carts.size.ceil_div(size), number => {
+    total_batch(sale, plan, carts.chunk_up_to(number, size), number * size)
   })
+
+  var paid = List<Amount>()
+  paid.reserve_exact(carts.size)
+  for number, outcome in batches {
+    invariant are_totals_of(sale, carts[..min(number * size, carts.size)], paid)
+
+    prove is_outcome_of(sale, carts.chunk_up_to(number, size), number * size, outcome)
+    match outcome {
+      :priced(totals) => paid.extend(totals)
+      :refused(bad) => fail bad
+    }
+  }
 
   paid
 }
 
 // `start` is the batch's position in the caller's list.
-fn total_batch(sale: Sale, plan: Plan, carts: [Cart], start: Size, edit paid: [Amount])
-    fails BadCart {
+fn total_batch(sale: Sale, plan: Plan, carts: [Cart], start: Size) -> Outcome<List<Amount>> {
   proved require plan.is_for(sale)
+  claim is_outcome_of(sale, carts, start, result)
 
   batch = read_batch(sale, plan, carts)
-  var block = Block(sale, plan)
-  for baskets in batch.baskets.chunks(lane_count) {
+  proof batch.has_every_place(sale, plan, carts)
+  var paid = List<Amount>.filled(carts.size, 0), block = Block(sale, plan)
+  for number in 0..batch.baskets.size.ceil_div(lane_count) {
     invariant block.fits(sale, plan)
+    invariant every at, basket in batch.baskets {
+      at >= number * lane_count or is_paid(sale, carts, paid, basket.place)
+    }
 
+    baskets = batch.baskets.chunk_up_to(number, lane_count)
     price_together(edit block, sale, plan, carts, batch, baskets)
-    for lane in 0..block.size { paid[block.places[lane]] = Amount.units(block.total[lane]) }
+    for lane in 0..block.size {
+      invariant every at, basket in batch.baskets {
+        at >= number * lane_count + lane or is_paid(sale, carts, paid, basket.place)
+      }
+
+      paid[block.places[lane]] = Amount.units(block.total[lane])
+    }
   }
 
   var till = Till(plan)
-  for place in batch.left_out {
-    price_alone(edit till, sale, plan, carts[place], start + place)
+  for at, place in batch.left_out {
+    invariant till.fits(plan)
+      and every basket in batch.baskets { is_paid(sale, carts, paid, basket.place) }
+    invariant every done in 0..at { is_paid(sale, carts, paid, batch.left_out[done]) }
+
+    price_alone(edit till, sale, plan, carts[place], start + place) catch bad {
+      return :refused(bad)
+    }
+
     paid[place] = Amount.units(till.total())
   }
+
+  :priced(paid)
+}
+
+spec fn is_outcome_of(
+  sale: Sale,
+  carts: [Cart],
+  start: Int,
+  outcome: Outcome<List<Amount>>,
+) -> Bool {
+  match outcome {
+    :priced(paid) => are_totals_of(sale, carts, paid)
+    :refused(bad) => bad.is_first_in(sale, carts, start)
+  }
+}
+
+pub spec fn are_totals_of(sale: Sale, carts: [Cart], paid: [Amount]) -> Bool {
+  paid.size == carts.size and every at, cart in carts {
+    can_price(sale, cart) and paid[at].units == total_of(sale, cart)
+  }
+}
+
+spec fn is_paid(sale: Sale, carts: [Cart], paid: [Amount], place: Int) -> Bool {
+  0 <= place < min(carts.size, paid.size)
+    and can_price(sale, carts[place])
+    and paid[place].units == total_of(sale, carts[place])
 }

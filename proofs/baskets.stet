@@ -56,3 +56,13 @@ spec fn are_charges_for(
       and charges[first + at].category == plan.goods[line.item].category
   }
 }
+
+pub proof fn Baskets.has_every_place(self, sale: Sale, plan: Plan, carts: [Cart]) {
+  require @is_for(sale, plan, carts)
+  claim every place, cart in carts {
+    (can_price(sale, cart) and any basket in @baskets { basket.place == place })
+      or any each in @left_out { each == place }
+  } by {
+    prove places_of(@baskets, @left_out).has(range_list(0, carts.size)[place])
+  }
+}
