@@ -5,14 +5,15 @@ import ./block { Block, Cargo }
 import ./piles { Piles }
 import ./plan { Plan }
 import ./pricing { CartProblem }
-import ./rules { can_price, cart_at }
+import ./rows { lane_count }
+import ./rules { can_price, cart_at, gift }
 import ./sale { Cart, Sale }
 import ./till { Till }
 
 // A larger batch has more carts that are alike to fill a block with, but it has to stay in one
 // core's cache, and there have to be enough batches to keep every core busy.
 const smallest_batch = 1024
-const largest_batch = 8192
+pub const largest_batch = 8192
 const enough_batches = 32
 
 // Carts with fewer lines than this are sorted by counting.
@@ -42,6 +43,11 @@ pub type Outcome<T: Owned> = priced(T) | refused(BadCart)
 
 // How many carts got a promotion, and what it gave them in paise.
 pub data Usage { carts: Size = 0, spent: i128 = 0 }
+
+pub spec fn Usage.is_of(self, sale: Sale, carts: [Cart], position: Int) -> Bool {
+  @carts == carts.count(cart => gift(sale, cart, position) > 0)
+    and @spent == carts.sum(cart => gift(sale, cart, position))
+}
 
 pub fn batch_size_for(carts: Size) -> Size {
   (carts / enough_batches).clamp(smallest_batch, largest_batch)
@@ -90,25 +96,54 @@ fn alike_together(batch: Baskets, words: Size) -> List<Basket> {
   baskets
 }
 
-// Prices the carts that are in some of a batch's baskets.
+// Prices one of a batch's blocks of carts. The blocks have to be priced in order.
 pub inline fn price_together(
   edit block: Block,
   sale: Sale,
   plan: Plan,
   carts: [Cart],
   batch: Baskets,
-  some_baskets: [Basket],
+  number: Size,
 ) {
-  proved require plan.is_for(sale) and block.fits(sale, plan) and batch.is_for(sale, plan, carts)
-  proved require every basket in some_baskets { batch.baskets.has(basket) }
-  spec cargo = Cargo { sale, plan, carts: carts_in(carts, some_baskets) }
-  claim block.has_priced(cargo)
-  claim every lane, basket in some_baskets { block.places[lane] == basket.place }
+  proved require plan.is_for(sale)
+    and batch.is_for(sale, plan, carts)
+    and carts.size <= largest_batch
+  proved require number < block_count(batch)
+    and has_priced_blocks(block, sale, plan, carts, batch, number)
+  spec cargo = cargo_of(sale, plan, carts, batch, number)
+  claim block.has_priced(cargo) and has_priced_blocks(block, sale, plan, carts, batch, number + 1)
+  claim block.size == min(lane_count, batch.baskets.size - number * lane_count)
+  claim every lane in 0..block.size {
+    block.places[lane] == batch.baskets[number * lane_count + lane].place
+      and block.places[lane] < carts.size
+      and cargo.cart(lane) == carts[block.places[lane]]
+  }
 
-  block.load(batch, some_baskets, plan.words, proof_only(cargo))
+  block.load(batch, batch.baskets.chunk_up_to(number, lane_count), plan.words, proof_only(cargo))
   block.run(plan, proof_only(cargo))
+  prove cargo.earlier + cargo.carts == carts_before(carts, batch, number + 1)
 }
 
-pub spec fn carts_in(carts: [Cart], some_baskets: [Basket]) -> List<Cart> {
-  some_baskets.map(basket => cart_at(carts, basket.place))
+pub fn block_count(batch: Baskets) -> Size { batch.baskets.size.ceil_div(lane_count) }
+
+pub spec fn has_priced_blocks(
+  block: Block,
+  sale: Sale,
+  plan: Plan,
+  carts: [Cart],
+  batch: Baskets,
+  count: Size,
+) -> Bool {
+  block.fits(sale, plan) and block.has_given(sale, plan, carts_before(carts, batch, count))
+}
+
+pub spec fn cargo_of(sale: Sale, plan: Plan, carts: [Cart], batch: Baskets, number: Size) -> Cargo {
+  earlier = carts_before(carts, batch, number)
+  Cargo { sale, plan, earlier, carts: carts_before(carts, batch, number + 1)[earlier.size..] }
+}
+
+// The carts of the first `count` blocks, in the order that they're priced.
+pub spec fn carts_before(carts: [Cart], batch: Baskets, count: Int) -> [Cart] {
+  in_order = batch.baskets.map(basket => cart_at(carts, basket.place))
+  in_order[..min(max(count, 0) * lane_count, in_order.size)]
 }

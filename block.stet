@@ -6,13 +6,17 @@
 // A lane only gets a cart whose full price is within lane_limit, and amounts only shrink from
 // there. So `plus` and `minus` need no guards, and each call of them is proved not to wrap.
 
-part proofs/block, proofs/lane
+part proofs/block, proofs/lane, proofs/entries
 
 import masks
 import cpu/simd
 
 import ./baskets { Basket, Baskets, Charge, fits_a_lane, lists_offers }
 import ./batch { Usage }
+import ./given as giving {
+  Given, entered_for, entries_for, entry_for, largest_entry, most_carts, nothing_given, record,
+  sum_for, usage_in,
+}
 import ./pages { Page, Rivals, halves, is_part_of_set, look_up, rules_out, page_size }
 import ./plan { Plan, for_lanes }
 import ./pricing { hundred_percent }
@@ -34,16 +38,6 @@ data Balances { total: Row, delivery: Row, room: Row }
 // The promotion that each lane is trying, as a bit and as a place on its page. A lane that has none
 // left has no bit, and the place 0.
 data Picks { bit: Row = zeros, place: Row = zeros }
-
-// What the lanes have given for each of a page's promotions. The number of carts is in the high
-// bits, and the paise are in the low ones. Lanes take turns among a promotion's sums, so that one
-// needn't wait for another.
-type Given = [u64; page_size * turns]
-
-const turns = 8
-
-// Both parts of a sum have room for 2^16 carts, which is more than a batch has.
-const paise_bits = 47
 
 pub type Block {
   // The number of lanes that have a cart. The others have no lines, and pay and cost nothing.
@@ -69,13 +63,13 @@ pub type Block {
 
 pub fn Block.new(sale: Sale, plan: Plan) -> Block {
   proved require plan.is_for(sale)
-  claim result.fits(sale, plan)
+  claim result.fits(sale, plan) and result.has_given(sale, plan, [])
 
   Block {
     allowed: List.filled(2 * plan.words, zeros),
     applied: List.filled(2 * plan.words, zeros),
     fee: for_lanes(sale.delivery_fee.units),
-    given: List.filled(plan.pages.size, [u64(0); page_size * turns]),
+    given: List.filled(plan.pages.size, nothing_given),
   }
 }
 
@@ -102,13 +96,22 @@ inline fn joined(low: u32, high: u32) -> u64 {
   u64(low) | (u64(high) << page_size)
 }
 
-// Returns a promotion's usage by all of the carts that the block has priced.
-pub fn Block.usage_of(self, position: Size) -> Usage {
-  sums = @given[position / page_size].chunk(position % page_size, turns)
-  Usage {
-    carts: Size(sums.sum(sum => sum >> paise_bits)),
-    spent: sums.sum(sum => sum % (1 << paise_bits)),
+// Returns each promotion's usage by all of the carts that the block has priced.
+pub fn Block.usage(self, plan: Plan, cargo: ProofOnly<Cargo>) -> List<Usage> {
+  proved require @has_given(cargo.sale, plan, cargo.earlier)
+  claim result.size == plan.rules.size
+    and every position, each in result { each.is_of(cargo.sale, cargo.earlier, position) }
+
+  var all = List.filled(plan.rules.size, Usage {})
+  for position, edit each in all {
+    invariant every done in 0..position { all[done].is_of(cargo.sale, cargo.earlier, done) }
+
+    proof gifts_fit(cargo.sale, cargo.earlier, position)
+    proof giving.both_parts_fit(cargo.sale, cargo.earlier, position)
+    each = usage_in(@given[position / page_size], position % page_size)
   }
+
+  all
 }
 
 // Puts some of a batch's baskets in the lanes.
@@ -229,7 +232,8 @@ inline fn load_word(
 // Applies the promotions to every lane.
 pub simd fn Block.run(edit self, plan: Plan, cargo: ProofOnly<Cargo>) {
   proved require identical(plan, cargo.plan) and @holds(cargo) and @is_loaded(cargo)
-  claim @has_priced(cargo)
+  proved require @has_given(cargo.sale, plan, cargo.earlier) and cargo.has_room()
+  claim @has_priced(cargo) and @has_given(cargo.sale, plan, cargo.earlier + cargo.carts)
   claim terminates
 
   var balances = Balances {
@@ -245,6 +249,14 @@ pub simd fn Block.run(edit self, plan: Plan, cargo: ProofOnly<Cargo>) {
   for number, page in plan.pages {
     invariant @holds(cargo) and cargo.has_reached(number, @lines, balances, @allowed)
     invariant every done in 0..number { cargo.got(done, @applied[done]) }
+    invariant @given.size == plan.pages.size and every other, sums in @given {
+      are_sums_of(
+        cargo.sale,
+        if other < number { cargo.earlier + cargo.carts } else { cargo.earlier },
+        other,
+        sums,
+      )
+    }
 
     applied = @run_page(page, number, edit balances, cargo)
     @applied[number] = applied
@@ -267,6 +279,11 @@ inline fn Block.run_page(
   proved require @holds(cargo)
     and cargo.has_page(number, page)
     and cargo.has_reached(number, @lines, balances, @allowed)
+  proved require cargo.has_room()
+    and number < @given.size
+    and are_sums_of(cargo.sale, cargo.earlier, number, @given[number])
+  claim @given == (old @given).with_item_at(number, @given[number])
+  claim are_sums_of(cargo.sale, cargo.earlier + cargo.carts, number, @given[number])
   claim @holds(cargo) and cargo.has_reached(number + 1, @lines, balances, @allowed)
   claim cargo.got(number, result)
 
@@ -279,9 +296,12 @@ inline fn Block.run_page(
     cargo.opens_page(lane, number, page, covered[lane], @lines, balances, @allowed)
   }
 
+  proof cargo.starts_with_no_entries(number, applied, @given[number])
   spec var steps = 0
   while is_any_set(open) {
-    invariant @allowed.size == old @allowed.size
+    invariant @allowed.size == old @allowed.size and @given.size == old @given.size
+    invariant @given == (old @given).with_item_at(number, @given[number])
+    invariant cargo.has_entered(number, applied, @given[number])
     invariant every lane in 0..lane_count {
       cargo.is_waiting(lane, number, open[lane], applied[lane], @lines, balances, @allowed)
     }
@@ -310,6 +330,7 @@ inline fn Block.run_page(
     unfold cargo.is_waiting(lane, number, open[lane], applied[lane], @lines, balances, @allowed)
   }
 
+  proof cargo.ends_with_every_entry(number, applied, @given[number])
   applied
 }
 
@@ -323,7 +344,8 @@ inline fn Block.step(
   edit balances: Balances,
   cargo: ProofOnly<Cargo>,
 ) {
-  proved require cargo.has_page(number, page)
+  proved require cargo.has_page(number, page) and cargo.has_room() and number < @given.size
+  proved require cargo.has_entered(number, applied, @given[number])
   proved require every lane in 0..lane_count {
     cargo.is_waiting(lane, number, open[lane], applied[lane], @lines, balances, @allowed)
   }
@@ -332,6 +354,9 @@ inline fn Block.step(
     cargo.is_waiting(lane, number, open[lane], applied[lane], @lines, balances, @allowed)
       and has_moved_on((old open)[lane], open[lane])
   }
+
+  claim @given == (old @given).with_item_at(number, @given[number])
+  claim cargo.has_entered(number, applied, @given[number])
 
   picks = first_of(open)
   prove every lane in 0..lane_count {
@@ -353,7 +378,39 @@ inline fn Block.step(
   amount = give(edit @lines, edit balances, page, number, picks, cargo)
   exclude_rivals(edit @allowed, page.rivals, picks.place, amount)
   move_on(edit open, edit applied, page, picks.bit, amount, @allowed[number], balances.delivery)
+  prove every lane in 0..lane_count {
+    cargo.enters_once(
+      lane,
+      number,
+      (old applied)[lane],
+      applied[lane],
+      picks.place[lane],
+      amount[lane],
+    )
+  } by {
+    unfold cargo.is_waiting(
+      lane,
+      number,
+      (old open)[lane],
+      (old applied)[lane],
+      old @lines,
+      old balances,
+      old @allowed,
+    )
+    cargo.enters_its_gift(lane, number, picks, (old open)[lane], (old applied)[lane], amount[lane])
+  }
+
+  proof cargo.has_room_to_enter(number, old applied, @given[number])
   record(edit @given[number], picks.place, amount)
+  proof cargo.enters_the_step(
+    number,
+    old applied,
+    applied,
+    picks.place,
+    amount,
+    (old @given)[number],
+    @given[number],
+  )
   prove every lane in 0..lane_count {
     cargo.is_waiting(lane, number, open[lane], applied[lane], @lines, balances, @allowed)
       and has_moved_on((old open)[lane], open[lane])
@@ -742,17 +799,4 @@ inline fn exclude(edit allowed: Row, amount: Row, rivals: Row) {
   for lane in 0..lane_count {
     allowed[lane] &= ~(if amount[lane] != 0 { rivals[lane] } else { 0 })
   }
-}
-
-inline fn record(edit given: Given, place: Row, amount: Row) {
-  var entries = [u64(0); lane_count], sums = [u8(0); lane_count]
-  for lane in 0..lane_count {
-    entries[lane] = u64(amount[lane]) | (u64(min(amount[lane], 1)) << paise_bits)
-  }
-
-  for lane in 0..lane_count {
-    sums[lane] = u8((place[lane] & 31) * turns + u32(lane % turns))
-  }
-
-  for lane in 0..lane_count { given[sums[lane]] = given[sums[lane]] +% entries[lane] }
 }

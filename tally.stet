@@ -4,7 +4,10 @@
 import masks
 import parallel
 
-import ./batch { BadCart, Usage, batch_size_for, price_alone, price_together, read_batch }
+import ./batch {
+  BadCart, Usage, batch_size_for, block_count, cargo_of, has_priced_blocks, largest_batch,
+  price_alone, price_together, read_batch,
+}
 import ./block { Block }
 import ./ledger { Entry, Journal, Sheet, pile_count_for }
 import ./plan { Plan }
@@ -64,7 +67,7 @@ type Books {
 }
 
 fn Books.new(sale: Sale, plan: Plan, carts: [Cart], start: Size) -> Books fails BadCart {
-  proved require plan.is_for(sale)
+  proved require plan.is_for(sale) and carts.size <= largest_batch
 
   var books = Books {}
   books.spent.entries.reserve_exact(carts.size)
@@ -72,14 +75,15 @@ fn Books.new(sale: Sale, plan: Plan, carts: [Cart], start: Size) -> Books fails 
 
   batch = read_batch(sale, plan, carts)
   var block = Block(sale, plan)
-  for baskets in batch.baskets.chunks(lane_count) {
-    invariant block.fits(sale, plan)
+  for number in 0..block_count(batch) {
+    invariant has_priced_blocks(block, sale, plan, carts, batch, number)
 
-    price_together(edit block, sale, plan, carts, batch, baskets)
+    price_together(edit block, sale, plan, carts, batch, number)
     books.add_block(block, plan.words)
   }
 
-  books.sums.by_promotion = List.filled_by(plan.rules.size, position => block.usage_of(position))
+  books.sums.by_promotion =
+    block.usage(plan, proof_only(cargo_of(sale, plan, carts, batch, block_count(batch))))
   var till = Till(plan)
   for place in batch.left_out {
     price_alone(edit till, sale, plan, carts[place], start + place)

@@ -2,7 +2,10 @@
 
 import parallel
 
-import ./batch { BadCart, Outcome, batch_size_for, price_alone, price_together, read_batch }
+import ./batch {
+  BadCart, Outcome, batch_size_for, block_count, has_priced_blocks, largest_batch, price_alone,
+  price_together, read_batch,
+}
 import ./block { Block }
 import ./plan { Plan }
 import ./rows { lane_count }
@@ -38,20 +41,19 @@ pub fn totals_of(sale: Sale, carts: [Cart]) -> List<Amount> fails BadCart {
 
 // `start` is the batch's position in the caller's list.
 fn total_batch(sale: Sale, plan: Plan, carts: [Cart], start: Size) -> Outcome<List<Amount>> {
-  proved require plan.is_for(sale)
+  proved require plan.is_for(sale) and carts.size <= largest_batch
   claim is_outcome_of(sale, carts, start, result)
 
   batch = read_batch(sale, plan, carts)
   proof batch.has_every_place(sale, plan, carts)
   var paid = List<Amount>.filled(carts.size, 0), block = Block(sale, plan)
-  for number in 0..batch.baskets.size.ceil_div(lane_count) {
-    invariant block.fits(sale, plan)
+  for number in 0..block_count(batch) {
+    invariant has_priced_blocks(block, sale, plan, carts, batch, number)
     invariant every at, basket in batch.baskets {
       at >= number * lane_count or is_paid(sale, carts, paid, basket.place)
     }
 
-    baskets = batch.baskets.chunk_up_to(number, lane_count)
-    price_together(edit block, sale, plan, carts, batch, baskets)
+    price_together(edit block, sale, plan, carts, batch, number)
     for lane in 0..block.size {
       invariant every at, basket in batch.baskets {
         at >= number * lane_count + lane or is_paid(sale, carts, paid, basket.place)

@@ -2,8 +2,8 @@
 
 part of block
 
-// The carts that are in a block's lanes, and their sale.
-pub spec data Cargo { sale: Sale, plan: Plan, carts: List<Cart> }
+// The carts that are in a block's lanes, those that it priced before them, and their sale.
+pub spec data Cargo { sale: Sale, plan: Plan, carts: List<Cart>, earlier: List<Cart> }
 
 type Lane = Int where 0 <= it < lane_count
 
