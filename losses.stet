@@ -1,6 +1,7 @@
 // Lists the kinds of money-losing cart, each with an example.
 
 import ./examples { Shrinker }
+import ./keys { Keys }
 import ./ledger { Group, Sheet, groups_in, pile_count_for }
 import ./plan { Plan }
 import ./pricing { Receipt }
@@ -8,7 +9,6 @@ import ./ranking { Ranking }
 import ./report { Loss, SumTooLarge }
 import ./sale { Cart, Rupees, Sale }
 import ./shrinking { Example }
-import ./tally { Keys }
 
 const kinds_per_job = 64
 

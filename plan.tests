@@ -1,5 +1,5 @@
+import ./keys { SparseSets, members }
 import ./sale { Item }
-import ./sets { SparseSets, members }
 
 const anyone = Promotion { name: "Ten off", benefit: :amount_off(10) }
 

@@ -4,13 +4,14 @@ import parallel
 
 import ./batch { BadCart }
 import ./budgets { Account, first_cart_over }
+import ./keys { Keys }
 import ./ledger { Group, Sheet, groups_in, pile_count_for }
 import ./losses { losses_of }
 import ./plan { Plan }
 import ./ranking { Ranking }
 import ./sale { Amount, Cart, Rupees, Sale }
 import ./shrinking { Example }
-import ./tally { Keys, Tally }
+import ./tally { Tally }
 
 // What one promotion gave, or all of them together.
 pub data Spending {

@@ -9,11 +9,12 @@ import ./batch {
   price_alone, price_together, read_batch,
 }
 import ./block { Block }
+import ./keys { Keys, SparseSets }
 import ./ledger { Entry, Journal, Sheet, pile_count_for }
 import ./plan { Plan }
 import ./rows { lane_count }
 import ./sale { Cart, Sale }
-import ./sets { SparseSets, extend_key, is_in_set, members }
+import ./sets { extend_key }
 import ./till { Till }
 
 // What one batch's carts come to.
@@ -161,26 +162,4 @@ inline fn Sums.add(edit self, revenue: Int, cost: Int, usage: Usage) {
   @cost += cost
   @overall.carts += usage.carts
   @overall.spent += usage.spent
-}
-
-// What the sheets' keys stand for. A set of one word is its own key. A longer one's key is only a
-// hash, so then each cart's set is kept too.
-pub type Keys { words: Size, batch_size: Size, sets_by_batch: List<SparseSets> = [] }
-
-// Whether two carts that have the same key got the same promotions.
-pub inline fn Keys.are_alike(self, cart: Size, other: Size) -> Bool {
-  @words == 1 or cart == other or @set_of(cart) == @set_of(other)
-}
-
-// Returns the promotions that a cart with this key got.
-pub inline fn Keys.promotions(self, key: u64, cart: Size) -> List<Size> {
-  if @words == 1 { members(key) } else { @set_of(cart).map(position => Size(position)) }
-}
-
-pub inline fn Keys.has(self, key: u64, cart: Size, promotion: Size) -> Bool {
-  if @words == 1 { is_in_set([key], promotion) } else { @set_of(cart).has(u32(promotion)) }
-}
-
-fn Keys.set_of(self, cart: Size) -> [u32] {
-  @sets_by_batch[cart / @batch_size].members(cart % @batch_size)
 }
