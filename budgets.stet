@@ -2,8 +2,10 @@
 
 import ./batch { Usage }
 import ./plan { Plan }
+import ./rules { gift, saved_on }
 import ./sale { Amount, Cart, Sale }
-import ./tally { Sums, Tally }
+import ./sums { Sums }
+import ./tally { Tally }
 import ./till { Till }
 
 // What a budget pays for.
@@ -14,6 +16,34 @@ pub fn Account.budget(self, sale: Sale) -> Amount? {
     :whole_sale => sale.budget
     :promotion(position) => sale.promotions[position].budget
   }
+}
+
+// What the account pays for one cart.
+pub spec fn Account.charge(self, sale: Sale, cart: Cart) -> Int {
+  match self {
+    :whole_sale => saved_on(sale, cart)
+    :promotion(position) => gift(sale, cart, position)
+  }
+}
+
+pub spec fn Account.spent_on(self, sale: Sale, carts: [Cart]) -> Int {
+  carts.sum(cart => @charge(sale, cart))
+}
+
+pub spec fn Account.users_in(self, sale: Sale, carts: [Cart]) -> Int {
+  carts.count(cart => @charge(sale, cart) > 0)
+}
+
+pub spec fn Account.is_in(self, sale: Sale) -> Bool {
+  if self is :promotion(position) { position < sale.promotions.size }
+}
+
+pub proof fn Account.reads_its_sums(self, sale: Sale, carts: [Cart], sums: Sums) {
+  require sums.are_of(sale, carts), @is_in(sale)
+  claim @usage(sums).spent == @spent_on(sale, carts)
+    and @usage(sums).carts == @users_in(sale, carts)
+
+  cases self
 }
 
 pub fn Account.usage(self, sums: Sums) -> Usage {

@@ -57,6 +57,8 @@ pub fn totals(sale: Sale, carts: [Cart]) -> List<Amount> fails BadCart {
 // Runs every cart through the sale. It reports what the promotions spent, where each budget ran
 // out, and a small example of each kind of cart that sold below cost.
 pub fn run(sale: Sale, carts: [Cart]) -> Report fails BadCart | SumTooLarge {
+  claim if succeeds { result.has_sums_of(sale, carts) }
+  claim if fails BadCart(bad) { bad.is_first_in(sale, carts, 0) }
   tested claim if succeeds { are_real(sale, result.losses) }
   tested claim same as plain_run
 

@@ -9,9 +9,10 @@ import ./ledger { Group, Sheet, groups_in, pile_count_for }
 import ./losses { losses_of }
 import ./plan { Plan }
 import ./ranking { Ranking }
+import ./rules { can_price, full_cost, total_of }
 import ./sale { Amount, Cart, Rupees, Sale }
 import ./shrinking { Example }
-import ./tally { Tally }
+import ./tally { Tally, adds_a_batch, batch_of, batches_before }
 
 // What one promotion gave, or all of them together.
 pub data Spending {
@@ -54,15 +55,16 @@ pub SumTooLarge is Shown {
 }
 
 pub fn run(sale: Sale, carts: [Cart]) -> Report fails BadCart | SumTooLarge {
+  claim if succeeds {
+    result.has_sums_of(sale, carts) and every cart in carts { can_price(sale, cart) }
+  }
+
+  claim if fails BadCart(bad) { bad.is_first_in(sale, carts, 0) }
+
   plan = Plan(sale)
   var tally = Tally(sale, plan, carts)
-  revenue = amount_of(tally.sums.sum(sums => sums.revenue))
-  cost = amount_of(tally.sums.sum(sums => sums.cost))
-  var by_promotion = parallel.filled_by(1 + plan.rules.size, at => {
-    spending(sale, plan, carts, tally, if at == 0 { :whole_sale } else { :promotion(at - 1) })
-  })
-
-  overall = by_promotion.remove(0)
+  (revenue, cost) = revenue_and_cost(sale, carts, tally)
+  (overall, by_promotion) = spending_of_all(sale, plan, carts, tally)
 
   // Each list starts with a step that only one core can do, so the two are made side by side. The
   // sheets are handed over, so that they're freed before the lists need the memory.
@@ -78,13 +80,86 @@ pub fn run(sale: Sale, carts: [Cart]) -> Report fails BadCart | SumTooLarge {
   Report { revenue, cost, overall, by_promotion, combinations, losses }
 }
 
-fn spending(sale: Sale, plan: Plan, carts: [Cart], tally: Tally, account: Account) -> Spending
-    fails SumTooLarge {
-  proved require plan.is_for(sale)
+fn revenue_and_cost(sale: Sale, carts: [Cart], tally: Tally) -> (Amount, Amount) fails SumTooLarge {
+  proved require tally.is_of(sale, carts)
+  spec paid = carts.sum(cart => total_of(sale, cart))
+  spec outlay = carts.sum(cart => full_cost(sale, cart))
+  claim succeeds == (max(paid, outlay) <= Int.max_value())
+  claim if succeeds { result.0.units == paid and result.1.units == outlay }
 
+  var revenue: i128 = 0, cost: i128 = 0
+  for number, sums in tally.sums {
+    spec done = batches_before(carts, number, tally.keys.batch_size)
+
+    invariant revenue == done.sum(cart => total_of(sale, cart))
+    invariant cost == done.sum(cart => full_cost(sale, cart))
+
+    proof adds_a_batch(carts, number, tally.keys.batch_size)
+    revenue += sums.revenue
+    cost += sums.cost
+  }
+
+  prove batches_before(carts, tally.sums.size, tally.keys.batch_size) == carts
+  (amount_of(revenue) else fail SumTooLarge {}, amount_of(cost) else fail SumTooLarge {})
+}
+
+// Returns the whole sale's spending, and each promotion's.
+fn spending_of_all(
+  sale: Sale,
+  plan: Plan,
+  carts: [Cart],
+  tally: Tally,
+) -> (Spending, List<Spending>) fails SumTooLarge {
+  proved require plan.is_for(sale) and tally.is_of(sale, carts)
+  claim if succeeds {
+    result.0.is_of(sale, carts, :whole_sale) and are_by_promotion(sale, carts, result.1)
+  }
+
+  claim if fails { Account.whole_sale.spent_on(sale, carts) > Int.max_value() }
+
+  found = parallel.filled_by(1 + plan.rules.size, at => {
+    spending(sale, plan, carts, tally, if at == 0 { :whole_sale } else { :promotion(at - 1) })
+  })
+
+  overall = found[0] else fail SumTooLarge {}
+  var by_promotion = List<Spending>()
+  for position in 0..plan.rules.size {
+    invariant by_promotion.size == position
+      and every done, each in by_promotion { each.is_of(sale, carts, :promotion(done)) }
+
+    by_promotion.push(
+      found[position + 1] else panic("a promotion spends no more than the whole sale")
+    )
+  }
+
+  (overall, by_promotion)
+}
+
+// Returns none if the sum is too large.
+fn spending(sale: Sale, plan: Plan, carts: [Cart], tally: Tally, account: Account) -> Spending? {
+  proved require plan.is_for(sale) and tally.is_of(sale, carts) and account.is_in(sale)
+  claim if result is some(found) {
+    found.is_of(sale, carts, account)
+  } else {
+    account.spent_on(sale, carts) > Int.max_value()
+  }
+
+  var users: Size = 0, spent: i128 = 0
+  for number, sums in tally.sums {
+    spec done = batches_before(carts, number, tally.keys.batch_size)
+
+    invariant users == account.users_in(sale, done) and spent == account.spent_on(sale, done)
+
+    proof adds_a_batch(carts, number, tally.keys.batch_size)
+    proof account.reads_its_sums(sale, batch_of(carts, number, tally.keys.batch_size), sums)
+    users += account.usage(sums).carts
+    spent += account.usage(sums).spent
+  }
+
+  prove batches_before(carts, tally.sums.size, tally.keys.batch_size) == carts
   Spending {
-    carts: tally.sums.sum(sums => account.usage(sums).carts),
-    spent: amount_of(tally.sums.sum(sums => account.usage(sums).spent)),
+    carts: users,
+    spent: try amount_of(spent),
     over_budget_at: first_cart_over(sale, plan, carts, tally, account),
   }
 }
@@ -107,6 +182,24 @@ fn combinations_of(take ranking: Ranking<()>, keys: Keys) -> List<Combination> {
   combinations
 }
 
-fn amount_of(paise: i128) -> Amount fails SumTooLarge {
-  Rupees.units(Int.of(paise) else fail SumTooLarge {})
+fn amount_of(paise: i128) -> Amount? {
+  if paise > Int.max_value() { none } else { Rupees.units(Int(paise)) }
+}
+
+// The claims above are written in terms of these definitions.
+
+pub spec fn Report.has_sums_of(self, sale: Sale, carts: [Cart]) -> Bool {
+  @revenue.units == carts.sum(cart => total_of(sale, cart))
+    and @cost.units == carts.sum(cart => full_cost(sale, cart))
+    and @overall.is_of(sale, carts, :whole_sale)
+    and are_by_promotion(sale, carts, @by_promotion)
+}
+
+spec fn are_by_promotion(sale: Sale, carts: [Cart], all: [Spending]) -> Bool {
+  all.size == sale.promotions.size
+    and every position, each in all { each.is_of(sale, carts, :promotion(position)) }
+}
+
+spec fn Spending.is_of(self, sale: Sale, carts: [Cart], account: Account) -> Bool {
+  @carts == account.users_in(sale, carts) and @spent.units == account.spent_on(sale, carts)
 }

@@ -195,8 +195,10 @@ pub spec fn saved_by(sale: Sale, cart: Cart, turn: Int) -> Int {
   discount_at(sale, cart, turn) + fee(sale, cart) - delivery_at(sale, cart, turn)
 }
 
+pub spec fn saved_on(sale: Sale, cart: Cart) -> Int { saved_by(sale, cart, sale.promotions.size) }
+
 pub spec fn total_of(sale: Sale, cart: Cart) -> Int {
-  full_price(sale, cart) - saved_by(sale, cart, sale.promotions.size)
+  full_price(sale, cart) - saved_on(sale, cart)
 }
 
 pub spec fn sells_below_cost(sale: Sale, cart: Cart) -> Bool {

@@ -40,7 +40,21 @@ pub fn Till.new(plan: Plan) -> Till {
 
 pub fn Till.total(self) -> Int { @subtotal - @discount + @delivery }
 
+pub fn Till.saved(self) -> Int {
+  claim every sale: Sale {
+    every cart: Cart {
+      if @has_priced(sale, cart) { result == rules.saved_on(sale, cart) }
+    }
+  } by {
+    pricing.savings_add_up(sale, cart, sale.promotions.size, @savings, 0)
+  }
+
+  @savings.sum(saving => saving.amount.units)
+}
+
 pub fn Till.given_by(self, position: Size) -> Int {
+  claim result == pricing.given_in(@savings, position)
+
   @savings.sum(saving => if saving.promotion == position { saving.amount.units } else { 0 })
 }
 

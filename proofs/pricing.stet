@@ -35,3 +35,26 @@ proof fn sums_to_spend(sale: Sale, cart: Cart, turn: Int, covered: [Paise], coun
 
   if count > 0 { sums_to_spend(sale, cart, turn, covered, count - 1) }
 }
+
+pub proof fn savings_add_up(sale: Sale, cart: Cart, turn: Int, savings: [Saving], position: Int) {
+  require turn >= 0, lists_gifts(sale, cart, turn, savings)
+  decreases turn
+
+  spec given = if 0 <= position < turn { gift(sale, cart, position) } else { 0 }
+  claim savings.sum(saving => saving.amount.units) == rules.saved_by(sale, cart, turn)
+  claim given_in(savings, position) == given and times_in(savings, position) == Int(given > 0)
+
+  if turn > 0 {
+    rules.gift_is_in_bounds(sale, cart, turn - 1)
+    earlier = applied_by(sale, cart, turn - 1).size
+    savings_add_up(sale, cart, turn - 1, savings[..earlier], position)
+  }
+}
+
+pub spec fn given_in(savings: [Saving], position: Int) -> Int {
+  savings.sum(saving => if saving.promotion == position { saving.amount.units } else { 0 })
+}
+
+pub spec fn times_in(savings: [Saving], position: Int) -> Int {
+  savings.count(saving => saving.promotion == position)
+}
