@@ -1,5 +1,7 @@
 // What's written down while one batch is priced.
 
+part proofs/books
+
 import masks
 
 import ./baskets { Baskets }
@@ -8,12 +10,13 @@ import ./batch {
   price_together, read_batch,
 }
 import ./block { Block, Cargo }
+import ./keys { has_set_of, members_are_the_kind, members_below }
 import ./ledger { Entry, Journal }
 import ./plan { Plan }
 import ./rows { lane_count }
-import ./rules { can_price, cart_at }
+import ./rules { can_price, cart_at, gift, kind_of, saved_on, sells_below_cost }
 import ./sale { Cart, Sale }
-import ./sets { extend_key }
+import ./sets { extend_key, put_word, set_has, table_word, word_bits }
 import ./sums { Sums }
 import ./till { Till }
 
@@ -33,6 +36,11 @@ pub fn Books.new(sale: Sale, plan: Plan, carts: [Cart], start: Size) -> Books fa
     result.sums.are_of(sale, carts) and every cart in carts { can_price(sale, cart) }
   }
 
+  claim if succeeds {
+    result.are_right(sale, carts, plan.words)
+      and every place in 0..carts.size { result.have(sale, carts, place) }
+  }
+
   claim if fails bad { bad.is_first_in(sale, carts, start) }
 
   batch = read_batch(sale, plan, carts)
@@ -41,6 +49,9 @@ pub fn Books.new(sale: Sale, plan: Plan, carts: [Cart], start: Size) -> Books fa
   for at, place in batch.left_out {
     invariant till.fits(plan) and books.sums.are_of(sale, priced_before(carts, batch, at))
     invariant every done in 0..at { can_price(sale, carts[batch.left_out[done]]) }
+    invariant books.are_right(sale, carts, plan.words)
+    invariant every basket in batch.baskets { books.have(sale, carts, basket.place) }
+    invariant every done in 0..at { books.have(sale, carts, batch.left_out[done]) }
 
     price_alone(edit till, sale, plan, carts[place], start + place)
     books.sums.add_from_till(
@@ -50,7 +61,7 @@ pub fn Books.new(sale: Sale, plan: Plan, carts: [Cart], start: Size) -> Books fa
       proof_only(carts[place]),
     )
     prove priced_before(carts, batch, at + 1) == priced_before(carts, batch, at) + [carts[place]]
-    books.enter_from_till(till, place, carts[place].lines.size)
+    books.enter_from_till(till, sale, carts, place)
   }
 
   proof prices_each_cart_once(sale, plan, carts, batch)
@@ -65,6 +76,9 @@ fn Books.of_blocks(sale: Sale, plan: Plan, carts: [Cart], batch: Baskets) -> Boo
     and carts.size <= largest_batch
   claim result.sums.are_of(sale, carts_before(carts, batch, block_count(batch)))
 
+  claim result.are_right(sale, carts, plan.words)
+  claim every basket in batch.baskets { result.have(sale, carts, basket.place) }
+
   var books = Books {}, block = Block(sale, plan)
   books.spent.entries.reserve_exact(carts.size)
   if plan.words > 1 { books.sets.grow_to(carts.size * plan.words, 0) }
@@ -73,9 +87,18 @@ fn Books.of_blocks(sale: Sale, plan: Plan, carts: [Cart], batch: Baskets) -> Boo
     invariant has_priced_blocks(block, sale, plan, carts, batch, number)
     invariant books.sums.has_totals_of(sale, carts_before(carts, batch, number))
 
+    invariant books.are_right(sale, carts, plan.words)
+    invariant every at, basket in batch.baskets {
+      at >= number * lane_count or books.have(sale, carts, basket.place)
+    }
+
     spec cargo = cargo_of(sale, plan, carts, batch, number)
     price_together(edit block, sale, plan, carts, batch, number)
-    books.add_block(block, plan.words, proof_only(cargo))
+    books.add_block(block, plan.words, proof_only(carts), proof_only(cargo))
+    prove every at in number * lane_count..number * lane_count + block.size {
+      batch.baskets[at].place == block.places[at - number * lane_count]
+    }
+
     prove cargo.earlier + cargo.carts == carts_before(carts, batch, number + 1)
   }
 
@@ -84,73 +107,140 @@ fn Books.of_blocks(sale: Sale, plan: Plan, carts: [Cart], batch: Baskets) -> Boo
   books
 }
 
-simd fn Books.add_block(edit self, block: Block, words: Size, cargo: ProofOnly<Cargo>) {
-  proved require block.has_priced(cargo) and @sums.has_totals_of(cargo.sale, cargo.earlier)
+simd fn Books.add_block(
+  edit self,
+  block: Block,
+  words: Size,
+  carts: ProofOnly<List<Cart>>,
+  cargo: ProofOnly<Cargo>,
+) {
+  proved require is_from(block, words, carts, cargo) and @are_right(cargo.sale, carts, words)
+  proved require @sums.has_totals_of(cargo.sale, cargo.earlier)
   claim @sums.has_totals_of(cargo.sale, cargo.earlier + cargo.carts)
+  claim @are_right(cargo.sale, carts, words) and @keep(cargo.sale, carts, old self)
+  claim every lane in 0..block.size { @have(cargo.sale, carts, block.places[lane]) }
 
   @sums.add_block(block, cargo)
+  entries = entries_of(block, note_sets(edit @sets, block, words, carts, cargo))
+  prove every lane in 0..block.size {
+    stands_for(cargo.sale, carts, @sets, words, entries[lane])
+      and @spent.paise(entries[lane]) is some(paise)
+      and paise == saved_on(cargo.sale, cargo.cart(lane))
+  }
 
-  var keys = [u64(0); lane_count]
+  @spent.entries.extend(entries[..block.size])
+  prove every lane in 0..block.size {
+    @spent.entries[old @spent.entries.size + lane].place == block.places[lane]
+  }
+
+  add_losses(edit @lost.entries, block, entries)
+}
+
+// Returns the key for each cart's set of promotions, and keeps the set too if it's a long one.
+inline fn note_sets(
+  edit table: [u64],
+  block: Block,
+  words: Size,
+  carts: ProofOnly<List<Cart>>,
+  cargo: ProofOnly<Cargo>,
+) -> [u64; lane_count] {
+  proved require is_from(block, words, carts, cargo)
+  claim keeps_words(cargo.sale, carts, words, old table, table)
+  claim every lane in 0..block.size {
+    is_key_for(cargo.sale, carts, table, words, block.places[lane], result[lane])
+  }
+
+  if words == 1 { return block.applied_in(0) }
+
+  var hashes = [u64(0); lane_count]
   for word in 0..words {
-    applied = block.applied_in(word)
-    if words == 1 {
-      keys = copy applied
-      break
+    invariant keeps_words(cargo.sale, carts, words, old table, table)
+    invariant every lane in 0..block.size {
+      has_words(cargo.sale, carts, table, words, block.places[lane], word)
     }
 
+    applied = block.applied_in(word)
     for lane in 0..block.size {
-      keys[lane] = extend_key(keys[lane], applied[lane])
-      @sets[block.places[lane] * words + word] = applied[lane]
+      invariant keeps_words(cargo.sale, carts, words, old table, table)
+      invariant every other in 0..block.size {
+        has_words(cargo.sale, carts, table, words, block.places[other], word + Int(other < lane))
+      }
+
+      prove is_word_of(cargo.sale, cart_at(carts, block.places[lane]), word, applied[lane])
+      hashes[lane] = extend_key(hashes[lane], applied[lane])
+      put_word(edit table, words, block.places[lane], word, applied[lane])
     }
+  }
+
+  hashes
+}
+
+// Returns an entry for what each cart was given.
+inline fn entries_of(block: Block, key: [u64; lane_count]) -> [Entry; lane_count] {
+  claim every lane, entry in result {
+    entry.key == key[lane]
+      and entry.place == block.places[lane]
+      and entry.lines == block.line_count[lane]
+      and entry.paise == block.full_price[lane] - block.total[lane]
   }
 
   var entries = [Entry {}; lane_count]
   for lane in 0..lane_count {
     entries[lane] = Entry {
-      key: keys[lane],
+      key: key[lane],
       paise: block.full_price[lane] - block.total[lane],
       place: block.places[lane],
       lines: u16(block.line_count[lane]),
     }
   }
 
-  @spent.entries.extend(entries[..block.size])
+  entries
+}
 
-  var losing = masks.bitmask_x32(lane => block.total[lane] < block.cost[lane])
+// Adds an entry for what each cart that sold below cost lost.
+inline fn add_losses(edit lost: List<Entry>, block: Block, entries: [Entry; lane_count]) {
+  claim has_added_losses(old lost, lost, block, entries, 0)
+
+  var losing = u64(masks.bitmask_x32(lane => block.total[lane] < block.cost[lane]))
   while losing != 0 {
-    lane = losing.trailing_zeros()
-    losing &= losing - 1
-    @lost.entries.push(Entry { ..entries[lane], paise: block.cost[lane] - block.total[lane] })
+    invariant has_added_losses(old lost, lost, block, entries, losing)
+    invariant every lane in 0..lane_count {
+      if has_bit(losing, lane) { block.total[lane] < block.cost[lane] }
+    }
+
+    lane = masks.first_set_bit(losing)
+    losing = masks.clear_first_set_bit(losing)
+    lost.push(Entry { ..entries[lane], paise: block.cost[lane] - block.total[lane] })
   }
 }
 
-fn Books.enter_from_till(edit self, till: Till, place: u16, lines: Size) {
-  var key: u64 = 0
-  for word in till.applied { key = extend_key(key, word) }
-  if till.applied.size > 1 {
-    @sets.chunk(place, till.applied.size).copy_from(till.applied)
+fn Books.enter_from_till(edit self, till: Till, sale: Sale, carts: [Cart], place: u16) {
+  proved require place < carts.size and till.has_priced(sale, carts[place])
+  proved require @are_right(sale, carts, till.applied.size)
+  claim @are_right(sale, carts, till.applied.size) and @keep(sale, carts, old self)
+  claim @have(sale, carts, place)
+
+  words = till.applied.size
+  prove every word, applied in till.applied { is_word_of(sale, carts[place], word, applied) } by {
+    prove every bit in 0..word_bits {
+      has_bit(applied, bit) == set_has(till.applied, word * word_bits + bit)
+    }
   }
 
+  var key: u64 = 0
+  for word, applied in till.applied {
+    invariant @sets.size == old @sets.size and keeps_words(sale, carts, words, old @sets, @sets)
+    invariant if words == 1 {
+      key == if word == 0 { 0 } else { till.applied[0] }
+    } else {
+      has_words(sale, carts, @sets, words, place, word)
+    }
+
+    key = extend_key(key, applied)
+    if words > 1 { put_word(edit @sets, words, place, word, applied) }
+  }
+
+  lines = carts[place].lines.size
   @spent.add(key, till.saved(), place, lines)
   if till.total() < till.cost { @lost.add(key, till.cost - till.total(), place, lines) }
-}
-
-// The carts of every block, and then the first `count` of those that were left out.
-spec fn priced_before(carts: [Cart], batch: Baskets, count: Int) -> [Cart] {
-  require 0 <= count <= batch.left_out.size
-
-  carts_before(carts, batch, block_count(batch))
-    + batch.left_out[..count].map(place => cart_at(carts, place))
-}
-
-proof fn prices_each_cart_once(sale: Sale, plan: Plan, carts: [Cart], batch: Baskets) {
-  require batch.is_for(sale, plan, carts)
-
-  spec priced = priced_before(carts, batch, batch.left_out.size)
-  claim is_permutation(priced, carts)
-
-  places = baskets.places_of(batch.baskets, batch.left_out)
-  permutation_map(places, range_list(0, carts.size), place => cart_at(carts, place))
-  prove priced == places.map(place => cart_at(carts, place))
-  prove carts == range_list(0, carts.size).map(place => cart_at(carts, place))
 }

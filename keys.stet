@@ -14,9 +14,13 @@ pub data Keys { words: Size, batch_size: Int where it > 0, sets_by_batch: List<S
 pub spec fn Keys.kind(self, key: u64, cart: Int) -> [Int] {
   opaque
 
-  if @words == 1 { return members_below([key], 1, 0, word_bits) }
-  sparse = @sets_by_batch.get(cart / @batch_size) else return []
-  sparse.listed(cart % @batch_size)
+  sparse = @sets_by_batch.get(cart / @batch_size) else SparseSets {}
+  sparse.kind(@words, key, cart % @batch_size)
+}
+
+// The same, for a cart at a place in one batch.
+pub spec fn SparseSets.kind(self, words: Int, key: u64, place: Int) -> [Int] {
+  if words == 1 { members_below([key], 1, 0, word_bits) } else { @listed(place) }
 }
 
 // Whether two carts that have the same key got the same promotions.

@@ -4,6 +4,8 @@
 // the cache. So the carts are dealt into piles by a hash of their combination, and each pile is
 // added up by itself.
 
+part proofs/ledger
+
 import ./piles { Piles }
 import ./report { SumTooLarge }
 
@@ -31,6 +33,12 @@ pub type Journal { pub entries: List<Entry> = [], large: List<Large> = [] }
 pub fn Journal.new() -> Journal { Journal {} }
 
 pub inline fn Journal.add(edit self, key: u64, paise: Int, place: u16, lines: Size) {
+  claim @entries.size == old @entries.size + 1 and @extends(old self)
+  claim @entries.last() is some(entry)
+    and entry.key == key
+    and entry.place == place
+    and @paise(entry) == paise
+
   if u32.of(paise) is some(small) and lines < see_large {
     @entries.push(Entry { key, paise: small, place, lines: u16(lines) })
   } else {
@@ -40,11 +48,15 @@ pub inline fn Journal.add(edit self, key: u64, paise: Int, place: u16, lines: Si
 }
 
 // A journal that has been dealt into piles. `start` is the position of its batch's first cart.
-pub type Sheet { start: Size, entries: Piles<Entry>, large: List<Large> }
+pub type Sheet { pub readonly start: Size, entries: Piles<Entry>, large: List<Large> }
 
 pub fn pile_count_for(carts: Size) -> Size { carts.ceil_div(carts_per_pile).clamp(1, most_piles) }
 
 pub fn Sheet.new(journal: Journal, start: Size, pile_count: Size) -> Sheet {
+  claim result.start == start and result.pile_count() == pile_count
+  claim is_permutation(result.all(), journal.entries)
+  claim every entry in result.all() { result.paise(entry) == journal.paise(entry) }
+
   entries = Piles<Entry>.new(journal.entries, pile_count, entry => {
     Size((entry.key *% 0x9e37_79b9_7f4a_7c15).mul_high(u64(pile_count)))
   })

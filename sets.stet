@@ -80,6 +80,24 @@ pub fn add_to_table(edit sets: [u64], words: Size, number: Size, position: Size)
   }
 }
 
+pub inline fn put_word(edit sets: [u64], words: Size, number: Size, word: Size, value: u64) {
+  proved require word < words
+  claim every set: Size {
+    every other in 0..words {
+      table_word(sets, words, set, other)
+        == if set == number and other == word {
+          value
+        } else {
+          table_word(old sets, words, set, other)
+        }
+    }
+  } by {
+    scaling_keeps_order(set, number, words)
+  }
+
+  sets[number * words + word] = value
+}
+
 pub inline fn is_in_set(set: [u64], position: Size) -> Bool {
   claim result == set_has(set, position)
 

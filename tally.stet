@@ -1,14 +1,16 @@
 // Prices all of the carts, in batches that cores take side by side, and keeps what a report needs
 // from them.
 
+part proofs/tally
+
 import parallel
 
 import ./batch { BadCart, Outcome, batch_size_for, largest_batch }
-import ./books { Books }
+import ./books { Books, key_gives_the_kind }
 import ./keys { Keys, SparseSets }
-import ./ledger { Sheet, pile_count_for }
+import ./ledger { Entry, Sheet, pile_count_for }
 import ./plan { Plan }
-import ./rules { can_price }
+import ./rules { can_price, kind_of, saved_on, sells_below_cost }
 import ./sale { Cart, Sale }
 import ./sums { Sums }
 
@@ -39,14 +41,20 @@ pub fn Tally.new(sale: Sale, plan: Plan, carts: [Cart]) -> Tally fails BadCart {
   })
 
   prove every number, outcome in parts {
-    is_outcome_of(sale, batch_of(carts, number, batch_size), number * batch_size, outcome)
+    is_outcome_of(
+      sale,
+      batch_of(carts, number, batch_size),
+      number * batch_size,
+      plan.words,
+      pile_count,
+      outcome,
+    )
   }
 
   var tally = Tally { keys: Keys { words: plan.words, batch_size } }
   for number, outcome in take parts {
-    invariant tally.keys.batch_size == batch_size
-      and tally.sums.size == number
-      and tally.has_parts_of(sale, carts)
+    invariant tally.keys.batch_size == batch_size and tally.keys.words == plan.words
+    invariant tally.sums.size == number and tally.has_parts_of(sale, carts)
     invariant every at, cart in carts { at >= number * batch_size or can_price(sale, cart) }
 
     part = match take outcome {
@@ -71,43 +79,24 @@ fn tally_batch(
   pile_count: Size,
 ) -> Outcome<Part> {
   proved require plan.is_for(sale) and carts.size <= largest_batch
-  claim is_outcome_of(sale, carts, start, result)
+  claim is_outcome_of(sale, carts, start, plan.words, pile_count, result)
 
   books = Books(sale, plan, carts, start) catch bad { return :refused(bad) }
-  :priced(Part {
-    spent: Sheet(books.spent, start, pile_count),
-    lost: Sheet(books.lost, start, pile_count),
-    sets: SparseSets(books.sets, plan.words),
-    sums: take books.sums,
-  })
-}
-
-pub spec fn batch_of(carts: [Cart], number: Int, size: Int) -> [Cart] {
-  start = (number * size).clamp(0, carts.size)
-  carts[start..(start + size).clamp(start, carts.size)]
-}
-
-pub spec fn Tally.is_of(self, sale: Sale, carts: [Cart]) -> Bool {
-  @sums.size == carts.size.ceil_div(@keys.batch_size) and @has_parts_of(sale, carts)
-}
-
-spec fn Tally.has_parts_of(self, sale: Sale, carts: [Cart]) -> Bool {
-  every number, each in @sums { each.are_of(sale, batch_of(carts, number, @keys.batch_size)) }
-}
-
-spec fn is_outcome_of(sale: Sale, carts: [Cart], start: Int, outcome: Outcome<Part>) -> Bool {
-  match outcome {
-    :priced(part) => part.sums.are_of(sale, carts) and every cart in carts { can_price(sale, cart) }
-    :refused(bad) => bad.is_first_in(sale, carts, start)
+  (spent, lost) = (Sheet(books.spent, start, pile_count), Sheet(books.lost, start, pile_count))
+  sets = SparseSets(books.sets, plan.words)
+  prove every entry in books.spent.entries {
+    has_its_kind(sale, carts, sets, plan.words, entry)
+  } by {
+    key_gives_the_kind(sale, carts, books.sets, plan.words, entry)
   }
-}
 
-pub spec fn batches_before(carts: [Cart], number: Int, size: Int) -> [Cart] {
-  carts[..(number * size).clamp(0, carts.size)]
-}
+  prove every entry in books.lost.entries {
+    has_its_kind(sale, carts, sets, plan.words, entry)
+  } by {
+    key_gives_the_kind(sale, carts, books.sets, plan.words, entry)
+  }
 
-pub proof fn adds_a_batch(carts: [Cart], number: Int, size: Int) {
-  require number >= 0, size > 0
-  claim batches_before(carts, number + 1, size)
-    == batches_before(carts, number, size) + batch_of(carts, number, size)
+  proof permutation_has_same_items(spent.all(), books.spent.entries)
+  proof permutation_has_same_items(lost.all(), books.lost.entries)
+  :priced(Part { sums: take books.sums, spent, lost, sets })
 }

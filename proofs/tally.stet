@@ -1,0 +1,98 @@
+// What a tally says about the carts, batch by batch.
+
+part of tally
+
+pub spec fn batch_of(carts: [Cart], number: Int, size: Int) -> [Cart] {
+  start = (number * size).clamp(0, carts.size)
+  carts[start..(start + size).clamp(start, carts.size)]
+}
+
+pub spec fn Tally.is_of(self, sale: Sale, carts: [Cart]) -> Bool {
+  @sums.size == carts.size.ceil_div(@keys.batch_size) and @has_parts_of(sale, carts)
+}
+
+spec fn Tally.has_parts_of(self, sale: Sale, carts: [Cart]) -> Bool {
+  (size, pile_count) = (@keys.batch_size, pile_count_for(carts.size))
+  @sums.size == @spent.size == @lost.size == @keys.sets_by_batch.size
+    and every number, each in @sums {
+      (batch, sets) = (batch_of(carts, number, size), @keys.sets_by_batch[number])
+      each.are_of(sale, batch)
+        and @spent[number].start == number * size == @lost[number].start
+        and @lost[number].pile_count() == pile_count
+        and lists_spending(sale, batch, sets, @keys.words, @spent[number])
+        and lists_losses(sale, batch, sets, @keys.words, @lost[number])
+    }
+}
+
+spec fn is_outcome_of(
+  sale: Sale,
+  carts: [Cart],
+  start: Int,
+  words: Int,
+  pile_count: Int,
+  outcome: Outcome<Part>,
+) -> Bool {
+  match outcome {
+    :priced(part) => part.sums.are_of(sale, carts)
+      and part.spent.start == start == part.lost.start
+      and part.lost.pile_count() == pile_count
+      and lists_spending(sale, carts, part.sets, words, part.spent)
+      and lists_losses(sale, carts, part.sets, words, part.lost)
+      and every cart in carts { can_price(sale, cart) }
+    :refused(bad) => bad.is_first_in(sale, carts, start)
+  }
+}
+
+spec fn has_its_kind(
+  sale: Sale,
+  batch: [Cart],
+  sets: SparseSets,
+  words: Int,
+  entry: Entry,
+) -> Bool {
+  entry.place < batch.size
+    and sets.kind(words, entry.key, entry.place) == kind_of(sale, batch[entry.place])
+}
+
+spec fn lists_spending(
+  sale: Sale,
+  batch: [Cart],
+  sets: SparseSets,
+  words: Int,
+  sheet: Sheet,
+) -> Bool {
+  opaque
+
+  (every place in 0..batch.size { sheet.has(place) }) and every entry in sheet.all() {
+    has_its_kind(sale, batch, sets, words, entry)
+      and sheet.paise(entry) is some(paise)
+      and paise == saved_on(sale, batch[entry.place])
+  }
+}
+
+spec fn lists_losses(
+  sale: Sale,
+  batch: [Cart],
+  sets: SparseSets,
+  words: Int,
+  sheet: Sheet,
+) -> Bool {
+  opaque
+
+  (every place, cart in batch {
+    if sells_below_cost(sale, cart) { sheet.has(place) }
+  })
+    and every entry in sheet.all() {
+      has_its_kind(sale, batch, sets, words, entry) and sells_below_cost(sale, batch[entry.place])
+    }
+}
+
+pub spec fn batches_before(carts: [Cart], number: Int, size: Int) -> [Cart] {
+  carts[..(number * size).clamp(0, carts.size)]
+}
+
+pub proof fn adds_a_batch(carts: [Cart], number: Int, size: Int) {
+  require number >= 0, size > 0
+  claim batches_before(carts, number + 1, size)
+    == batches_before(carts, number, size) + batch_of(carts, number, size)
+}
