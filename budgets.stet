@@ -1,11 +1,14 @@
 // Finds the cart at which a budget runs out.
 
 import ./batch { Usage }
+import ./keys { Keys }
+import ./ledger { Posting }
 import ./plan { Plan }
-import ./rules { gift, saved_on }
+import ./pricing { savings_add_up }
+import ./rules { can_price, gift, kind_of, saved_on }
 import ./sale { Amount, Cart, Sale }
 import ./sums { Sums }
-import ./tally { Tally }
+import ./tally { Tally, adds_a_batch, batch_of, batches_before }
 import ./till { Till }
 
 // What a budget pays for.
@@ -16,6 +19,129 @@ pub fn Account.budget(self, sale: Sale) -> Amount? {
     :whole_sale => sale.budget
     :promotion(position) => sale.promotions[position].budget
   }
+}
+
+pub fn Account.usage(self, sums: Sums) -> Usage {
+  match self {
+    :whole_sale => sums.overall
+    :promotion(position) => sums.by_promotion[position]
+  }
+}
+
+// Returns the first cart that takes an account's spending over its budget.
+pub fn first_cart_over(
+  sale: Sale,
+  plan: Plan,
+  carts: [Cart],
+  tally: Tally,
+  account: Account,
+) -> Size? {
+  proved require plan.is_for(sale) and tally.is_of(sale, carts) and account.is_in(sale)
+  claim account.runs_out_at(sale, carts, result)
+  claim terminates
+
+  (budget, size) = ((try account.budget(sale)).units, tally.keys.batch_size)
+  var unspent = i128(budget), batch: Size = 0
+  while batch < tally.sums.size {
+    invariant 0 <= unspent == budget - account.spent_on(sale, batches_before(carts, batch, size))
+    decreases tally.sums.size - batch
+
+    proof adds_a_batch(carts, batch, size)
+    proof account.reads_its_sums(sale, batch_of(carts, batch, size), tally.sums[batch])
+    spent = account.usage(tally.sums[batch]).spent
+    if spent > unspent {
+      place = first_place_over(sale, plan, carts, tally, account, batch, unspent)
+      prove every count in place..=place + 1 {
+        carts[..batch * size + count]
+          == batches_before(carts, batch, size) + batch_of(carts, batch, size)[..count]
+      }
+
+      return batch * size + place
+    }
+
+    unspent -= spent
+    batch += 1
+  }
+
+  prove batches_before(carts, batch, size) == carts
+  none
+}
+
+// Returns the place of the first cart that takes a batch's spending over an allowance.
+fn first_place_over(
+  sale: Sale,
+  plan: Plan,
+  carts: [Cart],
+  tally: Tally,
+  account: Account,
+  batch: Size,
+  allowance: i128,
+) -> Size {
+  spec its_carts = batch_of(carts, batch, tally.keys.batch_size)
+  proved require plan.is_for(sale) and tally.is_of(sale, carts) and account.is_in(sale)
+  proved require batch < tally.sums.size and 0 <= allowance < account.spent_on(sale, its_carts)
+  claim account.passes_at(sale, its_carts, allowance, result)
+
+  proof tally.has_each_cart(sale, carts, batch)
+  sheet = tally.spent[batch]
+  entries = sheet.in_order(carts.chunk_up_to(batch, tally.keys.batch_size).size)
+  var till = Till(plan), unspent = allowance, place: Size = 0
+  loop {
+    invariant till.fits(plan) and place < entries.size
+    invariant 0 <= unspent == allowance - account.spent_on(sale, its_carts[..place])
+    decreases entries.size - place
+
+    posting = sheet.read(entries[place])
+    prove carts[posting.cart] == its_carts[place]
+    unspent -= account.find_charge(sale, plan, carts[posting.cart], posting, tally.keys, edit till)
+    if unspent < 0 { return place }
+    place += 1
+  }
+}
+
+// The run only kept what each cart got in all, so a promotion's carts are priced again.
+inline fn Account.find_charge(
+  self,
+  sale: Sale,
+  plan: Plan,
+  cart: Cart,
+  posting: Posting,
+  keys: Keys,
+  edit till: Till,
+) -> Int {
+  proved require plan.is_for(sale) and till.fits(plan) and posting.paise == saved_on(sale, cart)
+  proved require keys.kind(posting.key, posting.cart) == kind_of(sale, cart) and @is_in(sale)
+  claim till.fits(plan) and result == @charge(sale, cart)
+
+  :promotion(position) = self else return posting.paise
+  proof rules.applied_are_the_givers(sale, cart, sale.promotions.size)
+  proof rules.gift_is_in_bounds(sale, cart, position)
+  if not keys.has(posting.key, posting.cart, position) { return 0 }
+
+  till.price(sale, plan, cart) catch _ { panic("the run priced this cart") }
+  proof savings_add_up(sale, cart, sale.promotions.size, till.savings, position)
+  till.given_by(position)
+}
+
+// The claims above are written in terms of these definitions.
+
+// Either the budget pays for every cart, or it pays for all those before this one but not for this.
+pub spec fn Account.runs_out_at(self, sale: Sale, carts: [Cart], cart: Size?) -> Bool {
+  limit = match self {
+    :whole_sale => sale.budget
+    :promotion(position) => sale.promotions.get(position)?.budget
+  }
+
+  budget = limit else return cart is none
+  if cart is some(at) {
+    @passes_at(sale, carts, budget.units, at)
+  } else {
+    @spent_on(sale, carts) <= budget.units
+  }
+}
+
+spec fn Account.passes_at(self, sale: Sale, carts: [Cart], limit: Int, at: Size) -> Bool {
+  at < carts.size and @spent_on(sale, carts[..at]) <= limit < @spent_on(sale, carts[..at + 1])
 }
 
 // What the account pays for one cart.
@@ -44,49 +170,4 @@ pub proof fn Account.reads_its_sums(self, sale: Sale, carts: [Cart], sums: Sums)
     and @usage(sums).carts == @users_in(sale, carts)
 
   cases self
-}
-
-pub fn Account.usage(self, sums: Sums) -> Usage {
-  match self {
-    :whole_sale => sums.overall
-    :promotion(position) => sums.by_promotion[position]
-  }
-}
-
-// Returns the first cart that takes an account's spending over its budget.
-pub fn first_cart_over(
-  sale: Sale,
-  plan: Plan,
-  carts: [Cart],
-  tally: Tally,
-  account: Account,
-) -> Size? {
-  proved require plan.is_for(sale)
-
-  var unspent = i128((try account.budget(sale)).units), batch: Size = 0
-  while account.usage(try tally.sums.get(batch)).spent <= unspent {
-    unspent -= account.usage(tally.sums[batch]).spent
-    batch += 1
-  }
-
-  charged = tally.spent[batch].postings(posting => match account {
-    :whole_sale => posting.paise > 0
-    :promotion(position) => tally.keys.has(posting.key, posting.cart, position)
-  })
-
-  // The run only kept what each cart got in all, so a promotion's carts are priced again.
-  var till = Till(plan)
-  for posting in charged {
-    unspent -= match account {
-      :whole_sale => posting.paise
-      :promotion(position) => {
-        till.price(sale, plan, carts[posting.cart]) catch _ { panic("the run priced this cart") }
-        till.given_by(position)
-      }
-    }
-
-    if unspent < 0 { return posting.cart }
-  }
-
-  panic("a batch spends what its carts do")
 }

@@ -67,7 +67,11 @@ pub fn Sheet.new(journal: Journal, start: Size, pile_count: Size) -> Sheet {
 // An entry in full. The cart is a position in the caller's list.
 pub data Posting { key: u64, paise: Int, cart: Size, lines: Size }
 
-inline fn Sheet.read(self, entry: Entry) -> Posting {
+pub inline fn Sheet.read(self, entry: Entry) -> Posting {
+  claim result.key == entry.key
+    and result.cart == @start + entry.place
+    and @paise(entry) == result.paise
+
   var posting = Posting {
     key: entry.key,
     paise: entry.paise,
@@ -82,11 +86,24 @@ inline fn Sheet.read(self, entry: Entry) -> Posting {
   posting
 }
 
-// Returns the postings that are wanted, in the carts' order.
-pub inline fn Sheet.postings(self, is_wanted: fn(Posting) -> Bool) -> List<Posting> {
-  var wanted = @entries.items.filter(entry => is_wanted(@read(entry)))
-  wanted.sort_by_int(entry => entry.place)
-  wanted.map(entry => @read(entry))
+// Returns the entries in the carts' order, for a sheet that has one for each cart of its batch.
+pub fn Sheet.in_order(self, carts: Size) -> List<Entry> {
+  proved require every place in 0..carts { @has(place) }
+  claim result.size == carts
+    and every place, entry in result { entry.place == place and @all().has(entry) }
+
+  var by_place = List.filled(carts, Entry {})
+  for at, entry in @entries.items {
+    invariant by_place.size == carts and every done in 0..at {
+      by_place.get(@all()[done].place) is some(kept)
+        and kept.place == @all()[done].place
+        and @all().has(kept)
+    }
+
+    by_place[entry.place] = entry
+  }
+
+  by_place
 }
 
 // The carts that have one combination. `first` is the position of the earliest.

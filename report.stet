@@ -201,5 +201,7 @@ spec fn are_by_promotion(sale: Sale, carts: [Cart], all: [Spending]) -> Bool {
 }
 
 spec fn Spending.is_of(self, sale: Sale, carts: [Cart], account: Account) -> Bool {
-  @carts == account.users_in(sale, carts) and @spent.units == account.spent_on(sale, carts)
+  @carts == account.users_in(sale, carts)
+    and @spent.units == account.spent_on(sale, carts)
+    and account.runs_out_at(sale, carts, @over_budget_at)
 }

@@ -29,9 +29,7 @@ data Part { sums: Sums, spent: Sheet, lost: Sheet, sets: SparseSets }
 
 pub fn Tally.new(sale: Sale, plan: Plan, carts: [Cart]) -> Tally fails BadCart {
   proved require plan.is_for(sale)
-  claim if succeeds {
-    result.is_of(sale, carts) and every cart in carts { can_price(sale, cart) }
-  }
+  claim if succeeds { result.is_of(sale, carts) }
 
   claim if fails bad { bad.is_first_in(sale, carts, 0) }
 

@@ -80,3 +80,17 @@ proof fn takes_a_member(table: [u64], words: Int, number: Int, at: Size, rest: u
 
   skips_a_gap(table, words, number, at, rest.trailing_zeros() + 1, next.trailing_zeros())
 }
+
+pub proof fn Keys.find_the_batch(self, number: Size) {
+  require number < @sets_by_batch.size
+
+  spec start = number * @batch_size
+  claim every key: u64 {
+    every cart in start..start + @batch_size {
+      @kind(key, cart) == @sets_by_batch[number].kind(@words, key, cart - start)
+    }
+  } by {
+    prove cart / @batch_size == number
+    unfold @kind(key, cart)
+  }
+}

@@ -8,7 +8,9 @@ pub spec fn batch_of(carts: [Cart], number: Int, size: Int) -> [Cart] {
 }
 
 pub spec fn Tally.is_of(self, sale: Sale, carts: [Cart]) -> Bool {
-  @sums.size == carts.size.ceil_div(@keys.batch_size) and @has_parts_of(sale, carts)
+  @sums.size == carts.size.ceil_div(@keys.batch_size)
+    and @has_parts_of(sale, carts)
+    and every cart in carts { can_price(sale, cart) }
 }
 
 spec fn Tally.has_parts_of(self, sale: Sale, carts: [Cart]) -> Bool {
@@ -95,4 +97,21 @@ pub proof fn adds_a_batch(carts: [Cart], number: Int, size: Int) {
   require number >= 0, size > 0
   claim batches_before(carts, number + 1, size)
     == batches_before(carts, number, size) + batch_of(carts, number, size)
+}
+
+pub proof fn Tally.has_each_cart(self, sale: Sale, carts: [Cart], number: Size) {
+  require @is_of(sale, carts), number < @sums.size
+
+  spec sheet = @spent[number]
+  spec batch = batch_of(carts, number, @keys.batch_size)
+  claim every place in 0..batch.size { sheet.has(place) }
+  claim every entry in sheet.all() {
+    entry.place < batch.size
+      and @keys.kind(entry.key, sheet.start + entry.place) == kind_of(sale, batch[entry.place])
+      and sheet.paise(entry) is some(paise)
+      and paise == saved_on(sale, batch[entry.place])
+  }
+
+  unfold lists_spending(sale, batch, @keys.sets_by_batch[number], @keys.words, sheet)
+  @keys.find_the_batch(number)
 }
