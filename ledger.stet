@@ -6,6 +6,7 @@
 
 part proofs/ledger
 
+import ./keys { Keys }
 import ./piles { Piles }
 import ./report { SumTooLarge }
 
@@ -17,6 +18,9 @@ const most_piles = 256
 
 // The table is mostly empty, so that nearly every key is in the first slot that's tried.
 const slots_per_group = 4
+
+// Room for new groups is made once for this many entries.
+const entries_per_run = 256
 
 // One cart. The key stands for its combination, and its place counts from the start of its batch.
 pub data Entry { key: u64 = 0, paise: u32 = 0, place: u16 = 0, lines: u16 = 0 }
@@ -115,48 +119,102 @@ pub data Group<Note: Plain> {
   note: Note,
 }
 
-// Adds up one pile of every sheet. `are_alike` is asked whether two carts that have the same key
-// belong together. A group's note starts as `blank`, and `take_note` is given it with the position
-// and the number of lines of each of its carts.
-pub inline fn groups_in<Note: Plain>(
+// Adds up one pile of every sheet. A group keeps the least of its carts' notes.
+pub inline fn groups_in<Note: Plain + Ordered>(
   sheets: [Sheet],
   pile: Size,
-  are_alike: fn(Size, Size) -> Bool,
-  blank: Note,
-  take_note: fn(edit Note, Size, Size),
+  keys: Keys,
+  note_for: fn(Posting) -> Note,
 ) -> List<Group<Note>> fails SumTooLarge {
-  empty = Group { note: blank }
-  parts = sheets.map(sheet => sheet.entries.pile(pile))
-  expected = min(parts.sum(part => part.size), carts_per_pile)
+  claim if succeeds {
+    every group in result { group.is_from(sheets, keys, note_for) }
+  }
+
+  claim if succeeds {
+    every sheet in sheets {
+      have_kinds(result, result.size, keys, sheet.start, sheet.pile(pile))
+    }
+  }
+
+  empty = Group { note: note_for(Posting { key: 0, paise: 0, cart: 0, lines: 0 }) }
+  expected = min(sheets.sum(sheet => sheet.entries.pile(pile).size), carts_per_pile)
   var groups = List<Group<Note>>(), count: Size = 0
   var slots = slots_for(groups, expected)
   groups.reserve(expected)
   for number, sheet in sheets {
-    upcoming = parts[min(number + 2, parts.size - 1)]
-    for entries in parts[number].chunks(256) {
+    invariant are_from(groups, count, sheets, keys, note_for)
+    invariant every done in 0..number {
+      have_kinds(groups, count, keys, sheets[done].start, sheets[done].pile(pile))
+    }
+
+    part = sheet.entries.pile(pile)
+    upcoming = sheets[min(number + 2, sheets.size - 1)].entries.pile(pile)
+    for run in 0..part.size.ceil_div(entries_per_run) {
+      invariant are_from(groups, count, sheets, keys, note_for)
+      invariant every done in 0..number {
+        have_kinds(groups, count, keys, sheets[done].start, sheets[done].pile(pile))
+      }
+
+      invariant have_kinds(
+        groups,
+        count,
+        keys,
+        sheet.start,
+        part[..min(run * entries_per_run, part.size)],
+      )
+
+      entries = part.chunk_up_to(run, entries_per_run)
       groups.grow_to(count + entries.size, empty)
       if 2 * groups.size > slots.size { slots = slots_for(groups[..count], 2 * groups.size) }
 
       for at, entry in entries {
+        invariant are_from(groups, count, sheets, keys, note_for)
+        invariant every done in 0..number {
+          have_kinds(groups, count, keys, sheets[done].start, sheets[done].pile(pile))
+        }
+
+        invariant have_kinds(groups, count, keys, sheet.start, part[..run * entries_per_run + at])
+
         upcoming.prefetch(at)
-        Posting { key, paise, cart, lines } = sheet.read(entry)
-
-        // Whether a key is new is hard to predict, so a group is made ready for it either way.
-        groups[count] = Group { ..empty, key, first: cart }
-        found = find_or_add(edit slots, groups, count, are_alike)
-        count += Int(found == count)
-
-        edit group = groups[found]
-        group.paise = group.paise.checked_add(paise) else fail SumTooLarge {}
-        group.carts += 1
-        group.first = min(group.first, cart)
-        take_note(edit group.note, cart, lines)
+        posting = sheet.read(entry)
+        prove is_posted(sheets, posting)
+        post(edit groups, edit count, edit slots, keys, posting, note_for(posting))
       }
     }
   }
 
   groups.truncate(count)
   groups
+}
+
+// Adds a cart to its group. There are `count` groups so far, and the list has room for another.
+inline fn post<Note: Plain + Ordered>(
+  edit groups: [Group<Note>],
+  edit count: Size,
+  edit slots: [u32],
+  keys: Keys,
+  posting: Posting,
+  note: Note,
+) {
+  spec kind = keys.kind(posting.key, posting.cart)
+  claim old count <= count <= groups.size and any at in 0..count { groups[at].kind(keys) == kind }
+  claim every at in 0..old count { groups[at].kind(keys) == (old groups)[at].kind(keys) }
+  claim every at in 0..count {
+    (at < old count and identical(groups[at].note, (old groups)[at].note))
+      or (identical(groups[at].note, note) and groups[at].kind(keys) == kind)
+  }
+
+  // Whether a key is new is hard to predict, so a group is made ready for it either way.
+  groups[count] = Group { key: posting.key, first: posting.cart, note }
+  found = find_or_add(edit slots, groups, count, (one, other) => keys.are_alike(one, other))
+  prove found <= count and groups[found].key == posting.key and groups[found].kind(keys) == kind
+  count += Int(found == count)
+
+  edit group = groups[found]
+  group.paise = group.paise.checked_add(posting.paise) else fail SumTooLarge {}
+  group.carts += 1
+  group.first = min(group.first, posting.cart)
+  if note < group.note { group.note = note }
 }
 
 // A slot of an open-addressed hash table has a group's position, or else this.

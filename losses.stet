@@ -2,10 +2,10 @@
 
 import ./examples { Shrinker }
 import ./keys { Keys }
-import ./ledger { Group, Sheet, groups_in, pile_count_for }
+import ./ledger { Group, Posting, Sheet, pile_count_for }
 import ./plan { Plan }
 import ./pricing { Receipt }
-import ./ranking { Ranking }
+import ./ranking { rank }
 import ./report { Loss, SumTooLarge }
 import ./sale { Cart, Rupees, Sale }
 import ./shrinking { Example }
@@ -39,27 +39,17 @@ pub fn losses_of(
 }
 
 // The first of a kind's carts that has the fewest lines.
-data Shortest { lines: Int = Int.max_value(), cart: Size = 0 }
+data Shortest { lines: Size, cart: Size }
 
-inline fn Shortest.consider(edit self, cart: Size, lines: Size) {
-  if (lines, cart) < (@lines, @cart) { self = Shortest { lines, cart } }
+Shortest is Ordered
+
+fn shortest_of(posting: Posting) -> Shortest {
+  Shortest { lines: posting.lines, cart: posting.cart }
 }
 
 fn kinds_of_loss(take sheets: List<Sheet>, pile_count: Size, keys: Keys) -> List<Group<Shortest>>
     fails SumTooLarge {
-  ranking = Ranking<Shortest>.new(pile_count, pile => {
-    groups_in(
-      sheets,
-      pile,
-      (one, other) => keys.are_alike(one, other),
-      Shortest {},
-      Shortest.consider,
-    )
-  })
-
-  var kinds = List.filled(ranking.size(), Group { note: Shortest {} })
-  ranking.fill(edit kinds, kind => kind)
-  kinds
+  rank(sheets, pile_count, keys, shortest_of).list()
 }
 
 // The carts are far apart in memory, and it's much quicker to wait for all of them at once.

@@ -11,6 +11,7 @@ const items_per_fetch = 2
 pub type Piles<Item: Plain> { pub readonly items: List<Item>, pub readonly starts: List<Size> }
   // Every item is in a pile.
   claim @starts.size > 0 and @starts[0] == 0 and @starts[@starts.size - 1] == @items.size
+  claim every start in @starts { start <= @items.size }
 
 // Each pile keeps its items in the order that they're given.
 pub inline fn Piles.new(items: [Item], count: Size, pile_of: fn(Item) -> Size) -> Piles<Item> {
@@ -90,6 +91,8 @@ inline fn deal<Item: Plain>(items: [Item], piles: [u16], edit starts: [Size]) ->
 }
 
 pub inline fn Piles.pile(self, number: Size) -> [Item] {
+  claim identical(result, @part(number))
+
   @items[@starts[number]..@starts[number + 1]]
 }
 

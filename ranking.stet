@@ -3,15 +3,21 @@
 //
 // Each pile of groups is dealt into bands by amount, and then each band is sorted by itself.
 
+part proofs/ranking
+
 import parallel
 import sorted/numbers { sort_u64s }
 
-import ./ledger { Group }
+import ./keys { Keys }
+import ./ledger { Entry, Group, Posting, Sheet, groups_in, have_kinds }
 import ./piles { Piles }
+import ./report { SumTooLarge }
 
 // Each doubling of an amount spans 2^band_bits bands.
 const band_bits = 4
 const most_bands = 64 << band_bits
+
+type Width = Int where 0 <= it < 64
 
 pub type Ranking<Note: Plain> {
   piles: List<Piles<Group<Note>>>,
@@ -19,21 +25,85 @@ pub type Ranking<Note: Plain> {
   // Where each band starts in the final order, and then where the last one ends.
   bounds: List<Int>,
 }
+  claim every pile in @piles { pile.starts.size <= @bounds.size }
 
-pub inline fn Ranking.new<Note: Plain, E>(
+// Adds up the sheets by combination, a pile on each core. `note_for` is as for `groups_in`.
+pub inline fn rank<Note: Plain + Ordered>(
+  sheets: [Sheet],
   pile_count: Size,
-  groups_in: pure fn(Size) -> List<Group<Note>> fails E,
-) -> Ranking<Note> fails E {
-  band_count = if pile_count > 1 { most_bands } else { 1 }
-  piles = parallel.filled_by(pile_count, pile => {
-    Piles<Group<Note>>.new(
-      groups_in(pile),
-      band_count,
-      group => min(band_of(group.paise), band_count - 1),
-    )
-  })
+  keys: Keys,
+  note_for: pure fn(Posting) -> Note,
+) -> Ranking<Note> fails SumTooLarge {
+  claim if succeeds {
+    every group: Group<Note> {
+      if result.has(group) { group.is_from(sheets, keys, note_for) }
+    }
+  }
 
-  var bounds = List.filled(band_count + 1, 0)
+  claim if succeeds {
+    every sheet in sheets {
+      if sheet.pile_count() == pile_count { result.has_kinds(keys, sheet.start, sheet.all()) }
+    }
+  }
+
+  found =
+    parallel.filled_by(pile_count, pile => add_up_pile(sheets, pile, pile_count, keys, note_for))
+  prove every number, pile in found {
+    if pile is some(banded) { are_groups_of(banded.items, sheets, number, keys, note_for) }
+  }
+
+  var piles = List<Piles<Group<Note>>>()
+  for number, pile in take found {
+    invariant piles.size == number
+      and every done, banded in piles { are_groups_of(banded.items, sheets, done, keys, note_for) }
+
+    piles.push(take pile else fail SumTooLarge {})
+  }
+
+  ranking = Ranking<Note>.new(piles)
+  prove every sheet in sheets {
+    every number in 0..pile_count { ranking.has_kinds(keys, sheet.start, sheet.pile(number)) }
+  }
+
+  prove every sheet in sheets {
+    if sheet.pile_count() == pile_count { ranking.has_kinds(keys, sheet.start, sheet.all()) }
+  } by {
+    sheet.has_all_in_piles()
+  }
+
+  ranking
+}
+
+// Returns none if a sum is too large.
+inline fn add_up_pile<Note: Plain + Ordered>(
+  sheets: [Sheet],
+  pile: Size,
+  pile_count: Size,
+  keys: Keys,
+  note_for: fn(Posting) -> Note,
+) -> Piles<Group<Note>>? {
+  claim if result is some(banded) { are_groups_of(banded.items, sheets, pile, keys, note_for) }
+
+  groups = groups_in(sheets, pile, keys, note_for) catch _ { return none }
+  banded = in_bands(groups, pile_count)
+  proof permutation_has_same_items(banded.items, groups)
+  banded
+}
+
+// With only one pile there are few groups, so one band will do.
+fn in_bands<Note: Plain>(groups: [Group<Note>], pile_count: Size) -> Piles<Group<Note>> {
+  claim is_permutation(result.items, groups)
+
+  band_count = if pile_count > 1 { most_bands } else { 1 }
+  Piles<Group<Note>>.new(groups, band_count, group => min(band_of(group.paise), band_count - 1))
+}
+
+// The piles all have the same number of bands.
+fn Ranking.new<Note: Plain>(take piles: List<Piles<Group<Note>>>) -> Ranking<Note> {
+  require piles.size > 0 and piles.all(pile => pile.starts.size == piles[0].starts.size)
+  claim identical(result.piles, old piles)
+
+  var bounds = List.filled(piles[0].starts.size, 0)
   for pile in piles {
     for band, start in pile.starts { bounds[band] += start }
   }
@@ -58,19 +128,70 @@ pub inline fn Ranking.fill<Note: Plain, Item: Owned>(
   parallel.parts(edit items, @bounds, (band, edit part) => {
     if part.is_empty() { return }
 
-    var groups = List<Group<Note>>()
-    groups.reserve_exact(part.size)
-    for number, pile in @piles {
-      if @piles.get(number + 2) is some(later) { later.prefetch(band) }
-      groups.extend(pile.pile(band))
-    }
-
+    groups = @groups_in_band(band)
     for at, position in order_of(groups) { part[at] = describe(groups[Int(position)]) }
   })
 }
 
+// Returns the groups in order.
+pub fn Ranking.list<Note: Plain>(self) -> List<Group<Note>> {
+  claim every group: Group<Note> { is_among(group, result) == @has(group) }
+
+  bands = parallel.filled_by(@bounds.size - 1, band => in_order(@groups_in_band(band)))
+  var all = List<Group<Note>>()
+  all.reserve_exact(@size())
+  for band, groups in bands {
+    invariant every group: Group<Note> {
+      is_among(group, all) == any done in 0..band { is_in_band(@piles, done, group) }
+    }
+
+    prove every group: Group<Note> { is_among(group, groups) == is_in_band(@piles, band, group) }
+    all.extend(groups)
+  }
+
+  proof @has_all_in_bands()
+  all
+}
+
+fn Ranking.groups_in_band<Note: Plain>(self, band: Size) -> List<Group<Note>> {
+  claim every group: Group<Note> { is_among(group, result) == is_in_band(@piles, band, group) }
+
+  var groups = List<Group<Note>>()
+  groups.reserve_exact(@bounds[band + 1] - @bounds[band])
+  for number, pile in @piles {
+    invariant every group: Group<Note> {
+      is_among(group, groups) == is_in_band(@piles[..number], band, group)
+    }
+
+    if @piles.get(number + 2) is some(later) { later.prefetch(band) }
+    groups.extend(pile.pile(band))
+  }
+
+  groups
+}
+
+fn in_order<Note: Plain>(groups: [Group<Note>]) -> List<Group<Note>> {
+  claim every group: Group<Note> { is_among(group, result) == is_among(group, groups) }
+
+  order = order_of(groups)
+  var sorted = copy groups
+  for at, position in order {
+    invariant sorted.size == groups.size and every done in 0..at {
+      order[done] < groups.size and identical(sorted[done], groups[Int(order[done])])
+    }
+
+    sorted[at] = groups[Int(position)]
+  }
+
+  sorted
+}
+
 // Returns the groups' positions, in their final order.
 fn order_of<Note: Plain>(groups: [Group<Note>]) -> List<u64> {
+  claim result.size == groups.size and every position, _ in groups {
+    any each in result { each == position }
+  }
+
   var most = 0, least = Int.max_value(), latest = 0
   for group in groups {
     (most, least, latest) =
@@ -79,18 +200,44 @@ fn order_of<Note: Plain>(groups: [Group<Note>]) -> List<u64> {
 
   // Plain numbers sort fastest, so a group's amount, first cart and position go in one if they fit.
   position_bits = u64(groups.size).bit_width()
-  low_bits = u64(latest).bit_width() + position_bits
-  if u64(most - least).bit_width() + low_bits >= 64 {
-    positions = List.filled_by(groups.size, position => u64(position))
-    return positions.sorted_by(at => (-groups[Int(at)].paise, groups[Int(at)].first))
+  first_bits = u64(latest).bit_width()
+  if groups.is_empty() or u64(most - least).bit_width() + first_bits + position_bits >= 64 {
+    var positions = List.filled_by(groups.size, position => u64(position))
+    spec unsorted = positions
+    positions.sort_by(at => (-groups[Int(at)].paise, groups[Int(at)].first))
+    prove every position, _ in groups { positions.has(unsorted[position]) }
+    return positions
   }
 
-  var order = List.filled_by(groups.size, position => {
-    group = groups[position]
-    (u64(most - group.paise) << low_bits) | (u64(group.first) << position_bits) | u64(position)
-  })
+  var order = List.filled(groups.size, u64(0))
+  for position, group in groups {
+    invariant order.size == groups.size
+      and every done in 0..position { low_part(order[done], position_bits) == done }
 
+    standing = (u64(most - group.paise) << first_bits) | u64(group.first)
+    order[position] = with_low_part(standing, u64(position), position_bits)
+  }
+
+  spec packed = order
   sort_u64s(edit order)
-  for edit number in order { number &= (u64(1) << position_bits) - 1 }
+  spec sorted = order
+  prove every position, _ in groups { sorted.has(packed[position]) }
+  for at, edit number in order {
+    invariant order.size == sorted.size and every other, each in sorted {
+      order[other] == if other < at { low_part(each, position_bits) } else { each }
+    }
+
+    number = low_part(number, position_bits)
+  }
+
   order
 }
+
+inline fn with_low_part(high: u64, low: u64, bits: Width) -> u64 {
+  proved require low < u64(1) << bits
+  claim low_part(result, bits) == low
+
+  (high << bits) | low
+}
+
+inline fn low_part(number: u64, bits: Width) -> u64 { number & ((u64(1) << bits) - 1) }

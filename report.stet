@@ -5,10 +5,10 @@ import parallel
 import ./batch { BadCart }
 import ./budgets { Account, first_cart_over }
 import ./keys { Keys }
-import ./ledger { Group, Sheet, groups_in, pile_count_for }
+import ./ledger { Sheet, pile_count_for }
 import ./losses { losses_of }
 import ./plan { Plan }
-import ./ranking { Ranking }
+import ./ranking { Ranking, rank }
 import ./rules { can_price, full_cost, total_of }
 import ./sale { Amount, Cart, Rupees, Sale }
 import ./shrinking { Example }
@@ -166,9 +166,7 @@ fn spending(sale: Sale, plan: Plan, carts: [Cart], tally: Tally, account: Accoun
 
 fn rank_spending(take sheets: List<Sheet>, pile_count: Size, keys: Keys) -> Ranking<()>
     fails SumTooLarge {
-  Ranking<()>.new(pile_count, pile => {
-    groups_in(sheets, pile, (one, other) => keys.are_alike(one, other), (), (_, _, _) => {})
-  })
+  rank(sheets, pile_count, keys, _ => ())
 }
 
 fn combinations_of(take ranking: Ranking<()>, keys: Keys) -> List<Combination> {

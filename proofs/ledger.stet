@@ -25,3 +25,64 @@ pub spec fn Sheet.has(self, place: Int) -> Bool {
 }
 
 pub spec fn Sheet.pile_count(self) -> Int { @entries.starts.size - 1 }
+
+pub spec fn Sheet.pile(self, number: Int) -> [Entry] { @entries.part(number) }
+
+pub proof fn Sheet.has_all_in_piles(self) {
+  claim every entry in @all() {
+    any number in 0..@pile_count() { @pile(number).has(entry) }
+  }
+
+  @entries.have_every_item()
+}
+
+pub spec fn is_posted(sheets: [Sheet], posting: Posting) -> Bool {
+  opaque
+
+  any sheet in sheets {
+    any entry in sheet.all() {
+      posting.key == entry.key and posting.cart == sheet.start + entry.place
+    }
+  }
+}
+
+pub spec fn Group.kind(self, keys: Keys) -> [Int] { keys.kind(@key, @first) }
+
+// The group's note is about one of the sheets' carts, which got the group's promotions.
+pub spec fn Group.is_from(
+  self,
+  sheets: [Sheet],
+  keys: Keys,
+  note_for: fn(Posting) -> Note,
+) -> Bool {
+  any posting: Posting {
+    is_posted(sheets, posting)
+      and @kind(keys) == keys.kind(posting.key, posting.cart)
+      and identical(@note, note_for(posting))
+  }
+}
+
+spec fn are_from<Note: Plain>(
+  groups: [Group<Note>],
+  count: Int,
+  sheets: [Sheet],
+  keys: Keys,
+  note_for: fn(Posting) -> Note,
+) -> Bool {
+  count <= groups.size and every at in 0..count { groups[at].is_from(sheets, keys, note_for) }
+}
+
+// Each of these entries' combinations is among the first `count` groups.
+pub spec fn have_kinds<Note: Plain>(
+  groups: [Group<Note>],
+  count: Int,
+  keys: Keys,
+  start: Int,
+  entries: [Entry],
+) -> Bool {
+  count <= groups.size and every entry in entries {
+    any at in 0..count {
+      groups[at].kind(keys) == keys.kind(entry.key, start + entry.place)
+    }
+  }
+}

@@ -67,11 +67,28 @@ proof fn moved_is_permutation<T: Exact>(items: [T], moved: [T], places: [Int]) {
 }
 
 // The pile that has the item at `at`, if it's one of the first `count`.
-pub spec fn pile_at(starts: [Size], at: Int, count: Int) -> Int {
+spec fn pile_at(starts: [Size], at: Int, count: Int) -> Int {
   require 0 <= count < starts.size
   claim if starts[0] <= at < starts[count] {
     0 <= result < count and starts[result] <= at < starts[result + 1]
   }
 
   if count <= 1 or starts[count - 1] <= at { count - 1 } else { pile_at(starts, at, count - 1) }
+}
+
+pub spec fn Piles.part(self, number: Int) -> [Item] {
+  start = @starts.get(number) else return []
+  end = @starts.get(number + 1) else return []
+  if start <= end <= @items.size { @items[start..end] } else { [] }
+}
+
+pub proof fn Piles.have_every_item(self) {
+  claim every at, item in @items {
+    any number in 0..@starts.size - 1 {
+      any each in @part(number) { identical(each, item) }
+    }
+  } by {
+    pile = pile_at(@starts, at, @starts.size - 1)
+    prove identical(@part(pile)[at - @starts[pile]], item)
+  }
 }
