@@ -43,9 +43,8 @@ pub fn Shrinker.shrink(
   promotions: [Size],
   cart: Cart,
 ) -> Example {
-  proved require plan.is_for(sale) and @fits(plan)
-  claim @fits(plan)
-  claim if is_loss(sale, cart, promotions) { shows_loss(sale, promotions, result) }
+  proved require plan.is_for(sale) and @fits(plan) and is_loss(sale, cart, promotions)
+  claim @fits(plan) and shows_loss(sale, promotions, result)
   claim terminates
 
   var small = offers_asked_for(sale, promotions, cart)
@@ -53,7 +52,7 @@ pub fn Shrinker.shrink(
   @shopper = proof_only(small)
   fill_set(edit @kind, promotions)
   refill(edit @lines, cart.lines)
-  proof if is_loss(sale, cart, promotions) {
+  proof {
     rules.applied_are_the_givers(sale, cart, sale.promotions.size)
     loses_without_idle_offers(sale, cart, @cart_with(@lines), promotions)
     prove @is_losing(sale, @lines)
@@ -62,13 +61,11 @@ pub fn Shrinker.shrink(
   @drop_runs_of_lines(sale, plan)
   @take_less_of_each(sale, plan)
 
+  // The last lines that the till priced may have been turned down, so these are priced again.
   small.lines = @lines
-  if not @loses(sale, plan, small.lines) {
-    panic("a cart that loses in the lanes loses at the till")
-  }
-
+  _ = @loses(sale, plan, small.lines)
   example = Example { cart: small, receipt: @till.receipt() }
-  proof if is_loss(sale, cart, promotions) {
+  proof {
     same_set_is_same_kind(sale, cart, example.cart, @kind)
     price_shows_the_loss(sale, promotions, example)
   }

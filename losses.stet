@@ -7,8 +7,10 @@ import ./plan { Plan }
 import ./pricing { Receipt }
 import ./ranking { rank }
 import ./report { Loss, SumTooLarge }
+import ./rules { can_price, is_loss, kind_of, sells_below_cost }
 import ./sale { Cart, Rupees, Sale }
-import ./shrinking { Example }
+import ./shrinking { Example, shows_loss }
+import ./tally { list_the_losses }
 
 const kinds_per_job = 64
 
@@ -19,23 +21,47 @@ pub fn losses_of(
   take sheets: List<Sheet>,
   keys: Keys,
 ) -> List<Loss> fails SumTooLarge {
-  proved require plan.is_for(sale)
+  proved require plan.is_for(sale) and list_the_losses(sale, carts, sheets, keys)
+  claim if succeeds {
+    are_real(sale, result) and are_the_kinds_in(sale, carts, result)
+  }
 
-  kinds = kinds_of_loss(sheets, pile_count_for(carts.size), keys)
+  kinds = kinds_of_loss(sale, carts, sheets, keys)
   var losses = List.filled_by(kinds.size, _ => blank_loss())
   losses.parallel_chunks(kinds_per_job, (start, edit part) => {
-    some_kinds = kinds[start..start + part.size]
-    prefetch_shortest(carts, some_kinds)
-
-    var shrinker = Shrinker(plan)
-    for at, kind in some_kinds {
-      promotions = keys.promotions(kind.key, kind.first)
-      example = shrinker.shrink(sale, plan, promotions, carts[kind.note.cart])
-      part[at] = Loss { promotions, carts: kind.carts, lost: Rupees.units(kind.paise), example }
+    invariant every done in 0..min(start, losses.size) {
+      is_of_kind(sale, keys, losses[done], kinds[done])
     }
+
+    find_examples(sale, plan, carts, keys, kinds[start..start + part.size], edit part)
   })
 
+  prove every at, kind in kinds { is_of_kind(sale, keys, losses[at], kind) }
   losses
+}
+
+fn find_examples(
+  sale: Sale,
+  plan: Plan,
+  carts: [Cart],
+  keys: Keys,
+  kinds: [Group<Shortest>],
+  edit losses: [Loss],
+) {
+  proved require plan.is_for(sale) and losses.size == kinds.size
+  proved require every kind in kinds { names_a_loss(sale, carts, keys, kind) }
+  claim every at, loss in losses { is_of_kind(sale, keys, loss, kinds[at]) }
+
+  prefetch_shortest(carts, kinds)
+  var shrinker = Shrinker(plan)
+  for at, kind in kinds {
+    invariant shrinker.fits(plan)
+      and every done in 0..at { is_of_kind(sale, keys, losses[done], kinds[done]) }
+
+    promotions = keys.promotions(kind.key, kind.first)
+    example = shrinker.shrink(sale, plan, promotions, carts[kind.note.cart])
+    losses[at] = Loss { promotions, carts: kind.carts, lost: Rupees.units(kind.paise), example }
+  }
 }
 
 // The first of a kind's carts that has the fewest lines.
@@ -47,9 +73,26 @@ fn shortest_of(posting: Posting) -> Shortest {
   Shortest { lines: posting.lines, cart: posting.cart }
 }
 
-fn kinds_of_loss(take sheets: List<Sheet>, pile_count: Size, keys: Keys) -> List<Group<Shortest>>
-    fails SumTooLarge {
-  rank(sheets, pile_count, keys, shortest_of).list()
+fn kinds_of_loss(
+  sale: Sale,
+  carts: [Cart],
+  take sheets: List<Sheet>,
+  keys: Keys,
+) -> List<Group<Shortest>> fails SumTooLarge {
+  proved require list_the_losses(sale, carts, sheets, keys)
+  claim if succeeds {
+    every kind in result { names_a_loss(sale, carts, keys, kind) }
+  }
+
+  claim if succeeds {
+    every cart in carts {
+      if sells_below_cost(sale, cart) {
+        any kind in result { kind.kind(keys) == kind_of(sale, cart) }
+      }
+    }
+  }
+
+  rank(sheets, pile_count_for(carts.size), keys, shortest_of).list()
 }
 
 // The carts are far apart in memory, and it's much quicker to wait for all of them at once.
@@ -75,4 +118,33 @@ inline fn blank_loss() -> Loss {
   }
 
   Loss { promotions: [], carts: 0, lost: 0, example: Example { cart: Cart { lines: [] }, receipt } }
+}
+
+// The claims above are written in terms of these definitions.
+
+pub spec fn are_real(sale: Sale, losses: [Loss]) -> Bool {
+  every loss in losses { shows_loss(sale, loss.promotions, loss.example) }
+}
+
+// Every cart that sells below cost has its kind listed, and every listed kind has such a cart.
+pub spec fn are_the_kinds_in(sale: Sale, carts: [Cart], losses: [Loss]) -> Bool {
+  (every cart in carts {
+    if sells_below_cost(sale, cart) {
+      any loss in losses { kind_of(sale, cart) == loss.promotions }
+    }
+  })
+    and every loss in losses {
+      any cart in carts { is_loss(sale, cart, loss.promotions) }
+    }
+}
+
+spec fn names_a_loss(sale: Sale, carts: [Cart], keys: Keys, group: Group<Shortest>) -> Bool {
+  carts.get(group.note.cart) is some(cart)
+    and can_price(sale, cart)
+    and sells_below_cost(sale, cart)
+    and kind_of(sale, cart) == group.kind(keys)
+}
+
+spec fn is_of_kind(sale: Sale, keys: Keys, loss: Loss, group: Group<Shortest>) -> Bool {
+  group.kind(keys) == loss.promotions and shows_loss(sale, loss.promotions, loss.example)
 }

@@ -2,6 +2,7 @@
 // else calls it.
 
 import ./batch { BadCart }
+import ./losses { are_real }
 import ./pricing { price }
 import ./report { Combination, Loss, Report, Spending, SumTooLarge }
 import ./sale { Amount, Cart, Rupees, Sale }
@@ -82,8 +83,4 @@ fn loss_of(sale: Sale, carts: [Cart], promotions: [Size], kind: Losing) -> Loss 
 
 fn amount_of(paise: i128) -> Amount fails SumTooLarge {
   Rupees.units(Int.of(paise) else fail SumTooLarge {})
-}
-
-pub spec fn are_real(sale: Sale, losses: [Loss]) -> Bool {
-  every loss in losses { shows_loss(sale, loss.promotions, loss.example) }
 }

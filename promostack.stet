@@ -4,7 +4,8 @@
 pub module
 
 import ./batch
-import ./plain_report { are_real, plain_run }
+import ./losses { are_real, are_the_kinds_in }
+import ./plain_report { plain_run }
 import ./pricing
 import ./report
 import ./rules { can_price }
@@ -58,8 +59,9 @@ pub fn totals(sale: Sale, carts: [Cart]) -> List<Amount> fails BadCart {
 // out, and a small example of each kind of cart that sold below cost.
 pub fn run(sale: Sale, carts: [Cart]) -> Report fails BadCart | SumTooLarge {
   claim if succeeds { result.has_sums_of(sale, carts) }
+  claim if succeeds { are_real(sale, result.losses) }
+  claim if succeeds { are_the_kinds_in(sale, carts, result.losses) }
   claim if fails BadCart(bad) { bad.is_first_in(sale, carts, 0) }
-  tested claim if succeeds { are_real(sale, result.losses) }
   tested claim same as plain_run
 
   report.run(sale, carts)

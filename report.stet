@@ -6,7 +6,7 @@ import ./batch { BadCart }
 import ./budgets { Account, first_cart_over }
 import ./keys { Keys }
 import ./ledger { Sheet, pile_count_for }
-import ./losses { losses_of }
+import ./losses { are_real, are_the_kinds_in, losses_of }
 import ./plan { Plan }
 import ./ranking { Ranking, rank }
 import ./rules { can_price, full_cost, total_of }
@@ -59,12 +59,16 @@ pub fn run(sale: Sale, carts: [Cart]) -> Report fails BadCart | SumTooLarge {
     result.has_sums_of(sale, carts) and every cart in carts { can_price(sale, cart) }
   }
 
+  claim if succeeds { are_real(sale, result.losses) }
+  claim if succeeds { are_the_kinds_in(sale, carts, result.losses) }
   claim if fails BadCart(bad) { bad.is_first_in(sale, carts, 0) }
 
   plan = Plan(sale)
   var tally = Tally(sale, plan, carts)
   (revenue, cost) = revenue_and_cost(sale, carts, tally)
   (overall, by_promotion) = spending_of_all(sale, plan, carts, tally)
+
+  proof tally.has_each_loss(sale, carts)
 
   // Each list starts with a step that only one core can do, so the two are made side by side. The
   // sheets are handed over, so that they're freed before the lists need the memory.

@@ -115,3 +115,55 @@ pub proof fn Tally.has_each_cart(self, sale: Sale, carts: [Cart], number: Size) 
   unfold lists_spending(sale, batch, @keys.sets_by_batch[number], @keys.words, sheet)
   @keys.find_the_batch(number)
 }
+
+// The sheets have an entry for every cart that sells below cost, and for no other.
+pub spec fn list_the_losses(sale: Sale, carts: [Cart], sheets: [Sheet], keys: Keys) -> Bool {
+  (every sheet in sheets {
+    sheet.pile_count() == pile_count_for(carts.size) and every entry in sheet.all() {
+      is_a_loss(sale, carts, keys, entry.key, sheet.start + entry.place)
+    }
+  })
+    and every at, cart in carts {
+      if sells_below_cost(sale, cart) {
+        any sheet in sheets { sheet.has(at - sheet.start) }
+      }
+    }
+}
+
+spec fn is_a_loss(sale: Sale, carts: [Cart], keys: Keys, key: u64, at: Int) -> Bool {
+  carts.get(at) is some(cart)
+    and can_price(sale, cart)
+    and sells_below_cost(sale, cart)
+    and kind_of(sale, cart) == keys.kind(key, at)
+}
+
+pub proof fn Tally.has_each_loss(self, sale: Sale, carts: [Cart]) {
+  require @is_of(sale, carts)
+  claim list_the_losses(sale, carts, @lost, @keys)
+
+  size = @keys.batch_size
+  prove every number, sheet in @lost {
+    every entry in sheet.all() {
+      is_a_loss(sale, carts, @keys, entry.key, sheet.start + entry.place)
+    }
+  } by {
+    batch = batch_of(carts, number, size)
+    prove @sums[number].are_of(sale, batch)
+    unfold lists_losses(sale, batch, @keys.sets_by_batch[number], @keys.words, sheet)
+    @keys.find_the_batch(number)
+  }
+
+  prove every at, cart in carts {
+    if sells_below_cost(sale, cart) {
+      any sheet in @lost { sheet.has(at - sheet.start) }
+    }
+  } by {
+    number = at / size
+    batch = batch_of(carts, number, size)
+    prove number < @sums.size
+      and @sums[number].are_of(sale, batch)
+      and batch[at - number * size] == cart
+    unfold lists_losses(sale, batch, @keys.sets_by_batch[number], @keys.words, @lost[number])
+    prove @lost[number].has(at - @lost[number].start)
+  }
+}
