@@ -22,6 +22,14 @@ pub fn Account.budget(self, sale: Sale) -> Amount? {
 }
 
 pub fn Account.usage(self, sums: Sums) -> Usage {
+  claim every sale: Sale {
+    every carts: List<Cart> {
+      if sums.are_of(sale, carts) {
+        result.spent == @spent_on(sale, carts) and result.carts == @users_in(sale, carts)
+      }
+    }
+  }
+
   match self {
     :whole_sale => sums.overall
     :promotion(position) => sums.by_promotion[position]
@@ -47,7 +55,6 @@ pub fn first_cart_over(
     decreases tally.sums.size - batch
 
     proof adds_a_batch(carts, batch, size)
-    proof account.reads_its_sums(sale, batch_of(carts, batch, size), tally.sums[batch])
     spent = account.usage(tally.sums[batch]).spent
     if spent > unspent {
       place = first_place_over(sale, plan, carts, tally, account, batch, unspent)
@@ -162,12 +169,4 @@ pub spec fn Account.users_in(self, sale: Sale, carts: [Cart]) -> Int {
 
 pub spec fn Account.is_in(self, sale: Sale) -> Bool {
   if self is :promotion(position) { position < sale.promotions.size }
-}
-
-pub proof fn Account.reads_its_sums(self, sale: Sale, carts: [Cart], sums: Sums) {
-  require sums.are_of(sale, carts), @is_in(sale)
-  claim @usage(sums).spent == @spent_on(sale, carts)
-    and @usage(sums).carts == @users_in(sale, carts)
-
-  cases self
 }

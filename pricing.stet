@@ -57,16 +57,7 @@ pub fn price(sale: Sale, cart: Cart) -> Receipt fails CartProblem {
   claim succeeds == can_price(sale, cart)
   claim terminates
   claim if succeeds { is_receipt_of(sale, cart, result) }
-  claim if succeeds { are_earned(sale, cart, result.savings) }
-  claim if succeeds {
-    adds_up(sale, cart, result) and is_never_negative(sale, cart, result)
-  }
-
-  claim if succeeds {
-    keeps_exclusions(sale, result.savings) and keeps_caps(sale, result.savings)
-  }
-
-  claim if succeeds and sale.cart_cap is some(cap) { result.discount <= cap }
+  claim if succeeds { is_sound(sale, cart, result) }
 
   listed = list_prices(sale, cart)
   var left = copy listed.lines, delivery = listed.delivery
@@ -247,6 +238,16 @@ spec fn are_earned(sale: Sale, cart: Cart, savings: [Saving]) -> Bool {
       and is_offered(sale, cart, saving.promotion)
       and promotion.min_spend.units <= full_price(sale, cart) - fee(sale, cart)
   }
+}
+
+// All that SPEC.md asks of a receipt, and the caps.
+pub spec fn is_sound(sale: Sale, cart: Cart, receipt: Receipt) -> Bool {
+  adds_up(sale, cart, receipt)
+    and is_never_negative(sale, cart, receipt)
+    and keeps_exclusions(sale, receipt.savings)
+    and keeps_caps(sale, receipt.savings)
+    and are_earned(sale, cart, receipt.savings)
+    and if sale.cart_cap is some(cap) { receipt.discount <= cap }
 }
 
 spec fn adds_up(sale: Sale, cart: Cart, receipt: Receipt) -> Bool {

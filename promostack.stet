@@ -6,12 +6,12 @@ pub module
 import ./batch
 import ./losses { are_real, are_the_kinds_in }
 import ./plain_report { plain_run }
-import ./pricing
+import ./pricing { is_receipt_of, is_sound }
 import ./report
 import ./rules { can_price }
 import ./sale as terms
 import ./shrinking
-import ./totals as totalling { totals_of }
+import ./totals as totalling { are_totals_of, totals_of }
 
 pub type Rate = terms.Rate
 
@@ -39,7 +39,14 @@ pub type Example = shrinking.Example
 pub type SumTooLarge = report.SumTooLarge
 
 // Prices one cart, and shows what each promotion gave and how the discount falls on its lines.
-pub fn price(sale: Sale, cart: Cart) -> Receipt fails CartProblem { pricing.price(sale, cart) }
+pub fn price(sale: Sale, cart: Cart) -> Receipt fails CartProblem {
+  claim succeeds == can_price(sale, cart)
+  claim if succeeds {
+    is_receipt_of(sale, cart, result) and is_sound(sale, cart, result)
+  }
+
+  pricing.price(sale, cart)
+}
 
 // Returns what each cart pays, or fails with the first that can't be priced.
 pub fn totals(sale: Sale, carts: [Cart]) -> List<Amount> fails BadCart {
@@ -50,6 +57,7 @@ pub fn totals(sale: Sale, carts: [Cart]) -> List<Amount> fails BadCart {
     }
   }
 
+  claim if succeeds { are_totals_of(sale, carts, result) }
   claim if fails bad { bad.is_first_in(sale, carts, 0) }
 
   totals_of(sale, carts)

@@ -155,7 +155,6 @@ fn spending(sale: Sale, plan: Plan, carts: [Cart], tally: Tally, account: Accoun
     invariant users == account.users_in(sale, done) and spent == account.spent_on(sale, done)
 
     proof adds_a_batch(carts, number, tally.keys.batch_size)
-    proof account.reads_its_sums(sale, batch_of(carts, number, tally.keys.batch_size), sums)
     users += account.usage(sums).carts
     spent += account.usage(sums).spent
   }

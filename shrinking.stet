@@ -1,6 +1,6 @@
 // Shrinks a cart that sells below cost to a small one that does so with the same promotions.
 
-import ./pricing { Receipt, price }
+import ./pricing { Receipt, is_sound, price }
 import ./rules { can_price }
 import ./sale { Cart, Sale }
 
@@ -11,6 +11,7 @@ pub data Example { cart: Cart, receipt: Receipt }
 pub spec fn shows_loss(sale: Sale, promotions: [Size], example: Example) -> Bool {
   can_price(sale, example.cart)
     and (if price(sale, example.cart) returns receipt { receipt == example.receipt })
+    and is_sound(sale, example.cart, example.receipt)
     and example.receipt.total < example.receipt.cost
     and example.receipt.savings.map(saving => saving.promotion) == promotions
 }

@@ -43,6 +43,7 @@ pub fn totals_of(sale: Sale, carts: [Cart]) -> List<Amount> fails BadCart {
 fn total_batch(sale: Sale, plan: Plan, carts: [Cart], start: Size) -> Outcome<List<Amount>> {
   proved require plan.is_for(sale) and carts.size <= largest_batch
   claim is_outcome_of(sale, carts, start, result)
+  claim terminates
 
   batch = read_batch(sale, plan, carts)
   proof batch.has_every_place(sale, plan, carts)

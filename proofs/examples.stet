@@ -119,6 +119,7 @@ proof fn price_shows_the_loss(sale: Sale, promotions: [Size], example: Example) 
     is_receipt_of(sale, example.cart, example.receipt)
   claim shows_loss(sale, promotions, example)
 
+  pricing.the_rules_are_sound(sale, example.cart, example.receipt)
   prove example.receipt.savings.map(saving => saving.promotion) == promotions
   prove every receipt: pricing.Receipt {
     if is_receipt_of(sale, example.cart, receipt) { receipt == example.receipt }

@@ -58,3 +58,31 @@ pub spec fn given_in(savings: [Saving], position: Int) -> Int {
 pub spec fn times_in(savings: [Saving], position: Int) -> Int {
   savings.count(saving => saving.promotion == position)
 }
+
+// So the till and the lanes, which follow the rules too, keep SPEC.md's promises.
+pub proof fn the_rules_are_sound(sale: Sale, cart: Cart, receipt: Receipt) {
+  require is_receipt_of(sale, cart, receipt)
+  claim is_sound(sale, cart, receipt)
+
+  (end, savings) = (sale.promotions.size, receipt.savings)
+  rules.stays_in_bounds(sale, cart, end)
+  rules.applied_are_the_givers(sale, cart, end)
+  savings_add_up(sale, cart, end, savings, 0)
+  discounts_add_up(sale, cart, receipt, cart.lines.size)
+  prove keeps_caps(sale, savings) and are_earned(sale, cart, savings) by {
+    prove every saving in savings { rules.is_fair(sale, cart, saving.promotion) } by {
+      rules.gifts_are_fair(sale, cart, saving.promotion)
+    }
+  }
+
+  prove keeps_exclusions(sale, savings) by { rules.rivals_stay_apart(sale, cart) }
+}
+
+proof fn discounts_add_up(sale: Sale, cart: Cart, receipt: Receipt, count: Int) {
+  require is_receipt_of(sale, cart, receipt), 0 <= count <= cart.lines.size
+  claim receipt.item_discounts[..count].sum(each => each.units)
+    == cart.lines[..count].sum(line => line_price(sale, line))
+      - rules.left_on(sale, cart, sale.promotions.size, count)
+
+  if count > 0 { discounts_add_up(sale, cart, receipt, count - 1) }
+}

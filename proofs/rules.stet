@@ -265,3 +265,33 @@ pub proof fn delivery_is_waived_once(sale: Sale, cart: Cart, turn: Int, later: I
 pub spec fn cart_at(carts: [Cart], position: Int) -> Cart {
   carts.get(position) else Cart { lines: [] }
 }
+
+// The cart has the promotion's coupon, card and minimum spend, and gets no more than its cap.
+pub spec fn is_fair(sale: Sale, cart: Cart, turn: Int) -> Bool {
+  promotion = sale.promotions.get(turn) else return false
+  is_offered(sale, cart, turn)
+    and promotion.min_spend.units <= full_price(sale, cart) - fee(sale, cart)
+    and if promotion.cap is some(cap) { gift(sale, cart, turn) <= cap.units }
+}
+
+pub proof fn gifts_are_fair(sale: Sale, cart: Cart, turn: Size) {
+  claim gift(sale, cart, turn) == 0 or is_fair(sale, cart, turn)
+
+  stays_in_bounds(sale, cart, turn)
+  spend_is_part(sale, cart, turn, 0, cart.lines.size)
+  unfold gift(sale, cart, turn)
+}
+
+// No cart gets two promotions that share a group.
+pub proof fn rivals_stay_apart(sale: Sale, cart: Cart) {
+  claim every later in 0..sale.promotions.size {
+    every earlier in 0..later {
+      if gift(sale, cart, earlier) > 0 and gift(sale, cart, later) > 0 {
+        not are_rivals(sale, earlier, later)
+      }
+    }
+  } by {
+    unfold gift(sale, cart, later)
+    unfold is_excluded(sale, cart, later, later)
+  }
+}
