@@ -4,6 +4,7 @@
 pub module
 
 import ./batch
+import ./combinations { are_the_combinations_in }
 import ./losses { are_real, are_the_kinds_in }
 import ./plain_report { plain_run }
 import ./pricing { is_receipt_of, is_sound }
@@ -67,6 +68,7 @@ pub fn totals(sale: Sale, carts: [Cart]) -> List<Amount> fails BadCart {
 // out, and a small example of each kind of cart that sold below cost.
 pub fn run(sale: Sale, carts: [Cart]) -> Report fails BadCart | SumTooLarge {
   claim if succeeds { result.has_sums_of(sale, carts) }
+  claim if succeeds { are_the_combinations_in(sale, carts, result.combinations) }
   claim if succeeds { are_real(sale, result.losses) }
   claim if succeeds { are_the_kinds_in(sale, carts, result.losses) }
   claim if fails BadCart(bad) { bad.is_first_in(sale, carts, 0) }

@@ -23,7 +23,7 @@ pub type Ranking<Note: Plain> {
   piles: List<Piles<Group<Note>>>,
 
   // Where each band starts in the final order, and then where the last one ends.
-  bounds: List<Int>,
+  pub readonly bounds: List<Int>,
 }
   claim every pile in @piles { pile.starts.size <= @bounds.size }
 
@@ -119,20 +119,6 @@ inline fn band_of(paise: Int) -> Size {
 
 pub fn Ranking.size(self) -> Size { @bounds[@bounds.size - 1] }
 
-// Fills a list with what `describe` makes of each group, in order.
-pub inline fn Ranking.fill<Note: Plain, Item: Owned>(
-  self,
-  edit items: [Item],
-  describe: pure fn(Group<Note>) -> Item,
-) {
-  parallel.parts(edit items, @bounds, (band, edit part) => {
-    if part.is_empty() { return }
-
-    groups = @groups_in_band(band)
-    for at, position in order_of(groups) { part[at] = describe(groups[Int(position)]) }
-  })
-}
-
 // Returns the groups in order.
 pub fn Ranking.list<Note: Plain>(self) -> List<Group<Note>> {
   claim every group: Group<Note> { is_among(group, result) == @has(group) }
@@ -153,8 +139,8 @@ pub fn Ranking.list<Note: Plain>(self) -> List<Group<Note>> {
   all
 }
 
-fn Ranking.groups_in_band<Note: Plain>(self, band: Size) -> List<Group<Note>> {
-  claim every group: Group<Note> { is_among(group, result) == is_in_band(@piles, band, group) }
+pub fn Ranking.groups_in_band<Note: Plain>(self, band: Size) -> List<Group<Note>> {
+  claim every group: Group<Note> { is_among(group, result) == @has_in(band, group) }
 
   var groups = List<Group<Note>>()
   groups.reserve_exact(@bounds[band + 1] - @bounds[band])
@@ -187,7 +173,7 @@ fn in_order<Note: Plain>(groups: [Group<Note>]) -> List<Group<Note>> {
 }
 
 // Returns the groups' positions, in their final order.
-fn order_of<Note: Plain>(groups: [Group<Note>]) -> List<u64> {
+pub fn order_of<Note: Plain>(groups: [Group<Note>]) -> List<u64> {
   claim result.size == groups.size and every position, _ in groups {
     any each in result { each == position }
   }

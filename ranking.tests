@@ -12,8 +12,5 @@ test "groups come out as a sort would leave them, with ties and vast amounts" (s
   pile_count = 1 + rng.below(3)
   ranking =
     Ranking<()>.new(groups.chunks(groups.size / pile_count).map(pile => in_bands(pile, pile_count)))
-  var keys = List.filled(ranking.size(), u64(0))
-  ranking.fill(edit keys, group => group.key)
-  expect keys == groups.sorted_by(group => (-group.paise, group.first)).map(group => group.key)
-  expect ranking.list().map(group => group.key) == keys
+  expect ranking.list() == groups.sorted_by(group => (-group.paise, group.first))
 }

@@ -4,11 +4,9 @@ import parallel
 
 import ./batch { BadCart }
 import ./budgets { Account, first_cart_over }
-import ./keys { Keys }
-import ./ledger { Sheet, pile_count_for }
+import ./combinations { are_the_combinations_in, combinations_of }
 import ./losses { are_real, are_the_kinds_in, losses_of }
 import ./plan { Plan }
-import ./ranking { Ranking, rank }
 import ./rules { can_price, full_cost, total_of }
 import ./sale { Amount, Cart, Rupees, Sale }
 import ./shrinking { Example }
@@ -59,6 +57,7 @@ pub fn run(sale: Sale, carts: [Cart]) -> Report fails BadCart | SumTooLarge {
     result.has_sums_of(sale, carts) and every cart in carts { can_price(sale, cart) }
   }
 
+  claim if succeeds { are_the_combinations_in(sale, carts, result.combinations) }
   claim if succeeds { are_real(sale, result.losses) }
   claim if succeeds { are_the_kinds_in(sale, carts, result.losses) }
   claim if fails BadCart(bad) { bad.is_first_in(sale, carts, 0) }
@@ -68,16 +67,14 @@ pub fn run(sale: Sale, carts: [Cart]) -> Report fails BadCart | SumTooLarge {
   (revenue, cost) = revenue_and_cost(sale, carts, tally)
   (overall, by_promotion) = spending_of_all(sale, plan, carts, tally)
 
+  proof tally.has_each_kind(sale, carts)
   proof tally.has_each_loss(sale, carts)
 
   // Each list starts with a step that only one core can do, so the two are made side by side. The
   // sheets are handed over, so that they're freed before the lists need the memory.
   var spent = tally.spent.take(), lost = tally.lost.take()
   (combinations, losses) = parallel.both_complete(
-    () => combinations_of(
-      rank_spending(spent.take(), pile_count_for(carts.size), tally.keys),
-      tally.keys,
-    ),
+    () => combinations_of(sale, carts, spent.take(), tally.keys),
     () => losses_of(sale, plan, carts, lost.take(), tally.keys),
   )
 
@@ -165,22 +162,6 @@ fn spending(sale: Sale, plan: Plan, carts: [Cart], tally: Tally, account: Accoun
     spent: try amount_of(spent),
     over_budget_at: first_cart_over(sale, plan, carts, tally, account),
   }
-}
-
-fn rank_spending(take sheets: List<Sheet>, pile_count: Size, keys: Keys) -> Ranking<()>
-    fails SumTooLarge {
-  rank(sheets, pile_count, keys, _ => ())
-}
-
-fn combinations_of(take ranking: Ranking<()>, keys: Keys) -> List<Combination> {
-  var combinations = List.filled(ranking.size(), Combination { promotions: [], carts: 0, spent: 0 })
-  ranking.fill(edit combinations, group => Combination {
-    promotions: keys.promotions(group.key, group.first),
-    carts: group.carts,
-    spent: Rupees.units(group.paise),
-  })
-
-  combinations
 }
 
 fn amount_of(paise: i128) -> Amount? {

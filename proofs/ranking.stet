@@ -21,6 +21,10 @@ pub spec fn Ranking.has_kind(self, keys: Keys, kind: [Int]) -> Bool {
   }
 }
 
+pub spec fn Ranking.has_in(self, band: Int, group: Group<Note>) -> Bool {
+  is_in_band(@piles, band, group)
+}
+
 spec fn is_in_band<Note: Plain>(all: [Piles<Group<Note>>], band: Int, group: Group<Note>) -> Bool {
   any pile in all { is_among(group, pile.part(band)) }
 }
@@ -37,7 +41,7 @@ spec fn are_groups_of<Note: Plain>(
   }
 }
 
-proof fn Ranking.has_all_in_bands(self) {
+pub proof fn Ranking.has_all_in_bands(self) {
   claim every group: Group<Note> {
     @has(group) == any band in 0..@bounds.size - 1 { is_in_band(@piles, band, group) }
   }

@@ -20,7 +20,7 @@ spec fn Tally.has_parts_of(self, sale: Sale, carts: [Cart]) -> Bool {
       (batch, sets) = (batch_of(carts, number, size), @keys.sets_by_batch[number])
       each.are_of(sale, batch)
         and @spent[number].start == number * size == @lost[number].start
-        and @lost[number].pile_count() == pile_count
+        and @spent[number].pile_count() == pile_count == @lost[number].pile_count()
         and lists_spending(sale, batch, sets, @keys.words, @spent[number])
         and lists_losses(sale, batch, sets, @keys.words, @lost[number])
     }
@@ -37,7 +37,7 @@ spec fn is_outcome_of(
   match outcome {
     :priced(part) => part.sums.are_of(sale, carts)
       and part.spent.start == start == part.lost.start
-      and part.lost.pile_count() == pile_count
+      and part.spent.pile_count() == pile_count == part.lost.pile_count()
       and lists_spending(sale, carts, part.sets, words, part.spent)
       and lists_losses(sale, carts, part.sets, words, part.lost)
       and every cart in carts { can_price(sale, cart) }
@@ -165,5 +165,43 @@ pub proof fn Tally.has_each_loss(self, sale: Sale, carts: [Cart]) {
       and batch[at - number * size] == cart
     unfold lists_losses(sale, batch, @keys.sets_by_batch[number], @keys.words, @lost[number])
     prove @lost[number].has(at - @lost[number].start)
+  }
+}
+
+// The sheets have an entry for every cart, with a key for its promotions.
+pub spec fn list_the_kinds(sale: Sale, carts: [Cart], sheets: [Sheet], keys: Keys) -> Bool {
+  (every sheet in sheets {
+    sheet.pile_count() == pile_count_for(carts.size) and every entry in sheet.all() {
+      is_a_cart(sale, carts, keys, entry.key, sheet.start + entry.place)
+    }
+  })
+    and every at, _ in carts {
+      any sheet in sheets { sheet.has(at - sheet.start) }
+    }
+}
+
+spec fn is_a_cart(sale: Sale, carts: [Cart], keys: Keys, key: u64, at: Int) -> Bool {
+  carts.get(at) is some(cart) and kind_of(sale, cart) == keys.kind(key, at)
+}
+
+pub proof fn Tally.has_each_kind(self, sale: Sale, carts: [Cart]) {
+  require @is_of(sale, carts)
+  claim list_the_kinds(sale, carts, @spent, @keys)
+
+  size = @keys.batch_size
+  prove every number, sheet in @spent {
+    every entry in sheet.all() {
+      is_a_cart(sale, carts, @keys, entry.key, sheet.start + entry.place)
+    }
+  } by {
+    @has_each_cart(sale, carts, number)
+  }
+
+  prove every at in 0..carts.size {
+    any sheet in @spent { sheet.has(at - sheet.start) }
+  } by {
+    number = at / size
+    @has_each_cart(sale, carts, number)
+    prove @spent[number].has(at - @spent[number].start)
   }
 }
