@@ -1,5 +1,5 @@
 // Runs a million carts through the lanes, and checks the answers against pricing each one plainly.
-import promostack { Amount, Cart, Sale, Spending }
+import promostack { Amount, Cart, Item, Line, Promotion, Sale, Spending }
 
 import ../bench/drafts { draft_count }
 import ../demo/festival
@@ -36,6 +36,14 @@ fn main() {
   tripled = Sale { ..draft, promotions: draft.promotions.repeat(3) }
   compare(tripled, carts[..50_000])
   compare(tripled, mixed)
+
+  // The largest batches of the largest carts that fit a lane take the lanes' sums to their highest.
+  giveaway = Sale {
+    items: [Item { name: "Necklace", price: 10_000_000, cost: 10_000_000 }],
+    promotions: [Promotion { name: "Free", benefit: :percent_off(100), budget: 2_000_000_000_000 }],
+  }
+
+  compare(giveaway, List.filled(300_000, Cart { lines: [Line { item: 0 }] }))
 }
 
 fn compare(sale: Sale, carts: [Cart]) {

@@ -63,7 +63,23 @@ fn expect_model_report(sale: Sale, carts: [Cart]) {
 
   expect_combinations(report, outcomes)
   expect_kinds_of_loss(report, outcomes)
-  for loss in report.losses { expect_small_example(sale, loss) }
+  for loss in report.losses {
+    expect_small_example(sale, loss)
+    expect carts.any(cart => is_part_of(loss.example.cart, cart) and is_of_kind(sale, cart, loss))
+  }
+}
+
+// Whether taking lines, units, coupons or the card away from a cart can leave this part.
+fn is_part_of(part: Cart, cart: Cart) -> Bool {
+  var found: Size = 0
+  for line in cart.lines {
+    wanted = part.lines.get(found) else break
+    if wanted.item == line.item and wanted.quantity <= line.quantity { found += 1 }
+  }
+
+  found == part.lines.size
+    and part.coupons.all(code => cart.coupons.has(code))
+    and (part.card is none or part.card == cart.card)
 }
 
 fn expect_spending(spending: Spending, budget: Amount?, by_cart: [Int]) {

@@ -1,5 +1,5 @@
 import promostack {
-  BadCart, Cart, Combination, Item, Line, Promotion, Rupees, Sale, SumTooLarge, run,
+  BadCart, Cart, Combination, Item, Line, Promotion, Report, Rupees, Sale, SumTooLarge, run,
 }
 
 const sale = Sale {
@@ -39,6 +39,30 @@ test "a run with a bad cart, or a sum that's too large, is refused" {
   vast = Cart { lines: [Line { item: 0, quantity: Int.max_value() / 100_000 }] }
   expect run(sale, [vast]).overall.spent == 0
   expect run(sale, [vast, vast]) fails SumTooLarge {}
+}
+
+type Sum = revenue | cost | spending
+
+// Only one sum is large. If that's the spending, it's in one combination or two.
+fn run_with_sum(sum: Sum, are_alike: Bool, first: Int, second: Int) -> Report {
+  items = [first, second].map(paise => Item {
+    name: "Palace",
+    price: Rupees.units(if sum is :cost { 0 } else { paise }),
+    cost: Rupees.units(if sum is :cost { paise } else { 0 }),
+  })
+
+  free = Promotion { name: "Free", benefit: :percent_off(if sum is :spending { 100 } else { 0 }) }
+  other = Cart { lines: [Line { item: 1 }], coupons: if are_alike { [] } else { ["FEST"] } }
+  run(Sale { items, promotions: [Promotion { ..free, coupon: "FEST" }, free] }, [plain, other])
+}
+
+test "each sum may be as large as fits, and a paisa more is refused" {
+  (sum, are_alike, most) = (each(Sum.all), each(false, true), Int.max_value())
+  report = run_with_sum(sum, are_alike, most - 1, 1)
+  expect [report.revenue, report.cost, report.overall.spent][Int(sum)].units == most
+  expect report.combinations.sum(each => each.spent) == report.overall.spent
+  expect report.losses.sum(loss => loss.lost) == report.cost
+  expect run_with_sum(sum, are_alike, most - 1, 2) fails SumTooLarge {}
 }
 
 test "a budget that's spent exactly hasn't run out" {
