@@ -9,7 +9,7 @@ import ./plan { Plan, are_goods_of, for_lanes }
 import ./rows { lane_limit }
 import ./rules { can_price, full_cost, is_offered, line_cost, line_price }
 import ./sale { Cart, Line, Sale }
-import ./sets { keeps_other_sets, set_has, table_has, word_bits }
+import ./sets { table_has, word_bits }
 
 // A longer cart is left out, since its block could take many times the cart's own memory.
 const most_lines = 4096
@@ -56,7 +56,6 @@ inline fn read_carts(sale: Sale, plan: Plan, carts: [Cart], words: Size) -> Bask
   baskets.reserve_exact(carts.size)
   charges.reserve(4 * carts.size)
   for place, cart in carts {
-    invariant every done in 0..place { lists_offers(sale, carts[done], offers, words, done) }
     invariant every basket in baskets {
       basket.place < place and basket.is_for(sale, plan, charges, carts[basket.place])
     }
@@ -73,10 +72,8 @@ inline fn read_carts(sale: Sale, plan: Plan, carts: [Cart], words: Size) -> Bask
 
     note_offers(sale, plan, cart, edit offers, words, place)
     first_line = charges.size
-    spec earlier = charges
     (full_price, cost) = ring_up(sale, plan, cart, fee, postage, edit charges) else {
       charges.truncate(first_line)
-      prove charges == earlier
       left_out.push(u16(place))
       continue
     }
@@ -110,10 +107,6 @@ inline fn note_offers(
   }
 
   plan.find_offers(cart, edit offers.chunk(place, words))
-  proof keeps_other_sets(old offers, offers, words, place)
-  prove every position in 0..words * word_bits {
-    table_has(offers, words, place, position) == set_has(offers.chunk(place, words), position)
-  }
 }
 
 // Adds a cart's charges, and returns its full price and its cost, if it fits in a lane.
@@ -137,7 +130,6 @@ inline fn ring_up(
   }
 
   lines = cart.lines
-  proof unfold are_goods_of(sale, plan.goods)
   if lines.is_empty() { return (0, 0) }
   if lines.size > most_lines { return none }
 
@@ -159,9 +151,6 @@ inline fn ring_up(
     cost += Int(goods.cost) * line.quantity
     if full_price > lane_limit or cost > lane_limit { return none }
 
-    prove goods.is_exact()
-    prove amount == line_price(sale, line)
-      and Int(goods.cost) * line.quantity == line_cost(sale, line)
     charges.push(Charge { amount: u32(amount), category: goods.category })
   }
 

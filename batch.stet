@@ -121,7 +121,6 @@ pub inline fn price_together(
 
   block.load(batch, batch.baskets.chunk_up_to(number, lane_count), plan.words, proof_only(cargo))
   block.run(plan, proof_only(cargo))
-  prove cargo.earlier + cargo.carts == carts_before(carts, batch, number + 1)
 }
 
 pub fn block_count(batch: Baskets) -> Size { batch.baskets.size.ceil_div(lane_count) }

@@ -5,6 +5,8 @@
 //
 // A lane only gets a cart whose full price is within lane_limit, and amounts only shrink from
 // there. So `plus` and `minus` need no guards, and each call of them is proved not to wrap.
+//
+// `stet doc block.stet --code` prints this file without its proofs.
 
 part proofs/block, proofs/lane, proofs/entries
 
@@ -14,10 +16,10 @@ import cpu/simd
 import ./baskets { Basket, Baskets, Charge, fits_a_lane, lists_offers }
 import ./batch { Usage }
 import ./given as giving {
-  Given, entered_for, entries_for, entry_for, largest_entry, most_carts, nothing_given, record,
-  sum_for, usage_in,
+  Given, entries_for, entry_for, largest_entry, most_carts, nothing_given, record, sum_for,
+  usage_in,
 }
-import ./pages { Page, Rivals, halves, is_part_of_set, look_up, rules_out, page_size }
+import ./pages { Page, Rivals, is_part_of_set, look_up, rules_out, page_size }
 import ./plan { Plan, for_lanes }
 import ./pricing { hundred_percent }
 import ./rows { Fraction, Fractions, Row, is_ratio_of, lane_count, lane_limit, minus, plus, zeros }
@@ -104,8 +106,6 @@ pub fn Block.usage(self, plan: Plan, cargo: ProofOnly<Cargo>) -> List<Usage> {
 
   var all = List.filled(plan.rules.size, Usage {})
   for position, edit each in all {
-    invariant every done in 0..position { all[done].is_of(cargo.sale, cargo.earlier, done) }
-
     proof gifts_fit(cargo.sale, cargo.earlier, position)
     proof giving.both_parts_fit(cargo.sale, cargo.earlier, position)
     each = usage_in(@given[position / page_size], position % page_size)
@@ -140,16 +140,11 @@ pub simd fn Block.load(
         and @has_cart(cargo, done)
     }
 
-    invariant every rest in lane..lane_count {
-      @line_count[rest] == 0 and @full_price[rest] == 0 and @cost[rest] == 0
-    }
-
     (@places[lane], @line_count[lane]) = (basket.place, basket.lines)
     (@full_price[lane], @cost[lane]) = (basket.full_price, basket.cost)
     first_line[lane] = basket.first_line
   }
 
-  prove every lane in 0..lane_count { @has_cart(cargo, lane) }
   load_lines(edit @lines, batch.charges, first_line, @line_count)
   load_offers(edit @allowed, batch.offers, baskets, words)
   prove every lane in 0..lane_count {
@@ -174,11 +169,6 @@ inline fn load_lines(edit lines: List<Lines>, charges: [Charge], first_line: Row
   lines.grow_to(longest, Lines {})
   for at, edit line in lines {
     invariant every lane in 0..lane_count { next_line[lane] == first_line[lane] + at }
-    invariant every done in 0..at {
-      every lane in 0..lane_count {
-        lines[done].has_charge(lane, charges, first_line[lane] + done)
-      }
-    }
 
     line.gather(charges, next_line)
     for lane in 0..lane_count { next_line[lane] += 1 }
@@ -190,8 +180,6 @@ inline fn Lines.gather(edit self, charges: [Charge], positions: Row) {
 
   last = u32(charges.size - 1)
   for lane in 0..lane_count {
-    invariant every done in 0..lane { @has_charge(done, charges, positions[done]) }
-
     charge = charges[min(positions[lane], last)]
     (@left[lane], @category[lane]) = (charge.amount, charge.category)
   }
@@ -202,8 +190,6 @@ inline fn load_offers(edit allowed: [Row], offers: [u64], baskets: [Basket], wor
   claim every page, row in allowed { has_offers(row, offers, words, baskets, page) }
 
   for word in 0..words {
-    invariant every page in 0..2 * word { has_offers(allowed[page], offers, words, baskets, page) }
-
     load_word(edit allowed[2 * word], edit allowed[2 * word + 1], offers, baskets, words, word)
   }
 }
@@ -220,11 +206,7 @@ inline fn load_word(
   claim has_offers(high, offers, words, baskets, 2 * word + 1)
 
   for lane, basket in baskets {
-    invariant has_offers(low, offers, words, baskets[..lane], 2 * word)
-    invariant has_offers(high, offers, words, baskets[..lane], 2 * word + 1)
-
     offered = offers[basket.place * words + word]
-    proof halves(offered)
     (low[lane], high[lane]) = (u32.wrap(offered), u32(offered >> page_size))
   }
 }
@@ -248,15 +230,6 @@ pub simd fn Block.run(edit self, plan: Plan, cargo: ProofOnly<Cargo>) {
 
   for number, page in plan.pages {
     invariant @holds(cargo) and cargo.has_reached(number, @lines, balances, @allowed)
-    invariant every done in 0..number { cargo.got(done, @applied[done]) }
-    invariant @given.size == plan.pages.size and every other, sums in @given {
-      are_sums_of(
-        cargo.sale,
-        if other < number { cargo.earlier + cargo.carts } else { cargo.earlier },
-        other,
-        sums,
-      )
-    }
 
     applied = @run_page(page, number, edit balances, cargo)
     @applied[number] = applied
@@ -296,12 +269,9 @@ inline fn Block.run_page(
     cargo.opens_page(lane, number, page, covered[lane], @lines, balances, @allowed)
   }
 
-  proof cargo.starts_with_no_entries(number, applied, @given[number])
   spec var steps = 0
   while is_any_set(open) {
-    invariant @allowed.size == old @allowed.size and @given.size == old @given.size
-    invariant @given == (old @given).with_item_at(number, @given[number])
-    invariant cargo.has_entered(number, applied, @given[number])
+    // Every lane holds what the rules give its cart, up to the next promotion that it will try.
     invariant every lane in 0..lane_count {
       cargo.is_waiting(lane, number, open[lane], applied[lane], @lines, balances, @allowed)
     }
@@ -312,22 +282,6 @@ inline fn Block.run_page(
 
     @step(page, number, edit open, edit applied, edit balances, cargo)
     spec steps += 1
-  }
-
-  prove every lane in 0..lane_count { open[lane] == 0 }
-  prove every lane in 0..lane_count {
-    cargo.stands_at(
-      lane,
-      number,
-      (number + 1) * page_size,
-      0,
-      applied[lane],
-      @lines,
-      balances,
-      @allowed,
-    )
-  } by {
-    unfold cargo.is_waiting(lane, number, open[lane], applied[lane], @lines, balances, @allowed)
   }
 
   proof cargo.ends_with_every_entry(number, applied, @given[number])
@@ -397,20 +351,10 @@ inline fn Block.step(
       old balances,
       old @allowed,
     )
-    cargo.enters_its_gift(lane, number, picks, (old open)[lane], (old applied)[lane], amount[lane])
   }
 
   proof cargo.has_room_to_enter(number, old applied, @given[number])
   record(edit @given[number], picks.place, amount)
-  proof cargo.enters_the_step(
-    number,
-    old applied,
-    applied,
-    picks.place,
-    amount,
-    (old @given)[number],
-    @given[number],
-  )
   prove every lane in 0..lane_count {
     cargo.is_waiting(lane, number, open[lane], applied[lane], @lines, balances, @allowed)
       and has_moved_on((old open)[lane], open[lane])
@@ -494,8 +438,6 @@ inline fn first_of(open: Row) -> Picks {
 
   var picks = Picks {}
   for lane in 0..lane_count {
-    invariant every done in 0..lane { picks.is_first_of(done, open[done]) }
-
     picks.bit[lane] = lowest_bit(open[lane])
     picks.place[lane] = u32(open[lane].trailing_zeros()) & 31
   }
@@ -506,6 +448,7 @@ inline fn first_of(open: Row) -> Picks {
 inline fn lowest_bit(set: u32) -> u32 {
   claim result == if set == 0 { 0 } else { u32(1) << set.trailing_zeros() }
 
+  // This is a negation, so it's meant to wrap.
   set & (0 -% set)
 }
 
@@ -555,13 +498,6 @@ inline fn Balances.pay(edit self, page: Page, picks: Picks, amount: Row) -> Row 
 
   var discount = zeros
   for lane in 0..lane_count {
-    invariant every done in 0..lane {
-      discount[done] == (if picks.is_on_items(done, page) { amount[done] } else { 0 })
-        and @has_paid(done, old self, amount[done], discount[done])
-    }
-
-    invariant every rest in lane..lane_count { @has_paid(rest, old self, 0, 0) }
-
     discount[lane] = if (picks.bit[lane] & page.free_deliveries) == 0 { amount[lane] } else { 0 }
     @delivery[lane] = minus(@delivery[lane], minus(amount[lane], discount[lane]))
     @room[lane] = minus(@room[lane], discount[lane])
@@ -583,10 +519,6 @@ inline fn find_covering(edit lines: [Lines], line_count: Row, page: Page) -> Row
 
   var covered = zeros
   for at, edit line in lines {
-    invariant every other, each in lines {
-      each.left == (old lines)[other].left and each.category == (old lines)[other].category
-    }
-
     invariant every lane in 0..lane_count {
       is_covered_by(page, lines, at, lane, line_count[lane], covered[lane])
     }
@@ -643,12 +575,6 @@ inline fn covered_spend(lines: [Lines], bit: Row) -> Row {
   for at, line in lines {
     invariant every lane in 0..lane_count { spend[lane] == covered_sum(lines, lane, bit[lane], at) }
 
-    prove every lane in 0..lane_count {
-      spend[lane] + line.covered(lane, bit[lane]) <= lane_limit
-    } by {
-      covered_sum_grows(lines, lane, bit[lane], at + 1, lines.size)
-    }
-
     add_if_covered(edit spend, line, bit)
   }
 
@@ -686,10 +612,6 @@ inline fn worth(page: Page, picks: Picks, spend: Row, balances: Balances) -> Row
 
   var amount = zeros
   for lane in 0..lane_count {
-    invariant every done in 0..lane {
-      amount[done] == worth_in(done, page, picks, spend[done], balances)
-    }
-
     fraction = Fraction { part: rate[lane], whole: hundred_percent, ratio: ratio[lane] }
     discount = min(fraction.of(spend[lane]), balances.room[lane])
     is_on_items = (picks.bit[lane] & page.free_deliveries) == 0
@@ -753,8 +675,6 @@ inline fn share_out(edit lines: [Lines], bit: Row, discount: Row, spend: Row) {
   // By the last line, the whole discount is due.
   prove every lane in 0..lane_count {
     lines.size == 0 or can_take_share(old lines, lane, bit[lane], discount[lane], lines.size - 1)
-  } by {
-    share_fits(old lines, lane, bit[lane], discount[lane], lines.size - 1)
   }
 
   take_share(edit lines[lines.size - 1].left, discount, given)
@@ -782,7 +702,6 @@ inline fn exclude_rivals(edit allowed: [Row], tables: [Rivals], place: Row, amou
       has_excluded(old allowed, allowed, tables[..at], lane, place[lane], amount[lane])
     }
 
-    proof pages.rules_out_more(tables, at)
     exclude(edit allowed[rivals.page], amount, look_up(rivals.sets, place))
   }
 }

@@ -6,11 +6,11 @@ import masks
 
 import ./baskets { Baskets }
 import ./batch {
-  BadCart, block_count, cargo_of, carts_before, has_priced_blocks, largest_batch, price_alone,
-  price_together, read_batch,
+  BadCart, block_count, cargo_of, carts_before, largest_batch, price_alone, price_together,
+  read_batch,
 }
 import ./block { Block, Cargo }
-import ./keys { has_set_of, members_are_the_kind, members_below }
+import ./keys { members_are_the_kind, members_below }
 import ./ledger { Entry, Journal }
 import ./plan { Plan }
 import ./rows { lane_count }
@@ -47,9 +47,7 @@ pub fn Books.new(sale: Sale, plan: Plan, carts: [Cart], start: Size) -> Books fa
   proof batch.has_every_place(sale, plan, carts)
   var books = Books.of_blocks(sale, plan, carts, batch), till = Till(plan)
   for at, place in batch.left_out {
-    invariant till.fits(plan) and books.sums.are_of(sale, priced_before(carts, batch, at))
     invariant every done in 0..at { can_price(sale, carts[batch.left_out[done]]) }
-    invariant books.are_right(sale, carts, plan.words)
     invariant every basket in batch.baskets { books.have(sale, carts, basket.place) }
     invariant every done in 0..at { books.have(sale, carts, batch.left_out[done]) }
 
@@ -60,7 +58,6 @@ pub fn Books.new(sale: Sale, plan: Plan, carts: [Cart], start: Size) -> Books fa
       proof_only(priced_before(carts, batch, at)),
       proof_only(carts[place]),
     )
-    prove priced_before(carts, batch, at + 1) == priced_before(carts, batch, at) + [carts[place]]
     books.enter_from_till(till, sale, carts, place)
   }
 
@@ -84,10 +81,8 @@ fn Books.of_blocks(sale: Sale, plan: Plan, carts: [Cart], batch: Baskets) -> Boo
   if plan.words > 1 { books.sets.grow_to(carts.size * plan.words, 0) }
 
   for number in 0..block_count(batch) {
-    invariant has_priced_blocks(block, sale, plan, carts, batch, number)
     invariant books.sums.has_totals_of(sale, carts_before(carts, batch, number))
 
-    invariant books.are_right(sale, carts, plan.words)
     invariant every at, basket in batch.baskets {
       at >= number * lane_count or books.have(sale, carts, basket.place)
     }
@@ -98,8 +93,6 @@ fn Books.of_blocks(sale: Sale, plan: Plan, carts: [Cart], batch: Baskets) -> Boo
     prove every at in number * lane_count..number * lane_count + block.size {
       batch.baskets[at].place == block.places[at - number * lane_count]
     }
-
-    prove cargo.earlier + cargo.carts == carts_before(carts, batch, number + 1)
   }
 
   spec last = cargo_of(sale, plan, carts, batch, block_count(batch))
@@ -122,16 +115,8 @@ simd fn Books.add_block(
 
   @sums.add_block(block, cargo)
   entries = entries_of(block, note_sets(edit @sets, block, words, carts, cargo))
-  prove every lane in 0..block.size {
-    stands_for(cargo.sale, carts, @sets, words, entries[lane])
-      and @spent.paise(entries[lane]) is some(paise)
-      and paise == saved_on(cargo.sale, cargo.cart(lane))
-  }
 
   @spent.entries.extend(entries[..block.size])
-  prove every lane in 0..block.size {
-    @spent.entries[old @spent.entries.size + lane].place == block.places[lane]
-  }
 
   add_losses(edit @lost.entries, block, entries)
 }
@@ -154,14 +139,8 @@ inline fn note_sets(
 
   var hashes = [u64(0); lane_count]
   for word in 0..words {
-    invariant keeps_words(cargo.sale, carts, words, old table, table)
-    invariant every lane in 0..block.size {
-      has_words(cargo.sale, carts, table, words, block.places[lane], word)
-    }
-
     applied = block.applied_in(word)
     for lane in 0..block.size {
-      invariant keeps_words(cargo.sale, carts, words, old table, table)
       invariant every other in 0..block.size {
         has_words(cargo.sale, carts, table, words, block.places[other], word + Int(other < lane))
       }

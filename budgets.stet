@@ -5,7 +5,7 @@ import ./keys { Keys }
 import ./ledger { Posting }
 import ./plan { Plan }
 import ./pricing { savings_add_up }
-import ./rules { can_price, gift, kind_of, saved_on }
+import ./rules { gift, kind_of, saved_on }
 import ./sale { Amount, Cart, Sale }
 import ./sums { Sums }
 import ./tally { Tally, adds_a_batch, batch_of, batches_before }
@@ -70,7 +70,6 @@ pub fn first_cart_over(
     batch += 1
   }
 
-  prove batches_before(carts, batch, size) == carts
   none
 }
 
@@ -94,7 +93,6 @@ fn first_place_over(
   entries = sheet.in_order(carts.chunk_up_to(batch, tally.keys.batch_size).size)
   var till = Till(plan), unspent = allowance, place: Size = 0
   loop {
-    invariant till.fits(plan) and place < entries.size
     invariant 0 <= unspent == allowance - account.spent_on(sale, its_carts[..place])
     decreases entries.size - place
 

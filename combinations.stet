@@ -70,11 +70,6 @@ fn describe(groups: [Group<()>], keys: Keys, edit combinations: [Combination]) {
 
   order = order_of(groups)
   for at, position in order {
-    invariant every done in 0..at {
-      order[done] < groups.size
-        and groups[Int(order[done])].kind(keys) == combinations[done].promotions
-    }
-
     group = groups[Int(position)]
     combinations[at] = Combination {
       promotions: keys.promotions(group.key, group.first),

@@ -4,9 +4,7 @@ part proofs/examples
 
 import ./plan { Plan, are_offers_to }
 import ./pricing { is_receipt_of }
-import ./rules {
-  can_price, gift, is_loss, is_offered, kind_of, left_at, sells_below_cost, spend_on,
-}
+import ./rules { can_price, gift, is_loss, is_offered, left_at, sells_below_cost, spend_on }
 import ./sale { Cart, Line, Sale }
 import ./sets { fill_set, is_set_of, same_set_is_same_kind }
 import ./shrinking { Example, shows_loss }
@@ -79,9 +77,7 @@ fn offers_asked_for(sale: Sale, promotions: [Size], cart: Cart) -> Cart {
   claim if are_offered { keeps_offers(sale, cart, result, promotions) }
 
   var kept = Cart { lines: [] }
-  for at, position in promotions {
-    invariant if are_offered { keeps_offers(sale, cart, kept, promotions[..at]) }
-
+  for position in promotions {
     promotion = sale.promotions[position]
     if promotion.coupon is some(code) { kept.coupons.push_unique(code) }
     if not promotion.cards.is_empty() { kept.card = cart.card }
@@ -97,7 +93,6 @@ fn Shrinker.drop_runs_of_lines(edit self, sale: Sale, plan: Plan) {
 
   var length = @lines.size / 2, at: Size = 0
   while length > 1 {
-    invariant @follows(sale, plan, old self) and at <= @lines.size
     decreases (length, @lines.size - at)
 
     if at + length > @lines.size {
@@ -115,7 +110,6 @@ fn Shrinker.take_less_of_each(edit self, sale: Sale, plan: Plan) {
 
   var at: Size = 0, unchanged = 0
   while unchanged < @lines.size {
-    invariant @follows(sale, plan, old self)
     decreases (units(@lines), @lines.size - unchanged)
 
     if at >= @lines.size { at = 0 }
@@ -134,7 +128,6 @@ fn Shrinker.take_less_of(edit self, sale: Sale, plan: Plan, at: Size) -> Bool {
   claim @follows(sale, plan, old self)
   claim if result { 0 <= units(@lines) < units(old @lines) } else { @lines == old @lines }
 
-  proof sum_without(@lines, at, line => line.quantity)
   if @drop(sale, plan, at, at + 1) { return true }
 
   quantity = @lines[at].quantity

@@ -40,10 +40,6 @@ pub inline fn record(edit given: Given, place: Row, amount: Row) {
     sums[lane] = u8((place[lane] & 31) * turns + u32(lane % turns))
   }
 
-  prove every lane in 0..lane_count {
-    entries[lane] == entry_for(amount[lane]) and sums[lane] / turns == place[lane]
-  }
-
   for lane in 0..lane_count {
     invariant every each in 0..page_size {
       sum_for(given, each) == sum_for(old given, each) + entered_for(place, amount, each, lane)

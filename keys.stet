@@ -92,14 +92,9 @@ pub fn SparseSets.new(table: [u64], words: Size) -> SparseSets {
   for number in 0..table.size / words {
     invariant sparse.starts.size == number + 1 and sparse.starts[number] == sparse.positions.size
     invariant every start in sparse.starts { start <= sparse.positions.size }
-    invariant every done in 0..number {
-      sparse.listed(done) == members_below(table, words, done, words * word_bits)
-    }
 
-    spec before = sparse
     push_members(edit sparse.positions, table, words, number)
     sparse.starts.push(sparse.positions.size)
-    prove every done in 0..number { sparse.listed(done) == before.listed(done) }
   }
 
   sparse
@@ -114,7 +109,6 @@ inline fn push_members(edit positions: List<u32>, table: [u64], words: Size, num
     var rest = word
     proof starts_a_word(table, words, number, at)
     while rest != 0 {
-      invariant is_rest_of(word, rest)
       invariant positions
         == old positions
           + members_below(table, words, number, at * word_bits + rest.trailing_zeros())

@@ -142,11 +142,6 @@ pub inline fn groups_in<Note: Plain + Ordered>(
   var slots = slots_for(groups, expected)
   groups.reserve(expected)
   for number, sheet in sheets {
-    invariant are_from(groups, count, sheets, keys, note_for)
-    invariant every done in 0..number {
-      have_kinds(groups, count, keys, sheets[done].start, sheets[done].pile(pile))
-    }
-
     part = sheet.entries.pile(pile)
     upcoming = sheets[min(number + 2, sheets.size - 1)].entries.pile(pile)
     for run in 0..part.size.ceil_div(entries_per_run) {
@@ -207,7 +202,6 @@ inline fn post<Note: Plain + Ordered>(
   // Whether a key is new is hard to predict, so a group is made ready for it either way.
   groups[count] = Group { key: posting.key, first: posting.cart, note }
   found = find_or_add(edit slots, groups, count, (one, other) => keys.are_alike(one, other))
-  prove found <= count and groups[found].key == posting.key and groups[found].kind(keys) == kind
   count += Int(found == count)
 
   edit group = groups[found]

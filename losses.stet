@@ -29,10 +29,6 @@ pub fn losses_of(
   kinds = kinds_of_loss(sale, carts, sheets, keys)
   var losses = List.filled_by(kinds.size, _ => blank_loss())
   losses.parallel_chunks(kinds_per_job, (start, edit part) => {
-    invariant every done in 0..min(start, losses.size) {
-      is_of_kind(sale, keys, losses[done], kinds[done])
-    }
-
     find_examples(sale, plan, carts, keys, kinds[start..start + part.size], edit part)
   })
 
@@ -55,9 +51,6 @@ fn find_examples(
   prefetch_shortest(carts, kinds)
   var shrinker = Shrinker(plan)
   for at, kind in kinds {
-    invariant shrinker.fits(plan)
-      and every done in 0..at { is_of_kind(sale, keys, losses[done], kinds[done]) }
-
     promotions = keys.promotions(kind.key, kind.first)
     example = shrinker.shrink(sale, plan, promotions, carts[kind.note.cart])
     losses[at] = Loss { promotions, carts: kind.carts, lost: Rupees.units(kind.paise), example }

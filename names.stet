@@ -30,10 +30,6 @@ pub spec fn Names.number(self, name: Str) -> Int {
   @numbers.get(name) else 0
 }
 
-pub proof fn Names.tells_apart(self, one: Str, other: Str) {
-  claim if @number(one) == @number(other) and @number(one) != 0 { one == other }
-}
-
 // A name that's repeated keeps its first number.
 pub fn Names.new(names: [Str]) -> Names {
   claim every name in names { result.number(name) != 0 }
@@ -105,8 +101,6 @@ inline fn slot_for(slots: [Slot], spelling: Spelling) -> Size {
   spec empty = slots.find_where(slot => slot.number == 0) else 0
   var at = spelling.first_slot(slots.size)
   while slots[at].spelling != spelling and slots[at].number != 0 {
-    invariant at < slots.size and is_reached(slots, spelling, at)
-    invariant not is_between(spelling.first_slot(slots.size), empty, at)
     decreases if at <= empty { empty - at } else { slots.size + empty - at }
 
     at = (at + 1) % slots.size

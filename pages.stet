@@ -3,7 +3,7 @@
 
 part proofs/pages
 
-import ./plan { Gate, Goods, Plan, Rule, are_covers_of, are_rivals_of, are_rules_of, for_lanes }
+import ./plan { Gate, Plan, Rule, are_covers_of, for_lanes }
 import ./pricing { hundred_percent }
 import ./rows { Fraction, Row, is_ratio_of, lane_count, zeros }
 import ./rules { are_rivals, covers_item }
@@ -59,7 +59,6 @@ fn Page.new(plan: Plan, number: Size) -> Page {
     invariant every place in 0..at { page.has_rule(place, plan.rules[number * page_size + place]) }
     invariant every place in at..page_size { not has_bit32(page.free_deliveries, place) }
 
-    proof set_bit_if32(page.free_deliveries, at, rule.is_delivery)
     page.min_spend[at] = for_lanes(rule.min_spend)
     page.cap[at] = for_lanes(rule.cap)
     page.rate[at] = u32(rule.rate)
@@ -76,8 +75,6 @@ fn rivals_of(plan: Plan, number: Size) -> List<Rivals> {
 
   var rivals = List<Rivals>()
   for other in number..plan.rules.size.ceil_div(page_size) {
-    invariant lists_rivals(plan, number, rivals, other)
-
     sets = rivals_on(plan, number, other)
     if sets != blank { rivals.push(Rivals { page: other, sets }) }
   }
@@ -90,10 +87,6 @@ fn rivals_on(plan: Plan, number: Size, other: Size) -> Table {
 
   var sets = blank
   for at in 0..min(page_size, plan.rules.size - number * page_size) {
-    invariant every done in 0..at {
-      is_part_of_set(sets[done], plan.rivals, plan.words, number * page_size + done, other)
-    }
-
     sets[at] = part_of_set(plan.rivals, plan.words, number * page_size + at, other)
   }
 
@@ -119,7 +112,6 @@ fn part_of_set(sets: [u64], words: Size, number: Size, page: Size) -> u32 {
   claim is_part_of_set(result, sets, words, number, page)
 
   word = sets[number * words + page / 2]
-  proof halves(word)
   if page % 2 == 0 { u32.wrap(word) } else { u32(word >> page_size) }
 }
 

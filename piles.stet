@@ -42,13 +42,11 @@ inline fn add_up(edit sizes: [Size], piles: ProofOnly<List<u16>>) {
   proved require every number, size in sizes { size == in_pile(piles, number) }
   claim every number, end in sizes { end == below_pile(piles, number + 1) }
 
-  proof pile_ends(piles, 0)
   for pile in 1..sizes.size {
     invariant every number, size in sizes {
       size == if number < pile { below_pile(piles, number + 1) } else { in_pile(piles, number) }
     }
 
-    proof pile_ends(piles, pile)
     sizes[pile] += sizes[pile - 1]
   }
 }
@@ -60,20 +58,10 @@ inline fn deal<Item: Plain>(items: [Item], piles: [u16], edit starts: [Size]) ->
   claim is_permutation(result, items)
   claim every number, start in starts { start == below_pile(piles, number) }
 
-  prove every number in 0..starts.size {
-    starts[number] == below_pile(piles, number) + in_pile(piles, number)
-  } by {
-    pile_ends(piles, number)
-  }
-
   var dealt = copy items
   for at, item in reverse items {
     invariant every number, each in starts {
       each == below_pile(piles, number) + in_pile(piles[..at], number)
-    }
-
-    invariant dealt.size == items.size and every done in at..items.size {
-      0 <= landing(piles, done) < dealt.size and identical(dealt[landing(piles, done)], items[done])
     }
 
     prove every done in at + 1..items.size { landing(piles, done) != landing(piles, at) } by {

@@ -8,11 +8,9 @@ import ./names { Names }
 import ./pages { Page, pages_of }
 import ./pricing { hundred_percent }
 import ./rows { lane_limit }
-import ./rules { are_rivals, covers_item, has_card, has_coupon, is_offered }
+import ./rules { are_rivals, covers_item, is_offered }
 import ./sale { Amount, Cart, Promotion, Sale }
-import ./sets {
-  add_to_set, add_to_table, keeps_other_sets, set_has, table_has, table_word, word_bits,
-}
+import ./sets { add_to_set, add_to_table, set_has, table_has, table_word, word_bits }
 
 // Amounts are in paise. The rate is in hundredths of a percent, and an amount off is the whole
 // spend with a cap.
@@ -156,11 +154,8 @@ fn rivals_in(sale: Sale, words: Size) -> List<u64> {
   var rivals = List.filled(sale.promotions.size * words, u64(0))
   for position, promotion in sale.promotions {
     invariant every done in 0..position { lists_rivals(sale, words, rivals, done) }
-    invariant every at in position * words..rivals.size { rivals[at] == 0 }
 
-    spec before = rivals
     groups.add_members(promotion.exclusive_groups, edit rivals.chunk(position, words))
-    proof keeps_other_sets(before, rivals, words, position)
     prove every other in 0..words * word_bits {
       table_has(rivals, words, position, other) == set_has(rivals.chunk(position, words), other)
     }
@@ -228,8 +223,6 @@ fn Gate.new(sale: Sale, words: Size, subject: Subject) -> Gate {
     every other: Text {
       names.number(name) != names.number(other) or names.number(name) == 0 or name == other
     }
-  } by {
-    names.tells_apart(name, other)
   }
 
   Gate { names, sets }

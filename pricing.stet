@@ -6,10 +6,10 @@ part proofs/pricing
 
 import ./rules {
   applied_by, can_price, covers_a_line, covers_line, delivery_at, discount_at, fee, full_cost,
-  full_price, gift, has_known_items, is_excluded, is_offered, left_at, line_price, shared_among,
-  spend_on, total_of,
+  full_price, gift, has_known_items, is_excluded, is_offered, left_at, line_price, spend_on,
+  total_of,
 }
-import ./sale { Amount, Cart, Line, Promotion, Rupees, Sale }
+import ./sale { Amount, Cart, Promotion, Rupees, Sale }
 import ./shares { Paise, fraction_of, share_out }
 
 // A percentage is counted in hundredths.

@@ -1,4 +1,4 @@
-import ./sale { Item }
+import ./sale { Item, Line }
 
 const kurta = Line { item: 0 }
 const novel = Line { item: 1 }

@@ -48,9 +48,6 @@ pub inline fn rank<Note: Plain + Ordered>(
 
   found =
     parallel.filled_by(pile_count, pile => add_up_pile(sheets, pile, pile_count, keys, note_for))
-  prove every number, pile in found {
-    if pile is some(banded) { are_groups_of(banded.items, sheets, number, keys, note_for) }
-  }
 
   var piles = List<Piles<Group<Note>>>()
   for number, pile in take found {
@@ -85,9 +82,7 @@ inline fn add_up_pile<Note: Plain + Ordered>(
   claim if result is some(banded) { are_groups_of(banded.items, sheets, pile, keys, note_for) }
 
   groups = groups_in(sheets, pile, keys, note_for) catch _ { return none }
-  banded = in_bands(groups, pile_count)
-  proof permutation_has_same_items(banded.items, groups)
-  banded
+  in_bands(groups, pile_count)
 }
 
 // With only one pile there are few groups, so one band will do.
@@ -131,7 +126,6 @@ pub fn Ranking.list<Note: Plain>(self) -> List<Group<Note>> {
       is_among(group, all) == any done in 0..band { is_in_band(@piles, done, group) }
     }
 
-    prove every group: Group<Note> { is_among(group, groups) == is_in_band(@piles, band, group) }
     all.extend(groups)
   }
 
@@ -145,10 +139,6 @@ pub fn Ranking.groups_in_band<Note: Plain>(self, band: Size) -> List<Group<Note>
   var groups = List<Group<Note>>()
   groups.reserve_exact(@bounds[band + 1] - @bounds[band])
   for number, pile in @piles {
-    invariant every group: Group<Note> {
-      is_among(group, groups) == is_in_band(@piles[..number], band, group)
-    }
-
     if @piles.get(number + 2) is some(later) { later.prefetch(band) }
     groups.extend(pile.pile(band))
   }
@@ -189,9 +179,7 @@ pub fn order_of<Note: Plain>(groups: [Group<Note>]) -> List<u64> {
   first_bits = u64(latest).bit_width()
   if groups.is_empty() or u64(most - least).bit_width() + first_bits + position_bits >= 64 {
     var positions = List.filled_by(groups.size, position => u64(position))
-    spec unsorted = positions
     positions.sort_by(at => (-groups[Int(at)].paise, groups[Int(at)].first))
-    prove every position, _ in groups { positions.has(unsorted[position]) }
     return positions
   }
 
@@ -204,17 +192,8 @@ pub fn order_of<Note: Plain>(groups: [Group<Note>]) -> List<u64> {
     order[position] = with_low_part(standing, u64(position), position_bits)
   }
 
-  spec packed = order
   sort_u64s(edit order)
-  spec sorted = order
-  prove every position, _ in groups { sorted.has(packed[position]) }
-  for at, edit number in order {
-    invariant order.size == sorted.size and every other, each in sorted {
-      order[other] == if other < at { low_part(each, position_bits) } else { each }
-    }
-
-    number = low_part(number, position_bits)
-  }
+  for edit number in order { number = low_part(number, position_bits) }
 
   order
 }

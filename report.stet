@@ -10,7 +10,7 @@ import ./plan { Plan }
 import ./rules { can_price, full_cost, total_of }
 import ./sale { Amount, Cart, Rupees, Sale }
 import ./shrinking { Example }
-import ./tally { Tally, adds_a_batch, batch_of, batches_before }
+import ./tally { Tally, adds_a_batch, batches_before }
 
 // What one promotion gave, or all of them together.
 pub data Spending {

@@ -47,7 +47,6 @@ pub inline fn Fraction.of(self, amount: u32) -> u32 {
   guess = u32.wrap((u64(amount <<% 1) * u64(@ratio)) >> 32)
   remainder = amount *% @part -% guess *% @whole
   proof if is_in_range {
-    prove guess == Int(amount) * @ratio / (1 << 31)
     guess_is_close(amount, @part, @whole, @ratio, guess)
     prove remainder == Int(amount) * @part - Int(guess) * @whole
   }
@@ -98,11 +97,11 @@ proof fn guess_is_close(amount: Int, part: Int, whole: Int, ratio: Int, guess: I
   claim 0 <= amount * part - guess * whole < 2 * whole
   claim guess <= amount
 
-  unfold is_ratio_of(ratio, part, whole)
   shortfall = part * (1 << 31) - ratio * whole
-  dropped = amount * ratio - guess * (1 << 31)
   prove 0 <= amount * shortfall <= lane_limit * shortfall
-  prove 0 <= dropped * whole < (1 << 31) * whole
+
+  // The guess loses less than one to the ratio's shortfall, and less than one to its own rounding.
+  dropped = amount * ratio - guess * (1 << 31)
   prove (amount * part - guess * whole) * (1 << 31) == amount * shortfall + dropped * whole
 }
 

@@ -20,31 +20,11 @@ pub spec fn table_word(sets: [u64], words: Int, number: Int, word: Int) -> u64 {
   sets.get(number * words + word) else 0
 }
 
-// Whether two tables are the same, but for one set.
-pub spec fn differ_only_in(before: [u64], after: [u64], words: Int, number: Int) -> Bool {
-  before.size == after.size and every at, word in after {
-    number * words <= at < number * words + words or word == before[at]
-  }
-}
-
-pub proof fn keeps_other_sets(before: [u64], after: [u64], words: Int, number: Int) {
-  require words >= 0, differ_only_in(before, after, words, number)
-  claim every other: Size {
-    every word in 0..words {
-      other == number
-        or table_word(after, words, other, word) == table_word(before, words, other, word)
-    }
-  } by {
-    scaling_keeps_order(other, number, words)
-  }
-}
-
 pub fn add_to_set(edit set: [u64], position: Size) {
   claim every other in 0..set.size * word_bits {
     set_has(set, other) == (other == position or set_has(old set, other))
   }
 
-  proof set_bit_if(set.get(position / word_bits) else 0, position % word_bits, true)
   set[position / word_bits] |= u64(1) << (position % word_bits)
 }
 
@@ -54,13 +34,7 @@ pub fn fill_set(edit set: [u64], positions: [Size]) {
   }
 
   set.fill(0)
-  for at, position in positions {
-    invariant every other in 0..set.size * word_bits {
-      set_has(set, other) == any done in 0..at { positions[done] == other }
-    }
-
-    add_to_set(edit set, position)
-  }
+  for position in positions { add_to_set(edit set, position) }
 }
 
 pub fn add_to_table(edit sets: [u64], words: Size, number: Size, position: Size) {
@@ -72,12 +46,6 @@ pub fn add_to_table(edit sets: [u64], words: Size, number: Size, position: Size)
   }
 
   add_to_set(edit sets.chunk(number, words), position)
-  proof keeps_other_sets(old sets, sets, words, number)
-  prove every other in 0..words * word_bits {
-    table_has(sets, words, number, other) == set_has(sets.chunk(number, words), other)
-      and table_has(old sets, words, number, other)
-        == set_has((old sets).chunk(number, words), other)
-  }
 }
 
 pub inline fn put_word(edit sets: [u64], words: Size, number: Size, word: Size, value: u64) {
@@ -91,8 +59,6 @@ pub inline fn put_word(edit sets: [u64], words: Size, number: Size, word: Size, 
           table_word(old sets, words, set, other)
         }
     }
-  } by {
-    scaling_keeps_order(set, number, words)
   }
 
   sets[number * words + word] = value
@@ -127,7 +93,6 @@ pub proof fn same_members_are_equal(one: [u64], other: [u64]) {
   } {
     prove every word in 0..one.size { one[word] == other[word] } by {
       place = (one[word] ^ other[word]).trailing_zeros()
-      lowest_bit(one[word] ^ other[word], place)
       prove set_has(one, word * word_bits + place) == set_has(other, word * word_bits + place)
     }
   }

@@ -4,7 +4,7 @@ import ./batch { Usage }
 import ./block { Block, Cargo }
 import ./pricing { Saving, given_in, savings_add_up, times_in }
 import ./rows { lane_count }
-import ./rules { full_cost, gift, saved_on, total_of }
+import ./rules { full_cost, saved_on, total_of }
 import ./sale { Cart, Sale }
 import ./till { Till }
 
@@ -62,9 +62,7 @@ pub fn Sums.add_from_till(
 inline fn add_savings(edit by_promotion: [Usage], savings: [Saving]) {
   claim has_added(old by_promotion, by_promotion, savings)
 
-  for at, saving in savings {
-    invariant has_added(old by_promotion, by_promotion, savings[..at])
-
+  for saving in savings {
     by_promotion[saving.promotion].carts += 1
     by_promotion[saving.promotion].spent += saving.amount.units
   }
@@ -100,8 +98,4 @@ spec fn has_added(before: [Usage], after: [Usage], savings: [Saving]) -> Bool {
 pub proof fn Sums.ignore_the_order(self, sale: Sale, shuffled: [Cart], carts: [Cart]) {
   require @are_of(sale, shuffled), is_permutation(shuffled, carts)
   claim @are_of(sale, carts)
-
-  prove every position, usage in @by_promotion { usage.is_of(sale, carts, position) } by {
-    permutation_sum(shuffled, carts, cart => gift(sale, cart, position))
-  }
 }

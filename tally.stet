@@ -51,7 +51,6 @@ pub fn Tally.new(sale: Sale, plan: Plan, carts: [Cart]) -> Tally fails BadCart {
 
   var tally = Tally { keys: Keys { words: plan.words, batch_size } }
   for number, outcome in take parts {
-    invariant tally.keys.batch_size == batch_size and tally.keys.words == plan.words
     invariant tally.sums.size == number and tally.has_parts_of(sale, carts)
     invariant every at, cart in carts { at >= number * batch_size or can_price(sale, cart) }
 
@@ -94,7 +93,5 @@ fn tally_batch(
     key_gives_the_kind(sale, carts, books.sets, plan.words, entry)
   }
 
-  proof permutation_has_same_items(spent.all(), books.spent.entries)
-  proof permutation_has_same_items(lost.all(), books.lost.entries)
   :priced(Part { sums: take books.sums, spent, lost, sets })
 }

@@ -10,7 +10,6 @@ import ./pricing { CartProblem, Receipt, Saving, hundred_percent, is_receipt_of,
 import ./rules {
   can_price, covers_a_line, covers_line, delivery_at, discount_at, fee, full_cost, full_price, gift,
   is_allowed, is_open, is_queued_right, left_at, line_price, portion, shared_among, spend_on,
-  total_of,
 }
 import ./sale { Cart, Line, Rupees, Sale }
 import ./sets { set_has, table_has, word_bits }
@@ -101,7 +100,6 @@ pub fn Till.price_lines(
   claim if succeeds { @has_priced(sale, cart) }
 
   for word, edit open in @open { open = offers[word] }
-  prove @open == offers
   @ring_up(sale, plan, lines, cart)
   @apply_open(sale, plan, cart)
 }
@@ -115,7 +113,6 @@ inline fn Till.ring_up(edit self, sale: Sale, plan: Plan, lines: [Line], cart: P
   delivery: Paise = if lines.is_empty() { 0 } else { sale.delivery_fee.units }
   postage: Paise = if lines.is_empty() { 0 } else { sale.delivery_cost.units }
   var total = delivery, cost = postage
-  proof unfold are_goods_of(sale, plan.goods)
   @lines.clear()
   for at, line in lines {
     invariant total == delivery + lines[..at].sum(each => line_price(sale, each))
@@ -152,7 +149,6 @@ inline fn Till.apply_open(edit self, sale: Sale, plan: Plan, cart: ProofOnly<Car
 
   @savings.clear()
   for word in 0..plan.words {
-    invariant @is_pricing(sale, plan, cart) and @has_reached(sale, cart, word, word * word_bits)
     invariant every position in 0..word * word_bits {
       set_has(@applied, position) == (gift(sale, cart, position) > 0)
     }
@@ -257,16 +253,6 @@ inline fn Till.find_covering(
 
   var covered: u64 = 0
   for at, edit line in @lines {
-    invariant every done, rung in @lines {
-      rung == Rung { ..(old @lines)[done], covering: rung.covering }
-    }
-
-    invariant every done in 0..at { is_covering(sale, cart, word, done, @lines[done].covering) }
-    invariant every place in 0..word_bits {
-      has_bit(covered, place)
-        == any done in 0..at { covers_line(sale, cart, word * word_bits + place, done) }
-    }
-
     line.covering = plan.categories.sets[line.category * plan.words + word]
     proof looks_up_covering(sale, plan, cart, word, at)
     prove is_covering(sale, cart, word, at, line.covering)

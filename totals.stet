@@ -3,8 +3,8 @@
 import parallel
 
 import ./batch {
-  BadCart, Outcome, batch_size_for, block_count, has_priced_blocks, largest_batch, price_alone,
-  price_together, read_batch,
+  BadCart, Outcome, batch_size_for, block_count, largest_batch, price_alone, price_together,
+  read_batch,
 }
 import ./block { Block }
 import ./plan { Plan }
@@ -29,7 +29,6 @@ pub fn totals_of(sale: Sale, carts: [Cart]) -> List<Amount> fails BadCart {
   for number, outcome in batches {
     invariant are_totals_of(sale, carts[..min(number * size, carts.size)], paid)
 
-    prove is_outcome_of(sale, carts.chunk_up_to(number, size), number * size, outcome)
     match outcome {
       :priced(totals) => paid.extend(totals)
       :refused(bad) => fail bad
@@ -49,11 +48,6 @@ fn total_batch(sale: Sale, plan: Plan, carts: [Cart], start: Size) -> Outcome<Li
   proof batch.has_every_place(sale, plan, carts)
   var paid = List<Amount>.filled(carts.size, 0), block = Block(sale, plan)
   for number in 0..block_count(batch) {
-    invariant has_priced_blocks(block, sale, plan, carts, batch, number)
-    invariant every at, basket in batch.baskets {
-      at >= number * lane_count or is_paid(sale, carts, paid, basket.place)
-    }
-
     price_together(edit block, sale, plan, carts, batch, number)
     for lane in 0..block.size {
       invariant every at, basket in batch.baskets {

@@ -62,7 +62,5 @@ pub proof fn Baskets.has_every_place(self, sale: Sale, plan: Plan, carts: [Cart]
   claim every place, cart in carts {
     (can_price(sale, cart) and any basket in @baskets { basket.place == place })
       or any each in @left_out { each == place }
-  } by {
-    prove places_of(@baskets, @left_out).has(range_list(0, carts.size)[place])
   }
 }

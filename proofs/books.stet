@@ -127,17 +127,8 @@ pub proof fn key_gives_the_kind(sale: Sale, carts: [Cart], table: [u64], words: 
     }
 
   if words == 1 {
-    unfold is_word_of(sale, cart, 0, entry.key)
     members_are_the_kind(sale, cart, [entry.key], 1, 0)
   } else {
-    prove every position in 0..words * word_bits {
-      sets.table_has(table, words, entry.place, position) == (gift(sale, cart, position) > 0)
-    } by {
-      word = position / word_bits
-      prove has_word(sale, carts, table, words, entry.place, word)
-      unfold is_word_of(sale, cart, word, table_word(table, words, entry.place, word))
-    }
-
     members_are_the_kind(sale, cart, table, words, entry.place)
   }
 }
@@ -157,7 +148,6 @@ proof fn prices_each_cart_once(sale: Sale, plan: Plan, carts: [Cart], batch: Bas
   claim is_permutation(priced, carts)
 
   places = baskets.places_of(batch.baskets, batch.left_out)
-  permutation_map(places, range_list(0, carts.size), place => cart_at(carts, place))
   prove priced == places.map(place => cart_at(carts, place))
   prove carts == range_list(0, carts.size).map(place => cart_at(carts, place))
 }

@@ -68,7 +68,6 @@ proof fn gift_fits(sale: Sale, cart: Cart, position: Int) {
   require position >= 0, fits_a_lane(sale, cart)
   claim 0 <= gift(sale, cart, position) <= lane_limit
 
-  rules.gift_is_in_bounds(sale, cart, position)
   rules.stays_in_bounds(sale, cart, position)
   rules.stays_in_bounds(sale, cart, position + 1)
 }
@@ -80,43 +79,10 @@ proof fn gifts_fit(sale: Sale, carts: [Cart], position: Int) {
   }
 }
 
-proof fn Cargo.enters_its_gift(
-  self,
-  lane: Lane,
-  number: Size,
-  picks: Picks,
-  open: u32,
-  applied: u32,
-  amount: u32,
-) {
-  require picks.is_first_of(lane, open),
-    amount == @gift_for(lane, number, picks),
-    fits_a_lane(@sale, @cart(lane))
-  require @has_applied(lane, number, number * page_size + open.trailing_zeros(), applied)
-
-  spec after = applied | (if amount != 0 { picks.bit[lane] } else { 0 })
-  claim @enters_once(lane, number, applied, after, picks.place[lane], amount)
-
-  gift_fits(@sale, @cart(lane), picks.turn(lane, number))
-  set_bit_if32(applied, picks.place[lane], amount != 0)
-}
-
-proof fn Cargo.starts_with_no_entries(self, number: Size, applied: Row, sums: Given) {
-  require applied == zeros, are_sums_of(@sale, @earlier, number, sums)
-  claim @has_entered(number, applied, sums)
-
-  prove every place in 0..page_size { @entered(number, applied, place, lane_count) == 0 } by {
-    prove every count in 0..=lane_count { @entered(number, applied, place, count) == 0 }
-  }
-}
-
 proof fn Cargo.has_room_to_enter(self, number: Size, applied: Row, sums: Given) {
   require @has_room(), @has_entered(number, applied, sums)
   claim every place in 0..page_size { sum_for(sums, place) <= most_carts * largest_entry } by {
     position = number * page_size + place
-    unfold @has_entered(number, applied, sums)
-    gifts_fit(@sale, @earlier, position)
-    giving.both_parts_fit(@sale, @earlier, position)
     prove every lane in 0..lane_count {
       @entry(lane, number, applied[lane], place) <= largest_entry
     } by {
@@ -129,44 +95,10 @@ proof fn Cargo.has_room_to_enter(self, number: Size, applied: Row, sums: Given) 
   }
 }
 
-proof fn Cargo.enters_the_step(
-  self,
-  number: Size,
-  before: Row,
-  after: Row,
-  tried: Row,
-  amount: Row,
-  was: Given,
-  sums: Given,
-) {
-  require @has_entered(number, before, was)
-  require every lane in 0..lane_count {
-    @enters_once(lane, number, before[lane], after[lane], tried[lane], amount[lane])
-  }
-
-  require every place in 0..page_size {
-    sum_for(sums, place) == sum_for(was, place) + entered_for(tried, amount, place, lane_count)
-  }
-
-  claim @has_entered(number, after, sums)
-
-  unfold @has_entered(number, before, was)
-  prove every place in 0..page_size {
-    @entered(number, after, place, lane_count)
-      == @entered(number, before, place, lane_count) + entered_for(tried, amount, place, lane_count)
-  } by {
-    prove every count in 0..=lane_count {
-      @entered(number, after, place, count)
-        == @entered(number, before, place, count) + entered_for(tried, amount, place, count)
-    }
-  }
-}
-
 proof fn Cargo.ends_with_every_entry(self, number: Size, applied: Row, sums: Given) {
   require @has_room(), @got(number, applied), @has_entered(number, applied, sums)
   claim are_sums_of(@sale, @earlier + @carts, number, sums)
 
-  unfold @has_entered(number, applied, sums)
   prove every place in 0..page_size {
     sum_for(sums, place) == entries_for(@sale, @earlier + @carts, number * page_size + place)
   } by {
@@ -182,7 +114,4 @@ proof fn Cargo.enters_each_cart(self, number: Size, applied: Row, place: Place, 
     == entries_for(@sale, @carts[..min(count, @carts.size)], position)
 
   if count > 0 { @enters_each_cart(number, applied, place, count - 1) }
-  if count > @carts.size {
-    rules.closed_gives_nothing(@sale, @cart(count - 1), position, position)
-  }
 }

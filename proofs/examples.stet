@@ -48,10 +48,7 @@ proof fn loses_without_idle_offers(sale: Sale, cart: Cart, kept: Cart, promotion
     position < sale.promotions.size or gift(sale, cart, position) == 0
   }
 
-  rules.only_offers_give(sale, cart)
-  rules.only_offers_give(sale, kept)
   rules.applied_are_the_givers(sale, cart, sale.promotions.size)
-  prove keeps_offers(sale, cart, kept, promotions)
   goes_the_same_way(sale, cart, kept, sale.promotions.size)
 }
 
@@ -100,17 +97,6 @@ proof fn stay_level(sale: Sale, cart: Cart, kept: Cart, turn: Int) {
 
   prove rules.is_excluded(sale, kept, turn, turn) == rules.is_excluded(sale, cart, turn, turn)
   prove rules.covers_a_line(sale, kept, turn) == rules.covers_a_line(sale, cart, turn)
-  prove gift(sale, kept, turn) == gift(sale, cart, turn) by {
-    unfold gift(sale, kept, turn)
-    unfold gift(sale, cart, turn)
-  }
-
-  prove every at in 0..cart.lines.size {
-    left_at(sale, kept, turn + 1, at) == left_at(sale, cart, turn + 1, at)
-  } by {
-    rules.takes_its_share(sale, cart, turn, at)
-    rules.takes_its_share(sale, kept, turn, at)
-  }
 }
 
 // The rules allow a cart only one receipt, so it's the one that `price` gives.
@@ -120,11 +106,4 @@ proof fn price_shows_the_loss(sale: Sale, promotions: [Size], example: Example) 
   claim shows_loss(sale, promotions, example)
 
   pricing.the_rules_are_sound(sale, example.cart, example.receipt)
-  prove example.receipt.savings.map(saving => saving.promotion) == promotions
-  prove every receipt: pricing.Receipt {
-    if is_receipt_of(sale, example.cart, receipt) { receipt == example.receipt }
-  } by {
-    prove receipt.item_discounts == example.receipt.item_discounts
-    prove receipt.savings == example.receipt.savings
-  }
 }

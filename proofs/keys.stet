@@ -56,7 +56,6 @@ proof fn starts_a_word(table: [u64], words: Int, number: Int, at: Size) {
   claim members_below(table, words, number, at * word_bits + word.trailing_zeros())
     == members_below(table, words, number, at * word_bits)
 
-  if word != 0 { lowest_bit(word, word.trailing_zeros()) }
   skips_a_gap(table, words, number, at, 0, word.trailing_zeros())
 }
 
@@ -71,7 +70,6 @@ proof fn takes_a_member(table: [u64], words: Int, number: Int, at: Size, rest: u
   claim members_below(table, words, number, at * word_bits + next.trailing_zeros())
     == members_below(table, words, number, position) + [position]
 
-  unfold is_rest_of(word, rest)
   lowest_bit(rest, rest.trailing_zeros())
   if next != 0 { lowest_bit(next, next.trailing_zeros()) }
   prove every place in 0..word_bits {
@@ -89,8 +87,5 @@ pub proof fn Keys.find_the_batch(self, number: Size) {
     every cart in start..start + @batch_size {
       @kind(key, cart) == @sets_by_batch[number].kind(@words, key, cart - start)
     }
-  } by {
-    prove cart / @batch_size == number
-    unfold @kind(key, cart)
   }
 }

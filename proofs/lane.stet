@@ -19,13 +19,6 @@ proof fn Cargo.starts_right(
   }
 
   claim @has_lines(lane, lines) and @has_left(lane, 0, lines) and @allows(lane, 0, allowed, 0)
-
-  cart = @cart(lane)
-  prove every at, line in cart.lines {
-    left_at(@sale, cart, 0, at) == rules.line_price(@sale, line)
-  }
-
-  prove every position: Int { not rules.is_excluded(@sale, cart, 0, position) }
 }
 
 proof fn Block.ends_right(self, cargo: Cargo, lane: Lane, balances: Balances) {
@@ -39,19 +32,12 @@ proof fn Block.ends_right(self, cargo: Cargo, lane: Lane, balances: Balances) {
   claim @has_result(cargo, lane)
 
   rules.ends_with_the_sale(cargo.sale, cargo.cart(lane), count * page_size)
-  rules.only_offers_give(cargo.sale, cargo.cart(lane))
 }
 
 proof fn first_bit(set: u32) {
   spec place = set.trailing_zeros()
   claim if set == 0 { place == page_size } else { place < page_size and has_bit32(set, place) }
   claim every lower in 0..place { not has_bit32(set, lower) }
-}
-
-proof fn tests_a_bit(place: Int) {
-  require 0 <= place < page_size
-  claim every set: u32 { ((set & (u32(1) << place)) != 0) == has_bit32(set, place) }
-  claim every other in 0..page_size { has_bit32(u32(1) << place, other) == (other == place) }
 }
 
 proof fn Cargo.opens_page(
@@ -92,8 +78,6 @@ proof fn Cargo.opens_page(
 
   prove every place in 0..page_size {
     is_queued_right(@sale, cart, first, first + place, has_bit32(open, place))
-  } by {
-    rules.closed_gives_nothing(@sale, cart, first, first + place)
   }
 
   @passes_over(lane, number, first, open, 0, lines, balances, allowed)
@@ -118,9 +102,6 @@ proof fn Cargo.passes_over(
   claim every position in turn..next { gift(@sale, @cart(lane), position) == 0 }
 
   first_bit(open)
-  prove every position in turn..next { gift(@sale, @cart(lane), position) == 0 } by {
-    prove not has_bit32(open, position - number * page_size)
-  }
 
   rules.idle_turns(@sale, @cart(lane), turn, next)
   unfold @is_waiting(lane, number, open, applied, lines, balances, allowed)
@@ -150,23 +131,12 @@ proof fn Cargo.picks_right(
   if open != 0 {
     prove rules.is_open(@sale, cart, turn, turn)
     pages.has_the_rule(@sale, @plan, number, place)
-    @plan.gives_the_gift(@sale, cart, turn)
     rules.stays_in_bounds(@sale, cart, turn)
     rules.gift_is_in_bounds(@sale, cart, turn)
     rules.spend_is_part(@sale, cart, turn, 0, cart.lines.size)
-    prove picks.is_on_items(lane, page) != rules.is_free_delivery(@sale, turn) by {
-      tests_a_bit(place)
-    }
+    prove picks.is_on_items(lane, page) != rules.is_free_delivery(@sale, turn)
 
-    prove @marks_covered(lane, turn, lines, picks.bit[lane]) by { tests_a_bit(place) }
     @sums_the_spend(lane, turn, lines, picks.bit[lane], lines.size)
-    spend = spend_on(@sale, cart, turn, cart.lines.size)
-    prove portion(spend, page.rate[place], hundred_percent) <= spend
-    prove worth_in(lane, page, picks, spend, balances) == gift(@sale, cart, turn)
-  }
-
-  prove @is_picking(lane, number, page, picks, lines, balances) by {
-    unfold @is_picking(lane, number, page, picks, lines, balances)
   }
 }
 
@@ -217,17 +187,8 @@ proof fn Cargo.shares_right(
       after[at].left[lane] == left_at(@sale, cart, turn + 1, at)
     } by {
       @sums_the_spend(lane, turn, before, bit, at)
-      @sums_the_spend(lane, turn, before, bit, at + 1)
-      rules.takes_its_share(@sale, cart, turn, at)
     }
   }
-}
-
-proof fn covered_sum_grows(lines: [Lines], lane: Lane, bit: u32, fewer: Int, count: Int) {
-  require 0 <= fewer <= count <= lines.size
-  claim covered_sum(lines, lane, bit, fewer) <= covered_sum(lines, lane, bit, count)
-
-  if fewer < count { covered_sum_grows(lines, lane, bit, fewer, count - 1) }
 }
 
 proof fn share_fits(lines: [Lines], lane: Lane, bit: u32, discount: Int, at: Int) {
@@ -237,8 +198,6 @@ proof fn share_fits(lines: [Lines], lane: Lane, bit: u32, discount: Int, at: Int
 
   claim can_take_share(lines, lane, bit, discount, at)
 
-  covered_sum_grows(lines, lane, bit, at + 1, lines.size)
-  rules.portion_ends(discount, spend)
   rules.portion_grows(
     covered_sum(lines, lane, bit, at),
     covered_sum(lines, lane, bit, at + 1),
@@ -286,10 +245,7 @@ proof fn Cargo.excludes_right(
   claim @allows(lane, turn + 1, after, number)
 
   rules.excludes_its_rivals(@sale, @cart(lane), turn)
-  if amount != 0 {
-    rules.only_offers_give(@sale, @cart(lane))
-    pages.rules_out_the_rivals(@sale, @plan, number, place)
-  }
+  if amount != 0 { pages.rules_out_the_rivals(@sale, @plan, number, place) }
 }
 
 proof fn Cargo.queues_right(
@@ -318,8 +274,6 @@ proof fn Cargo.queues_right(
   claim @has_applied(lane, number, turn + 1, applied | (if amount != 0 { bit } else { 0 }))
 
   first_bit(open)
-  tests_a_bit(place)
-  set_bit_if32(applied, place, amount != 0)
   prove cart.lines.size > 0
   prove every other in 0..page_size {
     is_queued_right(@sale, cart, turn + 1, number * page_size + other, has_bit32(rest, other))

@@ -32,8 +32,6 @@ pub proof fn Sheet.has_all_in_piles(self) {
   claim every entry in @all() {
     any number in 0..@pile_count() { @pile(number).has(entry) }
   }
-
-  @entries.have_every_item()
 }
 
 pub spec fn is_posted(sheets: [Sheet], posting: Posting) -> Bool {

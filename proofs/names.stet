@@ -50,22 +50,4 @@ spec fn is_index_of(slots: [Slot], numbers: Map<Text, u32>) -> Bool {
 proof fn spelling_is_unique(one: [u8], other: [u8]) {
   require Spelling.of(one) is some(spelling) and Spelling.of(other) == spelling
   claim one == other
-
-  (size, inset) = (one.size, one.size / 8 * 4)
-  prove every start in [0, size - 4, inset, size - 4 - inset] {
-    one.load_le32(start) == other.load_le32(start)
-  }
-
-  same_four_bytes(one, other, 0)
-  same_four_bytes(one, other, size - 4)
-  same_four_bytes(one, other, inset)
-  same_four_bytes(one, other, size - 4 - inset)
-  prove every at in 0..size { one[at] == other[at] }
-}
-
-proof fn same_four_bytes(one: [u8], other: [u8], start: Int) {
-  require 0 <= start <= one.size - 4,
-    one.size == other.size,
-    one.load_le32(start) == other.load_le32(start)
-  claim every at in start..start + 4 { one[at] == other[at] }
 }

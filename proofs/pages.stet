@@ -83,7 +83,6 @@ pub proof fn rules_out_the_rivals(sale: Sale, plan: Plan, number: Int, place: In
     }
   } by {
     unfold plan.pages[number].is_for(plan, number)
-    unfold are_rivals_of(sale, plan.words, plan.rivals)
     prove table_has(plan.rivals, plan.words, number * page_size + place, page * page_size + rival)
       == are_rivals(sale, number * page_size + place, page * page_size + rival)
     prove not has_bit32(blank[place], rival)
@@ -102,21 +101,6 @@ pub proof fn covers_the_item(sale: Sale, plan: Plan, number: Int, item: Int) {
 
   unfold plan.pages[number].is_for(plan, number)
   unfold are_covers_of(sale, plan.words, plan.goods, plan.categories.sets)
-  prove category < plan.categories.sets.size / plan.words
-  prove is_part_of_set(
-    plan.pages[number].categories.set_for(category),
-    plan.categories.sets,
-    plan.words,
-    category,
-    number,
-  )
-}
-
-pub proof fn halves(word: u64) {
-  claim every place in 0..page_size { has_bit32(u32.wrap(word), place) == has_bit(word, place) }
-  claim every place in 0..page_size {
-    has_bit32(u32(word >> page_size), place) == has_bit(word, page_size + place)
-  }
 }
 
 pub proof fn has_the_rule(sale: Sale, plan: Plan, number: Int, place: Int) {
@@ -126,20 +110,4 @@ pub proof fn has_the_rule(sale: Sale, plan: Plan, number: Int, place: Int) {
 
   claim plan.pages[number].has_rule(place, plan.rules[position])
   claim plan.rules[position].is_for(sale.promotions[position])
-
-  unfold plan.pages[number].is_for(plan, number)
-  unfold are_rules_of(sale, plan.rules)
-}
-
-pub proof fn rules_out_more(all: [Rivals], at: Size) {
-  require at < all.size
-  claim every place in 0..page_size {
-    every page: Int {
-      every rival in 0..page_size {
-        rules_out(all[..at + 1], place, page, rival)
-          == (rules_out(all[..at], place, page, rival)
-            or (all[at].page == page and has_bit32(all[at].sets[place], rival)))
-      }
-    }
-  }
 }

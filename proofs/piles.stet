@@ -14,10 +14,6 @@ spec fn landing(piles: [u16], at: Int) -> Int {
   below_pile(piles, pile) + in_pile(piles[..at], pile)
 }
 
-proof fn pile_ends(piles: [u16], number: Int) {
-  claim below_pile(piles, number + 1) == below_pile(piles, number) + in_pile(piles, number)
-}
-
 proof fn piles_are_apart(piles: [u16], lower: Int, higher: Int) {
   claim if lower < higher {
     below_pile(piles, lower) + in_pile(piles, lower) <= below_pile(piles, higher)
@@ -34,8 +30,6 @@ proof fn land_apart(piles: [u16], earlier: Int, later: Int) {
   claim landing(piles, earlier) != landing(piles, later)
 
   counts_itself(piles, earlier, later)
-  counts_itself(piles, earlier, piles.size)
-  counts_itself(piles, later, piles.size)
   piles_are_apart(piles, piles[earlier], piles[later])
   piles_are_apart(piles, piles[later], piles[earlier])
 }
@@ -61,34 +55,11 @@ proof fn moved_is_permutation<T: Exact>(items: [T], moved: [T], places: [Int]) {
       moved.without(gap),
       places[..last].map(place => if place > gap { place - 1 } else { place }),
     )
-    prove is_permutation(moved, moved.without(gap) + [moved[gap]])
-    prove identical(items, items[..last] + [moved[gap]])
   }
-}
-
-// The pile that has the item at `at`, if it's one of the first `count`.
-spec fn pile_at(starts: [Size], at: Int, count: Int) -> Int {
-  require 0 <= count < starts.size
-  claim if starts[0] <= at < starts[count] {
-    0 <= result < count and starts[result] <= at < starts[result + 1]
-  }
-
-  if count <= 1 or starts[count - 1] <= at { count - 1 } else { pile_at(starts, at, count - 1) }
 }
 
 pub spec fn Piles.part(self, number: Int) -> [Item] {
   start = @starts.get(number) else return []
   end = @starts.get(number + 1) else return []
   if start <= end <= @items.size { @items[start..end] } else { [] }
-}
-
-pub proof fn Piles.have_every_item(self) {
-  claim every at, item in @items {
-    any number in 0..@starts.size - 1 {
-      any each in @part(number) { identical(each, item) }
-    }
-  } by {
-    pile = pile_at(@starts, at, @starts.size - 1)
-    prove identical(@part(pile)[at - @starts[pile]], item)
-  }
 }

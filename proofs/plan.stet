@@ -153,8 +153,6 @@ proof fn repeats_as_table(set: [u64], count: Int) {
     every word in 0..set.size {
       table_word(set.repeat(count), set.size, number, word) == set[word]
     }
-  } by {
-    scaling_keeps_order(number, count - 1, set.size)
   }
 
   if count > 0 { repeats_as_table(set, count - 1) }
@@ -178,13 +176,6 @@ pub proof fn Plan.gives_the_gift(self, sale: Sale, cart: Cart, turn: Int) {
     @cart_cap - rules.discount_at(sale, cart, turn),
   )
 
-  unfold are_rules_of(sale, @rules)
-  unfold rules.gift(sale, cart, turn)
   rules.stays_in_bounds(sale, cart, turn)
   rules.spend_is_part(sale, cart, turn, 0, cart.lines.size)
-  unfold rules.portion(
-    rules.spend_on(sale, cart, turn, cart.lines.size),
-    @rules[turn].rate,
-    hundred_percent,
-  )
 }

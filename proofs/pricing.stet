@@ -15,14 +15,6 @@ proof fn conditions_agree(sale: Sale, cart: Cart, turn: Size, savings: [Saving])
     == savings.any(saving => promotion.excludes(sale.promotions[saving.promotion]))
 
   rules.applied_are_the_givers(sale, cart, turn)
-  unfold is_excluded(sale, cart, turn, turn)
-  prove every at, line in cart.lines {
-    covers_line(sale, cart, turn, at) == promotion.covers(sale.items[line.item])
-  }
-
-  prove every earlier in 0..turn {
-    rules.are_rivals(sale, earlier, turn) == promotion.excludes(sale.promotions[earlier])
-  }
 }
 
 proof fn sums_to_spend(sale: Sale, cart: Cart, turn: Int, covered: [Paise], count: Int) {

@@ -50,7 +50,5 @@ pub proof fn Ranking.has_all_in_bands(self) {
     every group in pile.items {
       any band in 0..@bounds.size - 1 { is_among(group, pile.part(band)) }
     }
-  } by {
-    pile.have_every_item()
   }
 }

@@ -24,22 +24,9 @@ pub proof fn stays_in_bounds(sale: Sale, cart: Cart, turn: Int) {
   decreases turn
   claim is_in_bounds(sale, cart, turn)
 
-  if turn == 0 {
-    starts_at_list_prices(sale, cart, cart.lines.size)
-    prove every at, line in cart.lines { left_at(sale, cart, 0, at) == line_price(sale, line) >= 0 }
-  } else {
+  if turn > 0 {
     stays_in_bounds(sale, cart, turn - 1)
     turn_keeps_bounds(sale, cart, turn - 1)
-  }
-}
-
-proof fn starts_at_list_prices(sale: Sale, cart: Cart, count: Int) {
-  require 0 <= count <= cart.lines.size
-  claim left_on(sale, cart, 0, count) == cart.lines[..count].sum(line => line_price(sale, line))
-
-  if count > 0 {
-    starts_at_list_prices(sale, cart, count - 1)
-    unfold left_at(sale, cart, 0, count - 1)
   }
 }
 
@@ -48,14 +35,11 @@ proof fn turn_keeps_bounds(sale: Sale, cart: Cart, turn: Int) {
   claim is_in_bounds(sale, cart, turn + 1)
 
   size = cart.lines.size
-  gift_is_affordable(sale, cart, turn)
-  spend_is_part(sale, cart, turn, 0, size)
   shares_add_up(sale, cart, turn, size)
   portion_ends(off_items(sale, cart, turn), spend_on(sale, cart, turn, size))
   prove every at in 0..size {
     0 <= left_at(sale, cart, turn + 1, at) <= left_at(sale, cart, turn, at)
   } by {
-    takes_its_share(sale, cart, turn, at)
     spend_is_part(sale, cart, turn, at, at + 1)
     portion_grows(
       spend_on(sale, cart, turn, at),
@@ -64,15 +48,6 @@ proof fn turn_keeps_bounds(sale: Sale, cart: Cart, turn: Int) {
       spend_on(sale, cart, turn, size),
     )
   }
-}
-
-proof fn gift_is_affordable(sale: Sale, cart: Cart, turn: Int) {
-  require is_in_bounds(sale, cart, turn)
-  claim 0 <= off_items(sale, cart, turn) <= spend_on(sale, cart, turn, cart.lines.size)
-  claim 0 <= gift(sale, cart, turn) - off_items(sale, cart, turn) <= delivery_at(sale, cart, turn)
-
-  spend_is_part(sale, cart, turn, 0, cart.lines.size)
-  unfold gift(sale, cart, turn)
 }
 
 pub proof fn spend_is_part(sale: Sale, cart: Cart, turn: Int, fewer: Int, count: Int) {
@@ -92,10 +67,7 @@ proof fn shares_add_up(sale: Sale, cart: Cart, turn: Int, count: Int) {
   claim left_on(sale, cart, turn + 1, count)
     == left_on(sale, cart, turn, count) - shared_among(sale, cart, turn, count)
 
-  if count > 0 {
-    shares_add_up(sale, cart, turn, count - 1)
-    takes_its_share(sale, cart, turn, count - 1)
-  }
+  if count > 0 { shares_add_up(sale, cart, turn, count - 1) }
 }
 
 // This holds past the cart's last line too, where nothing is left.
@@ -103,9 +75,6 @@ pub proof fn takes_its_share(sale: Sale, cart: Cart, turn: Int, at: Int) {
   require turn >= 0, at >= 0
   claim left_at(sale, cart, turn, at) - left_at(sale, cart, turn + 1, at)
     == shared_among(sale, cart, turn, at + 1) - shared_among(sale, cart, turn, at)
-
-  unfold left_at(sale, cart, turn + 1, at)
-  if at >= cart.lines.size { unfold left_at(sale, cart, turn, at) }
 }
 
 pub proof fn portion_ends(part: Int, whole: Int) {
@@ -124,7 +93,6 @@ pub proof fn gift_is_in_bounds(sale: Sale, cart: Cart, turn: Int) {
   claim 0 <= gift(sale, cart, turn) - off_items(sale, cart, turn) <= delivery_at(sale, cart, turn)
 
   stays_in_bounds(sale, cart, turn)
-  gift_is_affordable(sale, cart, turn)
 }
 
 pub proof fn applied_are_the_givers(sale: Sale, cart: Cart, turn: Int) {
@@ -144,19 +112,13 @@ pub proof fn idle_turns(sale: Sale, cart: Cart, start: Int, end: Int) {
   decreases end
   claim is_unchanged(sale, cart, start, end)
 
-  if start < end {
-    idle_turns(sale, cart, start, end - 1)
-    leaves_lines_alone(sale, cart, end - 1)
-    excludes_its_rivals(sale, cart, end - 1)
-  }
+  if start < end { idle_turns(sale, cart, start, end - 1) }
 }
 
 pub proof fn leaves_lines_alone(sale: Sale, cart: Cart, turn: Int) {
   require turn >= 0, off_items(sale, cart, turn) == 0
   claim every at in 0..cart.lines.size {
     left_at(sale, cart, turn + 1, at) == left_at(sale, cart, turn, at)
-  } by {
-    takes_its_share(sale, cart, turn, at)
   }
 }
 
@@ -189,10 +151,6 @@ pub proof fn closed_gives_nothing(sale: Sale, cart: Cart, turn: Int, position: I
   claim if position >= turn and not is_open(sale, cart, turn, position) {
     gift(sale, cart, position) == 0
   }
-
-  unfold gift(sale, cart, position)
-  unfold is_excluded(sale, cart, turn, position)
-  unfold is_excluded(sale, cart, position, position)
 }
 
 pub proof fn excludes_its_rivals(sale: Sale, cart: Cart, turn: Int) {
@@ -201,9 +159,6 @@ pub proof fn excludes_its_rivals(sale: Sale, cart: Cart, turn: Int) {
     is_excluded(sale, cart, turn + 1, position)
       == (is_excluded(sale, cart, turn, position)
         or (gift(sale, cart, turn) > 0 and are_rivals(sale, turn, position)))
-  } by {
-    unfold is_excluded(sale, cart, turn, position)
-    unfold is_excluded(sale, cart, turn + 1, position)
   }
 }
 
@@ -222,12 +177,6 @@ pub spec fn is_unchanged(sale: Sale, cart: Cart, start: Int, end: Int) -> Bool {
 pub proof fn ends_with_the_sale(sale: Sale, cart: Cart, end: Int) {
   require end >= sale.promotions.size
   claim is_unchanged(sale, cart, sale.promotions.size, end)
-
-  prove every turn in sale.promotions.size..end { gift(sale, cart, turn) == 0 } by {
-    unfold gift(sale, cart, turn)
-  }
-
-  idle_turns(sale, cart, sale.promotions.size, end)
 }
 
 // A line adds to the running price and cost, which never pass the whole cart's.
@@ -243,21 +192,12 @@ pub proof fn adds_a_line(sale: Sale, cart: Cart, at: Int) {
     and sale.delivery_cost.units + cost + line_cost(sale, line) <= full_cost(sale, cart)
 }
 
-pub proof fn only_offers_give(sale: Sale, cart: Cart) {
-  claim every position: Int {
-    gift(sale, cart, position) == 0 or is_offered(sale, cart, position)
-  } by {
-    unfold gift(sale, cart, position)
-  }
-}
-
 pub proof fn delivery_is_waived_once(sale: Sale, cart: Cart, turn: Int, later: Int) {
   require 0 <= turn <= later, delivery_at(sale, cart, turn) == 0
   decreases later
   claim delivery_at(sale, cart, later) == 0
   claim if is_free_delivery(sale, later) { gift(sale, cart, later) == 0 }
 
-  gift_is_in_bounds(sale, cart, later)
   if turn < later { delivery_is_waived_once(sale, cart, turn, later - 1) }
 }
 
@@ -279,7 +219,6 @@ pub proof fn gifts_are_fair(sale: Sale, cart: Cart, turn: Size) {
 
   stays_in_bounds(sale, cart, turn)
   spend_is_part(sale, cart, turn, 0, cart.lines.size)
-  unfold gift(sale, cart, turn)
 }
 
 // No cart gets two promotions that share a group.
@@ -290,8 +229,5 @@ pub proof fn rivals_stay_apart(sale: Sale, cart: Cart) {
         not are_rivals(sale, earlier, later)
       }
     }
-  } by {
-    unfold gift(sale, cart, later)
-    unfold is_excluded(sale, cart, later, later)
   }
 }

@@ -111,9 +111,6 @@ pub proof fn Tally.has_each_cart(self, sale: Sale, carts: [Cart], number: Size) 
       and sheet.paise(entry) is some(paise)
       and paise == saved_on(sale, batch[entry.place])
   }
-
-  unfold lists_spending(sale, batch, @keys.sets_by_batch[number], @keys.words, sheet)
-  @keys.find_the_batch(number)
 }
 
 // The sheets have an entry for every cart that sells below cost, and for no other.
@@ -202,6 +199,5 @@ pub proof fn Tally.has_each_kind(self, sale: Sale, carts: [Cart]) {
   } by {
     number = at / size
     @has_each_cart(sale, carts, number)
-    prove @spent[number].has(at - @spent[number].start)
   }
 }

@@ -79,10 +79,6 @@ proof fn looks_up_covering(sale: Sale, plan: Plan, cart: Cart, word: Size, at: S
   )
 
   unfold are_covers_of(sale, plan.words, plan.goods, plan.categories.sets)
-  prove every place in 0..word_bits {
-    table_has(plan.categories.sets, plan.words, category, word * word_bits + place)
-      == covers_line(sale, cart, word * word_bits + place, at)
-  }
 }
 
 // Nothing changes on the way to the next promotion that's to be tried.
@@ -95,10 +91,4 @@ proof fn passes_over(sale: Sale, cart: Cart, first: Int, turn: Int, to_try: u64,
   require every place in 0..next - first { not has_bit(to_try, place) }
   claim every position in turn..next { gift(sale, cart, position) == 0 }
   claim rules.is_unchanged(sale, cart, turn, next)
-
-  prove every position in turn..next { gift(sale, cart, position) == 0 } by {
-    prove not has_bit(to_try, position - first)
-  }
-
-  rules.idle_turns(sale, cart, turn, next)
 }
