@@ -67,6 +67,10 @@ pub fn totals(sale: Sale, carts: [Cart]) -> List<Amount> fails BadCart {
 // Runs every cart through the sale. It reports what the promotions spent, where each budget ran
 // out, and a small example of each kind of cart that sold below cost.
 pub fn run(sale: Sale, carts: [Cart]) -> Report fails BadCart | SumTooLarge {
+  claim if succeeds {
+    every cart in carts { can_price(sale, cart) }
+  }
+
   claim if succeeds { result.has_sums_of(sale, carts) }
   claim if succeeds { are_the_combinations_in(sale, carts, result.combinations) }
   claim if succeeds { are_real(sale, result.losses) }
