@@ -17,6 +17,7 @@ SPEC.md leaves these open. Each has the answer that the package gives today.
 5. No discount goes over its cap.
 6. Every reported example really does sell below cost, with just the promotions that it's reported under.
 7. No kind of money-losing cart in the sample, and no budget that runs out, goes unreported.
+8. No promotion applies without its coupon, card or minimum spend.
 
 ## Other rules
 - An empty cart isn't delivered, so it pays nothing, costs nothing and gets no promotion.

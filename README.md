@@ -81,25 +81,43 @@ A lane holds a cart of up to one crore rupees and 4,096 lines. A larger one is p
 `run` takes these steps, each on every core:
 
 1. The sale becomes tables of numbers (plan.stet), and each batch of carts becomes compact baskets (baskets.stet).
-2. Baskets that are alike go through the promotions 32 at a time (batch.stet, block.stet), and what each got is written down (tally.stet).
-3. Those entries are added up by combination (ledger.stet), and sorted (ranking.stet).
+2. Baskets that are alike go through the promotions 32 at a time (batch.stet, block.stet), and what each got is written down (books.stet, tally.stet).
+3. Those entries are added up by combination (ledger.stet), and sorted (ranking.stet, combinations.stet).
 4. The till (till.stet) finds where each budget ran out (budgets.stet), and shrinks the examples (losses.stet, examples.stet).
 
 ## What's proved and what's tested
 
-Proved of `price`, for every sale and cart:
+rules.stet states "How a cart is priced" exactly, and shares no code with the package. `price`, the till and the lanes are each proved to follow it, for every sale and cart. The claims that callers can rely on are in promostack.stet.
+
+**Proved of every receipt,** whether it's from `price` or on one of `run`'s examples:
+- Just the promotions that the rules allow apply, each gives just its amount, and each line gets just its share. None applies without its coupon, card or minimum spend.
 - The total is the list price plus delivery, less what the promotions gave. It's never negative, and no line is discounted by more than its price.
 - Mutually exclusive promotions never apply together.
 - The item discounts add up to the cart's discount.
 - No promotion applies twice or gives more than its cap, and the cart's discount keeps to the cart cap.
-- It never panics, and fails only for the two reasons above.
 
-Nothing is proved of `totals` and `run`, which price carts in the lanes and at the till, and not by `price`. The tests compare `run` with a plain version (plain_report.stet), down to the order of ties and the examples chosen. That version checks each example by `price` as it shrinks it, and it's proved that none of its examples skips the check.
+**Proved of `price`:** it ends, it never panics, and it fails just if the cart has an unknown item or is too large.
 
-Only tested, against a separate slow model on made-up sales:
-- Which promotions a cart gets, how much each gives, and which lines it falls on.
-- That the lanes and the till give the same totals and promotions, so the rules above are only tested for `totals` and `run`.
-- That every example that `run` reports sells below cost, with exactly the promotions listed. `run` also checks that at the till on every call.
-- The report's sums, where budgets run out, that no kind of loss is missed, and that examples can't shrink further.
+**Proved of `totals`:** each total is `price`'s, to the paisa. It fails just if some cart can't be priced, and names the first.
 
-test/million.stet also checks the totals, the report and its examples against `price`, on a million carts of the demo and of a draft.
+**Proved of every report that `run` returns:**
+- The revenue and the cost are exact, and so are the spending and the number of carts, for each promotion and for the whole sale.
+- A budget is reported to run out just if it does, and at the right cart.
+- Every kind of money-losing cart in the sample is listed, and no other. The same goes for combinations, so none has two exclusive promotions.
+- Every example has the receipt that `price` gives it, and sells below cost with just the promotions that it's listed under.
+
+**Proved along the way:**
+- A lane's fractions are exact up to a crore, and its sums and differences never wrap. A batch's count of carts and its paise both fit in the number that they share (given.stet).
+- The lanes, the till, the shrinker and the search for where a budget ran out all end.
+
+**Where the proofs stop:**
+- They cover the calls of `totals` and `run` that return or fail. That those never panic is only tested, and their indexes and remaining sums are checked at run time. It's also only tested that adding up and sorting the combinations ends.
+- They assume that there's enough memory.
+
+**Only tested,** against a plain version of `run` (plain_report.stet), a separate slow model (tests/model.tests) or cases worked out by hand:
+- The number of carts and the amount under each combination and each kind of loss, that none is listed twice, and their order.
+- That `run` fails with `SumTooLarge` only when a sum is too large, and which problem a refused cart is said to have.
+- That an example is part of one of your carts, and can't shrink further.
+- That rules.stet says what this page does.
+
+test/million.stet also checks the built program's totals, report and examples against `price`, on a million carts of the demo and of a draft.
