@@ -108,6 +108,9 @@ fn Shrinker.take_less_of_each(edit self, sale: Sale, plan: Plan) {
   proved require @is_ready(sale, plan)
   claim @follows(sale, plan, old self)
 
+  // With the claim on `take_less_of`, this limits the tries for each line, whatever its quantity.
+  claim Shrinker.take_less_of.calls.size <= 10_000 * old @lines.size
+
   var at: Size = 0, unchanged = 0
   while unchanged < @lines.size {
     decreases (units(@lines), @lines.size - unchanged)
@@ -127,6 +130,7 @@ fn Shrinker.take_less_of(edit self, sale: Sale, plan: Plan, at: Size) -> Bool {
   proved require @is_ready(sale, plan) and at < @lines.size
   claim @follows(sale, plan, old self)
   claim if result { 0 <= units(@lines) < units(old @lines) } else { @lines == old @lines }
+  claim @lines.size <= old @lines.size and Shrinker.keep_smaller.calls.size <= 64
 
   if @drop(sale, plan, at, at + 1) { return true }
 
@@ -134,6 +138,7 @@ fn Shrinker.take_less_of(edit self, sale: Sale, plan: Plan, at: Size) -> Bool {
   var removed: Int = quantity - 1
   while removed > 0 {
     invariant @follows(sale, plan, old self) and @lines == old @lines
+    invariant removed >= 0 and Shrinker.keep_smaller.calls.size + u64(removed).bit_width() <= 64
     decreases removed
 
     refill(edit @smaller, @lines)
