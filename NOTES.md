@@ -8,6 +8,7 @@ SPEC.md leaves these open. Each has the answer that the package gives today.
 - **Is a minimum spend judged before or after discounts?** After the promotions that come earlier in the order. To judge free delivery on list prices, put it first.
 - **Does delivery count toward selling below cost?** Yes, on both sides: the fee that the shopper pays, and what delivery costs the shop. Tax isn't modelled.
 - **What is a "kind" of money-losing cart?** The exact set of promotions that applied to it, which may be empty.
+- **How long may an example take to shrink?** Up to 10,000 cuts to its lines, which only a cart of over 10,000 units can need. With no limit, every example would be as small as single cuts can make it, but one cart could hold up a run for a long time.
 
 ## Rules that must always hold
 1. Every total, and every sum in the report, matches a plain calculation to the paisa.

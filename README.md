@@ -63,7 +63,7 @@ The promotions are tried in order, each on what the earlier ones have left.
 3. That's limited by its `cap`. A discount on items is also limited by what's left of the sale's `cart_cap`. A promotion that ends up giving nothing hasn't applied.
 4. A discount is shared among the covered lines in proportion to what's left on them. The running total of the shares is rounded down, in the cart's order, so 1.00 over three equal lines is 0.33, 0.33 and 0.34.
 
-A cart sells below cost if it pays less than its items and its delivery cost the shop. Its *kind* is the set of promotions that applied. An example is part of one of your carts, from which no single line, unit, coupon or card can be taken without ending the loss or changing the kind. Losses that none of your carts has aren't found. Budgets are reported on, and never stop a promotion.
+A cart sells below cost if it pays less than its items and its delivery cost the shop. Its *kind* is the set of promotions that applied. An example is part of one of your carts, from which no single line, unit, coupon or card can be taken without ending the loss or changing the kind. The one exception is a cart of over 10,000 units that's still shrinking after 10,000 cuts to its lines. Its example is left as it is by then, and still sells below cost. Losses that none of your carts has aren't found. Budgets are reported on, and never stop a promotion.
 
 ## Speed
 
@@ -109,6 +109,7 @@ rules.stet states "How a cart is priced" exactly, and shares no code with the pa
 **Proved along the way:**
 - A lane's fractions are exact up to a crore, and its sums and differences never wrap. A batch's count of carts and its paise both fit in the number that they share (given.stet).
 - The lanes, the till, the shrinker and the search for where a budget ran out all end.
+- When the shrinker takes units away, it tries at most 640,000 smaller carts for each line, whatever the quantities.
 
 **Where the proofs stop:**
 - They cover the calls of `totals` and `run` that return or fail. That those never panic is only tested, and their indexes and remaining sums are checked at run time. It's also only tested that adding up and sorting the combinations ends.

@@ -7,7 +7,7 @@ import ./pricing { is_receipt_of }
 import ./rules { can_price, gift, is_loss, is_offered, left_at, sells_below_cost, spend_on }
 import ./sale { Cart, Line, Sale }
 import ./sets { fill_set, is_set_of, same_set_is_same_kind }
-import ./shrinking { Example, shows_loss }
+import ./shrinking { Example, most_cuts, shows_loss }
 import ./till { Till }
 
 // It keeps its lists from one cart to the next.
@@ -111,13 +111,15 @@ fn Shrinker.take_less_of_each(edit self, sale: Sale, plan: Plan) {
   // With the claim on `take_less_of`, this limits the tries for each line, whatever its quantity.
   claim Shrinker.take_less_of.calls.size <= 10_000 * old @lines.size
 
-  var at: Size = 0, unchanged = 0
-  while unchanged < @lines.size {
+  var at: Size = 0, unchanged = 0, cuts = 0
+  while unchanged < @lines.size and cuts < most_cuts {
+    invariant Shrinker.take_less_of.calls.size <= cuts * old @lines.size + unchanged
+    invariant @lines.size <= old @lines.size and (cuts < most_cuts or unchanged == 0)
     decreases (units(@lines), @lines.size - unchanged)
 
     if at >= @lines.size { at = 0 }
     if @take_less_of(sale, plan, at) {
-      unchanged = 0
+      (unchanged, cuts) = (0, cuts + 1)
     } else {
       at += 1
       unchanged += 1

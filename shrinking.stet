@@ -4,6 +4,10 @@ import ./pricing { Receipt, is_sound, price }
 import ./rules { can_price }
 import ./sale { Cart, Sale }
 
+// Rounding can let a vast quantity shrink by only a few units at a time, millions of times. So
+// after this many cuts to single lines, an example is left as it is.
+pub const most_cuts = 10_000
+
 pub data Example { cart: Cart, receipt: Receipt }
 
 // Whether the receipt is the one that `price` gives the cart, is below cost, and has exactly these
@@ -17,7 +21,8 @@ pub spec fn shows_loss(sale: Sale, promotions: [Size], example: Example) -> Bool
 }
 
 // Returns a part of the cart from which no line, unit, coupon or card can be taken away without
-// ending the loss or changing the promotions. If the cart isn't such a loss, it may return none.
+// ending the loss or changing the promotions, unless that takes over `most_cuts`. If the cart isn't
+// such a loss, it may return none.
 pub fn shrink(sale: Sale, promotions: [Size], cart: Cart) -> Example? {
   claim if result is some(smallest) { shows_loss(sale, promotions, smallest) }
   claim terminates
@@ -26,13 +31,13 @@ pub fn shrink(sale: Sale, promotions: [Size], cart: Cart) -> Example? {
   drop_runs_of_lines(sale, promotions, edit example)
 
   // Shrinking one line can free another, so this goes round until no line has changed in a lap.
-  var at: Size = 0, unchanged = 0
-  while unchanged < example.cart.lines.size {
+  var at: Size = 0, unchanged = 0, cuts = 0
+  while unchanged < example.cart.lines.size and cuts < most_cuts {
     decreases (units(example.cart), example.cart.lines.size - unchanged)
 
     at %= example.cart.lines.size
     if with_less_of(sale, promotions, example.cart, at) is some(smaller) {
-      (example, unchanged) = (smaller, 0)
+      (example, unchanged, cuts) = (smaller, 0, cuts + 1)
     } else {
       at += 1
       unchanged += 1
