@@ -72,7 +72,8 @@ pub inline fn is_in_set(set: [u64], position: Size) -> Bool {
 
 // Adds a set's next word to its hash, which starts at 0. So a set of one word is its own hash.
 pub inline fn extend_key(key: u64, word: u64) -> u64 {
-  (key *% 0x9e37_79b9_7f4a_7c15).rotate_left(32) ^ word
+  // A product only spreads bits upward, so the high ones are copied down first.
+  ((key ^ (key >> 32)) *% 0x9e37_79b9_7f4a_7c15).rotate_left(32) ^ word
 }
 
 pub proof fn lowest_bit(word: u64, place: Int) {
