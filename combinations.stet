@@ -5,7 +5,7 @@ import parallel
 import ./keys { Keys }
 import ./ledger { Group, Sheet, pile_count_for }
 import ./ranking { Ranking, order_of, rank }
-import ./report { Combination, SumTooLarge }
+import ./report { Combination }
 import ./rules { kind_of }
 import ./sale { Cart, Rupees, Sale }
 import ./tally { list_the_kinds }
@@ -15,27 +15,22 @@ pub fn combinations_of(
   carts: [Cart],
   take sheets: List<Sheet>,
   keys: Keys,
-) -> List<Combination> fails SumTooLarge {
+) -> List<Combination> {
   proved require list_the_kinds(sale, carts, sheets, keys)
-  claim if succeeds { are_the_combinations_in(sale, carts, result) }
+  claim are_the_combinations_in(sale, carts, result)
 
   ranking = rank_spending(sale, carts, sheets, keys)
   proof ranking.has_all_in_bands()
   describe_all(ranking, keys)
 }
 
-fn rank_spending(sale: Sale, carts: [Cart], take sheets: List<Sheet>, keys: Keys) -> Ranking<()>
-    fails SumTooLarge {
+fn rank_spending(sale: Sale, carts: [Cart], take sheets: List<Sheet>, keys: Keys) -> Ranking<()> {
   proved require list_the_kinds(sale, carts, sheets, keys)
-  claim if succeeds {
-    every cart in carts { result.has_kind(keys, kind_of(sale, cart)) }
-  }
+  claim every cart in carts { result.has_kind(keys, kind_of(sale, cart)) }
 
-  claim if succeeds {
-    every group: Group<()> {
-      if result.has(group) {
-        any cart in carts { kind_of(sale, cart) == group.kind(keys) }
-      }
+  claim every group: Group<()> {
+    if result.has(group) {
+      any cart in carts { kind_of(sale, cart) == group.kind(keys) }
     }
   }
 

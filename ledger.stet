@@ -8,7 +8,6 @@ part proofs/ledger
 
 import ./keys { Keys }
 import ./piles { Piles }
-import ./report { SumTooLarge }
 
 // A pile's table stays in one core's cache at this size.
 const carts_per_pile = 8192
@@ -119,21 +118,18 @@ pub data Group<Note: Plain> {
   note: Note,
 }
 
-// Adds up one pile of every sheet. A group keeps the least of its carts' notes.
+// Adds up one pile of every sheet. A group keeps the least of its carts' notes. The sheets' paise
+// have to fit in an Int when they're all added up.
 pub inline fn groups_in<Note: Plain + Ordered>(
   sheets: [Sheet],
   pile: Size,
   keys: Keys,
   note_for: fn(Posting) -> Note,
-) -> List<Group<Note>> fails SumTooLarge {
-  claim if succeeds {
-    every group in result { group.is_from(sheets, keys, note_for) }
-  }
+) -> List<Group<Note>> {
+  claim every group in result { group.is_from(sheets, keys, note_for) }
 
-  claim if succeeds {
-    every sheet in sheets {
-      have_kinds(result, result.size, keys, sheet.start, sheet.pile(pile))
-    }
+  claim every sheet in sheets {
+    have_kinds(result, result.size, keys, sheet.start, sheet.pile(pile))
   }
 
   empty = Group { note: note_for(Posting { key: 0, paise: 0, cart: 0, lines: 0 }) }
@@ -205,7 +201,7 @@ inline fn post<Note: Plain + Ordered>(
   count += Int(found == count)
 
   edit group = groups[found]
-  group.paise = group.paise.checked_add(posting.paise) else fail SumTooLarge {}
+  group.paise += posting.paise
   group.carts += 1
   group.first = min(group.first, posting.cart)
   if note < group.note { group.note = note }

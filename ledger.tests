@@ -56,13 +56,6 @@ test "a pile's table grows when it has more keys than expected" {
     == List.filled_by(keys, first => Group { key: u64(first), paise: 10, carts: 2, first, note: 1 })
 }
 
-test "a sum that doesn't fit is refused" {
-  var journal = Journal()
-  journal.add(1, Int.max_value(), 0, 1)
-  journal.add(1, 1, 1, 1)
-  expect all_groups([Sheet(journal, 0, 1)], 1) fails SumTooLarge {}
-}
-
 test "carts that have the same key but aren't alike stay apart" {
   var journal = Journal()
   for place in 0..5 { journal.add(1, 10, u16(place), 1) }

@@ -6,7 +6,7 @@ import ./ledger { Group, Posting, Sheet, pile_count_for }
 import ./plan { Plan }
 import ./pricing { Receipt }
 import ./ranking { rank }
-import ./report { Loss, SumTooLarge }
+import ./report { Loss }
 import ./rules { can_price, is_loss, kind_of, sells_below_cost }
 import ./sale { Cart, Rupees, Sale }
 import ./shrinking { Example, shows_loss }
@@ -20,11 +20,9 @@ pub fn losses_of(
   carts: [Cart],
   take sheets: List<Sheet>,
   keys: Keys,
-) -> List<Loss> fails SumTooLarge {
+) -> List<Loss> {
   proved require plan.is_for(sale) and list_the_losses(sale, carts, sheets, keys)
-  claim if succeeds {
-    are_real(sale, result) and are_the_kinds_in(sale, carts, result)
-  }
+  claim are_real(sale, result) and are_the_kinds_in(sale, carts, result)
 
   kinds = kinds_of_loss(sale, carts, sheets, keys)
   var losses = List.filled_by(kinds.size, _ => blank_loss())
@@ -71,17 +69,13 @@ fn kinds_of_loss(
   carts: [Cart],
   take sheets: List<Sheet>,
   keys: Keys,
-) -> List<Group<Shortest>> fails SumTooLarge {
+) -> List<Group<Shortest>> {
   proved require list_the_losses(sale, carts, sheets, keys)
-  claim if succeeds {
-    every kind in result { names_a_loss(sale, carts, keys, kind) }
-  }
+  claim every kind in result { names_a_loss(sale, carts, keys, kind) }
 
-  claim if succeeds {
-    every cart in carts {
-      if sells_below_cost(sale, cart) {
-        any kind in result { kind.kind(keys) == kind_of(sale, cart) }
-      }
+  claim every cart in carts {
+    if sells_below_cost(sale, cart) {
+      any kind in result { kind.kind(keys) == kind_of(sale, cart) }
     }
   }
 

@@ -8,7 +8,7 @@ import ./combinations { are_the_combinations_in }
 import ./losses { are_real, are_the_kinds_in }
 import ./plain_report { plain_run }
 import ./pricing { is_receipt_of, is_sound }
-import ./report
+import ./report { sums_fit }
 import ./rules { can_price }
 import ./sale as terms
 import ./shrinking
@@ -67,15 +67,16 @@ pub fn totals(sale: Sale, carts: [Cart]) -> List<Amount> fails BadCart {
 // Runs every cart through the sale. It reports what the promotions spent, where each budget ran
 // out, and a small example of each kind of cart that sold below cost.
 pub fn run(sale: Sale, carts: [Cart]) -> Report fails BadCart | SumTooLarge {
-  claim if succeeds {
-    every cart in carts { can_price(sale, cart) }
-  }
-
+  claim succeeds == ((every cart in carts { can_price(sale, cart) }) and sums_fit(sale, carts))
   claim if succeeds { result.has_sums_of(sale, carts) }
   claim if succeeds { are_the_combinations_in(sale, carts, result.combinations) }
   claim if succeeds { are_real(sale, result.losses) }
   claim if succeeds { are_the_kinds_in(sale, carts, result.losses) }
   claim if fails BadCart(bad) { bad.is_first_in(sale, carts, 0) }
+  claim if fails SumTooLarge(_) {
+    every cart in carts { can_price(sale, cart) }
+  }
+
   tested claim same as plain_run
 
   report.run(sale, carts)

@@ -11,7 +11,6 @@ import sorted/numbers { sort_u64s }
 import ./keys { Keys }
 import ./ledger { Entry, Group, Posting, Sheet, groups_in, have_kinds }
 import ./piles { Piles }
-import ./report { SumTooLarge }
 
 // Each doubling of an amount spans 2^band_bits bands.
 const band_bits = 4
@@ -33,29 +32,17 @@ pub inline fn rank<Note: Plain + Ordered>(
   pile_count: Size,
   keys: Keys,
   note_for: pure fn(Posting) -> Note,
-) -> Ranking<Note> fails SumTooLarge {
-  claim if succeeds {
-    every group: Group<Note> {
-      if result.has(group) { group.is_from(sheets, keys, note_for) }
-    }
+) -> Ranking<Note> {
+  claim every group: Group<Note> {
+    if result.has(group) { group.is_from(sheets, keys, note_for) }
   }
 
-  claim if succeeds {
-    every sheet in sheets {
-      if sheet.pile_count() == pile_count { result.has_kinds(keys, sheet.start, sheet.all()) }
-    }
+  claim every sheet in sheets {
+    if sheet.pile_count() == pile_count { result.has_kinds(keys, sheet.start, sheet.all()) }
   }
 
-  found =
+  piles =
     parallel.filled_by(pile_count, pile => add_up_pile(sheets, pile, pile_count, keys, note_for))
-
-  var piles = List<Piles<Group<Note>>>()
-  for number, pile in take found {
-    invariant piles.size == number
-      and every done, banded in piles { are_groups_of(banded.items, sheets, done, keys, note_for) }
-
-    piles.push(take pile else fail SumTooLarge {})
-  }
 
   ranking = Ranking<Note>.new(piles)
   prove every sheet in sheets {
@@ -71,18 +58,16 @@ pub inline fn rank<Note: Plain + Ordered>(
   ranking
 }
 
-// Returns none if a sum is too large.
 inline fn add_up_pile<Note: Plain + Ordered>(
   sheets: [Sheet],
   pile: Size,
   pile_count: Size,
   keys: Keys,
   note_for: fn(Posting) -> Note,
-) -> Piles<Group<Note>>? {
-  claim if result is some(banded) { are_groups_of(banded.items, sheets, pile, keys, note_for) }
+) -> Piles<Group<Note>> {
+  claim are_groups_of(result.items, sheets, pile, keys, note_for)
 
-  groups = groups_in(sheets, pile, keys, note_for) catch _ { return none }
-  in_bands(groups, pile_count)
+  in_bands(groups_in(sheets, pile, keys, note_for), pile_count)
 }
 
 // With only one pile there are few groups, so one band will do.

@@ -7,7 +7,7 @@ import ./budgets { Account, first_cart_over }
 import ./combinations { are_the_combinations_in, combinations_of }
 import ./losses { are_real, are_the_kinds_in, losses_of }
 import ./plan { Plan }
-import ./rules { can_price, full_cost, total_of }
+import ./rules { can_price, full_cost, saved_on, total_of }
 import ./sale { Amount, Cart, Rupees, Sale }
 import ./shrinking { Example }
 import ./tally { Tally, adds_a_batch, batches_before }
@@ -53,14 +53,15 @@ pub SumTooLarge is Shown {
 }
 
 pub fn run(sale: Sale, carts: [Cart]) -> Report fails BadCart | SumTooLarge {
-  claim if succeeds {
-    result.has_sums_of(sale, carts) and every cart in carts { can_price(sale, cart) }
-  }
-
+  claim succeeds == ((every cart in carts { can_price(sale, cart) }) and sums_fit(sale, carts))
+  claim if succeeds { result.has_sums_of(sale, carts) }
   claim if succeeds { are_the_combinations_in(sale, carts, result.combinations) }
   claim if succeeds { are_real(sale, result.losses) }
   claim if succeeds { are_the_kinds_in(sale, carts, result.losses) }
   claim if fails BadCart(bad) { bad.is_first_in(sale, carts, 0) }
+  claim if fails SumTooLarge(_) {
+    every cart in carts { can_price(sale, cart) }
+  }
 
   plan = Plan(sale)
   var tally = Tally(sale, plan, carts)
@@ -70,6 +71,8 @@ pub fn run(sale: Sale, carts: [Cart]) -> Report fails BadCart | SumTooLarge {
   proof tally.has_each_kind(sale, carts)
   proof tally.has_each_loss(sale, carts)
 
+  // The lists' sums are parts of the spending and the cost, which have been found to fit.
+  //
   // Each list starts with a step that only one core can do, so the two are made side by side. The
   // sheets are handed over, so that they're freed before the lists need the memory.
   var spent = tally.spent.take(), lost = tally.lost.take()
@@ -169,6 +172,13 @@ fn amount_of(paise: i128) -> Amount? {
 }
 
 // The claims above are written in terms of these definitions.
+
+// The revenue, the cost and the whole sale's spending each fit in an Amount.
+pub spec fn sums_fit(sale: Sale, carts: [Cart]) -> Bool {
+  carts.sum(cart => total_of(sale, cart)) <= Int.max_value()
+    and carts.sum(cart => full_cost(sale, cart)) <= Int.max_value()
+    and carts.sum(cart => saved_on(sale, cart)) <= Int.max_value()
+}
 
 pub spec fn Report.has_sums_of(self, sale: Sale, carts: [Cart]) -> Bool {
   @revenue.units == carts.sum(cart => total_of(sale, cart))
