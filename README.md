@@ -102,6 +102,8 @@ rules.stet states "How a cart is priced" exactly, and shares no code with the pa
 
 **Proved of `run`:** it fails just if some cart can't be priced, and names the first, or else if the revenue, the cost or the whole sale's spending is too large.
 
+A cart that any of the three refuses really has the problem that's named.
+
 **Proved of every report that `run` returns:**
 - The revenue and the cost are exact, and so are the spending and the number of carts, for each promotion and for the whole sale.
 - A budget is reported to run out just if it does, and at the right cart.
@@ -119,7 +121,6 @@ rules.stet states "How a cart is priced" exactly, and shares no code with the pa
 
 **Only tested,** against a plain version of `run` (plain_report.stet), a separate slow model (tests/model.tests) or cases worked out by hand:
 - The number of carts and the amount under each combination and each kind of loss, that none is listed twice, and their order.
-- Which problem a refused cart is said to have.
 - That an example is part of one of your carts, and can't shrink further.
 - That rules.stet says what this page does.
 

@@ -29,11 +29,13 @@ pub BadCart is Shown {
   fn text(self) -> Text { "can't price cart {@cart}: {@problem}" }
 }
 
-// Whether it names the first of these carts that can't be priced, counting them from `start`.
+// Whether it names the first of these carts that can't be priced, and a problem that it has. The
+// carts are counted from `start`.
 pub spec fn BadCart.is_first_in(self, sale: Sale, carts: [Cart], start: Int) -> Bool {
   place = @cart - start
   0 <= place < carts.size
     and not can_price(sale, carts[place])
+    and @problem.is_true_of(sale, carts[place])
     and every earlier in 0..place { can_price(sale, carts[earlier]) }
 }
 
@@ -71,7 +73,7 @@ pub inline fn price_alone(edit till: Till, sale: Sale, plan: Plan, cart: Cart, p
   proved require plan.is_for(sale) and till.fits(plan)
   claim till.fits(plan) and succeeds == can_price(sale, cart)
   claim if succeeds { till.has_priced(sale, cart) }
-  claim if fails bad { bad.cart == position }
+  claim if fails bad { bad.cart == position and bad.problem.is_true_of(sale, cart) }
 
   till.price(sale, plan, cart) catch problem { fail BadCart { cart: position, problem } }
 }

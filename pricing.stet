@@ -55,6 +55,7 @@ pub fn Receipt.promotions(self) -> List<Size> { @savings.map(saving => saving.pr
 // Prices one cart.
 pub fn price(sale: Sale, cart: Cart) -> Receipt fails CartProblem {
   claim succeeds == can_price(sale, cart)
+  claim if fails problem { problem.is_true_of(sale, cart) }
   claim terminates
   claim if succeeds { is_receipt_of(sale, cart, result) }
   claim if succeeds { is_sound(sale, cart, result) }
@@ -133,6 +134,7 @@ data Listed { lines: List<Paise>, subtotal: Paise, delivery: Paise, cost: Paise 
 
 fn list_prices(sale: Sale, cart: Cart) -> Listed fails CartProblem {
   claim succeeds == can_price(sale, cart)
+  claim if fails problem { problem.is_true_of(sale, cart) }
   claim if succeeds { result.lines.size == cart.lines.size }
   claim if succeeds {
     every at, line in cart.lines { result.lines[at] == line_price(sale, line) }
@@ -206,6 +208,13 @@ fn differences(listed: [Paise], left: [Paise]) -> List<Amount> {
 }
 
 // The claims above are written in terms of rules.stet, and of these definitions.
+
+pub spec fn CartProblem.is_true_of(self, sale: Sale, cart: Cart) -> Bool {
+  match self {
+    :unknown_item(item) => item >= sale.items.size and any line in cart.lines { line.item == item }
+    :too_large => max(full_price(sale, cart), full_cost(sale, cart)) > Int.max_value()
+  }
+}
 
 // Every number on the receipt is the one that the rules give.
 pub spec fn is_receipt_of(sale: Sale, cart: Cart, receipt: Receipt) -> Bool {

@@ -41,7 +41,10 @@ pub type SumTooLarge = report.SumTooLarge
 
 // Prices one cart, and shows what each promotion gave and how the discount falls on its lines.
 pub fn price(sale: Sale, cart: Cart) -> Receipt fails CartProblem {
+  claim never panics
+  claim terminates
   claim succeeds == can_price(sale, cart)
+  claim if fails problem { problem.is_true_of(sale, cart) }
   claim if succeeds {
     is_receipt_of(sale, cart, result) and is_sound(sale, cart, result)
   }

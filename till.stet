@@ -78,6 +78,7 @@ pub fn Till.receipt(self) -> Receipt {
 pub fn Till.price(edit self, sale: Sale, plan: Plan, cart: Cart) fails CartProblem {
   proved require plan.is_for(sale) and @fits(plan)
   claim @fits(plan) and succeeds == can_price(sale, cart)
+  claim if fails problem { problem.is_true_of(sale, cart) }
   claim if succeeds { @has_priced(sale, cart) }
 
   plan.find_offers(cart, edit @open)
@@ -97,6 +98,7 @@ pub fn Till.price_lines(
   proved require plan.is_for(sale) and @fits(plan) and offers.size == plan.words
   proved require lines == cart.lines and are_offers_to(sale, cart, offers)
   claim @fits(plan) and succeeds == can_price(sale, cart)
+  claim if fails problem { problem.is_true_of(sale, cart) }
   claim if succeeds { @has_priced(sale, cart) }
 
   for word, edit open in @open { open = offers[word] }
@@ -108,6 +110,7 @@ inline fn Till.ring_up(edit self, sale: Sale, plan: Plan, lines: [Line], cart: P
     fails CartProblem {
   proved require are_goods_of(sale, plan.goods) and lines == cart.lines
   claim succeeds == can_price(sale, cart)
+  claim if fails problem { problem.is_true_of(sale, cart) }
   claim if succeeds { @has_rung_up(sale, plan, cart) and @is_at(sale, cart, 0) }
 
   delivery: Paise = if lines.is_empty() { 0 } else { sale.delivery_fee.units }

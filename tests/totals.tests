@@ -43,6 +43,11 @@ test "the first bad cart is the one that's named" {
   expect totals(sale, carts[1031..]) fails BadCart { cart: 9, problem: :too_large }
 }
 
+test "a refusal's message names the cart and the item" {
+  expect "{BadCart { cart: 3, problem: :unknown_item(7) }}"
+    == "can't price cart 3: the sale has no item 7"
+}
+
 expect totals(third_off([]), []) == []
 
 test "a sale can name more categories, coupons and cards than a page's table holds" {
