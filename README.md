@@ -108,7 +108,7 @@ A cart that any of the three refuses really has the problem that's named.
 - The revenue and the cost are exact, and so are the spending and the number of carts, for each promotion and for the whole sale.
 - A budget is reported to run out just if it does, and at the right cart.
 - Every kind of money-losing cart in the sample is listed, and no other. The same goes for combinations, so none has two exclusive promotions.
-- Every example has the receipt that `price` gives it, and sells below cost with just the promotions that it's listed under.
+- Every example has the receipt that `price` gives it, and sells below cost with just the promotions that it's listed under. It has no more of any item than one of your carts of that kind, and no coupon or card that this cart lacks.
 
 **Proved along the way:**
 - A lane's fractions are exact up to a crore, and its sums and differences never wrap. A batch's count of carts and its paise both fit in the number that they share (given.stet).
@@ -121,7 +121,7 @@ A cart that any of the three refuses really has the problem that's named.
 
 **Only tested,** against a plain version of `run` (plain_report.stet), a separate slow model (tests/model.tests) or cases worked out by hand:
 - The number of carts and the amount under each combination and each kind of loss, that none is listed twice, and their order.
-- That an example is part of one of your carts, and can't shrink further.
+- That an example can't shrink further, and keeps its lines in the cart's order.
 - That rules.stet says what this page does.
 
 test/million.stet also checks the built program's totals, report and examples against `price`, on a million carts of the demo and of a draft.

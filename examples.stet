@@ -7,7 +7,7 @@ import ./pricing { is_receipt_of }
 import ./rules { can_price, gift, is_loss, is_offered, left_at, sells_below_cost, spend_on }
 import ./sale { Cart, Line, Sale }
 import ./sets { fill_set, is_set_of, same_set_is_same_kind }
-import ./shrinking { Example, most_cuts, shows_loss }
+import ./shrinking { Example, have_no_more, is_part_of, most_cuts, shows_loss }
 import ./till { Till }
 
 // It keeps its lists from one cart to the next.
@@ -42,7 +42,7 @@ pub fn Shrinker.shrink(
   cart: Cart,
 ) -> Example {
   proved require plan.is_for(sale) and @fits(plan) and is_loss(sale, cart, promotions)
-  claim @fits(plan) and shows_loss(sale, promotions, result)
+  claim @fits(plan) and shows_loss(sale, promotions, result) and is_part_of(result.cart, cart)
   claim terminates
 
   var small = offers_asked_for(sale, promotions, cart)
@@ -175,7 +175,7 @@ fn Shrinker.drop(edit self, sale: Sale, plan: Plan, start: Size, end: Size) -> B
 }
 
 fn Shrinker.keep_smaller(edit self, sale: Sale, plan: Plan) -> Bool {
-  proved require @is_ready(sale, plan)
+  proved require @is_ready(sale, plan) and have_no_more(@smaller, @lines)
   claim @follows(sale, plan, old self)
   claim @lines == if result { old @smaller } else { old @lines }
 

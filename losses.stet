@@ -9,7 +9,7 @@ import ./ranking { rank }
 import ./report { Loss }
 import ./rules { can_price, is_loss, kind_of, sells_below_cost }
 import ./sale { Cart, Rupees, Sale }
-import ./shrinking { Example, shows_loss }
+import ./shrinking { Example, is_part_of, shows_loss }
 import ./tally { list_the_losses }
 
 const kinds_per_job = 64
@@ -30,7 +30,7 @@ pub fn losses_of(
     find_examples(sale, plan, carts, keys, kinds[start..start + part.size], edit part)
   })
 
-  prove every at, kind in kinds { is_of_kind(sale, keys, losses[at], kind) }
+  prove every at, kind in kinds { is_of_kind(sale, carts, keys, losses[at], kind) }
   losses
 }
 
@@ -44,7 +44,7 @@ fn find_examples(
 ) {
   proved require plan.is_for(sale) and losses.size == kinds.size
   proved require every kind in kinds { names_a_loss(sale, carts, keys, kind) }
-  claim every at, loss in losses { is_of_kind(sale, keys, loss, kinds[at]) }
+  claim every at, loss in losses { is_of_kind(sale, carts, keys, loss, kinds[at]) }
 
   prefetch_shortest(carts, kinds)
   var shrinker = Shrinker(plan)
@@ -113,7 +113,8 @@ pub spec fn are_real(sale: Sale, losses: [Loss]) -> Bool {
   every loss in losses { shows_loss(sale, loss.promotions, loss.example) }
 }
 
-// Every cart that sells below cost has its kind listed, and every listed kind has such a cart.
+// Every cart that sells below cost has its kind listed, and every listed kind has such a cart,
+// which its example is a part of.
 pub spec fn are_the_kinds_in(sale: Sale, carts: [Cart], losses: [Loss]) -> Bool {
   (every cart in carts {
     if sells_below_cost(sale, cart) {
@@ -121,7 +122,9 @@ pub spec fn are_the_kinds_in(sale: Sale, carts: [Cart], losses: [Loss]) -> Bool 
     }
   })
     and every loss in losses {
-      any cart in carts { is_loss(sale, cart, loss.promotions) }
+      any cart in carts {
+        is_loss(sale, cart, loss.promotions) and is_part_of(loss.example.cart, cart)
+      }
     }
 }
 
@@ -132,6 +135,15 @@ spec fn names_a_loss(sale: Sale, carts: [Cart], keys: Keys, group: Group<Shortes
     and kind_of(sale, cart) == group.kind(keys)
 }
 
-spec fn is_of_kind(sale: Sale, keys: Keys, loss: Loss, group: Group<Shortest>) -> Bool {
-  group.kind(keys) == loss.promotions and shows_loss(sale, loss.promotions, loss.example)
+spec fn is_of_kind(
+  sale: Sale,
+  carts: [Cart],
+  keys: Keys,
+  loss: Loss,
+  group: Group<Shortest>,
+) -> Bool {
+  group.kind(keys) == loss.promotions
+    and shows_loss(sale, loss.promotions, loss.example)
+    and carts.get(group.note.cart) is some(cart)
+    and is_part_of(loss.example.cart, cart)
 }

@@ -2,7 +2,7 @@
 
 import ./pricing { Receipt, is_sound, price }
 import ./rules { can_price }
-import ./sale { Cart, Sale }
+import ./sale { Cart, Line, Sale }
 
 // Rounding can let a vast quantity shrink by only a few units at a time, millions of times. So
 // after this many cuts to single lines, an example is left as it is.
@@ -18,6 +18,21 @@ pub spec fn shows_loss(sale: Sale, promotions: [Size], example: Example) -> Bool
     and is_sound(sale, example.cart, example.receipt)
     and example.receipt.total < example.receipt.cost
     and example.receipt.savings.map(saving => saving.promotion) == promotions
+}
+
+// The part has no more of any item than the cart does, and no coupon or card that it lacks.
+pub spec fn is_part_of(part: Cart, cart: Cart) -> Bool {
+  have_no_more(part.lines, cart.lines)
+    and (every code in part.coupons { cart.coupons.has(code) })
+    and (part.card is none or part.card == cart.card)
+}
+
+pub spec fn have_no_more(lines: [Line], others: [Line]) -> Bool {
+  every item: Int { quantity_in(lines, item) <= quantity_in(others, item) }
+}
+
+spec fn quantity_in(lines: [Line], item: Int) -> Int {
+  lines.sum(line => if line.item == item { line.quantity } else { 0 })
 }
 
 // Returns a part of the cart from which no line, unit, coupon or card can be taken away without

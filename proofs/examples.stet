@@ -22,9 +22,11 @@ spec fn loses_with(sale: Sale, cart: Cart, kind: [u64]) -> Bool {
   can_price(sale, cart) and sells_below_cost(sale, cart) and is_set_of(sale, cart, kind)
 }
 
-// Every step keeps a loss that it was given.
+// Every step only takes things away, and keeps a loss that it was given.
 spec fn Shrinker.follows(self, sale: Sale, plan: Plan, before: Shrinker) -> Bool {
-  @is_ready(sale, plan) and if before.is_losing(sale, before.lines) { @is_losing(sale, @lines) }
+  @is_ready(sale, plan)
+    and have_no_more(@lines, before.lines)
+    and if before.is_losing(sale, before.lines) { @is_losing(sale, @lines) }
 }
 
 spec fn units(lines: [Line]) -> Int { lines.sum(line => line.quantity) }
