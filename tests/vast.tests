@@ -1,4 +1,5 @@
-// Carts with vast quantities, where rounding lets only a few units be taken away at a time.
+// Vast carts have to get their examples quickly, even if rounding lets only a few units be taken
+// away at a time.
 import promostack { Cart, Item, Line, Promotion, Rupees, Sale, price, run }
 
 fn expect_a_real_example(sale: Sale, cart: Cart) {
@@ -56,4 +57,20 @@ test "a cart whose lines can only shrink by turns gets its example" {
   quantities = [24_255_527_431, 28_225_301_471, 8_837_597_861, 18_334_271_893]
   lines = List.filled_by(quantities.size, item => Line { item, quantity: quantities[item] })
   expect_a_real_example(sale, Cart { lines })
+}
+
+// Twenty percent off is a loss, and it takes seven bags to get it.
+const rice = Sale {
+  items: [Item { name: "Rice", price: 100, cost: 90 }],
+  promotions: [Promotion { name: "Bulk", benefit: :percent_off(20), min_spend: 700 }],
+}
+
+test "a vast quantity shrinks all the way if nothing is rounded" {
+  cart = Cart { lines: [Line { item: 0, quantity: Int.max_value() / 10_000 }] }
+  expect run(rice, [cart]).losses[0].example.cart.lines == [Line { item: 0, quantity: 7 }]
+}
+
+test "a cart with more lines than the shrinker has cuts shrinks all the way" {
+  cart = Cart { lines: List.filled(12_000, Line { item: 0 }) }
+  expect run(rice, [cart]).losses[0].example.cart.lines == List.filled(7, Line { item: 0 })
 }
