@@ -78,6 +78,10 @@ Its memory peaks at about 400 MB, of which 265 MB is the caller's carts and sale
 
 A lane holds a cart of up to one crore rupees and 4,096 lines. A larger one is priced by itself, at the *till*, and is just as exact.
 
+Two costs grow with the square of their input, far past the sizes that it's meant for:
+- Memory, with the number of promotions. 10,000 single-use coupons take about 50 MB, and 100,000 take 3 GB.
+- Time, with the number of lines that an example can't do without. One of 1,000 lines takes 7 ms to shrink, and one of 32,000 takes 8 s.
+
 `run` takes these steps, each on every core:
 
 1. The sale becomes tables of numbers (plan.stet), and each batch of carts becomes compact baskets (baskets.stet).
