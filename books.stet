@@ -90,9 +90,6 @@ fn Books.of_blocks(sale: Sale, plan: Plan, carts: [Cart], batch: Baskets) -> Boo
     spec cargo = cargo_of(sale, plan, carts, batch, number)
     price_together(edit block, sale, plan, carts, batch, number)
     books.add_block(block, plan.words, proof_only(carts), proof_only(cargo))
-    prove every at in number * lane_count..number * lane_count + block.size {
-      batch.baskets[at].place == block.places[at - number * lane_count]
-    }
   }
 
   spec last = cargo_of(sale, plan, carts, batch, block_count(batch))

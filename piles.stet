@@ -43,6 +43,7 @@ inline fn add_up(edit sizes: [Size], piles: ProofOnly<List<u16>>) {
   claim every number, end in sizes { end == below_pile(piles, number + 1) }
 
   for pile in 1..sizes.size {
+    // The piles before this one have their ends, and the rest still have their sizes.
     invariant every number, size in sizes {
       size == if number < pile { below_pile(piles, number + 1) } else { in_pile(piles, number) }
     }
@@ -68,7 +69,6 @@ inline fn deal<Item: Plain>(items: [Item], piles: [u16], edit starts: [Size]) ->
       land_apart(piles, at, done)
     }
 
-    prove starts[piles[at]] - 1 == landing(piles, at)
     edit start = starts[piles[at]]
     start -= 1
     dealt[start] = item

@@ -153,6 +153,7 @@ fn rivals_in(sale: Sale, words: Size) -> List<u64> {
   groups = Gate(sale, words, :group)
   var rivals = List.filled(sale.promotions.size * words, u64(0))
   for position, promotion in sale.promotions {
+    // Filling one promotion's set leaves the earlier ones alone.
     invariant every done in 0..position { lists_rivals(sale, words, rivals, done) }
 
     groups.add_members(promotion.exclusive_groups, edit rivals.chunk(position, words))

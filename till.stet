@@ -5,7 +5,7 @@
 
 part proofs/till
 
-import ./plan { Plan, are_covers_of, are_goods_of, are_offers_to, are_rivals_of }
+import ./plan { Plan, are_goods_of, are_offers_to, are_rivals_of }
 import ./pricing { CartProblem, Receipt, Saving, hundred_percent, is_receipt_of, lists_gifts }
 import ./rules {
   can_price, covers_a_line, covers_line, delivery_at, discount_at, fee, full_cost, full_price, gift,
@@ -152,6 +152,7 @@ inline fn Till.apply_open(edit self, sale: Sale, plan: Plan, cart: ProofOnly<Car
 
   @savings.clear()
   for word in 0..plan.words {
+    // The words so far have just the promotions that gave something.
     invariant every position in 0..word * word_bits {
       set_has(@applied, position) == (gift(sale, cart, position) > 0)
     }

@@ -101,8 +101,6 @@ proof fn Cargo.passes_over(
   claim @is_waiting(lane, number, open, applied, lines, balances, allowed) and next >= turn
   claim every position in turn..next { gift(@sale, @cart(lane), position) == 0 }
 
-  first_bit(open)
-
   rules.idle_turns(@sale, @cart(lane), turn, next)
   unfold @is_waiting(lane, number, open, applied, lines, balances, allowed)
 }
@@ -176,7 +174,6 @@ proof fn Cargo.shares_right(
   claim picks.bit[lane] == 0 or discount == off_items(@sale, @cart(lane), turn)
 
   (cart, bit) = (@cart(lane), picks.bit[lane])
-  unfold @is_picking(lane, number, page, picks, before, balances)
   prove every at, line in after {
     line.left[lane] == left_after(before, lane, bit, discount, at)
   }
@@ -197,13 +194,6 @@ proof fn share_fits(lines: [Lines], lane: Lane, bit: u32, discount: Int, at: Int
   require 0 <= at < lines.size, 0 <= discount <= spend
 
   claim can_take_share(lines, lane, bit, discount, at)
-
-  rules.portion_grows(
-    covered_sum(lines, lane, bit, at),
-    covered_sum(lines, lane, bit, at + 1),
-    discount,
-    spend,
-  )
 }
 
 // A cart that got something has lost the promotions that these tables rule out.

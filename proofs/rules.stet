@@ -36,7 +36,6 @@ proof fn turn_keeps_bounds(sale: Sale, cart: Cart, turn: Int) {
 
   size = cart.lines.size
   shares_add_up(sale, cart, turn, size)
-  portion_ends(off_items(sale, cart, turn), spend_on(sale, cart, turn, size))
   prove every at in 0..size {
     0 <= left_at(sale, cart, turn + 1, at) <= left_at(sale, cart, turn, at)
   } by {
@@ -75,11 +74,6 @@ pub proof fn takes_its_share(sale: Sale, cart: Cart, turn: Int, at: Int) {
   require turn >= 0, at >= 0
   claim left_at(sale, cart, turn, at) - left_at(sale, cart, turn + 1, at)
     == shared_among(sale, cart, turn, at + 1) - shared_among(sale, cart, turn, at)
-}
-
-pub proof fn portion_ends(part: Int, whole: Int) {
-  require 0 <= part <= whole
-  claim portion(0, part, whole) == 0 and portion(whole, part, whole) == part
 }
 
 pub proof fn portion_grows(less: Int, more: Int, part: Int, whole: Int) {

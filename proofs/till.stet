@@ -77,8 +77,6 @@ proof fn looks_up_covering(sale: Sale, plan: Plan, cart: Cart, word: Size, at: S
     at,
     sets.table_word(plan.categories.sets, plan.words, category, word),
   )
-
-  unfold are_covers_of(sale, plan.words, plan.goods, plan.categories.sets)
 }
 
 // Nothing changes on the way to the next promotion that's to be tried.
