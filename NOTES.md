@@ -1,14 +1,10 @@
 # Notes
 
 ## Open questions
-SPEC.md leaves these open. Each has the answer that the package gives today.
+Each has the answer that the package gives today.
 
-- **Does a promotion stop when its budget runs out?** No. Every cart is priced by itself, so the report shows the full demand, and names the first cart that the budget couldn't have paid for. Spending a budget exactly isn't running out.
-- **Who pays for a card offer?** The shop pays for all of it. Where a bank pays part, losses and spending are overstated.
-- **Is a minimum spend judged before or after discounts?** After the promotions that come earlier in the order. To judge free delivery on list prices, put it first.
-- **Does delivery count toward selling below cost?** Yes, on both sides: the fee that the shopper pays, and what delivery costs the shop. Tax isn't modelled.
-- **What is a "kind" of money-losing cart?** The exact set of promotions that applied to it, which may be empty.
-- **How long may an example take to shrink?** Up to 10,000 cuts to its lines, which only a cart of over 10,000 units can need. With no limit, every example would be as small as single cuts can make it, but one cart could hold up a run for a long time.
+- **What was off for a position past the last cart?** Whatever was off when the carts ended. It isn't refused, since a report doesn't keep the number of carts.
+- **Which sums can be too large, where budgets are enforced?** Those of what the carts really paid and got. So with sums near 2^63 paise, enforcing a sale's budgets can change whether its report is refused.
 
 ## Rules that must always hold
 1. Every total, and every sum in the report, matches a plain calculation to the paisa.
@@ -19,8 +15,14 @@ SPEC.md leaves these open. Each has the answer that the package gives today.
 6. Every reported example really does sell below cost, with just the promotions that it's reported under.
 7. No kind of money-losing cart in the sample, and no budget that runs out, goes unreported.
 8. No promotion applies without its coupon, card or minimum spend.
+9. An enforced budget is never overspent, and never runs out at a cart that it could pay for.
+10. Every cart and every example is priced, to the paisa, as it would be alone with the promotions that were off for it left out.
 
 ## Other rules
+- The shop pays for all of a card offer. Where a bank pays part, losses and spending are overstated.
+- Tax isn't modelled.
+- An example comes from the first of its kind's carts that has the fewest lines, whatever was off for the others.
+- If a receipt is asked for with both a bad cart and a position that the sale lacks, the position is what's refused.
 - An empty cart isn't delivered, so it pays nothing, costs nothing and gets no promotion.
 - A coupon or a card that no promotion names is ignored, so the same carts can be run after a promotion is removed.
 - Coupons, cards, categories and groups are compared exactly, including case. Entering a coupon twice is the same as entering it once.
