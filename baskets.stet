@@ -7,7 +7,7 @@ part proofs/baskets
 
 import ./plan { Plan, are_goods_of, for_lanes }
 import ./rows { lane_limit }
-import ./rules { can_price, full_cost, is_offered, line_cost, line_price }
+import ./rules { Visit, alone, can_price, each_alone, full_cost, is_offered, line_cost, line_price }
 import ./sale { Cart, Line, Sale }
 import ./sets { table_has, word_bits }
 
@@ -36,7 +36,7 @@ pub data Baskets {
 
 pub fn Baskets.new(sale: Sale, plan: Plan, carts: [Cart]) -> Baskets {
   proved require plan.is_for(sale)
-  claim result.is_for(sale, plan, carts)
+  claim result.is_for(sale, plan, each_alone(carts))
 
   // A literal lets the compiler drop the loops over words.
   if plan.words == 1 {
@@ -48,7 +48,7 @@ pub fn Baskets.new(sale: Sale, plan: Plan, carts: [Cart]) -> Baskets {
 
 inline fn read_carts(sale: Sale, plan: Plan, carts: [Cart], words: Size) -> Baskets {
   proved require plan.is_for(sale) and words == plan.words
-  claim result.is_for(sale, plan, carts)
+  claim result.is_for(sale, plan, each_alone(carts))
 
   (fee, postage) = (for_lanes(sale.delivery_fee.units), for_lanes(sale.delivery_cost.units))
   var baskets = List<Basket>(), charges = List<Charge>(), left_out = List<u16>()
@@ -57,7 +57,7 @@ inline fn read_carts(sale: Sale, plan: Plan, carts: [Cart], words: Size) -> Bask
   charges.reserve(4 * carts.size)
   for place, cart in carts {
     invariant every basket in baskets {
-      basket.place < place and basket.is_for(sale, plan, charges, carts[basket.place])
+      basket.place < place and basket.is_for(sale, plan, charges, alone(carts[basket.place]))
     }
 
     invariant is_permutation(places_of(baskets, left_out), range_list(0, place))
@@ -99,7 +99,7 @@ inline fn note_offers(
   place: Size,
 ) {
   proved require plan.is_for(sale) and words == plan.words
-  claim lists_offers(sale, cart, offers, words, place)
+  claim lists_offers(sale, alone(cart), offers, words, place)
   claim every other in 0..place {
     every position in 0..words * word_bits {
       table_has(offers, words, other, position) == table_has(old offers, words, other, position)
@@ -123,9 +123,9 @@ inline fn ring_up(
   proved require postage == min(sale.delivery_cost.units, lane_limit + 1)
   claim (old charges).is_prefix_of(charges)
   claim if result is some((price, outlay)) {
-    fits_a_lane(sale, cart)
-      and price == rules.full_price(sale, cart)
-      and outlay == full_cost(sale, cart)
+    fits_a_lane(sale, alone(cart))
+      and price == rules.full_price(sale, alone(cart))
+      and outlay == full_cost(sale, alone(cart))
       and are_charges_for(sale, plan, charges, old charges.size, cart.lines)
   }
 

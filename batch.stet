@@ -6,7 +6,7 @@ import ./piles { Piles }
 import ./plan { Plan }
 import ./pricing { CartProblem }
 import ./rows { lane_count }
-import ./rules { can_price, cart_at, gift }
+import ./rules { Visit, alone, can_price, cart_at, each_alone, gift }
 import ./sale { Cart, Sale }
 import ./till { Till }
 
@@ -34,9 +34,9 @@ pub BadCart is Shown {
 pub spec fn BadCart.is_first_in(self, sale: Sale, carts: [Cart], start: Int) -> Bool {
   place = @cart - start
   0 <= place < carts.size
-    and not can_price(sale, carts[place])
-    and @problem.is_true_of(sale, carts[place])
-    and every earlier in 0..place { can_price(sale, carts[earlier]) }
+    and not can_price(sale, alone(carts[place]))
+    and @problem.is_true_of(sale, alone(carts[place]))
+    and every earlier in 0..place { can_price(sale, alone(carts[earlier])) }
 }
 
 // What a core makes of a batch. It doesn't fail, since a proof can't follow a parallel loop whose
@@ -46,7 +46,7 @@ pub type Outcome<T: Owned> = priced(T) | refused(BadCart)
 // How many carts got a promotion, and what it gave them in paise.
 pub data Usage { carts: Size = 0, spent: i128 = 0 }
 
-pub spec fn Usage.is_of(self, sale: Sale, carts: [Cart], position: Int) -> Bool {
+pub spec fn Usage.is_of(self, sale: Sale, carts: [Visit], position: Int) -> Bool {
   @carts == carts.count(cart => gift(sale, cart, position) > 0)
     and @spent == carts.sum(cart => gift(sale, cart, position))
 }
@@ -58,7 +58,7 @@ pub fn batch_size_for(carts: Size) -> Size {
 // Reads a batch of carts, and puts its baskets in a good order for filling blocks.
 pub fn read_batch(sale: Sale, plan: Plan, carts: [Cart]) -> Baskets {
   proved require plan.is_for(sale)
-  claim result.is_for(sale, plan, carts)
+  claim result.is_for(sale, plan, each_alone(carts))
 
   var batch = Baskets(sale, plan, carts)
   sorted = alike_together(batch, plan.words)
@@ -71,9 +71,11 @@ pub fn read_batch(sale: Sale, plan: Plan, carts: [Cart]) -> Baskets {
 pub inline fn price_alone(edit till: Till, sale: Sale, plan: Plan, cart: Cart, position: Size)
     fails BadCart {
   proved require plan.is_for(sale) and till.fits(plan)
-  claim till.fits(plan) and succeeds == can_price(sale, cart)
-  claim if succeeds { till.has_priced(sale, cart) }
-  claim if fails bad { bad.cart == position and bad.problem.is_true_of(sale, cart) }
+  claim till.fits(plan) and succeeds == can_price(sale, alone(cart))
+  claim if succeeds { till.has_priced(sale, alone(cart)) }
+  claim if fails bad {
+    bad.cart == position and bad.problem.is_true_of(sale, alone(cart))
+  }
 
   till.price(sale, plan, cart) catch problem { fail BadCart { cart: position, problem } }
 }
@@ -103,7 +105,7 @@ pub inline fn price_together(
   edit block: Block,
   sale: Sale,
   plan: Plan,
-  carts: [Cart],
+  carts: ProofOnly<List<Visit>>,
   batch: Baskets,
   number: Size,
 ) {
@@ -131,20 +133,26 @@ pub spec fn has_priced_blocks(
   block: Block,
   sale: Sale,
   plan: Plan,
-  carts: [Cart],
+  carts: [Visit],
   batch: Baskets,
   count: Size,
 ) -> Bool {
   block.fits(sale, plan) and block.has_given(sale, plan, carts_before(carts, batch, count))
 }
 
-pub spec fn cargo_of(sale: Sale, plan: Plan, carts: [Cart], batch: Baskets, number: Size) -> Cargo {
+pub spec fn cargo_of(
+  sale: Sale,
+  plan: Plan,
+  carts: [Visit],
+  batch: Baskets,
+  number: Size,
+) -> Cargo {
   earlier = carts_before(carts, batch, number)
   Cargo { sale, plan, earlier, carts: carts_before(carts, batch, number + 1)[earlier.size..] }
 }
 
 // The carts of the first `count` blocks, in the order that they're priced.
-pub spec fn carts_before(carts: [Cart], batch: Baskets, count: Int) -> [Cart] {
+pub spec fn carts_before(carts: [Visit], batch: Baskets, count: Int) -> [Visit] {
   in_order = batch.baskets.map(basket => cart_at(carts, basket.place))
   in_order[..min(max(count, 0) * lane_count, in_order.size)]
 }

@@ -24,7 +24,7 @@ import ./plan { Plan, for_lanes }
 import ./pricing { hundred_percent }
 import ./rows { Fraction, Fractions, Row, is_ratio_of, lane_count, lane_limit, minus, plus, zeros }
 import ./rules {
-  covers_a_line, covers_line, delivery_at, discount_at, full_cost, gift, is_allowed,
+  Visit, covers_a_line, covers_line, delivery_at, discount_at, full_cost, gift, is_allowed,
   is_queued_right, left_at, off_items, portion, saved_by, spend_on, total_of,
 }
 import ./sale { Cart, Sale }

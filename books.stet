@@ -14,7 +14,9 @@ import ./keys { members_are_the_kind, members_below }
 import ./ledger { Entry, Journal }
 import ./plan { Plan }
 import ./rows { lane_count }
-import ./rules { can_price, cart_at, gift, kind_of, saved_on, sells_below_cost }
+import ./rules {
+  Visit, alone, can_price, cart_at, each_alone, gift, kind_of, saved_on, sells_below_cost,
+}
 import ./sale { Cart, Sale }
 import ./sets { extend_key, put_word, set_has, table_word, word_bits }
 import ./sums { Sums }
@@ -31,68 +33,75 @@ pub data Books {
 
 // `start` is the batch's position in the caller's list.
 pub fn Books.new(sale: Sale, plan: Plan, carts: [Cart], start: Size) -> Books fails BadCart {
+  spec visits = each_alone(carts)
   proved require plan.is_for(sale) and carts.size <= largest_batch
   claim if succeeds {
-    result.sums.are_of(sale, carts) and every cart in carts { can_price(sale, cart) }
+    result.sums.are_of(sale, visits) and every cart in visits { can_price(sale, cart) }
   }
 
   claim if succeeds {
-    result.are_right(sale, carts, plan.words)
-      and every place in 0..carts.size { result.have(sale, carts, place) }
+    result.are_right(sale, visits, plan.words)
+      and every place in 0..carts.size { result.have(sale, visits, place) }
   }
 
   claim if fails bad { bad.is_first_in(sale, carts, start) }
 
   batch = read_batch(sale, plan, carts)
-  proof batch.has_every_place(sale, plan, carts)
-  var books = Books.of_blocks(sale, plan, carts, batch), till = Till(plan)
+  proof batch.has_every_place(sale, plan, visits)
+  var books = Books.of_blocks(sale, plan, carts, batch, proof_only(visits)), till = Till(plan)
   for at, place in batch.left_out {
-    invariant every done in 0..at { can_price(sale, carts[batch.left_out[done]]) }
-    invariant every basket in batch.baskets { books.have(sale, carts, basket.place) }
-    invariant every done in 0..at { books.have(sale, carts, batch.left_out[done]) }
+    invariant every done in 0..at { can_price(sale, visits[batch.left_out[done]]) }
+    invariant every basket in batch.baskets { books.have(sale, visits, basket.place) }
+    invariant every done in 0..at { books.have(sale, visits, batch.left_out[done]) }
 
     price_alone(edit till, sale, plan, carts[place], start + place)
     books.sums.add_from_till(
       till,
       proof_only(sale),
-      proof_only(priced_before(carts, batch, at)),
-      proof_only(carts[place]),
+      proof_only(priced_before(visits, batch, at)),
+      proof_only(visits[place]),
     )
-    books.enter_from_till(till, sale, carts, place)
+    books.enter_from_till(till, sale, carts, place, proof_only(visits))
   }
 
-  proof prices_each_cart_once(sale, plan, carts, batch)
-  proof books.sums.ignore_the_order(sale, priced_before(carts, batch, batch.left_out.size), carts)
+  proof prices_each_cart_once(sale, plan, visits, batch)
+  proof books.sums.ignore_the_order(sale, priced_before(visits, batch, batch.left_out.size), visits)
   books
 }
 
 // Prices the carts that fit in a lane.
-fn Books.of_blocks(sale: Sale, plan: Plan, carts: [Cart], batch: Baskets) -> Books {
+fn Books.of_blocks(
+  sale: Sale,
+  plan: Plan,
+  carts: [Cart],
+  batch: Baskets,
+  visits: ProofOnly<List<Visit>>,
+) -> Books {
   proved require plan.is_for(sale)
-    and batch.is_for(sale, plan, carts)
-    and carts.size <= largest_batch
-  claim result.sums.are_of(sale, carts_before(carts, batch, block_count(batch)))
+    and batch.is_for(sale, plan, visits)
+    and visits.size == carts.size <= largest_batch
+  claim result.sums.are_of(sale, carts_before(visits, batch, block_count(batch)))
 
-  claim result.are_right(sale, carts, plan.words)
-  claim every basket in batch.baskets { result.have(sale, carts, basket.place) }
+  claim result.are_right(sale, visits, plan.words)
+  claim every basket in batch.baskets { result.have(sale, visits, basket.place) }
 
   var books = Books {}, block = Block(sale, plan)
   books.spent.entries.reserve_exact(carts.size)
   if plan.words > 1 { books.sets.grow_to(carts.size * plan.words, 0) }
 
   for number in 0..block_count(batch) {
-    invariant books.sums.has_totals_of(sale, carts_before(carts, batch, number))
+    invariant books.sums.has_totals_of(sale, carts_before(visits, batch, number))
 
     invariant every at, basket in batch.baskets {
-      at >= number * lane_count or books.have(sale, carts, basket.place)
+      at >= number * lane_count or books.have(sale, visits, basket.place)
     }
 
-    spec cargo = cargo_of(sale, plan, carts, batch, number)
-    price_together(edit block, sale, plan, carts, batch, number)
-    books.add_block(block, plan.words, proof_only(carts), proof_only(cargo))
+    spec cargo = cargo_of(sale, plan, visits, batch, number)
+    price_together(edit block, sale, plan, visits, batch, number)
+    books.add_block(block, plan.words, proof_only(visits), proof_only(cargo))
   }
 
-  spec last = cargo_of(sale, plan, carts, batch, block_count(batch))
+  spec last = cargo_of(sale, plan, visits, batch, block_count(batch))
   books.sums.by_promotion = block.usage(plan, proof_only(last))
   books
 }
@@ -101,7 +110,7 @@ simd fn Books.add_block(
   edit self,
   block: Block,
   words: Size,
-  carts: ProofOnly<List<Cart>>,
+  carts: ProofOnly<List<Visit>>,
   cargo: ProofOnly<Cargo>,
 ) {
   proved require is_from(block, words, carts, cargo) and @are_right(cargo.sale, carts, words)
@@ -123,7 +132,7 @@ inline fn note_sets(
   edit table: [u64],
   block: Block,
   words: Size,
-  carts: ProofOnly<List<Cart>>,
+  carts: ProofOnly<List<Visit>>,
   cargo: ProofOnly<Cargo>,
 ) -> [u64; lane_count] {
   proved require is_from(block, words, carts, cargo)
@@ -190,14 +199,21 @@ inline fn add_losses(edit lost: List<Entry>, block: Block, entries: [Entry; lane
   }
 }
 
-fn Books.enter_from_till(edit self, till: Till, sale: Sale, carts: [Cart], place: u16) {
-  proved require place < carts.size and till.has_priced(sale, carts[place])
-  proved require @are_right(sale, carts, till.applied.size)
-  claim @are_right(sale, carts, till.applied.size) and @keep(sale, carts, old self)
-  claim @have(sale, carts, place)
+fn Books.enter_from_till(
+  edit self,
+  till: Till,
+  sale: Sale,
+  carts: [Cart],
+  place: u16,
+  visits: ProofOnly<List<Visit>>,
+) {
+  proved require place < visits.size and till.has_priced(sale, visits[place])
+  proved require @are_right(sale, visits, till.applied.size)
+  claim @are_right(sale, visits, till.applied.size) and @keep(sale, visits, old self)
+  claim @have(sale, visits, place)
 
   words = till.applied.size
-  prove every word, applied in till.applied { is_word_of(sale, carts[place], word, applied) } by {
+  prove every word, applied in till.applied { is_word_of(sale, visits[place], word, applied) } by {
     prove every bit in 0..word_bits {
       has_bit(applied, bit) == set_has(till.applied, word * word_bits + bit)
     }
@@ -205,11 +221,11 @@ fn Books.enter_from_till(edit self, till: Till, sale: Sale, carts: [Cart], place
 
   var key: u64 = 0
   for word, applied in till.applied {
-    invariant @sets.size == old @sets.size and keeps_words(sale, carts, words, old @sets, @sets)
+    invariant @sets.size == old @sets.size and keeps_words(sale, visits, words, old @sets, @sets)
     invariant if words == 1 {
       key == if word == 0 { 0 } else { till.applied[0] }
     } else {
-      has_words(sale, carts, @sets, words, place, word)
+      has_words(sale, visits, @sets, words, place, word)
     }
 
     key = extend_key(key, applied)

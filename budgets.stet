@@ -5,7 +5,7 @@ import ./keys { Keys }
 import ./ledger { Posting }
 import ./plan { Plan }
 import ./pricing { savings_add_up }
-import ./rules { gift, kind_of, saved_on }
+import ./rules { Visit, alone, each_alone, gift, kind_of, saved_on }
 import ./sale { Amount, Cart, Sale }
 import ./sums { Sums }
 import ./tally { Tally, adds_a_batch, batch_of, batches_before }
@@ -23,7 +23,7 @@ pub fn Account.budget(self, sale: Sale) -> Amount? {
 
 pub fn Account.usage(self, sums: Sums) -> Usage {
   claim every sale: Sale {
-    every carts: List<Cart> {
+    every carts: List<Visit> {
       if sums.are_of(sale, carts) {
         result.spent == @spent_on(sale, carts) and result.carts == @users_in(sale, carts)
       }
@@ -44,23 +44,24 @@ pub fn first_cart_over(
   tally: Tally,
   account: Account,
 ) -> Size? {
-  proved require plan.is_for(sale) and tally.is_of(sale, carts) and account.is_in(sale)
-  claim account.runs_out_at(sale, carts, result)
+  spec visits = each_alone(carts)
+  proved require plan.is_for(sale) and tally.is_of(sale, visits) and account.is_in(sale)
+  claim account.runs_out_at(sale, visits, result)
   claim terminates
 
   (budget, size) = ((try account.budget(sale)).units, tally.keys.batch_size)
   var unspent = i128(budget), batch: Size = 0
   while batch < tally.sums.size {
-    invariant 0 <= unspent == budget - account.spent_on(sale, batches_before(carts, batch, size))
+    invariant 0 <= unspent == budget - account.spent_on(sale, batches_before(visits, batch, size))
     decreases tally.sums.size - batch
 
-    proof adds_a_batch(carts, batch, size)
+    proof adds_a_batch(visits, batch, size)
     spent = account.usage(tally.sums[batch]).spent
     if spent > unspent {
       place = first_place_over(sale, plan, carts, tally, account, batch, unspent)
       prove every count in place..=place + 1 {
-        carts[..batch * size + count]
-          == batches_before(carts, batch, size) + batch_of(carts, batch, size)[..count]
+        visits[..batch * size + count]
+          == batches_before(visits, batch, size) + batch_of(visits, batch, size)[..count]
       }
 
       return batch * size + place
@@ -83,12 +84,13 @@ fn first_place_over(
   batch: Size,
   allowance: i128,
 ) -> Size {
-  spec its_carts = batch_of(carts, batch, tally.keys.batch_size)
-  proved require plan.is_for(sale) and tally.is_of(sale, carts) and account.is_in(sale)
+  spec visits = each_alone(carts)
+  spec its_carts = batch_of(visits, batch, tally.keys.batch_size)
+  proved require plan.is_for(sale) and tally.is_of(sale, visits) and account.is_in(sale)
   proved require batch < tally.sums.size and 0 <= allowance < account.spent_on(sale, its_carts)
   claim account.passes_at(sale, its_carts, allowance, result)
 
-  proof tally.has_each_cart(sale, carts, batch)
+  proof tally.has_each_cart(sale, visits, batch)
   sheet = tally.spent[batch]
   entries = sheet.in_order(carts.chunk_up_to(batch, tally.keys.batch_size).size)
   var till = Till(plan), unspent = allowance, place: Size = 0
@@ -97,7 +99,7 @@ fn first_place_over(
     decreases entries.size - place
 
     posting = sheet.read(entries[place])
-    prove carts[posting.cart] == its_carts[place]
+    prove alone(carts[posting.cart]) == its_carts[place]
     unspent -= account.find_charge(sale, plan, carts[posting.cart], posting, tally.keys, edit till)
     if unspent < 0 { return place }
     place += 1
@@ -114,24 +116,25 @@ inline fn Account.find_charge(
   keys: Keys,
   edit till: Till,
 ) -> Int {
-  proved require plan.is_for(sale) and till.fits(plan) and posting.paise == saved_on(sale, cart)
-  proved require keys.kind(posting.key, posting.cart) == kind_of(sale, cart) and @is_in(sale)
-  claim till.fits(plan) and result == @charge(sale, cart)
+  spec visit = alone(cart)
+  proved require plan.is_for(sale) and till.fits(plan) and posting.paise == saved_on(sale, visit)
+  proved require keys.kind(posting.key, posting.cart) == kind_of(sale, visit) and @is_in(sale)
+  claim till.fits(plan) and result == @charge(sale, visit)
 
   :promotion(position) = self else return posting.paise
-  proof rules.applied_are_the_givers(sale, cart, sale.promotions.size)
-  proof rules.gift_is_in_bounds(sale, cart, position)
+  proof rules.applied_are_the_givers(sale, visit, sale.promotions.size)
+  proof rules.gift_is_in_bounds(sale, visit, position)
   if not keys.has(posting.key, posting.cart, position) { return 0 }
 
   till.price(sale, plan, cart) catch _ { panic("the run priced this cart") }
-  proof savings_add_up(sale, cart, sale.promotions.size, till.savings, position)
+  proof savings_add_up(sale, visit, sale.promotions.size, till.savings, position)
   till.given_by(position)
 }
 
 // The claims above are written in terms of these definitions.
 
 // Either the budget pays for every cart, or it pays for all those before this one but not for this.
-pub spec fn Account.runs_out_at(self, sale: Sale, carts: [Cart], cart: Size?) -> Bool {
+pub spec fn Account.runs_out_at(self, sale: Sale, carts: [Visit], cart: Size?) -> Bool {
   limit = match self {
     :whole_sale => sale.budget
     :promotion(position) => sale.promotions.get(position)?.budget
@@ -145,23 +148,23 @@ pub spec fn Account.runs_out_at(self, sale: Sale, carts: [Cart], cart: Size?) ->
   }
 }
 
-spec fn Account.passes_at(self, sale: Sale, carts: [Cart], limit: Int, at: Size) -> Bool {
+spec fn Account.passes_at(self, sale: Sale, carts: [Visit], limit: Int, at: Size) -> Bool {
   at < carts.size and @spent_on(sale, carts[..at]) <= limit < @spent_on(sale, carts[..at + 1])
 }
 
 // What the account pays for one cart.
-pub spec fn Account.charge(self, sale: Sale, cart: Cart) -> Int {
+pub spec fn Account.charge(self, sale: Sale, cart: Visit) -> Int {
   match self {
     :whole_sale => saved_on(sale, cart)
     :promotion(position) => gift(sale, cart, position)
   }
 }
 
-pub spec fn Account.spent_on(self, sale: Sale, carts: [Cart]) -> Int {
+pub spec fn Account.spent_on(self, sale: Sale, carts: [Visit]) -> Int {
   carts.sum(cart => @charge(sale, cart))
 }
 
-pub spec fn Account.users_in(self, sale: Sale, carts: [Cart]) -> Int {
+pub spec fn Account.users_in(self, sale: Sale, carts: [Visit]) -> Int {
   carts.count(cart => @charge(sale, cart) > 0)
 }
 

@@ -6,7 +6,7 @@ import ./keys { Keys }
 import ./ledger { Group, Sheet, pile_count_for }
 import ./ranking { Ranking, order_of, rank }
 import ./report { Combination }
-import ./rules { kind_of }
+import ./rules { Visit, kind_of }
 import ./sale { Cart, Rupees, Sale }
 import ./tally { list_the_kinds }
 
@@ -15,22 +15,29 @@ pub fn combinations_of(
   carts: [Cart],
   take sheets: List<Sheet>,
   keys: Keys,
+  visits: ProofOnly<List<Visit>>,
 ) -> List<Combination> {
-  proved require list_the_kinds(sale, carts, sheets, keys)
-  claim are_the_combinations_in(sale, carts, result)
+  proved require visits.size == carts.size and list_the_kinds(sale, visits, sheets, keys)
+  claim are_the_combinations_in(sale, visits, result)
 
-  ranking = rank_spending(sale, carts, sheets, keys)
+  ranking = rank_spending(sale, carts, sheets, keys, visits)
   proof ranking.has_all_in_bands()
   describe_all(ranking, keys)
 }
 
-fn rank_spending(sale: Sale, carts: [Cart], take sheets: List<Sheet>, keys: Keys) -> Ranking<()> {
-  proved require list_the_kinds(sale, carts, sheets, keys)
-  claim every cart in carts { result.has_kind(keys, kind_of(sale, cart)) }
+fn rank_spending(
+  sale: Sale,
+  carts: [Cart],
+  take sheets: List<Sheet>,
+  keys: Keys,
+  visits: ProofOnly<List<Visit>>,
+) -> Ranking<()> {
+  proved require visits.size == carts.size and list_the_kinds(sale, visits, sheets, keys)
+  claim every cart in visits { result.has_kind(keys, kind_of(sale, cart)) }
 
   claim every group: Group<()> {
     if result.has(group) {
-      any cart in carts { kind_of(sale, cart) == group.kind(keys) }
+      any cart in visits { kind_of(sale, cart) == group.kind(keys) }
     }
   }
 
@@ -75,7 +82,7 @@ fn describe(groups: [Group<()>], keys: Keys, edit combinations: [Combination]) {
 }
 
 // Every cart's combination is listed, and every listed one is some cart's.
-pub spec fn are_the_combinations_in(sale: Sale, carts: [Cart], all: [Combination]) -> Bool {
+pub spec fn are_the_combinations_in(sale: Sale, carts: [Visit], all: [Combination]) -> Bool {
   (every cart in carts {
     any each in all { kind_of(sale, cart) == each.promotions }
   })

@@ -4,7 +4,9 @@ part proofs/examples
 
 import ./plan { Plan, are_offers_to }
 import ./pricing { is_receipt_of }
-import ./rules { can_price, gift, is_loss, is_offered, left_at, sells_below_cost, spend_on }
+import ./rules {
+  Visit, alone, can_price, gift, is_loss, is_offered, left_at, sells_below_cost, spend_on,
+}
 import ./sale { Cart, Line, Sale }
 import ./sets { fill_set, is_set_of, same_set_is_same_kind }
 import ./shrinking { Example, have_no_more, is_part_of, most_cuts, shows_loss }
@@ -19,7 +21,7 @@ pub type Shrinker {
   offers: List<u64>,
 
   // A cart that has the example's coupons and card.
-  shopper: ProofOnly<Cart> = proof_only(Cart { lines: [] }),
+  shopper: ProofOnly<Visit> = proof_only(Visit { lines: [] }),
 
   // The smallest lines that have lost money so far, and the ones that are being tried.
   lines: List<Line> = [],
@@ -41,18 +43,19 @@ pub fn Shrinker.shrink(
   promotions: [Size],
   cart: Cart,
 ) -> Example {
-  proved require plan.is_for(sale) and @fits(plan) and is_loss(sale, cart, promotions)
+  spec visit = alone(cart)
+  proved require plan.is_for(sale) and @fits(plan) and is_loss(sale, visit, promotions)
   claim @fits(plan) and shows_loss(sale, promotions, result) and is_part_of(result.cart, cart)
   claim terminates
 
   var small = offers_asked_for(sale, promotions, cart)
   plan.find_offers(small, edit @offers)
-  @shopper = proof_only(small)
+  @shopper = proof_only(alone(small))
   fill_set(edit @kind, promotions)
   refill(edit @lines, cart.lines)
   proof {
-    rules.applied_are_the_givers(sale, cart, sale.promotions.size)
-    loses_without_idle_offers(sale, cart, @cart_with(@lines), promotions)
+    rules.applied_are_the_givers(sale, visit, sale.promotions.size)
+    loses_without_idle_offers(sale, visit, @cart_with(@lines), promotions)
     prove @is_losing(sale, @lines)
   }
 
@@ -64,7 +67,7 @@ pub fn Shrinker.shrink(
   _ = @loses(sale, plan, small.lines)
   example = Example { cart: small, receipt: @till.receipt() }
   proof {
-    same_set_is_same_kind(sale, cart, example.cart, @kind)
+    same_set_is_same_kind(sale, visit, alone(example.cart), @kind)
     price_shows_the_loss(sale, promotions, example)
   }
 
@@ -73,8 +76,8 @@ pub fn Shrinker.shrink(
 
 // Returns a cart with no lines, and only the coupons and the card that the promotions ask for.
 fn offers_asked_for(sale: Sale, promotions: [Size], cart: Cart) -> Cart {
-  spec are_offered = every position in promotions { is_offered(sale, cart, position) }
-  claim if are_offered { keeps_offers(sale, cart, result, promotions) }
+  spec are_offered = every position in promotions { is_offered(sale, alone(cart), position) }
+  claim if are_offered { keeps_offers(sale, alone(cart), alone(result), promotions) }
 
   var kept = Cart { lines: [] }
   for position in promotions {

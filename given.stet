@@ -3,7 +3,7 @@
 import ./batch { Usage }
 import ./pages { page_size }
 import ./rows { Row, lane_count, lane_limit }
-import ./rules { gift }
+import ./rules { Visit, gift }
 import ./sale { Cart, Sale }
 
 // In each sum, the number of carts is in the high bits, and the paise are in the low ones. Lanes
@@ -92,12 +92,12 @@ pub spec fn entered_for(place: Row, amount: Row, wanted: Int, count: Int) -> Int
 }
 
 // What a promotion's sums should come to, for these carts.
-pub spec fn entries_for(sale: Sale, carts: [Cart], position: Int) -> Int {
+pub spec fn entries_for(sale: Sale, carts: [Visit], position: Int) -> Int {
   carts.sum(cart => entry_for(gift(sale, cart, position)))
 }
 
 // The paise never carry into the number of carts.
-pub proof fn both_parts_fit(sale: Sale, carts: [Cart], position: Int) {
+pub proof fn both_parts_fit(sale: Sale, carts: [Visit], position: Int) {
   require every cart in carts { 0 <= gift(sale, cart, position) <= lane_limit }
 
   spec paise = carts.sum(cart => gift(sale, cart, position))

@@ -2,7 +2,7 @@
 
 part proofs/keys
 
-import ./rules { applied_by, gift, kind_of }
+import ./rules { Visit, applied_by, gift, kind_of }
 import ./sale { Cart, Sale }
 import ./sets { is_in_set, lowest_bit, table_has, table_word, word_bits }
 

@@ -7,7 +7,7 @@ import ./plan { Plan }
 import ./pricing { Receipt }
 import ./ranking { rank }
 import ./report { Loss }
-import ./rules { can_price, is_loss, kind_of, sells_below_cost }
+import ./rules { Visit, alone, can_price, each_alone, is_loss, kind_of, sells_below_cost }
 import ./sale { Cart, Rupees, Sale }
 import ./shrinking { Example, is_part_of, shows_loss }
 import ./tally { list_the_losses }
@@ -21,7 +21,7 @@ pub fn losses_of(
   take sheets: List<Sheet>,
   keys: Keys,
 ) -> List<Loss> {
-  proved require plan.is_for(sale) and list_the_losses(sale, carts, sheets, keys)
+  proved require plan.is_for(sale) and list_the_losses(sale, each_alone(carts), sheets, keys)
   claim are_real(sale, result) and are_the_kinds_in(sale, carts, result)
 
   kinds = kinds_of_loss(sale, carts, sheets, keys)
@@ -70,10 +70,10 @@ fn kinds_of_loss(
   take sheets: List<Sheet>,
   keys: Keys,
 ) -> List<Group<Shortest>> {
-  proved require list_the_losses(sale, carts, sheets, keys)
+  proved require list_the_losses(sale, each_alone(carts), sheets, keys)
   claim every kind in result { names_a_loss(sale, carts, keys, kind) }
 
-  claim every cart in carts {
+  claim every cart in each_alone(carts) {
     if sells_below_cost(sale, cart) {
       any kind in result { kind.kind(keys) == kind_of(sale, cart) }
     }
@@ -116,20 +116,20 @@ pub spec fn are_real(sale: Sale, losses: [Loss]) -> Bool {
 // Every cart that sells below cost has its kind listed, and every listed kind has such a cart,
 // which its example is a part of.
 pub spec fn are_the_kinds_in(sale: Sale, carts: [Cart], losses: [Loss]) -> Bool {
-  (every cart in carts {
+  (every cart in each_alone(carts) {
     if sells_below_cost(sale, cart) {
       any loss in losses { kind_of(sale, cart) == loss.promotions }
     }
   })
     and every loss in losses {
       any cart in carts {
-        is_loss(sale, cart, loss.promotions) and is_part_of(loss.example.cart, cart)
+        is_loss(sale, alone(cart), loss.promotions) and is_part_of(loss.example.cart, cart)
       }
     }
 }
 
 spec fn names_a_loss(sale: Sale, carts: [Cart], keys: Keys, group: Group<Shortest>) -> Bool {
-  carts.get(group.note.cart) is some(cart)
+  each_alone(carts).get(group.note.cart) is some(cart)
     and can_price(sale, cart)
     and sells_below_cost(sale, cart)
     and kind_of(sale, cart) == group.kind(keys)

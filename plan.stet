@@ -8,7 +8,7 @@ import ./names { Names }
 import ./pages { Page, pages_of }
 import ./pricing { hundred_percent }
 import ./rows { lane_limit }
-import ./rules { are_rivals, covers_item, is_offered }
+import ./rules { Visit, alone, are_rivals, covers_item, is_offered }
 import ./sale { Amount, Cart, Promotion, Sale }
 import ./sets { add_to_set, add_to_table, set_has, table_has, table_word, word_bits }
 
@@ -82,7 +82,7 @@ fn goods_of(sale: Sale, words: Size, categories: Gate) -> List<Goods> {
 // Finds the promotions that a cart has the coupon and the card for.
 pub inline fn Plan.find_offers(self, cart: Cart, edit offers: [u64]) {
   claim every sale: Sale {
-    if @is_for(sale) and offers.size == @words { are_offers_to(sale, cart, offers) }
+    if @is_for(sale) and offers.size == @words { are_offers_to(sale, alone(cart), offers) }
   }
 
   @coupons.admit_anyone(edit offers)

@@ -5,9 +5,9 @@ must not panic
 part proofs/pricing
 
 import ./rules {
-  applied_by, can_price, covers_a_line, covers_line, delivery_at, discount_at, fee, full_cost,
-  full_price, gift, has_known_items, is_excluded, is_offered, left_at, line_price, spend_on,
-  total_of,
+  Visit, alone, applied_by, can_price, covers_a_line, covers_line, delivery_at, discount_at, fee,
+  full_cost, full_price, gift, has_known_items, is_excluded, is_offered, left_at, line_price,
+  spend_on, total_of, visit_of,
 }
 import ./sale { Amount, Cart, Promotion, Rupees, Sale }
 import ./shares { Paise, fraction_of, share_out }
@@ -54,11 +54,12 @@ pub fn Receipt.promotions(self) -> List<Size> { @savings.map(saving => saving.pr
 
 // Prices one cart.
 pub fn price(sale: Sale, cart: Cart) -> Receipt fails CartProblem {
-  claim succeeds == can_price(sale, cart)
-  claim if fails problem { problem.is_true_of(sale, cart) }
+  spec visit = alone(cart)
+  claim succeeds == can_price(sale, visit)
+  claim if fails problem { problem.is_true_of(sale, visit) }
   claim terminates
-  claim if succeeds { is_receipt_of(sale, cart, result) }
-  claim if succeeds { is_sound(sale, cart, result) }
+  claim if succeeds { is_receipt_of(sale, visit, result) }
+  claim if succeeds { is_sound(sale, visit, result) }
 
   listed = list_prices(sale, cart)
   var left = copy listed.lines, delivery = listed.delivery
@@ -71,17 +72,17 @@ pub fn price(sale: Sale, cart: Cart) -> Receipt fails CartProblem {
     invariant every saving in savings { saving.promotion < position }
     invariant keeps_exclusions(sale, savings) and keeps_caps(sale, savings)
     invariant if sale.cart_cap is some(cap) { discount <= cap.units }
-    invariant every at, amount in left { amount == left_at(sale, cart, position, at) }
-    invariant discount == discount_at(sale, cart, position)
-    invariant delivery == delivery_at(sale, cart, position)
-    invariant lists_gifts(sale, cart, position, savings) and are_earned(sale, cart, savings)
+    invariant every at, amount in left { amount == left_at(sale, visit, position, at) }
+    invariant discount == discount_at(sale, visit, position)
+    invariant delivery == delivery_at(sale, visit, position)
+    invariant lists_gifts(sale, visit, position, savings) and are_earned(sale, visit, savings)
 
-    proof if rules.off_items(sale, cart, position) == 0 {
-      rules.leaves_lines_alone(sale, cart, position)
+    proof if rules.off_items(sale, visit, position) == 0 {
+      rules.leaves_lines_alone(sale, visit, position)
     }
 
-    proof conditions_agree(sale, cart, position, savings)
-    proof unfold gift(sale, cart, position)
+    proof conditions_agree(sale, cart, [], position, savings)
+    proof unfold gift(sale, visit, position)
 
     if not promotion.is_offered_to(cart) { continue }
     if not cart.lines.any(line => promotion.covers(sale.items[line.item])) { continue }
@@ -89,7 +90,7 @@ pub fn price(sale: Sale, cart: Cart) -> Receipt fails CartProblem {
 
     covered = covered_amounts(sale, cart, promotion, left)
     spend = covered.sum()
-    proof sums_to_spend(sale, cart, position, covered, covered.size)
+    proof sums_to_spend(sale, visit, position, covered, covered.size)
     if spend < promotion.min_spend.units { continue }
 
     var amount = promotion_worth(promotion, spend, delivery)
@@ -97,7 +98,7 @@ pub fn price(sale: Sale, cart: Cart) -> Receipt fails CartProblem {
       amount = min(amount, cap.units - discount)
     }
 
-    prove amount == gift(sale, cart, position)
+    prove amount == gift(sale, visit, position)
 
     // A promotion that gives nothing hasn't applied, so it excludes no other.
     if amount == 0 { continue }
@@ -106,10 +107,10 @@ pub fn price(sale: Sale, cart: Cart) -> Receipt fails CartProblem {
       delivery -= amount
     } else {
       subtract(edit left, share_out(amount, covered))
-      prove every at, rest in left { rest == left_at(sale, cart, position + 1, at) } by {
-        rules.takes_its_share(sale, cart, position, at)
-        sums_to_spend(sale, cart, position, covered, at)
-        sums_to_spend(sale, cart, position, covered, at + 1)
+      prove every at, rest in left { rest == left_at(sale, visit, position + 1, at) } by {
+        rules.takes_its_share(sale, visit, position, at)
+        sums_to_spend(sale, visit, position, covered, at)
+        sums_to_spend(sale, visit, position, covered, at + 1)
       }
 
       discount += amount
@@ -133,17 +134,18 @@ pub fn price(sale: Sale, cart: Cart) -> Receipt fails CartProblem {
 data Listed { lines: List<Paise>, subtotal: Paise, delivery: Paise, cost: Paise }
 
 fn list_prices(sale: Sale, cart: Cart) -> Listed fails CartProblem {
-  claim succeeds == can_price(sale, cart)
-  claim if fails problem { problem.is_true_of(sale, cart) }
+  spec visit = alone(cart)
+  claim succeeds == can_price(sale, visit)
+  claim if fails problem { problem.is_true_of(sale, visit) }
   claim if succeeds { result.lines.size == cart.lines.size }
   claim if succeeds {
     every at, line in cart.lines { result.lines[at] == line_price(sale, line) }
   }
 
   claim if succeeds { result.subtotal == result.lines.sum() }
-  claim if succeeds { result.subtotal + result.delivery == full_price(sale, cart) }
+  claim if succeeds { result.subtotal + result.delivery == full_price(sale, visit) }
   claim if succeeds {
-    result.cost == full_cost(sale, cart) and result.delivery == fee(sale, cart)
+    result.cost == full_cost(sale, visit) and result.delivery == fee(sale, visit)
   }
 
   is_delivered = not cart.lines.is_empty()
@@ -164,7 +166,7 @@ fn list_prices(sale: Sale, cart: Cart) -> Listed fails CartProblem {
 
 // Returns what's left on each line that the promotion covers, and 0 for the other lines.
 fn covered_amounts(sale: Sale, cart: Cart, promotion: Promotion, left: [Paise]) -> List<Paise> {
-  proved require left.size == cart.lines.size and has_known_items(sale, cart)
+  proved require left.size == cart.lines.size and has_known_items(sale, alone(cart))
   claim result.size == left.size and result.sum() <= left.sum()
   claim every at, amount in result {
     amount == if promotion.covers(sale.items[cart.lines[at].item]) { left[at] } else { 0 }
@@ -209,7 +211,7 @@ fn differences(listed: [Paise], left: [Paise]) -> List<Amount> {
 
 // The claims above are written in terms of rules.stet, and of these definitions.
 
-pub spec fn CartProblem.is_true_of(self, sale: Sale, cart: Cart) -> Bool {
+pub spec fn CartProblem.is_true_of(self, sale: Sale, cart: Visit) -> Bool {
   match self {
     :unknown_item(item) => item >= sale.items.size and any line in cart.lines { line.item == item }
     :too_large => max(full_price(sale, cart), full_cost(sale, cart)) > Int.max_value()
@@ -217,7 +219,7 @@ pub spec fn CartProblem.is_true_of(self, sale: Sale, cart: Cart) -> Bool {
 }
 
 // Every number on the receipt is the one that the rules give.
-pub spec fn is_receipt_of(sale: Sale, cart: Cart, receipt: Receipt) -> Bool {
+pub spec fn is_receipt_of(sale: Sale, cart: Visit, receipt: Receipt) -> Bool {
   end = sale.promotions.size
   receipt.subtotal.units == full_price(sale, cart) - fee(sale, cart)
     and receipt.discount.units == discount_at(sale, cart, end)
@@ -232,7 +234,7 @@ pub spec fn is_receipt_of(sale: Sale, cart: Cart, receipt: Receipt) -> Bool {
 }
 
 // The savings are of just the promotions that applied before this turn, with what each gave.
-pub spec fn lists_gifts(sale: Sale, cart: Cart, turn: Int, savings: [Saving]) -> Bool {
+pub spec fn lists_gifts(sale: Sale, cart: Visit, turn: Int, savings: [Saving]) -> Bool {
   applied = applied_by(sale, cart, turn)
   savings.size == applied.size and every at, saving in savings {
     saving.promotion == applied[at] and saving.amount.units == gift(sale, cart, saving.promotion)
@@ -241,7 +243,7 @@ pub spec fn lists_gifts(sale: Sale, cart: Cart, turn: Int, savings: [Saving]) ->
 
 // The shop gives nothing to a shopper who lacks the coupon or the card, or who bought less than the
 // minimum spend.
-spec fn are_earned(sale: Sale, cart: Cart, savings: [Saving]) -> Bool {
+spec fn are_earned(sale: Sale, cart: Visit, savings: [Saving]) -> Bool {
   every saving in savings {
     sale.promotions.get(saving.promotion) is some(promotion)
       and is_offered(sale, cart, saving.promotion)
@@ -250,7 +252,7 @@ spec fn are_earned(sale: Sale, cart: Cart, savings: [Saving]) -> Bool {
 }
 
 // All that SPEC.md asks of a receipt, and the caps.
-pub spec fn is_sound(sale: Sale, cart: Cart, receipt: Receipt) -> Bool {
+pub spec fn is_sound(sale: Sale, cart: Visit, receipt: Receipt) -> Bool {
   adds_up(sale, cart, receipt)
     and is_never_negative(sale, cart, receipt)
     and keeps_exclusions(sale, receipt.savings)
@@ -259,7 +261,7 @@ pub spec fn is_sound(sale: Sale, cart: Cart, receipt: Receipt) -> Bool {
     and if sale.cart_cap is some(cap) { receipt.discount <= cap }
 }
 
-spec fn adds_up(sale: Sale, cart: Cart, receipt: Receipt) -> Bool {
+spec fn adds_up(sale: Sale, cart: Visit, receipt: Receipt) -> Bool {
   saved = receipt.savings.sum(saving => saving.amount.units)
   receipt.total.units == full_price(sale, cart) - saved
     and receipt.total.units
@@ -268,7 +270,7 @@ spec fn adds_up(sale: Sale, cart: Cart, receipt: Receipt) -> Bool {
     and receipt.cost.units == full_cost(sale, cart)
 }
 
-spec fn is_never_negative(sale: Sale, cart: Cart, receipt: Receipt) -> Bool {
+spec fn is_never_negative(sale: Sale, cart: Visit, receipt: Receipt) -> Bool {
   receipt.total >= 0
     and receipt.item_discounts.size == cart.lines.size
     and every at, line in cart.lines {

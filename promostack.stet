@@ -9,7 +9,7 @@ import ./losses { are_real, are_the_kinds_in }
 import ./plain_report { plain_run }
 import ./pricing { is_receipt_of, is_sound }
 import ./report { sums_fit }
-import ./rules { can_price }
+import ./rules { alone, can_price, each_alone }
 import ./sale as terms
 import ./shrinking
 import ./totals as totalling { are_totals_of, totals_of }
@@ -39,14 +39,17 @@ pub type Loss = report.Loss
 pub type Example = shrinking.Example
 pub type SumTooLarge = report.SumTooLarge
 
+// Only the claims use this.
+pub type Visit = rules.Visit
+
 // Prices one cart, and shows what each promotion gave and how the discount falls on its lines.
 pub fn price(sale: Sale, cart: Cart) -> Receipt fails CartProblem {
   claim never panics
   claim terminates
-  claim succeeds == can_price(sale, cart)
-  claim if fails problem { problem.is_true_of(sale, cart) }
+  claim succeeds == can_price(sale, alone(cart))
+  claim if fails problem { problem.is_true_of(sale, alone(cart)) }
   claim if succeeds {
-    is_receipt_of(sale, cart, result) and is_sound(sale, cart, result)
+    is_receipt_of(sale, alone(cart), result) and is_sound(sale, alone(cart), result)
   }
 
   pricing.price(sale, cart)
@@ -54,14 +57,14 @@ pub fn price(sale: Sale, cart: Cart) -> Receipt fails CartProblem {
 
 // Returns what each cart pays, or fails with the first that can't be priced.
 pub fn totals(sale: Sale, carts: [Cart]) -> List<Amount> fails BadCart {
-  claim succeeds == every cart in carts { can_price(sale, cart) }
+  claim succeeds == every cart in carts { can_price(sale, alone(cart)) }
   claim if succeeds {
     result.size == carts.size and every at, cart in carts {
       if price(sale, cart) returns receipt { result[at] == receipt.total }
     }
   }
 
-  claim if succeeds { are_totals_of(sale, carts, result) }
+  claim if succeeds { are_totals_of(sale, each_alone(carts), result) }
   claim if fails bad { bad.is_first_in(sale, carts, 0) }
 
   totals_of(sale, carts)
@@ -70,14 +73,19 @@ pub fn totals(sale: Sale, carts: [Cart]) -> List<Amount> fails BadCart {
 // Runs every cart through the sale. It reports what the promotions spent, where each budget ran
 // out, and a small example of each kind of cart that sold below cost.
 pub fn run(sale: Sale, carts: [Cart]) -> Report fails BadCart | SumTooLarge {
-  claim succeeds == ((every cart in carts { can_price(sale, cart) }) and sums_fit(sale, carts))
-  claim if succeeds { result.has_sums_of(sale, carts) }
-  claim if succeeds { are_the_combinations_in(sale, carts, result.combinations) }
+  claim succeeds
+    == ((every cart in carts { can_price(sale, alone(cart)) })
+      and sums_fit(sale, each_alone(carts)))
+  claim if succeeds { result.has_sums_of(sale, each_alone(carts)) }
+  claim if succeeds {
+    are_the_combinations_in(sale, each_alone(carts), result.combinations)
+  }
+
   claim if succeeds { are_real(sale, result.losses) }
   claim if succeeds { are_the_kinds_in(sale, carts, result.losses) }
   claim if fails BadCart(bad) { bad.is_first_in(sale, carts, 0) }
   claim if fails SumTooLarge(_) {
-    every cart in carts { can_price(sale, cart) }
+    every cart in carts { can_price(sale, alone(cart)) }
   }
 
   tested claim same as plain_run

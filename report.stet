@@ -7,7 +7,7 @@ import ./budgets { Account, first_cart_over }
 import ./combinations { are_the_combinations_in, combinations_of }
 import ./losses { are_real, are_the_kinds_in, losses_of }
 import ./plan { Plan }
-import ./rules { can_price, full_cost, saved_on, total_of }
+import ./rules { Visit, alone, can_price, each_alone, full_cost, saved_on, total_of }
 import ./sale { Amount, Cart, Rupees, Sale }
 import ./shrinking { Example }
 import ./tally { Tally, adds_a_batch, batches_before }
@@ -53,23 +53,29 @@ pub SumTooLarge is Shown {
 }
 
 pub fn run(sale: Sale, carts: [Cart]) -> Report fails BadCart | SumTooLarge {
-  claim succeeds == ((every cart in carts { can_price(sale, cart) }) and sums_fit(sale, carts))
-  claim if succeeds { result.has_sums_of(sale, carts) }
-  claim if succeeds { are_the_combinations_in(sale, carts, result.combinations) }
+  claim succeeds
+    == ((every cart in carts { can_price(sale, alone(cart)) })
+      and sums_fit(sale, each_alone(carts)))
+  claim if succeeds { result.has_sums_of(sale, each_alone(carts)) }
+  claim if succeeds {
+    are_the_combinations_in(sale, each_alone(carts), result.combinations)
+  }
+
   claim if succeeds { are_real(sale, result.losses) }
   claim if succeeds { are_the_kinds_in(sale, carts, result.losses) }
   claim if fails BadCart(bad) { bad.is_first_in(sale, carts, 0) }
   claim if fails SumTooLarge(_) {
-    every cart in carts { can_price(sale, cart) }
+    every cart in carts { can_price(sale, alone(cart)) }
   }
 
   plan = Plan(sale)
+  visits: ProofOnly<List<Visit>> = proof_only(each_alone(carts))
   var tally = Tally(sale, plan, carts)
-  (revenue, cost) = revenue_and_cost(sale, carts, tally)
+  (revenue, cost) = revenue_and_cost(sale, visits, tally)
   (overall, by_promotion) = spending_of_all(sale, plan, carts, tally)
 
-  proof tally.has_each_kind(sale, carts)
-  proof tally.has_each_loss(sale, carts)
+  proof tally.has_each_kind(sale, visits)
+  proof tally.has_each_loss(sale, visits)
 
   // The lists' sums are parts of the spending and the cost, which have been found to fit.
   //
@@ -77,14 +83,15 @@ pub fn run(sale: Sale, carts: [Cart]) -> Report fails BadCart | SumTooLarge {
   // sheets are handed over, so that they're freed before the lists need the memory.
   var spent = tally.spent.take(), lost = tally.lost.take()
   (combinations, losses) = parallel.both_complete(
-    () => combinations_of(sale, carts, spent.take(), tally.keys),
+    () => combinations_of(sale, carts, spent.take(), tally.keys, visits),
     () => losses_of(sale, plan, carts, lost.take(), tally.keys),
   )
 
   Report { revenue, cost, overall, by_promotion, combinations, losses }
 }
 
-fn revenue_and_cost(sale: Sale, carts: [Cart], tally: Tally) -> (Amount, Amount) fails SumTooLarge {
+fn revenue_and_cost(sale: Sale, carts: ProofOnly<List<Visit>>, tally: Tally) -> (Amount, Amount)
+    fails SumTooLarge {
   proved require tally.is_of(sale, carts)
   spec paid = carts.sum(cart => total_of(sale, cart))
   spec outlay = carts.sum(cart => full_cost(sale, cart))
@@ -114,12 +121,13 @@ fn spending_of_all(
   carts: [Cart],
   tally: Tally,
 ) -> (Spending, List<Spending>) fails SumTooLarge {
-  proved require plan.is_for(sale) and tally.is_of(sale, carts)
+  spec visits = each_alone(carts)
+  proved require plan.is_for(sale) and tally.is_of(sale, visits)
   claim if succeeds {
-    result.0.is_of(sale, carts, :whole_sale) and are_by_promotion(sale, carts, result.1)
+    result.0.is_of(sale, visits, :whole_sale) and are_by_promotion(sale, visits, result.1)
   }
 
-  claim if fails { Account.whole_sale.spent_on(sale, carts) > Int.max_value() }
+  claim if fails { Account.whole_sale.spent_on(sale, visits) > Int.max_value() }
 
   found = parallel.filled_by(1 + plan.rules.size, at => {
     spending(sale, plan, carts, tally, if at == 0 { :whole_sale } else { :promotion(at - 1) })
@@ -129,7 +137,7 @@ fn spending_of_all(
   var by_promotion = List<Spending>()
   for position in 0..plan.rules.size {
     invariant by_promotion.size == position
-      and every done, each in by_promotion { each.is_of(sale, carts, :promotion(done)) }
+      and every done, each in by_promotion { each.is_of(sale, visits, :promotion(done)) }
 
     by_promotion.push(
       found[position + 1] else panic("a promotion spends no more than the whole sale")
@@ -141,25 +149,26 @@ fn spending_of_all(
 
 // Returns none if the sum is too large.
 fn spending(sale: Sale, plan: Plan, carts: [Cart], tally: Tally, account: Account) -> Spending? {
-  proved require plan.is_for(sale) and tally.is_of(sale, carts) and account.is_in(sale)
+  spec visits = each_alone(carts)
+  proved require plan.is_for(sale) and tally.is_of(sale, visits) and account.is_in(sale)
   claim if result is some(found) {
-    found.is_of(sale, carts, account)
+    found.is_of(sale, visits, account)
   } else {
-    account.spent_on(sale, carts) > Int.max_value()
+    account.spent_on(sale, visits) > Int.max_value()
   }
 
   var users: Size = 0, spent: i128 = 0
   for number, sums in tally.sums {
-    spec done = batches_before(carts, number, tally.keys.batch_size)
+    spec done = batches_before(visits, number, tally.keys.batch_size)
 
     invariant users == account.users_in(sale, done) and spent == account.spent_on(sale, done)
 
-    proof adds_a_batch(carts, number, tally.keys.batch_size)
+    proof adds_a_batch(visits, number, tally.keys.batch_size)
     users += account.usage(sums).carts
     spent += account.usage(sums).spent
   }
 
-  prove batches_before(carts, tally.sums.size, tally.keys.batch_size) == carts
+  prove batches_before(visits, tally.sums.size, tally.keys.batch_size) == visits
   Spending {
     carts: users,
     spent: try amount_of(spent),
@@ -174,25 +183,25 @@ fn amount_of(paise: i128) -> Amount? {
 // The claims above are written in terms of these definitions.
 
 // The revenue, the cost and the whole sale's spending each fit in an Amount.
-pub spec fn sums_fit(sale: Sale, carts: [Cart]) -> Bool {
+pub spec fn sums_fit(sale: Sale, carts: [Visit]) -> Bool {
   carts.sum(cart => total_of(sale, cart)) <= Int.max_value()
     and carts.sum(cart => full_cost(sale, cart)) <= Int.max_value()
     and carts.sum(cart => saved_on(sale, cart)) <= Int.max_value()
 }
 
-pub spec fn Report.has_sums_of(self, sale: Sale, carts: [Cart]) -> Bool {
+pub spec fn Report.has_sums_of(self, sale: Sale, carts: [Visit]) -> Bool {
   @revenue.units == carts.sum(cart => total_of(sale, cart))
     and @cost.units == carts.sum(cart => full_cost(sale, cart))
     and @overall.is_of(sale, carts, :whole_sale)
     and are_by_promotion(sale, carts, @by_promotion)
 }
 
-spec fn are_by_promotion(sale: Sale, carts: [Cart], all: [Spending]) -> Bool {
+spec fn are_by_promotion(sale: Sale, carts: [Visit], all: [Spending]) -> Bool {
   all.size == sale.promotions.size
     and every position, each in all { each.is_of(sale, carts, :promotion(position)) }
 }
 
-spec fn Spending.is_of(self, sale: Sale, carts: [Cart], account: Account) -> Bool {
+spec fn Spending.is_of(self, sale: Sale, carts: [Visit], account: Account) -> Bool {
   @carts == account.users_in(sale, carts)
     and @spent.units == account.spent_on(sale, carts)
     and account.runs_out_at(sale, carts, @over_budget_at)

@@ -8,6 +8,23 @@ part proofs/rules
 
 import ./sale { Cart, Line, Sale }
 
+// A cart as the sale meets it, with the positions of the promotions that are off for it.
+pub spec data Visit {
+  lines: List<Line>,
+  coupons: List<Text> = [],
+  card: Text? = none,
+  off: List<Int> = [],
+}
+
+pub spec fn visit_of(cart: Cart, off: [Int]) -> Visit {
+  Visit { lines: cart.lines, coupons: cart.coupons, card: cart.card, off }
+}
+
+// A cart by itself meets no budget, so nothing is off for it.
+pub spec fn alone(cart: Cart) -> Visit { visit_of(cart, []) }
+
+pub spec fn each_alone(carts: [Cart]) -> [Visit] { carts.map(cart => alone(cart)) }
+
 pub spec fn line_price(sale: Sale, line: Line) -> Int {
   if sale.items.get(line.item) is some(item) { item.price.units * line.quantity } else { 0 }
 }
@@ -16,25 +33,25 @@ pub spec fn line_cost(sale: Sale, line: Line) -> Int {
   if sale.items.get(line.item) is some(item) { item.cost.units * line.quantity } else { 0 }
 }
 
-pub spec fn fee(sale: Sale, cart: Cart) -> Int {
+pub spec fn fee(sale: Sale, cart: Visit) -> Int {
   if cart.lines.is_empty() { 0 } else { sale.delivery_fee.units }
 }
 
 // What the shopper would pay with no promotions.
-pub spec fn full_price(sale: Sale, cart: Cart) -> Int {
+pub spec fn full_price(sale: Sale, cart: Visit) -> Int {
   fee(sale, cart) + cart.lines.sum(line => line_price(sale, line))
 }
 
-pub spec fn full_cost(sale: Sale, cart: Cart) -> Int {
+pub spec fn full_cost(sale: Sale, cart: Visit) -> Int {
   delivery = if cart.lines.is_empty() { 0 } else { sale.delivery_cost.units }
   delivery + cart.lines.sum(line => line_cost(sale, line))
 }
 
-pub spec fn has_known_items(sale: Sale, cart: Cart) -> Bool {
+pub spec fn has_known_items(sale: Sale, cart: Visit) -> Bool {
   every line in cart.lines { line.item < sale.items.size }
 }
 
-pub spec fn can_price(sale: Sale, cart: Cart) -> Bool {
+pub spec fn can_price(sale: Sale, cart: Visit) -> Bool {
   has_known_items(sale, cart)
     and full_price(sale, cart) <= Int.max_value()
     and full_cost(sale, cart) <= Int.max_value()
@@ -50,8 +67,10 @@ pub spec fn has_card(sale: Sale, card: Text?, turn: Int) -> Bool {
   promotion.cards.size == 0 or (card is some(name) and promotion.cards.has(name))
 }
 
-pub spec fn is_offered(sale: Sale, cart: Cart, turn: Int) -> Bool {
-  has_coupon(sale, cart.coupons, turn) and has_card(sale, cart.card, turn)
+pub spec fn is_offered(sale: Sale, cart: Visit, turn: Int) -> Bool {
+  has_coupon(sale, cart.coupons, turn)
+    and has_card(sale, cart.card, turn)
+    and not cart.off.has(turn)
 }
 
 pub spec fn covers_item(sale: Sale, turn: Int, item: Int) -> Bool {
@@ -60,11 +79,11 @@ pub spec fn covers_item(sale: Sale, turn: Int, item: Int) -> Bool {
   promotion.categories.size == 0 or promotion.categories.has(bought.category)
 }
 
-pub spec fn covers_line(sale: Sale, cart: Cart, turn: Int, at: Int) -> Bool {
+pub spec fn covers_line(sale: Sale, cart: Visit, turn: Int, at: Int) -> Bool {
   0 <= at < cart.lines.size and covers_item(sale, turn, cart.lines[at].item)
 }
 
-pub spec fn covers_a_line(sale: Sale, cart: Cart, turn: Int) -> Bool {
+pub spec fn covers_a_line(sale: Sale, cart: Visit, turn: Int) -> Bool {
   any at in 0..cart.lines.size { covers_line(sale, cart, turn, at) }
 }
 
@@ -75,7 +94,7 @@ pub spec fn are_rivals(sale: Sale, one: Int, other: Int) -> Bool {
 }
 
 // Whether a rival of the promotion at `position` has applied before this turn.
-pub spec fn is_excluded(sale: Sale, cart: Cart, turn: Int, position: Int) -> Bool {
+pub spec fn is_excluded(sale: Sale, cart: Visit, turn: Int, position: Int) -> Bool {
   opaque
 
   decreases (max(turn, 0), 0, 0)
@@ -86,7 +105,7 @@ pub spec fn is_excluded(sale: Sale, cart: Cart, turn: Int, position: Int) -> Boo
 }
 
 // What a promotion gives the cart, which is 0 if it doesn't apply.
-pub spec fn gift(sale: Sale, cart: Cart, turn: Int) -> Int {
+pub spec fn gift(sale: Sale, cart: Visit, turn: Int) -> Int {
   opaque
 
   decreases (max(turn, 0), 2, 0)
@@ -119,13 +138,13 @@ pub spec fn is_free_delivery(sale: Sale, turn: Int) -> Bool {
 }
 
 // The part of a gift that comes off the items.
-pub spec fn off_items(sale: Sale, cart: Cart, turn: Int) -> Int {
+pub spec fn off_items(sale: Sale, cart: Visit, turn: Int) -> Int {
   decreases (max(turn, 0), 3, 0)
 
   if is_free_delivery(sale, turn) { 0 } else { gift(sale, cart, turn) }
 }
 
-pub spec fn discount_at(sale: Sale, cart: Cart, turn: Int) -> Int {
+pub spec fn discount_at(sale: Sale, cart: Visit, turn: Int) -> Int {
   decreases (max(turn, 0), 0, 0)
 
   if turn <= 0 {
@@ -135,7 +154,7 @@ pub spec fn discount_at(sale: Sale, cart: Cart, turn: Int) -> Int {
   }
 }
 
-pub spec fn delivery_at(sale: Sale, cart: Cart, turn: Int) -> Int {
+pub spec fn delivery_at(sale: Sale, cart: Visit, turn: Int) -> Int {
   decreases (max(turn, 0), 0, 0)
 
   if turn <= 0 { return fee(sale, cart) }
@@ -144,7 +163,7 @@ pub spec fn delivery_at(sale: Sale, cart: Cart, turn: Int) -> Int {
 }
 
 // What's left to pay on one line.
-pub spec fn left_at(sale: Sale, cart: Cart, turn: Int, at: Int) -> Int {
+pub spec fn left_at(sale: Sale, cart: Visit, turn: Int, at: Int) -> Int {
   opaque
 
   decreases (max(turn, 0), 0, 0)
@@ -156,7 +175,7 @@ pub spec fn left_at(sale: Sale, cart: Cart, turn: Int, at: Int) -> Int {
 }
 
 // What's left on those of the first `count` lines that the promotion covers.
-pub spec fn spend_on(sale: Sale, cart: Cart, turn: Int, count: Int) -> Int {
+pub spec fn spend_on(sale: Sale, cart: Visit, turn: Int, count: Int) -> Int {
   decreases (max(turn, 0), 1, max(count, 0))
 
   if count <= 0 { return 0 }
@@ -166,7 +185,7 @@ pub spec fn spend_on(sale: Sale, cart: Cart, turn: Int, count: Int) -> Int {
 }
 
 // The running total of the first `count` lines' shares of a discount, which is rounded down.
-pub spec fn shared_among(sale: Sale, cart: Cart, turn: Int, count: Int) -> Int {
+pub spec fn shared_among(sale: Sale, cart: Visit, turn: Int, count: Int) -> Int {
   decreases (max(turn, 0), 4, 0)
 
   spend = spend_on(sale, cart, turn, cart.lines.size)
@@ -180,32 +199,32 @@ pub spec fn portion(amount: Int, part: Int, whole: Int) -> Int {
 }
 
 // The promotions that have applied before this turn, in order.
-pub spec fn applied_by(sale: Sale, cart: Cart, turn: Int) -> [Int] {
+pub spec fn applied_by(sale: Sale, cart: Visit, turn: Int) -> [Int] {
   if turn <= 0 { return [] }
   earlier = applied_by(sale, cart, turn - 1)
   if gift(sale, cart, turn - 1) > 0 { earlier + [turn - 1] } else { earlier }
 }
 
-pub spec fn kind_of(sale: Sale, cart: Cart) -> [Int] {
+pub spec fn kind_of(sale: Sale, cart: Visit) -> [Int] {
   applied_by(sale, cart, sale.promotions.size)
 }
 
 // What the promotions before this turn have given in all.
-pub spec fn saved_by(sale: Sale, cart: Cart, turn: Int) -> Int {
+pub spec fn saved_by(sale: Sale, cart: Visit, turn: Int) -> Int {
   discount_at(sale, cart, turn) + fee(sale, cart) - delivery_at(sale, cart, turn)
 }
 
-pub spec fn saved_on(sale: Sale, cart: Cart) -> Int { saved_by(sale, cart, sale.promotions.size) }
+pub spec fn saved_on(sale: Sale, cart: Visit) -> Int { saved_by(sale, cart, sale.promotions.size) }
 
-pub spec fn total_of(sale: Sale, cart: Cart) -> Int {
+pub spec fn total_of(sale: Sale, cart: Visit) -> Int {
   full_price(sale, cart) - saved_on(sale, cart)
 }
 
-pub spec fn sells_below_cost(sale: Sale, cart: Cart) -> Bool {
+pub spec fn sells_below_cost(sale: Sale, cart: Visit) -> Bool {
   total_of(sale, cart) < full_cost(sale, cart)
 }
 
 // Whether the cart sells below cost with just these promotions.
-pub spec fn is_loss(sale: Sale, cart: Cart, promotions: [Size]) -> Bool {
+pub spec fn is_loss(sale: Sale, cart: Visit, promotions: [Size]) -> Bool {
   can_price(sale, cart) and sells_below_cost(sale, cart) and kind_of(sale, cart) == promotions
 }

@@ -1,7 +1,7 @@
 // Sets of promotions. A set has a bit for each promotion, in as many words as the sale needs, and a
 // table of sets has them end to end.
 
-import ./rules { applied_by, gift, kind_of }
+import ./rules { Visit, applied_by, gift, kind_of }
 import ./sale { Cart, Sale }
 
 pub const word_bits = 64
@@ -100,13 +100,13 @@ pub proof fn same_members_are_equal(one: [u64], other: [u64]) {
 }
 
 // Whether this is the set of the promotions that the cart gets.
-pub spec fn is_set_of(sale: Sale, cart: Cart, set: [u64]) -> Bool {
+pub spec fn is_set_of(sale: Sale, cart: Visit, set: [u64]) -> Bool {
   sale.promotions.size <= set.size * word_bits and every position in 0..set.size * word_bits {
     set_has(set, position) == (gift(sale, cart, position) > 0)
   }
 }
 
-pub proof fn same_set_is_same_kind(sale: Sale, one: Cart, other: Cart, set: [u64]) {
+pub proof fn same_set_is_same_kind(sale: Sale, one: Visit, other: Visit, set: [u64]) {
   require is_set_of(sale, one, set), is_set_of(sale, other, set)
   claim kind_of(sale, one) == kind_of(sale, other)
 

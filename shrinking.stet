@@ -1,7 +1,7 @@
 // Shrinks a cart that sells below cost to a small one that does so with the same promotions.
 
 import ./pricing { Receipt, is_sound, price }
-import ./rules { can_price }
+import ./rules { alone, can_price }
 import ./sale { Cart, Line, Sale }
 
 // Rounding can let a vast quantity shrink by only a few units at a time, millions of times. So
@@ -13,9 +13,9 @@ pub data Example { cart: Cart, receipt: Receipt }
 // Whether the receipt is the one that `price` gives the cart, is below cost, and has exactly these
 // promotions. Where `can_price` holds, `price` returns unless it runs out of memory.
 pub spec fn shows_loss(sale: Sale, promotions: [Size], example: Example) -> Bool {
-  can_price(sale, example.cart)
+  can_price(sale, alone(example.cart))
     and (if price(sale, example.cart) returns receipt { receipt == example.receipt })
-    and is_sound(sale, example.cart, example.receipt)
+    and is_sound(sale, alone(example.cart), example.receipt)
     and example.receipt.total < example.receipt.cost
     and example.receipt.savings.map(saving => saving.promotion) == promotions
 }

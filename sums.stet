@@ -4,7 +4,7 @@ import ./batch { Usage }
 import ./block { Block, Cargo }
 import ./pricing { Saving, given_in, savings_add_up, times_in }
 import ./rows { lane_count }
-import ./rules { full_cost, saved_on, total_of }
+import ./rules { Visit, full_cost, saved_on, total_of }
 import ./sale { Cart, Sale }
 import ./till { Till }
 
@@ -43,8 +43,8 @@ pub fn Sums.add_from_till(
   edit self,
   till: Till,
   sale: ProofOnly<Sale>,
-  earlier: ProofOnly<List<Cart>>,
-  cart: ProofOnly<Cart>,
+  earlier: ProofOnly<List<Visit>>,
+  cart: ProofOnly<Visit>,
 ) {
   proved require till.has_priced(sale, cart) and @are_of(sale, earlier)
   claim @are_of(sale, earlier + [cart])
@@ -75,13 +75,13 @@ inline fn Sums.add(edit self, revenue: Int, cost: Int, usage: Usage) {
   @overall.spent += usage.spent
 }
 
-pub spec fn Sums.are_of(self, sale: Sale, carts: [Cart]) -> Bool {
+pub spec fn Sums.are_of(self, sale: Sale, carts: [Visit]) -> Bool {
   @has_totals_of(sale, carts)
     and @by_promotion.size == sale.promotions.size
     and every position, usage in @by_promotion { usage.is_of(sale, carts, position) }
 }
 
-pub spec fn Sums.has_totals_of(self, sale: Sale, carts: [Cart]) -> Bool {
+pub spec fn Sums.has_totals_of(self, sale: Sale, carts: [Visit]) -> Bool {
   @revenue == carts.sum(cart => total_of(sale, cart))
     and @cost == carts.sum(cart => full_cost(sale, cart))
     and @overall.spent == carts.sum(cart => saved_on(sale, cart))
@@ -95,7 +95,7 @@ spec fn has_added(before: [Usage], after: [Usage], savings: [Saving]) -> Bool {
   }
 }
 
-pub proof fn Sums.ignore_the_order(self, sale: Sale, shuffled: [Cart], carts: [Cart]) {
+pub proof fn Sums.ignore_the_order(self, sale: Sale, shuffled: [Visit], carts: [Visit]) {
   require @are_of(sale, shuffled), is_permutation(shuffled, carts)
   claim @are_of(sale, carts)
 }

@@ -10,7 +10,7 @@ import ./books { Books, key_gives_the_kind }
 import ./keys { Keys, SparseSets }
 import ./ledger { Entry, Sheet, pile_count_for }
 import ./plan { Plan }
-import ./rules { can_price, kind_of, saved_on, sells_below_cost }
+import ./rules { Visit, alone, can_price, each_alone, kind_of, saved_on, sells_below_cost }
 import ./sale { Cart, Sale }
 import ./sums { Sums }
 
@@ -28,8 +28,9 @@ pub data Tally {
 data Part { sums: Sums, spent: Sheet, lost: Sheet, sets: SparseSets }
 
 pub fn Tally.new(sale: Sale, plan: Plan, carts: [Cart]) -> Tally fails BadCart {
+  spec visits = each_alone(carts)
   proved require plan.is_for(sale)
-  claim if succeeds { result.is_of(sale, carts) }
+  claim if succeeds { result.is_of(sale, visits) }
 
   claim if fails bad { bad.is_first_in(sale, carts, 0) }
 
@@ -42,6 +43,7 @@ pub fn Tally.new(sale: Sale, plan: Plan, carts: [Cart]) -> Tally fails BadCart {
     is_outcome_of(
       sale,
       batch_of(carts, number, batch_size),
+      batch_of(visits, number, batch_size),
       number * batch_size,
       plan.words,
       pile_count,
@@ -51,8 +53,8 @@ pub fn Tally.new(sale: Sale, plan: Plan, carts: [Cart]) -> Tally fails BadCart {
 
   var tally = Tally { keys: Keys { words: plan.words, batch_size } }
   for number, outcome in take parts {
-    invariant tally.sums.size == number and tally.has_parts_of(sale, carts)
-    invariant every at, cart in carts { at >= number * batch_size or can_price(sale, cart) }
+    invariant tally.sums.size == number and tally.has_parts_of(sale, visits)
+    invariant every at, cart in visits { at >= number * batch_size or can_price(sale, cart) }
 
     part = match take outcome {
       :priced(priced) => priced
@@ -75,22 +77,23 @@ fn tally_batch(
   start: Size,
   pile_count: Size,
 ) -> Outcome<Part> {
+  spec visits = each_alone(carts)
   proved require plan.is_for(sale) and carts.size <= largest_batch
-  claim is_outcome_of(sale, carts, start, plan.words, pile_count, result)
+  claim is_outcome_of(sale, carts, visits, start, plan.words, pile_count, result)
 
   books = Books(sale, plan, carts, start) catch bad { return :refused(bad) }
   (spent, lost) = (Sheet(books.spent, start, pile_count), Sheet(books.lost, start, pile_count))
   sets = SparseSets(books.sets, plan.words)
   prove every entry in books.spent.entries {
-    has_its_kind(sale, carts, sets, plan.words, entry)
+    has_its_kind(sale, visits, sets, plan.words, entry)
   } by {
-    key_gives_the_kind(sale, carts, books.sets, plan.words, entry)
+    key_gives_the_kind(sale, visits, books.sets, plan.words, entry)
   }
 
   prove every entry in books.lost.entries {
-    has_its_kind(sale, carts, sets, plan.words, entry)
+    has_its_kind(sale, visits, sets, plan.words, entry)
   } by {
-    key_gives_the_kind(sale, carts, books.sets, plan.words, entry)
+    key_gives_the_kind(sale, visits, books.sets, plan.words, entry)
   }
 
   :priced(Part { sums: take books.sums, spent, lost, sets })

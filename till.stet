@@ -8,8 +8,9 @@ part proofs/till
 import ./plan { Plan, are_goods_of, are_offers_to, are_rivals_of }
 import ./pricing { CartProblem, Receipt, Saving, hundred_percent, is_receipt_of, lists_gifts }
 import ./rules {
-  can_price, covers_a_line, covers_line, delivery_at, discount_at, fee, full_cost, full_price, gift,
-  is_allowed, is_open, is_queued_right, left_at, line_price, portion, shared_among, spend_on,
+  Visit, alone, can_price, covers_a_line, covers_line, delivery_at, discount_at, fee, full_cost,
+  full_price, gift, is_allowed, is_open, is_queued_right, left_at, line_price, portion,
+  shared_among, spend_on,
 }
 import ./sale { Cart, Line, Rupees, Sale }
 import ./sets { set_has, table_has, word_bits }
@@ -41,7 +42,7 @@ pub fn Till.total(self) -> Int { @subtotal - @discount + @delivery }
 
 pub fn Till.saved(self) -> Int {
   claim every sale: Sale {
-    every cart: Cart {
+    every cart: Visit {
       if @has_priced(sale, cart) { result == rules.saved_on(sale, cart) }
     }
   } by {
@@ -59,7 +60,7 @@ pub fn Till.given_by(self, position: Size) -> Int {
 
 pub fn Till.receipt(self) -> Receipt {
   claim every sale: Sale {
-    every cart: Cart {
+    every cart: Visit {
       if @has_priced(sale, cart) { is_receipt_of(sale, cart, result) }
     }
   }
@@ -76,14 +77,15 @@ pub fn Till.receipt(self) -> Receipt {
 }
 
 pub fn Till.price(edit self, sale: Sale, plan: Plan, cart: Cart) fails CartProblem {
+  spec visit = alone(cart)
   proved require plan.is_for(sale) and @fits(plan)
-  claim @fits(plan) and succeeds == can_price(sale, cart)
-  claim if fails problem { problem.is_true_of(sale, cart) }
-  claim if succeeds { @has_priced(sale, cart) }
+  claim @fits(plan) and succeeds == can_price(sale, visit)
+  claim if fails problem { problem.is_true_of(sale, visit) }
+  claim if succeeds { @has_priced(sale, visit) }
 
   plan.find_offers(cart, edit @open)
-  @ring_up(sale, plan, cart.lines, proof_only(cart))
-  @apply_open(sale, plan, proof_only(cart))
+  @ring_up(sale, plan, cart.lines, proof_only(visit))
+  @apply_open(sale, plan, proof_only(visit))
 }
 
 // Prices a cart from its lines, and the promotions that it has the coupons and the card for.
@@ -93,7 +95,7 @@ pub fn Till.price_lines(
   plan: Plan,
   lines: [Line],
   offers: [u64],
-  cart: ProofOnly<Cart>,
+  cart: ProofOnly<Visit>,
 ) fails CartProblem {
   proved require plan.is_for(sale) and @fits(plan) and offers.size == plan.words
   proved require lines == cart.lines and are_offers_to(sale, cart, offers)
@@ -106,7 +108,7 @@ pub fn Till.price_lines(
   @apply_open(sale, plan, cart)
 }
 
-inline fn Till.ring_up(edit self, sale: Sale, plan: Plan, lines: [Line], cart: ProofOnly<Cart>)
+inline fn Till.ring_up(edit self, sale: Sale, plan: Plan, lines: [Line], cart: ProofOnly<Visit>)
     fails CartProblem {
   proved require are_goods_of(sale, plan.goods) and lines == cart.lines
   claim succeeds == can_price(sale, cart)
@@ -144,7 +146,7 @@ inline fn Till.ring_up(edit self, sale: Sale, plan: Plan, lines: [Line], cart: P
   (@subtotal, @discount, @delivery, @cost) = (total - delivery, 0, delivery, cost)
 }
 
-inline fn Till.apply_open(edit self, sale: Sale, plan: Plan, cart: ProofOnly<Cart>) {
+inline fn Till.apply_open(edit self, sale: Sale, plan: Plan, cart: ProofOnly<Visit>) {
   proved require @is_pricing(sale, plan, cart)
     and @is_at(sale, cart, 0)
     and are_offers_to(sale, cart, @open)
@@ -170,7 +172,7 @@ inline fn Till.apply_word(
   sale: Sale,
   plan: Plan,
   word: Size,
-  cart: ProofOnly<Cart>,
+  cart: ProofOnly<Visit>,
 ) -> u64 {
   spec first = word * word_bits
   proved require word < plan.words
@@ -245,7 +247,7 @@ inline fn Till.find_covering(
   sale: Sale,
   plan: Plan,
   word: Size,
-  cart: ProofOnly<Cart>,
+  cart: ProofOnly<Visit>,
 ) -> u64 {
   proved require word < plan.words and @is_pricing(sale, plan, cart)
   claim @lines.size == old @lines.size
@@ -282,7 +284,7 @@ inline fn Till.apply(
   plan: Plan,
   position: Size,
   bit: u64,
-  cart: ProofOnly<Cart>,
+  cart: ProofOnly<Visit>,
 ) -> Int {
   proved require @is_pricing(sale, plan, cart) and @is_at(sale, cart, position)
   proved require is_open(sale, cart, position, position)

@@ -9,13 +9,13 @@ import ./batch {
 import ./block { Block }
 import ./plan { Plan }
 import ./rows { lane_count }
-import ./rules { can_price, total_of }
+import ./rules { Visit, alone, can_price, each_alone, total_of }
 import ./sale { Amount, Cart, Sale }
 import ./till { Till }
 
 pub fn totals_of(sale: Sale, carts: [Cart]) -> List<Amount> fails BadCart {
-  claim succeeds == every cart in carts { can_price(sale, cart) }
-  claim if succeeds { are_totals_of(sale, carts, result) }
+  claim succeeds == every cart in carts { can_price(sale, alone(cart)) }
+  claim if succeeds { are_totals_of(sale, each_alone(carts), result) }
   claim if fails bad { bad.is_first_in(sale, carts, 0) }
 
   plan = Plan(sale)
@@ -27,7 +27,7 @@ pub fn totals_of(sale: Sale, carts: [Cart]) -> List<Amount> fails BadCart {
   var paid = List<Amount>()
   paid.reserve_exact(carts.size)
   for number, outcome in batches {
-    invariant are_totals_of(sale, carts[..min(number * size, carts.size)], paid)
+    invariant are_totals_of(sale, each_alone(carts)[..min(number * size, carts.size)], paid)
 
     match outcome {
       :priced(totals) => paid.extend(totals)
@@ -40,18 +40,19 @@ pub fn totals_of(sale: Sale, carts: [Cart]) -> List<Amount> fails BadCart {
 
 // `start` is the batch's position in the caller's list.
 fn total_batch(sale: Sale, plan: Plan, carts: [Cart], start: Size) -> Outcome<List<Amount>> {
+  spec visits = each_alone(carts)
   proved require plan.is_for(sale) and carts.size <= largest_batch
-  claim is_outcome_of(sale, carts, start, result)
+  claim is_outcome_of(sale, carts, visits, start, result)
   claim terminates
 
   batch = read_batch(sale, plan, carts)
-  proof batch.has_every_place(sale, plan, carts)
+  proof batch.has_every_place(sale, plan, visits)
   var paid = List<Amount>.filled(carts.size, 0), block = Block(sale, plan)
   for number in 0..block_count(batch) {
-    price_together(edit block, sale, plan, carts, batch, number)
+    price_together(edit block, sale, plan, proof_only(visits), batch, number)
     for lane in 0..block.size {
       invariant every at, basket in batch.baskets {
-        at >= number * lane_count + lane or is_paid(sale, carts, paid, basket.place)
+        at >= number * lane_count + lane or is_paid(sale, visits, paid, basket.place)
       }
 
       paid[block.places[lane]] = Amount.units(block.total[lane])
@@ -61,8 +62,8 @@ fn total_batch(sale: Sale, plan: Plan, carts: [Cart], start: Size) -> Outcome<Li
   var till = Till(plan)
   for at, place in batch.left_out {
     invariant till.fits(plan)
-      and every basket in batch.baskets { is_paid(sale, carts, paid, basket.place) }
-    invariant every done in 0..at { is_paid(sale, carts, paid, batch.left_out[done]) }
+      and every basket in batch.baskets { is_paid(sale, visits, paid, basket.place) }
+    invariant every done in 0..at { is_paid(sale, visits, paid, batch.left_out[done]) }
 
     price_alone(edit till, sale, plan, carts[place], start + place) catch bad {
       return :refused(bad)
@@ -77,22 +78,23 @@ fn total_batch(sale: Sale, plan: Plan, carts: [Cart], start: Size) -> Outcome<Li
 spec fn is_outcome_of(
   sale: Sale,
   carts: [Cart],
+  visits: [Visit],
   start: Int,
   outcome: Outcome<List<Amount>>,
 ) -> Bool {
   match outcome {
-    :priced(paid) => are_totals_of(sale, carts, paid)
+    :priced(paid) => are_totals_of(sale, visits, paid)
     :refused(bad) => bad.is_first_in(sale, carts, start)
   }
 }
 
-pub spec fn are_totals_of(sale: Sale, carts: [Cart], paid: [Amount]) -> Bool {
+pub spec fn are_totals_of(sale: Sale, carts: [Visit], paid: [Amount]) -> Bool {
   paid.size == carts.size and every at, cart in carts {
     can_price(sale, cart) and paid[at].units == total_of(sale, cart)
   }
 }
 
-spec fn is_paid(sale: Sale, carts: [Cart], paid: [Amount], place: Int) -> Bool {
+spec fn is_paid(sale: Sale, carts: [Visit], paid: [Amount], place: Int) -> Bool {
   0 <= place < min(carts.size, paid.size)
     and can_price(sale, carts[place])
     and paid[place].units == total_of(sale, carts[place])

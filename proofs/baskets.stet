@@ -3,7 +3,7 @@
 part of baskets
 
 // Each cart is in one basket that has its numbers, or else is left out once.
-pub spec fn Baskets.is_for(self, sale: Sale, plan: Plan, carts: [Cart]) -> Bool {
+pub spec fn Baskets.is_for(self, sale: Sale, plan: Plan, carts: [Visit]) -> Bool {
   (every place, cart in carts { lists_offers(sale, cart, @offers, plan.words, place) })
     and (every basket in @baskets {
       basket.place < carts.size and basket.is_for(sale, plan, @charges, carts[basket.place])
@@ -23,19 +23,19 @@ spec fn is_ascending(places: [u16]) -> Bool {
   }
 }
 
-pub spec fn lists_offers(sale: Sale, cart: Cart, offers: [u64], words: Int, place: Int) -> Bool {
+pub spec fn lists_offers(sale: Sale, cart: Visit, offers: [u64], words: Int, place: Int) -> Bool {
   every position in 0..words * word_bits {
     table_has(offers, words, place, position) == is_offered(sale, cart, position)
   }
 }
 
-pub spec fn fits_a_lane(sale: Sale, cart: Cart) -> Bool {
+pub spec fn fits_a_lane(sale: Sale, cart: Visit) -> Bool {
   can_price(sale, cart)
     and rules.full_price(sale, cart) <= lane_limit
     and cart.lines.size <= most_lines
 }
 
-pub spec fn Basket.is_for(self, sale: Sale, plan: Plan, charges: [Charge], cart: Cart) -> Bool {
+pub spec fn Basket.is_for(self, sale: Sale, plan: Plan, charges: [Charge], cart: Visit) -> Bool {
   fits_a_lane(sale, cart)
     and @full_price == rules.full_price(sale, cart)
     and @cost == full_cost(sale, cart)
@@ -57,7 +57,7 @@ spec fn are_charges_for(
   }
 }
 
-pub proof fn Baskets.has_every_place(self, sale: Sale, plan: Plan, carts: [Cart]) {
+pub proof fn Baskets.has_every_place(self, sale: Sale, plan: Plan, carts: [Visit]) {
   require @is_for(sale, plan, carts)
   claim every place, cart in carts {
     (can_price(sale, cart) and any basket in @baskets { basket.place == place })

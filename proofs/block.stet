@@ -3,12 +3,12 @@
 part of block
 
 // The carts that are in a block's lanes, those that it priced before them, and their sale.
-pub spec data Cargo { sale: Sale, plan: Plan, carts: List<Cart>, earlier: List<Cart> }
+pub spec data Cargo { sale: Sale, plan: Plan, carts: List<Visit>, earlier: List<Visit> }
 
 type Lane = Int where 0 <= it < lane_count
 
 // A lane that has no cart acts as an empty one.
-pub spec fn Cargo.cart(self, lane: Int) -> Cart { rules.cart_at(@carts, lane) }
+pub spec fn Cargo.cart(self, lane: Int) -> Visit { rules.cart_at(@carts, lane) }
 
 pub spec fn Cargo.is_in(self, batch: Baskets, loaded: [Basket]) -> Bool {
   @plan.is_for(@sale) and loaded.size == @carts.size and every lane, basket in loaded {

@@ -3,7 +3,7 @@
 part of books
 
 // Every entry is true of its cart.
-pub spec fn Books.are_right(self, sale: Sale, carts: [Cart], words: Int) -> Bool {
+pub spec fn Books.are_right(self, sale: Sale, carts: [Visit], words: Int) -> Bool {
   (words == 1 or @sets.size == carts.size * words)
     and (every entry in @spent.entries {
       stands_for(sale, carts, @sets, words, entry)
@@ -16,18 +16,18 @@ pub spec fn Books.are_right(self, sale: Sale, carts: [Cart], words: Int) -> Bool
 }
 
 // The cart has an entry for what it was given, and one for any loss.
-pub spec fn Books.have(self, sale: Sale, carts: [Cart], place: Int) -> Bool {
+pub spec fn Books.have(self, sale: Sale, carts: [Visit], place: Int) -> Bool {
   @spent.has(place) and if sells_below_cost(sale, cart_at(carts, place)) { @lost.has(place) }
 }
 
-spec fn Books.keep(self, sale: Sale, carts: [Cart], before: Books) -> Bool {
+spec fn Books.keep(self, sale: Sale, carts: [Visit], before: Books) -> Bool {
   every place in 0..carts.size {
     if before.have(sale, carts, place) { @have(sale, carts, place) }
   }
 }
 
 // The block has priced some of these carts.
-spec fn is_from(block: Block, words: Int, carts: [Cart], cargo: Cargo) -> Bool {
+spec fn is_from(block: Block, words: Int, carts: [Visit], cargo: Cargo) -> Bool {
   block.has_priced(cargo) and words == cargo.plan.words and every lane in 0..block.size {
     block.places[lane] < carts.size and cargo.cart(lane) == carts[block.places[lane]]
   }
@@ -56,7 +56,7 @@ spec fn has_added_losses(
     }
 }
 
-spec fn is_word_of(sale: Sale, cart: Cart, word: Int, set: u64) -> Bool {
+spec fn is_word_of(sale: Sale, cart: Visit, word: Int, set: u64) -> Bool {
   opaque
 
   every bit in 0..word_bits {
@@ -66,7 +66,7 @@ spec fn is_word_of(sale: Sale, cart: Cart, word: Int, set: u64) -> Bool {
 
 spec fn has_word(
   sale: Sale,
-  carts: [Cart],
+  carts: [Visit],
   table: [u64],
   words: Int,
   place: Int,
@@ -77,7 +77,7 @@ spec fn has_word(
 
 spec fn has_words(
   sale: Sale,
-  carts: [Cart],
+  carts: [Visit],
   table: [u64],
   words: Int,
   place: Int,
@@ -86,7 +86,7 @@ spec fn has_words(
   every word in 0..count { has_word(sale, carts, table, words, place, word) }
 }
 
-spec fn keeps_words(sale: Sale, carts: [Cart], words: Int, before: [u64], after: [u64]) -> Bool {
+spec fn keeps_words(sale: Sale, carts: [Visit], words: Int, before: [u64], after: [u64]) -> Bool {
   every place in 0..carts.size {
     every word in 0..words {
       if has_word(sale, carts, before, words, place, word) {
@@ -98,7 +98,7 @@ spec fn keeps_words(sale: Sale, carts: [Cart], words: Int, before: [u64], after:
 
 spec fn is_key_for(
   sale: Sale,
-  carts: [Cart],
+  carts: [Visit],
   table: [u64],
   words: Int,
   place: Int,
@@ -111,11 +111,17 @@ spec fn is_key_for(
   }
 }
 
-pub spec fn stands_for(sale: Sale, carts: [Cart], table: [u64], words: Int, entry: Entry) -> Bool {
+pub spec fn stands_for(sale: Sale, carts: [Visit], table: [u64], words: Int, entry: Entry) -> Bool {
   entry.place < carts.size and is_key_for(sale, carts, table, words, entry.place, entry.key)
 }
 
-pub proof fn key_gives_the_kind(sale: Sale, carts: [Cart], table: [u64], words: Int, entry: Entry) {
+pub proof fn key_gives_the_kind(
+  sale: Sale,
+  carts: [Visit],
+  table: [u64],
+  words: Int,
+  entry: Entry,
+) {
   require stands_for(sale, carts, table, words, entry), sale.promotions.size <= words * word_bits
 
   spec cart = carts[entry.place]
@@ -134,14 +140,14 @@ pub proof fn key_gives_the_kind(sale: Sale, carts: [Cart], table: [u64], words: 
 }
 
 // The carts of every block, and then the first `count` of those that were left out.
-spec fn priced_before(carts: [Cart], batch: Baskets, count: Int) -> [Cart] {
+spec fn priced_before(carts: [Visit], batch: Baskets, count: Int) -> [Visit] {
   require 0 <= count <= batch.left_out.size
 
   carts_before(carts, batch, block_count(batch))
     + batch.left_out[..count].map(place => cart_at(carts, place))
 }
 
-proof fn prices_each_cart_once(sale: Sale, plan: Plan, carts: [Cart], batch: Baskets) {
+proof fn prices_each_cart_once(sale: Sale, plan: Plan, carts: [Visit], batch: Baskets) {
   require batch.is_for(sale, plan, carts)
 
   spec priced = priced_before(carts, batch, batch.left_out.size)

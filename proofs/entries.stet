@@ -4,14 +4,14 @@ part of block
 
 type Place = Int where 0 <= it < page_size
 
-pub spec fn Block.has_given(self, sale: Sale, plan: Plan, carts: [Cart]) -> Bool {
+pub spec fn Block.has_given(self, sale: Sale, plan: Plan, carts: [Visit]) -> Bool {
   carts.size <= most_carts
     and (every cart in carts { fits_a_lane(sale, cart) })
     and @given.size == plan.pages.size
     and every number, sums in @given { are_sums_of(sale, carts, number, sums) }
 }
 
-spec fn are_sums_of(sale: Sale, carts: [Cart], number: Int, sums: Given) -> Bool {
+spec fn are_sums_of(sale: Sale, carts: [Visit], number: Int, sums: Given) -> Bool {
   every place in 0..page_size {
     sum_for(sums, place) == entries_for(sale, carts, number * page_size + place)
   }
@@ -64,7 +64,7 @@ spec fn Cargo.enters_once(
   }
 }
 
-proof fn gift_fits(sale: Sale, cart: Cart, position: Int) {
+proof fn gift_fits(sale: Sale, cart: Visit, position: Int) {
   require position >= 0, fits_a_lane(sale, cart)
   claim 0 <= gift(sale, cart, position) <= lane_limit
 
@@ -72,7 +72,7 @@ proof fn gift_fits(sale: Sale, cart: Cart, position: Int) {
   rules.stays_in_bounds(sale, cart, position + 1)
 }
 
-proof fn gifts_fit(sale: Sale, carts: [Cart], position: Int) {
+proof fn gifts_fit(sale: Sale, carts: [Visit], position: Int) {
   require position >= 0, every cart in carts { fits_a_lane(sale, cart) }
   claim every cart in carts { 0 <= gift(sale, cart, position) <= lane_limit } by {
     gift_fits(sale, cart, position)

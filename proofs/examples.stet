@@ -10,13 +10,13 @@ spec fn Shrinker.is_ready(self, sale: Sale, plan: Plan) -> Bool {
   plan.is_for(sale) and @fits(plan) and are_offers_to(sale, @shopper, @offers)
 }
 
-spec fn Shrinker.cart_with(self, lines: [Line]) -> Cart { Cart { ..@shopper, lines } }
+spec fn Shrinker.cart_with(self, lines: [Line]) -> Visit { Visit { ..@shopper, lines } }
 
 spec fn Shrinker.is_losing(self, sale: Sale, lines: [Line]) -> Bool {
   loses_with(sale, @cart_with(lines), @kind)
 }
 
-spec fn loses_with(sale: Sale, cart: Cart, kind: [u64]) -> Bool {
+spec fn loses_with(sale: Sale, cart: Visit, kind: [u64]) -> Bool {
   opaque
 
   can_price(sale, cart) and sells_below_cost(sale, cart) and is_set_of(sale, cart, kind)
@@ -32,13 +32,13 @@ spec fn Shrinker.follows(self, sale: Sale, plan: Plan, before: Shrinker) -> Bool
 spec fn units(lines: [Line]) -> Int { lines.sum(line => line.quantity) }
 
 // `kept` has only coupons and a card of the cart's, but enough of them for these promotions.
-spec fn keeps_offers(sale: Sale, cart: Cart, kept: Cart, promotions: [Size]) -> Bool {
+spec fn keeps_offers(sale: Sale, cart: Visit, kept: Visit, promotions: [Size]) -> Bool {
   (every code in kept.coupons { cart.coupons.has(code) })
     and (kept.card is none or kept.card == cart.card)
     and every position in promotions { is_offered(sale, kept, position) }
 }
 
-proof fn loses_without_idle_offers(sale: Sale, cart: Cart, kept: Cart, promotions: [Size]) {
+proof fn loses_without_idle_offers(sale: Sale, cart: Visit, kept: Visit, promotions: [Size]) {
   require is_loss(sale, cart, promotions), kept.lines == cart.lines
   require if every position in promotions { is_offered(sale, cart, position) } {
     keeps_offers(sale, cart, kept, promotions)
@@ -54,7 +54,7 @@ proof fn loses_without_idle_offers(sale: Sale, cart: Cart, kept: Cart, promotion
   goes_the_same_way(sale, cart, kept, sale.promotions.size)
 }
 
-proof fn goes_the_same_way(sale: Sale, cart: Cart, kept: Cart, turn: Int) {
+proof fn goes_the_same_way(sale: Sale, cart: Visit, kept: Visit, turn: Int) {
   require turn >= 0, kept.lines == cart.lines
   require every position in 0..turn {
     if is_offered(sale, kept, position) {
@@ -73,7 +73,7 @@ proof fn goes_the_same_way(sale: Sale, cart: Cart, kept: Cart, turn: Int) {
   }
 }
 
-spec fn are_level(sale: Sale, cart: Cart, kept: Cart, turn: Int) -> Bool {
+spec fn are_level(sale: Sale, cart: Visit, kept: Visit, turn: Int) -> Bool {
   rules.discount_at(sale, kept, turn) == rules.discount_at(sale, cart, turn)
     and rules.delivery_at(sale, kept, turn) == rules.delivery_at(sale, cart, turn)
     and (every at in 0..cart.lines.size {
@@ -82,7 +82,7 @@ spec fn are_level(sale: Sale, cart: Cart, kept: Cart, turn: Int) -> Bool {
     and every earlier in 0..turn { gift(sale, kept, earlier) == gift(sale, cart, earlier) }
 }
 
-proof fn stay_level(sale: Sale, cart: Cart, kept: Cart, turn: Int) {
+proof fn stay_level(sale: Sale, cart: Visit, kept: Visit, turn: Int) {
   require turn >= 0, kept.lines == cart.lines, are_level(sale, cart, kept, turn)
   require if is_offered(sale, kept, turn) {
     is_offered(sale, cart, turn)
@@ -103,9 +103,9 @@ proof fn stay_level(sale: Sale, cart: Cart, kept: Cart, turn: Int) {
 
 // The rules allow a cart only one receipt, so it's the one that `price` gives.
 proof fn price_shows_the_loss(sale: Sale, promotions: [Size], example: Example) {
-  require is_loss(sale, example.cart, promotions),
-    is_receipt_of(sale, example.cart, example.receipt)
+  require is_loss(sale, alone(example.cart), promotions),
+    is_receipt_of(sale, alone(example.cart), example.receipt)
   claim shows_loss(sale, promotions, example)
 
-  pricing.the_rules_are_sound(sale, example.cart, example.receipt)
+  pricing.the_rules_are_sound(sale, alone(example.cart), example.receipt)
 }

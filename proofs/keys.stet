@@ -10,13 +10,13 @@ pub spec fn members_below(table: [u64], words: Int, number: Int, end: Int) -> [I
 }
 
 // Whether one of a table's sets is of just the promotions that the cart gets.
-pub spec fn has_set_of(sale: Sale, cart: Cart, table: [u64], words: Int, number: Int) -> Bool {
+pub spec fn has_set_of(sale: Sale, cart: Visit, table: [u64], words: Int, number: Int) -> Bool {
   every position in 0..words * word_bits {
     table_has(table, words, number, position) == (gift(sale, cart, position) > 0)
   }
 }
 
-pub proof fn members_are_the_kind(sale: Sale, cart: Cart, table: [u64], words: Int, number: Int) {
+pub proof fn members_are_the_kind(sale: Sale, cart: Visit, table: [u64], words: Int, number: Int) {
   require sale.promotions.size <= words * word_bits, has_set_of(sale, cart, table, words, number)
   claim members_below(table, words, number, words * word_bits) == kind_of(sale, cart)
 

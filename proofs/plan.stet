@@ -64,7 +64,7 @@ spec fn lists_rivals(sale: Sale, words: Int, sets: [u64], position: Int) -> Bool
   }
 }
 
-pub spec fn are_offers_to(sale: Sale, cart: Cart, offers: [u64]) -> Bool {
+pub spec fn are_offers_to(sale: Sale, cart: Visit, offers: [u64]) -> Bool {
   every position in 0..offers.size * word_bits {
     set_has(offers, position) == is_offered(sale, cart, position)
   }
@@ -167,7 +167,7 @@ pub spec fn Rule.worth(self, spend: Int, delivery: Int, room: Int) -> Int {
   )
 }
 
-pub proof fn Plan.gives_the_gift(self, sale: Sale, cart: Cart, turn: Int) {
+pub proof fn Plan.gives_the_gift(self, sale: Sale, cart: Visit, turn: Int) {
   require @is_for(sale), rules.can_price(sale, cart), rules.is_open(sale, cart, turn, turn)
   claim 0 <= turn < @rules.size and @rules[turn].is_for(sale.promotions[turn])
   claim rules.gift(sale, cart, turn) == @rules[turn].worth(

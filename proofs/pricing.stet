@@ -2,22 +2,24 @@
 
 part of pricing
 
-proof fn conditions_agree(sale: Sale, cart: Cart, turn: Size, savings: [Saving]) {
-  require turn < sale.promotions.size, has_known_items(sale, cart)
-  require lists_gifts(sale, cart, turn, savings),
+proof fn conditions_agree(sale: Sale, cart: Cart, off: [Size], turn: Size, savings: [Saving]) {
+  spec visit = visit_of(cart, off)
+
+  require turn < sale.promotions.size, has_known_items(sale, visit)
+  require lists_gifts(sale, visit, turn, savings),
     every saving in savings { saving.promotion < turn }
 
   spec promotion = sale.promotions[turn]
-  claim is_offered(sale, cart, turn) == promotion.is_offered_to(cart)
-  claim covers_a_line(sale, cart, turn)
+  claim is_offered(sale, visit, turn) == (promotion.is_offered_to(cart) and not off.has(turn))
+  claim covers_a_line(sale, visit, turn)
     == cart.lines.any(line => promotion.covers(sale.items[line.item]))
-  claim is_excluded(sale, cart, turn, turn)
+  claim is_excluded(sale, visit, turn, turn)
     == savings.any(saving => promotion.excludes(sale.promotions[saving.promotion]))
 
-  rules.applied_are_the_givers(sale, cart, turn)
+  rules.applied_are_the_givers(sale, visit, turn)
 }
 
-proof fn sums_to_spend(sale: Sale, cart: Cart, turn: Int, covered: [Paise], count: Int) {
+proof fn sums_to_spend(sale: Sale, cart: Visit, turn: Int, covered: [Paise], count: Int) {
   require 0 <= count <= covered.size
   require every at, amount in covered {
     amount == if covers_line(sale, cart, turn, at) { left_at(sale, cart, turn, at) } else { 0 }
@@ -28,7 +30,7 @@ proof fn sums_to_spend(sale: Sale, cart: Cart, turn: Int, covered: [Paise], coun
   if count > 0 { sums_to_spend(sale, cart, turn, covered, count - 1) }
 }
 
-pub proof fn savings_add_up(sale: Sale, cart: Cart, turn: Int, savings: [Saving], position: Int) {
+pub proof fn savings_add_up(sale: Sale, cart: Visit, turn: Int, savings: [Saving], position: Int) {
   require turn >= 0, lists_gifts(sale, cart, turn, savings)
   decreases turn
 
@@ -52,7 +54,7 @@ pub spec fn times_in(savings: [Saving], position: Int) -> Int {
 }
 
 // So the till and the lanes, which follow the rules too, keep SPEC.md's promises.
-pub proof fn the_rules_are_sound(sale: Sale, cart: Cart, receipt: Receipt) {
+pub proof fn the_rules_are_sound(sale: Sale, cart: Visit, receipt: Receipt) {
   require is_receipt_of(sale, cart, receipt)
   claim is_sound(sale, cart, receipt)
 
@@ -70,7 +72,7 @@ pub proof fn the_rules_are_sound(sale: Sale, cart: Cart, receipt: Receipt) {
   prove keeps_exclusions(sale, savings) by { rules.rivals_stay_apart(sale, cart) }
 }
 
-proof fn discounts_add_up(sale: Sale, cart: Cart, receipt: Receipt, count: Int) {
+proof fn discounts_add_up(sale: Sale, cart: Visit, receipt: Receipt, count: Int) {
   require is_receipt_of(sale, cart, receipt), 0 <= count <= cart.lines.size
   claim receipt.item_discounts[..count].sum(each => each.units)
     == cart.lines[..count].sum(line => line_price(sale, line))

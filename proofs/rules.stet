@@ -3,13 +3,13 @@
 part of rules
 
 // What's left on the first `count` lines, covered or not.
-pub spec fn left_on(sale: Sale, cart: Cart, turn: Int, count: Int) -> Int {
+pub spec fn left_on(sale: Sale, cart: Visit, turn: Int, count: Int) -> Int {
   if count <= 0 { return 0 }
   left_on(sale, cart, turn, count - 1) + left_at(sale, cart, turn, count - 1)
 }
 
 // Nothing has gone negative or over the cart's cap, and the lines add up.
-pub spec fn is_in_bounds(sale: Sale, cart: Cart, turn: Int) -> Bool {
+pub spec fn is_in_bounds(sale: Sale, cart: Visit, turn: Int) -> Bool {
   discount = discount_at(sale, cart, turn)
   subtotal = full_price(sale, cart) - fee(sale, cart)
   (every at, line in cart.lines { 0 <= left_at(sale, cart, turn, at) <= line_price(sale, line) })
@@ -19,7 +19,7 @@ pub spec fn is_in_bounds(sale: Sale, cart: Cart, turn: Int) -> Bool {
     and if sale.cart_cap is some(cap) { discount <= cap.units }
 }
 
-pub proof fn stays_in_bounds(sale: Sale, cart: Cart, turn: Int) {
+pub proof fn stays_in_bounds(sale: Sale, cart: Visit, turn: Int) {
   require turn >= 0
   decreases turn
   claim is_in_bounds(sale, cart, turn)
@@ -30,7 +30,7 @@ pub proof fn stays_in_bounds(sale: Sale, cart: Cart, turn: Int) {
   }
 }
 
-proof fn turn_keeps_bounds(sale: Sale, cart: Cart, turn: Int) {
+proof fn turn_keeps_bounds(sale: Sale, cart: Visit, turn: Int) {
   require turn >= 0, is_in_bounds(sale, cart, turn)
   claim is_in_bounds(sale, cart, turn + 1)
 
@@ -49,7 +49,7 @@ proof fn turn_keeps_bounds(sale: Sale, cart: Cart, turn: Int) {
   }
 }
 
-pub proof fn spend_is_part(sale: Sale, cart: Cart, turn: Int, fewer: Int, count: Int) {
+pub proof fn spend_is_part(sale: Sale, cart: Visit, turn: Int, fewer: Int, count: Int) {
   require 0 <= fewer <= count <= cart.lines.size
   require every at in 0..cart.lines.size { left_at(sale, cart, turn, at) >= 0 }
   decreases count
@@ -61,7 +61,7 @@ pub proof fn spend_is_part(sale: Sale, cart: Cart, turn: Int, fewer: Int, count:
   }
 }
 
-proof fn shares_add_up(sale: Sale, cart: Cart, turn: Int, count: Int) {
+proof fn shares_add_up(sale: Sale, cart: Visit, turn: Int, count: Int) {
   require turn >= 0, 0 <= count <= cart.lines.size
   claim left_on(sale, cart, turn + 1, count)
     == left_on(sale, cart, turn, count) - shared_among(sale, cart, turn, count)
@@ -70,7 +70,7 @@ proof fn shares_add_up(sale: Sale, cart: Cart, turn: Int, count: Int) {
 }
 
 // This holds past the cart's last line too, where nothing is left.
-pub proof fn takes_its_share(sale: Sale, cart: Cart, turn: Int, at: Int) {
+pub proof fn takes_its_share(sale: Sale, cart: Visit, turn: Int, at: Int) {
   require turn >= 0, at >= 0
   claim left_at(sale, cart, turn, at) - left_at(sale, cart, turn + 1, at)
     == shared_among(sale, cart, turn, at + 1) - shared_among(sale, cart, turn, at)
@@ -81,7 +81,7 @@ pub proof fn portion_grows(less: Int, more: Int, part: Int, whole: Int) {
   claim 0 <= portion(more, part, whole) - portion(less, part, whole) <= more - less
 }
 
-pub proof fn gift_is_in_bounds(sale: Sale, cart: Cart, turn: Int) {
+pub proof fn gift_is_in_bounds(sale: Sale, cart: Visit, turn: Int) {
   require turn >= 0
   claim 0 <= off_items(sale, cart, turn) <= spend_on(sale, cart, turn, cart.lines.size)
   claim 0 <= gift(sale, cart, turn) - off_items(sale, cart, turn) <= delivery_at(sale, cart, turn)
@@ -89,7 +89,7 @@ pub proof fn gift_is_in_bounds(sale: Sale, cart: Cart, turn: Int) {
   stays_in_bounds(sale, cart, turn)
 }
 
-pub proof fn applied_are_the_givers(sale: Sale, cart: Cart, turn: Int) {
+pub proof fn applied_are_the_givers(sale: Sale, cart: Visit, turn: Int) {
   spec applied = applied_by(sale, cart, turn)
   claim every position in applied { 0 <= position < turn and gift(sale, cart, position) > 0 }
   claim every position in 0..turn { applied.has(position) == (gift(sale, cart, position) > 0) }
@@ -101,7 +101,7 @@ pub proof fn applied_are_the_givers(sale: Sale, cart: Cart, turn: Int) {
 }
 
 // Promotions that give nothing can be passed over.
-pub proof fn idle_turns(sale: Sale, cart: Cart, start: Int, end: Int) {
+pub proof fn idle_turns(sale: Sale, cart: Visit, start: Int, end: Int) {
   require 0 <= start <= end, every turn in start..end { gift(sale, cart, turn) == 0 }
   decreases end
   claim is_unchanged(sale, cart, start, end)
@@ -109,7 +109,7 @@ pub proof fn idle_turns(sale: Sale, cart: Cart, start: Int, end: Int) {
   if start < end { idle_turns(sale, cart, start, end - 1) }
 }
 
-pub proof fn leaves_lines_alone(sale: Sale, cart: Cart, turn: Int) {
+pub proof fn leaves_lines_alone(sale: Sale, cart: Visit, turn: Int) {
   require turn >= 0, off_items(sale, cart, turn) == 0
   claim every at in 0..cart.lines.size {
     left_at(sale, cart, turn + 1, at) == left_at(sale, cart, turn, at)
@@ -117,11 +117,11 @@ pub proof fn leaves_lines_alone(sale: Sale, cart: Cart, turn: Int) {
 }
 
 // Whether the cart has the promotion's coupon and card, and no rival has applied before this turn.
-pub spec fn is_allowed(sale: Sale, cart: Cart, turn: Int, position: Int) -> Bool {
+pub spec fn is_allowed(sale: Sale, cart: Visit, turn: Int, position: Int) -> Bool {
   is_offered(sale, cart, position) and not is_excluded(sale, cart, turn, position)
 }
 
-pub spec fn is_open(sale: Sale, cart: Cart, turn: Int, position: Int) -> Bool {
+pub spec fn is_open(sale: Sale, cart: Visit, turn: Int, position: Int) -> Bool {
   is_allowed(sale, cart, turn, position) and covers_a_line(sale, cart, position)
 }
 
@@ -129,7 +129,7 @@ pub spec fn is_open(sale: Sale, cart: Cart, turn: Int, position: Int) -> Bool {
 // leaves out those that are past, or that will give nothing.
 pub spec fn is_queued_right(
   sale: Sale,
-  cart: Cart,
+  cart: Visit,
   turn: Int,
   position: Int,
   is_queued: Bool,
@@ -141,13 +141,13 @@ pub spec fn is_queued_right(
   }
 }
 
-pub proof fn closed_gives_nothing(sale: Sale, cart: Cart, turn: Int, position: Int) {
+pub proof fn closed_gives_nothing(sale: Sale, cart: Visit, turn: Int, position: Int) {
   claim if position >= turn and not is_open(sale, cart, turn, position) {
     gift(sale, cart, position) == 0
   }
 }
 
-pub proof fn excludes_its_rivals(sale: Sale, cart: Cart, turn: Int) {
+pub proof fn excludes_its_rivals(sale: Sale, cart: Visit, turn: Int) {
   require turn >= 0
   claim every position: Int {
     is_excluded(sale, cart, turn + 1, position)
@@ -156,7 +156,7 @@ pub proof fn excludes_its_rivals(sale: Sale, cart: Cart, turn: Int) {
   }
 }
 
-pub spec fn is_unchanged(sale: Sale, cart: Cart, start: Int, end: Int) -> Bool {
+pub spec fn is_unchanged(sale: Sale, cart: Visit, start: Int, end: Int) -> Bool {
   discount_at(sale, cart, end) == discount_at(sale, cart, start)
     and delivery_at(sale, cart, end) == delivery_at(sale, cart, start)
     and applied_by(sale, cart, end) == applied_by(sale, cart, start)
@@ -168,13 +168,13 @@ pub spec fn is_unchanged(sale: Sale, cart: Cart, start: Int, end: Int) -> Bool {
     }
 }
 
-pub proof fn ends_with_the_sale(sale: Sale, cart: Cart, end: Int) {
+pub proof fn ends_with_the_sale(sale: Sale, cart: Visit, end: Int) {
   require end >= sale.promotions.size
   claim is_unchanged(sale, cart, sale.promotions.size, end)
 }
 
 // A line adds to the running price and cost, which never pass the whole cart's.
-pub proof fn adds_a_line(sale: Sale, cart: Cart, at: Int) {
+pub proof fn adds_a_line(sale: Sale, cart: Visit, at: Int) {
   require 0 <= at < cart.lines.size
 
   spec line = cart.lines[at]
@@ -186,7 +186,7 @@ pub proof fn adds_a_line(sale: Sale, cart: Cart, at: Int) {
     and sale.delivery_cost.units + cost + line_cost(sale, line) <= full_cost(sale, cart)
 }
 
-pub proof fn delivery_is_waived_once(sale: Sale, cart: Cart, turn: Int, later: Int) {
+pub proof fn delivery_is_waived_once(sale: Sale, cart: Visit, turn: Int, later: Int) {
   require 0 <= turn <= later, delivery_at(sale, cart, turn) == 0
   decreases later
   claim delivery_at(sale, cart, later) == 0
@@ -196,19 +196,19 @@ pub proof fn delivery_is_waived_once(sale: Sale, cart: Cart, turn: Int, later: I
 }
 
 // The cart at a position, or an empty one if there's none.
-pub spec fn cart_at(carts: [Cart], position: Int) -> Cart {
-  carts.get(position) else Cart { lines: [] }
+pub spec fn cart_at(carts: [Visit], position: Int) -> Visit {
+  carts.get(position) else Visit { lines: [] }
 }
 
 // The cart has the promotion's coupon, card and minimum spend, and gets no more than its cap.
-pub spec fn is_fair(sale: Sale, cart: Cart, turn: Int) -> Bool {
+pub spec fn is_fair(sale: Sale, cart: Visit, turn: Int) -> Bool {
   promotion = sale.promotions.get(turn) else return false
   is_offered(sale, cart, turn)
     and promotion.min_spend.units <= full_price(sale, cart) - fee(sale, cart)
     and if promotion.cap is some(cap) { gift(sale, cart, turn) <= cap.units }
 }
 
-pub proof fn gifts_are_fair(sale: Sale, cart: Cart, turn: Size) {
+pub proof fn gifts_are_fair(sale: Sale, cart: Visit, turn: Size) {
   claim gift(sale, cart, turn) == 0 or is_fair(sale, cart, turn)
 
   stays_in_bounds(sale, cart, turn)
@@ -216,7 +216,7 @@ pub proof fn gifts_are_fair(sale: Sale, cart: Cart, turn: Size) {
 }
 
 // No cart gets two promotions that share a group.
-pub proof fn rivals_stay_apart(sale: Sale, cart: Cart) {
+pub proof fn rivals_stay_apart(sale: Sale, cart: Visit) {
   claim every later in 0..sale.promotions.size {
     every earlier in 0..later {
       if gift(sale, cart, earlier) > 0 and gift(sale, cart, later) > 0 {

@@ -2,18 +2,18 @@
 
 part of tally
 
-pub spec fn batch_of(carts: [Cart], number: Int, size: Int) -> [Cart] {
+pub spec fn batch_of<T: Exact>(carts: [T], number: Int, size: Int) -> [T] {
   start = (number * size).clamp(0, carts.size)
   carts[start..(start + size).clamp(start, carts.size)]
 }
 
-pub spec fn Tally.is_of(self, sale: Sale, carts: [Cart]) -> Bool {
+pub spec fn Tally.is_of(self, sale: Sale, carts: [Visit]) -> Bool {
   @sums.size == carts.size.ceil_div(@keys.batch_size)
     and @has_parts_of(sale, carts)
     and every cart in carts { can_price(sale, cart) }
 }
 
-spec fn Tally.has_parts_of(self, sale: Sale, carts: [Cart]) -> Bool {
+spec fn Tally.has_parts_of(self, sale: Sale, carts: [Visit]) -> Bool {
   (size, pile_count) = (@keys.batch_size, pile_count_for(carts.size))
   @sums.size == @spent.size == @lost.size == @keys.sets_by_batch.size
     and every number, each in @sums {
@@ -29,25 +29,26 @@ spec fn Tally.has_parts_of(self, sale: Sale, carts: [Cart]) -> Bool {
 spec fn is_outcome_of(
   sale: Sale,
   carts: [Cart],
+  visits: [Visit],
   start: Int,
   words: Int,
   pile_count: Int,
   outcome: Outcome<Part>,
 ) -> Bool {
   match outcome {
-    :priced(part) => part.sums.are_of(sale, carts)
+    :priced(part) => part.sums.are_of(sale, visits)
       and part.spent.start == start == part.lost.start
       and part.spent.pile_count() == pile_count == part.lost.pile_count()
-      and lists_spending(sale, carts, part.sets, words, part.spent)
-      and lists_losses(sale, carts, part.sets, words, part.lost)
-      and every cart in carts { can_price(sale, cart) }
+      and lists_spending(sale, visits, part.sets, words, part.spent)
+      and lists_losses(sale, visits, part.sets, words, part.lost)
+      and every cart in visits { can_price(sale, cart) }
     :refused(bad) => bad.is_first_in(sale, carts, start)
   }
 }
 
 spec fn has_its_kind(
   sale: Sale,
-  batch: [Cart],
+  batch: [Visit],
   sets: SparseSets,
   words: Int,
   entry: Entry,
@@ -58,7 +59,7 @@ spec fn has_its_kind(
 
 spec fn lists_spending(
   sale: Sale,
-  batch: [Cart],
+  batch: [Visit],
   sets: SparseSets,
   words: Int,
   sheet: Sheet,
@@ -74,7 +75,7 @@ spec fn lists_spending(
 
 spec fn lists_losses(
   sale: Sale,
-  batch: [Cart],
+  batch: [Visit],
   sets: SparseSets,
   words: Int,
   sheet: Sheet,
@@ -89,17 +90,17 @@ spec fn lists_losses(
     }
 }
 
-pub spec fn batches_before(carts: [Cart], number: Int, size: Int) -> [Cart] {
+pub spec fn batches_before(carts: [Visit], number: Int, size: Int) -> [Visit] {
   carts[..(number * size).clamp(0, carts.size)]
 }
 
-pub proof fn adds_a_batch(carts: [Cart], number: Int, size: Int) {
+pub proof fn adds_a_batch(carts: [Visit], number: Int, size: Int) {
   require number >= 0, size > 0
   claim batches_before(carts, number + 1, size)
     == batches_before(carts, number, size) + batch_of(carts, number, size)
 }
 
-pub proof fn Tally.has_each_cart(self, sale: Sale, carts: [Cart], number: Size) {
+pub proof fn Tally.has_each_cart(self, sale: Sale, carts: [Visit], number: Size) {
   require @is_of(sale, carts), number < @sums.size
 
   spec sheet = @spent[number]
@@ -114,7 +115,7 @@ pub proof fn Tally.has_each_cart(self, sale: Sale, carts: [Cart], number: Size) 
 }
 
 // The sheets have an entry for every cart that sells below cost, and for no other.
-pub spec fn list_the_losses(sale: Sale, carts: [Cart], sheets: [Sheet], keys: Keys) -> Bool {
+pub spec fn list_the_losses(sale: Sale, carts: [Visit], sheets: [Sheet], keys: Keys) -> Bool {
   (every sheet in sheets {
     sheet.pile_count() == pile_count_for(carts.size) and every entry in sheet.all() {
       is_a_loss(sale, carts, keys, entry.key, sheet.start + entry.place)
@@ -127,14 +128,14 @@ pub spec fn list_the_losses(sale: Sale, carts: [Cart], sheets: [Sheet], keys: Ke
     }
 }
 
-spec fn is_a_loss(sale: Sale, carts: [Cart], keys: Keys, key: u64, at: Int) -> Bool {
+spec fn is_a_loss(sale: Sale, carts: [Visit], keys: Keys, key: u64, at: Int) -> Bool {
   carts.get(at) is some(cart)
     and can_price(sale, cart)
     and sells_below_cost(sale, cart)
     and kind_of(sale, cart) == keys.kind(key, at)
 }
 
-pub proof fn Tally.has_each_loss(self, sale: Sale, carts: [Cart]) {
+pub proof fn Tally.has_each_loss(self, sale: Sale, carts: [Visit]) {
   require @is_of(sale, carts)
   claim list_the_losses(sale, carts, @lost, @keys)
 
@@ -166,7 +167,7 @@ pub proof fn Tally.has_each_loss(self, sale: Sale, carts: [Cart]) {
 }
 
 // The sheets have an entry for every cart, with a key for its promotions.
-pub spec fn list_the_kinds(sale: Sale, carts: [Cart], sheets: [Sheet], keys: Keys) -> Bool {
+pub spec fn list_the_kinds(sale: Sale, carts: [Visit], sheets: [Sheet], keys: Keys) -> Bool {
   (every sheet in sheets {
     sheet.pile_count() == pile_count_for(carts.size) and every entry in sheet.all() {
       is_a_cart(sale, carts, keys, entry.key, sheet.start + entry.place)
@@ -177,11 +178,11 @@ pub spec fn list_the_kinds(sale: Sale, carts: [Cart], sheets: [Sheet], keys: Key
     }
 }
 
-spec fn is_a_cart(sale: Sale, carts: [Cart], keys: Keys, key: u64, at: Int) -> Bool {
+spec fn is_a_cart(sale: Sale, carts: [Visit], keys: Keys, key: u64, at: Int) -> Bool {
   carts.get(at) is some(cart) and kind_of(sale, cart) == keys.kind(key, at)
 }
 
-pub proof fn Tally.has_each_kind(self, sale: Sale, carts: [Cart]) {
+pub proof fn Tally.has_each_kind(self, sale: Sale, carts: [Visit]) {
   require @is_of(sale, carts)
   claim list_the_kinds(sale, carts, @spent, @keys)
 
