@@ -26,6 +26,13 @@ pub CartProblem is Shown {
   }
 }
 
+// A position that the sale's promotions don't reach.
+pub data UnknownPromotion { promotion: Size }
+
+pub UnknownPromotion is Shown {
+  fn text(self) -> Text { "the sale has no promotion {@promotion}" }
+}
+
 // What one promotion gave to a cart. The promotion is a position in the sale's promotions.
 pub data Saving { promotion: Size, amount: Amount }
 
@@ -52,9 +59,9 @@ pub fn Receipt.is_below_cost(self) -> Bool { @total < @cost }
 
 pub fn Receipt.promotions(self) -> List<Size> { @savings.map(saving => saving.promotion) }
 
-// Prices one cart.
-pub fn price(sale: Sale, cart: Cart) -> Receipt fails CartProblem {
-  spec visit = alone(cart)
+// Prices one cart, without the promotions whose positions are in `off`.
+pub fn price(sale: Sale, cart: Cart, off: [Size] = []) -> Receipt fails CartProblem {
+  spec visit = visit_of(cart, off)
   claim succeeds == can_price(sale, visit)
   claim if fails problem { problem.is_true_of(sale, visit) }
   claim terminates
@@ -81,11 +88,12 @@ pub fn price(sale: Sale, cart: Cart) -> Receipt fails CartProblem {
       rules.leaves_lines_alone(sale, visit, position)
     }
 
-    proof conditions_agree(sale, cart, [], position, savings)
+    proof conditions_agree(sale, cart, off, position, savings)
     proof unfold gift(sale, visit, position)
 
     if not promotion.is_offered_to(cart) { continue }
     if not cart.lines.any(line => promotion.covers(sale.items[line.item])) { continue }
+    if off.has(position) { continue }
     if savings.any(saving => promotion.excludes(sale.promotions[saving.promotion])) { continue }
 
     covered = covered_amounts(sale, cart, promotion, left)

@@ -9,7 +9,7 @@ import ./losses { are_real, are_the_kinds_in }
 import ./plain_report { plain_run }
 import ./pricing { is_receipt_of, is_sound }
 import ./report { sums_fit }
-import ./rules { alone, can_price, each_alone }
+import ./rules { alone, can_price, each_alone, visit_of }
 import ./sale as terms
 import ./shrinking
 import ./totals as totalling { are_totals_of, totals_of }
@@ -30,6 +30,7 @@ pub type Cart = terms.Cart
 pub type Receipt = pricing.Receipt
 pub type Saving = pricing.Saving
 pub type CartProblem = pricing.CartProblem
+pub type UnknownPromotion = pricing.UnknownPromotion
 pub type BadCart = batch.BadCart
 
 pub type Report = report.Report
@@ -53,6 +54,34 @@ pub fn price(sale: Sale, cart: Cart) -> Receipt fails CartProblem {
   }
 
   pricing.price(sale, cart)
+}
+
+// Prices one cart with some promotions off. They're positions in the sale's, in any order.
+pub fn price_without(sale: Sale, cart: Cart, off: [Size]) -> Receipt
+    fails CartProblem | UnknownPromotion {
+  spec visit = visit_of(cart, off)
+  claim never panics
+  claim terminates
+  claim succeeds
+    == (can_price(sale, visit) and every position in off { position < sale.promotions.size })
+  claim if fails CartProblem(problem) { problem.is_true_of(sale, visit) }
+  claim if fails UnknownPromotion(unknown) {
+    off.has(unknown.promotion) and unknown.promotion >= sale.promotions.size
+  }
+
+  claim if succeeds {
+    is_receipt_of(sale, visit, result) and is_sound(sale, visit, result)
+  }
+
+  claim if succeeds {
+    every saving in result.savings { not off.has(saving.promotion) }
+  }
+
+  for promotion in off {
+    if promotion >= sale.promotions.size { fail UnknownPromotion { promotion } }
+  }
+
+  pricing.price(sale, cart, off)
 }
 
 // Returns what each cart pays, or fails with the first that can't be priced.

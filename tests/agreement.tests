@@ -1,5 +1,7 @@
 // Compares the package with the model, on made-up sales.
-import promostack { Amount, Cart, Loss, Report, Sale, Spending, price, run, totals }
+import promostack {
+  Amount, Cart, Loss, Receipt, Report, Sale, Spending, price, price_without, run, totals,
+}
 import random
 
 import ./made_up { any_carts, any_sale, scales }
@@ -10,14 +12,26 @@ test "a receipt matches the model" (seed: u32) {
   for scale in scales {
     sale = any_sale(edit rng, seed % 12, scale)
     for cart in any_carts(edit rng, sale, 8) {
-      receipt = price(sale, cart)
-      expected = model.outcome(sale, cart)
-      expect (receipt.total.units, receipt.cost.units) == (expected.total, expected.cost)
-      expect receipt.item_discounts.map(amount => amount.units) == expected.item_discounts
-      expect receipt.promotions() == expected.applied()
-      expect receipt.savings.all(saving => saving.amount.units == expected.spent[saving.promotion])
+      expect_receipt(price(sale, cart), model.outcome(sale, cart))
     }
   }
+}
+
+test "a receipt with promotions off matches a sale that lacks them" (seed: u32) {
+  var rng = random.new(seed)
+  sale = any_sale(edit rng, 1 + seed % 12, scales[rng.below(4)])
+  for cart in any_carts(edit rng, sale, 8) {
+    var off = List<Size>()
+    for _ in 0..rng.below(6) { off.push(rng.below(sale.promotions.size)) }
+    expect_receipt(price_without(sale, cart, off), model.outcome_without(sale, cart, off))
+  }
+}
+
+fn expect_receipt(receipt: Receipt, expected: Outcome) {
+  expect (receipt.total.units, receipt.cost.units) == (expected.total, expected.cost)
+  expect receipt.item_discounts.map(amount => amount.units) == expected.item_discounts
+  expect receipt.promotions() == expected.applied()
+  expect receipt.savings.all(saving => saving.amount.units == expected.spent[saving.promotion])
 }
 
 // These are on both sides of the sizes at which a set of promotions needs another page or word.

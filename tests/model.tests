@@ -67,3 +67,15 @@ pub fn outcome(sale: Sale, cart: Cart) -> Outcome {
   total = prices.sum() - off.sum() + fee
   Outcome { total, cost: goods + sale.delivery_cost.units, item_discounts: off, spent }
 }
+
+// Takes some promotions out of the sale, and gives the answer by the whole sale's positions.
+pub fn outcome_without(sale: Sale, cart: Cart, off: [Size]) -> Outcome {
+  kept = positions_in(sale).filter(position => not off.has(position))
+  found =
+    outcome(Sale { ..sale, promotions: kept.map(position => sale.promotions[position]) }, cart)
+  var spent = List.filled(sale.promotions.size, 0)
+  for at, position in kept { spent[position] = found.spent[at] }
+  Outcome { ..found, spent }
+}
+
+fn positions_in(sale: Sale) -> List<Size> { List.filled_by(sale.promotions.size, at => Size(at)) }
