@@ -8,6 +8,7 @@ import ./pricing { CartProblem }
 import ./rows { lane_count }
 import ./rules { Visit, alone, can_price, cart_at, each_alone, gift }
 import ./sale { Cart, Sale }
+import ./stops { Stops }
 import ./till { Till }
 
 // A larger batch has more carts that are alike to fill a block with, but it has to stay in one
@@ -55,29 +56,50 @@ pub fn batch_size_for(carts: Size) -> Size {
   (carts / enough_batches).clamp(smallest_batch, largest_batch)
 }
 
-// Reads a batch of carts, and puts its baskets in a good order for filling blocks.
-pub fn read_batch(sale: Sale, plan: Plan, carts: [Cart]) -> Baskets {
+// Reads a batch of carts, and puts its baskets in a good order for filling blocks. `start` is its
+// position in the caller's list.
+pub fn read_batch(sale: Sale, plan: Plan, carts: [Cart], start: Size, stops: Stops) -> Baskets {
   proved require plan.is_for(sale)
-  claim result.is_for(sale, plan, each_alone(carts))
+  claim result.is_for(sale, plan, stops.visits(carts, start))
 
   var batch = Baskets(sale, plan, carts)
+  stops.withdraw(edit batch.offers, plan.words, start, carts.size)
   sorted = alike_together(batch, plan.words)
   proof permutation_map(sorted, batch.baskets, basket => Int(basket.place))
   batch.baskets = sorted
   batch
 }
 
-// Prices a cart that was left out of the lanes. `position` is its position in the caller's list.
-pub inline fn price_alone(edit till: Till, sale: Sale, plan: Plan, cart: Cart, position: Size)
-    fails BadCart {
-  proved require plan.is_for(sale) and till.fits(plan)
-  claim till.fits(plan) and succeeds == can_price(sale, alone(cart))
-  claim if succeeds { till.has_priced(sale, alone(cart)) }
+// Prices a cart that was left out of the lanes. `start` is its batch's position in the caller's
+// list.
+pub inline fn price_alone(
+  edit till: Till,
+  sale: Sale,
+  plan: Plan,
+  carts: [Cart],
+  batch: Baskets,
+  start: Size,
+  place: Size,
+  visits: ProofOnly<List<Visit>>,
+) fails BadCart {
+  proved require plan.is_for(sale) and till.fits(plan) and batch.is_for(sale, plan, visits)
+  proved require place < carts.size == visits.size and carts[place].lines == visits[place].lines
+  claim till.fits(plan) and succeeds == can_price(sale, visits[place])
+  claim if succeeds { till.has_priced(sale, visits[place]) }
   claim if fails bad {
-    bad.cart == position and bad.problem.is_true_of(sale, alone(cart))
+    bad.cart == start + place and bad.problem.is_true_of(sale, visits[place])
   }
 
-  till.price(sale, plan, cart) catch problem { fail BadCart { cart: position, problem } }
+  offers = batch.offers.chunk(place, plan.words)
+  till.price_lines(
+    sale,
+    plan,
+    carts[place].lines,
+    offers,
+    proof_only(visits[place]),
+  ) catch problem {
+    fail BadCart { cart: start + place, problem }
+  }
 }
 
 // Returns the baskets, with those that have the most lines first.

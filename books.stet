@@ -19,6 +19,7 @@ import ./rules {
 }
 import ./sale { Cart, Sale }
 import ./sets { extend_key, put_word, set_has, table_word, word_bits }
+import ./stops { Stops }
 import ./sums { Sums }
 import ./till { Till }
 
@@ -32,8 +33,9 @@ pub data Books {
 }
 
 // `start` is the batch's position in the caller's list.
-pub fn Books.new(sale: Sale, plan: Plan, carts: [Cart], start: Size) -> Books fails BadCart {
-  spec visits = each_alone(carts)
+pub fn Books.new(sale: Sale, plan: Plan, carts: [Cart], start: Size, stops: Stops) -> Books
+    fails BadCart {
+  spec visits = stops.visits(carts, start)
   proved require plan.is_for(sale) and carts.size <= largest_batch
   claim if succeeds {
     result.sums.are_of(sale, visits) and every cart in visits { can_price(sale, cart) }
@@ -46,7 +48,7 @@ pub fn Books.new(sale: Sale, plan: Plan, carts: [Cart], start: Size) -> Books fa
 
   claim if fails bad { bad.is_first_in(sale, carts, start) }
 
-  batch = read_batch(sale, plan, carts)
+  batch = read_batch(sale, plan, carts, start, stops)
   proof batch.has_every_place(sale, plan, visits)
   var books = Books.of_blocks(sale, plan, carts, batch, proof_only(visits)), till = Till(plan)
   for at, place in batch.left_out {
@@ -54,7 +56,7 @@ pub fn Books.new(sale: Sale, plan: Plan, carts: [Cart], start: Size) -> Books fa
     invariant every basket in batch.baskets { books.have(sale, visits, basket.place) }
     invariant every done in 0..at { books.have(sale, visits, batch.left_out[done]) }
 
-    price_alone(edit till, sale, plan, carts[place], start + place)
+    price_alone(edit till, sale, plan, carts, batch, start, place, proof_only(visits))
     books.sums.add_from_till(
       till,
       proof_only(sale),

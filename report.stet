@@ -10,6 +10,7 @@ import ./plan { Plan }
 import ./rules { Visit, alone, can_price, each_alone, full_cost, saved_on, total_of }
 import ./sale { Amount, Cart, Rupees, Sale }
 import ./shrinking { Example }
+import ./stops { Stops }
 import ./tally { Tally, adds_a_batch, batches_before }
 
 // What one promotion gave, or all of them together.
@@ -70,7 +71,7 @@ pub fn run(sale: Sale, carts: [Cart]) -> Report fails BadCart | SumTooLarge {
 
   plan = Plan(sale)
   visits: ProofOnly<List<Visit>> = proof_only(each_alone(carts))
-  var tally = Tally(sale, plan, carts)
+  var tally = Tally(sale, plan, carts, Stops {})
   (revenue, cost) = revenue_and_cost(sale, visits, tally)
   (overall, by_promotion) = spending_of_all(sale, plan, carts, tally)
 

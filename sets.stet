@@ -37,6 +37,34 @@ pub fn fill_set(edit set: [u64], positions: [Size]) {
   for position in positions { add_to_set(edit set, position) }
 }
 
+pub inline fn add_all(edit set: [u64], others: [u64]) {
+  claim every position in 0..set.size * word_bits {
+    set_has(set, position) == (set_has(old set, position) or set_has(others, position))
+  }
+
+  for word, edit members in set { members |= others[word] }
+}
+
+pub inline fn remove_all(edit set: [u64], others: [u64]) {
+  claim every position in 0..set.size * word_bits {
+    set_has(set, position) == (set_has(old set, position) and not set_has(others, position))
+  }
+
+  for word, edit members in set { members &= ~others[word] }
+}
+
+pub inline fn remove_from_table(edit sets: [u64], number: Size, others: [u64]) {
+  claim every set: Size {
+    every position in 0..others.size * word_bits {
+      table_has(sets, others.size, set, position)
+        == (table_has(old sets, others.size, set, position)
+          and not (set == number and set_has(others, position)))
+    }
+  }
+
+  remove_all(edit sets.chunk(number, others.size), others)
+}
+
 pub fn add_to_table(edit sets: [u64], words: Size, number: Size, position: Size) {
   claim every set: Size {
     every other in 0..words * word_bits {

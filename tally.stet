@@ -12,6 +12,7 @@ import ./ledger { Entry, Sheet, pile_count_for }
 import ./plan { Plan }
 import ./rules { Visit, alone, can_price, each_alone, kind_of, saved_on, sells_below_cost }
 import ./sale { Cart, Sale }
+import ./stops { Stops }
 import ./sums { Sums }
 
 // Each list has an item for each batch.
@@ -27,8 +28,8 @@ pub data Tally {
 // One batch's items of those lists.
 data Part { sums: Sums, spent: Sheet, lost: Sheet, sets: SparseSets }
 
-pub fn Tally.new(sale: Sale, plan: Plan, carts: [Cart]) -> Tally fails BadCart {
-  spec visits = each_alone(carts)
+pub fn Tally.new(sale: Sale, plan: Plan, carts: [Cart], stops: Stops) -> Tally fails BadCart {
+  spec visits = stops.visits(carts, 0)
   proved require plan.is_for(sale)
   claim if succeeds { result.is_of(sale, visits) }
 
@@ -36,7 +37,8 @@ pub fn Tally.new(sale: Sale, plan: Plan, carts: [Cart]) -> Tally fails BadCart {
 
   (batch_size, pile_count) = (batch_size_for(carts.size), pile_count_for(carts.size))
   parts = parallel.filled_by(carts.size.ceil_div(batch_size), number => {
-    tally_batch(sale, plan, carts.chunk_up_to(number, batch_size), number * batch_size, pile_count)
+    its_carts = carts.chunk_up_to(number, batch_size)
+    tally_batch(sale, plan, its_carts, number * batch_size, stops, pile_count)
   })
 
   prove every number, outcome in parts {
@@ -75,13 +77,14 @@ fn tally_batch(
   plan: Plan,
   carts: [Cart],
   start: Size,
+  stops: Stops,
   pile_count: Size,
 ) -> Outcome<Part> {
-  spec visits = each_alone(carts)
+  spec visits = stops.visits(carts, start)
   proved require plan.is_for(sale) and carts.size <= largest_batch
   claim is_outcome_of(sale, carts, visits, start, plan.words, pile_count, result)
 
-  books = Books(sale, plan, carts, start) catch bad { return :refused(bad) }
+  books = Books(sale, plan, carts, start, stops) catch bad { return :refused(bad) }
   (spent, lost) = (Sheet(books.spent, start, pile_count), Sheet(books.lost, start, pile_count))
   sets = SparseSets(books.sets, plan.words)
   prove every entry in books.spent.entries {

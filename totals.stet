@@ -11,6 +11,7 @@ import ./plan { Plan }
 import ./rows { lane_count }
 import ./rules { Visit, alone, can_price, each_alone, total_of }
 import ./sale { Amount, Cart, Sale }
+import ./stops { Stops }
 import ./till { Till }
 
 pub fn totals_of(sale: Sale, carts: [Cart]) -> List<Amount> fails BadCart {
@@ -18,16 +19,25 @@ pub fn totals_of(sale: Sale, carts: [Cart]) -> List<Amount> fails BadCart {
   claim if succeeds { are_totals_of(sale, each_alone(carts), result) }
   claim if fails bad { bad.is_first_in(sale, carts, 0) }
 
-  plan = Plan(sale)
+  totals_with(sale, Plan(sale), carts, Stops {})
+}
+
+fn totals_with(sale: Sale, plan: Plan, carts: [Cart], stops: Stops) -> List<Amount> fails BadCart {
+  spec visits = stops.visits(carts, 0)
+  proved require plan.is_for(sale)
+  claim succeeds == every cart in carts { can_price(sale, alone(cart)) }
+  claim if succeeds { are_totals_of(sale, visits, result) }
+  claim if fails bad { bad.is_first_in(sale, carts, 0) }
+
   size = batch_size_for(carts.size)
   batches = parallel.filled_by(carts.size.ceil_div(size), number => {
-    total_batch(sale, plan, carts.chunk_up_to(number, size), number * size)
+    total_batch(sale, plan, carts.chunk_up_to(number, size), number * size, stops)
   })
 
   var paid = List<Amount>()
   paid.reserve_exact(carts.size)
   for number, outcome in batches {
-    invariant are_totals_of(sale, each_alone(carts)[..min(number * size, carts.size)], paid)
+    invariant are_totals_of(sale, visits[..min(number * size, carts.size)], paid)
 
     match outcome {
       :priced(totals) => paid.extend(totals)
@@ -39,13 +49,19 @@ pub fn totals_of(sale: Sale, carts: [Cart]) -> List<Amount> fails BadCart {
 }
 
 // `start` is the batch's position in the caller's list.
-fn total_batch(sale: Sale, plan: Plan, carts: [Cart], start: Size) -> Outcome<List<Amount>> {
-  spec visits = each_alone(carts)
+fn total_batch(
+  sale: Sale,
+  plan: Plan,
+  carts: [Cart],
+  start: Size,
+  stops: Stops,
+) -> Outcome<List<Amount>> {
+  spec visits = stops.visits(carts, start)
   proved require plan.is_for(sale) and carts.size <= largest_batch
   claim is_outcome_of(sale, carts, visits, start, result)
   claim terminates
 
-  batch = read_batch(sale, plan, carts)
+  batch = read_batch(sale, plan, carts, start, stops)
   proof batch.has_every_place(sale, plan, visits)
   var paid = List<Amount>.filled(carts.size, 0), block = Block(sale, plan)
   for number in 0..block_count(batch) {
@@ -65,7 +81,7 @@ fn total_batch(sale: Sale, plan: Plan, carts: [Cart], start: Size) -> Outcome<Li
       and every basket in batch.baskets { is_paid(sale, visits, paid, basket.place) }
     invariant every done in 0..at { is_paid(sale, visits, paid, batch.left_out[done]) }
 
-    price_alone(edit till, sale, plan, carts[place], start + place) catch bad {
+    price_alone(edit till, sale, plan, carts, batch, start, place, proof_only(visits)) catch bad {
       return :refused(bad)
     }
 

@@ -1,0 +1,112 @@
+// Where a run's enforced budgets ran out, and so which promotions are off for each cart.
+
+import ./rules { Visit, visit_of }
+import ./sale { Cart }
+import ./sets { add_all, add_to_table, remove_from_table, set_has, table_has, word_bits }
+
+// Each is the position of a cart. If budgets aren't enforced, `by_promotion` is empty.
+pub data Stops { by_promotion: List<Size?> = [], whole_sale: Size? = none }
+
+// Returns the first cart that a promotion is off for.
+fn Stops.off_from(self, position: Size) -> Size? {
+  stop = @by_promotion[position] else return @whole_sale
+  if @whole_sale is some(end) { min(stop, end) } else { stop }
+}
+
+// Takes the promotions that are off out of the offers to `count` carts, from the one at `start`.
+pub fn Stops.withdraw(self, edit offers: [u64], words: Size, start: Size, count: Size) {
+  claim @has_withdrawn(old offers, offers, words, start, count)
+
+  if @by_promotion.is_empty() or count == 0 { return }
+
+  newly_off = @newly_off(words, start, count)
+  var off = List.filled(words, u64(0))
+  for place in 0..count {
+    invariant @has_withdrawn(old offers, offers, words, start, place)
+    invariant off.size == words and every position in 0..words * word_bits {
+      set_has(off, position) == (place > 0 and @is_off(position, start + place - 1))
+    }
+
+    add_all(edit off, newly_off.chunk(place, words))
+    remove_from_table(edit offers, place, off)
+  }
+}
+
+// Returns a set for each of those carts, of the promotions that it's the first of them to lack.
+fn Stops.newly_off(self, words: Size, start: Size, count: Size) -> List<u64> {
+  claim @lists_newly_off(result, words, start, count, @by_promotion.size)
+
+  var sets = List.filled(count * words, u64(0))
+  for position in 0..@by_promotion.size {
+    invariant @lists_newly_off(sets, words, start, count, position)
+
+    if @off_from(position) is some(cart) and cart - start < count {
+      add_to_table(edit sets, words, max(cart - start, 0), position)
+    }
+  }
+
+  sets
+}
+
+// The claims are written in terms of these definitions.
+
+pub spec fn Stops.is_off(self, position: Int, cart: Int) -> Bool {
+  0 <= position < @by_promotion.size
+    and (has_come(@by_promotion[position], cart) or has_come(@whole_sale, cart))
+}
+
+pub spec fn has_come(stop: Size?, cart: Int) -> Bool { stop is some(at) and at <= cart }
+
+pub spec fn Stops.off_at(self, cart: Int) -> [Int] {
+  opaque
+
+  claim every position: Int { result.has(position) == @is_off(position, cart) }
+
+  range_list(0, @by_promotion.size).filter(position => @is_off(position, cart))
+}
+
+// Each of these carts with what's off for it. They're counted from `start`.
+pub spec fn Stops.visits(self, carts: [Cart], start: Int) -> [Visit] {
+  opaque
+
+  claim result.size == carts.size
+  claim every at, visit in result { visit == visit_of(carts[at], @off_at(start + at)) }
+
+  range_list(0, carts.size).map(at => visit_of(carts[at], @off_at(start + at)))
+}
+
+spec fn Stops.has_withdrawn(
+  self,
+  before: [u64],
+  after: [u64],
+  words: Int,
+  start: Int,
+  count: Int,
+) -> Bool {
+  every place: Size {
+    every position in 0..words * word_bits {
+      table_has(after, words, place, position)
+        == (table_has(before, words, place, position)
+          and not (place < count and @is_off(position, start + place)))
+    }
+  }
+}
+
+// The table is right for the first `done` promotions, and has no others.
+spec fn Stops.lists_newly_off(
+  self,
+  table: [u64],
+  words: Int,
+  start: Int,
+  count: Int,
+  done: Int,
+) -> Bool {
+  every place in 0..count {
+    every position in 0..words * word_bits {
+      table_has(table, words, place, position)
+        == (position < done
+          and @is_off(position, start + place)
+          and (place == 0 or not @is_off(position, start + place - 1)))
+    }
+  }
+}
