@@ -135,16 +135,22 @@ inline fn Account.find_charge(
 
 // Either the budget pays for every cart, or it pays for all those before this one but not for this.
 pub spec fn Account.runs_out_at(self, sale: Sale, carts: [Visit], cart: Size?) -> Bool {
-  limit = match self {
-    :whole_sale => sale.budget
-    :promotion(position) => sale.promotions.get(position)?.budget
-  }
-
-  budget = limit else return cart is none
+  budget = @limit(sale) else return cart is none
   if cart is some(at) {
     @passes_at(sale, carts, budget.units, at)
   } else {
     @spent_on(sale, carts) <= budget.units
+  }
+}
+
+pub spec fn Account.pays_for(self, sale: Sale, carts: [Visit]) -> Bool {
+  if @limit(sale) is some(budget) { @spent_on(sale, carts) <= budget.units }
+}
+
+pub spec fn Account.limit(self, sale: Sale) -> Amount? {
+  match self {
+    :whole_sale => sale.budget
+    :promotion(position) => sale.promotions.get(position)?.budget
   }
 }
 

@@ -5,6 +5,7 @@ pub module
 
 import ./batch
 import ./combinations { are_the_combinations_in }
+import ./enforcement { are_the_stops }
 import ./losses { are_real, are_the_kinds_in }
 import ./plain_report { plain_run }
 import ./pricing { is_receipt_of, is_sound }
@@ -12,6 +13,7 @@ import ./report { sums_fit }
 import ./rules { alone, can_price, each_alone, visit_of }
 import ./sale as terms
 import ./shrinking
+import ./stops
 import ./totals as totalling { are_totals_of, totals_of }
 
 pub type Rate = terms.Rate
@@ -40,10 +42,12 @@ pub type Loss = report.Loss
 pub type Example = shrinking.Example
 pub type SumTooLarge = report.SumTooLarge
 
-// Only the claims use this.
+// Only the claims use these.
+pub type Stops = stops.Stops
 pub type Visit = rules.Visit
 
 // Prices one cart, and shows what each promotion gave and how the discount falls on its lines.
+// It never looks at budgets.
 pub fn price(sale: Sale, cart: Cart) -> Receipt fails CartProblem {
   claim never panics
   claim terminates
@@ -88,12 +92,17 @@ pub fn price_without(sale: Sale, cart: Cart, off: [Size]) -> Receipt
 pub fn totals(sale: Sale, carts: [Cart]) -> List<Amount> fails BadCart {
   claim succeeds == every cart in carts { can_price(sale, alone(cart)) }
   claim if succeeds {
+    any found: Stops {
+      are_the_stops(sale, carts, found) and are_totals_of(sale, found.visits(carts, 0), result)
+    }
+  }
+
+  claim if succeeds and not sale.enforces_budgets {
     result.size == carts.size and every at, cart in carts {
       if price(sale, cart) returns receipt { result[at] == receipt.total }
     }
   }
 
-  claim if succeeds { are_totals_of(sale, each_alone(carts), result) }
   claim if fails bad { bad.is_first_in(sale, carts, 0) }
 
   totals_of(sale, carts)

@@ -54,6 +54,9 @@ pub data Sale {
 
   // What all the promotions together may spend over all the carts.
   budget: Amount? = none,
+
+  // Whether a budget that runs out switches its promotions off. If not, it's only reported.
+  enforces_budgets: Bool = false,
 }
 
 // The item is a position in the sale's items.

@@ -7,6 +7,7 @@ import ./batch {
   read_batch,
 }
 import ./block { Block }
+import ./enforcement { are_the_stops, find_stops }
 import ./plan { Plan }
 import ./rows { lane_count }
 import ./rules { Visit, alone, can_price, each_alone, total_of }
@@ -16,10 +17,16 @@ import ./till { Till }
 
 pub fn totals_of(sale: Sale, carts: [Cart]) -> List<Amount> fails BadCart {
   claim succeeds == every cart in carts { can_price(sale, alone(cart)) }
-  claim if succeeds { are_totals_of(sale, each_alone(carts), result) }
+  claim if succeeds {
+    any stops: Stops {
+      are_the_stops(sale, carts, stops) and are_totals_of(sale, stops.visits(carts, 0), result)
+    }
+  }
+
   claim if fails bad { bad.is_first_in(sale, carts, 0) }
 
-  totals_with(sale, Plan(sale), carts, Stops {})
+  plan = Plan(sale)
+  totals_with(sale, plan, carts, find_stops(sale, plan, carts))
 }
 
 fn totals_with(sale: Sale, plan: Plan, carts: [Cart], stops: Stops) -> List<Amount> fails BadCart {

@@ -51,6 +51,13 @@ test "the lanes' totals match the model" (seed: u32) {
     == carts.map(cart => model.outcome(sale, cart).total)
 }
 
+test "the totals match the model when budgets are enforced" (seed: u32) {
+  (sale, carts) = any_sample(seed)
+  enforced = Sale { ..sale, enforces_budgets: true }
+  expect totals(enforced, carts).map(total => total.units)
+    == model.day(enforced, carts).outcomes.map(outcome => outcome.total)
+}
+
 test "a report matches the model" (seed: u32) {
   (sale, carts) = any_sample(seed)
   expect_model_report(sale, carts)

@@ -1,5 +1,5 @@
 // A slow model of a sale, written from README.md's words. It calls none of the package's code.
-import ../sale { Cart, Sale }
+import ../sale { Amount, Cart, Sale }
 
 // Amounts are in paise. `spent` has one for every promotion, which is 0 if it didn't apply.
 pub data Outcome { total: Int, cost: Int, item_discounts: List<Int>, spent: List<Int> }
@@ -79,3 +79,42 @@ pub fn outcome_without(sale: Sale, cart: Cart, off: [Size]) -> Outcome {
 }
 
 fn positions_in(sale: Sale) -> List<Size> { List.filled_by(sale.promotions.size, at => Size(at)) }
+
+// What each cart got and what was off for it, and the cart at which each budget stopped.
+pub data Day {
+  outcomes: List<Outcome> = [],
+  off: List<List<Size>> = [],
+  stopped_at: List<Size?>,
+  ended_at: Size? = none,
+}
+
+pub fn day(sale: Sale, carts: [Cart]) -> Day {
+  all = positions_in(sale)
+  var found = Day { stopped_at: List<Size?>.filled(all.size, none) }
+  var spent = List.filled(all.size, 0), off = List<Size>()
+  for at, cart in carts {
+    var got = outcome_without(sale, cart, off)
+    for position, promotion in sale.promotions {
+      if is_too_much(sale, spent[position] + got.spent[position], promotion.budget) {
+        found.stopped_at[position] = at
+        off.push(position)
+        got = outcome_without(sale, cart, off)
+      }
+    }
+
+    if is_too_much(sale, spent.sum() + got.spent.sum(), sale.budget) {
+      (found.ended_at, off) = (at, all)
+      got = outcome_without(sale, cart, off)
+    }
+
+    for position, amount in got.spent { spent[position] += amount }
+    found.outcomes.push(got)
+    found.off.push(off.sorted())
+  }
+
+  found
+}
+
+fn is_too_much(sale: Sale, paise: Int, budget: Amount?) -> Bool {
+  sale.enforces_budgets and budget is some(limit) and paise > limit.units
+}
