@@ -5,10 +5,10 @@ part proofs/examples
 import ./plan { Plan, are_offers_to }
 import ./pricing { is_receipt_of }
 import ./rules {
-  Visit, alone, can_price, gift, is_loss, is_offered, left_at, sells_below_cost, spend_on,
+  Visit, alone, can_price, gift, is_loss, is_offered, left_at, sells_below_cost, spend_on, visit_of,
 }
 import ./sale { Cart, Line, Sale }
-import ./sets { fill_set, is_set_of, same_set_is_same_kind }
+import ./sets { fill_set, is_set_of, remove_all, same_set_is_same_kind }
 import ./shrinking { Example, have_no_more, is_part_of, most_cuts, shows_loss }
 import ./till { Till }
 
@@ -20,7 +20,10 @@ pub type Shrinker {
   kind: List<u64>,
   offers: List<u64>,
 
-  // A cart that has the example's coupons and card.
+  // The promotions that are off for it, which are left out of its offers.
+  off: List<u64>,
+
+  // A cart that has the example's coupons and card, and the same promotions off.
   shopper: ProofOnly<Visit> = proof_only(Visit { lines: [] }),
 
   // The smallest lines that have lost money so far, and the ones that are being tried.
@@ -32,25 +35,30 @@ pub fn Shrinker.new(plan: Plan) -> Shrinker {
   claim result.fits(plan)
 
   nothing = List.filled(plan.words, u64(0))
-  Shrinker { till: Till(plan), kind: nothing, offers: nothing }
+  Shrinker { till: Till(plan), kind: nothing, offers: nothing, off: nothing }
 }
 
-// The cart has to sell below cost with exactly these promotions.
+// The cart has to sell below cost with exactly these promotions, when those in `off` are off.
 pub fn Shrinker.shrink(
   edit self,
   sale: Sale,
   plan: Plan,
   promotions: [Size],
   cart: Cart,
+  from_cart: Size,
+  off: [Size],
 ) -> Example {
-  spec visit = alone(cart)
+  spec visit = visit_of(cart, off)
   proved require plan.is_for(sale) and @fits(plan) and is_loss(sale, visit, promotions)
   claim @fits(plan) and shows_loss(sale, promotions, result) and is_part_of(result.cart, cart)
+  claim result.from_cart == from_cart and result.off == off
   claim terminates
 
   var small = offers_asked_for(sale, promotions, cart)
   plan.find_offers(small, edit @offers)
-  @shopper = proof_only(alone(small))
+  fill_set(edit @off, off)
+  remove_all(edit @offers, @off)
+  @shopper = proof_only(visit_of(small, off))
   fill_set(edit @kind, promotions)
   refill(edit @lines, cart.lines)
   proof {
@@ -65,9 +73,9 @@ pub fn Shrinker.shrink(
   // The last lines that the till priced may have been turned down, so these are priced again.
   small.lines = @lines
   _ = @loses(sale, plan, small.lines)
-  example = Example { cart: small, receipt: @till.receipt() }
+  example = Example { cart: small, receipt: @till.receipt(), from_cart, off }
   proof {
-    same_set_is_same_kind(sale, visit, alone(example.cart), @kind)
+    same_set_is_same_kind(sale, visit, visit_of(example.cart, example.off), @kind)
     price_shows_the_loss(sale, promotions, example)
   }
 

@@ -1,5 +1,6 @@
 import random
 
+import ./pricing { price }
 import ./shrinking
 import ./tests/made_up { any_carts, any_sale, scales }
 
@@ -9,15 +10,16 @@ test "it finds the plain shrinker's example, for long carts too" (seed: u32) {
   for edit item in sale.items { item.cost = max(item.cost, item.price) }
 
   plan = Plan(sale)
-  var shrinker = Shrinker(plan), till = Till(plan)
-  for _ in 0..4 {
+  var shrinker = Shrinker(plan)
+  for at in 0..4 {
     parts = any_carts(edit rng, sale, 1 + rng.below(4))
     cart = Cart { ..parts[0], lines: parts.flat_map(part => part.lines) }
-    till.price(sale, plan, cart)
-    if till.receipt().is_below_cost() {
-      promotions = till.receipt().promotions()
-      expect shrinker.shrink(sale, plan, promotions, cart)
-        == shrinking.shrink(sale, promotions, cart)
+    for off in [[], price(sale, cart).promotions().filter(position => position % 2 == 0)] {
+      receipt = price(sale, cart, off)
+      if receipt.is_below_cost() {
+        expect shrinker.shrink(sale, plan, receipt.promotions(), cart, at, off)
+          == shrinking.shrink(sale, receipt.promotions(), cart, at, off)
+      }
     }
   }
 }

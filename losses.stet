@@ -7,9 +7,10 @@ import ./plan { Plan }
 import ./pricing { Receipt }
 import ./ranking { rank }
 import ./report { Loss }
-import ./rules { Visit, alone, can_price, each_alone, is_loss, kind_of, sells_below_cost }
+import ./rules { can_price, is_loss, kind_of, sells_below_cost, visit_of }
 import ./sale { Cart, Rupees, Sale }
 import ./shrinking { Example, is_part_of, shows_loss }
+import ./stops { Stops }
 import ./tally { list_the_losses }
 
 const kinds_per_job = 64
@@ -18,19 +19,20 @@ pub fn losses_of(
   sale: Sale,
   plan: Plan,
   carts: [Cart],
+  stops: Stops,
   take sheets: List<Sheet>,
   keys: Keys,
 ) -> List<Loss> {
-  proved require plan.is_for(sale) and list_the_losses(sale, each_alone(carts), sheets, keys)
-  claim are_real(sale, result) and are_the_kinds_in(sale, carts, result)
+  proved require plan.is_for(sale) and list_the_losses(sale, stops.visits(carts, 0), sheets, keys)
+  claim are_real(sale, result) and are_the_kinds_in(sale, carts, stops, result)
 
-  kinds = kinds_of_loss(sale, carts, sheets, keys)
+  kinds = kinds_of_loss(sale, carts, stops, sheets, keys)
   var losses = List.filled_by(kinds.size, _ => blank_loss())
   losses.parallel_chunks(kinds_per_job, (start, edit part) => {
-    find_examples(sale, plan, carts, keys, kinds[start..start + part.size], edit part)
+    find_examples(sale, plan, carts, stops, keys, kinds[start..start + part.size], edit part)
   })
 
-  prove every at, kind in kinds { is_of_kind(sale, carts, keys, losses[at], kind) }
+  prove every at, kind in kinds { is_of_kind(sale, carts, stops, keys, losses[at], kind) }
   losses
 }
 
@@ -38,19 +40,21 @@ fn find_examples(
   sale: Sale,
   plan: Plan,
   carts: [Cart],
+  stops: Stops,
   keys: Keys,
   kinds: [Group<Shortest>],
   edit losses: [Loss],
 ) {
   proved require plan.is_for(sale) and losses.size == kinds.size
-  proved require every kind in kinds { names_a_loss(sale, carts, keys, kind) }
-  claim every at, loss in losses { is_of_kind(sale, carts, keys, loss, kinds[at]) }
+  proved require every kind in kinds { names_a_loss(sale, carts, stops, keys, kind) }
+  claim every at, loss in losses { is_of_kind(sale, carts, stops, keys, loss, kinds[at]) }
 
   prefetch_shortest(carts, kinds)
   var shrinker = Shrinker(plan)
   for at, kind in kinds {
     promotions = keys.promotions(kind.key, kind.first)
-    example = shrinker.shrink(sale, plan, promotions, carts[kind.note.cart])
+    source = kind.note.cart
+    example = shrinker.shrink(sale, plan, promotions, carts[source], source, stops.off_for(source))
     losses[at] = Loss { promotions, carts: kind.carts, lost: Rupees.units(kind.paise), example }
   }
 }
@@ -67,13 +71,14 @@ fn shortest_of(posting: Posting) -> Shortest {
 fn kinds_of_loss(
   sale: Sale,
   carts: [Cart],
+  stops: Stops,
   take sheets: List<Sheet>,
   keys: Keys,
 ) -> List<Group<Shortest>> {
-  proved require list_the_losses(sale, each_alone(carts), sheets, keys)
-  claim every kind in result { names_a_loss(sale, carts, keys, kind) }
+  proved require list_the_losses(sale, stops.visits(carts, 0), sheets, keys)
+  claim every kind in result { names_a_loss(sale, carts, stops, keys, kind) }
 
-  claim every cart in each_alone(carts) {
+  claim every cart in stops.visits(carts, 0) {
     if sells_below_cost(sale, cart) {
       any kind in result { kind.kind(keys) == kind_of(sale, cart) }
     }
@@ -104,7 +109,8 @@ inline fn blank_loss() -> Loss {
     savings: [],
   }
 
-  Loss { promotions: [], carts: 0, lost: 0, example: Example { cart: Cart { lines: [] }, receipt } }
+  example = Example { cart: Cart { lines: [] }, receipt, from_cart: 0, off: [] }
+  Loss { promotions: [], carts: 0, lost: 0, example }
 }
 
 // The claims above are written in terms of these definitions.
@@ -115,21 +121,30 @@ pub spec fn are_real(sale: Sale, losses: [Loss]) -> Bool {
 
 // Every cart that sells below cost has its kind listed, and every listed kind has such a cart,
 // which its example is a part of.
-pub spec fn are_the_kinds_in(sale: Sale, carts: [Cart], losses: [Loss]) -> Bool {
-  (every cart in each_alone(carts) {
+pub spec fn are_the_kinds_in(sale: Sale, carts: [Cart], stops: Stops, losses: [Loss]) -> Bool {
+  (every cart in stops.visits(carts, 0) {
     if sells_below_cost(sale, cart) {
       any loss in losses { kind_of(sale, cart) == loss.promotions }
     }
-  })
-    and every loss in losses {
-      any cart in carts {
-        is_loss(sale, alone(cart), loss.promotions) and is_part_of(loss.example.cart, cart)
-      }
-    }
+  }) and every loss in losses { is_from_its_cart(sale, carts, stops, loss) }
 }
 
-spec fn names_a_loss(sale: Sale, carts: [Cart], keys: Keys, group: Group<Shortest>) -> Bool {
-  each_alone(carts).get(group.note.cart) is some(cart)
+spec fn is_from_its_cart(sale: Sale, carts: [Cart], stops: Stops, loss: Loss) -> Bool {
+  example = loss.example
+  carts.get(example.from_cart) is some(cart)
+    and example.off == stops.off_at(example.from_cart)
+    and is_loss(sale, visit_of(cart, example.off), loss.promotions)
+    and is_part_of(example.cart, cart)
+}
+
+spec fn names_a_loss(
+  sale: Sale,
+  carts: [Cart],
+  stops: Stops,
+  keys: Keys,
+  group: Group<Shortest>,
+) -> Bool {
+  stops.visits(carts, 0).get(group.note.cart) is some(cart)
     and can_price(sale, cart)
     and sells_below_cost(sale, cart)
     and kind_of(sale, cart) == group.kind(keys)
@@ -138,12 +153,12 @@ spec fn names_a_loss(sale: Sale, carts: [Cart], keys: Keys, group: Group<Shortes
 spec fn is_of_kind(
   sale: Sale,
   carts: [Cart],
+  stops: Stops,
   keys: Keys,
   loss: Loss,
   group: Group<Shortest>,
 ) -> Bool {
   group.kind(keys) == loss.promotions
     and shows_loss(sale, loss.promotions, loss.example)
-    and carts.get(group.note.cart) is some(cart)
-    and is_part_of(loss.example.cart, cart)
+    and is_from_its_cart(sale, carts, stops, loss)
 }

@@ -77,7 +77,8 @@ fn losses_of(sale: Sale, carts: [Cart], losing: Map<List<Size>, Losing>) -> List
 fn loss_of(sale: Sale, carts: [Cart], promotions: [Size], kind: Losing) -> Loss fails SumTooLarge {
   claim if succeeds { shows_loss(sale, result.promotions, result.example) }
 
-  example = shrink(sale, promotions, carts[kind.shortest]) else panic("the cart sold below cost")
+  example = shrink(sale, promotions, carts[kind.shortest], kind.shortest)
+    else panic("the cart sold below cost")
   Loss { promotions, carts: kind.carts, lost: amount_of(kind.lost), example }
 }
 

@@ -120,7 +120,7 @@ pub fn run(sale: Sale, carts: [Cart]) -> Report fails BadCart | SumTooLarge {
   }
 
   claim if succeeds { are_real(sale, result.losses) }
-  claim if succeeds { are_the_kinds_in(sale, carts, result.losses) }
+  claim if succeeds { are_the_kinds_in(sale, carts, Stops {}, result.losses) }
   claim if fails BadCart(bad) { bad.is_first_in(sale, carts, 0) }
   claim if fails SumTooLarge(_) {
     every cart in carts { can_price(sale, alone(cart)) }

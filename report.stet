@@ -63,7 +63,7 @@ pub fn run(sale: Sale, carts: [Cart]) -> Report fails BadCart | SumTooLarge {
   }
 
   claim if succeeds { are_real(sale, result.losses) }
-  claim if succeeds { are_the_kinds_in(sale, carts, result.losses) }
+  claim if succeeds { are_the_kinds_in(sale, carts, Stops {}, result.losses) }
   claim if fails BadCart(bad) { bad.is_first_in(sale, carts, 0) }
   claim if fails SumTooLarge(_) {
     every cart in carts { can_price(sale, alone(cart)) }
@@ -85,7 +85,7 @@ pub fn run(sale: Sale, carts: [Cart]) -> Report fails BadCart | SumTooLarge {
   var spent = tally.spent.take(), lost = tally.lost.take()
   (combinations, losses) = parallel.both_complete(
     () => combinations_of(sale, carts, spent.take(), tally.keys, visits),
-    () => losses_of(sale, plan, carts, lost.take(), tally.keys),
+    () => losses_of(sale, plan, carts, Stops {}, lost.take(), tally.keys),
   )
 
   Report { revenue, cost, overall, by_promotion, combinations, losses }

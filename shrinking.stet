@@ -1,21 +1,30 @@
 // Shrinks a cart that sells below cost to a small one that does so with the same promotions.
 
 import ./pricing { Receipt, is_sound, price }
-import ./rules { alone, can_price }
+import ./rules { can_price, visit_of }
 import ./sale { Cart, Line, Sale }
 
 // Rounding can let a vast quantity shrink by only a few units at a time, millions of times. So
 // after this many cuts to single lines, an example is left as it is.
 pub const most_cuts = 10_000
 
-pub data Example { cart: Cart, receipt: Receipt }
+pub data Example {
+  cart: Cart,
+  receipt: Receipt,
+
+  // The position of the cart that it came from, and the promotions that were off for that, in
+  // order.
+  from_cart: Size,
+  off: List<Size>,
+}
 
 // Whether the receipt is the one that `price` gives the cart, is below cost, and has exactly these
 // promotions. Where `can_price` holds, `price` returns unless it runs out of memory.
 pub spec fn shows_loss(sale: Sale, promotions: [Size], example: Example) -> Bool {
-  can_price(sale, alone(example.cart))
-    and (if price(sale, example.cart) returns receipt { receipt == example.receipt })
-    and is_sound(sale, alone(example.cart), example.receipt)
+  visit = visit_of(example.cart, example.off)
+  can_price(sale, visit)
+    and (if price(sale, example.cart, example.off) returns receipt { receipt == example.receipt })
+    and is_sound(sale, visit, example.receipt)
     and example.receipt.total < example.receipt.cost
     and example.receipt.savings.map(saving => saving.promotion) == promotions
 }
@@ -38,11 +47,18 @@ spec fn quantity_in(lines: [Line], item: Int) -> Int {
 // Returns a part of the cart from which no line, unit, coupon or card can be taken away without
 // ending the loss or changing the promotions, unless that takes over `most_cuts`. If the cart isn't
 // such a loss, it may return none.
-pub fn shrink(sale: Sale, promotions: [Size], cart: Cart) -> Example? {
+pub fn shrink(
+  sale: Sale,
+  promotions: [Size],
+  cart: Cart,
+  from_cart: Size = 0,
+  off: [Size] = [],
+) -> Example? {
   claim if result is some(smallest) { shows_loss(sale, promotions, smallest) }
   claim terminates
 
-  var example = try example_of(sale, promotions, without_idle_offers(sale, promotions, cart))
+  whole = without_idle_offers(sale, promotions, cart)
+  var example = try example_of(sale, promotions, whole, from_cart, off)
   drop_runs_of_lines(sale, promotions, edit example)
 
   // Shrinking one line can free another, so this goes round until no line has changed in a lap.
@@ -51,7 +67,7 @@ pub fn shrink(sale: Sale, promotions: [Size], cart: Cart) -> Example? {
     decreases (units(example.cart), example.cart.lines.size - unchanged)
 
     at %= example.cart.lines.size
-    if with_less_of(sale, promotions, example.cart, at) is some(smaller) {
+    if with_less_of(sale, promotions, example, at) is some(smaller) {
       (example, unchanged, cuts) = (smaller, 0, cuts + 1)
     } else {
       at += 1
@@ -91,7 +107,7 @@ fn drop_runs_of_lines(sale: Sale, promotions: [Size], edit example: Example) {
 
     var smaller = copy example.cart
     smaller.lines.remove_range(at, at + length)
-    if example_of(sale, promotions, smaller) is some(found) {
+    if example_of(sale, promotions, smaller, example.from_cart, example.off) is some(found) {
       example = found
     } else {
       at += length
@@ -100,37 +116,49 @@ fn drop_runs_of_lines(sale: Sale, promotions: [Size], edit example: Example) {
 }
 
 // Tries taking away all of a line's units, then all but one, and then half as many each time.
-fn with_less_of(sale: Sale, promotions: [Size], cart: Cart, at: Size) -> Example? {
-  require at < cart.lines.size
+fn with_less_of(sale: Sale, promotions: [Size], example: Example, at: Size) -> Example? {
+  require at < example.cart.lines.size
   claim if result is some(found) { shows_loss(sale, promotions, found) }
-  claim if result is some(found) { 0 <= units(found.cart) < units(cart) }
+  claim if result is some(found) { 0 <= units(found.cart) < units(example.cart) }
 
-  quantity = cart.lines[at].quantity
+  quantity = example.cart.lines[at].quantity
   var removed: Int = quantity
   while removed > 0 {
     decreases removed
 
-    var smaller = copy cart
+    var smaller = copy example.cart
     if removed == quantity {
       _ = smaller.lines.remove(at)
     } else {
       smaller.lines[at].quantity = quantity - removed
     }
 
-    if example_of(sale, promotions, smaller) is some(example) { return example }
+    if example_of(sale, promotions, smaller, example.from_cart, example.off) is some(found) {
+      return found
+    }
+
     removed = if removed == quantity { quantity - 1 } else { removed / 2 }
   }
 
   none
 }
 
-fn example_of(sale: Sale, promotions: [Size], take cart: Cart) -> Example? {
+fn example_of(
+  sale: Sale,
+  promotions: [Size],
+  take cart: Cart,
+  from_cart: Size,
+  off: [Size],
+) -> Example? {
   claim if result is some(example) { shows_loss(sale, promotions, example) }
   claim if result is some(example) { example.cart == old cart }
 
-  receipt = price(sale, cart) catch _ { panic("only parts of carts that were priced are tried") }
+  receipt = price(sale, cart, off) catch _ {
+    panic("only parts of carts that were priced are tried")
+  }
+
   if receipt.is_below_cost() and receipt.promotions() == promotions {
-    Example { cart, receipt }
+    Example { cart, receipt, from_cart, off }
   } else {
     none
   }

@@ -13,6 +13,18 @@ fn Stops.off_from(self, position: Size) -> Size? {
   if @whole_sale is some(end) { min(stop, end) } else { stop }
 }
 
+// Returns the promotions that are off for a cart, in order.
+pub fn Stops.off_for(self, cart: Size) -> List<Size> {
+  claim result == @off_at(cart)
+
+  var off = List<Size>()
+  for position in 0..@by_promotion.size {
+    if @off_from(position) is some(first) and first <= cart { off.push(position) }
+  }
+
+  off
+}
+
 // Takes the promotions that are off out of the offers to `count` carts, from the one at `start`.
 pub fn Stops.withdraw(self, edit offers: [u64], words: Size, start: Size, count: Size) {
   claim @has_withdrawn(old offers, offers, words, start, count)

@@ -3,7 +3,7 @@
 part of examples
 
 pub spec fn Shrinker.fits(self, plan: Plan) -> Bool {
-  @till.fits(plan) and @kind.size == plan.words and @offers.size == plan.words
+  @till.fits(plan) and @kind.size == @offers.size == @off.size == plan.words
 }
 
 spec fn Shrinker.is_ready(self, sale: Sale, plan: Plan) -> Bool {
@@ -39,7 +39,7 @@ spec fn keeps_offers(sale: Sale, cart: Visit, kept: Visit, promotions: [Size]) -
 }
 
 proof fn loses_without_idle_offers(sale: Sale, cart: Visit, kept: Visit, promotions: [Size]) {
-  require is_loss(sale, cart, promotions), kept.lines == cart.lines
+  require is_loss(sale, cart, promotions), kept.lines == cart.lines, kept.off == cart.off
   require if every position in promotions { is_offered(sale, cart, position) } {
     keeps_offers(sale, cart, kept, promotions)
   }
@@ -103,9 +103,11 @@ proof fn stay_level(sale: Sale, cart: Visit, kept: Visit, turn: Int) {
 
 // The rules allow a cart only one receipt, so it's the one that `price` gives.
 proof fn price_shows_the_loss(sale: Sale, promotions: [Size], example: Example) {
-  require is_loss(sale, alone(example.cart), promotions),
-    is_receipt_of(sale, alone(example.cart), example.receipt)
+  spec visit = visit_of(example.cart, example.off)
+
+  require is_loss(sale, visit, promotions), is_receipt_of(sale, visit, example.receipt)
+
   claim shows_loss(sale, promotions, example)
 
-  pricing.the_rules_are_sound(sale, alone(example.cart), example.receipt)
+  pricing.the_rules_are_sound(sale, visit, example.receipt)
 }
