@@ -7,6 +7,7 @@ import ./plan { Plan }
 import ./pricing { savings_add_up }
 import ./rules { Visit, alone, each_alone, gift, kind_of, saved_on }
 import ./sale { Amount, Cart, Sale }
+import ./stops { Stops }
 import ./sums { Sums }
 import ./tally { Tally, adds_a_batch, batch_of, batches_before }
 import ./till { Till }
@@ -18,6 +19,13 @@ pub fn Account.budget(self, sale: Sale) -> Amount? {
   match self {
     :whole_sale => sale.budget
     :promotion(position) => sale.promotions[position].budget
+  }
+}
+
+pub fn Account.stop_in(self, stops: Stops) -> Size? {
+  match self {
+    :whole_sale => stops.whole_sale
+    :promotion(position) => stops.by_promotion[position]
   }
 }
 
@@ -140,6 +148,14 @@ pub spec fn Account.runs_out_at(self, sale: Sale, carts: [Visit], cart: Size?) -
     @passes_at(sale, carts, budget.units, at)
   } else {
     @spent_on(sale, carts) <= budget.units
+  }
+}
+
+pub spec fn Account.stops_at(self, stops: Stops, cart: Size?) -> Bool {
+  match self {
+    :whole_sale => cart == stops.whole_sale
+    :promotion(position) =>
+      position < stops.by_promotion.size and cart == stops.by_promotion[position]
   }
 }
 

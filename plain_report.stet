@@ -3,7 +3,7 @@
 
 import ./batch { BadCart }
 import ./losses { are_real }
-import ./pricing { price }
+import ./pricing { Receipt, price }
 import ./report { Combination, Loss, Report, Spending, SumTooLarge }
 import ./sale { Amount, Cart, Rupees, Sale }
 import ./shrinking { shows_loss, shrink }
@@ -11,8 +11,8 @@ import ./shrinking { shows_loss, shrink }
 // Sums are in paise.
 data Account { carts: Size = 0, spent: i128 = 0, over_budget_at: Size? = none }
 
-// `shortest` is the first of the carts that has the fewest lines.
-data Losing { carts: Size = 0, lost: i128 = 0, shortest: Size }
+// `shortest` is the first of the carts that has the fewest lines, and `off` is what was off for it.
+data Losing { carts: Size = 0, lost: i128 = 0, shortest: Size, off: List<Size> }
 
 pub fn plain_run(sale: Sale, carts: [Cart]) -> Report fails BadCart | SumTooLarge {
   claim if succeeds { are_real(sale, result.losses) }
@@ -20,8 +20,26 @@ pub fn plain_run(sale: Sale, carts: [Cart]) -> Report fails BadCart | SumTooLarg
   var revenue: i128 = 0, cost: i128 = 0, overall = Account {}
   var by_promotion = List.filled(sale.promotions.size, Account {})
   var by_combination = Map<List<Size>, Account>(), losing = Map<List<Size>, Losing>()
+  var off = List<Size>()
   for at, cart in carts {
-    receipt = price(sale, cart) catch problem { fail BadCart { cart: at, problem } }
+    var receipt = receipt_of(sale, cart, at, off)
+    if sale.enforces_budgets {
+      for position, promotion in sale.promotions {
+        saving = receipt.savings.first_where(each => each.promotion == position) else continue
+        if by_promotion[position].is_short(promotion.budget, saving.amount.units) {
+          by_promotion[position].over_budget_at = at
+          off.push(position)
+          receipt = receipt_of(sale, cart, at, off)
+        }
+      }
+
+      if overall.is_short(sale.budget, receipt.savings.sum(saving => saving.amount.units)) {
+        overall.over_budget_at = at
+        off = List.filled_by(sale.promotions.size, position => Size(position))
+        receipt = receipt_of(sale, cart, at, off)
+      }
+    }
+
     revenue += receipt.total.units
     cost += receipt.cost.units
     for saving in receipt.savings {
@@ -33,10 +51,10 @@ pub fn plain_run(sale: Sale, carts: [Cart]) -> Report fails BadCart | SumTooLarg
     if saved > 0 { overall.charge(sale.budget, at, saved) }
     by_combination.get_or_insert(receipt.promotions(), Account {}).charge(none, at, saved)
     if receipt.is_below_cost() {
-      edit kind = losing.get_or_insert(receipt.promotions(), Losing { shortest: at })
+      edit kind = losing.get_or_insert(receipt.promotions(), Losing { shortest: at, off })
       kind.carts += 1
       kind.lost += receipt.cost.units - receipt.total.units
-      if cart.lines.size < carts[kind.shortest].lines.size { kind.shortest = at }
+      if cart.lines.size < carts[kind.shortest].lines.size { (kind.shortest, kind.off) = (at, off) }
     }
   }
 
@@ -51,7 +69,16 @@ pub fn plain_run(sale: Sale, carts: [Cart]) -> Report fails BadCart | SumTooLarg
     by_promotion: by_promotion.map(account => account.spending()),
     combinations: combinations.sorted_by(combination => -combination.spent.units),
     losses: losses_of(sale, carts, losing),
+    enforces_budgets: sale.enforces_budgets,
   }
+}
+
+fn receipt_of(sale: Sale, cart: Cart, at: Size, off: [Size]) -> Receipt fails BadCart {
+  price(sale, cart, off) catch problem { fail BadCart { cart: at, problem } }
+}
+
+fn Account.is_short(self, budget: Amount?, paise: Int) -> Bool {
+  budget is some(limit) and paise > limit.units - @spent
 }
 
 fn Account.charge(edit self, budget: Amount?, cart: Size, paise: Int) {
@@ -77,7 +104,7 @@ fn losses_of(sale: Sale, carts: [Cart], losing: Map<List<Size>, Losing>) -> List
 fn loss_of(sale: Sale, carts: [Cart], promotions: [Size], kind: Losing) -> Loss fails SumTooLarge {
   claim if succeeds { shows_loss(sale, result.promotions, result.example) }
 
-  example = shrink(sale, promotions, carts[kind.shortest], kind.shortest)
+  example = shrink(sale, promotions, carts[kind.shortest], kind.shortest, kind.off.sorted())
     else panic("the cart sold below cost")
   Loss { promotions, carts: kind.carts, lost: amount_of(kind.lost), example }
 }

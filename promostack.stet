@@ -111,19 +111,24 @@ pub fn totals(sale: Sale, carts: [Cart]) -> List<Amount> fails BadCart {
 // Runs every cart through the sale. It reports what the promotions spent, where each budget ran
 // out, and a small example of each kind of cart that sold below cost.
 pub fn run(sale: Sale, carts: [Cart]) -> Report fails BadCart | SumTooLarge {
-  claim succeeds
-    == ((every cart in carts { can_price(sale, alone(cart)) })
-      and sums_fit(sale, each_alone(carts)))
-  claim if succeeds { result.has_sums_of(sale, each_alone(carts)) }
+  spec can_price_all = every cart in carts { can_price(sale, alone(cart)) }
+  claim if not sale.enforces_budgets {
+    succeeds == (can_price_all and sums_fit(sale, each_alone(carts)))
+  }
+
+  claim if succeeds { can_price_all and are_the_stops(sale, carts, result.stops()) }
+  claim if succeeds { result.has_sums_of(sale, result.visits(carts)) }
   claim if succeeds {
-    are_the_combinations_in(sale, each_alone(carts), result.combinations)
+    are_the_combinations_in(sale, result.visits(carts), result.combinations)
   }
 
   claim if succeeds { are_real(sale, result.losses) }
-  claim if succeeds { are_the_kinds_in(sale, carts, Stops {}, result.losses) }
+  claim if succeeds { are_the_kinds_in(sale, carts, result.stops(), result.losses) }
   claim if fails BadCart(bad) { bad.is_first_in(sale, carts, 0) }
   claim if fails SumTooLarge(_) {
-    every cart in carts { can_price(sale, alone(cart)) }
+    can_price_all and any found: Stops {
+      are_the_stops(sale, carts, found) and not sums_fit(sale, found.visits(carts, 0))
+    }
   }
 
   tested claim same as plain_run

@@ -5,6 +5,7 @@ import parallel
 import ./batch { BadCart }
 import ./budgets { Account, first_cart_over }
 import ./combinations { are_the_combinations_in, combinations_of }
+import ./enforcement { are_the_stops, find_stops }
 import ./losses { are_real, are_the_kinds_in, losses_of }
 import ./plan { Plan }
 import ./rules { Visit, alone, can_price, each_alone, full_cost, saved_on, total_of }
@@ -19,7 +20,7 @@ pub data Spending {
   carts: Size,
   spent: Amount,
 
-  // The position of the first cart that took spending over the budget, if any did.
+  // The position of the first cart that the budget couldn't pay for, if there was one.
   over_budget_at: Size?,
 }
 
@@ -44,6 +45,19 @@ pub data Report {
 
   // Every kind of money-losing cart, with the one that lost most first.
   losses: List<Loss>,
+
+  // Whether the budgets that ran out switched their promotions off.
+  enforces_budgets: Bool = false,
+}
+
+// Returns the promotions that were off for the cart at this position, in the sale's order.
+pub fn Report.off_for(self, cart: Size) -> List<Size> {
+  claim result == @stops().off_at(cart)
+
+  if not @enforces_budgets { return [] }
+
+  by_promotion = @by_promotion.map(each => each.over_budget_at)
+  Stops { by_promotion, whole_sale: @overall.over_budget_at }.off_for(cart)
 }
 
 // Each cart could be priced, but a sum over them doesn't fit in an Amount.
@@ -54,26 +68,32 @@ pub SumTooLarge is Shown {
 }
 
 pub fn run(sale: Sale, carts: [Cart]) -> Report fails BadCart | SumTooLarge {
-  claim succeeds
-    == ((every cart in carts { can_price(sale, alone(cart)) })
-      and sums_fit(sale, each_alone(carts)))
-  claim if succeeds { result.has_sums_of(sale, each_alone(carts)) }
+  spec can_price_all = every cart in carts { can_price(sale, alone(cart)) }
+  claim if not sale.enforces_budgets {
+    succeeds == (can_price_all and sums_fit(sale, each_alone(carts)))
+  }
+
+  claim if succeeds { can_price_all and are_the_stops(sale, carts, result.stops()) }
+  claim if succeeds { result.has_sums_of(sale, result.visits(carts)) }
   claim if succeeds {
-    are_the_combinations_in(sale, each_alone(carts), result.combinations)
+    are_the_combinations_in(sale, result.visits(carts), result.combinations)
   }
 
   claim if succeeds { are_real(sale, result.losses) }
-  claim if succeeds { are_the_kinds_in(sale, carts, Stops {}, result.losses) }
+  claim if succeeds { are_the_kinds_in(sale, carts, result.stops(), result.losses) }
   claim if fails BadCart(bad) { bad.is_first_in(sale, carts, 0) }
   claim if fails SumTooLarge(_) {
-    every cart in carts { can_price(sale, alone(cart)) }
+    can_price_all and any found: Stops {
+      are_the_stops(sale, carts, found) and not sums_fit(sale, found.visits(carts, 0))
+    }
   }
 
   plan = Plan(sale)
-  visits: ProofOnly<List<Visit>> = proof_only(each_alone(carts))
-  var tally = Tally(sale, plan, carts, Stops {})
+  stops = find_stops(sale, plan, carts)
+  visits: ProofOnly<List<Visit>> = proof_only(stops.visits(carts, 0))
+  var tally = Tally(sale, plan, carts, stops)
   (revenue, cost) = revenue_and_cost(sale, visits, tally)
-  (overall, by_promotion) = spending_of_all(sale, plan, carts, tally)
+  (overall, by_promotion) = spending_of_all(sale, plan, carts, stops, tally)
 
   proof tally.has_each_kind(sale, visits)
   proof tally.has_each_loss(sale, visits)
@@ -85,10 +105,18 @@ pub fn run(sale: Sale, carts: [Cart]) -> Report fails BadCart | SumTooLarge {
   var spent = tally.spent.take(), lost = tally.lost.take()
   (combinations, losses) = parallel.both_complete(
     () => combinations_of(sale, carts, spent.take(), tally.keys, visits),
-    () => losses_of(sale, plan, carts, Stops {}, lost.take(), tally.keys),
+    () => losses_of(sale, plan, carts, stops, lost.take(), tally.keys),
   )
 
-  Report { revenue, cost, overall, by_promotion, combinations, losses }
+  Report {
+    revenue,
+    cost,
+    overall,
+    by_promotion,
+    combinations,
+    losses,
+    enforces_budgets: sale.enforces_budgets,
+  }
 }
 
 fn revenue_and_cost(sale: Sale, carts: ProofOnly<List<Visit>>, tally: Tally) -> (Amount, Amount)
@@ -120,25 +148,34 @@ fn spending_of_all(
   sale: Sale,
   plan: Plan,
   carts: [Cart],
+  stops: Stops,
   tally: Tally,
 ) -> (Spending, List<Spending>) fails SumTooLarge {
-  spec visits = each_alone(carts)
+  spec visits = stops.visits(carts, 0)
   proved require plan.is_for(sale) and tally.is_of(sale, visits)
   claim if succeeds {
-    result.0.is_of(sale, visits, :whole_sale) and are_by_promotion(sale, visits, result.1)
+    result.0.is_of(sale, visits, stops, :whole_sale)
+      and are_by_promotion(sale, visits, stops, result.1)
   }
 
   claim if fails { Account.whole_sale.spent_on(sale, visits) > Int.max_value() }
 
   found = parallel.filled_by(1 + plan.rules.size, at => {
-    spending(sale, plan, carts, tally, if at == 0 { :whole_sale } else { :promotion(at - 1) })
+    spending(
+      sale,
+      plan,
+      carts,
+      stops,
+      tally,
+      if at == 0 { :whole_sale } else { :promotion(at - 1) },
+    )
   })
 
   overall = found[0] else fail SumTooLarge {}
   var by_promotion = List<Spending>()
   for position in 0..plan.rules.size {
     invariant by_promotion.size == position
-      and every done, each in by_promotion { each.is_of(sale, visits, :promotion(done)) }
+      and every done, each in by_promotion { each.is_of(sale, visits, stops, :promotion(done)) }
 
     by_promotion.push(
       found[position + 1] else panic("a promotion spends no more than the whole sale")
@@ -149,11 +186,18 @@ fn spending_of_all(
 }
 
 // Returns none if the sum is too large.
-fn spending(sale: Sale, plan: Plan, carts: [Cart], tally: Tally, account: Account) -> Spending? {
-  spec visits = each_alone(carts)
+fn spending(
+  sale: Sale,
+  plan: Plan,
+  carts: [Cart],
+  stops: Stops,
+  tally: Tally,
+  account: Account,
+) -> Spending? {
+  spec visits = stops.visits(carts, 0)
   proved require plan.is_for(sale) and tally.is_of(sale, visits) and account.is_in(sale)
   claim if result is some(found) {
-    found.is_of(sale, visits, account)
+    found.is_of(sale, visits, stops, account)
   } else {
     account.spent_on(sale, visits) > Int.max_value()
   }
@@ -173,7 +217,11 @@ fn spending(sale: Sale, plan: Plan, carts: [Cart], tally: Tally, account: Accoun
   Spending {
     carts: users,
     spent: try amount_of(spent),
-    over_budget_at: first_cart_over(sale, plan, carts, tally, account),
+    over_budget_at: if sale.enforces_budgets {
+      account.stop_in(stops)
+    } else {
+      first_cart_over(sale, plan, carts, tally, account)
+    },
   }
 }
 
@@ -182,6 +230,17 @@ fn amount_of(paise: i128) -> Amount? {
 }
 
 // The claims above are written in terms of these definitions.
+
+pub spec fn Report.stops(self) -> Stops {
+  if not @enforces_budgets { return Stops {} }
+  Stops {
+    by_promotion: @by_promotion.map(each => each.over_budget_at),
+    whole_sale: @overall.over_budget_at,
+  }
+}
+
+// Each cart, with the promotions that the report says were off for it.
+pub spec fn Report.visits(self, carts: [Cart]) -> [Visit] { @stops().visits(carts, 0) }
 
 // The revenue, the cost and the whole sale's spending each fit in an Amount.
 pub spec fn sums_fit(sale: Sale, carts: [Visit]) -> Bool {
@@ -193,17 +252,21 @@ pub spec fn sums_fit(sale: Sale, carts: [Visit]) -> Bool {
 pub spec fn Report.has_sums_of(self, sale: Sale, carts: [Visit]) -> Bool {
   @revenue.units == carts.sum(cart => total_of(sale, cart))
     and @cost.units == carts.sum(cart => full_cost(sale, cart))
-    and @overall.is_of(sale, carts, :whole_sale)
-    and are_by_promotion(sale, carts, @by_promotion)
+    and @overall.is_of(sale, carts, @stops(), :whole_sale)
+    and are_by_promotion(sale, carts, @stops(), @by_promotion)
 }
 
-spec fn are_by_promotion(sale: Sale, carts: [Visit], all: [Spending]) -> Bool {
+spec fn are_by_promotion(sale: Sale, carts: [Visit], stops: Stops, all: [Spending]) -> Bool {
   all.size == sale.promotions.size
-    and every position, each in all { each.is_of(sale, carts, :promotion(position)) }
+    and every position, each in all { each.is_of(sale, carts, stops, :promotion(position)) }
 }
 
-spec fn Spending.is_of(self, sale: Sale, carts: [Visit], account: Account) -> Bool {
+spec fn Spending.is_of(self, sale: Sale, carts: [Visit], stops: Stops, account: Account) -> Bool {
   @carts == account.users_in(sale, carts)
     and @spent.units == account.spent_on(sale, carts)
-    and account.runs_out_at(sale, carts, @over_budget_at)
+    and if sale.enforces_budgets {
+      account.stops_at(stops, @over_budget_at)
+    } else {
+      account.runs_out_at(sale, carts, @over_budget_at)
+    }
 }

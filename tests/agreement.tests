@@ -63,6 +63,11 @@ test "a report matches the model" (seed: u32) {
   expect_model_report(sale, carts)
 }
 
+test "a report matches the model when budgets are enforced" (seed: u32) {
+  (sale, carts) = any_sample(seed)
+  expect_model_report(Sale { ..sale, enforces_budgets: true }, carts)
+}
+
 test "a report on several batches matches the model" {
   set_time_limit(120s)
   var rng = random.new(each(1, 2))
@@ -72,21 +77,27 @@ test "a report on several batches matches the model" {
 
 fn expect_model_report(sale: Sale, carts: [Cart]) {
   report = run(sale, carts)
-  outcomes = carts.map(cart => model.outcome(sale, cart))
+  day = model.day(sale, carts)
+  outcomes = day.outcomes
   expect report.revenue.units == outcomes.sum(outcome => outcome.total)
   expect report.cost.units == outcomes.sum(outcome => outcome.cost)
-  expect_spending(report.overall, sale.budget, outcomes.map(outcome => outcome.spent.sum()))
+  in_all = outcomes.map(outcome => outcome.spent.sum())
+  expect_spending(report.overall, sale.budget, in_all, day.ended_at)
   expect report.by_promotion.size == sale.promotions.size
   for position, spending in report.by_promotion {
     budget = sale.promotions[position].budget
-    expect_spending(spending, budget, outcomes.map(outcome => outcome.spent[position]))
+    by_cart = outcomes.map(outcome => outcome.spent[position])
+    expect_spending(spending, budget, by_cart, day.stopped_at[position])
   }
 
   expect_combinations(report, outcomes)
   expect_kinds_of_loss(report, outcomes)
+  expect List.filled_by(carts.size, at => report.off_for(at)) == day.off
   for loss in report.losses {
     expect_small_example(sale, loss)
-    expect carts.any(cart => is_part_of(loss.example.cart, cart) and is_of_kind(sale, cart, loss))
+    source = loss.example.from_cart
+    expect is_part_of(loss.example.cart, carts[source]) and is_of_kind(sale, carts[source], loss)
+    expect loss.example.off == day.off[source]
   }
 }
 
@@ -103,11 +114,11 @@ fn is_part_of(part: Cart, cart: Cart) -> Bool {
     and (part.card is none or part.card == cart.card)
 }
 
-fn expect_spending(spending: Spending, budget: Amount?, by_cart: [Int]) {
+fn expect_spending(spending: Spending, budget: Amount?, by_cart: [Int], stopped_at: Size?) {
   expect spending.spent.units == by_cart.sum()
   expect spending.carts == by_cart.count(amount => amount > 0)
 
-  var spent = 0, over_at: Size? = none
+  var spent = 0, over_at = stopped_at
   for at, amount in by_cart {
     spent += amount
     if over_at is none and budget is some(limit) and spent > limit.units { over_at = at }
@@ -140,6 +151,7 @@ fn expect_kinds_of_loss(report: Report, outcomes: [Outcome]) {
 fn expect_small_example(sale: Sale, loss: Loss) {
   cart = loss.example.cart
   expect is_of_kind(sale, cart, loss)
+  expect_receipt(loss.example.receipt, model.outcome_without(sale, cart, loss.example.off))
   for at, line in cart.lines {
     var shorter = copy cart
     _ = shorter.lines.remove(at)
@@ -161,7 +173,7 @@ fn expect_small_example(sale: Sale, loss: Loss) {
 }
 
 fn is_of_kind(sale: Sale, cart: Cart, loss: Loss) -> Bool {
-  outcome = model.outcome(sale, cart)
+  outcome = model.outcome_without(sale, cart, loss.example.off)
   outcome.total < outcome.cost and outcome.applied() == loss.promotions
 }
 

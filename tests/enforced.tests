@@ -1,5 +1,8 @@
 // Sales that enforce their budgets, with answers that were worked out by hand.
-import promostack { Amount, BadCart, Cart, Item, Line, Promotion, Sale, price, totals }
+import promostack {
+  Amount, BadCart, Cart, Combination, Example, Item, Line, Promotion, Report, Sale, Spending, price,
+  price_without, run, totals,
+}
 
 fn enforcing(take promotions: List<Promotion>) -> Sale {
   Sale {
@@ -21,27 +24,46 @@ const unknown = Cart { lines: [Line { item: 3 }] }
 const tenth = Promotion { name: "A", benefit: :percent_off(10) }
 const fifty = Promotion { name: "B", benefit: :amount_off(50) }
 
+// Where each promotion's budget ran out, and then the whole sale's.
+fn stops_in(report: Report) -> List<Size?> {
+  (report.by_promotion + [report.overall]).map(spending => spending.over_budget_at)
+}
+
 test "a promotion that stops gives nothing to any later cart, however small" {
   sale = enforcing([Promotion { ..tenth, budget: 250 }])
   carts = [kurta, kurta, kurta, diya]
   expect totals(sale, carts) == [900, 900, 1000, 50]
+
+  report = run(sale, carts)
+  expect report.by_promotion == [Spending { carts: 2, spent: 200, over_budget_at: 2 }]
+  expect report.off_for(1) == [] and report.off_for(2) == [0] and report.off_for(3) == [0]
+  expect report.off_for(carts.size) == [0]
 }
 
 test "a budget that isn't enforced stops nothing" {
   sale = Sale { ..enforcing([Promotion { ..tenth, budget: 250 }]), enforces_budgets: false }
   carts = [kurta, kurta, kurta, diya]
   expect totals(sale, carts) == [900, 900, 900, 45]
+
+  report = run(sale, carts)
+  expect report.by_promotion == [Spending { carts: 4, spent: 305, over_budget_at: 2 }]
+  expect report.off_for(each(0..4)) == []
 }
 
 test "a budget that's spent exactly runs out at the next cart that would get something" {
   sale = enforcing([Promotion { ..tenth, budget: 200 }])
   carts = [kurta, kurta, Cart { lines: [] }, diya]
   expect totals(sale, carts) == [900, 900, 0, 50]
+
+  report = run(sale, carts)
+  expect stops_in(report) == [3, none] and stops_in(run(sale, carts[..2])) == [none, none]
 }
 
 test "a budget of nothing stops at once, but not for a cart that's priced alone" {
   sale = enforcing([Promotion { ..tenth, budget: 0 }])
   expect totals(sale, [kurta, kurta]) == [1000, 1000] and price(sale, kurta).total == 900
+  expect run(sale, [kurta, kurta]).by_promotion
+    == [Spending { carts: 0, spent: 0, over_budget_at: 0 }]
 }
 
 test "a promotion that stops lets its rival in" {
@@ -52,6 +74,15 @@ test "a promotion that stops lets its rival in" {
 
   carts = [kurta, Cart { lines: [Line { item: 0 }, Line { item: 1, quantity: 2 }] }]
   expect totals(sale, carts) == [900, 800]
+
+  report = run(sale, carts)
+  expect stops_in(report) == [1, none, none]
+  expect price_without(sale, carts[1], report.off_for(1)).item_discounts == [272.72, 27.28]
+  [loss] = report.losses else panic("there's one kind of loss")
+  expect loss.promotions == [1] and loss.carts == 1 and loss.lost == 10
+  receipt = price_without(sale, kurta, [0])
+  expect loss.example == Example { cart: kurta, receipt, from_cart: 1, off: [0] }
+  expect receipt.total == 700 and receipt.cost == 750
 }
 
 test "a stop can let a cart reach free delivery, which stops in the same way" {
@@ -64,6 +95,10 @@ test "a stop can let a cart reach free delivery, which stops in the same way" {
 
   carts = [kurta, kurta, kurta]
   expect totals(sale, carts) == [949, 1000, 1049]
+
+  report = run(sale, carts)
+  expect report.by_promotion.map(each => each.spent) == [100, 49]
+  expect stops_in(report) == [1, 2, none]
 }
 
 fn capped(second_budget: Amount) -> Sale {
@@ -75,21 +110,35 @@ fn capped(second_budget: Amount) -> Sale {
 test "a budget is judged after the caps, and a stopped promotion uses none of the cart's" {
   (sale, carts) = (capped(130), [kurta, kurta, kurta])
   expect totals(sale, carts) == [850, 900, 1000]
+  expect stops_in(run(sale, carts)) == [1, 2, none]
 }
 
 test "one stop can cause another at the same cart" {
   (sale, carts) = (capped(129.99), [kurta, kurta, kurta])
   expect totals(sale, carts) == [850, 1000, 1000]
+  expect stops_in(run(sale, carts)) == [1, 1, none]
 }
 
 test "the sale's end switches every promotion off" {
   (sale, carts) = (Sale { ..enforcing([tenth, fifty]), budget: 250 }, [kurta, kurta, lamp])
   expect totals(sale, carts) == [850, 1000, 100]
+
+  report = run(sale, carts)
+  expect report.overall == Spending { carts: 1, spent: 150, over_budget_at: 1 }
+  expect stops_in(report) == [none, none, 1] and report.revenue == 1950 and report.cost == 1620
+  expect report.combinations == [
+    Combination { promotions: [0, 1], carts: 1, spent: 150 },
+    Combination { promotions: [], carts: 2, spent: 0 },
+  ]
+  [loss] = report.losses else panic("there's one kind of loss")
+  expect loss.promotions == [] and loss.carts == 1 and loss.lost == 20
+  expect loss.example.cart == lamp and loss.example.from_cart == 2 and loss.example.off == [0, 1]
 }
 
 test "a bad cart is refused, before the sale ends or after" {
   sale = Sale { ..enforcing([tenth, fifty]), budget: each(250, 9000) }
   carts = [kurta, kurta, lamp, unknown, unknown]
+  expect run(sale, carts) fails BadCart { cart: 3, problem: :unknown_item(3) }
   expect totals(sale, carts) fails BadCart { cart: 3, problem: :unknown_item(3) }
 }
 
@@ -97,12 +146,20 @@ test "the sale's budget is judged after the promotions' own" {
   sale = Sale { ..enforcing([Promotion { ..tenth, budget: 100 }, fifty]), budget: 250 }
   carts = [kurta, kurta, lamp]
   expect totals(sale, carts) == [850, 950, 50]
+
+  report = run(sale, carts)
+  expect stops_in(report) == [1, none, none] and report.overall.spent == 250
+  [loss] = report.losses else panic("there's one kind of loss")
+  expect loss.promotions == [1] and loss.lost == 70 and loss.example.off == [0]
 }
 
 test "a promotion can stop at the cart where the sale ends" {
   sale = Sale { ..enforcing([Promotion { ..tenth, budget: 100 }, fifty]), budget: 199.99 }
   carts = [kurta, kurta, lamp]
   expect totals(sale, carts) == [850, 1000, 100]
+
+  report = run(sale, carts)
+  expect stops_in(report) == [1, none, 1] and report.by_promotion[1].spent == 50
 }
 
 test "a stop can save a later promotion that was short too, by letting its rival in" {
