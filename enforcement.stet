@@ -1,6 +1,13 @@
 // Spends a sale's budgets on the carts in order, to find where each of them runs out.
+//
+// Stops are rare, so the lanes price the next few batches as if there were none. A batch that the
+// budgets can pay for in full has no stop in it. The first that they can't goes through the till,
+// one cart at a time, and those after it are priced again.
+
+import parallel
 
 import ./batch { BadCart, Usage }
+import ./books { Books }
 import ./budgets { Account }
 import ./plan { Plan }
 import ./rules { Visit, alone, can_price, gift, visit_of }
@@ -10,6 +17,12 @@ import ./stops { Stops, has_come }
 import ./sums { Sums }
 import ./till { Till }
 
+// The batches are small, since each stop sends one through the till.
+const batch_size = 256
+
+// A stop wastes the batches that were priced after it, so fewer are tried where stops are frequent.
+const most_batches = 128
+
 // It may not notice a bad cart that comes after the sale has ended.
 pub fn find_stops(sale: Sale, plan: Plan, carts: [Cart]) -> Stops fails BadCart {
   proved require plan.is_for(sale)
@@ -18,8 +31,23 @@ pub fn find_stops(sale: Sale, plan: Plan, carts: [Cart]) -> Stops fails BadCart 
 
   if not sale.enforces_budgets { return Stops {} }
 
-  var purse = Purse(plan)
-  purse.serve_until(sale, plan, carts, carts.size)
+  var purse = Purse(plan), batches: Size = 1
+  while purse.served < carts.size and purse.stops.whole_sale is none {
+    decreases carts.size - purse.served + Int(purse.stops.whole_sale is none)
+
+    if purse.serve_batches(
+      sale,
+      plan,
+      carts,
+      min(purse.served + batches * batch_size, carts.size),
+    ) {
+      batches = min(2 * batches, most_batches)
+    } else {
+      purse.serve_each(sale, plan, carts, min(purse.served + batch_size, carts.size))
+      batches = max(batches / 2, 1)
+    }
+  }
+
   purse.stops
 }
 
@@ -46,8 +74,43 @@ inline fn Purse.can_pay(self, sale: Sale, account: Account, paise: i128) -> Bool
   account.usage(@sums).spent + paise <= budget.units
 }
 
+fn Purse.can_pay_all(self, sale: Sale, batch: Sums) -> Bool {
+  for position, usage in batch.by_promotion {
+    if not @can_pay(sale, :promotion(position), usage.spent) { return false }
+  }
+
+  @can_pay(sale, :whole_sale, batch.overall.spent)
+}
+
+// Serves whole batches, up to the cart at `end`. Returns false at one that has a stop or a bad
+// cart.
+fn Purse.serve_batches(edit self, sale: Sale, plan: Plan, carts: [Cart], end: Size) -> Bool {
+  batches = parallel.filled_by((end - @served).ceil_div(batch_size), number => {
+    start = @served + number * batch_size
+    sums_of(sale, plan, carts[start..min(start + batch_size, end)], start, @stops)
+  })
+
+  for batch in batches {
+    next = min(@served + batch_size, end)
+    sums = batch else return false
+    if not @can_pay_all(sale, sums) { return false }
+
+    spec visits = @stops.visits(carts[@served..next], @served)
+    @sums.add_batch(sums, proof_only(sale), proof_only(@earlier(carts)), proof_only(visits))
+    @served = next
+  }
+
+  true
+}
+
+// Returns none if a cart can't be priced.
+fn sums_of(sale: Sale, plan: Plan, carts: [Cart], start: Size, stops: Stops) -> Sums? {
+  books = Books(sale, plan, carts, start, stops) catch _ { return none }
+  take books.sums
+}
+
 // Serves carts one at a time, until it reaches the one at `end` or the sale ends.
-fn Purse.serve_until(edit self, sale: Sale, plan: Plan, carts: [Cart], end: Size) fails BadCart {
+fn Purse.serve_each(edit self, sale: Sale, plan: Plan, carts: [Cart], end: Size) fails BadCart {
   var till = Till(plan), offers = List.filled(plan.words, u64(0))
   while @served < end {
     @stop_promotions(sale, plan, carts, edit till, edit offers)

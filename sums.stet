@@ -59,6 +59,23 @@ pub fn Sums.add_from_till(
   }
 }
 
+pub fn Sums.add_batch(
+  edit self,
+  batch: Sums,
+  sale: ProofOnly<Sale>,
+  earlier: ProofOnly<List<Visit>>,
+  carts: ProofOnly<List<Visit>>,
+) {
+  proved require @are_of(sale, earlier) and batch.are_of(sale, carts)
+  claim @are_of(sale, earlier + carts)
+
+  @add(batch.revenue, batch.cost, batch.overall)
+  for position, edit usage in @by_promotion {
+    usage.carts += batch.by_promotion[position].carts
+    usage.spent += batch.by_promotion[position].spent
+  }
+}
+
 inline fn add_savings(edit by_promotion: [Usage], savings: [Saving]) {
   claim has_added(old by_promotion, by_promotion, savings)
 
@@ -68,7 +85,7 @@ inline fn add_savings(edit by_promotion: [Usage], savings: [Saving]) {
   }
 }
 
-inline fn Sums.add(edit self, revenue: Int, cost: Int, usage: Usage) {
+inline fn Sums.add(edit self, revenue: i128, cost: i128, usage: Usage) {
   @revenue += revenue
   @cost += cost
   @overall.carts += usage.carts

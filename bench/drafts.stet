@@ -50,6 +50,16 @@ pub fn draft(items: [Item], number: Size) -> Sale {
   }
 }
 
+// Enforces budgets that run out one after another, all through these carts.
+pub fn running_out(take sale: Sale, carts: [Cart]) -> Sale {
+  shares = sale.promotions.size + 1
+  for position, spending in promostack.run(sale, carts).by_promotion {
+    sale.promotions[position].budget = Rupees.units(spending.spent.units * (position + 1) / shares)
+  }
+
+  Sale { ..sale, enforces_budgets: true }
+}
+
 fn markdowns(edit rng: Rng, number: Size) -> List<Promotion> {
   var all = List<Promotion>()
   for category in categories {

@@ -29,6 +29,25 @@ fn main() {
   lines = List.filled_by(1_000_000, at => Line { item: at % 2 })
   pins = Item { name: "Pin", category: "stationery", price: 1, cost: 0.50 }
   time("a million lines", 3, Sale { ..sale, items: [pins, pins] }, [Cart { lines }])
+
+  time_stops(sale, drafts.carts(1_000_000))
+}
+
+fn time_stops(sale: Sale, carts: [Cart]) {
+  time("a draft's million carts", 5, sale, carts)
+  time("  with budgets enforced", 5, Sale { ..sale, enforces_budgets: true }, carts)
+  time("  with all stopping", 5, drafts.running_out(sale, carts), carts)
+
+  promotions = List.filled(60, Promotion { name: "For all", benefit: :percent_off(0.1) })
+  stacked = Sale { ..sale, promotions }
+  time("60 on every cart", 5, stacked, carts)
+  time("  with all stopping", 5, drafts.running_out(stacked, carts), carts)
+
+  single_use = vouchers(10_000).map(voucher => Promotion { ..voucher, budget: 100 })
+  gifts = Sale { ..sale, promotions: single_use }
+  holders = List.filled_by(100_000, at => Cart { ..carts[at], coupons: ["GIFT{at / 10}"] })
+  time("10,000 single-use coupons", 3, gifts, holders)
+  time("  with all stopping", 3, Sale { ..gifts, enforces_budgets: true }, holders)
 }
 
 fn vouchers(count: Size) -> List<Promotion> {

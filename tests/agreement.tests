@@ -75,6 +75,18 @@ test "a report on several batches matches the model" {
   expect_model_report(sale, any_carts(edit rng, sale, 2100))
 }
 
+test "budgets that last for several batches stop where the model's do" {
+  set_time_limit(120s)
+  var rng = random.new(each(1, 2))
+  var sale = Sale { ..any_sale(edit rng, 6, scales[1]), budget: none }
+  carts = any_carts(edit rng, sale, 1300)
+  for position, spending in run(sale, carts).by_promotion {
+    sale.promotions[position].budget = Amount.units(spending.spent.units * (6 - position) / 7)
+  }
+
+  expect_model_report(Sale { ..sale, enforces_budgets: true }, carts)
+}
+
 fn expect_model_report(sale: Sale, carts: [Cart]) {
   report = run(sale, carts)
   day = model.day(sale, carts)

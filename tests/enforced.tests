@@ -1,7 +1,7 @@
 // Sales that enforce their budgets, with answers that were worked out by hand.
 import promostack {
-  Amount, BadCart, Cart, Combination, Example, Item, Line, Promotion, Report, Sale, Spending, price,
-  price_without, run, totals,
+  Amount, BadCart, Cart, Combination, Example, Item, Line, Promotion, Report, Sale, Spending,
+  SumTooLarge, price, price_without, run, totals,
 }
 
 fn enforcing(take promotions: List<Promotion>) -> Sale {
@@ -170,4 +170,31 @@ test "a stop can save a later promotion that was short too, by letting its rival
   ])
 
   expect totals(sale, [kurta, diya]) == [950, 45]
+}
+
+test "a budget stops at the right cart, at the edges of a batch too" {
+  set_time_limit(120s)
+  paid_for = each(255, 256, 767, 768, 1023, 1024, 1099)
+  budget = Amount(50 * paid_for)
+  sale = each(enforcing([Promotion { ..fifty, budget }]), Sale { ..enforcing([fifty]), budget })
+  carts = List.filled(1100, kurta)
+  expect totals(sale, carts)
+    == List.filled_by(1100, at => Amount(if at < paid_for { 950 } else { 1000 }))
+}
+
+test "the first bad cart is named, when batches are priced ahead" {
+  var carts = List.filled(700, kurta)
+  (carts[300], carts[600]) = (unknown, unknown)
+  sale = Sale { ..enforcing([fifty]), budget: each(500, 14_000, 90_000) }
+  expect totals(sale, carts) fails BadCart { cart: 300, .. }
+}
+
+test "only what the carts really got can be too large a sum" {
+  most = Amount.units(Int.max_value())
+  free = Promotion { name: "Free", benefit: :percent_off(100), budget: most }
+  sale = Sale { ..enforcing([free]), items: [Item { name: "Palace", price: most, cost: 0 }] }
+  palace = Cart { lines: [Line { item: 0 }] }
+  report = run(sale, [palace, palace])
+  expect report.revenue == most and report.overall.spent == most and stops_in(report) == [1, none]
+  expect run(sale, [palace, palace, palace]) fails SumTooLarge {}
 }
