@@ -1,5 +1,5 @@
 // Runs a million carts through the lanes, and checks the answers against pricing each one plainly.
-import promostack { Amount, Cart, Item, Line, Promotion, Sale, Spending }
+import promostack { Amount, Cart, Item, Line, Promotion, Receipt, Sale, Spending }
 
 import ../bench/drafts { draft_count }
 import ../demo/festival
@@ -11,6 +11,43 @@ fn charge(edit spending: Spending, budget: Amount?, cart: Size, amount: Amount) 
   if spending.over_budget_at is none and budget is some(limit) and spending.spent > limit {
     spending.over_budget_at = cart
   }
+}
+
+// Prices the next cart, and notes each enforced budget that runs out at it.
+fn serve(
+  sale: Sale,
+  cart: Cart,
+  at: Size,
+  edit by_promotion: [Spending],
+  edit overall: Spending,
+  edit off: List<Size>,
+) -> Receipt {
+  receipt = promostack.price_without(sale, cart, off)
+  if not sale.enforces_budgets { return receipt }
+
+  short = receipt.savings.first_where(saving => {
+    is_short(
+      by_promotion[saving.promotion],
+      sale.promotions[saving.promotion].budget,
+      saving.amount,
+    )
+  })
+
+  if short is some(saving) {
+    by_promotion[saving.promotion].over_budget_at = at
+    off = (off + [saving.promotion]).sorted()
+  } else if is_short(overall, sale.budget, receipt.savings.sum(saving => saving.amount)) {
+    overall.over_budget_at = at
+    off = List.filled_by(sale.promotions.size, position => Size(position))
+  } else {
+    return receipt
+  }
+
+  serve(sale, cart, at, edit by_promotion, edit overall, edit off)
+}
+
+fn is_short(spending: Spending, budget: Amount?, amount: Amount) -> Bool {
+  budget is some(limit) and spending.spent + amount > limit
 }
 
 fn check(holds: Bool, what: Str) {
@@ -44,6 +81,14 @@ fn main() {
   }
 
   compare(giveaway, List.filled(300_000, Cart { lines: [Line { item: 0 }] }))
+
+  // Every promotion stops along the way, or else the sale ends first.
+  stopping = drafts.running_out(draft, carts)
+  report = promostack.run(stopping, carts)
+  check(report.by_promotion.all(spending => spending.over_budget_at is not none), "what stops")
+  compare(stopping, carts)
+  compare(Sale { ..stopping, budget: 100_000_000 }, carts[..200_000])
+  compare(drafts.running_out(Sale { ..tripled, budget: none }, mixed), mixed)
 }
 
 fn compare(sale: Sale, carts: [Cart]) {
@@ -52,9 +97,10 @@ fn compare(sale: Sale, carts: [Cart]) {
 
   var overall = Spending { carts: 0, spent: 0, over_budget_at: none }
   var by_promotion = List.filled(sale.promotions.size, overall)
-  var spent = Sums(), lost = Sums()
+  var spent = Sums(), lost = Sums(), off = List<Size>()
   for at, cart in carts {
-    receipt = promostack.price(sale, cart)
+    receipt = serve(sale, cart, at, edit by_promotion, edit overall, edit off)
+    check(report.off_for(at) == off, "what's off")
     check(totals[at] == receipt.total, "a total")
     for saving in receipt.savings {
       budget = sale.promotions[saving.promotion].budget
@@ -76,7 +122,8 @@ fn compare(sale: Sale, carts: [Cart]) {
   losses = report.losses.map(loss => (loss.promotions, loss.carts, loss.lost))
   check(losses == largest_first(lost), "losses")
   for loss in report.losses {
-    receipt = promostack.price(sale, loss.example.cart)
+    check(loss.example.off == report.off_for(loss.example.from_cart), "what's off for an example")
+    receipt = promostack.price_without(sale, loss.example.cart, loss.example.off)
     check(receipt == loss.example.receipt, "an example's receipt")
     check(receipt.is_below_cost() and receipt.promotions() == loss.promotions, "an example")
   }
