@@ -1,16 +1,26 @@
 // Runs a million carts through the sale in festival.stet, and prints what its owner should know.
-import promostack { Amount, Cart, Report, Sale, Spending }
+// It does so twice: with the budgets only reported, and then with them enforced.
+import promostack { Amount, Cart, Example, Report, Sale, Spending }
 
 import ./festival
 
 fn main() {
   sale = festival.sale()
-  report = promostack.run(sale, festival.carts(sale, 1_000_000))
-  for line in summary(sale, report) { Console.print(line) }
+  carts = festival.carts(sale, 1_000_000)
+  for way in [sale, Sale { ..sale, enforces_budgets: true }] {
+    for line in summary(way, promostack.run(way, carts)) { Console.print(line) }
+    Console.print("")
+  }
 }
 
 fn summary(sale: Sale, report: Report) -> List<Text> {
-  var lines: List<Text> = ["Spending"]
+  title = if sale.enforces_budgets { "WITH BUDGETS ENFORCED" } else { "WITH BUDGETS ONLY REPORTED" }
+  all_lost = rupees(report.losses.sum(loss => loss.lost))
+  var lines: List<Text> = [
+    title,
+    "Revenue is {rupees(report.revenue)}, and {all_lost} is lost on carts below cost",
+    "\nSpending",
+  ]
   for position, spending in report.by_promotion {
     lines.push(spending_line(sale.promotions[position].name, spending))
   }
@@ -28,9 +38,20 @@ fn summary(sale: Sale, report: Report) -> List<Text> {
     lines.push("  {names(sale, loss.promotions)}: {lost}")
     contents = contents_of(sale, loss.example.cart)
     lines.push("    {contents} pays {rupees(receipt.total)} and costs {rupees(receipt.cost)}")
+    if not loss.example.off.is_empty() { lines.push(off_line(sale, loss.example)) }
   }
 
   lines
+}
+
+fn off_line(sale: Sale, example: Example) -> Text {
+  off: Text = if example.off.size == sale.promotions.size {
+    "every promotion"
+  } else {
+    names(sale, example.off)
+  }
+
+  "    from cart {example.from_cart.with_commas()}, with {off} off"
 }
 
 fn spending_line(name: Str, spending: Spending) -> Text {
