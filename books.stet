@@ -49,6 +49,7 @@ pub fn Books.new(sale: Sale, plan: Plan, carts: [Cart], start: Size, stops: Stop
   claim if fails bad { bad.is_first_in(sale, carts, start) }
 
   batch = read_batch(sale, plan, carts, start, stops)
+  proof stops.leave_prices_alone(sale, carts, start)
   proof batch.has_every_place(sale, plan, visits)
   var books = Books.of_blocks(sale, plan, carts, batch, proof_only(visits)), till = Till(plan)
   for at, place in batch.left_out {

@@ -159,8 +159,13 @@ fn list_prices(sale: Sale, cart: Cart) -> Listed fails CartProblem {
   is_delivered = not cart.lines.is_empty()
   delivery: Paise = if is_delivered { sale.delivery_fee.units } else { 0 }
   var cost: Paise = if is_delivered { sale.delivery_cost.units } else { 0 }
+  spec postage = cost
   var lines = List<Paise>(), total = delivery
-  for line in cart.lines {
+  for at, line in cart.lines {
+    invariant total == delivery + visit.lines[..at].sum(each => line_price(sale, each))
+    invariant cost == postage + visit.lines[..at].sum(each => rules.line_cost(sale, each))
+
+    proof rules.adds_a_line(sale, visit, at)
     item = sale.items.get(line.item) else fail :unknown_item(line.item)
     amount = item.price.units.checked_mul(line.quantity) else fail :too_large
     outlay = item.cost.units.checked_mul(line.quantity) else fail :too_large

@@ -116,6 +116,7 @@ pub fn run(sale: Sale, carts: [Cart]) -> Report fails BadCart | SumTooLarge {
     succeeds == (can_price_all and sums_fit(sale, each_alone(carts)))
   }
 
+  claim if succeeds { result.enforces_budgets == sale.enforces_budgets }
   claim if succeeds { can_price_all and are_the_stops(sale, carts, result.stops()) }
   claim if succeeds { result.has_sums_of(sale, result.visits(carts)) }
   claim if succeeds {
@@ -129,6 +130,14 @@ pub fn run(sale: Sale, carts: [Cart]) -> Report fails BadCart | SumTooLarge {
     can_price_all and any found: Stops {
       are_the_stops(sale, carts, found) and not sums_fit(sale, found.visits(carts, 0))
     }
+  }
+
+  // The shop never spends more than a budget that it enforces.
+  claim if succeeds and sale.enforces_budgets {
+    (if sale.budget is some(budget) { result.overall.spent <= budget })
+      and every position, promotion in sale.promotions {
+        if promotion.budget is some(budget) { result.by_promotion[position].spent <= budget }
+      }
   }
 
   tested claim same as plain_run

@@ -73,6 +73,7 @@ pub fn run(sale: Sale, carts: [Cart]) -> Report fails BadCart | SumTooLarge {
     succeeds == (can_price_all and sums_fit(sale, each_alone(carts)))
   }
 
+  claim if succeeds { result.enforces_budgets == sale.enforces_budgets }
   claim if succeeds { can_price_all and are_the_stops(sale, carts, result.stops()) }
   claim if succeeds { result.has_sums_of(sale, result.visits(carts)) }
   claim if succeeds {
@@ -91,8 +92,10 @@ pub fn run(sale: Sale, carts: [Cart]) -> Report fails BadCart | SumTooLarge {
   plan = Plan(sale)
   stops = find_stops(sale, plan, carts)
   visits: ProofOnly<List<Visit>> = proof_only(stops.visits(carts, 0))
+  proof stops.may_be_none(carts)
+  proof stops.leave_prices_alone(sale, carts, 0)
   var tally = Tally(sale, plan, carts, stops)
-  (revenue, cost) = revenue_and_cost(sale, visits, tally)
+  (revenue, cost) = revenue_and_cost(sale, carts, stops, tally)
   (overall, by_promotion) = spending_of_all(sale, plan, carts, stops, tally)
 
   proof tally.has_each_kind(sale, visits)
@@ -119,27 +122,28 @@ pub fn run(sale: Sale, carts: [Cart]) -> Report fails BadCart | SumTooLarge {
   }
 }
 
-fn revenue_and_cost(sale: Sale, carts: ProofOnly<List<Visit>>, tally: Tally) -> (Amount, Amount)
+fn revenue_and_cost(sale: Sale, carts: [Cart], stops: Stops, tally: Tally) -> (Amount, Amount)
     fails SumTooLarge {
-  proved require tally.is_of(sale, carts)
-  spec paid = carts.sum(cart => total_of(sale, cart))
-  spec outlay = carts.sum(cart => full_cost(sale, cart))
+  spec visits = stops.visits(carts, 0)
+  proved require tally.is_of(sale, visits)
+  spec paid = visits.sum(cart => total_of(sale, cart))
+  spec outlay = visits.sum(cart => full_cost(sale, cart))
   claim succeeds == (max(paid, outlay) <= Int.max_value())
   claim if succeeds { result.0.units == paid and result.1.units == outlay }
 
   var revenue: i128 = 0, cost: i128 = 0
   for number, sums in tally.sums {
-    spec done = batches_before(carts, number, tally.keys.batch_size)
+    spec done = batches_before(visits, number, tally.keys.batch_size)
 
     invariant revenue == done.sum(cart => total_of(sale, cart))
     invariant cost == done.sum(cart => full_cost(sale, cart))
 
-    proof adds_a_batch(carts, number, tally.keys.batch_size)
+    proof adds_a_batch(visits, number, tally.keys.batch_size)
     revenue += sums.revenue
     cost += sums.cost
   }
 
-  prove batches_before(carts, tally.sums.size, tally.keys.batch_size) == carts
+  prove batches_before(visits, tally.sums.size, tally.keys.batch_size) == visits
   (amount_of(revenue) else fail SumTooLarge {}, amount_of(cost) else fail SumTooLarge {})
 }
 
@@ -152,6 +156,7 @@ fn spending_of_all(
   tally: Tally,
 ) -> (Spending, List<Spending>) fails SumTooLarge {
   spec visits = stops.visits(carts, 0)
+  proved require sale.enforces_budgets or visits == each_alone(carts)
   proved require plan.is_for(sale) and tally.is_of(sale, visits)
   claim if succeeds {
     result.0.is_of(sale, visits, stops, :whole_sale)
@@ -161,14 +166,8 @@ fn spending_of_all(
   claim if fails { Account.whole_sale.spent_on(sale, visits) > Int.max_value() }
 
   found = parallel.filled_by(1 + plan.rules.size, at => {
-    spending(
-      sale,
-      plan,
-      carts,
-      stops,
-      tally,
-      if at == 0 { :whole_sale } else { :promotion(at - 1) },
-    )
+    account: Account = if at == 0 { :whole_sale } else { :promotion(at - 1) }
+    spending(sale, plan, carts, stops, tally, account)
   })
 
   overall = found[0] else fail SumTooLarge {}
@@ -195,6 +194,7 @@ fn spending(
   account: Account,
 ) -> Spending? {
   spec visits = stops.visits(carts, 0)
+  proved require sale.enforces_budgets or visits == each_alone(carts)
   proved require plan.is_for(sale) and tally.is_of(sale, visits) and account.is_in(sale)
   claim if result is some(found) {
     found.is_of(sale, visits, stops, account)

@@ -1,7 +1,9 @@
 // Where a run's enforced budgets ran out, and so which promotions are off for each cart.
 
-import ./rules { Visit, visit_of }
-import ./sale { Cart }
+part proofs/stops
+
+import ./rules { Visit, alone, can_price, each_alone, visit_of }
+import ./sale { Cart, Sale }
 import ./sets { add_all, add_to_table, remove_from_table, set_has, table_has, word_bits }
 
 // Each is the position of a cart. If budgets aren't enforced, `by_promotion` is empty.
@@ -85,40 +87,4 @@ pub spec fn Stops.visits(self, carts: [Cart], start: Int) -> [Visit] {
   claim every at, visit in result { visit == visit_of(carts[at], @off_at(start + at)) }
 
   range_list(0, carts.size).map(at => visit_of(carts[at], @off_at(start + at)))
-}
-
-spec fn Stops.has_withdrawn(
-  self,
-  before: [u64],
-  after: [u64],
-  words: Int,
-  start: Int,
-  count: Int,
-) -> Bool {
-  every place: Size {
-    every position in 0..words * word_bits {
-      table_has(after, words, place, position)
-        == (table_has(before, words, place, position)
-          and not (place < count and @is_off(position, start + place)))
-    }
-  }
-}
-
-// The table is right for the first `done` promotions, and has no others.
-spec fn Stops.lists_newly_off(
-  self,
-  table: [u64],
-  words: Int,
-  start: Int,
-  count: Int,
-  done: Int,
-) -> Bool {
-  every place in 0..count {
-    every position in 0..words * word_bits {
-      table_has(table, words, place, position)
-        == (position < done
-          and @is_off(position, start + place)
-          and (place == 0 or not @is_off(position, start + place - 1)))
-    }
-  }
 }

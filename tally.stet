@@ -51,7 +51,15 @@ pub fn Tally.new(sale: Sale, plan: Plan, carts: [Cart], stops: Stops) -> Tally f
       pile_count,
       outcome,
     )
+  } by {
+    stops.split_visits(
+      carts,
+      number * batch_size,
+      min(number * batch_size + batch_size, carts.size),
+    )
   }
+
+  proof stops.leave_prices_alone(sale, carts, 0)
 
   var tally = Tally { keys: Keys { words: plan.words, batch_size } }
   for number, outcome in take parts {

@@ -23,10 +23,13 @@ pub fn totals_of(sale: Sale, carts: [Cart]) -> List<Amount> fails BadCart {
     }
   }
 
+  claim if succeeds and not sale.enforces_budgets { are_totals_of(sale, each_alone(carts), result) }
   claim if fails bad { bad.is_first_in(sale, carts, 0) }
 
   plan = Plan(sale)
-  totals_with(sale, plan, carts, find_stops(sale, plan, carts))
+  stops = find_stops(sale, plan, carts)
+  proof stops.may_be_none(carts)
+  totals_with(sale, plan, carts, stops)
 }
 
 fn totals_with(sale: Sale, plan: Plan, carts: [Cart], stops: Stops) -> List<Amount> fails BadCart {
@@ -41,11 +44,13 @@ fn totals_with(sale: Sale, plan: Plan, carts: [Cart], stops: Stops) -> List<Amou
     total_batch(sale, plan, carts.chunk_up_to(number, size), number * size, stops)
   })
 
+  proof stops.leave_prices_alone(sale, carts, 0)
   var paid = List<Amount>()
   paid.reserve_exact(carts.size)
   for number, outcome in batches {
     invariant are_totals_of(sale, visits[..min(number * size, carts.size)], paid)
 
+    proof stops.split_visits(carts, number * size, min(number * size + size, carts.size))
     match outcome {
       :priced(totals) => paid.extend(totals)
       :refused(bad) => fail bad
@@ -69,6 +74,7 @@ fn total_batch(
   claim terminates
 
   batch = read_batch(sale, plan, carts, start, stops)
+  proof stops.leave_prices_alone(sale, carts, start)
   proof batch.has_every_place(sale, plan, visits)
   var paid = List<Amount>.filled(carts.size, 0), block = Block(sale, plan)
   for number in 0..block_count(batch) {

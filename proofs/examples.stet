@@ -51,54 +51,7 @@ proof fn loses_without_idle_offers(sale: Sale, cart: Visit, kept: Visit, promoti
   }
 
   rules.applied_are_the_givers(sale, cart, sale.promotions.size)
-  goes_the_same_way(sale, cart, kept, sale.promotions.size)
-}
-
-proof fn goes_the_same_way(sale: Sale, cart: Visit, kept: Visit, turn: Int) {
-  require turn >= 0, kept.lines == cart.lines
-  require every position in 0..turn {
-    if is_offered(sale, kept, position) {
-      is_offered(sale, cart, position)
-    } else {
-      gift(sale, cart, position) <= 0
-    }
-  }
-
-  decreases turn
-  claim are_level(sale, cart, kept, turn)
-
-  if turn > 0 {
-    goes_the_same_way(sale, cart, kept, turn - 1)
-    stay_level(sale, cart, kept, turn - 1)
-  }
-}
-
-spec fn are_level(sale: Sale, cart: Visit, kept: Visit, turn: Int) -> Bool {
-  rules.discount_at(sale, kept, turn) == rules.discount_at(sale, cart, turn)
-    and rules.delivery_at(sale, kept, turn) == rules.delivery_at(sale, cart, turn)
-    and (every at in 0..cart.lines.size {
-      left_at(sale, kept, turn, at) == left_at(sale, cart, turn, at)
-    })
-    and every earlier in 0..turn { gift(sale, kept, earlier) == gift(sale, cart, earlier) }
-}
-
-proof fn stay_level(sale: Sale, cart: Visit, kept: Visit, turn: Int) {
-  require turn >= 0, kept.lines == cart.lines, are_level(sale, cart, kept, turn)
-  require if is_offered(sale, kept, turn) {
-    is_offered(sale, cart, turn)
-  } else {
-    gift(sale, cart, turn) <= 0
-  }
-
-  claim are_level(sale, cart, kept, turn + 1)
-
-  rules.gift_is_in_bounds(sale, cart, turn)
-  prove every count in 0..=cart.lines.size {
-    spend_on(sale, kept, turn, count) == spend_on(sale, cart, turn, count)
-  }
-
-  prove rules.is_excluded(sale, kept, turn, turn) == rules.is_excluded(sale, cart, turn, turn)
-  prove rules.covers_a_line(sale, kept, turn) == rules.covers_a_line(sale, cart, turn)
+  rules.goes_the_same_way(sale, cart, kept, sale.promotions.size)
 }
 
 // The rules allow a cart only one receipt, so it's the one that `price` gives.

@@ -225,3 +225,50 @@ pub proof fn rivals_stay_apart(sale: Sale, cart: Visit) {
     }
   }
 }
+
+pub proof fn goes_the_same_way(sale: Sale, cart: Visit, kept: Visit, turn: Int) {
+  require turn >= 0, kept.lines == cart.lines
+  require every position in 0..turn {
+    if is_offered(sale, kept, position) {
+      is_offered(sale, cart, position)
+    } else {
+      gift(sale, cart, position) <= 0
+    }
+  }
+
+  decreases turn
+  claim are_level(sale, cart, kept, turn)
+
+  if turn > 0 {
+    goes_the_same_way(sale, cart, kept, turn - 1)
+    stay_level(sale, cart, kept, turn - 1)
+  }
+}
+
+spec fn are_level(sale: Sale, cart: Visit, kept: Visit, turn: Int) -> Bool {
+  discount_at(sale, kept, turn) == discount_at(sale, cart, turn)
+    and delivery_at(sale, kept, turn) == delivery_at(sale, cart, turn)
+    and (every at in 0..cart.lines.size {
+      left_at(sale, kept, turn, at) == left_at(sale, cart, turn, at)
+    })
+    and every earlier in 0..turn { gift(sale, kept, earlier) == gift(sale, cart, earlier) }
+}
+
+proof fn stay_level(sale: Sale, cart: Visit, kept: Visit, turn: Int) {
+  require turn >= 0, kept.lines == cart.lines, are_level(sale, cart, kept, turn)
+  require if is_offered(sale, kept, turn) {
+    is_offered(sale, cart, turn)
+  } else {
+    gift(sale, cart, turn) <= 0
+  }
+
+  claim are_level(sale, cart, kept, turn + 1)
+
+  gift_is_in_bounds(sale, cart, turn)
+  prove every count in 0..=cart.lines.size {
+    spend_on(sale, kept, turn, count) == spend_on(sale, cart, turn, count)
+  }
+
+  prove is_excluded(sale, kept, turn, turn) == is_excluded(sale, cart, turn, turn)
+  prove covers_a_line(sale, kept, turn) == covers_a_line(sale, cart, turn)
+}

@@ -22,28 +22,28 @@ fn serve(
   edit overall: Spending,
   edit off: List<Size>,
 ) -> Receipt {
-  receipt = promostack.price_without(sale, cart, off)
-  if not sale.enforces_budgets { return receipt }
+  loop {
+    receipt = promostack.price_without(sale, cart, off)
+    if not sale.enforces_budgets { return receipt }
 
-  short = receipt.savings.first_where(saving => {
-    is_short(
-      by_promotion[saving.promotion],
-      sale.promotions[saving.promotion].budget,
-      saving.amount,
-    )
-  })
+    short = receipt.savings.first_where(saving => {
+      is_short(
+        by_promotion[saving.promotion],
+        sale.promotions[saving.promotion].budget,
+        saving.amount,
+      )
+    })
 
-  if short is some(saving) {
-    by_promotion[saving.promotion].over_budget_at = at
-    off = (off + [saving.promotion]).sorted()
-  } else if is_short(overall, sale.budget, receipt.savings.sum(saving => saving.amount)) {
-    overall.over_budget_at = at
-    off = List.filled_by(sale.promotions.size, position => Size(position))
-  } else {
-    return receipt
+    if short is some(saving) {
+      by_promotion[saving.promotion].over_budget_at = at
+      off = (off + [saving.promotion]).sorted()
+    } else if is_short(overall, sale.budget, receipt.savings.sum(saving => saving.amount)) {
+      overall.over_budget_at = at
+      off = List.filled_by(sale.promotions.size, position => Size(position))
+    } else {
+      return receipt
+    }
   }
-
-  serve(sale, cart, at, edit by_promotion, edit overall, edit off)
 }
 
 fn is_short(spending: Spending, budget: Amount?, amount: Amount) -> Bool {
