@@ -56,6 +56,7 @@ inline fn read_carts(sale: Sale, plan: Plan, carts: [Cart], words: Size) -> Bask
   baskets.reserve_exact(carts.size)
   charges.reserve(4 * carts.size)
   for place, cart in carts {
+    // Each basket so far has its own cart's numbers.
     invariant every basket in baskets {
       basket.place < place and basket.is_for(sale, plan, charges, alone(carts[basket.place]))
     }

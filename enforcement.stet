@@ -47,7 +47,6 @@ pub fn find_stops(sale: Sale, plan: Plan, carts: [Cart]) -> Stops fails BadCart 
     }
   }
 
-  prove carts[..carts.size] == carts
   purse.stops
 }
 
@@ -110,7 +109,6 @@ fn sums_of(sale: Sale, plan: Plan, carts: [Cart], start: Size, end: Size, stops:
   claim are_sums_of(sale, carts, start, end, stops, result)
 
   books = Books(sale, plan, carts[start..end], start, stops) catch _ { return none }
-  proof stops.leave_prices_alone(sale, carts[start..end], start)
   take books.sums
 }
 
@@ -191,7 +189,6 @@ fn Purse.stop_promotions(
 
   spec var turn = 0
   loop {
-    invariant 0 <= turn <= sale.promotions.size and till.fits(plan) and @served == old @served
     invariant @is_at(sale, plan, carts, turn) and @affords(sale, carts, turn)
     decreases sale.promotions.size - turn
 

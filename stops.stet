@@ -52,8 +52,6 @@ fn Stops.newly_off(self, words: Size, start: Size, count: Size) -> List<u64> {
 
   var sets = List.filled(count * words, u64(0))
   for position in 0..@by_promotion.size {
-    invariant @lists_newly_off(sets, words, start, count, position)
-
     if @off_from(position) is some(cart) and cart - start < count {
       add_to_table(edit sets, words, max(cart - start, 0), position)
     }

@@ -51,12 +51,6 @@ pub fn Tally.new(sale: Sale, plan: Plan, carts: [Cart], stops: Stops) -> Tally f
       pile_count,
       outcome,
     )
-  } by {
-    stops.split_visits(
-      carts,
-      number * batch_size,
-      min(number * batch_size + batch_size, carts.size),
-    )
   }
 
   proof stops.leave_prices_alone(sale, carts, 0)

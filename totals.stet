@@ -50,7 +50,6 @@ fn totals_with(sale: Sale, plan: Plan, carts: [Cart], stops: Stops) -> List<Amou
   for number, outcome in batches {
     invariant are_totals_of(sale, visits[..min(number * size, carts.size)], paid)
 
-    proof stops.split_visits(carts, number * size, min(number * size + size, carts.size))
     match outcome {
       :priced(totals) => paid.extend(totals)
       :refused(bad) => fail bad

@@ -124,7 +124,6 @@ proof fn Cargo.picks_right(
 
   (cart, place, turn) = (@cart(lane), Int(picks.place[lane]), picks.turn(lane, number))
   unfold @is_waiting(lane, number, open, applied, lines, balances, allowed)
-  first_bit(open)
   pages.has_the_rule(@sale, @plan, number, 0)
   if open != 0 {
     prove rules.is_open(@sale, cart, turn, turn)
@@ -132,7 +131,6 @@ proof fn Cargo.picks_right(
     rules.stays_in_bounds(@sale, cart, turn)
     rules.gift_is_in_bounds(@sale, cart, turn)
     rules.spend_is_part(@sale, cart, turn, 0, cart.lines.size)
-    prove picks.is_on_items(lane, page) != rules.is_free_delivery(@sale, turn)
 
     @sums_the_spend(lane, turn, lines, picks.bit[lane], lines.size)
   }

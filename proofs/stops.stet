@@ -38,11 +38,6 @@ spec fn Stops.lists_newly_off(
   }
 }
 
-pub proof fn Stops.split_visits(self, carts: [Cart], start: Int, end: Int) {
-  require 0 <= start <= end <= carts.size
-  claim @visits(carts[start..end], start) == @visits(carts, 0)[start..end]
-}
-
 pub proof fn Stops.leave_prices_alone(self, sale: Sale, carts: [Cart], start: Int) {
   claim every at, cart in carts {
     can_price(sale, @visits(carts, start)[at]) == can_price(sale, alone(cart))
