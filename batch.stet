@@ -70,8 +70,7 @@ pub fn read_batch(sale: Sale, plan: Plan, carts: [Cart], start: Size, stops: Sto
   batch
 }
 
-// Prices a cart that was left out of the lanes. `start` is its batch's position in the caller's
-// list.
+// Prices a cart that was left out of the lanes. `start` is the position of its batch's first cart.
 pub inline fn price_alone(
   edit till: Till,
   sale: Sale,

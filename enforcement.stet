@@ -281,8 +281,7 @@ fn Purse.stop(
 
 // The claims above are written in terms of these definitions.
 
-// Budgets are judged by cart, and for one cart in the promotions' order, with the whole sale's
-// last.
+// At each cart, the promotions' budgets are judged in order, and then the whole sale's.
 pub spec fn are_the_stops(sale: Sale, carts: [Cart], stops: Stops) -> Bool {
   if not sale.enforces_budgets { return stops == Stops {} }
 
@@ -315,8 +314,8 @@ spec fn stop_in_need(sale: Sale, carts: [Cart], stops: Stops) -> Bool {
   }
 }
 
-// So does the sale, once the promotions that can't pay for that cart have stopped. None stops
-// later.
+// The sale only ends at a cart that it can't pay for, even after the promotions that are short have
+// stopped. No promotion stops at a later cart.
 spec fn ends_in_need(sale: Sale, carts: [Cart], stops: Stops, end: Int) -> Bool {
   visits = on_trial(carts, stops, end, sale.promotions.size)
   end < carts.size

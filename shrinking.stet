@@ -12,9 +12,10 @@ pub data Example {
   cart: Cart,
   receipt: Receipt,
 
-  // The position of the cart that it came from, and the promotions that were off for that, in
-  // order.
+  // The position of the cart that it came from.
   from_cart: Size,
+
+  // The promotions that were off for that cart, in the sale's order.
   off: List<Size>,
 }
 

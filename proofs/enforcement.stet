@@ -10,8 +10,7 @@ spec fn Purse.next(self, carts: [Cart]) -> Visit {
   visit_of(carts.get(@served) else Cart { lines: [] }, @stops.off_at(@served))
 }
 
-// The sale is still on, and every stop so far was needed and came before this turn of the next
-// cart.
+// The sale is still on, and each stop was needed and came before this turn of the next cart.
 spec fn Purse.is_at(self, sale: Sale, plan: Plan, carts: [Cart], turn: Int) -> Bool {
   sale.enforces_budgets
     and @served <= carts.size
