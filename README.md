@@ -42,7 +42,7 @@ Lotus card spent 200.00
 FEST + Lotus card: pays 700.00, costs 750.00
 ```
 
-demo/ has a sale with 34 promotions and a million carts: `stet build demo/main.stet -o tmp/demo && tmp/demo`.
+demo/ has a sale with 34 promotions and a million carts, which it shows with its budgets only reported and then enforced: `stet build demo/main.stet -o tmp/demo && tmp/demo`.
 
 ## Calls
 
@@ -51,6 +51,8 @@ demo/ has a sale with 34 promotions and a million carts: `stet build demo/main.s
 | `run(sale, carts)` | A `Report` (report.stet): spending for each promotion and each combination of them, the cart at which each budget ran out, and each kind of money-losing cart with a small example |
 | `totals(sale, carts)` | What each cart pays, to compare with your own checkout |
 | `price(sale, cart)` | One cart's `Receipt` (pricing.stet), with what each promotion gave and each line's discount |
+| `price_without(sale, cart, off)` | The same, with the promotions at the positions in `off` switched off. Their order and repeats don't matter, and one that the sale lacks fails with `UnknownPromotion` |
+| `report.off_for(position)` | The promotions that were off for the cart at that position, in the sale's order |
 
 sale.stet describes every field of a sale and a cart. Amounts are rupees with two decimal places. Items, promotions and carts are referred to by their positions, from 0. A call fails if a cart has an unknown item, or if an amount in paise doesn't fit in 64 bits.
 
@@ -63,7 +65,20 @@ The promotions are tried in order, each on what the earlier ones have left.
 3. That's limited by its `cap`. A discount on items is also limited by what's left of the sale's `cart_cap`. A promotion that ends up giving nothing hasn't applied.
 4. A discount is shared among the covered lines in proportion to what's left on them. The running total of the shares is rounded down, in the cart's order, so 1.00 over three equal lines is 0.33, 0.33 and 0.34.
 
-A cart sells below cost if it pays less than its items and its delivery cost the shop. Its *kind* is the set of promotions that applied. An example is part of one of your carts, from which no single line, unit, coupon or card can be taken without ending the loss or changing the kind. The one exception is a cart of over 10,000 units that's still shrinking after 10,000 cuts to its lines. Its example is left as it is by then, and still sells below cost. Losses that none of your carts has aren't found. Budgets are reported on, and never stop a promotion.
+A cart sells below cost if it pays less than its items and its delivery cost the shop. Its *kind* is the set of promotions that applied. An example is part of one of your carts, from which no single line, unit, coupon or card can be taken without ending the loss or changing the kind. The one exception is a cart of over 10,000 units that's still shrinking after 10,000 cuts to its lines. Its example is left as it is by then, and still sells below cost. Losses that none of your carts has aren't found.
+
+## Budgets
+
+A report names the first cart that each budget couldn't pay for. Spending a budget exactly isn't running out. By default that stops nothing, so the report shows the full demand.
+
+If a sale has `enforces_budgets: true`, then `run` and `totals` switch promotions off as a real site would. Each call starts with full budgets, and takes the carts in order.
+
+1. If a promotion would give a cart more than is left of its own budget, it stops. It gives nothing to that cart or to any later one. So it excludes nothing and uses none of the cart cap, and the later promotions are judged without it.
+2. If all that the cart would then get is more than is left of the sale's budget, the sale ends. Every promotion is off for that cart and all later ones, which still count in the report. That doesn't mark any promotion's own budget as run out, but a stop at the same cart still counts.
+
+Every number in the report is of what the carts really got. An example has the position of its cart in `from_cart`, and the promotions that were off for that cart in `off`. It shrinks with just those off.
+
+Pricing one cart never looks at budgets. To explain a shopper's bill, call `price_without(sale, carts[at], report.off_for(at))`.
 
 ## Speed
 
@@ -76,56 +91,72 @@ bench/main.stet times 20 drafts of a sale with 60 promotions, over the same mill
 
 Its memory peaks at about 400 MB, of which 265 MB is the caller's carts and sales. bench/shapes.stet times tiny and unusual inputs.
 
+Enforcing budgets takes one more pass over the carts. These are bench/shapes.stet's times for `run` on a million carts and 60 promotions, on four cores:
+
+| | Not enforced | Enforced |
+|-|-:|-:|
+| A draft, with its own budgets | 55 ms | 100 ms |
+| The same, with budgets that stop its promotions one after another | | 80 ms |
+| 60 promotions that all apply to every cart, and all stop | 70 ms | 160 ms |
+
 A lane holds a cart of up to one crore rupees and 4,096 lines. A larger one is priced by itself, at the *till*, and is just as exact.
 
 Two costs grow with the square of their input, far past the sizes that it's meant for:
 - Memory, with the number of promotions. 10,000 single-use coupons take about 50 MB, and 100,000 take 3 GB.
 - Time, with the number of lines that an example can't do without. One of 1,000 lines takes 7 ms to shrink, and one of 32,000 takes 8 s.
 
-`run` takes these steps, each on every core:
+A cart is also priced again for each budget that runs out at it, so 10,000 budgets that all run out at one cart take 1 s, or 3 s if they're enforced.
+
+If budgets are enforced, `run` and `totals` first find where they stop (enforcement.stet), and then leave what's off out of each cart's offers (stops.stet). After that, `run` takes these steps, each on every core:
 
 1. The sale becomes tables of numbers (plan.stet), and each batch of carts becomes compact baskets (baskets.stet).
 2. Baskets that are alike go through the promotions 32 at a time (batch.stet, block.stet), and what each got is written down (books.stet, tally.stet).
 3. Those entries are added up by combination (ledger.stet), and sorted (ranking.stet, combinations.stet).
-4. The till (till.stet) finds where each budget ran out (budgets.stet), and shrinks the examples (losses.stet, examples.stet).
+4. The till (till.stet) finds where each unenforced budget ran out (budgets.stet), and shrinks the examples (losses.stet, examples.stet).
 
 ## What's proved and what's tested
 
-rules.stet states "How a cart is priced" exactly, and shares no code with the package. `price`, the till and the lanes are each proved to follow it, for every sale and cart. The claims that callers can rely on are in promostack.stet.
+rules.stet states "How a cart is priced" exactly, and shares no code with the package. `price`, the till and the lanes are each proved to follow it, for every sale and cart, whichever promotions are off. The claims that callers can rely on are in promostack.stet.
 
-**Proved of every receipt,** whether it's from `price` or on one of `run`'s examples:
-- Just the promotions that the rules allow apply, each gives just its amount, and each line gets just its share. None applies without its coupon, card or minimum spend.
+**Proved of every receipt,** whether it's from `price`, from `price_without` or on one of `run`'s examples:
+- Just the promotions that the rules allow apply, each gives just its amount, and each line gets just its share. None applies without its coupon, card or minimum spend, or while it's off.
 - The total is the list price plus delivery, less what the promotions gave. It's never negative, and no line is discounted by more than its price.
 - Mutually exclusive promotions never apply together.
 - The item discounts add up to the cart's discount.
 - No promotion applies twice or gives more than its cap, and the cart's discount keeps to the cart cap.
 
-**Proved of `price`:** it ends, it never panics, and it fails just if the cart has an unknown item or is too large.
+**Proved of `price` and `price_without`:** they end, they never panic, and they fail just if the cart has an unknown item or is too large, or if `off` has a position that the sale lacks.
 
-**Proved of `totals`:** each total is `price`'s, to the paisa. It fails just if some cart can't be priced, and names the first.
+**Proved of `totals`:** each total is what the rules give its cart with the promotions that were off for it, to the paisa. If budgets aren't enforced, nothing is off, and it's `price`'s. It fails just if some cart can't be priced, and names the first.
 
 **Proved of `run`:** it fails just if some cart can't be priced, and names the first, or else if the revenue, the cost or the whole sale's spending is too large.
 
-A cart that any of the three refuses really has the problem that's named.
+A cart that any of them refuses really has the problem that's named.
+
+**Proved of enforced budgets,** in both `run` and `totals`:
+- None is overspent.
+- A promotion only stops at a cart that it can't pay for, given the stops before it. None stops after the cart at which the sale ended.
+- The sale only ends at a cart that it can't pay for, once the promotions that can't pay for it have stopped.
+- A promotion is off from its stop or the sale's end, and never before. `off_for` lists just those.
 
 **Proved of every report that `run` returns:**
 - The revenue and the cost are exact, and so are the spending and the number of carts, for each promotion and for the whole sale.
 - A budget is reported to run out just if it does, and at the right cart.
 - Every kind of money-losing cart in the sample is listed, and no other. The same goes for combinations, so none has two exclusive promotions.
-- Every example has the receipt that `price` gives it, and sells below cost with just the promotions that it's listed under. It has no more of any item than one of your carts of that kind, and no coupon or card that this cart lacks.
+- Every example has the receipt that `price_without` gives it with its `off`, and sells below cost with just the promotions that it's listed under. The cart that it names is of that kind, and had the same promotions off. The example has no more of any item than that cart, and no coupon or card that it lacks.
 
 **Proved along the way:**
 - A lane's fractions are exact up to a crore, and its sums and differences never wrap. A batch's count of carts and its paise both fit in the number that they share (given.stet).
-- The lanes, the till, the shrinker and the search for where a budget ran out all end.
+- The lanes, the till, the shrinker and the search for where an unenforced budget ran out all end.
 - When the shrinker takes units away, it tries at most 640,000 smaller carts for each line, whatever the quantities.
 
 **Where the proofs stop:**
-- They cover the calls of `totals` and `run` that return or fail. That those never panic is only tested, and their indexes and remaining sums are checked at run time. It's also only tested that adding up and sorting the combinations ends.
+- They cover the calls of `totals` and `run` that return or fail. That those never panic is only tested, and their indexes and remaining sums are checked at run time. It's also only tested that finding an enforced sale's stops ends, and that adding up and sorting the combinations does.
 - They assume that there's enough memory.
 
 **Only tested,** against a plain version of `run` (plain_report.stet), a separate slow model (tests/model.tests) or cases worked out by hand:
 - The number of carts and the amount under each combination and each kind of loss, that none is listed twice, and their order.
 - That an example can't shrink further, and keeps its lines in the cart's order.
-- That rules.stet says what this page does.
+- That rules.stet says what this page does, and that a promotion that's off is the same as one that's taken out of the sale.
 
-test/million.stet also checks the built program's totals, report and examples against `price`, on a million carts of the demo and of a draft.
+test/million.stet also checks the built program's totals, report and examples against `price_without`, on a million carts of the demo, of a draft, and of a draft whose 60 promotions all stop.
