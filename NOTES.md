@@ -3,8 +3,8 @@
 ## Open questions
 Each has the answer that the package gives today.
 
-- **What was off for a position past the last cart?** Whatever was off when the carts ended. It isn't refused, since a report doesn't keep the number of carts.
-- **Which sums can be too large, where budgets are enforced?** Those of what the carts really paid and got. So with sums near 2^63 paise, enforcing a sale's budgets can change whether its report is refused.
+- **What if rounding up passes what's left to pay for the covered items?** The offer gives just what's left, since no total may go negative. So 100% off 49.50 gives 49.50 and not 50, even if the cart has other items or a delivery fee.
+- **What if rounding up passes a cap?** The cap wins, even if it has paise. So 15% off 999 with a cap of 149.90 gives 149.90. The same goes for what's left of the cart cap.
 
 ## Rules that must always hold
 1. Every total, and every sum in the report, matches a plain calculation to the paisa.
@@ -17,8 +17,12 @@ Each has the answer that the package gives today.
 8. No promotion applies without its coupon, card or minimum spend.
 9. An enforced budget is never overspent, and never runs out at a cart that it could pay for.
 10. Every cart and every example is priced, to the paisa, as it would be alone with the promotions that were off for it left out.
+11. A cart's own receipt, the list of totals and the report agree to the paisa on what a rounded offer gave.
+12. Rounding up adds less than a rupee to a percentage, once for each promotion. Amounts off and free delivery are never rounded.
 
 ## Other rules
+- A position past the last cart isn't refused. It gives what was off when the carts ended.
+- The sums that can be too large are those of what the carts really paid and got, so enforcing budgets can change whether a report is refused.
 - The shop pays for all of a card offer. Where a bank pays part, losses and spending are overstated.
 - Tax isn't modelled.
 - An example comes from the first of its kind's carts that has the fewest lines, whatever was off for the others.
