@@ -1,6 +1,7 @@
 // Exact fractions in vector lanes, which have no integer division.
 
-import ./rules { portion }
+import ./rules { portion, portion_rounded_up }
+import ./shares { paise_per_rupee }
 
 // This fills two to four vectors, so the processor has other work while one waits for a result.
 pub const lane_count = 32
@@ -52,6 +53,19 @@ pub inline fn Fraction.of(self, amount: u32) -> u32 {
   }
 
   if remainder >= @whole { guess +% 1 } else { guess }
+}
+
+// The same, but rounded up to a whole rupee, or the amount if that's less.
+pub inline fn Fraction.rounded_up_of(self, amount: u32) -> u32 {
+  proved require amount <= lane_limit and is_ratio_of(@ratio, @part, @whole)
+  claim result == portion_rounded_up(amount, @part, @whole)
+
+  // The remainder is under the whole, so it too comes out exactly, and nothing after it wraps.
+  rounded_down = @of(amount)
+  remainder = amount *% @part -% rounded_down *% @whole
+  paise = plus(rounded_down, min(remainder, 1))
+  rupees = (paise +% (paise_per_rupee - 1)) / paise_per_rupee
+  min(rupees * paise_per_rupee, amount)
 }
 
 // A Fraction for each lane.

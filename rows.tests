@@ -1,7 +1,10 @@
 import random
 
 fn is_exact(amount: Int, part: Int, whole: Int) -> Bool {
-  Fraction(u32(part), u32(whole)).of(u32(amount)) == amount * part / whole
+  fraction = Fraction(u32(part), u32(whole))
+  rupees = (amount * part).ceil_div(100 * whole)
+  fraction.of(u32(amount)) == amount * part / whole
+    and fraction.rounded_up_of(u32(amount)) == min(100 * rupees, amount)
 }
 
 const edges = [1, 2, 3, 9_999, 10_000, 1 << 29, lane_limit / 3, lane_limit - 1, lane_limit]

@@ -198,6 +198,13 @@ pub spec fn portion(amount: Int, part: Int, whole: Int) -> Int {
   if whole > 0 { amount * part / whole } else { 0 }
 }
 
+// The exact portion, rounded up to a whole rupee, but never more than the amount itself.
+pub spec fn portion_rounded_up(amount: Int, part: Int, whole: Int) -> Int {
+  opaque
+
+  if whole > 0 { min(100 * (amount * part).ceil_div(100 * whole), amount) } else { 0 }
+}
+
 // The promotions that have applied before this turn, in order.
 pub spec fn applied_by(sale: Sale, cart: Visit, turn: Int) -> [Int] {
   if turn <= 0 { return [] }

@@ -1,8 +1,10 @@
 // Takes fractions of amounts in paise, and shares a discount among a cart's lines.
 
-import ./rules { portion }
+import ./rules { portion, portion_rounded_up }
 
 pub type Paise = Int where it >= 0
+
+pub const paise_per_rupee = 100
 
 // Returns amount * part / whole, rounded down.
 pub fn fraction_of(amount: Paise, part: Int, whole: Int) -> Paise {
@@ -11,6 +13,17 @@ pub fn fraction_of(amount: Paise, part: Int, whole: Int) -> Paise {
   claim result <= amount and result == portion(amount, part, whole)
 
   amount.mul_div(part, whole, :floor) else never
+}
+
+// Returns amount * part / whole, rounded up to a whole rupee, or the amount if that's less.
+pub fn rounded_up_fraction_of(amount: Paise, part: Int, whole: Int) -> Paise {
+  require 0 <= part <= whole, whole > 0
+  claim result <= amount and result == portion_rounded_up(amount, part, whole)
+
+  paise = amount.mul_div(part, whole, :ceiling) else never
+
+  // The next rupee may not fit in an Int, so the extra paise are limited before they're added.
+  paise + min((-paise).floor_mod(paise_per_rupee), amount - paise)
 }
 
 // Shares a discount among lines, in proportion to their amounts. It rounds the running total of

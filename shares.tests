@@ -11,3 +11,14 @@ test "the largest amounts are shared exactly" {
   half = Int.max_value() / 2
   expect share_out(2 * half - 1, [half, half]) == [half - 1, half]
 }
+
+test "any fraction of a rupee is rounded up, even less than a paisa" {
+  expect rounded_up_fraction_of(100_000, 1, 10) == 10_000
+  expect rounded_up_fraction_of(100_001, 1, 10) == 10_100
+  expect rounded_up_fraction_of(100_001, 0, 10) == 0
+}
+
+test "rounding up stops at the amount, even the largest" {
+  amount = each(0, 1, 4950, Int.max_value())
+  expect rounded_up_fraction_of(amount, 10, 10) == amount
+}
