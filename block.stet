@@ -25,7 +25,7 @@ import ./pricing { hundred_percent }
 import ./rows { Fraction, Fractions, Row, is_ratio_of, lane_count, lane_limit, minus, plus, zeros }
 import ./rules {
   Visit, covers_a_line, covers_line, delivery_at, discount_at, full_cost, gift, is_allowed,
-  is_queued_right, left_at, off_items, portion, saved_by, spend_on, total_of,
+  is_queued_right, left_at, off_items, portion, portion_rounded_up, saved_by, spend_on, total_of,
 }
 import ./sale { Cart, Sale }
 import ./sets { word_bits }
@@ -605,21 +605,51 @@ inline fn worth(page: Page, picks: Picks, spend: Row, balances: Balances) -> Row
     result[lane] == worth_in(lane, page, picks, spend[lane], balances)
   }
 
-  rate = look_up(page.rate, picks.place)
-  ratio = look_up(page.ratio, picks.place)
+  percentage = percentage_of(page, picks, spend)
   cap = look_up(page.cap, picks.place)
   min_spend = look_up(page.min_spend, picks.place)
 
   var amount = zeros
   for lane in 0..lane_count {
-    fraction = Fraction { part: rate[lane], whole: hundred_percent, ratio: ratio[lane] }
-    discount = min(fraction.of(spend[lane]), balances.room[lane])
+    discount = min(percentage[lane], balances.room[lane])
     is_on_items = (picks.bit[lane] & page.free_deliveries) == 0
     uncapped = if is_on_items { discount } else { balances.delivery[lane] }
     amount[lane] = if spend[lane] >= min_spend[lane] { min(uncapped, cap[lane]) } else { 0 }
   }
 
   amount
+}
+
+// Returns each promotion's percentage of its lane's spend, rounded as the promotion asks.
+inline fn percentage_of(page: Page, picks: Picks, spend: Row) -> Row {
+  proved require every lane in 0..lane_count {
+    spend[lane] <= lane_limit and picks.has_a_ratio(lane, page)
+  }
+
+  claim every lane in 0..lane_count {
+    result[lane] == percentage_in(lane, page, picks, spend[lane])
+  }
+
+  rate = look_up(page.rate, picks.place)
+  ratio = look_up(page.ratio, picks.place)
+
+  var percentage = zeros
+  for lane in 0..lane_count {
+    fraction = Fraction { part: rate[lane], whole: hundred_percent, ratio: ratio[lane] }
+    percentage[lane] = fraction.of(spend[lane])
+  }
+
+  // Lanes work out both sides of a choice, so only a page that rounds up pays for this one.
+  if page.rounding_up == 0 { return percentage }
+
+  for lane in 0..lane_count {
+    fraction = Fraction { part: rate[lane], whole: hundred_percent, ratio: ratio[lane] }
+    rounded_up = fraction.rounded_up_of(spend[lane])
+    rounds_up = (picks.bit[lane] & page.rounding_up) != 0
+    percentage[lane] = if rounds_up { rounded_up } else { percentage[lane] }
+  }
+
+  percentage
 }
 
 // Takes a discount off the covered lines, by rounding its running total as shares.share_out does.

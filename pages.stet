@@ -26,6 +26,7 @@ pub data Page {
   ratio: Table = blank,
 
   free_deliveries: u32 = 0,
+  rounding_up: u32 = 0,
 
   // This page and the later ones, if they have promotions that this one's exclude.
   rivals: List<Rivals> = [],
@@ -58,12 +59,14 @@ fn Page.new(plan: Plan, number: Size) -> Page {
   for at, rule in plan.rules.chunk_up_to(number, page_size) {
     invariant every place in 0..at { page.has_rule(place, plan.rules[number * page_size + place]) }
     invariant every place in at..page_size { not has_bit32(page.free_deliveries, place) }
+    invariant every place in at..page_size { not has_bit32(page.rounding_up, place) }
 
     page.min_spend[at] = for_lanes(rule.min_spend)
     page.cap[at] = for_lanes(rule.cap)
     page.rate[at] = u32(rule.rate)
     page.ratio[at] = Fraction(u32(rule.rate), hundred_percent).ratio
     page.free_deliveries |= if rule.is_delivery { u32(1) << at } else { 0 }
+    page.rounding_up |= if rule.rounds_up { u32(1) << at } else { 0 }
   }
 
   page

@@ -14,7 +14,7 @@ import ./sets { add_to_set, add_to_table, set_has, table_has, table_word, word_b
 
 // Amounts are in paise. The rate is in hundredths of a percent, and an amount off is the whole
 // spend with a cap.
-pub data Rule { is_delivery: Bool, rate: Int, min_spend: Int, cap: Int }
+pub data Rule { is_delivery: Bool, rate: Int, rounds_up: Bool, min_spend: Int, cap: Int }
 
 // An item, in a fifth of the space. A price or a cost that's over lane_limit is stored as one more
 // than the limit, which keeps the item out of the lanes. The category is its number in its gate.
@@ -133,12 +133,13 @@ fn Rule.new(promotion: Promotion) -> Rule {
   whole = Rule {
     is_delivery: false,
     rate: hundred_percent,
+    rounds_up: false,
     min_spend: promotion.min_spend.units,
     cap: paise_of_cap(promotion.cap),
   }
 
   match promotion.benefit {
-    :percent_off(percent) => Rule { ..whole, rate: percent.units }
+    :percent_off(percent) => Rule { ..whole, rate: percent.units, rounds_up: promotion.rounds_up }
     :amount_off(amount) => Rule { ..whole, cap: min(whole.cap, amount.units) }
     :free_delivery => Rule { ..whole, is_delivery: true }
   }

@@ -10,7 +10,7 @@ import ./rules {
   spend_on, total_of, visit_of,
 }
 import ./sale { Amount, Cart, Promotion, Rupees, Sale }
-import ./shares { Paise, fraction_of, share_out }
+import ./shares { Paise, fraction_of, rounded_up_fraction_of, share_out }
 
 // A percentage is counted in hundredths.
 pub const hundred_percent = 10_000
@@ -196,6 +196,8 @@ fn covered_amounts(sale: Sale, cart: Cart, promotion: Promotion, left: [Paise]) 
 // Returns what a promotion gives, when the items that it covers come to `spend`.
 fn promotion_worth(promotion: Promotion, spend: Paise, delivery: Paise) -> Paise {
   uncapped = match promotion.benefit {
+    :percent_off(percent) if promotion.rounds_up =>
+      rounded_up_fraction_of(spend, percent.units, hundred_percent)
     :percent_off(percent) => fraction_of(spend, percent.units, hundred_percent)
     :amount_off(amount) => min(amount.units, spend)
     :free_delivery => delivery

@@ -120,6 +120,7 @@ pub spec fn gift(sale: Sale, cart: Visit, turn: Int) -> Int {
   if not qualifies { return 0 }
 
   uncapped = match promotion.benefit {
+    :percent_off(percent) if promotion.rounds_up => portion_rounded_up(spend, percent.units, 10_000)
     :percent_off(percent) => spend * percent.units / 10_000
     :amount_off(amount) => min(amount.units, spend)
     :free_delivery => delivery_at(sale, cart, turn)

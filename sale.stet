@@ -17,6 +17,10 @@ pub data Promotion {
   name: Text,
   benefit: Benefit,
 
+  // Whether a percentage is rounded up to a whole rupee, and not down to the paisa. The other
+  // benefits ignore it.
+  rounds_up: Bool = false,
+
   // The code that the shopper has to enter, if any.
   coupon: Text? = none,
 

@@ -14,7 +14,7 @@ import ./rules {
 }
 import ./sale { Cart, Line, Rupees, Sale }
 import ./sets { set_has, table_has, word_bits }
-import ./shares { Paise }
+import ./shares { Paise, rounded_up_fraction_of }
 
 // A line's list price, what's left to pay on it, and one word of the promotions that cover it.
 data Rung { listed: Paise, left: Int, category: u32, covering: u64 = 0 }
@@ -315,7 +315,12 @@ inline fn Till.apply(
     return waived
   }
 
-  worth = part_of(spend, rule.rate, hundred_percent)
+  worth = if rule.rounds_up {
+    rounded_up_fraction_of(spend, rule.rate, hundred_percent)
+  } else {
+    part_of(spend, rule.rate, hundred_percent)
+  }
+
   amount = min(min(worth, rule.cap), plan.cart_cap - @discount)
   prove amount == rules.off_items(sale, cart, position)
   if amount == 0 { return 0 }

@@ -277,10 +277,19 @@ spec fn Cargo.marks_covered(self, lane: Lane, turn: Int, lines: [Lines], bit: u3
   }
 }
 
+spec fn percentage_in(lane: Lane, page: Page, picks: Picks, spend: Int) -> Int {
+  rate = page.rate[picks.place[lane] % page_size]
+  if (picks.bit[lane] & page.rounding_up) != 0 {
+    portion_rounded_up(spend, rate, hundred_percent)
+  } else {
+    portion(spend, rate, hundred_percent)
+  }
+}
+
 spec fn worth_in(lane: Lane, page: Page, picks: Picks, spend: Int, balances: Balances) -> Int {
   place = picks.place[lane] % page_size
   if spend < page.min_spend[place] { return 0 }
-  discount = min(portion(spend, page.rate[place], hundred_percent), balances.room[lane])
+  discount = min(percentage_in(lane, page, picks, spend), balances.room[lane])
   min(
     if picks.is_on_items(lane, page) { discount } else { Int(balances.delivery[lane]) },
     page.cap[place],

@@ -31,6 +31,7 @@ pub spec fn Page.has_rule(self, place: Int, rule: Rule) -> Bool {
     and @rate[place] == rule.rate
     and is_ratio_of(@ratio[place], @rate[place], hundred_percent)
     and has_bit32(@free_deliveries, place) == rule.is_delivery
+    and has_bit32(@rounding_up, place) == rule.rounds_up
 }
 
 pub spec fn is_part_of_set(part: u32, sets: [u64], words: Int, number: Int, page: Int) -> Bool {

@@ -25,7 +25,8 @@ pub spec fn are_rules_of(sale: Sale, all: [Rule]) -> Bool {
 
 pub spec fn Rule.is_for(self, promotion: Promotion) -> Bool {
   cap = paise_of_cap(promotion.cap)
-  @min_spend == promotion.min_spend.units and match promotion.benefit {
+  rounds_up = promotion.rounds_up and promotion.benefit is :percent_off(_)
+  @min_spend == promotion.min_spend.units and @rounds_up == rounds_up and match promotion.benefit {
     :percent_off(percent) => not @is_delivery and @rate == percent.units and @cap == cap
     :amount_off(amount) =>
       not @is_delivery and @rate == hundred_percent and @cap == min(cap, amount.units)
@@ -161,10 +162,13 @@ proof fn repeats_as_table(set: [u64], count: Int) {
 // What a rule gives to a cart that it's open to. `room` is what's left of the cart's cap.
 pub spec fn Rule.worth(self, spend: Int, delivery: Int, room: Int) -> Int {
   if spend < @min_spend { return 0 }
-  min(
-    @cap,
-    if @is_delivery { delivery } else { min(rules.portion(spend, @rate, hundred_percent), room) },
-  )
+  percentage = if @rounds_up {
+    rules.portion_rounded_up(spend, @rate, hundred_percent)
+  } else {
+    rules.portion(spend, @rate, hundred_percent)
+  }
+
+  min(@cap, if @is_delivery { delivery } else { min(percentage, room) })
 }
 
 pub proof fn Plan.gives_the_gift(self, sale: Sale, cart: Visit, turn: Int) {

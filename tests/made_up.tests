@@ -15,10 +15,13 @@ pub fn any_sale(edit rng: Rng, promotion_count: Size, scale: Int) -> Sale {
     items.push(Item { name: "item {at}", category: "category {rng.below(4)}", price, cost })
   }
 
+  // The lanes take another path if nothing rounds up, so that has to be common too.
+  may_round_up = rng.chance(0.5)
   for at in 0..promotion_count {
     promotions.push(Promotion {
       name: "promotion {at}",
       benefit: any_benefit(edit rng, scale, 1 + promotion_count / 8),
+      rounds_up: may_round_up and rng.chance(0.5),
       coupon: if rng.chance(0.4) { "coupon {rng.below(4)}" } else { none },
       cards: if rng.chance(0.4) { any_names(edit rng, "card", 3) } else { [] },
       categories: any_names(edit rng, "category", 5),

@@ -1,5 +1,5 @@
 // A slow model of a sale, written from README.md's words. It calls none of the package's code.
-import ../sale { Amount, Cart, Sale }
+import ../sale { Amount, Cart, Percent, Sale }
 
 // Amounts are in paise. `spent` has one for every promotion, which is 0 if it didn't apply.
 pub data Outcome { total: Int, cost: Int, item_discounts: List<Int>, spent: List<Int> }
@@ -38,6 +38,7 @@ pub fn outcome(sale: Sale, cart: Cart) -> Outcome {
     if not qualifies { continue }
 
     var limits: List<Int> = match promotion.benefit {
+      :percent_off(percent) if promotion.rounds_up => [whole_rupees(spend, percent), spend]
       :percent_off(percent) => [Int(i128(spend) * percent.units / 10_000)]
       :amount_off(amount) => [amount.units, spend]
       :free_delivery => [fee]
@@ -66,6 +67,12 @@ pub fn outcome(sale: Sale, cart: Cart) -> Outcome {
   goods = cart.lines.sum(line => sale.items[line.item].cost.units * line.quantity)
   total = prices.sum() - off.sum() + fee
   Outcome { total, cost: goods + sale.delivery_cost.units, item_discounts: off, spent }
+}
+
+// The exact percentage is in millionths of a rupee, and any that are left over cost one more rupee.
+fn whole_rupees(spend: Int, percent: Percent) -> Int {
+  exact = i128(spend) * percent.units
+  100 * (Int(exact / 1_000_000) + if exact % 1_000_000 == 0 { 0 } else { 1 })
 }
 
 // Takes some promotions out of the sale, and gives the answer by the whole sale's positions.
