@@ -60,6 +60,12 @@ pub fn running_out(take sale: Sale, carts: [Cart]) -> Sale {
   Sale { ..sale, enforces_budgets: true }
 }
 
+// Has two promotions in every three round up.
+pub fn rounding_up(take sale: Sale) -> Sale {
+  for position, edit promotion in sale.promotions { promotion.rounds_up = position % 3 != 0 }
+  sale
+}
+
 fn markdowns(edit rng: Rng, number: Size) -> List<Promotion> {
   var all = List<Promotion>()
   for category in categories {

@@ -35,6 +35,7 @@ fn main() {
 
 fn time_stops(sale: Sale, carts: [Cart]) {
   time("a draft's million carts", 5, sale, carts)
+  time("  with most rounding up", 5, drafts.rounding_up(sale), carts)
   time("  with budgets enforced", 5, Sale { ..sale, enforces_budgets: true }, carts)
   time("  with all stopping", 5, drafts.running_out(sale, carts), carts)
 

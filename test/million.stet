@@ -89,6 +89,10 @@ fn main() {
   compare(stopping, carts)
   compare(Sale { ..stopping, budget: 100_000_000 }, carts[..200_000])
   compare(drafts.running_out(Sale { ..tripled, budget: none }, mixed), mixed)
+
+  // Most percentages round up, in the lanes and at the till, and with budgets that stop them.
+  compare(drafts.rounding_up(draft), carts)
+  compare(drafts.running_out(drafts.rounding_up(Sale { ..tripled, budget: none }), mixed), mixed)
 }
 
 fn compare(sale: Sale, carts: [Cart]) {

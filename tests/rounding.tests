@@ -106,3 +106,38 @@ test "amounts off and free delivery are never rounded" {
 
   expect_bill(Sale { items: [kurta], promotions, delivery_fee: 49.50 }, [10.25, 49.50], 988.75)
 }
+
+test "an offer that only gives something by rounding up excludes its rivals" {
+  tiny = Promotion { ..rounded_up(0.01), exclusive_groups: ["one"] }
+  rival = Promotion { ..rounded_down(10), exclusive_groups: ["one"] }
+  expect_bill(Sale { items: [diya], promotions: [tiny, rival] }, [1, 0], 48.50)
+}
+
+test "the extra paise count against either kind of budget" {
+  own = Sale { items: [kurta], promotions: [Promotion { ..rounded_up(15), budget: 299.90 }] }
+  overall = Sale { items: [kurta], promotions: [rounded_up(15)], budget: 299.90 }
+  carts = List.filled(2, one_of_each(own))
+  expect run(own, carts).by_promotion[0].over_budget_at == 1
+  expect run(overall, carts).overall.over_budget_at == 1
+  expect totals(Sale { ..each(own, overall), enforces_budgets: true }, carts) == [849, 999]
+}
+
+test "a promotion rounds up wherever it is in a long sale" {
+  position = each(0, 31, 32, 63, 64)
+  var promotions = List.filled(66, rounded_down(0)), given = List<Amount>.filled(66, 0)
+  (promotions[position], given[position]) = (rounded_up(15), 150)
+  (promotions[position + 1], given[position + 1]) = (rounded_down(10), 84.90)
+  expect_bill(Sale { items: [kurta], promotions }, given, 764.10)
+}
+
+test "carts on both sides of the largest that fits a lane round up exactly" {
+  sale = Sale { items: [], promotions: [rounded_up(99.99)] }
+  expect_bill(Sale { ..sale, items: [item_of(9_999_999.99)] }, [9_999_000], 999.99)
+  expect_bill(Sale { ..sale, items: [item_of(10_000_000)] }, [9_999_000], 1000)
+  expect_bill(Sale { ..sale, items: [item_of(10_000_000.01)] }, [9_999_001], 999.01)
+}
+
+test "the largest cart is priced, though its next rupee doesn't fit in 64 bits" {
+  most = Amount.units(Int.max_value())
+  expect_bill(Sale { items: [item_of(most)], promotions: [rounded_up(100)] }, [most], 0)
+}

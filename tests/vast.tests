@@ -74,3 +74,16 @@ test "a cart with more lines than the shrinker has cuts shrinks all the way" {
   cart = Cart { lines: List.filled(12_000, Line { item: 0 }) }
   expect run(rice, [cart]).losses[0].example.cart.lines == List.filled(7, Line { item: 0 })
 }
+
+test "a vast cart that only loses by rounding up gets its example" {
+  // Exactly 15% off would break even, and one quantity in twenty needs no rounding.
+  bulk = Promotion {
+    name: "Bulk",
+    benefit: :percent_off(15),
+    rounds_up: true,
+    min_spend: 1_000_000_000,
+  }
+
+  sale = Sale { items: [Item { name: "Shawl", price: 999, cost: 849.15 }], promotions: [bulk] }
+  expect_a_real_example(sale, Cart { lines: [Line { item: 0, quantity: 1 << 46 }] })
+}
