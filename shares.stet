@@ -21,6 +21,7 @@ pub fn rounded_up_fraction_of(amount: Paise, part: Int, whole: Int) -> Paise {
   claim result <= amount and result == portion_rounded_up(amount, part, whole)
 
   paise = amount.mul_div(part, whole, :ceiling) else never
+  proof rules.rounds_up_in_two_steps(amount, part, whole, paise)
 
   // The next rupee may not fit in an Int, so the extra paise are limited before they're added.
   paise + min((-paise).floor_mod(paise_per_rupee), amount - paise)

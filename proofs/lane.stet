@@ -128,6 +128,8 @@ proof fn Cargo.picks_right(
   if open != 0 {
     prove rules.is_open(@sale, cart, turn, turn)
     pages.has_the_rule(@sale, @plan, number, place)
+    prove ((picks.bit[lane] & page.rounding_up) != 0) == has_bit32(page.rounding_up, place)
+    @plan.gives_the_gift(@sale, cart, turn)
     rules.stays_in_bounds(@sale, cart, turn)
     rules.gift_is_in_bounds(@sale, cart, turn)
     rules.spend_is_part(@sale, cart, turn, 0, cart.lines.size)

@@ -81,6 +81,16 @@ pub proof fn portion_grows(less: Int, more: Int, part: Int, whole: Int) {
   claim 0 <= portion(more, part, whole) - portion(less, part, whole) <= more - less
 }
 
+// Rounding up to a paisa and then to a rupee is the same as rounding up to a rupee at once.
+pub proof fn rounds_up_in_two_steps(amount: Int, part: Int, whole: Int, paise: Int) {
+  require whole > 0, (paise - 1) * whole < amount * part <= paise * whole
+  claim portion_rounded_up(amount, part, whole) == min(100 * paise.ceil_div(100), amount)
+
+  rupees = paise.ceil_div(100)
+  prove (rupees - 1) * (100 * whole) < amount * part <= rupees * (100 * whole)
+  prove (amount * part).ceil_div(100 * whole) == rupees
+}
+
 pub proof fn gift_is_in_bounds(sale: Sale, cart: Visit, turn: Int) {
   require turn >= 0
   claim 0 <= off_items(sale, cart, turn) <= spend_on(sale, cart, turn, cart.lines.size)
@@ -210,6 +220,33 @@ pub spec fn is_fair(sale: Sale, cart: Visit, turn: Int) -> Bool {
 
 pub proof fn gifts_are_fair(sale: Sale, cart: Visit, turn: Size) {
   claim gift(sale, cart, turn) == 0 or is_fair(sale, cart, turn)
+
+  stays_in_bounds(sale, cart, turn)
+  spend_is_part(sale, cart, turn, 0, cart.lines.size)
+}
+
+// Rounding never costs the shop a rupee, and costs it nothing unless a percentage is set to round
+// up. A shopper who's promised whole rupees gets them, and no less than the exact percentage,
+// unless the offer reaches a cap or makes the covered items free.
+pub proof fn rounding_is_fair(sale: Sale, cart: Visit, turn: Size) {
+  require turn < sale.promotions.size
+
+  spec promotion = sale.promotions[turn]
+  spec given = gift(sale, cart, turn)
+  spec spend = spend_on(sale, cart, turn, cart.lines.size)
+  spec is_at_a_limit = given == spend
+    or (promotion.cap is some(cap) and given == cap.units)
+    or (sale.cart_cap is some(cart_cap) and discount_at(sale, cart, turn) + given == cart_cap.units)
+  claim match promotion.benefit {
+    :percent_off(percent) if promotion.rounds_up => (given - 100) * 10_000 < spend * percent.units
+    :percent_off(percent) => given * 10_000 <= spend * percent.units
+    :amount_off(amount) => given <= amount.units
+    :free_delivery => given <= sale.delivery_fee.units
+  }
+
+  claim if promotion.benefit is :percent_off(percent) and promotion.rounds_up and given > 0 {
+    is_at_a_limit or (given % 100 == 0 and given * 10_000 >= spend * percent.units)
+  }
 
   stays_in_bounds(sale, cart, turn)
   spend_is_part(sale, cart, turn, 0, cart.lines.size)
