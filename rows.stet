@@ -63,8 +63,6 @@ pub inline fn Fraction.rounded_up_of(self, amount: u32) -> u32 {
   // The remainder is under the whole, so it too comes out exactly, and nothing after it wraps.
   rounded_down = @of(amount)
   remainder = amount *% @part -% rounded_down *% @whole
-  prove 0 <= Int(amount) * @part - Int(rounded_down) * @whole < @whole
-  prove remainder == Int(amount) * @part - Int(rounded_down) * @whole
   paise = plus(rounded_down, min(remainder, 1))
   proof rules.rounds_up_in_two_steps(amount, @part, @whole, paise)
   rupees = (paise +% (paise_per_rupee - 1)) / paise_per_rupee

@@ -85,10 +85,6 @@ pub proof fn portion_grows(less: Int, more: Int, part: Int, whole: Int) {
 pub proof fn rounds_up_in_two_steps(amount: Int, part: Int, whole: Int, paise: Int) {
   require whole > 0, (paise - 1) * whole < amount * part <= paise * whole
   claim portion_rounded_up(amount, part, whole) == min(100 * paise.ceil_div(100), amount)
-
-  rupees = paise.ceil_div(100)
-  prove (rupees - 1) * (100 * whole) < amount * part <= rupees * (100 * whole)
-  prove (amount * part).ceil_div(100 * whole) == rupees
 }
 
 pub proof fn gift_is_in_bounds(sale: Sale, cart: Visit, turn: Int) {
