@@ -61,11 +61,23 @@ sale.stet describes every field of a sale and a cart. Amounts are rupees with tw
 The promotions are tried in order, each on what the earlier ones have left.
 
 1. The cart needs the promotion's coupon and one of its cards, if it asks for them, and an item that it covers. What's left to pay for the covered items has to reach `min_spend`. No promotion that shares one of its `exclusive_groups` may have applied.
-2. It gives a percentage of the covered items, rounded down to the paisa, or an amount off them, up to what's left, or the delivery fee.
+2. It gives a percentage of the covered items, or an amount off them, or the delivery fee. A percentage is rounded down to the paisa, or up to a whole rupee if the promotion `rounds_up`. It never takes more off the covered items than is left on them.
 3. That's limited by its `cap`. A discount on items is also limited by what's left of the sale's `cart_cap`. A promotion that ends up giving nothing hasn't applied.
 4. A discount is shared among the covered lines in proportion to what's left on them. The running total of the shares is rounded down, in the cart's order, so 1.00 over three equal lines is 0.33, 0.33 and 0.34.
 
 A cart sells below cost if it pays less than its items and its delivery cost the shop. Its *kind* is the set of promotions that applied. An example is part of one of your carts, from which no single line, unit, coupon or card can be taken without ending the loss or changing the kind. The one exception is a cart of over 10,000 units that's still shrinking after 10,000 cuts to its lines. Its example is left as it is by then, and still sells below cost. Losses that none of your carts has aren't found.
+
+## Rounding up
+
+For an offer that's shown in whole rupees, set `rounds_up`. This one takes 150 off a kurta of 999, where it would otherwise take 149.85:
+
+```stet
+Promotion { name: "FEST", benefit: :percent_off(15), rounds_up: true }
+```
+
+The exact percentage is rounded once for the promotion, so a line's share may have paise. Any fraction counts, even less than a paisa, but a whole amount or 0 stays as it is. The extra paise are part of what the promotion gave, for later promotions, budgets and the report. Amounts off and free delivery ignore the setting.
+
+The limits come after the rounding, so an offer that reaches one may still have paise. With a cap of 149.90 this one gives 149.90, and 100% off 49.50 gives 49.50.
 
 ## Budgets
 
@@ -89,7 +101,7 @@ bench/main.stet times 20 drafts of a sale with 60 promotions, over the same mill
 | `run`, for each draft | 150 ms | 65 ms |
 | `totals` | 70 ms | 27 ms |
 
-Its memory peaks at about 400 MB, of which 265 MB is the caller's carts and sales. bench/shapes.stet times tiny and unusual inputs.
+Its memory peaks at about 400 MB, of which 265 MB is the caller's carts and sales. bench/shapes.stet times tiny and unusual inputs. A draft whose percentages mostly round up takes about a tenth longer.
 
 Enforcing budgets takes one more pass over the carts. These are bench/shapes.stet's times for `run` on a million carts and 60 promotions, on four cores:
 
@@ -124,6 +136,7 @@ rules.stet states "How a cart is priced" exactly, and shares no code with the pa
 - Mutually exclusive promotions never apply together.
 - The item discounts add up to the cart's discount.
 - No promotion applies twice or gives more than its cap, and the cart's discount keeps to the cart cap.
+- A percentage that rounds up gives less than a rupee over the exact amount. If it applies, it gives whole rupees and at least that amount, unless it reaches a cap or makes the covered items free. No other promotion gives more than its exact amount.
 
 **Proved of `price` and `price_without`:** they end, they never panic, and they fail just if the cart has an unknown item or is too large, or if `off` has a position that the sale lacks.
 
