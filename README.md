@@ -65,7 +65,7 @@ The promotions are tried in order, each on what the earlier ones have left.
 3. That's limited by its `cap`. A discount on items is also limited by what's left of the sale's `cart_cap`. A promotion that ends up giving nothing hasn't applied.
 4. A discount is shared among the covered lines in proportion to what's left on them. The running total of the shares is rounded down, in the cart's order, so 1.00 over three equal lines is 0.33, 0.33 and 0.34.
 
-A cart sells below cost if it pays less than its items and its delivery cost the shop. Its *kind* is the set of promotions that applied. An example is part of one of your carts, from which no single line, unit, coupon or card can be taken without ending the loss or changing the kind. The one exception is a cart of over 10,000 units that's still shrinking after 10,000 cuts to its lines. Its example is left as it is by then, and still sells below cost. Losses that none of your carts has aren't found.
+A cart sells below cost if it pays less than its items and its delivery cost the shop. Its *kind* is the set of promotions that applied. An example is part of one of your carts, from which no single line, unit, coupon or card can be taken without ending the loss or changing the kind. The one exception is a cart of over 10,000 units that's still shrinking after 10,000 cuts to its lines. Its example is left as it is by then, and still sells below cost. An example needn't be the smallest possible, and can stay large if its loss comes from rounding. Losses that none of your carts has aren't found.
 
 ## Rounding up
 
@@ -114,8 +114,8 @@ Enforcing budgets takes one more pass over the carts. These are bench/shapes.ste
 A lane holds a cart of up to one crore rupees and 4,096 lines. A larger one is priced by itself, at the *till*, and is just as exact.
 
 Two costs grow with the square of their input, far past the sizes that it's meant for:
-- Memory, with the number of promotions. 10,000 single-use coupons take about 50 MB, and 100,000 take 3 GB.
-- Time, with the number of lines that an example can't do without. One of 1,000 lines takes 7 ms to shrink, and one of 32,000 takes 8 s.
+- Memory, with the number of promotions. 10,000 single-use coupons take about 50 MB, and 100,000 take 3 GB. If their budgets are enforced and each coupon loses money, 10,000 take about 500 MB, and 50,000 take 10 GB.
+- Time, with the number of lines that an example can't do without. One of 1,000 lines takes 7 ms to shrink, and one of 32,000 takes 8 s. More promotions and units make it slower: with 31 promotions and 100 units a line, 900 lines take 2 s.
 
 A cart is also priced again for each budget that runs out at it, so 10,000 budgets that all run out at one cart take 1 s, or 3 s if they're enforced.
 
@@ -136,13 +136,14 @@ rules.stet states "How a cart is priced" exactly, and shares no code with the pa
 - Mutually exclusive promotions never apply together.
 - The item discounts add up to the cart's discount.
 - No promotion applies twice or gives more than its cap, and the cart's discount keeps to the cart cap.
-- A percentage that rounds up gives less than a rupee over the exact amount. If it applies, it gives whole rupees and at least that amount, unless it reaches a cap or makes the covered items free. No other promotion gives more than its exact amount.
+- Rounding up adds less than a rupee to the exact percentage. A promotion that doesn't round up never gives more than its percentage, its amount off or the delivery fee.
+- When a percentage that rounds up applies, it gives whole rupees, and no less than the exact percentage. The exceptions are when it reaches its own cap or the cart cap, or makes the covered items free.
 
-**Proved of `price` and `price_without`:** they end, they never panic, and they fail just if the cart has an unknown item or is too large, or if `off` has a position that the sale lacks.
+**Proved of `price` and `price_without`:** they always finish, they never panic, and they fail just if the cart has an unknown item or is too large, or if `off` has a position that the sale lacks.
 
-**Proved of `totals`:** each total is what the rules give its cart with the promotions that were off for it, to the paisa. If budgets aren't enforced, nothing is off, and it's `price`'s. It fails just if some cart can't be priced, and names the first.
+**Proved of `totals`:** each total is what the rules give its cart with the promotions that were off for it, to the paisa. If budgets aren't enforced, nothing is off, so each total is the one that `price` gives. The call fails just if some cart can't be priced, and names the first.
 
-**Proved of `run`:** it fails just if some cart can't be priced, and names the first, or else if the revenue, the cost or the whole sale's spending is too large.
+**Proved of `run`:** it fails in just two cases. Either some cart can't be priced, and it names the first, or the revenue, the cost or the whole sale's spending is too large.
 
 A cart that any of them refuses really has the problem that's named.
 
@@ -155,21 +156,22 @@ A cart that any of them refuses really has the problem that's named.
 **Proved of every report that `run` returns:**
 - The revenue and the cost are exact, and so are the spending and the number of carts, for each promotion and for the whole sale.
 - A budget is reported to run out just if it does, and at the right cart.
-- Every kind of money-losing cart in the sample is listed, and no other. The same goes for combinations, so none has two exclusive promotions.
-- Every example has the receipt that `price_without` gives it with its `off`, and sells below cost with just the promotions that it's listed under. The cart that it names is of that kind, and had the same promotions off. The example has no more of any item than that cart, and no coupon or card that it lacks.
+- Every kind of money-losing cart in the sample is listed, and no other. The same goes for combinations, so none has two exclusive promotions. Their counts and amounts are only tested.
+- Every example has the receipt that `price_without` gives it with its `off`, and sells below cost with just the promotions that it's listed under.
+- The cart in an example's `from_cart` sells below cost with the same promotions, and had the same promotions off. The example has no more of any item than that cart, and no coupon or card that it lacks.
 
 **Proved along the way:**
 - A lane's fractions are exact up to a crore, and its sums and differences never wrap. A batch's count of carts and its paise both fit in the number that they share (given.stet).
-- The lanes, the till, the shrinker and the search for where an unenforced budget ran out all end.
+- The lanes, the till, the shrinker and the search for where an unenforced budget ran out always finish.
 - When the shrinker takes units away, it tries at most 640,000 smaller carts for each line, whatever the quantities.
 
 **Where the proofs stop:**
-- They cover the calls of `totals` and `run` that return or fail. That those never panic is only tested, and their indexes and remaining sums are checked at run time. It's also only tested that finding an enforced sale's stops ends, and that adding up and sorting the combinations does.
+- They show that `totals` and `run` are right whenever they return or fail. That those two calls always finish, and never panic, is only tested. Any index or sum that isn't proved safe is checked at run time.
 - They assume that there's enough memory.
 
 **Only tested,** against a plain version of `run` (plain_report.stet), a separate slow model (tests/model.tests) or cases worked out by hand:
 - The number of carts and the amount under each combination and each kind of loss, that none is listed twice, and their order.
-- That an example can't shrink further, and keeps its lines in the cart's order.
+- That no single line, unit, coupon or card can be taken from an example, and that it keeps its lines in the cart's order.
 - That rules.stet says what this page does, and that a promotion that's off is the same as one that's taken out of the sale.
 
 test/million.stet also checks the built program's totals, report and examples against `price_without`, on a million carts of the demo, of a draft, and of a draft whose 60 promotions all stop.
