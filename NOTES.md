@@ -19,6 +19,7 @@ Each has the answer that the package gives today.
 10. Every cart and every example is priced, to the paisa, as it would be alone with the promotions that were off for it left out.
 11. A cart's own receipt, the list of totals and the report agree to the paisa on what a rounded offer gave.
 12. Rounding up adds less than a rupee to a percentage, once for each promotion. Amounts off and free delivery are never rounded.
+13. A program that makes any of the package's calls can be released.
 
 ## Other rules
 - A position past the last cart isn't refused. It gives what was off when the carts ended.

@@ -175,3 +175,5 @@ A cart that any of them refuses really has the problem that's named.
 - That rules.stet says what this page does, and that a promotion that's off is the same as one that's taken out of the sale.
 
 test/million.stet also checks the built program's totals, report and examples against `price_without`, on a million carts of the demo, of a draft, and of a draft whose 60 promotions all stop.
+
+slow/release.sh releases programs that add the package: the one at the top of this page, one that makes all five calls, and one for each call. It takes about two minutes, so `stet test --scripts` leaves it out. Run it after any change to the package, since a caller's release proves the claims again, and can fail where the package's own proof passes.
