@@ -3,36 +3,36 @@
 import parallel
 
 import ./keys { Keys }
-import ./ledger { Group, Sheet, pile_count_for }
+import ./ledger { Group, Sheet }
 import ./ranking { Ranking, order_of, rank }
 import ./report { Combination }
 import ./rules { Visit, kind_of }
-import ./sale { Cart, Rupees, Sale }
+import ./sale { Rupees, Sale }
 import ./tally { list_the_kinds }
 
 pub fn combinations_of(
   sale: Sale,
-  carts: [Cart],
   take sheets: List<Sheet>,
+  pile_count: Size,
   keys: Keys,
   visits: ProofOnly<List<Visit>>,
 ) -> List<Combination> {
-  proved require visits.size == carts.size and list_the_kinds(sale, visits, sheets, keys)
+  proved require list_the_kinds(sale, visits, sheets, pile_count, keys)
   claim are_the_combinations_in(sale, visits, result)
 
-  ranking = rank_spending(sale, carts, sheets, keys, visits)
+  ranking = rank_spending(sale, sheets, pile_count, keys, visits)
   proof ranking.has_all_in_bands()
   describe_all(ranking, keys)
 }
 
 fn rank_spending(
   sale: Sale,
-  carts: [Cart],
   take sheets: List<Sheet>,
+  pile_count: Size,
   keys: Keys,
   visits: ProofOnly<List<Visit>>,
 ) -> Ranking<()> {
-  proved require visits.size == carts.size and list_the_kinds(sale, visits, sheets, keys)
+  proved require list_the_kinds(sale, visits, sheets, pile_count, keys)
   claim every cart in visits { result.has_kind(keys, kind_of(sale, cart)) }
 
   claim every group: Group<()> {
@@ -41,7 +41,7 @@ fn rank_spending(
     }
   }
 
-  rank(sheets, pile_count_for(carts.size), keys, _ => ())
+  rank(sheets, pile_count, keys, _ => ())
 }
 
 fn describe_all(take ranking: Ranking<()>, keys: Keys) -> List<Combination> {

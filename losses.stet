@@ -2,7 +2,7 @@
 
 import ./examples { Shrinker }
 import ./keys { Keys }
-import ./ledger { Group, Posting, Sheet, pile_count_for }
+import ./ledger { Group, Posting, Sheet }
 import ./plan { Plan }
 import ./pricing { Receipt }
 import ./ranking { rank }
@@ -21,12 +21,14 @@ pub fn losses_of(
   carts: [Cart],
   stops: Stops,
   take sheets: List<Sheet>,
+  pile_count: Size,
   keys: Keys,
 ) -> List<Loss> {
-  proved require plan.is_for(sale) and list_the_losses(sale, stops.visits(carts, 0), sheets, keys)
+  proved require plan.is_for(sale)
+    and list_the_losses(sale, stops.visits(carts, 0), sheets, pile_count, keys)
   claim are_real(sale, result) and are_the_kinds_in(sale, carts, stops, result)
 
-  kinds = kinds_of_loss(sale, carts, stops, sheets, keys)
+  kinds = kinds_of_loss(sale, carts, stops, sheets, pile_count, keys)
   var losses = List.filled_by(kinds.size, _ => blank_loss())
   losses.parallel_chunks(kinds_per_job, (start, edit part) => {
     find_examples(sale, plan, carts, stops, keys, kinds[start..start + part.size], edit part)
@@ -73,9 +75,10 @@ fn kinds_of_loss(
   carts: [Cart],
   stops: Stops,
   take sheets: List<Sheet>,
+  pile_count: Size,
   keys: Keys,
 ) -> List<Group<Shortest>> {
-  proved require list_the_losses(sale, stops.visits(carts, 0), sheets, keys)
+  proved require list_the_losses(sale, stops.visits(carts, 0), sheets, pile_count, keys)
   claim every kind in result { names_a_loss(sale, carts, stops, keys, kind) }
 
   claim every cart in stops.visits(carts, 0) {
@@ -84,7 +87,7 @@ fn kinds_of_loss(
     }
   }
 
-  rank(sheets, pile_count_for(carts.size), keys, shortest_of).list()
+  rank(sheets, pile_count, keys, shortest_of).list()
 }
 
 // The carts are far apart in memory, and it's much quicker to wait for all of them at once.

@@ -107,8 +107,8 @@ pub fn run(sale: Sale, carts: [Cart]) -> Report fails BadCart | SumTooLarge {
   // sheets are handed over, so that they're freed before the lists need the memory.
   var spent = tally.spent.take(), lost = tally.lost.take()
   (combinations, losses) = parallel.both_complete(
-    () => combinations_of(sale, carts, spent.take(), tally.keys, visits),
-    () => losses_of(sale, plan, carts, stops, lost.take(), tally.keys),
+    () => combinations_of(sale, spent.take(), tally.pile_count, tally.keys, visits),
+    () => losses_of(sale, plan, carts, stops, lost.take(), tally.pile_count, tally.keys),
   )
 
   Report {

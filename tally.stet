@@ -23,6 +23,9 @@ pub data Tally {
   spent: List<Sheet> = [],
   lost: List<Sheet> = [],
   keys: Keys,
+
+  // The number of piles in every sheet.
+  pile_count: Size,
 }
 
 // One batch's items of those lists.
@@ -55,7 +58,7 @@ pub fn Tally.new(sale: Sale, plan: Plan, carts: [Cart], stops: Stops) -> Tally f
 
   proof stops.leave_prices_alone(sale, carts, 0)
 
-  var tally = Tally { keys: Keys { words: plan.words, batch_size } }
+  var tally = Tally { keys: Keys { words: plan.words, batch_size }, pile_count }
   for number, outcome in take parts {
     invariant tally.sums.size == number and tally.has_parts_of(sale, visits)
     invariant every at, cart in visits { at >= number * batch_size or can_price(sale, cart) }

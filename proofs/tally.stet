@@ -14,13 +14,13 @@ pub spec fn Tally.is_of(self, sale: Sale, carts: [Visit]) -> Bool {
 }
 
 spec fn Tally.has_parts_of(self, sale: Sale, carts: [Visit]) -> Bool {
-  (size, pile_count) = (@keys.batch_size, pile_count_for(carts.size))
+  size = @keys.batch_size
   @sums.size == @spent.size == @lost.size == @keys.sets_by_batch.size
     and every number, each in @sums {
       (batch, sets) = (batch_of(carts, number, size), @keys.sets_by_batch[number])
       each.are_of(sale, batch)
         and @spent[number].start == number * size == @lost[number].start
-        and @spent[number].pile_count() == pile_count == @lost[number].pile_count()
+        and @spent[number].pile_count() == @pile_count == @lost[number].pile_count()
         and lists_spending(sale, batch, sets, @keys.words, @spent[number])
         and lists_losses(sale, batch, sets, @keys.words, @lost[number])
     }
@@ -115,9 +115,15 @@ pub proof fn Tally.has_each_cart(self, sale: Sale, carts: [Visit], number: Size)
 }
 
 // The sheets have an entry for every cart that sells below cost, and for no other.
-pub spec fn list_the_losses(sale: Sale, carts: [Visit], sheets: [Sheet], keys: Keys) -> Bool {
+pub spec fn list_the_losses(
+  sale: Sale,
+  carts: [Visit],
+  sheets: [Sheet],
+  pile_count: Int,
+  keys: Keys,
+) -> Bool {
   (every sheet in sheets {
-    sheet.pile_count() == pile_count_for(carts.size) and every entry in sheet.all() {
+    sheet.pile_count() == pile_count and every entry in sheet.all() {
       is_a_loss(sale, carts, keys, entry.key, sheet.start + entry.place)
     }
   })
@@ -137,7 +143,7 @@ spec fn is_a_loss(sale: Sale, carts: [Visit], keys: Keys, key: u64, at: Int) -> 
 
 pub proof fn Tally.has_each_loss(self, sale: Sale, carts: [Visit]) {
   require @is_of(sale, carts)
-  claim list_the_losses(sale, carts, @lost, @keys)
+  claim list_the_losses(sale, carts, @lost, @pile_count, @keys)
 
   size = @keys.batch_size
   prove every number, sheet in @lost {
@@ -167,9 +173,15 @@ pub proof fn Tally.has_each_loss(self, sale: Sale, carts: [Visit]) {
 }
 
 // The sheets have an entry for every cart, with a key for its promotions.
-pub spec fn list_the_kinds(sale: Sale, carts: [Visit], sheets: [Sheet], keys: Keys) -> Bool {
+pub spec fn list_the_kinds(
+  sale: Sale,
+  carts: [Visit],
+  sheets: [Sheet],
+  pile_count: Int,
+  keys: Keys,
+) -> Bool {
   (every sheet in sheets {
-    sheet.pile_count() == pile_count_for(carts.size) and every entry in sheet.all() {
+    sheet.pile_count() == pile_count and every entry in sheet.all() {
       is_a_cart(sale, carts, keys, entry.key, sheet.start + entry.place)
     }
   })
@@ -184,7 +196,7 @@ spec fn is_a_cart(sale: Sale, carts: [Visit], keys: Keys, key: u64, at: Int) -> 
 
 pub proof fn Tally.has_each_kind(self, sale: Sale, carts: [Visit]) {
   require @is_of(sale, carts)
-  claim list_the_kinds(sale, carts, @spent, @keys)
+  claim list_the_kinds(sale, carts, @spent, @pile_count, @keys)
 
   size = @keys.batch_size
   prove every number, sheet in @spent {
