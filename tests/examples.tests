@@ -1,0 +1,63 @@
+// What a cart's example keeps and what it loses, with answers that were worked out by hand.
+import promostack { Amount, Cart, Item, Line, Promotion, Sale, run }
+
+const fifth = Promotion { name: "A", benefit: :percent_off(20) }
+
+const festival = Sale {
+  items: [
+    Item { name: "TV", price: 50_000, cost: 45_000 },
+    Item { name: "Diya", category: "decor", price: 50, cost: 30 },
+  ],
+  promotions: [fifth],
+  delivery_fee: 49,
+  delivery_cost: 60,
+}
+
+const tv = Line { item: 0 }
+const diya = Line { item: 1 }
+
+fn times(quantity: Int, line: Line) -> Line { Line { ..line, quantity } }
+
+// Returns the lines of one cart's example, and what it pays and costs.
+fn example_of(sale: Sale, lines: [Line]) -> (List<Line>, Amount, Amount) {
+  [loss] = run(sale, [Cart { lines }]).losses else panic("the cart sells below cost")
+  (loss.example.cart.lines, loss.example.receipt.total, loss.example.receipt.cost)
+}
+
+test "an example keeps the item that lost the money, though the rest would lose without it" {
+  cart = each(Cart { lines: [tv, diya] }, Cart { lines: [diya, tv] })
+  [loss] = run(festival, List.filled(1000, cart)).losses else panic("there's one kind of loss")
+  expect loss.lost == 5_001_000 and loss.example.cart.lines == [tv]
+  expect loss.example.receipt.total == 40_049 and loss.example.receipt.cost == 45_060
+}
+
+test "a cart that only loses on its delivery has no worst line" {
+  expect example_of(festival, [diya]) == ([diya], 89, 90)
+
+  var at_cost = copy festival
+  at_cost.items[0].cost = 40_000
+  expect example_of(at_cost, [tv, diya]) == ([diya], 89, 90)
+}
+
+test "an example keeps one unit of the worst line, and what its promotions need" {
+  decor = Promotion { name: "B", benefit: :percent_off(10), categories: ["decor"] }
+  sale = Sale { ..festival, promotions: [fifth, decor] }
+  expect example_of(sale, [times(2, tv), times(3, diya)]) == ([tv, diya], 40_085, 45_090)
+}
+
+test "the worst line is judged over all its units, and is the first on a tie" {
+  sale = Sale {
+    items: [Item { name: "X", price: 1000, cost: 900 }, Item { name: "Y", price: 1000, cost: 900 }],
+    promotions: [fifth],
+  }
+
+  (x, y) = (Line { item: 0 }, Line { item: 1 })
+  expect example_of(sale, [x, y]) == ([x], 800, 900)
+  expect example_of(sale, [x, times(3, y)]) == ([y], 800, 900)
+}
+
+test "the worst line is kept wherever it is in a long cart" {
+  var lines = List.filled(21, diya)
+  lines[each(0..21)] = tv
+  expect example_of(festival, lines) == ([tv], 40_049, 45_060)
+}
