@@ -20,6 +20,7 @@ Each has the answer that the package gives today.
 11. A cart's own receipt, the list of totals and the report agree to the paisa on what a rounded offer gave.
 12. Rounding up adds less than a rupee to a percentage, once for each promotion. Amounts off and free delivery are never rounded.
 13. A program that makes any of the package's calls can be released.
+14. Every example keeps at least one unit of its cart's worst line, if the cart has one.
 
 ## Other rules
 - A position past the last cart isn't refused. It gives what was off when the carts ended.

@@ -9,7 +9,7 @@ import ./ranking { rank }
 import ./report { Loss }
 import ./rules { can_price, is_loss, kind_of, sells_below_cost, visit_of }
 import ./sale { Cart, Rupees, Sale }
-import ./shrinking { Example, is_part_of, shows_loss }
+import ./shrinking { Example, is_part_of, keeps_worst_line, shows_loss }
 import ./stops { Stops }
 import ./tally { list_the_losses }
 
@@ -123,7 +123,7 @@ pub spec fn are_real(sale: Sale, losses: [Loss]) -> Bool {
 }
 
 // Every cart that sells below cost has its kind listed, and every listed kind has such a cart,
-// which its example is a part of.
+// which its example is a part of. That part has the cart's worst line.
 pub spec fn are_the_kinds_in(sale: Sale, carts: [Cart], stops: Stops, losses: [Loss]) -> Bool {
   (every cart in stops.visits(carts, 0) {
     if sells_below_cost(sale, cart) {
@@ -138,6 +138,7 @@ spec fn is_from_its_cart(sale: Sale, carts: [Cart], stops: Stops, loss: Loss) ->
     and example.off == stops.off_at(example.from_cart)
     and is_loss(sale, visit_of(cart, example.off), loss.promotions)
     and is_part_of(example.cart, cart)
+    and keeps_worst_line(sale, example.cart, visit_of(cart, example.off))
 }
 
 spec fn names_a_loss(

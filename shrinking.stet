@@ -1,7 +1,7 @@
 // Shrinks a cart that sells below cost to a small one that does so with the same promotions.
 
 import ./pricing { Receipt, is_sound, price }
-import ./rules { can_price, visit_of }
+import ./rules { Visit, can_price, left_at, line_cost, visit_of }
 import ./sale { Cart, Line, Sale }
 
 // Rounding can let a vast quantity shrink by only a few units at a time, millions of times. So
@@ -35,6 +35,28 @@ pub spec fn is_part_of(part: Cart, cart: Cart) -> Bool {
   have_no_more(part.lines, cart.lines)
     and (every code in part.coupons { cart.coupons.has(code) })
     and (part.card is none or part.card == cart.card)
+}
+
+// The part has the item on the cart's worst line, if there is one.
+pub spec fn keeps_worst_line(sale: Sale, part: Cart, cart: Visit) -> Bool {
+  every at, worst in cart.lines {
+    if is_worst_line(sale, cart, at) {
+      any line in part.lines { line.item == worst.item }
+    }
+  }
+}
+
+// Whether it's the first of the lines that are paid for furthest below their cost.
+pub spec fn is_worst_line(sale: Sale, cart: Visit, at: Int) -> Bool {
+  lost = lost_on_line(sale, cart, at)
+  lost > 0
+    and (every earlier in 0..at { lost_on_line(sale, cart, earlier) < lost })
+    and every later in at..cart.lines.size { lost_on_line(sale, cart, later) <= lost }
+}
+
+pub spec fn lost_on_line(sale: Sale, cart: Visit, at: Int) -> Int {
+  line = cart.lines.get(at) else return 0
+  line_cost(sale, line) - left_at(sale, cart, sale.promotions.size, at)
 }
 
 pub spec fn have_no_more(lines: [Line], others: [Line]) -> Bool {

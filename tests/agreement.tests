@@ -1,6 +1,6 @@
 // Compares the package with the model, on made-up sales.
 import promostack {
-  Amount, Cart, Loss, Receipt, Report, Sale, Spending, price, price_without, run, totals,
+  Amount, Cart, Line, Loss, Receipt, Report, Sale, Spending, price, price_without, run, totals,
 }
 import random
 
@@ -68,6 +68,16 @@ test "a report matches the model when budgets are enforced" (seed: u32) {
   expect_model_report(Sale { ..sale, enforces_budgets: true }, carts)
 }
 
+test "an example matches the model when most parts of its cart would lose too" (seed: u32) {
+  var rng = random.new(seed)
+  scale = scales[rng.below(4)]
+  sale = Sale { ..any_sale(edit rng, rng.below(5), scale), delivery_cost: Amount.units(2 * scale) }
+  for _ in 0..4 {
+    parts = any_carts(edit rng, sale, 1 + rng.below(4))
+    expect_model_report(sale, [Cart { ..parts[0], lines: parts.flat_map(part => part.lines) }])
+  }
+}
+
 test "a report on several batches matches the model" {
   set_time_limit(120s)
   var rng = random.new(each(1, 2))
@@ -106,8 +116,8 @@ fn expect_model_report(sale: Sale, carts: [Cart]) {
   expect_kinds_of_loss(report, outcomes)
   expect List.filled_by(carts.size, at => report.off_for(at)) == day.off
   for loss in report.losses {
-    expect_small_example(sale, loss)
     source = loss.example.from_cart
+    expect_small_example(sale, carts[source], loss)
     expect is_part_of(loss.example.cart, carts[source]) and is_of_kind(sale, carts[source], loss)
     expect loss.example.off == day.off[source]
   }
@@ -115,15 +125,26 @@ fn expect_model_report(sale: Sale, carts: [Cart]) {
 
 // Whether taking lines, units, coupons or the card away from a cart can leave this part.
 fn is_part_of(part: Cart, cart: Cart) -> Bool {
+  are_part_of(part.lines, cart.lines)
+    and part.coupons.all(code => cart.coupons.has(code))
+    and (part.card is none or part.card == cart.card)
+}
+
+fn are_part_of(part: [Line], lines: [Line]) -> Bool {
   var found: Size = 0
-  for line in cart.lines {
-    wanted = part.lines.get(found) else break
+  for line in lines {
+    wanted = part.get(found) else break
     if wanted.item == line.item and wanted.quantity <= line.quantity { found += 1 }
   }
 
-  found == part.lines.size
-    and part.coupons.all(code => cart.coupons.has(code))
-    and (part.card is none or part.card == cart.card)
+  found == part.size
+}
+
+// Whether the part's line at `at` can be what's left of the line at `source`.
+fn can_come_from(part: [Line], at: Size, lines: [Line], source: Size) -> Bool {
+  are_part_of(part[..at], lines[..source])
+    and are_part_of([part[at]], [lines[source]])
+    and are_part_of(part[at + 1..], lines[source + 1..])
 }
 
 fn expect_spending(spending: Spending, budget: Amount?, by_cart: [Int], stopped_at: Size?) {
@@ -160,19 +181,29 @@ fn expect_kinds_of_loss(report: Report, outcomes: [Outcome]) {
   expect report.losses.map(loss => -loss.lost.units).is_sorted()
 }
 
-fn expect_small_example(sale: Sale, loss: Loss) {
+fn expect_small_example(sale: Sale, source: Cart, loss: Loss) {
   cart = loss.example.cart
   expect is_of_kind(sale, cart, loss)
   expect_receipt(loss.example.receipt, model.outcome_without(sale, cart, loss.example.off))
+  var spare = List<Int>()
   for at, line in cart.lines {
     var shorter = copy cart
     _ = shorter.lines.remove(at)
-    expect not is_of_kind(sale, shorter, loss)
+    if is_of_kind(sale, shorter, loss) { spare.push(at) }
     if line.quantity > 1 {
       var fewer = copy cart
       fewer.lines[at].quantity -= 1
       expect not is_of_kind(sale, fewer, loss)
     }
+  }
+
+  // One line is what's left of the worst, and no other can be spared.
+  if model.outcome_without(sale, source, loss.example.off).worst_line(sale, source) is some(worst) {
+    expect any kept in 0..cart.lines.size {
+      can_come_from(cart.lines, kept, source.lines, worst) and spare.all(at => at == kept)
+    }
+  } else {
+    expect spare == []
   }
 
   for at in 0..cart.coupons.size {

@@ -69,6 +69,16 @@ pub fn outcome(sale: Sale, cart: Cart) -> Outcome {
   Outcome { total, cost: goods + sale.delivery_cost.units, item_discounts: off, spent }
 }
 
+// The first line whose cost is furthest above what's paid for it, if any is above it.
+pub fn Outcome.worst_line(self, sale: Sale, cart: Cart) -> Int? {
+  lost = List.filled_by(cart.lines.size, at => {
+    (item, quantity) = (sale.items[cart.lines[at].item], cart.lines[at].quantity)
+    item.cost.units * quantity - (item.price.units * quantity - @item_discounts[at])
+  })
+
+  lost.find_where(amount => amount > 0 and lost.all(other => other <= amount))
+}
+
 // The exact percentage is in millionths of a rupee, and any that are left over cost one more rupee.
 fn whole_rupees(spend: Int, percent: Percent) -> Int {
   exact = i128(spend) * percent.units
