@@ -65,7 +65,15 @@ The promotions are tried in order, each on what the earlier ones have left.
 3. That's limited by its `cap`. A discount on items is also limited by what's left of the sale's `cart_cap`. A promotion that ends up giving nothing hasn't applied.
 4. A discount is shared among the covered lines in proportion to what's left on them. The running total of the shares is rounded down, in the cart's order, so 1.00 over three equal lines is 0.33, 0.33 and 0.34.
 
-A cart sells below cost if it pays less than its items and its delivery cost the shop. Its *kind* is the set of promotions that applied. An example is part of one of your carts, from which no single line, unit, coupon or card can be taken without ending the loss or changing the kind. The one exception is a cart of over 10,000 units that's still shrinking after 10,000 cuts to its lines. Its example is left as it is by then, and still sells below cost. An example needn't be the smallest possible, and can stay large if its loss comes from rounding. Losses that none of your carts has aren't found.
+A cart sells below cost if it pays less than its items and its delivery cost the shop. Its *kind* is the set of promotions that applied. Losses that none of your carts has aren't found.
+
+## Examples
+
+Each kind of loss has one example, which is part of one of your carts. Other carts of its kind may lose for other reasons, so run the sale again after you've cured an example.
+
+A cart's *worst line* is the one whose cost is furthest above what's paid for it, over all its units and leaving delivery out. On a tie it's the first. If no line is paid for below its cost, there's none. An example keeps at least one unit of its cart's worst line, even if the rest would lose without it.
+
+Apart from that unit, no single line, unit, coupon or card can be taken from an example without ending the loss or changing the kind. The one exception is a cart of over 10,000 units that's still shrinking after 10,000 cuts to its lines. Its example is left as it is by then, and still sells below cost. An example needn't be the smallest possible, and can stay large if its loss comes from rounding.
 
 ## Rounding up
 
@@ -159,6 +167,7 @@ A cart that any of them refuses really has the problem that's named.
 - Every kind of money-losing cart in the sample is listed, and no other. The same goes for combinations, so none has two exclusive promotions. Their counts and amounts are only tested.
 - Every example has the receipt that `price_without` gives it with its `off`, and sells below cost with just the promotions that it's listed under.
 - The cart in an example's `from_cart` sells below cost with the same promotions, and had the same promotions off. The example has no more of any item than that cart, and no coupon or card that it lacks.
+- The example has at least one unit of the item on that cart's worst line.
 
 **Proved along the way:**
 - A lane's fractions are exact up to a crore, and its sums and differences never wrap. A batch's count of carts and its paise both fit in the number that they share (given.stet).
@@ -171,7 +180,8 @@ A cart that any of them refuses really has the problem that's named.
 
 **Only tested,** against a plain version of `run` (plain_report.stet), a separate slow model (tests/model.tests) or cases worked out by hand:
 - The number of carts and the amount under each combination and each kind of loss, that none is listed twice, and their order.
-- That no single line, unit, coupon or card can be taken from an example, and that it keeps its lines in the cart's order.
+- That no single line, unit, coupon or card can be taken from an example, apart from the worst line's last unit.
+- That an example keeps its lines in the cart's order, and keeps the worst line itself if its item is on several.
 - That rules.stet says what this page does, and that a promotion that's off is the same as one that's taken out of the sale.
 
 test/million.stet also checks the built program's totals, report and examples against `price_without`, on a million carts of the demo, of a draft, and of a draft whose 60 promotions all stop.

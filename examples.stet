@@ -9,13 +9,11 @@ import ./rules {
 }
 import ./sale { Cart, Line, Sale }
 import ./sets { fill_set, is_set_of, remove_all, same_set_is_same_kind }
-import ./shrinking { Example, have_no_more, is_part_of, most_cuts, shows_loss }
+import ./shrinking { Example, have_no_more, is_part_of, keeps_worst_line, most_cuts, shows_loss }
 import ./till { Till }
 
 // It keeps its lists from one cart to the next.
 pub type Shrinker {
-  till: Till,
-
   // The promotions that the example has to get, and those that its coupons and card let it try.
   kind: List<u64>,
   offers: List<u64>,
@@ -29,13 +27,20 @@ pub type Shrinker {
   // The smallest lines that have lost money so far, and the ones that are being tried.
   lines: List<Line> = [],
   smaller: List<Line> = [],
+
+  // Their receipts.
+  till: Till,
+  trial: Till,
+
+  // Where the whole cart's worst line now is in `lines`.
+  worst: Size? = none,
 }
 
 pub fn Shrinker.new(plan: Plan) -> Shrinker {
   claim result.fits(plan)
 
   nothing = List.filled(plan.words, u64(0))
-  Shrinker { till: Till(plan), kind: nothing, offers: nothing, off: nothing }
+  Shrinker { kind: nothing, offers: nothing, off: nothing, till: Till(plan), trial: Till(plan) }
 }
 
 // The cart has to sell below cost with exactly these promotions, when those in `off` are off.
@@ -51,6 +56,7 @@ pub fn Shrinker.shrink(
   spec visit = visit_of(cart, off)
   proved require plan.is_for(sale) and @fits(plan) and is_loss(sale, visit, promotions)
   claim @fits(plan) and shows_loss(sale, promotions, result) and is_part_of(result.cart, cart)
+  claim keeps_worst_line(sale, result.cart, visit)
   claim result.from_cart == from_cart and result.off == off
   claim terminates
 
@@ -67,12 +73,13 @@ pub fn Shrinker.shrink(
     prove @is_losing(sale, @lines)
   }
 
+  _ = @loses(sale, plan, cart.lines)
+  swap(edit @till, edit @trial)
+  @worst = @till.worst_line(sale, plan, cart.lines, proof_only(@cart_with(cart.lines)))
   @drop_runs_of_lines(sale, plan)
   @take_less_of_each(sale, plan)
 
-  // The last lines that the till priced may have been turned down, so these are priced again.
   small.lines = @lines
-  _ = @loses(sale, plan, small.lines)
   example = Example { cart: small, receipt: @till.receipt(), from_cart, off }
   proof {
     same_set_is_same_kind(sale, visit, visit_of(example.cart, example.off), @kind)
@@ -163,11 +170,13 @@ fn Shrinker.take_less_of(edit self, sale: Sale, plan: Plan, at: Size) -> Bool {
   false
 }
 
-// Drops the lines from `start` up to `end`, if the rest lose money in the same way.
+// Drops the lines from `start` up to `end`, if the rest have the worst and lose in the same way.
 fn Shrinker.drop(edit self, sale: Sale, plan: Plan, start: Size, end: Size) -> Bool {
   proved require @is_ready(sale, plan) and start <= end <= @lines.size
   claim @follows(sale, plan, old self)
   claim @lines == if result { (old @lines)[..start] + (old @lines)[end..] } else { old @lines }
+
+  if @worst is some(worst) and start <= worst < end { return false }
 
   // Most tries take away the only line that some promotion covers, and needn't be priced.
   for word, wanted in @kind {
@@ -182,30 +191,34 @@ fn Shrinker.drop(edit self, sale: Sale, plan: Plan, start: Size, end: Size) -> B
 
   refill(edit @smaller, @lines[..start])
   @smaller.extend(@lines[end..])
-  @keep_smaller(sale, plan)
+  if not @keep_smaller(sale, plan) { return false }
+
+  if @worst is some(worst) and worst >= end { @worst = worst - (end - start) }
+  true
 }
 
 fn Shrinker.keep_smaller(edit self, sale: Sale, plan: Plan) -> Bool {
   proved require @is_ready(sale, plan) and have_no_more(@smaller, @lines)
-  claim @follows(sale, plan, old self)
+  claim @keeps_the_loss(sale, plan, old self)
   claim @lines == if result { old @smaller } else { old @lines }
 
   if not @loses(sale, plan, @smaller) { return false }
   swap(edit @lines, edit @smaller)
+  swap(edit @till, edit @trial)
   true
 }
 
 fn Shrinker.loses(edit self, sale: Sale, plan: Plan, lines: [Line]) -> Bool {
   proved require @is_ready(sale, plan)
   claim @is_ready(sale, plan) and result == @is_losing(sale, lines)
-  claim @till.has_priced(sale, @cart_with(lines))
+  claim @trial.has_priced(sale, @cart_with(lines))
 
-  @till.price_lines(sale, plan, lines, @offers, proof_only(@cart_with(lines))) catch _ {
+  @trial.price_lines(sale, plan, lines, @offers, proof_only(@cart_with(lines))) catch _ {
     panic("only parts of carts that were priced are tried")
   }
 
-  proof sets.same_members_are_equal(@till.applied, @kind)
-  @till.total() < @till.cost and @till.applied == @kind
+  proof sets.same_members_are_equal(@trial.applied, @kind)
+  @trial.total() < @trial.cost and @trial.applied == @kind
 }
 
 inline fn refill<T: Copy>(edit list: List<T>, items: [T]) {

@@ -236,3 +236,16 @@ pub spec fn sells_below_cost(sale: Sale, cart: Visit) -> Bool {
 pub spec fn is_loss(sale: Sale, cart: Visit, promotions: [Size]) -> Bool {
   can_price(sale, cart) and sells_below_cost(sale, cart) and kind_of(sale, cart) == promotions
 }
+
+// Whether it's the first of the lines that are paid for furthest below their cost.
+pub spec fn is_worst_line(sale: Sale, cart: Visit, at: Int) -> Bool {
+  lost = lost_on_line(sale, cart, at)
+  lost > 0
+    and (every earlier in 0..at { lost_on_line(sale, cart, earlier) < lost })
+    and every later in at..cart.lines.size { lost_on_line(sale, cart, later) <= lost }
+}
+
+pub spec fn lost_on_line(sale: Sale, cart: Visit, at: Int) -> Int {
+  line = cart.lines.get(at) else return 0
+  line_cost(sale, line) - left_at(sale, cart, sale.promotions.size, at)
+}

@@ -1,7 +1,7 @@
 // Shrinks a cart that sells below cost to a small one that does so with the same promotions.
 
 import ./pricing { Receipt, is_sound, price }
-import ./rules { Visit, can_price, left_at, line_cost, visit_of }
+import ./rules { Visit, can_price, is_worst_line, visit_of }
 import ./sale { Cart, Line, Sale }
 
 // Rounding can let a vast quantity shrink by only a few units at a time, millions of times. So
@@ -46,19 +46,6 @@ pub spec fn keeps_worst_line(sale: Sale, part: Cart, cart: Visit) -> Bool {
   }
 }
 
-// Whether it's the first of the lines that are paid for furthest below their cost.
-pub spec fn is_worst_line(sale: Sale, cart: Visit, at: Int) -> Bool {
-  lost = lost_on_line(sale, cart, at)
-  lost > 0
-    and (every earlier in 0..at { lost_on_line(sale, cart, earlier) < lost })
-    and every later in at..cart.lines.size { lost_on_line(sale, cart, later) <= lost }
-}
-
-pub spec fn lost_on_line(sale: Sale, cart: Visit, at: Int) -> Int {
-  line = cart.lines.get(at) else return 0
-  line_cost(sale, line) - left_at(sale, cart, sale.promotions.size, at)
-}
-
 pub spec fn have_no_more(lines: [Line], others: [Line]) -> Bool {
   every item: Int { quantity_in(lines, item) <= quantity_in(others, item) }
 }
@@ -68,8 +55,8 @@ spec fn quantity_in(lines: [Line], item: Int) -> Int {
 }
 
 // Returns a part of the cart from which no line, unit, coupon or card can be taken away without
-// ending the loss or changing the promotions, unless that takes over `most_cuts`. If the cart isn't
-// such a loss, it may return none.
+// ending the loss, changing the promotions or dropping the cart's worst line, unless that takes
+// over `most_cuts`. If the cart isn't such a loss, it may return none.
 pub fn shrink(
   sale: Sale,
   promotions: [Size],
@@ -82,7 +69,8 @@ pub fn shrink(
 
   whole = without_idle_offers(sale, promotions, cart)
   var example = try example_of(sale, promotions, whole, from_cart, off)
-  drop_runs_of_lines(sale, promotions, edit example)
+  var worst = worst_line(sale, example.cart, example.receipt)
+  drop_runs_of_lines(sale, promotions, edit example, edit worst)
 
   // Shrinking one line can free another, so this goes round until no line has changed in a lap.
   var at: Size = 0, unchanged = 0, cuts = 0
@@ -90,7 +78,11 @@ pub fn shrink(
     decreases (units(example.cart), example.cart.lines.size - unchanged)
 
     at %= example.cart.lines.size
-    if with_less_of(sale, promotions, example, at) is some(smaller) {
+    if with_less_of(sale, promotions, example, at, worst == at) is some(smaller) {
+      if worst is some(kept) and kept > at {
+        worst = kept - (example.cart.lines.size - smaller.cart.lines.size)
+      }
+
       (example, unchanged, cuts) = (smaller, 0, cuts + 1)
     } else {
       at += 1
@@ -99,6 +91,18 @@ pub fn shrink(
   }
 
   example
+}
+
+fn worst_line(sale: Sale, cart: Cart, receipt: Receipt) -> Size? {
+  var worst: Size? = none, most = 0
+  for at, line in cart.lines {
+    item = sale.items[line.item]
+    paid = item.price.units * line.quantity - receipt.item_discounts[at].units
+    lost = item.cost.units * line.quantity - paid
+    if lost > most { (worst, most) = (at, lost) }
+  }
+
+  worst
 }
 
 // Keeps only the coupons and the card that the promotions ask for. The others could only let in
@@ -115,7 +119,7 @@ fn without_idle_offers(sale: Sale, promotions: [Size], cart: Cart) -> Cart {
 }
 
 // Drops many lines at a time, so that a long cart needn't be priced again for each of its lines.
-fn drop_runs_of_lines(sale: Sale, promotions: [Size], edit example: Example) {
+fn drop_runs_of_lines(sale: Sale, promotions: [Size], edit example: Example, edit worst: Size?) {
   proved require shows_loss(sale, promotions, example)
   claim shows_loss(sale, promotions, example)
 
@@ -128,10 +132,16 @@ fn drop_runs_of_lines(sale: Sale, promotions: [Size], edit example: Example) {
       continue
     }
 
+    if worst is some(kept) and at <= kept < at + length {
+      at += length
+      continue
+    }
+
     var smaller = copy example.cart
     smaller.lines.remove_range(at, at + length)
     if example_of(sale, promotions, smaller, example.from_cart, example.off) is some(found) {
       example = found
+      if worst is some(kept) and kept > at { worst = kept - length }
     } else {
       at += length
     }
@@ -139,13 +149,19 @@ fn drop_runs_of_lines(sale: Sale, promotions: [Size], edit example: Example) {
 }
 
 // Tries taking away all of a line's units, then all but one, and then half as many each time.
-fn with_less_of(sale: Sale, promotions: [Size], example: Example, at: Size) -> Example? {
+fn with_less_of(
+  sale: Sale,
+  promotions: [Size],
+  example: Example,
+  at: Size,
+  is_worst: Bool,
+) -> Example? {
   require at < example.cart.lines.size
   claim if result is some(found) { shows_loss(sale, promotions, found) }
   claim if result is some(found) { 0 <= units(found.cart) < units(example.cart) }
 
   quantity = example.cart.lines[at].quantity
-  var removed: Int = quantity
+  var removed: Int = if is_worst { quantity - 1 } else { quantity }
   while removed > 0 {
     decreases removed
 

@@ -9,8 +9,8 @@ import ./plan { Plan, are_goods_of, are_offers_to, are_rivals_of }
 import ./pricing { CartProblem, Receipt, Saving, hundred_percent, is_receipt_of, lists_gifts }
 import ./rules {
   Visit, alone, can_price, covers_a_line, covers_line, delivery_at, discount_at, fee, full_cost,
-  full_price, gift, is_allowed, is_open, is_queued_right, left_at, line_price, portion,
-  shared_among, spend_on,
+  full_price, gift, is_allowed, is_open, is_queued_right, is_worst_line, left_at, line_price,
+  lost_on_line, portion, shared_among, spend_on,
 }
 import ./sale { Cart, Line, Rupees, Sale }
 import ./sets { set_has, table_has, word_bits }
@@ -74,6 +74,38 @@ pub fn Till.receipt(self) -> Receipt {
     cost: Rupees.units(@cost),
     savings: @savings,
   }
+}
+
+// Returns the first of the lines that were paid for furthest below their cost, if any was below it.
+pub fn Till.worst_line(
+  self,
+  sale: Sale,
+  plan: Plan,
+  lines: [Line],
+  cart: ProofOnly<Visit>,
+) -> Size? {
+  proved require are_goods_of(sale, plan.goods) and lines == cart.lines and @has_priced(sale, cart)
+  claim every at in 0..lines.size { is_worst_line(sale, cart, at) == (result == at) }
+
+  var worst: Size? = none, most = 0
+  for at, line in lines {
+    invariant every done in 0..at { lost_on_line(sale, cart, done) <= most }
+    invariant if worst is some(found) {
+      found < at
+        and 0 < most == lost_on_line(sale, cart, found)
+        and every earlier in 0..found { lost_on_line(sale, cart, earlier) < most }
+    } else {
+      most == 0
+    }
+
+    goods = plan.goods[line.item]
+    unit_cost = if goods.is_exact() { Int(goods.cost) } else { sale.items[line.item].cost.units }
+    lost = unit_cost * line.quantity - @lines[at].left
+    prove lost == lost_on_line(sale, cart, at)
+    if lost > most { (worst, most) = (at, lost) }
+  }
+
+  worst
 }
 
 pub fn Till.price(edit self, sale: Sale, plan: Plan, cart: Cart) fails CartProblem {

@@ -3,7 +3,7 @@
 part of examples
 
 pub spec fn Shrinker.fits(self, plan: Plan) -> Bool {
-  @till.fits(plan) and @kind.size == @offers.size == @off.size == plan.words
+  @till.fits(plan) and @trial.fits(plan) and @kind.size == @offers.size == @off.size == plan.words
 }
 
 spec fn Shrinker.is_ready(self, sale: Sale, plan: Plan) -> Bool {
@@ -22,11 +22,21 @@ spec fn loses_with(sale: Sale, cart: Visit, kind: [u64]) -> Bool {
   can_price(sale, cart) and sells_below_cost(sale, cart) and is_set_of(sale, cart, kind)
 }
 
-// Every step only takes things away, and keeps a loss that it was given.
+// Every step only takes things away, and keeps the loss and the worst line that it was given.
 spec fn Shrinker.follows(self, sale: Sale, plan: Plan, before: Shrinker) -> Bool {
+  @keeps_the_loss(sale, plan, before) and @worst_item() == before.worst_item()
+}
+
+spec fn Shrinker.worst_item(self) -> Size? { @lines.get(try @worst)?.item }
+
+spec fn Shrinker.keeps_the_loss(self, sale: Sale, plan: Plan, before: Shrinker) -> Bool {
   @is_ready(sale, plan)
     and have_no_more(@lines, before.lines)
-    and if before.is_losing(sale, before.lines) { @is_losing(sale, @lines) }
+    and if before.has_a_loss(sale) { @has_a_loss(sale) }
+}
+
+spec fn Shrinker.has_a_loss(self, sale: Sale) -> Bool {
+  @is_losing(sale, @lines) and @till.has_priced(sale, @cart_with(@lines))
 }
 
 spec fn units(lines: [Line]) -> Int { lines.sum(line => line.quantity) }
@@ -45,6 +55,10 @@ proof fn loses_without_idle_offers(sale: Sale, cart: Visit, kept: Visit, promoti
   }
 
   claim can_price(sale, kept) and sells_below_cost(sale, kept)
+  claim every at: Int {
+    rules.lost_on_line(sale, kept, at) == rules.lost_on_line(sale, cart, at)
+  }
+
   claim every position: Int { gift(sale, kept, position) == gift(sale, cart, position) }
   claim every position: Int {
     position < sale.promotions.size or gift(sale, cart, position) == 0
