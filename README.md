@@ -96,7 +96,12 @@ If a sale has `enforces_budgets: true`, then `run` and `totals` switch promotion
 1. If a promotion would give a cart more than is left of its own budget, it stops. It gives nothing to that cart or to any later one. So it excludes nothing and uses none of the cart cap, and the later promotions are judged without it.
 2. If all that the cart would then get is more than is left of the sale's budget, the sale ends. Every promotion is off for that cart and all later ones, which still count in the report. That doesn't mark any promotion's own budget as run out, but a stop at the same cart still counts.
 
-Every number in the report is of what the carts really got. An example has the position of its cart in `from_cart`, and the promotions that were off for that cart in `off`. It shrinks with just those off.
+Every number in the report is of what the carts really got. An example has the position of its cart in `from_cart`, and shrinks with just the promotions that were off for that cart. Ask the report which those were:
+
+```stet
+off = report.off_for(loss.example.from_cart)
+receipt = promostack.price_without(sale, loss.example.cart, off)  // This is loss.example.receipt.
+```
 
 Pricing one cart never looks at budgets. To explain a shopper's bill, call `price_without(sale, carts[at], report.off_for(at))`.
 
@@ -122,7 +127,7 @@ Enforcing budgets takes one more pass over the carts. These are bench/shapes.ste
 A lane holds a cart of up to one crore rupees and 4,096 lines. A larger one is priced by itself, at the *till*, and is just as exact.
 
 Two costs grow with the square of their input, far past the sizes that it's meant for:
-- Memory, with the number of promotions. 10,000 single-use coupons take about 50 MB, and 100,000 take 3 GB. If their budgets are enforced and each coupon loses money, 10,000 take about 500 MB, and 50,000 take 10 GB.
+- Memory, with the number of promotions. 10,000 single-use coupons take about 65 MB, 30,000 take 240 MB and 100,000 take 2 GB, whether or not their budgets are enforced.
 - Time, with the number of lines that an example can't do without. One of 1,000 lines takes 7 ms to shrink, and one of 32,000 takes 8 s. More promotions and units make it slower: with 31 promotions and 100 units a line, 900 lines take 2 s.
 
 A cart is also priced again for each budget that runs out at it, so 10,000 budgets that all run out at one cart take 1 s, or 3 s if they're enforced.
@@ -165,8 +170,8 @@ A cart that any of them refuses really has the problem that's named.
 - The revenue and the cost are exact, and so are the spending and the number of carts, for each promotion and for the whole sale.
 - A budget is reported to run out just if it does, and at the right cart.
 - Every kind of money-losing cart in the sample is listed, and no other. The same goes for combinations, so none has two exclusive promotions. Their counts and amounts are only tested.
-- Every example has the receipt that `price_without` gives it with its `off`, and sells below cost with just the promotions that it's listed under.
-- The cart in an example's `from_cart` sells below cost with the same promotions, and had the same promotions off. The example has no more of any item than that cart, and no coupon or card that it lacks.
+- Every example has the receipt that `price_without` gives it with what `off_for` lists for its `from_cart`, and sells below cost with just the promotions that it's listed under.
+- The cart in an example's `from_cart` sells below cost with the same promotions. The example has no more of any item than that cart, and no coupon or card that it lacks.
 - The example has at least one unit of the item on that cart's worst line.
 
 **Proved along the way:**

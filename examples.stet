@@ -3,13 +3,14 @@
 part proofs/examples
 
 import ./plan { Plan, are_offers_to }
-import ./pricing { is_receipt_of }
+import ./pricing
 import ./rules {
   Visit, alone, can_price, gift, is_loss, is_offered, left_at, sells_below_cost, spend_on, visit_of,
 }
 import ./sale { Cart, Line, Sale }
-import ./sets { fill_set, is_set_of, remove_all, same_set_is_same_kind }
+import ./sets { fill_set, is_set_of, same_set_is_same_kind }
 import ./shrinking { Example, have_no_more, is_part_of, keeps_worst_line, most_cuts, shows_loss }
+import ./stops { Stops }
 import ./till { Till }
 
 // It keeps its lists from one cart to the next.
@@ -17,9 +18,6 @@ pub type Shrinker {
   // The promotions that the example has to get, and those that its coupons and card let it try.
   kind: List<u64>,
   offers: List<u64>,
-
-  // The promotions that are off for it, which are left out of its offers.
-  off: List<u64>,
 
   // A cart that has the example's coupons and card, and the same promotions off.
   shopper: ProofOnly<Visit> = proof_only(Visit { lines: [] }),
@@ -40,10 +38,11 @@ pub fn Shrinker.new(plan: Plan) -> Shrinker {
   claim result.fits(plan)
 
   nothing = List.filled(plan.words, u64(0))
-  Shrinker { kind: nothing, offers: nothing, off: nothing, till: Till(plan), trial: Till(plan) }
+  Shrinker { kind: nothing, offers: nothing, till: Till(plan), trial: Till(plan) }
 }
 
-// The cart has to sell below cost with exactly these promotions, when those in `off` are off.
+// The cart has to sell below cost with exactly these promotions, given what the stops have switched
+// off.
 pub fn Shrinker.shrink(
   edit self,
   sale: Sale,
@@ -51,19 +50,19 @@ pub fn Shrinker.shrink(
   promotions: [Size],
   cart: Cart,
   from_cart: Size,
-  off: [Size],
+  stops: Stops,
 ) -> Example {
+  spec off = stops.off_at(from_cart)
   spec visit = visit_of(cart, off)
   proved require plan.is_for(sale) and @fits(plan) and is_loss(sale, visit, promotions)
-  claim @fits(plan) and shows_loss(sale, promotions, result) and is_part_of(result.cart, cart)
+  claim @fits(plan) and shows_loss(sale, promotions, result, off) and is_part_of(result.cart, cart)
   claim keeps_worst_line(sale, result.cart, visit)
-  claim result.from_cart == from_cart and result.off == off
+  claim result.from_cart == from_cart
   claim terminates
 
   var small = offers_asked_for(sale, promotions, cart)
   plan.find_offers(small, edit @offers)
-  fill_set(edit @off, off)
-  remove_all(edit @offers, @off)
+  stops.withdraw_for(from_cart, edit @offers)
   @shopper = proof_only(visit_of(small, off))
   fill_set(edit @kind, promotions)
   refill(edit @lines, cart.lines)
@@ -80,10 +79,10 @@ pub fn Shrinker.shrink(
   @take_less_of_each(sale, plan)
 
   small.lines = @lines
-  example = Example { cart: small, receipt: @till.receipt(), from_cart, off }
+  example = Example { cart: small, receipt: @till.receipt(), from_cart }
   proof {
-    same_set_is_same_kind(sale, visit, visit_of(example.cart, example.off), @kind)
-    price_shows_the_loss(sale, promotions, example)
+    same_set_is_same_kind(sale, visit, visit_of(example.cart, off), @kind)
+    pricing.the_rules_are_sound(sale, visit_of(example.cart, off), example.receipt)
   }
 
   example

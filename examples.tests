@@ -4,6 +4,13 @@ import ./pricing { price }
 import ./shrinking
 import ./tests/made_up { any_carts, any_sale, scales }
 
+// These promotions stop at this cart, and the others at the next.
+fn stopping(sale: Sale, off: [Size], cart: Size) -> Stops {
+  var stops = Stops { by_promotion: List<Size?>.filled(sale.promotions.size, cart + 1) }
+  for position in off { stops.by_promotion[position] = cart }
+  stops
+}
+
 test "it finds the plain shrinker's example, for long carts too" (seed: u32) {
   var rng = random.new(seed)
   var sale = any_sale(edit rng, [0, 4, 12, 66][rng.below(4)], scales[rng.below(4)])
@@ -17,7 +24,7 @@ test "it finds the plain shrinker's example, for long carts too" (seed: u32) {
     for off in [[], price(sale, cart).promotions().filter(position => position % 2 == 0)] {
       receipt = price(sale, cart, off)
       if receipt.is_below_cost() {
-        expect shrinker.shrink(sale, plan, receipt.promotions(), cart, at, off)
+        expect shrinker.shrink(sale, plan, receipt.promotions(), cart, at, stopping(sale, off, at))
           == shrinking.shrink(sale, receipt.promotions(), cart, at, off)
       }
     }

@@ -26,7 +26,7 @@ pub fn losses_of(
 ) -> List<Loss> {
   proved require plan.is_for(sale)
     and list_the_losses(sale, stops.visits(carts, 0), sheets, pile_count, keys)
-  claim are_real(sale, result) and are_the_kinds_in(sale, carts, stops, result)
+  claim are_real(sale, stops, result) and are_the_kinds_in(sale, carts, stops, result)
 
   kinds = kinds_of_loss(sale, carts, stops, sheets, pile_count, keys)
   var losses = List.filled_by(kinds.size, _ => blank_loss())
@@ -56,7 +56,7 @@ fn find_examples(
   for at, kind in kinds {
     promotions = keys.promotions(kind.key, kind.first)
     source = kind.note.cart
-    example = shrinker.shrink(sale, plan, promotions, carts[source], source, stops.off_for(source))
+    example = shrinker.shrink(sale, plan, promotions, carts[source], source, stops)
     losses[at] = Loss { promotions, carts: kind.carts, lost: Rupees.units(kind.paise), example }
   }
 }
@@ -112,14 +112,18 @@ inline fn blank_loss() -> Loss {
     savings: [],
   }
 
-  example = Example { cart: Cart { lines: [] }, receipt, from_cart: 0, off: [] }
+  example = Example { cart: Cart { lines: [] }, receipt, from_cart: 0 }
   Loss { promotions: [], carts: 0, lost: 0, example }
 }
 
 // The claims above are written in terms of these definitions.
 
-pub spec fn are_real(sale: Sale, losses: [Loss]) -> Bool {
-  every loss in losses { shows_loss(sale, loss.promotions, loss.example) }
+pub spec fn are_real(sale: Sale, stops: Stops, losses: [Loss]) -> Bool {
+  every loss in losses { is_real(sale, stops, loss) }
+}
+
+spec fn is_real(sale: Sale, stops: Stops, loss: Loss) -> Bool {
+  shows_loss(sale, loss.promotions, loss.example, stops.off_at(loss.example.from_cart))
 }
 
 // Every cart that sells below cost has its kind listed, and every listed kind has such a cart,
@@ -134,11 +138,11 @@ pub spec fn are_the_kinds_in(sale: Sale, carts: [Cart], stops: Stops, losses: [L
 
 spec fn is_from_its_cart(sale: Sale, carts: [Cart], stops: Stops, loss: Loss) -> Bool {
   example = loss.example
+  off = stops.off_at(example.from_cart)
   carts.get(example.from_cart) is some(cart)
-    and example.off == stops.off_at(example.from_cart)
-    and is_loss(sale, visit_of(cart, example.off), loss.promotions)
+    and is_loss(sale, visit_of(cart, off), loss.promotions)
     and is_part_of(example.cart, cart)
-    and keeps_worst_line(sale, example.cart, visit_of(cart, example.off))
+    and keeps_worst_line(sale, example.cart, visit_of(cart, off))
 }
 
 spec fn names_a_loss(
@@ -163,6 +167,6 @@ spec fn is_of_kind(
   group: Group<Shortest>,
 ) -> Bool {
   group.kind(keys) == loss.promotions
-    and shows_loss(sale, loss.promotions, loss.example)
+    and is_real(sale, stops, loss)
     and is_from_its_cart(sale, carts, stops, loss)
 }

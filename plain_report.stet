@@ -2,7 +2,6 @@
 // else calls it.
 
 import ./batch { BadCart }
-import ./losses { are_real }
 import ./pricing { Receipt, price }
 import ./report { Combination, Loss, Report, Spending, SumTooLarge }
 import ./sale { Amount, Cart, Rupees, Sale }
@@ -15,7 +14,9 @@ data Account { carts: Size = 0, spent: i128 = 0, over_budget_at: Size? = none }
 data Losing { carts: Size = 0, lost: i128 = 0, shortest: Size, off: List<Size> }
 
 pub fn plain_run(sale: Sale, carts: [Cart]) -> Report fails BadCart | SumTooLarge {
-  claim if succeeds { are_real(sale, result.losses) }
+  claim if succeeds {
+    every loss in result.losses { is_real(sale, loss) }
+  }
 
   var revenue: i128 = 0, cost: i128 = 0, overall = Account {}
   var by_promotion = List.filled(sale.promotions.size, Account {})
@@ -95,14 +96,16 @@ fn Account.spending(self) -> Spending fails SumTooLarge {
 
 fn losses_of(sale: Sale, carts: [Cart], losing: Map<List<Size>, Losing>) -> List<Loss>
     fails SumTooLarge {
-  claim if succeeds { are_real(sale, result) }
+  claim if succeeds {
+    every loss in result { is_real(sale, loss) }
+  }
 
   kinds = losing.map((promotions, kind) => (promotions, kind)).sorted_by(((_, kind)) => -kind.lost)
   kinds.map(((promotions, kind)) => loss_of(sale, carts, promotions, kind))
 }
 
 fn loss_of(sale: Sale, carts: [Cart], promotions: [Size], kind: Losing) -> Loss fails SumTooLarge {
-  claim if succeeds { shows_loss(sale, result.promotions, result.example) }
+  claim if succeeds { is_real(sale, result) }
 
   example = shrink(sale, promotions, carts[kind.shortest], kind.shortest, kind.off.sorted())
     else panic("the cart sold below cost")
@@ -111,4 +114,8 @@ fn loss_of(sale: Sale, carts: [Cart], promotions: [Size], kind: Losing) -> Loss 
 
 fn amount_of(paise: i128) -> Amount fails SumTooLarge {
   Rupees.units(Int.of(paise) else fail SumTooLarge {})
+}
+
+spec fn is_real(sale: Sale, loss: Loss) -> Bool {
+  any off: List<Size> { shows_loss(sale, loss.promotions, loss.example, off) }
 }

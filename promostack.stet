@@ -123,12 +123,25 @@ pub fn run(sale: Sale, carts: [Cart]) -> Report fails BadCart | SumTooLarge {
     are_the_combinations_in(sale, result.visits(carts), result.combinations)
   }
 
-  claim if succeeds { are_real(sale, result.losses) }
+  claim if succeeds { are_real(sale, result.stops(), result.losses) }
   claim if succeeds { are_the_kinds_in(sale, carts, result.stops(), result.losses) }
   claim if fails BadCart(bad) { bad.is_first_in(sale, carts, 0) }
   claim if fails SumTooLarge(_) {
     can_price_all and any found: Stops {
       are_the_stops(sale, carts, found) and not sums_fit(sale, found.visits(carts, 0))
+    }
+  }
+
+  // A caller who prices an example again gets its receipt.
+  claim if succeeds {
+    every loss in result.losses {
+      if price_without(
+        sale,
+        loss.example.cart,
+        result.off_for(loss.example.from_cart),
+      ) returns receipt {
+        receipt == loss.example.receipt
+      }
     }
   }
 

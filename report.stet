@@ -80,7 +80,7 @@ pub fn run(sale: Sale, carts: [Cart]) -> Report fails BadCart | SumTooLarge {
     are_the_combinations_in(sale, result.visits(carts), result.combinations)
   }
 
-  claim if succeeds { are_real(sale, result.losses) }
+  claim if succeeds { are_real(sale, result.stops(), result.losses) }
   claim if succeeds { are_the_kinds_in(sale, carts, result.stops(), result.losses) }
   claim if fails BadCart(bad) { bad.is_first_in(sale, carts, 0) }
   claim if fails SumTooLarge(_) {

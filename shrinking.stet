@@ -1,6 +1,6 @@
 // Shrinks a cart that sells below cost to a small one that does so with the same promotions.
 
-import ./pricing { Receipt, is_sound, price }
+import ./pricing { Receipt, is_receipt_of, is_sound, price }
 import ./rules { Visit, can_price, is_worst_line, visit_of }
 import ./sale { Cart, Line, Sale }
 
@@ -12,19 +12,16 @@ pub data Example {
   cart: Cart,
   receipt: Receipt,
 
-  // The position of the cart that it came from.
+  // The position of the cart that it came from. The report's `off_for` says what was off for it.
   from_cart: Size,
-
-  // The promotions that were off for that cart, in the sale's order.
-  off: List<Size>,
 }
 
-// Whether the receipt is the one that `price` gives the cart, is below cost, and has exactly these
-// promotions. Where `can_price` holds, `price` returns unless it runs out of memory.
-pub spec fn shows_loss(sale: Sale, promotions: [Size], example: Example) -> Bool {
-  visit = visit_of(example.cart, example.off)
+// Whether the receipt is the one that the rules give the cart when those in `off` are off, is below
+// cost, and has exactly these promotions.
+pub spec fn shows_loss(sale: Sale, promotions: [Size], example: Example, off: [Int]) -> Bool {
+  visit = visit_of(example.cart, off)
   can_price(sale, visit)
-    and (if price(sale, example.cart, example.off) returns receipt { receipt == example.receipt })
+    and is_receipt_of(sale, visit, example.receipt)
     and is_sound(sale, visit, example.receipt)
     and example.receipt.total < example.receipt.cost
     and example.receipt.savings.map(saving => saving.promotion) == promotions
@@ -64,13 +61,13 @@ pub fn shrink(
   from_cart: Size = 0,
   off: [Size] = [],
 ) -> Example? {
-  claim if result is some(smallest) { shows_loss(sale, promotions, smallest) }
+  claim if result is some(smallest) { shows_loss(sale, promotions, smallest, off) }
   claim terminates
 
   whole = without_idle_offers(sale, promotions, cart)
   var example = try example_of(sale, promotions, whole, from_cart, off)
   var worst = worst_line(sale, example.cart, example.receipt)
-  drop_runs_of_lines(sale, promotions, edit example, edit worst)
+  drop_runs_of_lines(sale, promotions, off, edit example, edit worst)
 
   // Shrinking one line can free another, so this goes round until no line has changed in a lap.
   var at: Size = 0, unchanged = 0, cuts = 0
@@ -78,7 +75,7 @@ pub fn shrink(
     decreases (units(example.cart), example.cart.lines.size - unchanged)
 
     at %= example.cart.lines.size
-    if with_less_of(sale, promotions, example, at, worst == at) is some(smaller) {
+    if with_less_of(sale, promotions, off, example, at, worst == at) is some(smaller) {
       if worst is some(kept) and kept > at {
         worst = kept - (example.cart.lines.size - smaller.cart.lines.size)
       }
@@ -119,9 +116,15 @@ fn without_idle_offers(sale: Sale, promotions: [Size], cart: Cart) -> Cart {
 }
 
 // Drops many lines at a time, so that a long cart needn't be priced again for each of its lines.
-fn drop_runs_of_lines(sale: Sale, promotions: [Size], edit example: Example, edit worst: Size?) {
-  proved require shows_loss(sale, promotions, example)
-  claim shows_loss(sale, promotions, example)
+fn drop_runs_of_lines(
+  sale: Sale,
+  promotions: [Size],
+  off: [Size],
+  edit example: Example,
+  edit worst: Size?,
+) {
+  proved require shows_loss(sale, promotions, example, off)
+  claim shows_loss(sale, promotions, example, off)
 
   var length = example.cart.lines.size / 2, at: Size = 0
   while length > 1 {
@@ -139,7 +142,7 @@ fn drop_runs_of_lines(sale: Sale, promotions: [Size], edit example: Example, edi
 
     var smaller = copy example.cart
     smaller.lines.remove_range(at, at + length)
-    if example_of(sale, promotions, smaller, example.from_cart, example.off) is some(found) {
+    if example_of(sale, promotions, smaller, example.from_cart, off) is some(found) {
       example = found
       if worst is some(kept) and kept > at { worst = kept - length }
     } else {
@@ -152,12 +155,13 @@ fn drop_runs_of_lines(sale: Sale, promotions: [Size], edit example: Example, edi
 fn with_less_of(
   sale: Sale,
   promotions: [Size],
+  off: [Size],
   example: Example,
   at: Size,
   is_worst: Bool,
 ) -> Example? {
   require at < example.cart.lines.size
-  claim if result is some(found) { shows_loss(sale, promotions, found) }
+  claim if result is some(found) { shows_loss(sale, promotions, found, off) }
   claim if result is some(found) { 0 <= units(found.cart) < units(example.cart) }
 
   quantity = example.cart.lines[at].quantity
@@ -172,9 +176,7 @@ fn with_less_of(
       smaller.lines[at].quantity = quantity - removed
     }
 
-    if example_of(sale, promotions, smaller, example.from_cart, example.off) is some(found) {
-      return found
-    }
+    if example_of(sale, promotions, smaller, example.from_cart, off) is some(found) { return found }
 
     removed = if removed == quantity { quantity - 1 } else { removed / 2 }
   }
@@ -189,7 +191,7 @@ fn example_of(
   from_cart: Size,
   off: [Size],
 ) -> Example? {
-  claim if result is some(example) { shows_loss(sale, promotions, example) }
+  claim if result is some(example) { shows_loss(sale, promotions, example, off) }
   claim if result is some(example) { example.cart == old cart }
 
   receipt = price(sale, cart, off) catch _ {
@@ -197,7 +199,7 @@ fn example_of(
   }
 
   if receipt.is_below_cost() and receipt.promotions() == promotions {
-    Example { cart, receipt, from_cart, off }
+    Example { cart, receipt, from_cart }
   } else {
     none
   }

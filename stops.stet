@@ -27,6 +27,33 @@ pub fn Stops.off_for(self, cart: Size) -> List<Size> {
   off
 }
 
+// Takes the promotions that are off out of one cart's offers. A cart has few of a long sale's
+// promotions, so this skips the words that have none.
+pub fn Stops.withdraw_for(self, cart: Size, edit offers: [u64]) {
+  claim every position in 0..offers.size * word_bits {
+    set_has(offers, position) == (set_has(old offers, position) and not @is_off(position, cart))
+  }
+
+  for word, edit offered in offers {
+    if offered != 0 { offered &= ~@off_in_word(word, cart) }
+  }
+}
+
+fn Stops.off_in_word(self, word: Size, cart: Size) -> u64 {
+  claim every place in 0..word_bits {
+    has_bit(result, place) == @is_off(word * word_bits + place, cart)
+  }
+
+  var off: u64 = 0
+  for place in 0..min(@by_promotion.size - word * word_bits, word_bits) {
+    if @off_from(word * word_bits + place) is some(first) and first <= cart {
+      off |= u64(1) << place
+    }
+  }
+
+  off
+}
+
 // Takes the promotions that are off out of the offers to `count` carts, from the one at `start`.
 pub fn Stops.withdraw(self, edit offers: [u64], words: Size, start: Size, count: Size) {
   claim @has_withdrawn(old offers, offers, words, start, count)

@@ -38,20 +38,16 @@ fn summary(sale: Sale, report: Report) -> List<Text> {
     lines.push("  {names(sale, loss.promotions)}: {lost}")
     contents = contents_of(sale, loss.example.cart)
     lines.push("    {contents} pays {rupees(receipt.total)} and costs {rupees(receipt.cost)}")
-    if not loss.example.off.is_empty() { lines.push(off_line(sale, loss.example)) }
+    off = report.off_for(loss.example.from_cart)
+    if not off.is_empty() { lines.push(off_line(sale, loss.example, off)) }
   }
 
   lines
 }
 
-fn off_line(sale: Sale, example: Example) -> Text {
-  off: Text = if example.off.size == sale.promotions.size {
-    "every promotion"
-  } else {
-    names(sale, example.off)
-  }
-
-  "    from cart {example.from_cart.with_commas()}, with {off} off"
+fn off_line(sale: Sale, example: Example, off: [Size]) -> Text {
+  which: Text = if off.size == sale.promotions.size { "every promotion" } else { names(sale, off) }
+  "    from cart {example.from_cart.with_commas()}, with {which} off"
 }
 
 fn spending_line(name: Str, spending: Spending) -> Text {

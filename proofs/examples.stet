@@ -3,7 +3,7 @@
 part of examples
 
 pub spec fn Shrinker.fits(self, plan: Plan) -> Bool {
-  @till.fits(plan) and @trial.fits(plan) and @kind.size == @offers.size == @off.size == plan.words
+  @till.fits(plan) and @trial.fits(plan) and @kind.size == @offers.size == plan.words
 }
 
 spec fn Shrinker.is_ready(self, sale: Sale, plan: Plan) -> Bool {
@@ -66,15 +66,4 @@ proof fn loses_without_idle_offers(sale: Sale, cart: Visit, kept: Visit, promoti
 
   rules.applied_are_the_givers(sale, cart, sale.promotions.size)
   rules.goes_the_same_way(sale, cart, kept, sale.promotions.size)
-}
-
-// The rules allow a cart only one receipt, so it's the one that `price` gives.
-proof fn price_shows_the_loss(sale: Sale, promotions: [Size], example: Example) {
-  spec visit = visit_of(example.cart, example.off)
-
-  require is_loss(sale, visit, promotions), is_receipt_of(sale, visit, example.receipt)
-
-  claim shows_loss(sale, promotions, example)
-
-  pricing.the_rules_are_sound(sale, visit, example.receipt)
 }

@@ -126,8 +126,8 @@ fn compare(sale: Sale, carts: [Cart]) {
   losses = report.losses.map(loss => (loss.promotions, loss.carts, loss.lost))
   check(losses == largest_first(lost), "losses")
   for loss in report.losses {
-    check(loss.example.off == report.off_for(loss.example.from_cart), "what's off for an example")
-    receipt = promostack.price_without(sale, loss.example.cart, loss.example.off)
+    was_off = report.off_for(loss.example.from_cart)
+    receipt = promostack.price_without(sale, loss.example.cart, was_off)
     check(receipt == loss.example.receipt, "an example's receipt")
     check(receipt.is_below_cost() and receipt.promotions() == loss.promotions, "an example")
   }

@@ -116,10 +116,9 @@ fn expect_model_report(sale: Sale, carts: [Cart]) {
   expect_kinds_of_loss(report, outcomes)
   expect List.filled_by(carts.size, at => report.off_for(at)) == day.off
   for loss in report.losses {
-    source = loss.example.from_cart
-    expect_small_example(sale, carts[source], loss)
-    expect is_part_of(loss.example.cart, carts[source]) and is_of_kind(sale, carts[source], loss)
-    expect loss.example.off == day.off[source]
+    (source, off) = (carts[loss.example.from_cart], day.off[loss.example.from_cart])
+    expect_small_example(sale, source, off, loss)
+    expect is_part_of(loss.example.cart, source) and is_of_kind(sale, source, off, loss)
   }
 }
 
@@ -181,24 +180,24 @@ fn expect_kinds_of_loss(report: Report, outcomes: [Outcome]) {
   expect report.losses.map(loss => -loss.lost.units).is_sorted()
 }
 
-fn expect_small_example(sale: Sale, source: Cart, loss: Loss) {
+fn expect_small_example(sale: Sale, source: Cart, off: [Size], loss: Loss) {
   cart = loss.example.cart
-  expect is_of_kind(sale, cart, loss)
-  expect_receipt(loss.example.receipt, model.outcome_without(sale, cart, loss.example.off))
+  expect is_of_kind(sale, cart, off, loss)
+  expect_receipt(loss.example.receipt, model.outcome_without(sale, cart, off))
   var spare = List<Int>()
   for at, line in cart.lines {
     var shorter = copy cart
     _ = shorter.lines.remove(at)
-    if is_of_kind(sale, shorter, loss) { spare.push(at) }
+    if is_of_kind(sale, shorter, off, loss) { spare.push(at) }
     if line.quantity > 1 {
       var fewer = copy cart
       fewer.lines[at].quantity -= 1
-      expect not is_of_kind(sale, fewer, loss)
+      expect not is_of_kind(sale, fewer, off, loss)
     }
   }
 
   // One line is what's left of the worst, and no other can be spared.
-  if model.outcome_without(sale, source, loss.example.off).worst_line(sale, source) is some(worst) {
+  if model.outcome_without(sale, source, off).worst_line(sale, source) is some(worst) {
     expect any kept in 0..cart.lines.size {
       can_come_from(cart.lines, kept, source.lines, worst) and spare.all(at => at == kept)
     }
@@ -209,14 +208,14 @@ fn expect_small_example(sale: Sale, source: Cart, loss: Loss) {
   for at in 0..cart.coupons.size {
     var fewer = copy cart
     _ = fewer.coupons.remove(at)
-    expect not is_of_kind(sale, fewer, loss)
+    expect not is_of_kind(sale, fewer, off, loss)
   }
 
-  expect cart.card is none or not is_of_kind(sale, Cart { ..cart, card: none }, loss)
+  expect cart.card is none or not is_of_kind(sale, Cart { ..cart, card: none }, off, loss)
 }
 
-fn is_of_kind(sale: Sale, cart: Cart, loss: Loss) -> Bool {
-  outcome = model.outcome_without(sale, cart, loss.example.off)
+fn is_of_kind(sale: Sale, cart: Cart, off: [Size], loss: Loss) -> Bool {
+  outcome = model.outcome_without(sale, cart, off)
   outcome.total < outcome.cost and outcome.applied() == loss.promotions
 }
 

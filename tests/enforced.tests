@@ -81,7 +81,7 @@ test "a promotion that stops lets its rival in" {
   [loss] = report.losses else panic("there's one kind of loss")
   expect loss.promotions == [1] and loss.carts == 1 and loss.lost == 10
   receipt = price_without(sale, kurta, [0])
-  expect loss.example == Example { cart: kurta, receipt, from_cart: 1, off: [0] }
+  expect loss.example == Example { cart: kurta, receipt, from_cart: 1 } and report.off_for(1) == [0]
   expect receipt.total == 700 and receipt.cost == 750
 }
 
@@ -132,7 +132,7 @@ test "the sale's end switches every promotion off" {
   ]
   [loss] = report.losses else panic("there's one kind of loss")
   expect loss.promotions == [] and loss.carts == 1 and loss.lost == 20
-  expect loss.example.cart == lamp and loss.example.from_cart == 2 and loss.example.off == [0, 1]
+  expect loss.example.cart == lamp and loss.example.from_cart == 2 and report.off_for(2) == [0, 1]
 }
 
 test "a bad cart is refused, before the sale ends or after" {
@@ -150,7 +150,8 @@ test "the sale's budget is judged after the promotions' own" {
   report = run(sale, carts)
   expect stops_in(report) == [1, none, none] and report.overall.spent == 250
   [loss] = report.losses else panic("there's one kind of loss")
-  expect loss.promotions == [1] and loss.lost == 70 and loss.example.off == [0]
+  expect loss.promotions == [1] and loss.lost == 70
+  expect report.off_for(loss.example.from_cart) == [0]
 }
 
 test "a promotion can stop at the cart where the sale ends" {

@@ -88,7 +88,7 @@ test "two promotions that are safe alone are reported as losing together" {
   [loss] = report.losses else panic("there's one kind of loss")
   expect loss.promotions == [0, 1] and loss.carts == 2 and loss.lost == 100
   expect loss.example.cart == with_both and loss.example.receipt.total == 700
-  expect loss.example.from_cart == 2 and loss.example.off.is_empty()
+  expect loss.example.from_cart == 2 and report.off_for(2).is_empty()
 }
 
 test "selling at cost isn't a loss, and a paisa less is" {
