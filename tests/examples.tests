@@ -61,3 +61,15 @@ test "the worst line is kept wherever it is in a long cart" {
   lines[each(0..21)] = tv
   expect example_of(festival, lines) == ([tv], 40_049, 45_060)
 }
+
+test "a cart that only loses by rounding up shrinks to the same few units, whatever its quantity" {
+  sale = Sale {
+    items: [Item { name: "Diya", price: 50, cost: 42.50 }],
+    promotions: [
+      Promotion { name: "A", benefit: :percent_off(15), rounds_up: true, min_spend: 500 },
+    ],
+  }
+
+  line = Line { item: 0, quantity: each(31, 127, 1001, 1023) }
+  expect example_of(sale, [line]) == ([times(11, line)], 467, 467.50)
+}
