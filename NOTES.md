@@ -21,6 +21,7 @@ Each has the answer that the package gives today.
 12. Rounding up adds less than a rupee to a percentage, once for each promotion. Amounts off and free delivery are never rounded.
 13. A program that makes any of the package's calls can be released.
 14. Every example keeps at least one unit of its cart's worst line, if the cart has one.
+15. No line of an example can be cut to a smaller quantity from 1 to 20 and still lose with the same promotions, unless it was still shrinking after 10,000 cuts.
 
 ## Other rules
 - Enforcing budgets has to take at most about twice the memory of only reporting them.

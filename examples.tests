@@ -2,7 +2,7 @@ import random
 
 import ./pricing { price }
 import ./shrinking
-import ./tests/made_up { any_carts, any_sale, scales }
+import ./tests/made_up { any_bulk_order, any_carts, any_sale, scales }
 
 // These promotions stop at this cart, and the others at the next.
 fn stopping(sale: Sale, off: [Size], cart: Size) -> Stops {
@@ -27,6 +27,19 @@ test "it finds the plain shrinker's example, for long carts too" (seed: u32) {
         expect shrinker.shrink(sale, plan, receipt.promotions(), cart, at, stopping(sale, off, at))
           == shrinking.shrink(sale, receipt.promotions(), cart, at, off)
       }
+    }
+  }
+}
+
+test "it finds the plain shrinker's example when only some quantities lose" (seed: u32) {
+  var rng = random.new(seed)
+  for _ in 0..4 {
+    (sale, cart) = any_bulk_order(edit rng)
+    (plan, receipt) = (Plan(sale), price(sale, cart))
+    var shrinker = Shrinker(plan)
+    if receipt.is_below_cost() {
+      expect shrinker.shrink(sale, plan, receipt.promotions(), cart, 0, Stops {})
+        == shrinking.shrink(sale, receipt.promotions(), cart)
     }
   }
 }

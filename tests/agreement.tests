@@ -4,7 +4,7 @@ import promostack {
 }
 import random
 
-import ./made_up { any_carts, any_sale, scales }
+import ./made_up { any_bulk_order, any_carts, any_sale, scales }
 import ./model { Outcome }
 
 test "a receipt matches the model" (seed: u32) {
@@ -75,6 +75,14 @@ test "an example matches the model when most parts of its cart would lose too" (
   for _ in 0..4 {
     parts = any_carts(edit rng, sale, 1 + rng.below(4))
     expect_model_report(sale, [Cart { ..parts[0], lines: parts.flat_map(part => part.lines) }])
+  }
+}
+
+test "an example matches the model when only some quantities lose" (seed: u32) {
+  var rng = random.new(seed)
+  for _ in 0..4 {
+    (sale, cart) = any_bulk_order(edit rng)
+    expect_model_report(sale, [cart])
   }
 }
 
@@ -189,9 +197,10 @@ fn expect_small_example(sale: Sale, source: Cart, off: [Size], loss: Loss) {
     var shorter = copy cart
     _ = shorter.lines.remove(at)
     if is_of_kind(sale, shorter, off, loss) { spare.push(at) }
-    if line.quantity > 1 {
+    for quantity in Set.of(List.filled_by(20, below => below + 1) + [line.quantity - 1]) {
+      if not (1 <= quantity < line.quantity) { continue }
       var fewer = copy cart
-      fewer.lines[at].quantity -= 1
+      fewer.lines[at].quantity = quantity
       expect not is_of_kind(sale, fewer, off, loss)
     }
   }

@@ -73,3 +73,19 @@ test "a cart that only loses by rounding up shrinks to the same few units, whate
   line = Line { item: 0, quantity: each(31, 127, 1001, 1023) }
   expect example_of(sale, [line]) == ([times(11, line)], 467, 467.50)
 }
+
+test "a line is cut to any quantity up to 20, even if none between loses" {
+  // A cart only loses if rounding adds 99 paise, which it does when the items come to 101 or 201.
+  wanted = each(1..=20)
+  card = Item { name: "Card", price: Amount(101 - wanted), cost: Amount.units(99 * (101 - wanted)) }
+  sale = Sale {
+    items: [Item { name: "Wick", price: 1, cost: 0.99 }, card],
+    promotions: [
+      Promotion { name: "A", benefit: :percent_off(1), rounds_up: true, min_spend: 101 },
+    ],
+    delivery_fee: 0.98,
+  }
+
+  (wick, other) = (Line { item: 0 }, Line { item: 1 })
+  expect example_of(sale, [times(100 + wanted, wick), other]).0 == [times(wanted, wick), other]
+}

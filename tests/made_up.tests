@@ -57,6 +57,27 @@ pub fn any_carts(edit rng: Rng, sale: Sale, count: Size) -> List<Cart> {
   carts
 }
 
+// The exact percentage would about break even, so rounding decides which quantities lose.
+pub fn any_bulk_order(edit rng: Rng) -> (Sale, Cart) {
+  percent = 5 * (1 + rng.below(12))
+  var items = List<Item>(), lines = List<Line>()
+  for item in 0..1 + rng.below(3) {
+    price = (1 + rng.below(99)) * [1, 10, 100][rng.below(3)]
+    cost = (price * (100 - percent)).ceil_div(100)
+    items.push(Item { name: "item {item}", price: Rupees.units(price), cost: Rupees.units(cost) })
+    lines.push(Line { item, quantity: 1 + rng.below([24, 60, 2000][rng.below(3)]) })
+  }
+
+  offer = Promotion {
+    name: "bulk",
+    benefit: :percent_off(Rate(percent)),
+    rounds_up: true,
+    min_spend: any_amount(edit rng, 24 * items[0].price.units),
+  }
+
+  (Sale { items, promotions: [offer], delivery_cost: any_amount(edit rng, 90) }, Cart { lines })
+}
+
 // A sale with many promotions divides each one's size, so that the late ones have something left.
 fn any_benefit(edit rng: Rng, scale: Int, divisor: Int) -> Benefit {
   match rng.below(5) {
