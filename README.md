@@ -73,7 +73,9 @@ Each kind of loss has one example, which is part of one of your carts. Other car
 
 A cart's *worst line* is the one whose cost is furthest above what's paid for it, over all its units and leaving delivery out. On a tie it's the first. If no line is paid for below its cost, there's none. An example keeps at least one unit of its cart's worst line, even if the rest would lose without it.
 
-Apart from that unit, no single line, unit, coupon or card can be taken from an example without ending the loss or changing the kind. The one exception is a cart of over 10,000 units that's still shrinking after 10,000 cuts to its lines. Its example is left as it is by then, and still sells below cost. An example needn't be the smallest possible, and can stay large if its loss comes from rounding.
+Apart from that unit, no single line, unit, coupon or card can be taken from an example without ending the loss or changing the kind. Nor can any line be cut to a smaller quantity from 1 to 20. The one exception is a cart of over 10,000 units that's still shrinking after 10,000 cuts to its lines. Its example is left as it is by then, and still sells below cost.
+
+An example still needn't be the smallest possible. A smaller one may take changes to several lines at once. And if only a few quantities lose, as with rounding, and all of them are over 20, a line can stay large.
 
 ## Rounding up
 
@@ -177,7 +179,7 @@ A cart that any of them refuses really has the problem that's named.
 **Proved along the way:**
 - A lane's fractions are exact up to a crore, and its sums and differences never wrap. A batch's count of carts and its paise both fit in the number that they share (given.stet).
 - The lanes, the till, the shrinker and the search for where an unenforced budget ran out always finish.
-- When the shrinker takes units away, it tries at most 640,000 smaller carts for each line, whatever the quantities.
+- When the shrinker takes units away, it tries at most 830,000 smaller carts for each line, whatever the quantities.
 
 **Where the proofs stop:**
 - They show that `totals` and `run` are right whenever they return or fail. That those two calls always finish, and never panic, is only tested. Any index or sum that isn't proved safe is checked at run time.
@@ -185,7 +187,7 @@ A cart that any of them refuses really has the problem that's named.
 
 **Only tested,** against a plain version of `run` (plain_report.stet), a separate slow model (tests/model.tests) or cases worked out by hand:
 - The number of carts and the amount under each combination and each kind of loss, that none is listed twice, and their order.
-- That no single line, unit, coupon or card can be taken from an example, apart from the worst line's last unit.
+- That no single line, unit, coupon or card can be taken from an example, apart from the worst line's last unit, and that no line can be cut to a quantity from 1 to 20.
 - That an example keeps its lines in the cart's order, and keeps the worst line itself if its item is on several.
 - That rules.stet says what this page does, and that a promotion that's off is the same as one that's taken out of the sale.
 

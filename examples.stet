@@ -7,9 +7,11 @@ import ./pricing
 import ./rules {
   Visit, alone, can_price, gift, is_loss, is_offered, left_at, sells_below_cost, spend_on, visit_of,
 }
-import ./sale { Cart, Line, Sale }
+import ./sale { Cart, Line, Quantity, Sale }
 import ./sets { fill_set, is_set_of, same_set_is_same_kind }
-import ./shrinking { Example, have_no_more, is_part_of, keeps_worst_line, most_cuts, shows_loss }
+import ./shrinking {
+  Example, few_units, have_no_more, is_part_of, keeps_worst_line, most_cuts, shows_loss,
+}
 import ./stops { Stops }
 import ./till { Till }
 
@@ -144,29 +146,42 @@ fn Shrinker.take_less_of_each(edit self, sale: Sale, plan: Plan) {
   }
 }
 
-// Tries taking away all of a line's units, then all but one, and then half as many each time.
+// Tries dropping a line, then each small quantity, and then taking away half as many each time.
 fn Shrinker.take_less_of(edit self, sale: Sale, plan: Plan, at: Size) -> Bool {
   proved require @is_ready(sale, plan) and at < @lines.size
   claim @follows(sale, plan, old self)
   claim if result { 0 <= units(@lines) < units(old @lines) } else { @lines == old @lines }
-  claim @lines.size <= old @lines.size and Shrinker.keep_smaller.calls.size <= 64
+  claim @lines.size <= old @lines.size and Shrinker.keep_smaller.calls.size <= 83
 
   if @drop(sale, plan, at, at + 1) { return true }
 
   quantity = @lines[at].quantity
-  var removed: Int = quantity - 1
+  for left in 1..min(quantity, few_units + 1) {
+    invariant @follows(sale, plan, old self) and @lines == old @lines
+    invariant Shrinker.keep_smaller.calls.size <= left
+
+    if @cut(sale, plan, at, left) { return true }
+  }
+
+  var removed: Int = (quantity - 1) / 2
   while removed > 0 {
     invariant @follows(sale, plan, old self) and @lines == old @lines
-    invariant removed >= 0 and Shrinker.keep_smaller.calls.size + u64(removed).bit_width() <= 64
+    invariant removed >= 0 and Shrinker.keep_smaller.calls.size + u64(removed).bit_width() <= 83
     decreases removed
 
-    refill(edit @smaller, @lines)
-    @smaller[at].quantity = quantity - removed
-    if @keep_smaller(sale, plan) { return true }
+    left = quantity - removed
+    if left > few_units and @cut(sale, plan, at, left) { return true }
     removed /= 2
   }
 
   false
+}
+
+// Cuts a line to this quantity, if the lines still lose in the same way.
+inline fn Shrinker.cut(edit self, sale: Sale, plan: Plan, at: Size, quantity: Quantity) -> Bool {
+  refill(edit @smaller, @lines)
+  @smaller[at].quantity = quantity
+  @keep_smaller(sale, plan)
 }
 
 // Drops the lines from `start` up to `end`, if the rest have the worst and lose in the same way.

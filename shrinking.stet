@@ -2,11 +2,14 @@
 
 import ./pricing { Receipt, is_receipt_of, is_sound, price }
 import ./rules { Visit, can_price, is_worst_line, visit_of }
-import ./sale { Cart, Line, Sale }
+import ./sale { Cart, Line, Quantity, Sale }
 
 // Rounding can let a vast quantity shrink by only a few units at a time, millions of times. So
 // after this many cuts to single lines, an example is left as it is.
 pub const most_cuts = 10_000
+
+// Rounding can make a quantity lose when those near it don't, so all up to this one are tried.
+pub const few_units = 20
 
 pub data Example {
   cart: Cart,
@@ -151,7 +154,7 @@ fn drop_runs_of_lines(
   }
 }
 
-// Tries taking away all of a line's units, then all but one, and then half as many each time.
+// Tries dropping a line, then each small quantity, and then taking away half as many each time.
 fn with_less_of(
   sale: Sale,
   promotions: [Size],
@@ -165,23 +168,30 @@ fn with_less_of(
   claim if result is some(found) { 0 <= units(found.cart) < units(example.cart) }
 
   quantity = example.cart.lines[at].quantity
-  var removed: Int = if is_worst { quantity - 1 } else { quantity }
-  while removed > 0 {
-    decreases removed
+  for left in quantities_below(quantity) {
+    if left == 0 and is_worst { continue }
 
     var smaller = copy example.cart
-    if removed == quantity {
-      _ = smaller.lines.remove(at)
-    } else {
-      smaller.lines[at].quantity = quantity - removed
-    }
-
+    if left == 0 { _ = smaller.lines.remove(at) } else { smaller.lines[at].quantity = left }
     if example_of(sale, promotions, smaller, example.from_cart, off) is some(found) { return found }
-
-    removed = if removed == quantity { quantity - 1 } else { removed / 2 }
   }
 
   none
+}
+
+fn quantities_below(quantity: Quantity) -> List<Int> {
+  claim every each in result { 0 <= each < quantity }
+
+  var all = List.filled_by(min(quantity, few_units + 1), left => Int(left))
+  var removed = (quantity - 1) / 2
+  while removed > 0 {
+    decreases removed
+
+    all.push(quantity - removed)
+    removed /= 2
+  }
+
+  all
 }
 
 fn example_of(
