@@ -5,8 +5,18 @@ import random
 import unix
 
 import ./mailing
+import ./wholesale
 
-type Shape = coupons_in_order | coupons_at_random | half_spent_already | coupons_that_last
+type Shape =
+  | coupons_in_order
+  | coupons_at_random
+  | half_spent_already
+  | coupons_that_last
+  | all_at_the_end
+  | all_on_every_line
+  | too_long_for_lanes
+  | many_batches
+
 type Way = reported | enforced
 
 const coupons = 10_000
@@ -45,6 +55,21 @@ fn sample(shape: Shape) -> (Sale, List<Cart>) {
       for edit promotion in sale.promotions { promotion.budget = 1_000_000 }
       (sale, List.filled_by(7 * coupons, at => mailing.cart([at % coupons])))
     }
+    :all_at_the_end => {
+      var sale = wholesale.sale(0)
+      for edit promotion in sale.promotions { promotion.budget = 200_000 }
+      (sale, wholesale.carts(1000, 500))
+    }
+    :all_on_every_line => {
+      var sale = wholesale.sale(1900)
+      for edit promotion in sale.promotions {
+        (promotion.benefit, promotion.categories) = (:percent_off(0.1), [])
+      }
+
+      (sale, wholesale.carts(1000, 500))
+    }
+    :too_long_for_lanes => (wholesale.sale(3400), wholesale.carts(100, 5000))
+    :many_batches => (wholesale.sale(100_000), wholesale.carts(250_000, 60))
   }
 }
 

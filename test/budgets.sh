@@ -22,4 +22,13 @@ for shape in coupons_in_order coupons_at_random half_spent_already coupons_that_
   fi
 done
 
+# Reporting should take at most about twice as long, and the rest allows for a busy machine.
+for shape in all_at_the_end all_on_every_line too_long_for_lanes many_batches; do
+  measure $shape
+  if [ "$reported_ms" -gt $((3 * enforced_ms)) ]; then
+    echo "  reporting took over three times as long"
+    status=1
+  fi
+done
+
 exit $status
