@@ -139,7 +139,8 @@ If budgets are enforced, `run` and `totals` first find where they stop (enforcem
 1. The sale becomes tables of numbers (plan.stet), and each batch of carts becomes compact baskets (baskets.stet).
 2. Baskets that are alike go through the promotions 32 at a time (batch.stet, block.stet), and what each got is written down (books.stet, tally.stet).
 3. Those entries are added up by combination (ledger.stet), and sorted (ranking.stet, combinations.stet).
-4. The till (till.stet) finds where each unenforced budget ran out (budgets.stet), and shrinks the examples (losses.stet, examples.stet).
+4. The till (till.stet) finds where each unenforced budget ran out, in one pass for all those that share a batch (budgets.stet). If the carts are long, the lanes first narrow that to small parts of the batch.
+5. The till shrinks the examples (losses.stet, examples.stet).
 
 ## What's proved and what's tested
 
@@ -178,7 +179,8 @@ A cart that any of them refuses really has the problem that's named.
 
 **Proved along the way:**
 - A lane's fractions are exact up to a crore, and its sums and differences never wrap. A batch's count of carts and its paise both fit in the number that they share (given.stet).
-- The lanes, the till, the shrinker and the search for where an unenforced budget ran out always finish.
+- The lanes, the till and the shrinker always finish. So do the searches for where unenforced budgets ran out, through the sums and at the till, but the loops that share them among the cores aren't covered.
+- A search at the till prices no more carts than it's given, however many budgets it looks for.
 - When the shrinker takes units away, it tries at most 830,000 smaller carts for each line, whatever the quantities.
 
 **Where the proofs stop:**

@@ -1,16 +1,33 @@
-// Finds the cart at which a budget runs out.
+// Finds the cart at which each budget runs out, when they're only reported.
+//
+// The batches' sums show which batch that's in. The budgets that share a batch are looked for
+// together, so that no cart goes through the till once for each of them.
 
-import ./batch { Usage }
+part proofs/budgets
+
+import parallel
+
+import ./batch { Usage, largest_batch }
+import ./books { Books }
 import ./keys { Keys }
 import ./ledger { Posting }
 import ./plan { Plan }
 import ./pricing { savings_add_up }
+import ./rows { lane_count }
 import ./rules { Visit, alone, each_alone, gift, kind_of, saved_on }
 import ./sale { Amount, Cart, Sale }
 import ./stops { Stops }
 import ./sums { Sums }
-import ./tally { Tally, adds_a_batch, batch_of, batches_before }
+import ./tally { Tally, batch_of }
 import ./till { Till }
+
+// The lanes price a long cart about this many times as fast as the till does. They gain little on
+// one of up to `short_cart` lines.
+const lane_speedup = 8
+const short_cart = 8
+
+// Each part of a divided batch has sums for every promotion, so there can't be many.
+const most_parts = 32
 
 // What a budget pays for.
 pub type Account = whole_sale | promotion(Size)
@@ -44,102 +61,356 @@ pub fn Account.usage(self, sums: Sums) -> Usage {
   }
 }
 
-// Returns the first cart that takes an account's spending over its budget.
-pub fn first_cart_over(
-  sale: Sale,
-  plan: Plan,
-  carts: [Cart],
-  tally: Tally,
-  account: Account,
-) -> Size? {
+// Returns the first cart that takes each account's spending over its budget.
+pub fn find_overruns(sale: Sale, plan: Plan, carts: [Cart], tally: Tally) -> Stops {
   spec visits = each_alone(carts)
-  proved require plan.is_for(sale) and tally.is_of(sale, visits) and account.is_in(sale)
-  claim account.runs_out_at(sale, visits, result)
-  claim terminates
+  proved require plan.is_for(sale) and tally.is_of(sale, visits)
+  claim are_the_overruns(sale, visits, result)
 
-  (budget, size) = ((try account.budget(sale)).units, tally.keys.batch_size)
-  var unspent = i128(budget), batch: Size = 0
-  while batch < tally.sums.size {
-    invariant 0 <= unspent == budget - account.spent_on(sale, batches_before(visits, batch, size))
-    decreases tally.sums.size - batch
+  span: ProofOnly<Span> = proof_only(span_of(sale, carts, 0, carts.size))
+  full = full_balances(sale)
+  prove every batch in 0..tally.sums.size {
+    span.part(batch, tally.keys.batch_size).carts()
+      == batch_of(visits, batch, tally.keys.batch_size)
+  }
 
-    proof adds_a_batch(visits, batch, size)
-    spent = account.usage(tally.sums[batch]).spent
-    if spent > unspent {
-      place = first_place_over(sale, plan, carts, tally, account, batch, unspent)
-      prove every count in place..=place + 1 {
-        visits[..batch * size + count]
-          == batches_before(visits, batch, size) + batch_of(visits, batch, size)[..count]
-      }
+  by_batch = deal(full, tally.sums, span, proof_only(tally.keys.batch_size))
+  found = parallel.filled_by(by_batch.size, batch => {
+    search_batch(sale, plan, carts, tally, batch, by_batch[batch])
+  })
 
-      return batch * size + place
+  all = found.flatten()
+  proof span.settles_by_parts(full, by_batch, tally.keys.batch_size, found, all)
+  by_account(sale, all, proof_only(visits))
+}
+
+// What's left of a budget, in paise.
+data Balance { account: Account, unspent: Int }
+
+// The first cart that a budget couldn't pay for.
+data Overrun { account: Account, cart: Size }
+
+fn full_balances(sale: Sale) -> List<Balance> {
+  claim every balance in result { balance.account.limit(sale)?.units == balance.unspent }
+  claim every account: Account { account.limit(sale) is none or has_balance(result, account) }
+
+  var balances = List<Balance>()
+  if sale.budget is some(budget) {
+    balances.push(Balance { account: :whole_sale, unspent: budget.units })
+  }
+
+  for position, promotion in sale.promotions {
+    invariant sale.budget is none or has_balance(balances, :whole_sale)
+    invariant every done in 0..position {
+      sale.promotions[done].budget is none or has_balance(balances, :promotion(done))
     }
 
-    unspent -= spent
-    batch += 1
+    budget = promotion.budget else continue
+    balances.push(Balance { account: :promotion(position), unspent: budget.units })
+  }
+
+  balances
+}
+
+fn by_account(sale: Sale, found: [Overrun], visits: ProofOnly<List<Visit>>) -> Stops {
+  proved require every overrun in found { overrun.is_right(sale, visits) }
+  proved require every account: Account {
+    account.left_before(sale, visits, visits.size) >= 0 or has_overrun(found, account)
+  }
+
+  claim are_the_overruns(sale, visits, result)
+
+  var ran_out = Stops { by_promotion: List<Size?>.filled(sale.promotions.size, none) }
+  for at, overrun in found {
+    invariant ran_out.by_promotion.size == sale.promotions.size
+    invariant is_noted(found[..at], :whole_sale, ran_out.whole_sale)
+    invariant every position, cart in ran_out.by_promotion {
+      is_noted(found[..at], :promotion(position), cart)
+    }
+
+    match overrun.account {
+      :whole_sale => ran_out.whole_sale = overrun.cart
+      :promotion(position) => ran_out.by_promotion[position] = overrun.cart
+    }
+  }
+
+  ran_out
+}
+
+// Spends the balances on the parts in order. For each part, it returns those that run out there, as
+// they were at its start.
+fn deal(
+  balances: [Balance],
+  parts: [Sums],
+  span: ProofOnly<Span>,
+  size: ProofOnly<Int>,
+) -> List<List<Balance>> {
+  proved require span.has_parts(parts, size)
+  proved require every balance in balances { balance.is_at(span, span.start) }
+  claim result.size == parts.size and span.deals(balances, result, size)
+  claim terminates
+
+  var dealt = List.filled(parts.size, List<Balance>())
+  for at, balance in balances {
+    invariant dealt.size == parts.size and span.deals(balances[..at], dealt, size)
+
+    (number, left) = balance.spend_on(parts, span, size) else continue
+    spec before = dealt
+    dealt[number].push(left)
+    prove has_balance(dealt[number], balance.account)
+    prove every other, hand in before {
+      every each in hand { has_balance(dealt[other], each.account) }
+    }
+  }
+
+  dealt
+}
+
+// Returns the first part that it can't pay for, and what's left by then.
+fn Balance.spend_on(
+  self,
+  parts: [Sums],
+  span: ProofOnly<Span>,
+  size: ProofOnly<Int>,
+) -> (Size, Balance)? {
+  proved require span.has_parts(parts, size) and @is_at(span, span.start)
+  claim if result is some((number, left)) {
+    number < parts.size and left.account == @account and span.part(number, size).exhausts([left])
+  } else {
+    not @account.is_overspent_by(span)
+  }
+
+  var unspent = @unspent
+  for number, sums in parts {
+    invariant 0
+      <= unspent
+      == @account.left_before(span.sale, span.visits, span.part_start(number, size))
+
+    proof @account.pays_for_span(span.part(number, size))
+    spent = @account.usage(sums).spent
+    if spent > unspent { return (number, Balance { account: @account, unspent }) }
+    unspent -= Int(spent)
   }
 
   none
 }
 
-// Returns the place of the first cart that takes a batch's spending over an allowance.
-fn first_place_over(
+// Finds the carts for balances that all run out in this batch.
+fn search_batch(
   sale: Sale,
   plan: Plan,
   carts: [Cart],
   tally: Tally,
-  account: Account,
   batch: Size,
-  allowance: i128,
-) -> Size {
-  spec visits = each_alone(carts)
-  spec its_carts = batch_of(visits, batch, tally.keys.batch_size)
-  proved require plan.is_for(sale) and tally.is_of(sale, visits) and account.is_in(sale)
-  proved require batch < tally.sums.size and 0 <= allowance < account.spent_on(sale, its_carts)
-  claim account.passes_at(sale, its_carts, allowance, result)
+  balances: [Balance],
+) -> List<Overrun> {
+  spec span = span_of(sale, carts, 0, carts.size).part(batch, tally.keys.batch_size)
+  proved require plan.is_for(sale) and tally.is_of(sale, span.visits)
+  proved require batch < tally.sums.size and span.exhausts(balances)
+  claim settles(sale, span.visits, result, balances)
 
-  proof tally.has_each_cart(sale, visits, batch)
-  sheet = tally.spent[batch]
-  entries = sheet.in_order(carts.chunk_up_to(batch, tally.keys.batch_size).size)
-  var till = Till(plan), unspent = allowance, place: Size = 0
-  loop {
-    invariant 0 <= unspent == allowance - account.spent_on(sale, its_carts[..place])
-    decreases entries.size - place
+  if balances.is_empty() { return [] }
 
-    posting = sheet.read(entries[place])
-    prove alone(carts[posting.cart]) == its_carts[place]
-    unspent -= account.find_charge(sale, plan, carts[posting.cart], posting, tally.keys, edit till)
-    if unspent < 0 { return place }
-    place += 1
+  (start, postings) = (batch * tally.keys.batch_size, postings_of(sale, carts, tally, batch))
+  prove span == span_of(sale, carts, start, postings.size)
+  if is_worth_dividing(postings, tally.sums[batch], balances) {
+    search_parts(sale, plan, carts, tally.keys, start, postings, balances)
+  } else {
+    search_at_till(sale, plan, carts, tally.keys, start, postings, balances)
   }
 }
 
-// The run only kept what each cart got in all, so a promotion's carts are priced again.
-inline fn Account.find_charge(
-  self,
+// Returns what each of a batch's carts got, in order.
+fn postings_of(sale: Sale, carts: [Cart], tally: Tally, batch: Size) -> List<Posting> {
+  spec start = batch * tally.keys.batch_size
+  proved require tally.is_of(sale, each_alone(carts)) and batch < tally.sums.size
+  claim 0 < result.size == min(tally.keys.batch_size, carts.size - start)
+  claim span_of(sale, carts, start, result.size).has_postings(result, tally.keys)
+  claim terminates
+
+  proof tally.has_each_cart(sale, each_alone(carts), batch)
+  sheet = tally.spent[batch]
+  entries = sheet.in_order(carts.chunk_up_to(batch, tally.keys.batch_size).size)
+  entries.map(entry => sheet.read(entry))
+}
+
+// The lanes have to price the whole batch to divide it, which only pays if the till would otherwise
+// get many long carts.
+fn is_worth_dividing(postings: [Posting], sums: Sums, balances: [Balance]) -> Bool {
+  is_any_popular = balances.any(balance => {
+    balance.account is :promotion(position)
+      and sums.by_promotion[position].carts > postings.size / lane_speedup
+  })
+
+  is_any_popular and postings.sum(posting => Int(posting.lines)) > short_cart * postings.size
+}
+
+// Adds up small parts of a batch in the lanes, and then searches them side by side.
+fn search_parts(
+  sale: Sale,
+  plan: Plan,
+  carts: [Cart],
+  keys: Keys,
+  start: Size,
+  postings: [Posting],
+  balances: [Balance],
+) -> List<Overrun> {
+  spec span = span_of(sale, carts, start, postings.size)
+  proved require plan.is_for(sale) and span.has_postings(postings, keys) and span.exhausts(balances)
+  proved require 0 < postings.size <= largest_batch and span.end <= carts.size
+  claim settles(sale, span.visits, result, balances)
+
+  size = postings.size.ceil_div(most_parts).round_up(lane_count)
+  parts = parallel.filled_by(postings.size.ceil_div(size), number => {
+    sums_of(sale, plan, carts, start + number * size, postings.chunk_up_to(number, size).size)
+  })
+
+  prove every number in 0..parts.size {
+    span.part(number, size)
+      == span_of(sale, carts, start + number * size, min(size, postings.size - number * size))
+  }
+
+  by_part = deal(balances, parts, proof_only(span), proof_only(size))
+  found = parallel.filled_by(by_part.size, number => {
+    part = postings.chunk_up_to(number, size)
+    search_at_till(sale, plan, carts, keys, start + number * size, part, by_part[number])
+  })
+
+  all = found.flatten()
+  proof span.settles_by_parts(balances, by_part, size, found, all)
+  all
+}
+
+fn sums_of(sale: Sale, plan: Plan, carts: [Cart], start: Size, count: Size) -> Sums {
+  proved require plan.is_for(sale) and count <= largest_batch
+  claim result.are_of(sale, span_of(sale, carts, start, count).carts())
+  claim terminates
+
+  (part, no_stops) = (carts[start..start + count], Stops {})
+  proof no_stops.may_be_none(part)
+  prove each_alone(part) == span_of(sale, carts, start, count).carts()
+  books = Books(sale, plan, part, 0, no_stops) catch _ { panic("the run priced these carts") }
+  take books.sums
+}
+
+// Spends the balances on one cart at a time, from the one at `start`, until they've all run out.
+fn search_at_till(
+  sale: Sale,
+  plan: Plan,
+  carts: [Cart],
+  keys: Keys,
+  start: Size,
+  postings: [Posting],
+  balances: [Balance],
+) -> List<Overrun> {
+  spec span = span_of(sale, carts, start, postings.size)
+  proved require plan.is_for(sale) and span.has_postings(postings, keys) and span.exhausts(balances)
+  claim settles(sale, span.visits, result, balances)
+  claim terminates
+
+  // More budgets don't mean more pricing.
+  claim Till.price.calls.size <= postings.size
+
+  var till = Till(plan), open = copy balances, found = List<Overrun>()
+  for place, posting in postings {
+    invariant till.fits(plan) and Till.price.calls.size <= place
+    invariant every balance in open {
+      balance.is_at(span, start + place) and balance.account.is_overspent_by(span)
+    }
+
+    invariant every overrun in found { overrun.is_right(sale, span.visits) }
+    invariant every balance in balances {
+      has_balance(open, balance.account) or has_overrun(found, balance.account)
+    }
+
+    if open.is_empty() { break }
+
+    cart = start + place
+    prove every balance in open {
+      balance.account.left_before(sale, span.visits, cart + 1)
+        == balance.unspent - balance.account.charge(sale, alone(carts[cart]))
+    } by {
+      balance.account.pays_for_span(span_of(sale, carts, cart, 1))
+    }
+
+    charge_all(sale, plan, carts[cart], posting, keys, edit till, edit open)
+    close_overspent(edit open, edit found, cart)
+  }
+
+  found
+}
+
+// The run only kept what each cart got in all, so one that got any of these promotions is priced
+// again.
+inline fn charge_all(
   sale: Sale,
   plan: Plan,
   cart: Cart,
   posting: Posting,
   keys: Keys,
   edit till: Till,
-) -> Int {
+  edit balances: [Balance],
+) {
   spec visit = alone(cart)
-  proved require plan.is_for(sale) and till.fits(plan) and posting.paise == saved_on(sale, visit)
-  proved require keys.kind(posting.key, posting.cart) == kind_of(sale, visit) and @is_in(sale)
-  claim till.fits(plan) and result == @charge(sale, visit)
+  proved require plan.is_for(sale) and till.fits(plan) and is_posting_of(sale, visit, posting, keys)
+  proved require every balance in balances { balance.account.is_in(sale) }
+  claim till.fits(plan) and every at, before in old balances {
+    balances[at].account == before.account
+      and balances[at].unspent == before.unspent - before.account.charge(sale, visit)
+  }
 
-  :promotion(position) = self else return posting.paise
+  got_any = balances.any(balance => {
+    balance.account is :promotion(position) and keys.has(posting.key, posting.cart, position)
+  })
+
+  if got_any {
+    till.price(sale, plan, cart) catch _ { panic("the run priced this cart") }
+  }
+
   proof rules.applied_are_the_givers(sale, visit, sale.promotions.size)
-  proof rules.gift_is_in_bounds(sale, visit, position)
-  if not keys.has(posting.key, posting.cart, position) { return 0 }
+  for edit balance in balances {
+    proof if balance.account is :promotion(position) {
+      rules.gift_is_in_bounds(sale, visit, position)
+      if got_any {
+        savings_add_up(sale, visit, sale.promotions.size, till.savings, position)
+      }
+    }
 
-  till.price(sale, plan, cart) catch _ { panic("the run priced this cart") }
-  proof savings_add_up(sale, visit, sale.promotions.size, till.savings, position)
-  till.given_by(position)
+    charge = match balance.account {
+      :whole_sale => posting.paise
+      :promotion(position) => if got_any { till.given_by(position) } else { 0 }
+    }
+
+    prove charge == balance.account.charge(sale, visit)
+    balance.unspent -= charge
+  }
+}
+
+inline fn close_overspent(edit open: List<Balance>, edit found: List<Overrun>, cart: Size) {
+  claim every balance in open { balance.unspent >= 0 and (old open).has(balance) }
+  claim every balance in old open { open.has(balance) or has_overrun(found, balance.account) }
+  claim (old found).is_prefix_of(found) and every overrun in found {
+    (old found).has(overrun)
+      or (overrun.cart == cart
+        and any balance in old open { balance.account == overrun.account and balance.unspent < 0 })
+  }
+
+  for balance in open {
+    if balance.unspent < 0 { found.push(Overrun { account: balance.account, cart }) }
+  }
+
+  open.retain(balance => balance.unspent >= 0)
 }
 
 // The claims above are written in terms of these definitions.
+
+pub spec fn are_the_overruns(sale: Sale, carts: [Visit], overruns: Stops) -> Bool {
+  Account.whole_sale.runs_out_at(sale, carts, overruns.whole_sale)
+    and overruns.by_promotion.size == sale.promotions.size
+    and every position, cart in overruns.by_promotion {
+      Account.promotion(position).runs_out_at(sale, carts, cart)
+    }
+}
 
 // Either the budget pays for every cart, or it pays for all those before this one but not for this.
 pub spec fn Account.runs_out_at(self, sale: Sale, carts: [Visit], cart: Size?) -> Bool {

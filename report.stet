@@ -3,7 +3,7 @@
 import parallel
 
 import ./batch { BadCart }
-import ./budgets { Account, first_cart_over }
+import ./budgets { Account, are_the_overruns, find_overruns }
 import ./combinations { are_the_combinations_in, combinations_of }
 import ./enforcement { are_the_stops, find_stops }
 import ./losses { are_real, are_the_kinds_in, losses_of }
@@ -165,9 +165,10 @@ fn spending_of_all(
 
   claim if fails { Account.whole_sale.spent_on(sale, visits) > Int.max_value() }
 
+  ran_out = if sale.enforces_budgets { stops } else { find_overruns(sale, plan, carts, tally) }
   found = parallel.filled_by(1 + plan.rules.size, at => {
     account: Account = if at == 0 { :whole_sale } else { :promotion(at - 1) }
-    spending(sale, plan, carts, stops, tally, account)
+    spending(sale, carts, stops, ran_out, tally, account)
   })
 
   overall = found[0] else fail SumTooLarge {}
@@ -187,15 +188,20 @@ fn spending_of_all(
 // Returns none if the sum is too large.
 fn spending(
   sale: Sale,
-  plan: Plan,
   carts: [Cart],
   stops: Stops,
+  ran_out: Stops,
   tally: Tally,
   account: Account,
 ) -> Spending? {
   spec visits = stops.visits(carts, 0)
-  proved require sale.enforces_budgets or visits == each_alone(carts)
-  proved require plan.is_for(sale) and tally.is_of(sale, visits) and account.is_in(sale)
+  proved require if sale.enforces_budgets {
+    ran_out == stops
+  } else {
+    are_the_overruns(sale, visits, ran_out)
+  }
+
+  proved require tally.is_of(sale, visits) and account.is_in(sale)
   claim if result is some(found) {
     found.is_of(sale, visits, stops, account)
   } else {
@@ -214,15 +220,7 @@ fn spending(
   }
 
   prove batches_before(visits, tally.sums.size, tally.keys.batch_size) == visits
-  Spending {
-    carts: users,
-    spent: try amount_of(spent),
-    over_budget_at: if sale.enforces_budgets {
-      account.stop_in(stops)
-    } else {
-      first_cart_over(sale, plan, carts, tally, account)
-    },
-  }
+  Spending { carts: users, spent: try amount_of(spent), over_budget_at: account.stop_in(ran_out) }
 }
 
 fn amount_of(paise: i128) -> Amount? {

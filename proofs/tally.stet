@@ -8,7 +8,8 @@ pub spec fn batch_of<T: Exact>(carts: [T], number: Int, size: Int) -> [T] {
 }
 
 pub spec fn Tally.is_of(self, sale: Sale, carts: [Visit]) -> Bool {
-  @sums.size == carts.size.ceil_div(@keys.batch_size)
+  @keys.batch_size <= largest_batch
+    and @sums.size == carts.size.ceil_div(@keys.batch_size)
     and @has_parts_of(sale, carts)
     and every cart in carts { can_price(sale, cart) }
 }

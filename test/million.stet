@@ -74,6 +74,12 @@ fn main() {
   compare(tripled, carts[..50_000])
   compare(tripled, mixed)
 
+  // With long carts, a batch in which a budget runs out is searched in parts.
+  long = mixed[..10_000].map(cart => Cart { ..cart, lines: cart.lines.repeat(4) })
+  for sale in [draft, tripled] {
+    compare(Sale { ..drafts.running_out(copy sale, long), enforces_budgets: false }, long)
+  }
+
   // The largest batches of the largest carts that fit a lane take the lanes' sums to their highest.
   giveaway = Sale {
     items: [Item { name: "Necklace", price: 10_000_000, cost: 10_000_000 }],

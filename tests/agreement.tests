@@ -105,6 +105,19 @@ test "budgets that last for several batches stop where the model's do" {
   expect_model_report(Sale { ..sale, enforces_budgets: true }, carts)
 }
 
+test "budgets run out among long carts where the model's do" (seed: u32) {
+  set_time_limit(120s)
+  var rng = random.new(seed)
+  var sale = any_sale(edit rng, 1 + rng.below(6), scales[rng.below(4)])
+  carts = any_carts(edit rng, sale, 33 + rng.below(40))
+    .map(cart => Cart { ..cart, lines: cart.lines.repeat(5) })
+  for position, spending in run(sale, carts).by_promotion {
+    sale.promotions[position].budget = Amount.units(rng.below(spending.spent.units + 1))
+  }
+
+  expect_model_report(sale, carts)
+}
+
 fn expect_model_report(sale: Sale, carts: [Cart]) {
   report = run(sale, carts)
   day = model.day(sale, carts)

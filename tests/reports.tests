@@ -101,3 +101,17 @@ test "a cart that loses with no promotion is reported too" {
   [loss] = run(Sale { ..sale, delivery_cost: 300 }, [plain]).losses else panic("there's one kind")
   expect loss.promotions.is_empty() and loss.lost == 50 and loss.example.cart == plain
 }
+
+test "budgets run out at the right long carts, together or at the edges of a batch's parts" {
+  // Each promotion gives a rupee to every cart, and the last budget pays for them all.
+  paid_for: List<Size> = [0, 31, 32, 32, 33, 95, 96, 99, 100]
+  promotions = paid_for.map(carts => {
+    Promotion { name: "A rupee off", benefit: :amount_off(1), budget: Rupees(carts) }
+  })
+
+  long = Cart { lines: List.filled(9, Line { item: 0 }) }
+  report = run(Sale { ..sale, promotions, budget: 450 }, List.filled(100, long))
+  expect report.by_promotion.map(spending => spending.over_budget_at)
+    == [0, 31, 32, 32, 33, 95, 96, 99, none]
+  expect report.overall.over_budget_at == 50
+}

@@ -1,0 +1,150 @@
+// How the search narrows down the carts among which each budget runs out.
+
+part of budgets
+
+// The carts from `start` up to `end`, out of all those in `visits`.
+spec data Span { sale: Sale, visits: List<Visit>, start: Int, end: Int }
+
+spec fn span_of(sale: Sale, carts: [Cart], start: Int, count: Int) -> Span {
+  Span { sale, visits: each_alone(carts), start, end: start + count }
+}
+
+spec fn Span.carts(self) -> [Visit] {
+  if 0 <= @start <= @end <= @visits.size { @visits[@start..@end] } else { [] }
+}
+
+spec fn Span.part_start(self, number: Int, size: Int) -> Int { min(@start + number * size, @end) }
+
+spec fn Span.part(self, number: Int, size: Int) -> Span {
+  Span { ..self, start: @part_start(number, size), end: @part_start(number + 1, size) }
+}
+
+spec fn Span.has_parts(self, parts: [Sums], size: Int) -> Bool {
+  0 <= @start <= @end <= @visits.size
+    and size > 0
+    and @part_start(parts.size, size) == @end
+    and every number, sums in parts { sums.are_of(@sale, @part(number, size).carts()) }
+}
+
+spec fn Span.has_postings(self, postings: [Posting], keys: Keys) -> Bool {
+  every place, posting in postings {
+    posting.cart == @start + place
+      and @visits.get(posting.cart) is some(visit)
+      and is_posting_of(@sale, visit, posting, keys)
+  }
+}
+
+spec fn is_posting_of(sale: Sale, visit: Visit, posting: Posting, keys: Keys) -> Bool {
+  posting.paise == saved_on(sale, visit)
+    and keys.kind(posting.key, posting.cart) == kind_of(sale, visit)
+}
+
+// What's left of the budget after the carts before this one. It's 0 if there's no budget.
+spec fn Account.left_before(self, sale: Sale, visits: [Visit], cart: Int) -> Int {
+  opaque
+
+  budget = @limit(sale) else return 0
+  budget.units - @spent_on(sale, visits[..cart.clamp(0, visits.size)])
+}
+
+spec fn Balance.is_at(self, span: Span, cart: Int) -> Bool {
+  @account.limit(span.sale) is not none
+    and 0 <= @unspent == @account.left_before(span.sale, span.visits, cart)
+}
+
+spec fn Account.is_overspent_by(self, span: Span) -> Bool {
+  @left_before(span.sale, span.visits, span.end) < 0
+}
+
+spec fn Span.exhausts(self, balances: [Balance]) -> Bool {
+  every balance in balances {
+    balance.is_at(self, @start) and balance.account.is_overspent_by(self)
+  }
+}
+
+spec fn has_balance(balances: [Balance], account: Account) -> Bool {
+  any balance in balances { balance.account == account }
+}
+
+spec fn has_overrun(found: [Overrun], account: Account) -> Bool {
+  any overrun in found { overrun.account == account }
+}
+
+spec fn Overrun.is_right(self, sale: Sale, visits: [Visit]) -> Bool {
+  @account.is_in(sale)
+    and @cart < visits.size
+    and @account.left_before(sale, visits, @cart + 1)
+      < 0
+      <= @account.left_before(sale, visits, @cart)
+}
+
+// Each overrun is right, and each balance has one.
+spec fn settles(sale: Sale, visits: [Visit], found: [Overrun], balances: [Balance]) -> Bool {
+  (every overrun in found { overrun.is_right(sale, visits) })
+    and every balance in balances { has_overrun(found, balance.account) }
+}
+
+// The cart is that of one of the account's overruns, or none if it has none.
+spec fn is_noted(found: [Overrun], account: Account, cart: Size?) -> Bool {
+  if cart is some(at) {
+    found.has(Overrun { account, cart: at })
+  } else {
+    not has_overrun(found, account)
+  }
+}
+
+// Each balance that the span exhausts has gone to a part that exhausts it.
+spec fn Span.deals(self, balances: [Balance], dealt: [List<Balance>], size: Int) -> Bool {
+  (every number, hand in dealt { @part(number, size).exhausts(hand) })
+    and every balance in balances {
+      if balance.account.is_overspent_by(self) {
+        any hand in dealt { has_balance(hand, balance.account) }
+      }
+    }
+}
+
+proof fn Account.pays_for_span(self, span: Span) {
+  require 0 <= span.start <= span.end <= span.visits.size, @limit(span.sale) is not none
+  claim @left_before(span.sale, span.visits, span.end)
+    == @left_before(span.sale, span.visits, span.start) - @spent_on(span.sale, span.carts())
+
+  prove span.visits[..span.end] == span.visits[..span.start] + span.carts()
+}
+
+proof fn flatten_keeps_members(lists: [List<Overrun>], all: [Overrun]) {
+  require all == lists.flat_map(list => list)
+  claim every overrun in all {
+    any list in lists { list.has(overrun) }
+  }
+
+  claim every list in lists {
+    every overrun in list { all.has(overrun) }
+  }
+}
+
+proof fn Span.settles_by_parts(
+  self,
+  balances: [Balance],
+  dealt: [List<Balance>],
+  size: Int,
+  found: [List<Overrun>],
+  all: [Overrun],
+) {
+  require @deals(balances, dealt, size),
+    found.size == dealt.size,
+    all == found.flat_map(list => list)
+  require every number, hand in dealt { settles(@sale, @visits, found[number], hand) }
+  claim every overrun in all { overrun.is_right(@sale, @visits) }
+  claim every balance in balances {
+    if balance.account.is_overspent_by(self) { has_overrun(all, balance.account) }
+  }
+
+  flatten_keeps_members(found, all)
+  prove every number, hand in dealt {
+    every balance in hand { has_overrun(all, balance.account) }
+  } by {
+    prove every overrun in found[number] { all.has(overrun) }
+  }
+
+  prove every number, list in found { settles(@sale, @visits, list, dealt[number]) }
+}
