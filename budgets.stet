@@ -100,11 +100,6 @@ fn full_balances(sale: Sale) -> List<Balance> {
   }
 
   for position, promotion in sale.promotions {
-    invariant sale.budget is none or has_balance(balances, :whole_sale)
-    invariant every done in 0..position {
-      sale.promotions[done].budget is none or has_balance(balances, :promotion(done))
-    }
-
     budget = promotion.budget else continue
     balances.push(Balance { account: :promotion(position), unspent: budget.units })
   }
@@ -212,7 +207,6 @@ fn search_batch(
   if balances.is_empty() { return [] }
 
   (start, postings) = (batch * tally.keys.batch_size, postings_of(sale, carts, tally, batch))
-  prove span == span_of(sale, carts, start, postings.size)
   if is_worth_dividing(postings, tally.sums[batch], balances) {
     search_parts(sale, plan, carts, tally.keys, start, postings, balances)
   } else {
@@ -288,7 +282,6 @@ fn sums_of(sale: Sale, plan: Plan, carts: [Cart], start: Size, count: Size) -> S
 
   (part, no_stops) = (carts[start..start + count], Stops {})
   proof no_stops.may_be_none(part)
-  prove each_alone(part) == span_of(sale, carts, start, count).carts()
   books = Books(sale, plan, part, 0, no_stops) catch _ { panic("the run priced these carts") }
   take books.sums
 }

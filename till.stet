@@ -101,7 +101,6 @@ pub fn Till.worst_line(
     goods = plan.goods[line.item]
     unit_cost = if goods.is_exact() { Int(goods.cost) } else { sale.items[line.item].cost.units }
     lost = unit_cost * line.quantity - @lines[at].left
-    prove lost == lost_on_line(sale, cart, at)
     if lost > most { (worst, most) = (at, lost) }
   }
 

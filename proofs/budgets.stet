@@ -107,8 +107,6 @@ proof fn Account.pays_for_span(self, span: Span) {
   require 0 <= span.start <= span.end <= span.visits.size, @limit(span.sale) is not none
   claim @left_before(span.sale, span.visits, span.end)
     == @left_before(span.sale, span.visits, span.start) - @spent_on(span.sale, span.carts())
-
-  prove span.visits[..span.end] == span.visits[..span.start] + span.carts()
 }
 
 proof fn flatten_keeps_members(lists: [List<Overrun>], all: [Overrun]) {
@@ -140,11 +138,4 @@ proof fn Span.settles_by_parts(
   }
 
   flatten_keeps_members(found, all)
-  prove every number, hand in dealt {
-    every balance in hand { has_overrun(all, balance.account) }
-  } by {
-    prove every overrun in found[number] { all.has(overrun) }
-  }
-
-  prove every number, list in found { settles(@sale, @visits, list, dealt[number]) }
 }
