@@ -1,10 +1,7 @@
 # Notes
 
 ## Open questions
-Each has the answer that the package gives today.
-
-- **What if rounding up passes what's left to pay for the covered items?** The offer gives just what's left, since no total may go negative. So 100% off 49.50 gives 49.50 and not 50, even if the cart has other items or a delivery fee.
-- **What if rounding up passes a cap?** The cap wins, even if it has paise. So 15% off 999 with a cap of 149.90 gives 149.90. The same goes for what's left of the cart cap.
+None.
 
 ## Rules that must always hold
 1. Every total, and every sum in the report, matches a plain calculation to the paisa.
@@ -24,6 +21,7 @@ Each has the answer that the package gives today.
 15. No line of an example can be cut to a smaller quantity from 1 to 20 and still lose with the same promotions, unless it was still shrinking after 10,000 cuts.
 
 ## Other rules
+- Rounding up stops at what's left on the covered items, even if the cart has other items or a delivery fee.
 - Enforcing budgets has to take at most about twice the memory of only reporting them.
 - With long carts, reporting budgets has to take at most about twice as long as enforcing them.
 - A position past the last cart isn't refused. It gives what was off when the carts ended.
@@ -34,5 +32,5 @@ Each has the answer that the package gives today.
 - If a receipt is asked for with both a bad cart and a position that the sale lacks, the position is what's refused.
 - An empty cart isn't delivered, so it pays nothing, costs nothing and gets no promotion.
 - A coupon or a card that no promotion names is ignored, so the same carts can be run after a promotion is removed.
-- Coupons, cards, categories and groups are compared exactly, including case. Entering a coupon twice is the same as entering it once.
+- Entering a coupon twice is the same as entering it once.
 - An item may be on several lines of a cart, and those lines aren't merged.

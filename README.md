@@ -56,6 +56,8 @@ demo/ has a sale with 34 promotions and a million carts, which it shows with its
 
 sale.stet describes every field of a sale and a cart. Amounts are rupees with two decimal places. Items, promotions and carts are referred to by their positions, from 0. A call fails if a cart has an unknown item, or if an amount in paise doesn't fit in 64 bits.
 
+**Check your names.** Coupons, cards, categories and groups are compared exactly, including case, and nothing warns of a misspelling. A misspelt coupon, card or category switches an offer off, and a misspelt group lets exclusive offers stack. A blank coupon is still a coupon, so `coupon: ""` only applies to carts that enter `""`. For no coupon, leave it as `none`.
+
 ## How a cart is priced
 
 The promotions are tried in order, each on what the earlier ones have left.
@@ -64,6 +66,8 @@ The promotions are tried in order, each on what the earlier ones have left.
 2. It gives a percentage of the covered items, or an amount off them, or the delivery fee. A percentage is rounded down to the paisa, or up to a whole rupee if the promotion `rounds_up`. It never takes more off the covered items than is left on them.
 3. That's limited by its `cap`. A discount on items is also limited by what's left of the sale's `cart_cap`. A promotion that ends up giving nothing hasn't applied.
 4. A discount is shared among the covered lines in proportion to what's left on them. The running total of the shares is rounded down, in the cart's order, so 1.00 over three equal lines is 0.33, 0.33 and 0.34.
+
+**The order of a cart's lines can change its bill.** Shares follow that order, so another order can move a paisa from one line to the next. That paisa can decide a minimum spend, and so a whole offer. List the lines as your checkout does.
 
 A cart sells below cost if it pays less than its items and its delivery cost the shop. Its *kind* is the set of promotions that applied. Losses that none of your carts has aren't found.
 
@@ -126,13 +130,17 @@ Enforcing budgets takes one more pass over the carts. These are bench/shapes.ste
 | The same, with budgets that stop its promotions one after another | | 80 ms |
 | 60 promotions that all apply to every cart, and all stop | 70 ms | 160 ms |
 
+**Long carts that lose money are much slower.** A million carts of 40 lines, half of them losing, can take 10 to 20 seconds, since nearly every loss is its own kind and needs its own example.
+
+With 1,000 carts of 4,000 lines, and 60 budgets that run out one after another, `run` takes 0.3 s if they're only reported and 0.6 s if they're enforced.
+
 A lane holds a cart of up to one crore rupees and 4,096 lines. A larger one is priced by itself, at the *till*, and is just as exact.
 
 Two costs grow with the square of their input, far past the sizes that it's meant for:
 - Memory, with the number of promotions. 10,000 single-use coupons take about 65 MB, 30,000 take 240 MB and 100,000 take 2 GB, whether or not their budgets are enforced.
-- Time, with the number of lines that an example can't do without. One of 1,000 lines takes 7 ms to shrink, and one of 32,000 takes 8 s. More promotions and units make it slower: with 31 promotions and 100 units a line, 900 lines take 2 s.
+- Time, with the number of lines that an example can't do without. One of 1,000 lines takes 7 ms to shrink, and one of 32,000 takes 8 s. More promotions and units make it slower: with 31 promotions and 100 units a line, 900 lines take 3 s or more.
 
-A cart is also priced again for each budget that runs out at it, so 10,000 budgets that all run out at one cart take 1 s, or 3 s if they're enforced.
+A cart is also priced again for each enforced budget that runs out at it, so 10,000 that all run out at one cart take 3 s.
 
 If budgets are enforced, `run` and `totals` first find where they stop (enforcement.stet), and then leave what's off out of each cart's offers (stops.stet). After that, `run` takes these steps, each on every core:
 
@@ -194,5 +202,7 @@ A cart that any of them refuses really has the problem that's named.
 - That rules.stet says what this page does, and that a promotion that's off is the same as one that's taken out of the sale.
 
 test/million.stet also checks the built program's totals, report and examples against `price_without`, on a million carts of the demo, of a draft, and of a draft whose 60 promotions all stop.
+
+test/budgets.sh, test/mailing.stet and test/wholesale.stet compare reporting budgets with enforcing them. They fail if enforcing single-use coupons takes over twice the memory, or if reporting on long carts takes over three times as long.
 
 slow/release.sh releases programs that add the package: the one at the top of this page, one that makes all five calls, and one for each call. It takes about two minutes, so `stet test --scripts` leaves it out. Run it after any change to the package, since a caller's release proves the claims again, and can fail where the package's own proof passes.
