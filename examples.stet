@@ -74,9 +74,11 @@ pub fn Shrinker.shrink(
     prove @is_losing(sale, @lines)
   }
 
+  // The worst line is that of the whole cart, and isn't judged again as the cart shrinks.
   _ = @loses(sale, plan, cart.lines)
   swap(edit @till, edit @trial)
   @worst = @till.worst_line(sale, plan, cart.lines, proof_only(@cart_with(cart.lines)))
+
   @drop_runs_of_lines(sale, plan)
   @take_less_of_each(sale, plan)
 

@@ -55,8 +55,9 @@ spec fn quantity_in(lines: [Line], item: Int) -> Int {
 }
 
 // Returns a part of the cart from which no line, unit, coupon or card can be taken away without
-// ending the loss, changing the promotions or dropping the cart's worst line, unless that takes
-// over `most_cuts`. If the cart isn't such a loss, it may return none.
+// ending the loss, changing the promotions or dropping the cart's worst line. Nor can a line be cut
+// to `few_units` or fewer. It gives up after `most_cuts`, and may return none if the cart isn't
+// such a loss.
 pub fn shrink(
   sale: Sale,
   promotions: [Size],

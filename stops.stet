@@ -6,7 +6,8 @@ import ./rules { Visit, alone, can_price, each_alone, visit_of }
 import ./sale { Cart, Sale }
 import ./sets { add_all, add_to_table, remove_from_table, set_has, table_has, word_bits }
 
-// Each is the position of a cart. If budgets aren't enforced, `by_promotion` is empty.
+// Each is the position of the cart at which a budget ran out. If budgets aren't enforced, the carts
+// are priced with an empty `by_promotion`.
 pub data Stops { by_promotion: List<Size?> = [], whole_sale: Size? = none }
 
 // Returns the first cart that a promotion is off for.
