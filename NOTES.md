@@ -1,24 +1,16 @@
 # Notes
 
-## Open questions
-None.
-
 ## Rules that must always hold
-1. Every total, and every sum in the report, matches a plain calculation to the paisa.
+1. Every receipt, total and sum in the report matches a plain calculation to the paisa, in which each cart or example is priced alone, without the promotions that were off for it.
 2. No total goes negative, for a cart or for any line in it.
 3. Mutually exclusive offers never apply to the same cart.
 4. The item discounts add up to the cart's discount.
-5. No discount goes over its cap.
-6. Every reported example really does sell below cost, with just the promotions that it's reported under.
+5. No promotion applies without its coupon, card or minimum spend, and no discount goes over its cap.
+6. Rounding up adds less than a rupee to a percentage, once for each promotion. Amounts off and free delivery are never rounded.
 7. No kind of money-losing cart in the sample, and no budget that runs out, goes unreported.
-8. No promotion applies without its coupon, card or minimum spend.
-9. An enforced budget is never overspent, and never runs out at a cart that it could pay for.
-10. Every cart and every example is priced, to the paisa, as it would be alone with the promotions that were off for it left out.
-11. A cart's own receipt, the list of totals and the report agree to the paisa on what a rounded offer gave.
-12. Rounding up adds less than a rupee to a percentage, once for each promotion. Amounts off and free delivery are never rounded.
-13. A program that makes any of the package's calls can be released.
-14. Every example keeps at least one unit of its cart's worst line, if the cart has one.
-15. No line of an example can be cut to a smaller quantity from 1 to 20 and still lose with the same promotions, unless it was still shrinking after 10,000 cuts.
+8. An enforced budget is never overspent, and never runs out at a cart that it could pay for.
+9. Every example really does sell below cost, with just the promotions that it's reported under, and keeps at least one unit of its cart's worst line, if the cart has one. None of its lines can be cut to a smaller quantity from 1 to 20 and still lose with those promotions, unless it was still shrinking after 10,000 cuts.
+10. A program that makes any of the package's calls can be released.
 
 ## Other rules
 - Rounding up stops at what's left on the covered items, even if the cart has other items or a delivery fee.
