@@ -89,3 +89,26 @@ test "a line is cut to any quantity up to 20, even if none between loses" {
   (wick, other) = (Line { item: 0 }, Line { item: 1 })
   expect example_of(sale, [times(100 + wanted, wick), other]).0 == [times(wanted, wick), other]
 }
+
+test "an example comes from the first cart that has the fewest lines, though others lost more" {
+  carts = [Cart { lines: [tv, diya] }, Cart { lines: [diya] }, Cart { lines: [tv] }]
+  [loss] = run(festival, carts).losses else panic("there's one kind of loss")
+  expect loss.carts == 3 and loss.lost == 10_013
+  expect loss.example.from_cart == 1 and loss.example.cart.lines == [diya]
+  expect loss.example.receipt.total == 89 and loss.example.receipt.cost == 90
+}
+
+test "an example has just the coupons that applied, in the sale's order, and no idle card" {
+  sale = Sale {
+    items: [Item { name: "Kurta", price: 1000, cost: 750 }],
+    promotions: [
+      Promotion { name: "A", benefit: :amount_off(100), coupon: "A" },
+      Promotion { name: "B", benefit: :amount_off(200), coupon: "B" },
+    ],
+  }
+
+  cart = Cart { lines: [Line { item: 0 }], coupons: ["B", "OLD", "A", "B"], card: "Lotus" }
+  [loss] = run(sale, [cart]).losses else panic("the cart sells below cost")
+  expect loss.example.cart == Cart { lines: cart.lines, coupons: ["A", "B"], card: none }
+  expect loss.example.receipt.total == 700 and loss.example.receipt.cost == 750
+}

@@ -1,5 +1,6 @@
 import promostack {
-  Cart, CartProblem, Item, Line, Promotion, Sale, Saving, UnknownPromotion, price, price_without,
+  Amount, Cart, CartProblem, Item, Line, Promotion, Sale, Saving, UnknownPromotion, price,
+  price_without, totals,
 }
 
 const sale = Sale {
@@ -28,4 +29,46 @@ test "a position that the sale lacks is refused, before the cart is looked at" {
   expect price_without(sale, each(kurta, unknown), [0, 2]) fails UnknownPromotion { promotion: 2 }
   expect price_without(sale, unknown, [0]) fails CartProblem(:unknown_item(1))
   expect "{UnknownPromotion { promotion: 2 }}" == "the sale has no promotion 2"
+}
+
+// Checks what each cart pays, both on its own receipt and in the lanes.
+fn expect_bills(shop: Sale, carts: [Cart], bills: [Amount]) {
+  expect carts.map(cart => price(shop, cart).total) == bills
+  expect totals(shop, carts) == bills
+}
+
+const hundred = Promotion { name: "100 off", benefit: :amount_off(100) }
+
+test "a blank coupon only applies to a cart that enters a blank one" {
+  shop = Sale { ..sale, promotions: [Promotion { ..hundred, coupon: "" }] }
+  carts = [kurta, Cart { ..kurta, coupons: [""] }, Cart { ..kurta, coupons: [" "] }]
+  expect_bills(shop, carts, [1000, 900, 1000])
+}
+
+fn hundred_in_each(groups: [Text]) -> Sale {
+  Sale {
+    ..sale,
+    promotions: groups.map(group => Promotion { ..hundred, exclusive_groups: [group] }),
+  }
+}
+
+test "groups whose names only differ in case don't exclude each other" {
+  expect_bills(hundred_in_each(["coupon", "Coupon"]), [kurta], [800])
+  expect_bills(hundred_in_each(["coupon", "coupon"]), [kurta], [900])
+}
+
+test "the order of a cart's lines can decide a minimum spend" {
+  shop = Sale {
+    items: [
+      Item { name: "Shawl", category: "clothing", price: 999, cost: 0 },
+      Item { name: "Lamp", price: 1019, cost: 0 },
+    ],
+    promotions: [
+      Promotion { name: "A", benefit: :amount_off(200) },
+      Promotion { name: "B", benefit: :amount_off(150), categories: ["clothing"], min_spend: 900 },
+    ],
+  }
+
+  (shawl, lamp) = (Line { item: 0 }, Line { item: 1 })
+  expect_bills(shop, [Cart { lines: [shawl, lamp] }, Cart { lines: [lamp, shawl] }], [1668, 1818])
 }

@@ -1,5 +1,5 @@
 import promostack {
-  BadCart, Cart, Combination, Item, Line, Promotion, Report, Rupees, Sale, SumTooLarge, run,
+  BadCart, Cart, Combination, Item, Line, Promotion, Report, Rupees, Sale, SumTooLarge, run, totals,
 }
 
 const sale = Sale {
@@ -39,6 +39,24 @@ test "a run with a bad cart, or a sum that's too large, is refused" {
   vast = Cart { lines: [Line { item: 0, quantity: Int.max_value() / 100_000 }] }
   expect run(sale, [vast]).overall.spent == 0
   expect run(sale, [vast, vast]) fails SumTooLarge {}
+}
+
+fn refusal_of<E: Shown>(call: fn() fails E) -> Text? {
+  call() catch refusal { return "{refusal}" }
+  none
+}
+
+test "a refusal says whether a cart or a sum of carts is past the largest amount" {
+  palace = Item { name: "Palace", price: 92_233_720_368_547_758.07, cost: 0 }
+  shop = Sale { items: [palace], promotions: [] }
+  two = Cart { lines: [Line { item: 0, quantity: 2 }] }
+  bad_cart = "can't price cart 1: the cart's price or cost in paise doesn't fit in 64 bits"
+  expect refusal_of(() => { _ = totals(shop, [plain, two]) }) == bad_cart
+  expect refusal_of(() => { _ = run(shop, [plain, two]) }) == bad_cart
+
+  expect totals(shop, [plain, plain]) == [palace.price, palace.price]
+  expect refusal_of(() => { _ = run(shop, [plain, plain]) })
+    == "a sum of the carts in paise doesn't fit in 64 bits"
 }
 
 type Sum = revenue | cost | spending
@@ -89,6 +107,14 @@ test "two promotions that are safe alone are reported as losing together" {
   expect loss.promotions == [0, 1] and loss.carts == 2 and loss.lost == 100
   expect loss.example.cart == with_both and loss.example.receipt.total == 700
   expect loss.example.from_cart == 2 and report.off_for(2).is_empty()
+}
+
+test "of two combinations or losses that tie, the one whose first cart is earlier comes first" {
+  promotions = ["A", "B"].map(name => Promotion { name, benefit: :amount_off(300), coupon: name })
+  carts = ["B", "A"].map(code => Cart { ..plain, coupons: [code] })
+  report = run(Sale { ..sale, promotions }, carts)
+  expect report.combinations.map(each => (each.promotions, each.spent)) == [([1], 300), ([0], 300)]
+  expect report.losses.map(loss => (loss.promotions, loss.lost)) == [([1], 50), ([0], 50)]
 }
 
 test "selling at cost isn't a loss, and a paisa less is" {
