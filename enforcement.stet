@@ -8,9 +8,9 @@ part proofs/enforcement
 
 import parallel
 
+import ./accounts { Account }
 import ./batch { BadCart, Usage }
 import ./books { Books }
-import ./budgets { Account }
 import ./plan { Plan }
 import ./rules { Visit, alone, can_price, gift, visit_of }
 import ./sale { Cart, Sale }

@@ -2,11 +2,12 @@
 
 import parallel
 
+import ./accounts { Account }
 import ./batch { BadCart }
-import ./budgets { Account, are_the_overruns, find_overruns }
 import ./combinations { are_the_combinations_in, combinations_of }
 import ./enforcement { are_the_stops, find_stops }
 import ./losses { are_real, are_the_kinds_in, losses_of }
+import ./overruns { are_the_overruns, find_overruns }
 import ./plan { Plan }
 import ./rules { Visit, alone, can_price, each_alone, full_cost, saved_on, total_of }
 import ./sale { Amount, Cart, Rupees, Sale }

@@ -1,6 +1,6 @@
 // How the search narrows down the carts among which each budget runs out.
 
-part of budgets
+part of overruns
 
 // The carts from `start` up to `end`, out of all those in `visits`.
 spec data Span { sale: Sale, visits: List<Visit>, start: Int, end: Int }
@@ -39,27 +39,17 @@ spec fn is_posting_of(sale: Sale, visit: Visit, posting: Posting, keys: Keys) ->
     and keys.kind(posting.key, posting.cart) == kind_of(sale, visit)
 }
 
-// What's left of the budget after the carts before this one. It's 0 if there's no budget.
-spec fn Account.left_before(self, sale: Sale, visits: [Visit], cart: Int) -> Int {
-  opaque
-
-  budget = @limit(sale) else return 0
-  budget.units - @spent_on(sale, visits[..cart.clamp(0, visits.size)])
-}
-
 spec fn Balance.is_at(self, span: Span, cart: Int) -> Bool {
   @account.limit(span.sale) is not none
     and 0 <= @unspent == @account.left_before(span.sale, span.visits, cart)
 }
 
-spec fn Account.is_overspent_by(self, span: Span) -> Bool {
-  @left_before(span.sale, span.visits, span.end) < 0
+spec fn Span.overspends(self, account: Account) -> Bool {
+  account.left_before(@sale, @visits, @end) < 0
 }
 
 spec fn Span.exhausts(self, balances: [Balance]) -> Bool {
-  every balance in balances {
-    balance.is_at(self, @start) and balance.account.is_overspent_by(self)
-  }
+  every balance in balances { balance.is_at(self, @start) and @overspends(balance.account) }
 }
 
 spec fn has_balance(balances: [Balance], account: Account) -> Bool {
@@ -97,16 +87,16 @@ spec fn is_noted(found: [Overrun], account: Account, cart: Size?) -> Bool {
 spec fn Span.deals(self, balances: [Balance], dealt: [List<Balance>], size: Int) -> Bool {
   (every number, hand in dealt { @part(number, size).exhausts(hand) })
     and every balance in balances {
-      if balance.account.is_overspent_by(self) {
+      if @overspends(balance.account) {
         any hand in dealt { has_balance(hand, balance.account) }
       }
     }
 }
 
-proof fn Account.pays_for_span(self, span: Span) {
-  require 0 <= span.start <= span.end <= span.visits.size, @limit(span.sale) is not none
-  claim @left_before(span.sale, span.visits, span.end)
-    == @left_before(span.sale, span.visits, span.start) - @spent_on(span.sale, span.carts())
+proof fn Span.is_charged_to(self, account: Account) {
+  require 0 <= @start <= @end <= @visits.size, account.limit(@sale) is not none
+  claim account.left_before(@sale, @visits, @end)
+    == account.left_before(@sale, @visits, @start) - account.spent_on(@sale, @carts())
 }
 
 proof fn flatten_keeps_members(lists: [List<Overrun>], all: [Overrun]) {
@@ -134,7 +124,7 @@ proof fn Span.settles_by_parts(
   require every number, hand in dealt { settles(@sale, @visits, found[number], hand) }
   claim every overrun in all { overrun.is_right(@sale, @visits) }
   claim every balance in balances {
-    if balance.account.is_overspent_by(self) { has_overrun(all, balance.account) }
+    if @overspends(balance.account) { has_overrun(all, balance.account) }
   }
 
   flatten_keeps_members(found, all)

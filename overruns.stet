@@ -3,19 +3,20 @@
 // The batches' sums show which batch that's in. The budgets that share a batch are looked for
 // together, so that no cart goes through the till once for each of them.
 
-part proofs/budgets
+part proofs/overruns
 
 import parallel
 
-import ./batch { Usage, largest_batch }
+import ./accounts { Account }
+import ./batch { largest_batch }
 import ./books { Books }
 import ./keys { Keys }
 import ./ledger { Posting }
 import ./plan { Plan }
 import ./pricing { savings_add_up }
 import ./rows { lane_count }
-import ./rules { Visit, alone, each_alone, gift, kind_of, saved_on }
-import ./sale { Amount, Cart, Sale }
+import ./rules { Visit, alone, each_alone, kind_of, saved_on }
+import ./sale { Cart, Sale }
 import ./stops { Stops }
 import ./sums { Sums }
 import ./tally { Tally, batch_of }
@@ -28,38 +29,6 @@ const short_cart = 8
 
 // Each part of a divided batch has sums for every promotion, so there can't be many.
 const most_parts = 32
-
-// What a budget pays for.
-pub type Account = whole_sale | promotion(Size)
-
-pub fn Account.budget(self, sale: Sale) -> Amount? {
-  match self {
-    :whole_sale => sale.budget
-    :promotion(position) => sale.promotions[position].budget
-  }
-}
-
-pub fn Account.stop_in(self, stops: Stops) -> Size? {
-  match self {
-    :whole_sale => stops.whole_sale
-    :promotion(position) => stops.by_promotion[position]
-  }
-}
-
-pub fn Account.usage(self, sums: Sums) -> Usage {
-  claim every sale: Sale {
-    every carts: List<Visit> {
-      if sums.are_of(sale, carts) {
-        result.spent == @spent_on(sale, carts) and result.carts == @users_in(sale, carts)
-      }
-    }
-  }
-
-  match self {
-    :whole_sale => sums.overall
-    :promotion(position) => sums.by_promotion[position]
-  }
-}
 
 // Returns the first cart that takes each account's spending over its budget.
 pub fn find_overruns(sale: Sale, plan: Plan, carts: [Cart], tally: Tally) -> Stops {
@@ -172,7 +141,7 @@ fn Balance.spend_on(
   claim if result is some((number, left)) {
     number < parts.size and left.account == @account and span.part(number, size).exhausts([left])
   } else {
-    not @account.is_overspent_by(span)
+    not span.overspends(@account)
   }
 
   var unspent = @unspent
@@ -181,7 +150,7 @@ fn Balance.spend_on(
       <= unspent
       == @account.left_before(span.sale, span.visits, span.part_start(number, size))
 
-    proof @account.pays_for_span(span.part(number, size))
+    proof span.part(number, size).is_charged_to(@account)
     spent = @account.usage(sums).spent
     if spent > unspent { return (number, Balance { account: @account, unspent }) }
     unspent -= Int(spent)
@@ -308,7 +277,7 @@ fn search_at_till(
   for place, posting in postings {
     invariant till.fits(plan) and Till.price.calls.size <= place
     invariant every balance in open {
-      balance.is_at(span, start + place) and balance.account.is_overspent_by(span)
+      balance.is_at(span, start + place) and span.overspends(balance.account)
     }
 
     invariant every overrun in found { overrun.is_right(sale, span.visits) }
@@ -323,7 +292,7 @@ fn search_at_till(
       balance.account.left_before(sale, span.visits, cart + 1)
         == balance.unspent - balance.account.charge(sale, alone(carts[cart]))
     } by {
-      balance.account.pays_for_span(span_of(sale, carts, cart, 1))
+      span_of(sale, carts, cart, 1).is_charged_to(balance.account)
     }
 
     charge_all(sale, plan, carts[cart], posting, keys, edit till, edit open)
@@ -403,57 +372,4 @@ pub spec fn are_the_overruns(sale: Sale, carts: [Visit], overruns: Stops) -> Boo
     and every position, cart in overruns.by_promotion {
       Account.promotion(position).runs_out_at(sale, carts, cart)
     }
-}
-
-// Either the budget pays for every cart, or it pays for all those before this one but not for this.
-pub spec fn Account.runs_out_at(self, sale: Sale, carts: [Visit], cart: Size?) -> Bool {
-  budget = @limit(sale) else return cart is none
-  if cart is some(at) {
-    @passes_at(sale, carts, budget.units, at)
-  } else {
-    @spent_on(sale, carts) <= budget.units
-  }
-}
-
-pub spec fn Account.stops_at(self, stops: Stops, cart: Size?) -> Bool {
-  match self {
-    :whole_sale => cart == stops.whole_sale
-    :promotion(position) =>
-      position < stops.by_promotion.size and cart == stops.by_promotion[position]
-  }
-}
-
-pub spec fn Account.pays_for(self, sale: Sale, carts: [Visit]) -> Bool {
-  if @limit(sale) is some(budget) { @spent_on(sale, carts) <= budget.units }
-}
-
-pub spec fn Account.limit(self, sale: Sale) -> Amount? {
-  match self {
-    :whole_sale => sale.budget
-    :promotion(position) => sale.promotions.get(position)?.budget
-  }
-}
-
-spec fn Account.passes_at(self, sale: Sale, carts: [Visit], limit: Int, at: Size) -> Bool {
-  at < carts.size and @spent_on(sale, carts[..at]) <= limit < @spent_on(sale, carts[..at + 1])
-}
-
-// What the account pays for one cart.
-pub spec fn Account.charge(self, sale: Sale, cart: Visit) -> Int {
-  match self {
-    :whole_sale => saved_on(sale, cart)
-    :promotion(position) => gift(sale, cart, position)
-  }
-}
-
-pub spec fn Account.spent_on(self, sale: Sale, carts: [Visit]) -> Int {
-  carts.sum(cart => @charge(sale, cart))
-}
-
-pub spec fn Account.users_in(self, sale: Sale, carts: [Visit]) -> Int {
-  carts.count(cart => @charge(sale, cart) > 0)
-}
-
-pub spec fn Account.is_in(self, sale: Sale) -> Bool {
-  if self is :promotion(position) { position < sale.promotions.size }
 }
