@@ -30,8 +30,18 @@ const short_cart = 8
 // Each part of a divided batch has sums for every promotion, so there can't be many.
 const most_parts = 32
 
-// Returns the first cart that takes each account's spending over its budget.
-pub fn find_overruns(sale: Sale, plan: Plan, carts: [Cart], tally: Tally) -> Stops {
+// The first cart that takes each account's spending over its budget. Unlike `Stops`, these switch
+// nothing off.
+pub type Overruns { by_promotion: List<Size?>, whole_sale: Size? = none }
+
+pub fn Overruns.cart_for(self, account: Account) -> Size? {
+  match account {
+    :whole_sale => @whole_sale
+    :promotion(position) => @by_promotion[position]
+  }
+}
+
+pub fn find_overruns(sale: Sale, plan: Plan, carts: [Cart], tally: Tally) -> Overruns {
   spec visits = each_alone(carts)
   proved require plan.is_for(sale) and tally.is_of(sale, visits)
   claim are_the_overruns(sale, visits, result)
@@ -76,7 +86,7 @@ fn full_balances(sale: Sale) -> List<Balance> {
   balances
 }
 
-fn by_account(sale: Sale, found: [Overrun], visits: ProofOnly<List<Visit>>) -> Stops {
+fn by_account(sale: Sale, found: [Overrun], visits: ProofOnly<List<Visit>>) -> Overruns {
   proved require every overrun in found { overrun.is_right(sale, visits) }
   proved require every account: Account {
     account.left_before(sale, visits, visits.size) >= 0 or has_overrun(found, account)
@@ -84,21 +94,21 @@ fn by_account(sale: Sale, found: [Overrun], visits: ProofOnly<List<Visit>>) -> S
 
   claim are_the_overruns(sale, visits, result)
 
-  var ran_out = Stops { by_promotion: List<Size?>.filled(sale.promotions.size, none) }
+  var overruns = Overruns { by_promotion: List<Size?>.filled(sale.promotions.size, none) }
   for at, overrun in found {
-    invariant ran_out.by_promotion.size == sale.promotions.size
-    invariant is_noted(found[..at], :whole_sale, ran_out.whole_sale)
-    invariant every position, cart in ran_out.by_promotion {
+    invariant overruns.by_promotion.size == sale.promotions.size
+    invariant is_noted(found[..at], :whole_sale, overruns.whole_sale)
+    invariant every position, cart in overruns.by_promotion {
       is_noted(found[..at], :promotion(position), cart)
     }
 
     match overrun.account {
-      :whole_sale => ran_out.whole_sale = overrun.cart
-      :promotion(position) => ran_out.by_promotion[position] = overrun.cart
+      :whole_sale => overruns.whole_sale = overrun.cart
+      :promotion(position) => overruns.by_promotion[position] = overrun.cart
     }
   }
 
-  ran_out
+  overruns
 }
 
 // Spends the balances on the parts in order. For each part, it returns those that run out there, as
@@ -366,7 +376,7 @@ inline fn close_overspent(edit open: List<Balance>, edit found: List<Overrun>, c
 
 // The claims above are written in terms of these definitions.
 
-pub spec fn are_the_overruns(sale: Sale, carts: [Visit], overruns: Stops) -> Bool {
+pub spec fn are_the_overruns(sale: Sale, carts: [Visit], overruns: Overruns) -> Bool {
   Account.whole_sale.runs_out_at(sale, carts, overruns.whole_sale)
     and overruns.by_promotion.size == sale.promotions.size
     and every position, cart in overruns.by_promotion {

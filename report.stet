@@ -166,10 +166,14 @@ fn spending_of_all(
 
   claim if fails { Account.whole_sale.spent_on(sale, visits) > Int.max_value() }
 
-  ran_out = if sale.enforces_budgets { stops } else { find_overruns(sale, plan, carts, tally) }
+  served: ProofOnly<List<Visit>> = proof_only(visits)
+
+  // An enforced budget runs out at its stop, and is never overrun.
+  overruns = if sale.enforces_budgets { none } else { find_overruns(sale, plan, carts, tally) }
   found = parallel.filled_by(1 + plan.rules.size, at => {
     account: Account = if at == 0 { :whole_sale } else { :promotion(at - 1) }
-    spending(sale, carts, stops, ran_out, tally, account)
+    ran_out_at = if overruns is some(all) { all.cart_for(account) } else { account.stop_in(stops) }
+    spending(sale, tally, account, ran_out_at, served)
   })
 
   overall = found[0] else fail SumTooLarge {}
@@ -189,22 +193,14 @@ fn spending_of_all(
 // Returns none if the sum is too large.
 fn spending(
   sale: Sale,
-  carts: [Cart],
-  stops: Stops,
-  ran_out: Stops,
   tally: Tally,
   account: Account,
+  over_budget_at: Size?,
+  visits: ProofOnly<List<Visit>>,
 ) -> Spending? {
-  spec visits = stops.visits(carts, 0)
-  proved require if sale.enforces_budgets {
-    ran_out == stops
-  } else {
-    are_the_overruns(sale, visits, ran_out)
-  }
-
   proved require tally.is_of(sale, visits) and account.is_in(sale)
   claim if result is some(found) {
-    found.is_of(sale, visits, stops, account)
+    found.has_sums_of(sale, visits, account) and found.over_budget_at == over_budget_at
   } else {
     account.spent_on(sale, visits) > Int.max_value()
   }
@@ -221,7 +217,7 @@ fn spending(
   }
 
   prove batches_before(visits, tally.sums.size, tally.keys.batch_size) == visits
-  Spending { carts: users, spent: try amount_of(spent), over_budget_at: account.stop_in(ran_out) }
+  Spending { carts: users, spent: try amount_of(spent), over_budget_at }
 }
 
 fn amount_of(paise: i128) -> Amount? {
@@ -261,11 +257,14 @@ spec fn are_by_promotion(sale: Sale, carts: [Visit], stops: Stops, all: [Spendin
 }
 
 spec fn Spending.is_of(self, sale: Sale, carts: [Visit], stops: Stops, account: Account) -> Bool {
-  @carts == account.users_in(sale, carts)
-    and @spent.units == account.spent_on(sale, carts)
+  @has_sums_of(sale, carts, account)
     and if sale.enforces_budgets {
       account.stops_at(stops, @over_budget_at)
     } else {
       account.runs_out_at(sale, carts, @over_budget_at)
     }
+}
+
+spec fn Spending.has_sums_of(self, sale: Sale, carts: [Visit], account: Account) -> Bool {
+  @carts == account.users_in(sale, carts) and @spent.units == account.spent_on(sale, carts)
 }

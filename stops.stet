@@ -6,8 +6,8 @@ import ./rules { Visit, alone, can_price, each_alone, visit_of }
 import ./sale { Cart, Sale }
 import ./sets { add_all, add_to_table, remove_from_table, set_has, table_has, word_bits }
 
-// Each is the position of the cart at which a budget ran out. If budgets aren't enforced, the carts
-// are priced with an empty `by_promotion`.
+// Each is the position of the cart at which an enforced budget ran out, and switched its promotions
+// off. A sale that only reports its budgets has `Stops {}`, which switches nothing off.
 pub data Stops { by_promotion: List<Size?> = [], whole_sale: Size? = none }
 
 // Returns the first cart that a promotion is off for.
