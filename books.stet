@@ -72,6 +72,23 @@ pub fn Books.new(sale: Sale, plan: Plan, carts: [Cart], start: Size, stops: Stop
   books
 }
 
+// Returns what the carts from `start` up to `end` come to, or none if one can't be priced.
+pub fn sums_of(
+  sale: Sale,
+  plan: Plan,
+  carts: [Cart],
+  start: Size,
+  end: Size,
+  stops: Stops,
+) -> Sums? {
+  proved require plan.is_for(sale) and start <= end <= min(start + largest_batch, carts.size)
+  claim are_sums_of(sale, carts, start, end, stops, result)
+  claim terminates
+
+  books = Books(sale, plan, carts[start..end], start, stops) catch _ { return none }
+  take books.sums
+}
+
 // Prices the carts that fit in a lane.
 fn Books.of_blocks(
   sale: Sale,

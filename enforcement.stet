@@ -10,7 +10,7 @@ import parallel
 
 import ./accounts { Account }
 import ./batch { BadCart, Usage }
-import ./books { Books }
+import ./books { are_sums_of, sums_of }
 import ./plan { Plan }
 import ./rules { Visit, alone, can_price, gift, visit_of }
 import ./sale { Cart, Sale }
@@ -101,15 +101,6 @@ fn Purse.serve_batches(edit self, sale: Sale, plan: Plan, carts: [Cart], end: Si
   }
 
   true
-}
-
-// Returns none if a cart can't be priced.
-fn sums_of(sale: Sale, plan: Plan, carts: [Cart], start: Size, end: Size, stops: Stops) -> Sums? {
-  proved require plan.is_for(sale) and start <= end <= min(start + batch_size, carts.size)
-  claim are_sums_of(sale, carts, start, end, stops, result)
-
-  books = Books(sale, plan, carts[start..end], start, stops) catch _ { return none }
-  take books.sums
 }
 
 fn Purse.can_pay_all(

@@ -9,7 +9,7 @@ import parallel
 
 import ./accounts { Account }
 import ./batch { largest_batch }
-import ./books { Books }
+import ./books { sums_of }
 import ./keys { Keys }
 import ./ledger { Posting }
 import ./plan { Plan }
@@ -235,7 +235,9 @@ fn search_parts(
 
   size = postings.size.ceil_div(most_parts).round_up(lane_count)
   parts = parallel.filled_by(postings.size.ceil_div(size), number => {
-    sums_of(sale, plan, carts, start + number * size, postings.chunk_up_to(number, size).size)
+    first = start + number * size
+    end = min(first + size, start + postings.size)
+    sums_of(sale, plan, carts, first, end, Stops {}) else panic("the run priced these carts")
   })
 
   prove every number in 0..parts.size {
@@ -252,17 +254,6 @@ fn search_parts(
   all = found.flatten()
   proof span.settles_by_parts(balances, by_part, size, found, all)
   all
-}
-
-fn sums_of(sale: Sale, plan: Plan, carts: [Cart], start: Size, count: Size) -> Sums {
-  proved require plan.is_for(sale) and count <= largest_batch
-  claim result.are_of(sale, span_of(sale, carts, start, count).carts())
-  claim terminates
-
-  (part, no_stops) = (carts[start..start + count], Stops {})
-  proof no_stops.may_be_none(part)
-  books = Books(sale, plan, part, 0, no_stops) catch _ { panic("the run priced these carts") }
-  take books.sums
 }
 
 // Spends the balances on one cart at a time, from the one at `start`, until they've all run out.

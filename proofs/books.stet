@@ -157,3 +157,18 @@ proof fn prices_each_cart_once(sale: Sale, plan: Plan, carts: [Visit], batch: Ba
   prove priced == places.map(place => cart_at(carts, place))
   prove carts == range_list(0, carts.size).map(place => cart_at(carts, place))
 }
+
+pub spec fn are_sums_of(
+  sale: Sale,
+  carts: [Cart],
+  start: Int,
+  end: Int,
+  stops: Stops,
+  found: Sums?,
+) -> Bool {
+  0 <= start <= end <= carts.size
+    and if found is some(each) {
+      each.are_of(sale, stops.visits(carts[start..end], start))
+        and every at in start..end { can_price(sale, alone(carts[at])) }
+    }
+}

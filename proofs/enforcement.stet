@@ -62,21 +62,6 @@ spec fn agree_before(one: Stops, other: Stops, cart: Int, turn: Int) -> Bool {
     }
 }
 
-spec fn are_sums_of(
-  sale: Sale,
-  carts: [Cart],
-  start: Int,
-  end: Int,
-  stops: Stops,
-  found: Sums?,
-) -> Bool {
-  0 <= start <= end <= carts.size
-    and if found is some(each) {
-      each.are_of(sale, stops.visits(carts[start..end], start))
-        and every at in start..end { can_price(sale, alone(carts[at])) }
-    }
-}
-
 proof fn adds_visits(stops: Stops, carts: [Cart], start: Int, end: Int) {
   require 0 <= start <= end <= carts.size
   claim stops.visits(carts[..end], 0)
