@@ -53,14 +53,12 @@ pub fn find_overruns(sale: Sale, plan: Plan, carts: [Cart], tally: Tally) -> Ove
       == batch_of(visits, batch, tally.keys.batch_size)
   }
 
-  by_batch = deal(full, tally.sums, span, proof_only(tally.keys.batch_size))
-  found = parallel.filled_by(by_batch.size, batch => {
-    search_batch(sale, plan, carts, tally, batch, by_batch[batch])
+  size: ProofOnly<Int> = proof_only(tally.keys.batch_size)
+  found = deal_and_search(full, tally.sums, span, size, (batch, dealt) => {
+    search_batch(sale, plan, carts, tally, batch, dealt)
   })
 
-  all = found.flatten()
-  proof span.settles_by_parts(full, by_batch, tally.keys.batch_size, found, all)
-  by_account(sale, all, proof_only(visits))
+  by_account(sale, found, proof_only(visits))
 }
 
 // What's left of a budget, in paise.
@@ -109,6 +107,22 @@ fn by_account(sale: Sale, found: [Overrun], visits: ProofOnly<List<Visit>>) -> O
   }
 
   overruns
+}
+
+// Searches the parts side by side. `search` gets a part's number, and the balances that run out
+// there.
+inline fn deal_and_search(
+  balances: [Balance],
+  parts: [Sums],
+  span: ProofOnly<Span>,
+  size: ProofOnly<Int>,
+  search: pure fn(Size, [Balance]) -> List<Overrun>,
+) -> List<Overrun> {
+  dealt = deal(balances, parts, span, size)
+  found = parallel.filled_by(dealt.size, number => search(number, dealt[number]))
+  all = found.flatten()
+  proof span.settles_by_parts(balances, dealt, size, found, all)
+  all
 }
 
 // Spends the balances on the parts in order. For each part, it returns those that run out there, as
@@ -245,15 +259,10 @@ fn search_parts(
       == span_of(sale, carts, start + number * size, min(size, postings.size - number * size))
   }
 
-  by_part = deal(balances, parts, proof_only(span), proof_only(size))
-  found = parallel.filled_by(by_part.size, number => {
+  deal_and_search(balances, parts, proof_only(span), proof_only(size), (number, dealt) => {
     part = postings.chunk_up_to(number, size)
-    search_at_till(sale, plan, carts, keys, start + number * size, part, by_part[number])
+    search_at_till(sale, plan, carts, keys, start + number * size, part, dealt)
   })
-
-  all = found.flatten()
-  proof span.settles_by_parts(balances, by_part, size, found, all)
-  all
 }
 
 // Spends the balances on one cart at a time, from the one at `start`, until they've all run out.
