@@ -148,7 +148,7 @@ If budgets are enforced, `run` and `totals` first find where they stop (enforcem
 2. Baskets that are alike go through the promotions 32 at a time (batch.stet, block.stet), and what each got is written down (books.stet, tally.stet).
 3. Those entries are added up by combination (ledger.stet), and sorted (ranking.stet, combinations.stet).
 4. The till (till.stet) finds where each unenforced budget ran out, in one pass for all those that share a batch (overruns.stet). If the carts are long, the lanes first narrow that to small parts of the batch.
-5. The till shrinks the examples (losses.stet, examples.stet).
+5. The till shrinks the examples (losses.stet, shrinker.stet).
 
 ## What's proved and what's tested
 

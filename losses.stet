@@ -1,6 +1,6 @@
 // Lists the kinds of money-losing cart, each with an example.
 
-import ./examples { Shrinker }
+import ./shrinker { Shrinker }
 import ./keys { Keys }
 import ./ledger { Group, Posting, Sheet }
 import ./plan { Plan }
@@ -9,7 +9,7 @@ import ./ranking { rank }
 import ./report { Loss }
 import ./rules { can_price, is_loss, kind_of, sells_below_cost, visit_of }
 import ./sale { Cart, Rupees, Sale }
-import ./shrinking { Example, is_part_of, keeps_worst_line, shows_loss }
+import ./plain_shrinker { Example, is_part_of, keeps_worst_line, shows_loss }
 import ./stops { Stops }
 import ./tally { list_the_losses }
 

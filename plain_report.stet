@@ -5,7 +5,7 @@ import ./batch { BadCart }
 import ./pricing { Receipt, price }
 import ./report { Combination, Loss, Report, Spending, SumTooLarge }
 import ./sale { Amount, Cart, Rupees, Sale }
-import ./shrinking { shows_loss, shrink }
+import ./plain_shrinker { plain_shrink, shows_loss }
 
 // Sums are in paise.
 data Account { carts: Size = 0, spent: i128 = 0, over_budget_at: Size? = none }
@@ -107,7 +107,7 @@ fn losses_of(sale: Sale, carts: [Cart], losing: Map<List<Size>, Losing>) -> List
 fn loss_of(sale: Sale, carts: [Cart], promotions: [Size], kind: Losing) -> Loss fails SumTooLarge {
   claim if succeeds { is_real(sale, result) }
 
-  example = shrink(sale, promotions, carts[kind.shortest], kind.shortest, kind.off.sorted())
+  example = plain_shrink(sale, promotions, carts[kind.shortest], kind.shortest, kind.off.sorted())
     else panic("the cart sold below cost")
   Loss { promotions, carts: kind.carts, lost: amount_of(kind.lost), example }
 }

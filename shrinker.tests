@@ -1,7 +1,7 @@
 import random
 
+import ./plain_shrinker { plain_shrink }
 import ./pricing { price }
-import ./shrinking
 import ./tests/made_up { any_bulk_order, any_carts, any_sale, scales }
 
 // These promotions stop at this cart, and the others at the next.
@@ -25,7 +25,7 @@ test "it finds the plain shrinker's example, for long carts too" (seed: u32) {
       receipt = price(sale, cart, off)
       if receipt.is_below_cost() {
         expect shrinker.shrink(sale, plan, receipt.promotions(), cart, at, stopping(sale, off, at))
-          == shrinking.shrink(sale, receipt.promotions(), cart, at, off)
+          == plain_shrink(sale, receipt.promotions(), cart, at, off)
       }
     }
   }
@@ -39,7 +39,7 @@ test "it finds the plain shrinker's example when only some quantities lose" (see
     var shrinker = Shrinker(plan)
     if receipt.is_below_cost() {
       expect shrinker.shrink(sale, plan, receipt.promotions(), cart, 0, Stops {})
-        == shrinking.shrink(sale, receipt.promotions(), cart)
+        == plain_shrink(sale, receipt.promotions(), cart)
     }
   }
 }

@@ -1,6 +1,6 @@
 // Why a shrinker's lines keep losing money in the same way.
 
-part of examples
+part of shrinker
 
 pub spec fn Shrinker.fits(self, plan: Plan) -> Bool {
   @till.fits(plan) and @trial.fits(plan) and @kind.size == @offers.size == plan.words

@@ -1,6 +1,9 @@
-// Finds the example that shrinking.shrink finds, by the same steps, but with a till.
+// Shrinks a cart that sells below cost to a small one that does so with the same promotions.
+//
+// This is the shrinker that `run` uses. The tests compare it with a slow model,
+// plain_shrinker.stet.
 
-part proofs/examples
+part proofs/shrinker
 
 import ./plan { Plan, are_offers_to }
 import ./pricing
@@ -9,7 +12,7 @@ import ./rules {
 }
 import ./sale { Cart, Line, Quantity, Sale }
 import ./sets { fill_set, is_set_of, same_set_is_same_kind }
-import ./shrinking {
+import ./plain_shrinker {
   Example, few_units, have_no_more, is_part_of, keeps_worst_line, most_cuts, shows_loss,
 }
 import ./stops { Stops }

@@ -1,4 +1,5 @@
-// Shrinks a cart that sells below cost to a small one that does so with the same promotions.
+// A slow model of shrinker.stet, which takes the same steps, but copies each cart that it tries and
+// prices it plainly. Only the tests and plain_report.stet call it.
 
 import ./pricing { Receipt, is_receipt_of, is_sound, price }
 import ./rules { Visit, can_price, is_worst_line, visit_of }
@@ -58,7 +59,7 @@ spec fn quantity_in(lines: [Line], item: Int) -> Int {
 // ending the loss, changing the promotions or dropping the cart's worst line. Nor can a line be cut
 // to `few_units` or fewer. It gives up after `most_cuts`, and may return none if the cart isn't
 // such a loss.
-pub fn shrink(
+pub fn plain_shrink(
   sale: Sale,
   promotions: [Size],
   cart: Cart,
