@@ -1,6 +1,6 @@
 // Lists the kinds of money-losing cart, each with an example.
 
-import ./shrinker { Shrinker }
+import ./examples { Example, is_part_of, keeps_worst_line, shows_loss }
 import ./keys { Keys }
 import ./ledger { Group, Posting, Sheet }
 import ./plan { Plan }
@@ -9,7 +9,7 @@ import ./ranking { rank }
 import ./report { Loss }
 import ./rules { can_price, is_loss, kind_of, sells_below_cost, visit_of }
 import ./sale { Cart, Rupees, Sale }
-import ./plain_shrinker { Example, is_part_of, keeps_worst_line, shows_loss }
+import ./shrinker { Shrinker }
 import ./stops { Stops }
 import ./tally { list_the_losses }
 

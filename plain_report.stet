@@ -2,10 +2,11 @@
 // else calls it.
 
 import ./batch { BadCart }
+import ./examples { shows_loss }
+import ./plain_shrinker { plain_shrink }
 import ./pricing { Receipt, price }
 import ./report { Combination, Loss, Report, Spending, SumTooLarge }
 import ./sale { Amount, Cart, Rupees, Sale }
-import ./plain_shrinker { plain_shrink, shows_loss }
 
 // Sums are in paise.
 data Account { carts: Size = 0, spent: i128 = 0, over_budget_at: Size? = none }

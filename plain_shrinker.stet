@@ -1,59 +1,9 @@
 // A slow model of shrinker.stet, which takes the same steps, but copies each cart that it tries and
 // prices it plainly. Only the tests and plain_report.stet call it.
 
-import ./pricing { Receipt, is_receipt_of, is_sound, price }
-import ./rules { Visit, can_price, is_worst_line, visit_of }
+import ./examples { Example, few_units, most_cuts, shows_loss }
+import ./pricing { Receipt, price }
 import ./sale { Cart, Line, Quantity, Sale }
-
-// Rounding can let a vast quantity shrink by only a few units at a time, millions of times. So
-// after this many cuts to single lines, an example is left as it is.
-pub const most_cuts = 10_000
-
-// Rounding can make a quantity lose when those near it don't, so all up to this one are tried.
-pub const few_units = 20
-
-pub data Example {
-  cart: Cart,
-  receipt: Receipt,
-
-  // The position of the cart that it came from. The report's `off_for` says what was off for it.
-  from_cart: Size,
-}
-
-// Whether the receipt is the one that the rules give the cart when those in `off` are off, is below
-// cost, and has exactly these promotions.
-pub spec fn shows_loss(sale: Sale, promotions: [Size], example: Example, off: [Int]) -> Bool {
-  visit = visit_of(example.cart, off)
-  can_price(sale, visit)
-    and is_receipt_of(sale, visit, example.receipt)
-    and is_sound(sale, visit, example.receipt)
-    and example.receipt.total < example.receipt.cost
-    and example.receipt.savings.map(saving => saving.promotion) == promotions
-}
-
-// The part has no more of any item than the cart does, and no coupon or card that it lacks.
-pub spec fn is_part_of(part: Cart, cart: Cart) -> Bool {
-  have_no_more(part.lines, cart.lines)
-    and (every code in part.coupons { cart.coupons.has(code) })
-    and (part.card is none or part.card == cart.card)
-}
-
-// The part has the item on the cart's worst line, if there is one.
-pub spec fn keeps_worst_line(sale: Sale, part: Cart, cart: Visit) -> Bool {
-  every at, worst in cart.lines {
-    if is_worst_line(sale, cart, at) {
-      any line in part.lines { line.item == worst.item }
-    }
-  }
-}
-
-pub spec fn have_no_more(lines: [Line], others: [Line]) -> Bool {
-  every item: Int { quantity_in(lines, item) <= quantity_in(others, item) }
-}
-
-spec fn quantity_in(lines: [Line], item: Int) -> Int {
-  lines.sum(line => if line.item == item { line.quantity } else { 0 })
-}
 
 // Returns a part of the cart from which no line, unit, coupon or card can be taken away without
 // ending the loss, changing the promotions or dropping the cart's worst line. Nor can a line be cut

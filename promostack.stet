@@ -6,13 +6,13 @@ pub module
 import ./batch
 import ./combinations { are_the_combinations_in }
 import ./enforcement { are_the_stops }
+import ./examples
 import ./losses { are_real, are_the_kinds_in }
 import ./plain_report { plain_run }
 import ./pricing { is_receipt_of, is_sound }
 import ./report { sums_fit }
 import ./rules { alone, can_price, each_alone, visit_of }
 import ./sale as terms
-import ./plain_shrinker
 import ./stops
 import ./totals as totalling { are_totals_of, totals_of }
 
@@ -39,7 +39,7 @@ pub type Report = report.Report
 pub type Spending = report.Spending
 pub type Combination = report.Combination
 pub type Loss = report.Loss
-pub type Example = plain_shrinker.Example
+pub type Example = examples.Example
 pub type SumTooLarge = report.SumTooLarge
 
 // Only the claims use these.

@@ -11,7 +11,7 @@ import ./overruns { are_the_overruns, find_overruns }
 import ./plan { Plan }
 import ./rules { Visit, alone, can_price, each_alone, full_cost, saved_on, total_of }
 import ./sale { Amount, Cart, Rupees, Sale }
-import ./plain_shrinker { Example }
+import ./examples { Example }
 import ./stops { Stops }
 import ./tally { Tally, adds_a_batch, batches_before }
 

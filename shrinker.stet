@@ -5,6 +5,9 @@
 
 part proofs/shrinker
 
+import ./examples {
+  Example, few_units, have_no_more, is_part_of, keeps_worst_line, most_cuts, shows_loss,
+}
 import ./plan { Plan, are_offers_to }
 import ./pricing
 import ./rules {
@@ -12,9 +15,6 @@ import ./rules {
 }
 import ./sale { Cart, Line, Quantity, Sale }
 import ./sets { fill_set, is_set_of, same_set_is_same_kind }
-import ./plain_shrinker {
-  Example, few_units, have_no_more, is_part_of, keeps_worst_line, most_cuts, shows_loss,
-}
 import ./stops { Stops }
 import ./till { Till }
 
