@@ -18,6 +18,17 @@ import ./sets { fill_set, is_set_of, same_set_is_same_kind }
 import ./stops { Stops }
 import ./till { Till }
 
+// The claims limit a line to `most_laps` times `tries_per_lap` tries, which is README.md's 830,000.
+// These don't use `most_cuts` and `few_units`, so that raising a limit can't quietly loosen a
+// claim.
+//
+// Only a cut earns another lap of the lines, and the shrinker stops at its 10,000th.
+const most_laps = 10_000
+
+// A lap tries dropping the line, then 20 small quantities, and then taking away half as many units
+// each time. A quantity is under 2^63, so its half runs out within 62 tries.
+const tries_per_lap = 1 + 20 + 62
+
 // It keeps its lists from one cart to the next.
 pub type Shrinker {
   // The promotions that the example has to get, and those that its coupons and card let it try.
@@ -78,9 +89,12 @@ pub fn Shrinker.shrink(
   }
 
   // The worst line is that of the whole cart, and isn't judged again as the cart shrinks.
-  _ = @loses(sale, plan, cart.lines)
-  swap(edit @till, edit @trial)
-  @worst = @till.worst_line(sale, plan, cart.lines, proof_only(@cart_with(cart.lines)))
+  whole: ProofOnly<Visit> = proof_only(@cart_with(cart.lines))
+  @till.price_lines(sale, plan, cart.lines, @offers, whole) catch _ {
+    panic("the run priced this cart")
+  }
+
+  @worst = @till.worst_line(sale, plan, cart.lines, whole)
 
   @drop_runs_of_lines(sale, plan)
   @take_less_of_each(sale, plan)
@@ -131,9 +145,7 @@ fn Shrinker.drop_runs_of_lines(edit self, sale: Sale, plan: Plan) {
 fn Shrinker.take_less_of_each(edit self, sale: Sale, plan: Plan) {
   proved require @is_ready(sale, plan)
   claim @follows(sale, plan, old self)
-
-  // With the claim on `take_less_of`, this limits the tries for each line, whatever its quantity.
-  claim Shrinker.take_less_of.calls.size <= 10_000 * old @lines.size
+  claim Shrinker.take_less_of.calls.size <= most_laps * old @lines.size
 
   var at: Size = 0, unchanged = 0, cuts = 0
   while unchanged < @lines.size and cuts < most_cuts {
@@ -156,7 +168,7 @@ fn Shrinker.take_less_of(edit self, sale: Sale, plan: Plan, at: Size) -> Bool {
   proved require @is_ready(sale, plan) and at < @lines.size
   claim @follows(sale, plan, old self)
   claim if result { 0 <= units(@lines) < units(old @lines) } else { @lines == old @lines }
-  claim @lines.size <= old @lines.size and Shrinker.keep_smaller.calls.size <= 83
+  claim @lines.size <= old @lines.size and Shrinker.keep_smaller.calls.size <= tries_per_lap
 
   if @drop(sale, plan, at, at + 1) { return true }
 
@@ -171,7 +183,8 @@ fn Shrinker.take_less_of(edit self, sale: Sale, plan: Plan, at: Size) -> Bool {
   var removed: Int = (quantity - 1) / 2
   while removed > 0 {
     invariant @follows(sale, plan, old self) and @lines == old @lines
-    invariant removed >= 0 and Shrinker.keep_smaller.calls.size + u64(removed).bit_width() <= 83
+    invariant removed >= 0
+      and Shrinker.keep_smaller.calls.size + u64(removed).bit_width() <= tries_per_lap
     decreases removed
 
     left = quantity - removed
