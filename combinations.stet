@@ -5,10 +5,12 @@ import parallel
 import ./keys { Keys }
 import ./ledger { Group, Sheet }
 import ./ranking { Ranking, order_of, rank }
-import ./report { Combination }
 import ./rules { Visit, kind_of }
-import ./sale { Rupees, Sale }
+import ./sale { Amount, Rupees, Sale }
 import ./tally { list_the_kinds }
+
+// The carts that got exactly these promotions, which are positions in the sale's promotions.
+pub data Combination { promotions: List<Size>, carts: Size, spent: Amount }
 
 pub fn combinations_of(
   sale: Sale,

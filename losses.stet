@@ -6,14 +6,16 @@ import ./ledger { Group, Posting, Sheet }
 import ./plan { Plan }
 import ./pricing { Receipt }
 import ./ranking { rank }
-import ./report { Loss }
 import ./rules { can_price, is_loss, kind_of, sells_below_cost, visit_of }
-import ./sale { Cart, Rupees, Sale }
+import ./sale { Amount, Cart, Rupees, Sale }
 import ./shrinker { Shrinker }
 import ./stops { Stops }
 import ./tally { list_the_losses }
 
 const kinds_per_job = 64
+
+// A kind of money-losing cart: those that got exactly these promotions and sold below cost.
+pub data Loss { promotions: List<Size>, carts: Size, lost: Amount, example: Example }
 
 pub fn losses_of(
   sale: Sale,

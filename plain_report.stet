@@ -2,10 +2,12 @@
 // else calls it.
 
 import ./batch { BadCart }
+import ./combinations { Combination }
 import ./examples { shows_loss }
+import ./losses { Loss }
 import ./plain_shrinker { plain_shrink }
 import ./pricing { Receipt, price }
-import ./report { Combination, Loss, Report, Spending, SumTooLarge }
+import ./report { Report, Spending, SumTooLarge }
 import ./sale { Amount, Cart, Rupees, Sale }
 
 // Sums are in paise.

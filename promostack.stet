@@ -37,8 +37,8 @@ pub type BadCart = batch.BadCart
 
 pub type Report = report.Report
 pub type Spending = report.Spending
-pub type Combination = report.Combination
-pub type Loss = report.Loss
+pub type Combination = combinations.Combination
+pub type Loss = losses.Loss
 pub type Example = examples.Example
 pub type SumTooLarge = report.SumTooLarge
 

@@ -4,14 +4,13 @@ import parallel
 
 import ./accounts { Account }
 import ./batch { BadCart }
-import ./combinations { are_the_combinations_in, combinations_of }
+import ./combinations { Combination, are_the_combinations_in, combinations_of }
 import ./enforcement { are_the_stops, find_stops }
-import ./losses { are_real, are_the_kinds_in, losses_of }
+import ./losses { Loss, are_real, are_the_kinds_in, losses_of }
 import ./overruns { are_the_overruns, find_overruns }
 import ./plan { Plan }
 import ./rules { Visit, alone, can_price, each_alone, full_cost, saved_on, total_of }
 import ./sale { Amount, Cart, Rupees, Sale }
-import ./examples { Example }
 import ./stops { Stops }
 import ./tally { Tally, adds_a_batch, batches_before }
 
@@ -24,12 +23,6 @@ pub data Spending {
   // The position of the first cart that the budget couldn't pay for, if there was one.
   over_budget_at: Size?,
 }
-
-// The carts that got exactly these promotions, which are positions in the sale's promotions.
-pub data Combination { promotions: List<Size>, carts: Size, spent: Amount }
-
-// A kind of money-losing cart: those that got exactly these promotions and sold below cost.
-pub data Loss { promotions: List<Size>, carts: Size, lost: Amount, example: Example }
 
 pub data Report {
   // What all the carts paid, and what they cost the shop.
