@@ -3,47 +3,41 @@
 import parallel
 
 import ./keys { Keys }
-import ./ledger { Group, Sheet }
+import ./ledger { Group, Ledger }
 import ./ranking { Ranking, order_of, rank }
 import ./rules { Visit, kind_of }
 import ./sale { Amount, Rupees, Sale }
-import ./tally { list_the_kinds }
+import ./tally { lists_the_kinds }
 
 // The carts that got exactly these promotions, which are positions in the sale's promotions.
 pub data Combination { promotions: List<Size>, carts: Size, spent: Amount }
 
+// It frees the ledger's sheets, before the list needs their memory.
 pub fn combinations_of(
   sale: Sale,
-  take sheets: List<Sheet>,
-  pile_count: Size,
-  keys: Keys,
+  edit ledger: Ledger,
   visits: ProofOnly<List<Visit>>,
 ) -> List<Combination> {
-  proved require list_the_kinds(sale, visits, sheets, pile_count, keys)
+  proved require lists_the_kinds(sale, visits, ledger)
   claim are_the_combinations_in(sale, visits, result)
 
-  ranking = rank_spending(sale, sheets, pile_count, keys, visits)
+  ranking = rank_spending(sale, ledger, visits)
   proof ranking.has_all_in_bands()
-  describe_all(ranking, keys)
+  ledger.sheets.clear()
+  describe_all(ranking, ledger.keys)
 }
 
-fn rank_spending(
-  sale: Sale,
-  take sheets: List<Sheet>,
-  pile_count: Size,
-  keys: Keys,
-  visits: ProofOnly<List<Visit>>,
-) -> Ranking<()> {
-  proved require list_the_kinds(sale, visits, sheets, pile_count, keys)
-  claim every cart in visits { result.has_kind(keys, kind_of(sale, cart)) }
+fn rank_spending(sale: Sale, ledger: Ledger, visits: ProofOnly<List<Visit>>) -> Ranking<()> {
+  proved require lists_the_kinds(sale, visits, ledger)
+  claim every cart in visits { result.has_kind(ledger.keys, kind_of(sale, cart)) }
 
   claim every group: Group<()> {
     if result.has(group) {
-      any cart in visits { kind_of(sale, cart) == group.kind(keys) }
+      any cart in visits { kind_of(sale, cart) == group.kind(ledger.keys) }
     }
   }
 
-  rank(sheets, pile_count, keys, _ => ())
+  rank(ledger, _ => ())
 }
 
 fn describe_all(take ranking: Ranking<()>, keys: Keys) -> List<Combination> {

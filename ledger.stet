@@ -109,6 +109,10 @@ pub fn Sheet.in_order(self, carts: Size) -> List<Entry> {
   by_place
 }
 
+// The sheets of all a run's batches, each in the same number of piles, and what their keys stand
+// for. A run has two ledgers, which share their keys.
+pub data Ledger { sheets: List<Sheet>, pile_count: Size, keys: Frozen<Keys> }
+
 // The carts that have one combination. `first` is the position of the earliest.
 pub data Group<Note: Plain> {
   key: u64 = 0,
@@ -121,17 +125,18 @@ pub data Group<Note: Plain> {
 // Adds up one pile of every sheet. A group keeps the least of its carts' notes. The sheets' paise
 // have to fit in an Int when they're all added up.
 pub inline fn groups_in<Note: Plain + Ordered>(
-  sheets: [Sheet],
+  ledger: Ledger,
   pile: Size,
-  keys: Keys,
   note_for: fn(Posting) -> Note,
 ) -> List<Group<Note>> {
-  claim every group in result { group.is_from(sheets, keys, note_for) }
+  claim every group in result { group.is_from(ledger, note_for) }
 
-  claim every sheet in sheets {
-    have_kinds(result, result.size, keys, sheet.start, sheet.pile(pile))
+  claim every sheet in ledger.sheets {
+    have_kinds(result, result.size, ledger.keys, sheet.start, sheet.pile(pile))
   }
 
+  sheets = ledger.sheets
+  keys = ledger.keys.value
   empty = Group { note: note_for(Posting { key: 0, paise: 0, cart: 0, lines: 0 }) }
   expected = min(sheets.sum(sheet => sheet.entries.pile(pile).size), carts_per_pile)
   var groups = List<Group<Note>>(), count: Size = 0
@@ -141,7 +146,7 @@ pub inline fn groups_in<Note: Plain + Ordered>(
     part = sheet.entries.pile(pile)
     upcoming = sheets[min(number + 2, sheets.size - 1)].entries.pile(pile)
     for run in 0..part.size.ceil_div(entries_per_run) {
-      invariant are_from(groups, count, sheets, keys, note_for)
+      invariant are_from(groups, count, ledger, note_for)
       invariant every done in 0..number {
         have_kinds(groups, count, keys, sheets[done].start, sheets[done].pile(pile))
       }
@@ -159,7 +164,7 @@ pub inline fn groups_in<Note: Plain + Ordered>(
       if 2 * groups.size > slots.size { slots = slots_for(groups[..count], 2 * groups.size) }
 
       for at, entry in entries {
-        invariant are_from(groups, count, sheets, keys, note_for)
+        invariant are_from(groups, count, ledger, note_for)
         invariant every done in 0..number {
           have_kinds(groups, count, keys, sheets[done].start, sheets[done].pile(pile))
         }

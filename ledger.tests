@@ -4,11 +4,10 @@ import ./keys { SparseSets }
 
 // The note is the fewest lines that any of the carts has.
 fn all_groups(sheets: [Sheet], pile_count: Size) -> List<Group<Int>> {
+  ledger = Ledger { sheets, pile_count, keys: Frozen.of(Keys { words: 1, batch_size: 50 }) }
   var groups = List<Group<Int>>()
   for pile in 0..pile_count {
-    groups.append(
-      groups_in(sheets, pile, Keys { words: 1, batch_size: 50 }, posting => Int(posting.lines))
-    )
+    groups.append(groups_in(ledger, pile, posting => Int(posting.lines)))
   }
 
   groups.sorted_by(group => group.first)
@@ -60,7 +59,7 @@ test "carts that have the same key but aren't alike stay apart" {
   var journal = Journal()
   for place in 0..5 { journal.add(1, 10, u16(place), 1) }
   sets = SparseSets([1, 0, 1, 4, 1, 0, 1, 4, 1, 0], 2)
-  keys = Keys { words: 2, batch_size: 5, sets_by_batch: [sets] }
-  groups = groups_in([Sheet(journal, 0, 1)], 0, keys, _ => ())
+  keys = Frozen.of(Keys { words: 2, batch_size: 5, sets_by_batch: [sets] })
+  groups = groups_in(Ledger { sheets: [Sheet(journal, 0, 1)], pile_count: 1, keys }, 0, _ => ())
   expect groups.map(group => (group.first, group.paise)) == [(0, 30), (1, 20)]
 }

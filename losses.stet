@@ -2,7 +2,7 @@
 
 import ./examples { Example, is_part_of, keeps_worst_line, shows_loss }
 import ./keys { Keys }
-import ./ledger { Group, Posting, Sheet }
+import ./ledger { Group, Ledger, Posting }
 import ./plan { Plan }
 import ./pricing { Receipt }
 import ./ranking { rank }
@@ -10,27 +10,28 @@ import ./rules { can_price, is_loss, kind_of, sells_below_cost, visit_of }
 import ./sale { Amount, Cart, Rupees, Sale }
 import ./shrinker { Shrinker }
 import ./stops { Stops }
-import ./tally { list_the_losses }
+import ./tally { lists_the_losses }
 
 const kinds_per_job = 64
 
 // A kind of money-losing cart: those that got exactly these promotions and sold below cost.
 pub data Loss { promotions: List<Size>, carts: Size, lost: Amount, example: Example }
 
+// It frees the ledger's sheets, before the list needs their memory.
 pub fn losses_of(
   sale: Sale,
   plan: Plan,
   carts: [Cart],
   stops: Stops,
-  take sheets: List<Sheet>,
-  pile_count: Size,
-  keys: Keys,
+  edit ledger: Ledger,
 ) -> List<Loss> {
-  proved require plan.is_for(sale)
-    and list_the_losses(sale, stops.visits(carts, 0), sheets, pile_count, keys)
+  proved require plan.is_for(sale) and lists_the_losses(sale, stops.visits(carts, 0), ledger)
   claim are_real(sale, stops, result) and are_the_kinds_in(sale, carts, stops, result)
 
-  kinds = kinds_of_loss(sale, carts, stops, sheets, pile_count, keys)
+  kinds = kinds_of_loss(sale, carts, stops, ledger)
+  ledger.sheets.clear()
+
+  keys = ledger.keys.value
   var losses = List.filled_by(kinds.size, _ => blank_loss())
   losses.parallel_chunks(kinds_per_job, (start, edit part) => {
     find_examples(sale, plan, carts, stops, keys, kinds[start..start + part.size], edit part)
@@ -72,24 +73,17 @@ fn shortest_of(posting: Posting) -> Shortest {
   Shortest { lines: posting.lines, cart: posting.cart }
 }
 
-fn kinds_of_loss(
-  sale: Sale,
-  carts: [Cart],
-  stops: Stops,
-  take sheets: List<Sheet>,
-  pile_count: Size,
-  keys: Keys,
-) -> List<Group<Shortest>> {
-  proved require list_the_losses(sale, stops.visits(carts, 0), sheets, pile_count, keys)
-  claim every kind in result { names_a_loss(sale, carts, stops, keys, kind) }
+fn kinds_of_loss(sale: Sale, carts: [Cart], stops: Stops, ledger: Ledger) -> List<Group<Shortest>> {
+  proved require lists_the_losses(sale, stops.visits(carts, 0), ledger)
+  claim every kind in result { names_a_loss(sale, carts, stops, ledger.keys, kind) }
 
   claim every cart in stops.visits(carts, 0) {
     if sells_below_cost(sale, cart) {
-      any kind in result { kind.kind(keys) == kind_of(sale, cart) }
+      any kind in result { kind.kind(ledger.keys) == kind_of(sale, cart) }
     }
   }
 
-  rank(sheets, pile_count, keys, shortest_of).list()
+  rank(ledger, shortest_of).list()
 }
 
 // The carts are far apart in memory, and it's much quicker to wait for all of them at once.

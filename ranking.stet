@@ -9,7 +9,7 @@ import parallel
 import sorted/numbers { sort_u64s }
 
 import ./keys { Keys }
-import ./ledger { Entry, Group, Posting, Sheet, groups_in, have_kinds }
+import ./ledger { Entry, Group, Ledger, Posting, groups_in, have_kinds }
 import ./piles { Piles }
 
 // Each doubling of an amount spans 2^band_bits bands.
@@ -26,31 +26,33 @@ pub type Ranking<Note: Plain> {
 }
   claim every pile in @piles { pile.starts.size <= @bounds.size }
 
-// Adds up the sheets by combination, a pile on each core. `note_for` is as for `groups_in`.
+// Adds up a ledger by combination, a pile on each core. `note_for` is as for `groups_in`.
 pub inline fn rank<Note: Plain + Ordered>(
-  sheets: [Sheet],
-  pile_count: Size,
-  keys: Keys,
+  ledger: Ledger,
   note_for: pure fn(Posting) -> Note,
 ) -> Ranking<Note> {
   claim every group: Group<Note> {
-    if result.has(group) { group.is_from(sheets, keys, note_for) }
+    if result.has(group) { group.is_from(ledger, note_for) }
   }
 
-  claim every sheet in sheets {
-    if sheet.pile_count() == pile_count { result.has_kinds(keys, sheet.start, sheet.all()) }
+  claim every sheet in ledger.sheets {
+    if sheet.pile_count() == ledger.pile_count {
+      result.has_kinds(ledger.keys, sheet.start, sheet.all())
+    }
   }
 
-  piles =
-    parallel.filled_by(pile_count, pile => add_up_pile(sheets, pile, pile_count, keys, note_for))
-
+  piles = parallel.filled_by(ledger.pile_count, pile => add_up_pile(ledger, pile, note_for))
   ranking = Ranking<Note>.new(piles)
-  prove every sheet in sheets {
-    every number in 0..pile_count { ranking.has_kinds(keys, sheet.start, sheet.pile(number)) }
+  prove every sheet in ledger.sheets {
+    every number in 0..ledger.pile_count {
+      ranking.has_kinds(ledger.keys, sheet.start, sheet.pile(number))
+    }
   }
 
-  prove every sheet in sheets {
-    if sheet.pile_count() == pile_count { ranking.has_kinds(keys, sheet.start, sheet.all()) }
+  prove every sheet in ledger.sheets {
+    if sheet.pile_count() == ledger.pile_count {
+      ranking.has_kinds(ledger.keys, sheet.start, sheet.all())
+    }
   } by {
     sheet.has_all_in_piles()
   }
@@ -59,15 +61,13 @@ pub inline fn rank<Note: Plain + Ordered>(
 }
 
 inline fn add_up_pile<Note: Plain + Ordered>(
-  sheets: [Sheet],
+  ledger: Ledger,
   pile: Size,
-  pile_count: Size,
-  keys: Keys,
   note_for: fn(Posting) -> Note,
 ) -> Piles<Group<Note>> {
-  claim are_groups_of(result.items, sheets, pile, keys, note_for)
+  claim are_groups_of(result.items, ledger, pile, note_for)
 
-  in_bands(groups_in(sheets, pile, keys, note_for), pile_count)
+  in_bands(groups_in(ledger, pile, note_for), ledger.pile_count)
 }
 
 // With only one pile there are few groups, so one band will do.

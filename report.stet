@@ -88,21 +88,17 @@ pub fn run(sale: Sale, carts: [Cart]) -> Report fails BadCart | SumTooLarge {
   visits: ProofOnly<List<Visit>> = proof_only(stops.visits(carts, 0))
   proof stops.may_be_none(carts)
   proof stops.leave_prices_alone(sale, carts, 0)
-  var tally = Tally(sale, plan, carts, stops)
+  tally = Tally(sale, plan, carts, stops)
   (revenue, cost) = revenue_and_cost(sale, carts, stops, tally)
   (overall, by_promotion) = spending_of_all(sale, plan, carts, stops, tally)
 
-  proof tally.has_each_kind(sale, visits)
-  proof tally.has_each_loss(sale, visits)
-
   // The lists' sums are parts of the spending and the cost, which have been found to fit.
   //
-  // Each list starts with a step that only one core can do, so the two are made side by side. The
-  // sheets are handed over, so that they're freed before the lists need the memory.
-  var spent = tally.spent.take(), lost = tally.lost.take()
+  // Each list starts with a step that only one core can do, so the two are made side by side.
+  var (spent, lost) = tally.into_ledgers(proof_only(sale), visits)
   (combinations, losses) = parallel.both_complete(
-    () => combinations_of(sale, spent.take(), tally.pile_count, tally.keys, visits),
-    () => losses_of(sale, plan, carts, stops, lost.take(), tally.pile_count, tally.keys),
+    () => combinations_of(sale, edit spent, visits),
+    () => losses_of(sale, plan, carts, stops, edit lost),
   )
 
   Report {

@@ -8,7 +8,7 @@ import parallel
 import ./batch { BadCart, Outcome, batch_size_for, largest_batch }
 import ./books { Books, key_gives_the_kind }
 import ./keys { Keys, SparseSets }
-import ./ledger { Entry, Sheet, pile_count_for }
+import ./ledger { Entry, Ledger, Sheet, pile_count_for }
 import ./plan { Plan }
 import ./rules { Visit, alone, can_price, each_alone, kind_of, saved_on, sells_below_cost }
 import ./sale { Cart, Sale }
@@ -75,6 +75,24 @@ pub fn Tally.new(sale: Sale, plan: Plan, carts: [Cart], stops: Stops) -> Tally f
   }
 
   tally
+}
+
+// Returns the ledgers of what the carts were given, and of what they lost.
+pub fn Tally.into_ledgers(
+  take self,
+  sale: ProofOnly<Sale>,
+  visits: ProofOnly<List<Visit>>,
+) -> (Ledger, Ledger) {
+  proved require @is_of(sale, visits)
+  claim lists_the_kinds(sale, visits, result.0) and lists_the_losses(sale, visits, result.1)
+
+  spec tally = self
+  keys = Frozen.of(take @keys)
+  spent = Ledger { sheets: take @spent, pile_count: @pile_count, keys }
+  lost = Ledger { sheets: take @lost, pile_count: @pile_count, keys }
+  proof tally.has_each_kind(sale, visits, spent)
+  proof tally.has_each_loss(sale, visits, lost)
+  (spent, lost)
 }
 
 fn tally_batch(

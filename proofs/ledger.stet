@@ -46,16 +46,11 @@ pub spec fn is_posted(sheets: [Sheet], posting: Posting) -> Bool {
 
 pub spec fn Group.kind(self, keys: Keys) -> [Int] { keys.kind(@key, @first) }
 
-// The group's note is about one of the sheets' carts, which got the group's promotions.
-pub spec fn Group.is_from(
-  self,
-  sheets: [Sheet],
-  keys: Keys,
-  note_for: fn(Posting) -> Note,
-) -> Bool {
+// The group's note is about one of the ledger's carts, which got the group's promotions.
+pub spec fn Group.is_from(self, ledger: Ledger, note_for: fn(Posting) -> Note) -> Bool {
   any posting: Posting {
-    is_posted(sheets, posting)
-      and @kind(keys) == keys.kind(posting.key, posting.cart)
+    is_posted(ledger.sheets, posting)
+      and @kind(ledger.keys) == ledger.keys.kind(posting.key, posting.cart)
       and identical(@note, note_for(posting))
   }
 }
@@ -63,11 +58,10 @@ pub spec fn Group.is_from(
 spec fn are_from<Note: Plain>(
   groups: [Group<Note>],
   count: Int,
-  sheets: [Sheet],
-  keys: Keys,
+  ledger: Ledger,
   note_for: fn(Posting) -> Note,
 ) -> Bool {
-  count <= groups.size and every at in 0..count { groups[at].is_from(sheets, keys, note_for) }
+  count <= groups.size and every at in 0..count { groups[at].is_from(ledger, note_for) }
 }
 
 // Each of these entries' combinations is among the first `count` groups.

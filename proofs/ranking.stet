@@ -31,13 +31,12 @@ spec fn is_in_band<Note: Plain>(all: [Piles<Group<Note>>], band: Int, group: Gro
 
 spec fn are_groups_of<Note: Plain>(
   groups: [Group<Note>],
-  sheets: [Sheet],
+  ledger: Ledger,
   pile: Int,
-  keys: Keys,
   note_for: fn(Posting) -> Note,
 ) -> Bool {
-  (every group in groups { group.is_from(sheets, keys, note_for) }) and every sheet in sheets {
-    have_kinds(groups, groups.size, keys, sheet.start, sheet.pile(pile))
+  (every group in groups { group.is_from(ledger, note_for) }) and every sheet in ledger.sheets {
+    have_kinds(groups, groups.size, ledger.keys, sheet.start, sheet.pile(pile))
   }
 }
 

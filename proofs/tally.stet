@@ -115,22 +115,22 @@ pub proof fn Tally.has_each_cart(self, sale: Sale, carts: [Visit], number: Size)
   }
 }
 
-// The sheets have an entry for every cart that sells below cost, and for no other.
-pub spec fn list_the_losses(
-  sale: Sale,
-  carts: [Visit],
-  sheets: [Sheet],
-  pile_count: Int,
-  keys: Keys,
-) -> Bool {
-  (every sheet in sheets {
-    sheet.pile_count() == pile_count and every entry in sheet.all() {
-      is_a_loss(sale, carts, keys, entry.key, sheet.start + entry.place)
+spec fn Tally.has_ledger(self, ledger: Ledger, sheets: [Sheet]) -> Bool {
+  identical(ledger.sheets, sheets)
+    and ledger.pile_count == @pile_count
+    and identical(ledger.keys.value, @keys)
+}
+
+// The ledger has an entry for every cart that sells below cost, and for no other.
+pub spec fn lists_the_losses(sale: Sale, carts: [Visit], ledger: Ledger) -> Bool {
+  (every sheet in ledger.sheets {
+    sheet.pile_count() == ledger.pile_count and every entry in sheet.all() {
+      is_a_loss(sale, carts, ledger.keys, entry.key, sheet.start + entry.place)
     }
   })
     and every at, cart in carts {
       if sells_below_cost(sale, cart) {
-        any sheet in sheets { sheet.has(at - sheet.start) }
+        any sheet in ledger.sheets { sheet.has(at - sheet.start) }
       }
     }
 }
@@ -142,9 +142,9 @@ spec fn is_a_loss(sale: Sale, carts: [Visit], keys: Keys, key: u64, at: Int) -> 
     and kind_of(sale, cart) == keys.kind(key, at)
 }
 
-pub proof fn Tally.has_each_loss(self, sale: Sale, carts: [Visit]) {
-  require @is_of(sale, carts)
-  claim list_the_losses(sale, carts, @lost, @pile_count, @keys)
+proof fn Tally.has_each_loss(self, sale: Sale, carts: [Visit], ledger: Ledger) {
+  require @is_of(sale, carts), @has_ledger(ledger, @lost)
+  claim lists_the_losses(sale, carts, ledger)
 
   size = @keys.batch_size
   prove every number, sheet in @lost {
@@ -173,21 +173,15 @@ pub proof fn Tally.has_each_loss(self, sale: Sale, carts: [Visit]) {
   }
 }
 
-// The sheets have an entry for every cart, with a key for its promotions.
-pub spec fn list_the_kinds(
-  sale: Sale,
-  carts: [Visit],
-  sheets: [Sheet],
-  pile_count: Int,
-  keys: Keys,
-) -> Bool {
-  (every sheet in sheets {
-    sheet.pile_count() == pile_count and every entry in sheet.all() {
-      is_a_cart(sale, carts, keys, entry.key, sheet.start + entry.place)
+// The ledger has an entry for every cart, with a key for its promotions.
+pub spec fn lists_the_kinds(sale: Sale, carts: [Visit], ledger: Ledger) -> Bool {
+  (every sheet in ledger.sheets {
+    sheet.pile_count() == ledger.pile_count and every entry in sheet.all() {
+      is_a_cart(sale, carts, ledger.keys, entry.key, sheet.start + entry.place)
     }
   })
     and every at, _ in carts {
-      any sheet in sheets { sheet.has(at - sheet.start) }
+      any sheet in ledger.sheets { sheet.has(at - sheet.start) }
     }
 }
 
@@ -195,9 +189,9 @@ spec fn is_a_cart(sale: Sale, carts: [Visit], keys: Keys, key: u64, at: Int) -> 
   carts.get(at) is some(cart) and kind_of(sale, cart) == keys.kind(key, at)
 }
 
-pub proof fn Tally.has_each_kind(self, sale: Sale, carts: [Visit]) {
-  require @is_of(sale, carts)
-  claim list_the_kinds(sale, carts, @spent, @pile_count, @keys)
+proof fn Tally.has_each_kind(self, sale: Sale, carts: [Visit], ledger: Ledger) {
+  require @is_of(sale, carts), @has_ledger(ledger, @spent)
+  claim lists_the_kinds(sale, carts, ledger)
 
   size = @keys.batch_size
   prove every number, sheet in @spent {
