@@ -6,7 +6,7 @@ import ./piles { Piles }
 import ./plan { Plan }
 import ./pricing { CartProblem }
 import ./rows { lane_count }
-import ./rules { Visit, alone, can_price, cart_at, each_alone, gift }
+import ./rules { Visit, alone, can_price, cart_at, gift }
 import ./sale { Cart, Sale }
 import ./stops { Stops }
 import ./till { Till }

@@ -27,7 +27,7 @@ import ./rules {
   Visit, covers_a_line, covers_line, delivery_at, discount_at, full_cost, gift, is_allowed,
   is_queued_right, left_at, off_items, portion, portion_rounded_up, saved_by, spend_on, total_of,
 }
-import ./sale { Cart, Sale }
+import ./sale { Sale }
 import ./sets { word_bits }
 
 // One line of each cart: what's left to pay on it, its category, and the promotions on the current

@@ -14,9 +14,7 @@ import ./keys { members_are_the_kind, members_below }
 import ./ledger { Entry, Journal }
 import ./plan { Plan }
 import ./rows { lane_count }
-import ./rules {
-  Visit, alone, can_price, cart_at, each_alone, gift, kind_of, saved_on, sells_below_cost,
-}
+import ./rules { Visit, alone, can_price, cart_at, gift, kind_of, saved_on, sells_below_cost }
 import ./sale { Cart, Sale }
 import ./sets { extend_key, put_word, set_has, table_word, word_bits }
 import ./stops { Stops }

@@ -4,7 +4,7 @@ import ./batch { Usage }
 import ./pages { page_size }
 import ./rows { Row, lane_count, lane_limit }
 import ./rules { Visit, gift }
-import ./sale { Cart, Sale }
+import ./sale { Sale }
 
 // In each sum, the number of carts is in the high bits, and the paise are in the low ones. Lanes
 // take turns among a promotion's sums, so that one needn't wait for another.

@@ -3,7 +3,7 @@
 part proofs/keys
 
 import ./rules { Visit, applied_by, gift, kind_of }
-import ./sale { Cart, Sale }
+import ./sale { Sale }
 import ./sets { is_in_set, lowest_bit, table_has, table_word, word_bits }
 
 // What the sheets' keys stand for. A set of one word is its own key. A longer one's key is only a

@@ -1,5 +1,5 @@
 import ./report
-import ./sale { Item, Line, Promotion }
+import ./sale { Cart, Item, Line, Promotion }
 import ./sets { extend_key }
 
 test "two combinations whose sets have the same hash are counted apart" {

@@ -376,7 +376,7 @@ inline fn close_overspent(edit open: List<Balance>, edit found: List<Overrun>, c
 
 // The claims above are written in terms of these definitions.
 
-pub spec fn are_the_overruns(sale: Sale, carts: [Visit], overruns: Overruns) -> Bool {
+spec fn are_the_overruns(sale: Sale, carts: [Visit], overruns: Overruns) -> Bool {
   Account.whole_sale.runs_out_at(sale, carts, overruns.whole_sale)
     and overruns.by_promotion.size == sale.promotions.size
     and every position, cart in overruns.by_promotion {

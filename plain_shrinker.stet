@@ -3,7 +3,7 @@
 
 import ./examples { Example, few_units, most_cuts, shows_loss }
 import ./pricing { Receipt, price }
-import ./sale { Cart, Line, Quantity, Sale }
+import ./sale { Cart, Quantity, Sale }
 
 // Returns a part of the cart from which no line, unit, coupon or card can be taken away without
 // ending the loss, changing the promotions or dropping the cart's worst line. Nor can a line be cut

@@ -7,7 +7,7 @@ import ./batch { BadCart }
 import ./combinations { Combination, are_the_combinations_in, combinations_of }
 import ./enforcement { are_the_stops, find_stops }
 import ./losses { Loss, are_real, are_the_kinds_in, losses_of }
-import ./overruns { are_the_overruns, find_overruns }
+import ./overruns { find_overruns }
 import ./plan { Plan }
 import ./rules { Visit, alone, can_price, each_alone, full_cost, saved_on, total_of }
 import ./sale { Amount, Cart, Rupees, Sale }

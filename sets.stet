@@ -2,7 +2,7 @@
 // table of sets has them end to end.
 
 import ./rules { Visit, applied_by, gift, kind_of }
-import ./sale { Cart, Sale }
+import ./sale { Sale }
 
 pub const word_bits = 64
 

@@ -10,9 +10,7 @@ import ./examples {
 }
 import ./plan { Plan, are_offers_to }
 import ./pricing
-import ./rules {
-  Visit, alone, can_price, gift, is_loss, is_offered, left_at, sells_below_cost, spend_on, visit_of,
-}
+import ./rules { Visit, alone, can_price, gift, is_loss, is_offered, sells_below_cost, visit_of }
 import ./sale { Cart, Line, Quantity, Sale }
 import ./sets { fill_set, is_set_of, same_set_is_same_kind }
 import ./stops { Stops }

@@ -5,7 +5,7 @@ import ./block { Block, Cargo }
 import ./pricing { Saving, given_in, savings_add_up, times_in }
 import ./rows { lane_count }
 import ./rules { Visit, full_cost, saved_on, total_of }
-import ./sale { Cart, Sale }
+import ./sale { Sale }
 import ./till { Till }
 
 pub data Sums {

@@ -10,7 +10,7 @@ import ./books { Books, key_gives_the_kind }
 import ./keys { Keys, SparseSets }
 import ./ledger { Entry, Ledger, Sheet, pile_count_for }
 import ./plan { Plan }
-import ./rules { Visit, alone, can_price, each_alone, kind_of, saved_on, sells_below_cost }
+import ./rules { Visit, can_price, kind_of, saved_on, sells_below_cost }
 import ./sale { Cart, Sale }
 import ./stops { Stops }
 import ./sums { Sums }

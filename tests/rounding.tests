@@ -1,7 +1,5 @@
 // Percentages that round up to a whole rupee, with answers that were worked out by hand.
-import promostack {
-  Amount, Cart, Item, Line, Percent, Promotion, Receipt, Sale, price, run, totals,
-}
+import promostack { Amount, Cart, Item, Line, Percent, Promotion, Sale, price, run, totals }
 
 const kurta = Item { name: "Kurta", category: "clothing", price: 999, cost: 750 }
 const diya = Item { name: "Diya", price: 49.50, cost: 30 }
