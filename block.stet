@@ -439,7 +439,7 @@ inline fn first_of(open: Row) -> Picks {
   var picks = Picks {}
   for lane in 0..lane_count {
     picks.bit[lane] = lowest_bit(open[lane])
-    picks.place[lane] = u32(open[lane].trailing_zeros()) & 31
+    picks.place[lane] = u32(open[lane].trailing_zeros()) % page_size
   }
 
   picks

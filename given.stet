@@ -37,7 +37,7 @@ pub inline fn record(edit given: Given, place: Row, amount: Row) {
   }
 
   for lane in 0..lane_count {
-    sums[lane] = u8((place[lane] & 31) * turns + u32(lane % turns))
+    sums[lane] = u8((place[lane] % page_size) * turns + u32(lane % turns))
   }
 
   for lane in 0..lane_count {

@@ -136,6 +136,6 @@ pub inline fn look_up(table: Table, places: Row) -> Row {
   claim every lane in 0..lane_count { result[lane] == table[places[lane] % page_size] }
 
   var found = zeros
-  for lane in 0..lane_count { found[lane] = table[Int(places[lane] & 31)] }
+  for lane in 0..lane_count { found[lane] = table[Int(places[lane] % page_size)] }
   found
 }
