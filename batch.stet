@@ -63,7 +63,7 @@ pub fn read_batch(sale: Sale, plan: Plan, carts: [Cart], start: Size, stops: Sto
   claim result.is_for(sale, plan, stops.visits(carts, start))
 
   var batch = Baskets(sale, plan, carts)
-  stops.withdraw(edit batch.offers, plan.words, start, carts.size)
+  stops.withdraw_from_batch(edit batch.offers, plan.words, start, carts.size)
   sorted = alike_together(batch, plan.words)
   proof permutation_map(sorted, batch.baskets, basket => Int(basket.place))
   batch.baskets = sorted

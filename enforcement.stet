@@ -55,16 +55,18 @@ type Purse {
   served: Size = 0,
   sums: Sums,
 
-  // The stops so far, and the set of the promotions that have one.
+  // The stops so far.
   stops: Stops,
-  off: List<u64>,
+
+  // The set of the promotions that have one. It's only a cache, for `withdraw_from_next`.
+  stopped: List<u64>,
 }
 
 fn Purse.new(plan: Plan) -> Purse {
   Purse {
     sums: Sums { by_promotion: List.filled(plan.rules.size, Usage {}) },
     stops: Stops { by_promotion: List<Size?>.filled(plan.rules.size, none) },
-    off: List.filled(plan.words, u64(0)),
+    stopped: List.filled(plan.words, u64(0)),
   }
 }
 
@@ -210,11 +212,15 @@ fn Purse.price_next(
 
   cart = carts[@served]
   plan.find_offers(cart, edit offers)
-  remove_all(edit offers, @off)
+  @withdraw_from_next(edit offers)
   till.price_lines(sale, plan, cart.lines, offers, proof_only(@next(carts))) catch problem {
     fail BadCart { cart: @served, problem }
   }
 }
+
+// Every stop so far is in force for the next cart, so one set does for them all. Reading the stops
+// for each cart would be slow where thousands of promotions are open to everyone.
+inline fn Purse.withdraw_from_next(self, edit offers: [u64]) { remove_all(edit offers, @stopped) }
 
 // Returns the first promotion whose budget can't pay for what it gave at the till.
 fn Purse.first_short(
@@ -261,7 +267,7 @@ fn Purse.stop(
 
   proof @has_next_on_trial(carts, position)
   @stops.by_promotion[position] = @served
-  add_to_set(edit @off, position)
+  add_to_set(edit @stopped, position)
   proof {
     keeps_the_past(carts, old @stops, @stops, @served, position)
     keeps_each_trial(sale, carts, old @stops, @stops, @served, position)

@@ -76,7 +76,7 @@ pub fn Shrinker.shrink(
 
   var small = offers_asked_for(sale, promotions, cart)
   plan.find_offers(small, edit @offers)
-  stops.withdraw_for(from_cart, edit @offers)
+  stops.withdraw_from_cart(from_cart, edit @offers)
   @shopper = proof_only(visit_of(small, off))
   fill_set(edit @kind, promotions)
   refill(edit @lines, cart.lines)

@@ -1,4 +1,11 @@
 // Where a run's enforced budgets ran out, and so which promotions are off for each cart.
+//
+// What's off has to be taken out of a cart's offers. There are three ways, since each is two to
+// four times as fast as another on some sales. Choose by the carts that you have:
+// - For consecutive carts, use `Stops.withdraw_from_batch`.
+// - For a cart from anywhere in the run, such as an example's, use `Stops.withdraw_from_cart`.
+// - For the next cart, while the stops are still being found, use `Purse.withdraw_from_next`
+//   (enforcement.stet).
 
 part proofs/stops
 
@@ -29,8 +36,8 @@ pub fn Stops.off_for(self, cart: Size) -> List<Size> {
 }
 
 // Takes the promotions that are off out of one cart's offers. A cart has few of a long sale's
-// promotions, so this skips the words that have none.
-pub fn Stops.withdraw_for(self, cart: Size, edit offers: [u64]) {
+// coupons, so this only reads the stops of the words in which it has an offer.
+pub fn Stops.withdraw_from_cart(self, cart: Size, edit offers: [u64]) {
   claim every position in 0..offers.size * word_bits {
     set_has(offers, position) == (set_has(old offers, position) and not @is_off(position, cart))
   }
@@ -40,6 +47,7 @@ pub fn Stops.withdraw_for(self, cart: Size, edit offers: [u64]) {
   }
 }
 
+// Returns one word of the set of promotions that are off for a cart.
 fn Stops.off_in_word(self, word: Size, cart: Size) -> u64 {
   claim every place in 0..word_bits {
     has_bit(result, place) == @is_off(word * word_bits + place, cart)
@@ -55,8 +63,9 @@ fn Stops.off_in_word(self, word: Size, cart: Size) -> u64 {
   off
 }
 
-// Takes the promotions that are off out of the offers to `count` carts, from the one at `start`.
-pub fn Stops.withdraw(self, edit offers: [u64], words: Size, start: Size, count: Size) {
+// Takes the promotions that are off out of the offers to `count` carts, from the one at `start`. It
+// reads the stops once for the whole batch, and carries a set of what's off from cart to cart.
+pub fn Stops.withdraw_from_batch(self, edit offers: [u64], words: Size, start: Size, count: Size) {
   claim @has_withdrawn(old offers, offers, words, start, count)
 
   if @by_promotion.is_empty() or count == 0 { return }
@@ -74,7 +83,8 @@ pub fn Stops.withdraw(self, edit offers: [u64], words: Size, start: Size, count:
   }
 }
 
-// Returns a set for each of those carts, of the promotions that it's the first of them to lack.
+// Returns a set for each cart of a batch, of the promotions that go off at it. The first cart's
+// also has those that were off already.
 fn Stops.newly_off(self, words: Size, start: Size, count: Size) -> List<u64> {
   claim @lists_newly_off(result, words, start, count, @by_promotion.size)
 

@@ -33,8 +33,8 @@ spec fn Purse.is_between_carts(self, sale: Sale, plan: Plan, carts: [Cart]) -> B
 }
 
 spec fn Purse.has_set_of_stops(self, plan: Plan) -> Bool {
-  @off.size == plan.words and every position in 0..plan.words * word_bits {
-    set_has(@off, position) == @stops.is_off(position, @served)
+  @stopped.size == plan.words and every position in 0..plan.words * word_bits {
+    set_has(@stopped, position) == @stops.is_off(position, @served)
   }
 }
 
