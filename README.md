@@ -203,6 +203,6 @@ A cart that any of them refuses really has the problem that's named.
 
 test/million.stet also checks the built program's totals, report and examples against `price_without`, on a million carts of the demo, of a draft, and of a draft whose 60 promotions all stop.
 
-test/budgets.sh, test/mailing.stet and test/wholesale.stet compare reporting budgets with enforcing them. They fail if enforcing single-use coupons takes over twice the memory, or if reporting on long carts takes over three times as long.
+test/budgets.sh compares reporting budgets with enforcing them. It fails if enforcing single-use coupons takes over twice the memory, or if reporting on long carts takes over three times as long.
 
 slow/release.sh releases programs that add the package: the one at the top of this page, one that makes all five calls, and one for each call. It takes about three minutes the first time, so `stet test --scripts` leaves it out. Run it after any change to the package, since a caller's release proves the claims again, and can fail where the package's own proof passes.

@@ -3,6 +3,8 @@ import promostack { Cart, Item, Line, Promotion, Sale }
 
 import ../demo/festival
 import ./drafts
+import ./mailing { single_use_coupons }
+import ./measure { best_times }
 
 fn main() {
   demo = festival.sale()
@@ -20,7 +22,9 @@ fn main() {
     Sale { ..sale, promotions: sale.promotions.repeat(17) },
     carts[..10_000],
   )
-  time("20,000 coupons", 3, Sale { ..sale, promotions: sale.promotions + vouchers(20_000) }, carts)
+
+  vouchers = single_use_coupons(20_000, 100).map(coupon => Promotion { ..coupon, budget: none })
+  time("20,000 coupons", 3, Sale { ..sale, promotions: sale.promotions + vouchers }, carts)
   time("a million items", 3, Sale { ..sale, items: sale.items.repeat(50) }, carts)
   time("every cart loses", 3, Sale { ..sale, delivery_cost: 1_000_000 }, carts)
   time("carts over a crore", 3, sale, carts.map(cart => in_bulk(cart)))
@@ -44,19 +48,10 @@ fn time_stops(sale: Sale, carts: [Cart]) {
   time("60 on every cart", 5, stacked, carts)
   time("  with all stopping", 5, drafts.running_out(stacked, carts), carts)
 
-  single_use = vouchers(10_000).map(voucher => Promotion { ..voucher, budget: 100 })
-  gifts = Sale { ..sale, promotions: single_use }
-  holders = List.filled_by(100_000, at => Cart { ..carts[at], coupons: ["GIFT{at / 10}"] })
+  gifts = Sale { ..sale, promotions: single_use_coupons(10_000, 100) }
+  holders = List.filled_by(100_000, at => Cart { ..carts[at], coupons: [mailing.code(at / 10)] })
   time("10,000 single-use coupons", 3, gifts, holders)
   time("  with all stopping", 3, Sale { ..gifts, enforces_budgets: true }, holders)
-}
-
-fn vouchers(count: Size) -> List<Promotion> {
-  List.filled_by(count, at => Promotion {
-    name: "Voucher",
-    benefit: :amount_off(100),
-    coupon: "GIFT{at}",
-  })
 }
 
 fn in_bulk(cart: Cart) -> Cart {
@@ -79,21 +74,15 @@ fn entering_long_codes(cart: Cart) -> Cart {
 }
 
 fn time(name: Str, rounds: Int, sale: Sale, carts: [Cart]) {
-  run = best_of(rounds, () => promostack.run(sale, carts).revenue.units)
-  totals = best_of(rounds, () => promostack.totals(sale, carts).sum(total => total.units))
-  if run.paise != totals.paise { panic("the report's revenue is the sum of the totals") }
-  Console.print("{name.pad_end(26)} run {"{run.time}".pad_start(10)}   totals {totals.time}")
-}
+  var revenue = 0, paid = 0
+  (run, totals) = best_times(
+    rounds,
+    () => { revenue = promostack.run(sale, carts).revenue.units },
+    () => {
+      paid = promostack.totals(sale, carts).sum(total => total.units)
+    },
+  )
 
-data Timed { paise: Int, time: Duration }
-
-fn best_of<E>(rounds: Int, revenue: fn() -> Int fails E) -> Timed fails E {
-  var best = Timed { paise: 0, time: 24h }
-  for _ in 0..rounds {
-    start = Clock.monotonic()
-    best.paise = revenue()
-    best.time = min(best.time, Clock.monotonic() - start)
-  }
-
-  best
+  if revenue != paid { panic("the report's revenue is the sum of the totals") }
+  Console.print("{name.pad_end(26)} run {"{run}".pad_start(10)}   totals {totals}")
 }

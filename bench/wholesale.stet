@@ -6,6 +6,11 @@ pub const categories = 60
 
 const item_count = 6000
 
+// With this first budget, all 60 run out within 1,000 carts of 4,000 lines.
+pub const budget_step = 27_000
+
+pub fn running_out_in_turn() -> (Sale, List<Cart>) { (sale(budget_step), carts(1000, 4000)) }
+
 // The first offer has this budget, the second has twice as much, and so on.
 pub fn sale(first_budget: Int) -> Sale {
   Sale {

@@ -1,31 +1,30 @@
 #!/bin/sh
 # Compares what it costs to report budgets and to enforce them, on the sales in bench/budgets.stet.
+# Each sale gets a new process, since a program's peak memory never falls.
 set -eu
 
 stet build bench/budgets.stet -o tmp/budgets
 
-# Sets the time and the memory for each way of running this shape.
+# Takes a unit and a shape, and sets what that shape took when reported and when enforced.
 measure() {
-  reported=$(tmp/budgets "$1" reported)
-  enforced=$(tmp/budgets "$1" enforced)
-  reported_ms=${reported% *} reported_kb=${reported#* }
-  enforced_ms=${enforced% *} enforced_kb=${enforced#* }
-  echo "$1: reported $reported_ms ms, $reported_kb KB; enforced $enforced_ms ms, $enforced_kb KB"
+  both=$(tmp/budgets "$1" "$2")
+  reported=${both% *} enforced=${both#* }
+  echo "$2: $reported $1 reported, $enforced enforced"
 }
 
 status=0
-for shape in coupons_in_order coupons_at_random half_spent_already coupons_that_last; do
-  measure $shape
-  if [ "$enforced_kb" -gt $((2 * reported_kb)) ]; then
+for shape in large_mailing coupons_in_order coupons_at_random half_spent_already coupons_that_last; do
+  measure kilobytes $shape
+  if [ "$enforced" -gt $((2 * reported)) ]; then
     echo "  enforcing took over twice the memory"
     status=1
   fi
 done
 
 # Reporting should take at most about twice as long, and the rest allows for a busy machine.
-for shape in all_at_the_end all_on_every_line too_long_for_lanes many_batches; do
-  measure $shape
-  if [ "$reported_ms" -gt $((3 * enforced_ms)) ]; then
+for shape in one_after_another all_at_the_end all_on_every_line too_long_for_lanes many_batches; do
+  measure microseconds $shape
+  if [ "$reported" -gt $((3 * enforced)) ]; then
     echo "  reporting took over three times as long"
     status=1
   fi

@@ -1,19 +1,15 @@
-// Enforces the budgets of 30,000 single-use coupons, and checks the report and the memory it took.
+// Enforces the budgets of 30,000 single-use coupons, and checks the report.
 import promostack { Sale }
-import unix
 
 import ../bench/mailing
 
 const coupons = 30_000
 
 fn main() {
-  sale = mailing.sale(coupons)
-  carts = List.filled_by(2 * coupons, at => mailing.cart([at / 2]))
+  (sale, carts) = mailing.each_entered_twice(coupons)
   check(promostack.run(sale, carts).overall.spent == 18_000_000, "every cart wants its coupon")
-  when_reported = peak_memory()
 
   report = promostack.run(Sale { ..sale, enforces_budgets: true }, carts)
-  check(peak_memory() <= 2 * when_reported, "enforcing takes at most twice the memory")
   check(report.overall.spent == 9_000_000, "each coupon is used once")
   check(report.losses.size == coupons, "each coupon is a kind of loss")
   check(report.losses.all(loss => loss.carts == 1 and loss.lost == 50), "each kind loses 50")
@@ -25,9 +21,4 @@ fn main() {
 
 fn check(holds: Bool, what: Str) {
   if not holds { panic("expected that {what}") }
-}
-
-fn peak_memory() -> Int {
-  :ok(_, _, bytes) = Process.resource_usage() else panic("the system reports a program's memory")
-  bytes
 }
