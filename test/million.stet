@@ -58,50 +58,63 @@ fn check(holds: Bool, what: Str) {
 
 fn main() {
   demo = festival.sale()
-  compare(demo, festival.carts(demo, 1_000_000))
+  compare("the demo", demo, festival.carts(demo, 1_000_000))
+  compare_fullest_lanes()
 
   draft = drafts.draft(drafts.catalogue(), draft_count - 1)
   carts = drafts.carts(1_000_000)
-  compare(draft, carts)
+  compare_ordinary_carts(draft, carts)
+  compare_large_carts(draft, carts[..50_000])
+}
 
-  // Carts that are too large for a lane share their combinations with those that aren't.
-  var mixed = copy carts[..50_000]
-  for at in 0..mixed.size by 7 { mixed[at].lines[0].quantity = 100_000 }
-  compare(draft, mixed)
-
-  // With over 64 promotions, the sets of them take several words.
-  tripled = Sale { ..draft, promotions: draft.promotions.repeat(3) }
-  compare(tripled, carts[..50_000])
-  compare(tripled, mixed)
-
-  // With long carts, a batch in which a budget runs out is searched in parts.
-  long = mixed[..10_000].map(cart => Cart { ..cart, lines: cart.lines.repeat(4) })
-  for sale in [draft, tripled] {
-    compare(Sale { ..drafts.running_out(copy sale, long), enforces_budgets: false }, long)
-  }
-
-  // The largest batches of the largest carts that fit a lane take the lanes' sums to their highest.
+// The largest batches of the largest carts that fit a lane take the lanes' sums to their highest.
+fn compare_fullest_lanes() {
   giveaway = Sale {
     items: [Item { name: "Necklace", price: 10_000_000, cost: 10_000_000 }],
     promotions: [Promotion { name: "Free", benefit: :percent_off(100), budget: 2_000_000_000_000 }],
   }
 
-  compare(giveaway, List.filled(300_000, Cart { lines: [Line { item: 0 }] }))
-
-  // Every promotion stops along the way, or else the sale ends first.
-  stopping = drafts.running_out(draft, carts)
-  report = promostack.run(stopping, carts)
-  check(report.by_promotion.all(spending => spending.over_budget_at is not none), "what stops")
-  compare(stopping, carts)
-  compare(Sale { ..stopping, budget: 100_000_000 }, carts[..200_000])
-  compare(drafts.running_out(Sale { ..tripled, budget: none }, mixed), mixed)
-
-  // Most percentages round up, in the lanes and at the till, and with budgets that stop them.
-  compare(drafts.rounding_up(draft), carts)
-  compare(drafts.running_out(drafts.rounding_up(Sale { ..tripled, budget: none }), mixed), mixed)
+  compare("free necklaces", giveaway, List.filled(300_000, Cart { lines: [Line { item: 0 }] }))
 }
 
-fn compare(sale: Sale, carts: [Cart]) {
+fn compare_ordinary_carts(draft: Sale, carts: [Cart]) {
+  compare("a draft", draft, carts)
+  compare("a tripled draft", tripled(draft), carts[..50_000])
+  compare("a draft that rounds up", drafts.rounding_up(draft), carts)
+
+  stopping = drafts.running_out(draft, carts)
+  compare("a draft whose promotions all stop", stopping, carts)
+  report = promostack.run(stopping, carts)
+  check(report.by_promotion.all(spending => spending.over_budget_at is not none), "what stops")
+  compare("a draft that ends first", Sale { ..stopping, budget: 100_000_000 }, carts[..200_000])
+}
+
+fn compare_large_carts(draft: Sale, carts: [Cart]) {
+  // Carts that are too large for a lane share their combinations with those that aren't.
+  var mixed = copy carts
+  for at in 0..mixed.size by 7 { mixed[at].lines[0].quantity = 100_000 }
+
+  // With long carts, a batch in which a budget runs out is searched in parts.
+  long = mixed[..10_000].map(cart => Cart { ..cart, lines: cart.lines.repeat(4) })
+  for (name, sale) in [("a draft", draft), ("a tripled draft", tripled(draft))] {
+    compare("{name}, with bulk carts", sale, mixed)
+    reporting = Sale { ..drafts.running_out(copy sale, long), enforces_budgets: false }
+    compare("{name}, with long carts that overrun its budgets", reporting, long)
+  }
+
+  // Promotions stop and round up at the till too.
+  endless = Sale { ..tripled(draft), budget: none }
+  compare("a tripled draft that stops, with bulk carts", drafts.running_out(endless, mixed), mixed)
+  rounding = drafts.running_out(drafts.rounding_up(endless), mixed)
+  compare("a tripled draft that rounds up and stops, with bulk carts", rounding, mixed)
+}
+
+// With over 64 promotions, the sets of them take several words.
+fn tripled(sale: Sale) -> Sale { Sale { ..sale, promotions: sale.promotions.repeat(3) } }
+
+// The name is logged first, so that even a panic inside the package shows which sale it was.
+fn compare(name: Str, sale: Sale, carts: [Cart]) {
+  Log.line("checking {name}")
   totals = promostack.totals(sale, carts)
   report = promostack.run(sale, carts)
 
