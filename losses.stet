@@ -118,7 +118,7 @@ pub spec fn are_real(sale: Sale, stops: Stops, losses: [Loss]) -> Bool {
   every loss in losses { is_real(sale, stops, loss) }
 }
 
-spec fn is_real(sale: Sale, stops: Stops, loss: Loss) -> Bool {
+pub spec fn is_real(sale: Sale, stops: Stops, loss: Loss) -> Bool {
   shows_loss(sale, loss.promotions, loss.example, stops.off_at(loss.example.from_cart))
 }
 

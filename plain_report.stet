@@ -3,8 +3,7 @@
 
 import ./batch { BadCart }
 import ./combinations { Combination }
-import ./examples { shows_loss }
-import ./losses { Loss }
+import ./losses { Loss, are_real, is_real }
 import ./plain_shrinker { plain_shrink }
 import ./pricing { Receipt, price }
 import ./report { Report, Spending, SumTooLarge }
@@ -13,13 +12,11 @@ import ./sale { Amount, Cart, Rupees, Sale }
 // Sums are in paise.
 data Account { carts: Size = 0, spent: i128 = 0, over_budget_at: Size? = none }
 
-// `shortest` is the first of the carts that has the fewest lines, and `off` is what was off for it.
-data Losing { carts: Size = 0, lost: i128 = 0, shortest: Size, off: List<Size> }
+// `shortest` is the first of the carts that has the fewest lines.
+data Losing { carts: Size = 0, lost: i128 = 0, shortest: Size }
 
 pub fn plain_run(sale: Sale, carts: [Cart]) -> Report fails BadCart | SumTooLarge {
-  claim if succeeds {
-    every loss in result.losses { is_real(sale, loss) }
-  }
+  claim if succeeds { are_real(sale, result.stops(), result.losses) }
 
   var revenue: i128 = 0, cost: i128 = 0, overall = Account {}
   var by_promotion = List.filled(sale.promotions.size, Account {})
@@ -55,10 +52,10 @@ pub fn plain_run(sale: Sale, carts: [Cart]) -> Report fails BadCart | SumTooLarg
     if saved > 0 { overall.charge(sale.budget, at, saved) }
     by_combination.get_or_insert(receipt.promotions(), Account {}).charge(none, at, saved)
     if receipt.is_below_cost() {
-      edit kind = losing.get_or_insert(receipt.promotions(), Losing { shortest: at, off })
+      edit kind = losing.get_or_insert(receipt.promotions(), Losing { shortest: at })
       kind.carts += 1
       kind.lost += receipt.cost.units - receipt.total.units
-      if cart.lines.size < carts[kind.shortest].lines.size { (kind.shortest, kind.off) = (at, off) }
+      if cart.lines.size < carts[kind.shortest].lines.size { kind.shortest = at }
     }
   }
 
@@ -66,15 +63,17 @@ pub fn plain_run(sale: Sale, carts: [Cart]) -> Report fails BadCart | SumTooLarg
     Combination { promotions, carts: account.carts, spent: amount_of(account.spent) }
   })
 
-  Report {
+  report = Report {
     revenue: amount_of(revenue),
     cost: amount_of(cost),
     overall: overall.spending(),
     by_promotion: by_promotion.map(account => account.spending()),
     combinations: combinations.sorted_by(combination => -combination.spent.units),
-    losses: losses_of(sale, carts, losing),
+    losses: [],
     enforces_budgets: sale.enforces_budgets,
   }
+
+  Report { ..report, losses: losses_of(sale, carts, report, losing) }
 }
 
 fn receipt_of(sale: Sale, cart: Cart, at: Size, off: [Size]) -> Receipt fails BadCart {
@@ -97,28 +96,46 @@ fn Account.spending(self) -> Spending fails SumTooLarge {
   Spending { carts: @carts, spent: amount_of(@spent), over_budget_at: @over_budget_at }
 }
 
-fn losses_of(sale: Sale, carts: [Cart], losing: Map<List<Size>, Losing>) -> List<Loss>
-    fails SumTooLarge {
-  claim if succeeds {
-    every loss in result { is_real(sale, loss) }
-  }
+fn losses_of(
+  sale: Sale,
+  carts: [Cart],
+  report: Report,
+  losing: Map<List<Size>, Losing>,
+) -> List<Loss> fails SumTooLarge {
+  claim if succeeds { are_real(sale, report.stops(), result) }
 
   kinds = losing.map((promotions, kind) => (promotions, kind)).sorted_by(((_, kind)) => -kind.lost)
-  kinds.map(((promotions, kind)) => loss_of(sale, carts, promotions, kind))
+  kinds.map(((promotions, kind)) => loss_of(sale, carts, report, promotions, kind))
 }
 
-fn loss_of(sale: Sale, carts: [Cart], promotions: [Size], kind: Losing) -> Loss fails SumTooLarge {
-  claim if succeeds { is_real(sale, result) }
+fn loss_of(sale: Sale, carts: [Cart], report: Report, promotions: [Size], kind: Losing) -> Loss
+    fails SumTooLarge {
+  claim if succeeds { is_real(sale, report.stops(), result) }
 
-  example = plain_shrink(sale, promotions, carts[kind.shortest], kind.shortest, kind.off.sorted())
+  off = off_by(report, kind.shortest)
+  example = plain_shrink(sale, promotions, carts[kind.shortest], kind.shortest, off)
     else panic("the cart sold below cost")
   Loss { promotions, carts: kind.carts, lost: amount_of(kind.lost), example }
 }
 
-fn amount_of(paise: i128) -> Amount fails SumTooLarge {
-  Rupees.units(Int.of(paise) else fail SumTooLarge {})
+// Returns the promotions whose enforced budget, or the whole sale's, had run out by this cart.
+fn off_by(report: Report, cart: Size) -> List<Size> {
+  claim result == report.stops().off_at(cart)
+
+  var off = List<Size>()
+  if not report.enforces_budgets { return off }
+
+  for position, spending in report.by_promotion {
+    if has_run_out(spending, cart) or has_run_out(report.overall, cart) { off.push(position) }
+  }
+
+  off
 }
 
-spec fn is_real(sale: Sale, loss: Loss) -> Bool {
-  any off: List<Size> { shows_loss(sale, loss.promotions, loss.example, off) }
+fn has_run_out(spending: Spending, cart: Size) -> Bool {
+  spending.over_budget_at is some(at) and at <= cart
+}
+
+fn amount_of(paise: i128) -> Amount fails SumTooLarge {
+  Rupees.units(Int.of(paise) else fail SumTooLarge {})
 }

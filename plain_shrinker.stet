@@ -17,6 +17,7 @@ pub fn plain_shrink(
   off: [Size] = [],
 ) -> Example? {
   claim if result is some(smallest) { shows_loss(sale, promotions, smallest, off) }
+  claim if result is some(smallest) { smallest.from_cart == from_cart }
   claim terminates
 
   whole = without_idle_offers(sale, promotions, cart)
@@ -79,7 +80,7 @@ fn drop_runs_of_lines(
   edit worst: Size?,
 ) {
   proved require shows_loss(sale, promotions, example, off)
-  claim shows_loss(sale, promotions, example, off)
+  claim shows_loss(sale, promotions, example, off) and example.from_cart == old example.from_cart
 
   var length = example.cart.lines.size / 2, at: Size = 0
   while length > 1 {
@@ -117,6 +118,7 @@ fn with_less_of(
 ) -> Example? {
   require at < example.cart.lines.size
   claim if result is some(found) { shows_loss(sale, promotions, found, off) }
+  claim if result is some(found) { found.from_cart == example.from_cart }
   claim if result is some(found) { 0 <= units(found.cart) < units(example.cart) }
 
   quantity = example.cart.lines[at].quantity
@@ -154,7 +156,7 @@ fn example_of(
   off: [Size],
 ) -> Example? {
   claim if result is some(example) { shows_loss(sale, promotions, example, off) }
-  claim if result is some(example) { example.cart == old cart }
+  claim if result is some(example) { example.cart == old cart and example.from_cart == from_cart }
 
   receipt = price(sale, cart, off) catch _ {
     panic("only parts of carts that were priced are tried")
