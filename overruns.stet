@@ -248,10 +248,12 @@ fn search_parts(
   claim settles(sale, span.visits, result, balances)
 
   size = postings.size.ceil_div(most_parts).round_up(lane_count)
+  no_stops = Stops {}
   parts = parallel.filled_by(postings.size.ceil_div(size), number => {
     first = start + number * size
     end = min(first + size, start + postings.size)
-    sums_of(sale, plan, carts, first, end, Stops {}) else panic("the run priced these carts")
+    proof no_stops.may_be_none(carts[first..end], first)
+    sums_of(sale, plan, carts, first, end, no_stops) else panic("the run priced these carts")
   })
 
   prove every number in 0..parts.size {

@@ -86,7 +86,7 @@ pub fn run(sale: Sale, carts: [Cart]) -> Report fails BadCart | SumTooLarge {
   plan = Plan(sale)
   stops = find_stops(sale, plan, carts)
   visits: ProofOnly<List<Visit>> = proof_only(stops.visits(carts, 0))
-  proof stops.may_be_none(carts)
+  proof stops.may_be_none(carts, 0)
   proof stops.leave_prices_alone(sale, carts, 0)
   tally = Tally(sale, plan, carts, stops)
   (revenue, cost) = revenue_and_cost(sale, carts, stops, tally)

@@ -28,7 +28,7 @@ pub fn totals_of(sale: Sale, carts: [Cart]) -> List<Amount> fails BadCart {
 
   plan = Plan(sale)
   stops = find_stops(sale, plan, carts)
-  proof stops.may_be_none(carts)
+  proof stops.may_be_none(carts, 0)
   totals_with(sale, plan, carts, stops)
 }
 

@@ -44,6 +44,6 @@ pub proof fn Stops.leave_prices_alone(self, sale: Sale, carts: [Cart], start: In
   }
 }
 
-pub proof fn Stops.may_be_none(self, carts: [Cart]) {
-  claim if @by_promotion.size == 0 { @visits(carts, 0) == each_alone(carts) }
+pub proof fn Stops.may_be_none(self, carts: [Cart], start: Int) {
+  claim if @by_promotion.size == 0 { @visits(carts, start) == each_alone(carts) }
 }
