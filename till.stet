@@ -113,6 +113,7 @@ pub fn Till.price(edit self, sale: Sale, plan: Plan, cart: Cart) fails CartProbl
   claim @fits(plan) and succeeds == can_price(sale, visit)
   claim if fails problem { problem.is_true_of(sale, visit) }
   claim if succeeds { @has_priced(sale, visit) }
+  claim never panics
 
   plan.find_offers(cart, edit @open)
   @ring_up(sale, plan, cart.lines, proof_only(visit))
@@ -133,6 +134,7 @@ pub fn Till.price_lines(
   claim @fits(plan) and succeeds == can_price(sale, cart)
   claim if fails problem { problem.is_true_of(sale, cart) }
   claim if succeeds { @has_priced(sale, cart) }
+  claim never panics
 
   for word, edit open in @open { open = offers[word] }
   @ring_up(sale, plan, lines, cart)
@@ -213,6 +215,8 @@ inline fn Till.apply_word(
   claim every place in 0..word_bits {
     has_bit(result, place) == (gift(sale, cart, first + place) > 0)
   }
+
+  claim never panics
 
   covered = @find_covering(sale, plan, word, cart)
   var to_try = @open[word] & covered, applied: u64 = 0
@@ -300,10 +304,13 @@ inline fn Till.find_covering(
 }
 
 inline fn exclude_rivals(edit open: [u64], plan: Plan, word: Size, position: Size) {
+  proved require open.size == plan.words and (position + 1) * plan.words <= plan.rivals.size
   claim every other in word * word_bits..plan.words * word_bits {
     set_has(open, other)
       == (set_has(old open, other) and not table_has(plan.rivals, plan.words, position, other))
   }
+
+  claim never panics
 
   for later in word..plan.words { open[later] &= ~plan.rivals[position * plan.words + later] }
 }
@@ -323,10 +330,13 @@ inline fn Till.apply(
   claim @is_pricing(sale, plan, cart) and @is_at(sale, cart, position + 1)
   claim every at, line in @lines { line.covering == (old @lines)[at].covering }
   claim result == gift(sale, cart, position) and result >= 0
+  claim never panics
 
   proof {
     plan.gives_the_gift(sale, cart, position)
     rules.gift_is_in_bounds(sale, cart, position)
+    rules.stays_in_bounds(sale, cart, position)
+    rules.stays_in_bounds(sale, cart, position + 1)
     if rules.off_items(sale, cart, position) == 0 { rules.leaves_lines_alone(sale, cart, position) }
   }
 
@@ -335,6 +345,7 @@ inline fn Till.apply(
   for at, line in @lines {
     invariant spend == spend_on(sale, cart, position, at)
 
+    proof rules.spend_is_part(sale, cart, position, at + 1, @lines.size)
     spend += line.covered(bit)
   }
 
@@ -357,7 +368,6 @@ inline fn Till.apply(
   if amount == 0 { return 0 }
 
   @discount += amount
-  proof rules.stays_in_bounds(sale, cart, position)
   var so_far = 0, given = 0
   for at, edit line in @lines {
     invariant so_far == spend_on(sale, cart, position, at)
@@ -370,6 +380,7 @@ inline fn Till.apply(
     }
 
     proof rules.takes_its_share(sale, cart, position, at)
+    proof rules.spend_is_part(sale, cart, position, at + 1, @lines.size)
     so_far += line.covered(bit)
     due = part_of(so_far, amount, spend)
     line.left -= due - given
@@ -383,7 +394,9 @@ inline fn Rung.covered(self, bit: u64) -> Int { @left * Int((@covering & bit) !=
 
 // Returns amount * part / whole, rounded down, where part <= whole.
 inline fn part_of(amount: Int, part: Int, whole: Int) -> Int {
+  proved require amount >= 0 and 0 <= part <= whole and whole > 0
   claim if whole > 0 { result == portion(amount, part, whole) }
+  claim never panics
 
   if amount.checked_mul(part) is some(product) { return product / whole }
   Int(i128(amount) * part / whole)

@@ -56,7 +56,8 @@ pub spec fn are_covers_of(sale: Sale, words: Int, all: [Goods], sets: [u64]) -> 
 pub spec fn are_rivals_of(sale: Sale, words: Int, sets: [u64]) -> Bool {
   opaque
 
-  every position in 0..sale.promotions.size { lists_rivals(sale, words, sets, position) }
+  sets.size == sale.promotions.size * words
+    and every position in 0..sale.promotions.size { lists_rivals(sale, words, sets, position) }
 }
 
 spec fn lists_rivals(sale: Sale, words: Int, sets: [u64], position: Int) -> Bool {
