@@ -5,6 +5,7 @@
 
 part proofs/baskets
 
+import ./batch { largest_batch }
 import ./plan { Plan, are_goods_of, for_lanes }
 import ./rows { lane_limit }
 import ./rules { Visit, alone, can_price, each_alone, full_cost, is_offered, line_cost, line_price }
@@ -35,8 +36,9 @@ pub data Baskets {
 }
 
 pub fn Baskets.new(sale: Sale, plan: Plan, carts: [Cart]) -> Baskets {
-  proved require plan.is_for(sale)
+  proved require plan.is_for(sale) and carts.size <= largest_batch
   claim result.is_for(sale, plan, each_alone(carts))
+  claim never panics
 
   // A literal lets the compiler drop the loops over words.
   if plan.words == 1 {
@@ -47,8 +49,9 @@ pub fn Baskets.new(sale: Sale, plan: Plan, carts: [Cart]) -> Baskets {
 }
 
 inline fn read_carts(sale: Sale, plan: Plan, carts: [Cart], words: Size) -> Baskets {
-  proved require plan.is_for(sale) and words == plan.words
+  proved require plan.is_for(sale) and words == plan.words and carts.size <= largest_batch
   claim result.is_for(sale, plan, each_alone(carts))
+  claim never panics
 
   (fee, postage) = (for_lanes(sale.delivery_fee.units), for_lanes(sale.delivery_cost.units))
   var baskets = List<Basket>(), charges = List<Charge>(), left_out = List<u16>()
@@ -61,6 +64,7 @@ inline fn read_carts(sale: Sale, plan: Plan, carts: [Cart], words: Size) -> Bask
       basket.place < place and basket.is_for(sale, plan, charges, alone(carts[basket.place]))
     }
 
+    invariant charges.size <= place * most_lines
     invariant is_permutation(places_of(baskets, left_out), range_list(0, place))
     invariant is_ascending(left_out) and every each in left_out { each < place }
 
@@ -100,12 +104,15 @@ inline fn note_offers(
   place: Size,
 ) {
   proved require plan.is_for(sale) and words == plan.words
+  proved require (place + 1) * words <= offers.size
   claim lists_offers(sale, alone(cart), offers, words, place)
   claim every other in 0..place {
     every position in 0..words * word_bits {
       table_has(offers, words, other, position) == table_has(old offers, words, other, position)
     }
   }
+
+  claim never panics
 
   plan.find_offers(cart, edit offers.chunk(place, words))
 }

@@ -59,8 +59,9 @@ pub fn batch_size_for(carts: Size) -> Size {
 // Reads a batch of carts, and puts its baskets in a good order for filling blocks. `start` is its
 // position in the caller's list.
 pub fn read_batch(sale: Sale, plan: Plan, carts: [Cart], start: Size, stops: Stops) -> Baskets {
-  proved require plan.is_for(sale)
+  proved require plan.is_for(sale) and stops.fit(sale) and carts.size <= largest_batch
   claim result.is_for(sale, plan, stops.visits(carts, start))
+  claim never panics
 
   var batch = Baskets(sale, plan, carts)
   stops.withdraw_from_batch(edit batch.offers, plan.words, start, carts.size)
@@ -106,7 +107,9 @@ pub inline fn price_alone(
 // A block takes as many steps on each page as its busiest cart, and each step takes as long as its
 // longest. So the carts of one length are sorted by their numbers of offers on the first two pages.
 fn alike_together(batch: Baskets, words: Size) -> List<Basket> {
+  proved require every basket in batch.baskets { basket.place * words < batch.offers.size }
   claim is_permutation(result, batch.baskets)
+  claim never panics
 
   var piles = Piles<Basket>.new(batch.baskets, (long_cart + 1) * ranks_per_length, basket => {
     offered = batch.offers[basket.place * words]

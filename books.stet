@@ -34,7 +34,7 @@ pub data Books {
 pub fn Books.new(sale: Sale, plan: Plan, carts: [Cart], start: Size, stops: Stops) -> Books
     fails BadCart {
   spec visits = stops.visits(carts, start)
-  proved require plan.is_for(sale) and carts.size <= largest_batch
+  proved require plan.is_for(sale) and stops.fit(sale) and carts.size <= largest_batch
   claim if succeeds {
     result.sums.are_of(sale, visits) and every cart in visits { can_price(sale, cart) }
   }
@@ -79,7 +79,8 @@ pub fn sums_of(
   end: Size,
   stops: Stops,
 ) -> Sums? {
-  proved require plan.is_for(sale) and start <= end <= min(start + largest_batch, carts.size)
+  proved require plan.is_for(sale) and stops.fit(sale)
+  proved require start <= end <= min(start + largest_batch, carts.size)
   claim are_sums_of(sale, carts, start, end, stops, result)
   claim terminates
 

@@ -111,6 +111,9 @@ fn by_account(sale: Sale, found: [Overrun], visits: ProofOnly<List<Visit>>) -> O
 
 // Searches the parts side by side. `search` gets a part's number, and the balances that run out
 // there.
+//
+// It's proved as part of each caller. A claim or a step here would have to hold whatever `search`
+// had captured.
 inline fn deal_and_search(
   balances: [Balance],
   parts: [Sums],
@@ -120,8 +123,28 @@ inline fn deal_and_search(
 ) -> List<Overrun> {
   dealt = deal(balances, parts, span, size)
   found = parallel.filled_by(dealt.size, number => search(number, dealt[number]))
+  joined(found, proof_only(balances), proof_only(dealt), span, size)
+}
+
+fn joined(
+  found: [List<Overrun>],
+  balances: ProofOnly<List<Balance>>,
+  dealt: ProofOnly<List<List<Balance>>>,
+  span: ProofOnly<Span>,
+  size: ProofOnly<Int>,
+) -> List<Overrun> {
+  proved require span.deals(balances, dealt, size) and found.size == dealt.size
+  proved require every number, hand in dealt {
+    settles(span.sale, span.visits, found[number], hand)
+  }
+
+  claim every overrun in result { overrun.is_right(span.sale, span.visits) }
+  claim every balance in balances {
+    if span.overspends(balance.account) { has_overrun(result, balance.account) }
+  }
+
   all = found.flatten()
-  proof span.settles_by_parts(balances, dealt, size, found, all)
+  proof flatten_keeps_members(found, all)
   all
 }
 

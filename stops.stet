@@ -19,6 +19,8 @@ pub data Stops { by_promotion: List<Size?> = [], whole_sale: Size? = none }
 
 // Returns the first cart that a promotion is off for.
 fn Stops.off_from(self, position: Size) -> Size? {
+  proved require position < @by_promotion.size
+
   stop = @by_promotion[position] else return @whole_sale
   if @whole_sale is some(end) { min(stop, end) } else { stop }
 }
@@ -66,7 +68,9 @@ fn Stops.off_in_word(self, word: Size, cart: Size) -> u64 {
 // Takes the promotions that are off out of the offers to `count` carts, from the one at `start`. It
 // reads the stops once for the whole batch, and carries a set of what's off from cart to cart.
 pub fn Stops.withdraw_from_batch(self, edit offers: [u64], words: Size, start: Size, count: Size) {
+  proved require offers.size == count * words and @by_promotion.size <= words * word_bits
   claim @has_withdrawn(old offers, offers, words, start, count)
+  claim never panics
 
   if @by_promotion.is_empty() or count == 0 { return }
 
@@ -86,7 +90,9 @@ pub fn Stops.withdraw_from_batch(self, edit offers: [u64], words: Size, start: S
 // Returns a set for each cart of a batch, of the promotions that go off at it. The first cart's
 // also has those that were off already.
 fn Stops.newly_off(self, words: Size, start: Size, count: Size) -> List<u64> {
+  proved require count > 0 and count * words <= 1 << 56 and @by_promotion.size <= words * word_bits
   claim @lists_newly_off(result, words, start, count, @by_promotion.size)
+  claim never panics
 
   var sets = List.filled(count * words, u64(0))
   for position in 0..@by_promotion.size {
@@ -99,6 +105,9 @@ fn Stops.newly_off(self, words: Size, start: Size, count: Size) -> List<u64> {
 }
 
 // The claims are written in terms of these definitions.
+
+// No stop is of a promotion that the sale lacks.
+pub spec fn Stops.fit(self, sale: Sale) -> Bool { @by_promotion.size <= sale.promotions.size }
 
 pub spec fn Stops.is_off(self, position: Int, cart: Int) -> Bool {
   0 <= position < @by_promotion.size

@@ -33,7 +33,7 @@ data Part { sums: Sums, spent: Sheet, lost: Sheet, sets: SparseSets }
 
 pub fn Tally.new(sale: Sale, plan: Plan, carts: [Cart], stops: Stops) -> Tally fails BadCart {
   spec visits = stops.visits(carts, 0)
-  proved require plan.is_for(sale)
+  proved require plan.is_for(sale) and stops.fit(sale)
   claim if succeeds { result.is_of(sale, visits) }
 
   claim if fails bad { bad.is_first_in(sale, carts, 0) }
@@ -104,7 +104,7 @@ fn tally_batch(
   pile_count: Size,
 ) -> Outcome<Part> {
   spec visits = stops.visits(carts, start)
-  proved require plan.is_for(sale) and carts.size <= largest_batch
+  proved require plan.is_for(sale) and stops.fit(sale) and carts.size <= largest_batch
   claim is_outcome_of(sale, carts, visits, start, plan.words, pile_count, result)
 
   books = Books(sale, plan, carts, start, stops) catch bad { return :refused(bad) }

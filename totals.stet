@@ -34,7 +34,7 @@ pub fn totals_of(sale: Sale, carts: [Cart]) -> List<Amount> fails BadCart {
 
 fn totals_with(sale: Sale, plan: Plan, carts: [Cart], stops: Stops) -> List<Amount> fails BadCart {
   spec visits = stops.visits(carts, 0)
-  proved require plan.is_for(sale)
+  proved require plan.is_for(sale) and stops.fit(sale)
   claim succeeds == every cart in carts { can_price(sale, alone(cart)) }
   claim if succeeds { are_totals_of(sale, visits, result) }
   claim if fails bad { bad.is_first_in(sale, carts, 0) }
@@ -68,7 +68,7 @@ fn total_batch(
   stops: Stops,
 ) -> Outcome<List<Amount>> {
   spec visits = stops.visits(carts, start)
-  proved require plan.is_for(sale) and carts.size <= largest_batch
+  proved require plan.is_for(sale) and stops.fit(sale) and carts.size <= largest_batch
   claim is_outcome_of(sale, carts, visits, start, result)
   claim terminates
 

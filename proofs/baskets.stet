@@ -4,7 +4,9 @@ part of baskets
 
 // Each cart is in one basket that has its numbers, or else is left out once.
 pub spec fn Baskets.is_for(self, sale: Sale, plan: Plan, carts: [Visit]) -> Bool {
-  (every place, cart in carts { lists_offers(sale, cart, @offers, plan.words, place) })
+  @offers.size == carts.size * plan.words
+    and @charges.size <= carts.size * most_lines
+    and (every place, cart in carts { lists_offers(sale, cart, @offers, plan.words, place) })
     and (every basket in @baskets {
       basket.place < carts.size and basket.is_for(sale, plan, @charges, carts[basket.place])
     })

@@ -109,23 +109,3 @@ proof fn flatten_keeps_members(lists: [List<Overrun>], all: [Overrun]) {
     every overrun in list { all.has(overrun) }
   }
 }
-
-proof fn Span.settles_by_parts(
-  self,
-  balances: [Balance],
-  dealt: [List<Balance>],
-  size: Int,
-  found: [List<Overrun>],
-  all: [Overrun],
-) {
-  require @deals(balances, dealt, size),
-    found.size == dealt.size,
-    all == found.flat_map(list => list)
-  require every number, hand in dealt { settles(@sale, @visits, found[number], hand) }
-  claim every overrun in all { overrun.is_right(@sale, @visits) }
-  claim every balance in balances {
-    if @overspends(balance.account) { has_overrun(all, balance.account) }
-  }
-
-  flatten_keeps_members(found, all)
-}

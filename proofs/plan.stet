@@ -3,7 +3,7 @@
 part of plan
 
 pub spec fn Plan.is_for(self, sale: Sale) -> Bool {
-  @words >= 1
+  1 <= @words <= 1 + sale.promotions.size / word_bits
     and sale.promotions.size <= @words * word_bits
     and @cart_cap == paise_of_cap(sale.cart_cap)
     and @rules.size == sale.promotions.size
