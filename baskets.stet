@@ -65,6 +65,7 @@ inline fn read_carts(sale: Sale, plan: Plan, carts: [Cart], words: Size) -> Bask
     }
 
     invariant charges.size <= place * most_lines
+    invariant every charge in charges { plan.has_category(charge.category) }
     invariant is_permutation(places_of(baskets, left_out), range_list(0, place))
     invariant is_ascending(left_out) and every each in left_out { each < place }
 

@@ -101,8 +101,10 @@ inline fn joined(low: u32, high: u32) -> u64 {
 // Returns each promotion's usage by all of the carts that the block has priced.
 pub fn Block.usage(self, plan: Plan, cargo: ProofOnly<Cargo>) -> List<Usage> {
   proved require @has_given(cargo.sale, plan, cargo.earlier)
+  proved require plan.is_for(cargo.sale)
   claim result.size == plan.rules.size
     and every position, each in result { each.is_of(cargo.sale, cargo.earlier, position) }
+  claim never panics
 
   var all = List.filled(plan.rules.size, Usage {})
   for position, edit each in all {
@@ -128,6 +130,7 @@ pub simd fn Block.load(
     and words == cargo.plan.words
   claim @holds(cargo) and @is_loaded(cargo)
   claim every lane, basket in baskets { @places[lane] == basket.place }
+  claim never panics
 
   simd.enable_gathers()
   @size = baskets.size
@@ -158,10 +161,17 @@ pub simd fn Block.load(
 
 // A shorter cart's lane gets the lines that follow its own, which nothing will cover.
 inline fn load_lines(edit lines: List<Lines>, charges: [Charge], first_line: Row, line_count: Row) {
+  proved require every lane in 0..lane_count {
+    first_line[lane] + line_count[lane] <= charges.size < 1 << 31
+  }
+
   claim every lane in 0..lane_count { line_count[lane] <= lines.size }
   claim every at, line in lines {
     every lane in 0..lane_count { line.has_charge(lane, charges, first_line[lane] + at) }
   }
+
+  claim lines.size <= charges.size and every line in lines { line.are_from(charges) }
+  claim never panics
 
   var longest: u32 = 0, next_line = first_line
   for lane in 0..lane_count { longest = max(longest, line_count[lane]) }
@@ -176,7 +186,10 @@ inline fn load_lines(edit lines: List<Lines>, charges: [Charge], first_line: Row
 }
 
 inline fn Lines.gather(edit self, charges: [Charge], positions: Row) {
+  proved require 0 < charges.size < 1 << 31
   claim every lane in 0..lane_count { @has_charge(lane, charges, positions[lane]) }
+  claim @are_from(charges)
+  claim never panics
 
   last = u32(charges.size - 1)
   for lane in 0..lane_count {
@@ -187,7 +200,10 @@ inline fn Lines.gather(edit self, charges: [Charge], positions: Row) {
 
 inline fn load_offers(edit allowed: [Row], offers: [u64], baskets: [Basket], words: Size) {
   proved require allowed.size == 2 * words
+  proved require baskets.size <= lane_count
+    and every basket in baskets { (basket.place + 1) * words <= offers.size }
   claim every page, row in allowed { has_offers(row, offers, words, baskets, page) }
+  claim never panics
 
   for word in 0..words {
     load_word(edit allowed[2 * word], edit allowed[2 * word + 1], offers, baskets, words, word)
@@ -216,6 +232,7 @@ pub simd fn Block.run(edit self, plan: Plan, cargo: ProofOnly<Cargo>) {
   proved require identical(plan, cargo.plan) and @holds(cargo) and @is_loaded(cargo)
   proved require @has_given(cargo.sale, plan, cargo.earlier) and cargo.has_room()
   claim @has_priced(cargo) and @has_given(cargo.sale, plan, cargo.earlier + cargo.carts)
+  claim never panics
   claim terminates
 
   var balances = Balances {
@@ -259,7 +276,9 @@ inline fn Block.run_page(
   claim are_sums_of(cargo.sale, cargo.earlier + cargo.carts, number, @given[number])
   claim @holds(cargo) and cargo.has_reached(number + 1, @lines, balances, @allowed)
   claim cargo.got(number, result)
+  claim never panics
 
+  proof pages.keeps_to_the_plan(cargo.sale, cargo.plan, number)
   covered = find_covering(edit @lines, @line_count, page)
   var open = zeros, applied = zeros
   for lane in 0..lane_count { open[lane] = covered[lane] & @allowed[number][lane] }
@@ -275,6 +294,8 @@ inline fn Block.run_page(
     invariant every lane in 0..lane_count {
       cargo.is_waiting(lane, number, open[lane], applied[lane], @lines, balances, @allowed)
     }
+
+    invariant cargo.can_look_up(@lines)
 
     // Each step takes every lane that's still busy past at least one promotion.
     invariant every lane in 0..lane_count { open[lane].trailing_zeros() >= steps }
@@ -311,6 +332,8 @@ inline fn Block.step(
 
   claim @given == (old @given).with_item_at(number, @given[number])
   claim cargo.has_entered(number, applied, @given[number])
+  claim differ_only_in_left(old @lines, @lines)
+  claim never panics
 
   picks = first_of(open)
   prove every lane in 0..lane_count {
@@ -330,6 +353,7 @@ inline fn Block.step(
   }
 
   amount = give(edit @lines, edit balances, page, number, picks, cargo)
+  proof pages.keeps_to_the_plan(cargo.sale, cargo.plan, number)
   exclude_rivals(edit @allowed, page.rivals, picks.place, amount)
   move_on(edit open, edit applied, page, picks.bit, amount, @allowed[number], balances.delivery)
   prove every lane in 0..lane_count {
@@ -471,6 +495,7 @@ inline fn give(
   }
 
   claim differ_only_in_left(old lines, lines)
+  claim never panics
 
   spend = covered_spend(lines, picks.bit)
   amount = worth(page, picks, spend, balances)
@@ -509,6 +534,10 @@ inline fn Balances.pay(edit self, page: Page, picks: Picks, amount: Row) -> Row 
 
 // Notes which of a page's promotions cover each line, and returns those that cover any.
 inline fn find_covering(edit lines: [Lines], line_count: Row, page: Page) -> Row {
+  proved require lines.size <= u32.max_value() and every line in lines {
+    every lane in 0..lane_count { page.categories.has_set_for(line.category[lane]) }
+  }
+
   claim every at, line in lines {
     line.left == (old lines)[at].left and line.category == (old lines)[at].category
   }
@@ -516,6 +545,8 @@ inline fn find_covering(edit lines: [Lines], line_count: Row, page: Page) -> Row
   claim every lane in 0..lane_count {
     is_covered_by(page, lines, lines.size, lane, line_count[lane], result[lane])
   }
+
+  claim never panics
 
   var covered = zeros
   for at, edit line in lines {
@@ -531,6 +562,7 @@ inline fn find_covering(edit lines: [Lines], line_count: Row, page: Page) -> Row
 }
 
 inline fn covering_of(page: Page, category: Row, at: u32, line_count: Row) -> Row {
+  proved require every lane in 0..lane_count { page.categories.has_set_for(category[lane]) }
   claim every lane in 0..lane_count {
     result[lane] == if at < line_count[lane] { page.categories.set_for(category[lane]) } else { 0 }
   }
@@ -659,12 +691,15 @@ inline fn share_out(edit lines: [Lines], bit: Row, discount: Row, spend: Row) {
       and spend[lane] == covered_sum(lines, lane, bit[lane], lines.size)
   }
 
+  proved require lines.size > 0
   claim differ_only_in_left(old lines, lines)
   claim every at, line in lines {
     every lane in 0..lane_count {
       line.left[lane] == left_after(old lines, lane, bit[lane], discount[lane], at)
     }
   }
+
+  claim never panics
 
   var given = zeros
   prove every lane in 0..lane_count { due_by(lines, lane, bit[lane], discount[lane], 0) == 0 }
@@ -723,9 +758,12 @@ inline fn take_share(edit left: Row, due: Row, given: Row) {
 // Excludes each cart that got something from its promotion's rivals.
 inline fn exclude_rivals(edit allowed: [Row], tables: [Rivals], place: Row, amount: Row) {
   proved require every lane in 0..lane_count { place[lane] < page_size }
+  proved require every rivals in tables { rivals.page < allowed.size }
   claim every lane in 0..lane_count {
     has_excluded(old allowed, allowed, tables, lane, place[lane], amount[lane])
   }
+
+  claim never panics
 
   for at, rivals in tables {
     invariant every lane in 0..lane_count {

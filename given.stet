@@ -61,8 +61,10 @@ inline fn add_entry(edit given: Given, at: u8, entry: u64) {
 // Takes apart the sums of the promotion at this place.
 pub fn usage_in(given: Given, place: Size) -> Usage {
   require place < page_size
+  proved require sum_for(given, place) <= u64.max_value()
   claim result.carts == sum_for(given, place) / (1 << paise_bits)
   claim result.spent == sum_for(given, place) % (1 << paise_bits)
+  claim never panics
 
   sum = given.chunk(place, turns).sum()
   Usage { carts: Size(sum >> paise_bits), spent: sum % (1 << paise_bits) }

@@ -120,7 +120,9 @@ fn part_of_set(sets: [u64], words: Size, number: Size, page: Size) -> u32 {
 
 // Returns the set for each lane's category.
 pub inline fn PageGate.sets_for(self, numbers: Row) -> Row {
+  proved require every lane in 0..lane_count { @has_set_for(numbers[lane]) }
   claim every lane in 0..lane_count { result[lane] == @set_for(numbers[lane]) }
+  claim never panics
 
   match self {
     :few(table) => look_up(table, numbers)

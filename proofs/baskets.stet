@@ -6,6 +6,7 @@ part of baskets
 pub spec fn Baskets.is_for(self, sale: Sale, plan: Plan, carts: [Visit]) -> Bool {
   @offers.size == carts.size * plan.words
     and @charges.size <= carts.size * most_lines
+    and (every charge in @charges { plan.has_category(charge.category) })
     and (every place, cart in carts { lists_offers(sale, cart, @offers, plan.words, place) })
     and (every basket in @baskets {
       basket.place < carts.size and basket.is_for(sale, plan, @charges, carts[basket.place])

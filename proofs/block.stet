@@ -11,10 +11,15 @@ type Lane = Int where 0 <= it < lane_count
 pub spec fn Cargo.cart(self, lane: Int) -> Visit { rules.cart_at(@carts, lane) }
 
 pub spec fn Cargo.is_in(self, batch: Baskets, loaded: [Basket]) -> Bool {
-  @plan.is_for(@sale) and loaded.size == @carts.size and every lane, basket in loaded {
-    basket.is_for(@sale, @plan, batch.charges, @carts[lane])
-      and lists_offers(@sale, @carts[lane], batch.offers, @plan.words, basket.place)
-  }
+  @plan.is_for(@sale)
+    and batch.charges.size < 1 << 31
+    and (every charge in batch.charges { @plan.has_category(charge.category) })
+    and loaded.size == @carts.size
+    and every lane, basket in loaded {
+      (basket.place + 1) * @plan.words <= batch.offers.size
+        and basket.is_for(@sale, @plan, batch.charges, @carts[lane])
+        and lists_offers(@sale, @carts[lane], batch.offers, @plan.words, basket.place)
+    }
 }
 
 pub spec fn Block.fits(self, sale: Sale, plan: Plan) -> Bool {
@@ -40,7 +45,7 @@ pub spec fn Block.holds(self, cargo: Cargo) -> Bool {
 }
 
 pub spec fn Block.is_loaded(self, cargo: Cargo) -> Bool {
-  every lane in 0..lane_count {
+  cargo.can_look_up(@lines) and every lane in 0..lane_count {
     cargo.has_lines(lane, @lines)
       and cargo.has_left(lane, 0, @lines)
       and cargo.allows(lane, 0, @allowed, 0)
@@ -70,6 +75,12 @@ spec fn Lines.has_charge(self, lane: Lane, charges: [Charge], at: Int) -> Bool {
   }
 }
 
+spec fn Lines.are_from(self, charges: [Charge]) -> Bool {
+  every lane in 0..lane_count {
+    any charge in charges { charge.category == @category[lane] }
+  }
+}
+
 spec fn has_offers(row: Row, offers: [u64], words: Int, loaded: [Basket], page: Int) -> Bool {
   loaded.size <= lane_count and every lane, basket in loaded {
     is_part_of_set(row[lane], offers, words, basket.place, page)
@@ -84,6 +95,13 @@ spec fn Cargo.has_lines(self, lane: Lane, lines: [Lines]) -> Bool {
   cart = @cart(lane)
   fits_a_lane(@sale, cart) and cart.lines.size <= lines.size and every at, line in cart.lines {
     line.item < @plan.goods.size and lines[at].category[lane] == @plan.goods[line.item].category
+  }
+}
+
+// Every lane has one of the plan's categories, even after its cart's last line.
+spec fn Cargo.can_look_up(self, lines: [Lines]) -> Bool {
+  lines.size <= u32.max_value() and every line in lines {
+    every lane in 0..lane_count { @plan.has_category(line.category[lane]) }
   }
 }
 
@@ -130,7 +148,7 @@ spec fn Cargo.has_reached(
   balances: Balances,
   allowed: [Row],
 ) -> Bool {
-  every lane in 0..lane_count {
+  @can_look_up(lines) and every lane in 0..lane_count {
     @has_lines(lane, lines)
       and @is_at(lane, number * page_size, lines, balances)
       and @allows(lane, number * page_size, allowed, number)

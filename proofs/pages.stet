@@ -47,7 +47,9 @@ spec fn are_rivals_on(plan: Plan, number: Int, other: Int, sets: Table) -> Bool 
 }
 
 spec fn lists_rivals(plan: Plan, number: Int, all: [Rivals], end: Int) -> Bool {
-  (every rivals in all { are_rivals_on(plan, number, rivals.page, rivals.sets) })
+  (every rivals in all {
+    rivals.page < end and are_rivals_on(plan, number, rivals.page, rivals.sets)
+  })
     and every other in number..end {
       are_rivals_on(plan, number, other, blank) or any rivals in all { rivals.page == other }
     }
@@ -60,9 +62,13 @@ pub spec fn PageGate.set_for(self, number: Int) -> u32 {
   }
 }
 
+pub spec fn PageGate.has_set_for(self, number: Int) -> Bool {
+  if self is :many(sets) { number < sets.size }
+}
+
 spec fn PageGate.is_part_of(self, sets: [u64], words: Int, page: Int) -> Bool {
   words > 0 and every number in 0..sets.size / words {
-    is_part_of_set(@set_for(number), sets, words, number, page)
+    @has_set_for(number) and is_part_of_set(@set_for(number), sets, words, number, page)
   }
 }
 
@@ -111,4 +117,19 @@ pub proof fn has_the_rule(sale: Sale, plan: Plan, number: Int, place: Int) {
 
   claim plan.pages[number].has_rule(place, plan.rules[position])
   claim plan.rules[position].is_for(sale.promotions[position])
+}
+
+pub proof fn keeps_to_the_plan(sale: Sale, plan: Plan, number: Int) {
+  require plan.is_for(sale), 0 <= number < plan.pages.size
+
+  spec page = plan.pages[number]
+  claim every rivals in page.rivals { rivals.page < plan.pages.size }
+  claim every category: u32 {
+    if plan.has_category(category) { page.categories.has_set_for(category) }
+  } by {
+    unfold page.is_for(plan, number)
+    unfold plan.has_category(category)
+  }
+
+  unfold page.is_for(plan, number)
 }

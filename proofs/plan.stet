@@ -16,6 +16,12 @@ pub spec fn Plan.is_for(self, sale: Sale) -> Bool {
     and pages.are_pages_of(self, @pages)
 }
 
+pub spec fn Plan.has_category(self, number: Int) -> Bool {
+  opaque
+
+  number * @words + @words <= @categories.sets.size
+}
+
 pub spec fn are_rules_of(sale: Sale, all: [Rule]) -> Bool {
   opaque
 
