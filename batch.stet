@@ -84,11 +84,14 @@ pub inline fn price_alone(
 ) fails BadCart {
   proved require plan.is_for(sale) and till.fits(plan) and batch.is_for(sale, plan, visits)
   proved require place < carts.size == visits.size and carts[place].lines == visits[place].lines
+  proved require start + place <= Size.largest()
   claim till.fits(plan) and succeeds == can_price(sale, visits[place])
   claim if succeeds { till.has_priced(sale, visits[place]) }
   claim if fails bad {
     bad.cart == start + place and bad.problem.is_true_of(sale, visits[place])
   }
+
+  claim never panics
 
   offers = batch.offers.chunk(place, plan.words)
   till.price_lines(

@@ -13,12 +13,13 @@ import ./block { Block, Cargo }
 import ./keys { members_are_the_kind, members_below }
 import ./ledger { Entry, Journal }
 import ./plan { Plan }
+import ./pricing
 import ./rows { lane_count }
 import ./rules { Visit, alone, can_price, cart_at, gift, kind_of, saved_on, sells_below_cost }
 import ./sale { Cart, Sale }
 import ./sets { extend_key, put_word, set_has, table_word, word_bits }
 import ./stops { Stops }
-import ./sums { Sums }
+import ./sums { Sums, leave_room }
 import ./till { Till }
 
 pub data Books {
@@ -35,6 +36,7 @@ pub fn Books.new(sale: Sale, plan: Plan, carts: [Cart], start: Size, stops: Stop
     fails BadCart {
   spec visits = stops.visits(carts, start)
   proved require plan.is_for(sale) and stops.fit(sale) and carts.size <= largest_batch
+  proved require start + carts.size <= Size.largest()
   claim if succeeds {
     result.sums.are_of(sale, visits) and every cart in visits { can_price(sale, cart) }
   }
@@ -45,6 +47,7 @@ pub fn Books.new(sale: Sale, plan: Plan, carts: [Cart], start: Size, stops: Stop
   }
 
   claim if fails bad { bad.is_first_in(sale, carts, start) }
+  claim never panics
 
   batch = read_batch(sale, plan, carts, start, stops)
   proof stops.leave_prices_alone(sale, carts, start)
@@ -54,6 +57,7 @@ pub fn Books.new(sale: Sale, plan: Plan, carts: [Cart], start: Size, stops: Stop
     invariant every done in 0..at { can_price(sale, visits[batch.left_out[done]]) }
     invariant every basket in batch.baskets { books.have(sale, visits, basket.place) }
     invariant every done in 0..at { books.have(sale, visits, batch.left_out[done]) }
+    invariant books.large_count() <= at
 
     price_alone(edit till, sale, plan, carts, batch, start, place, proof_only(visits))
     books.sums.add_from_till(
@@ -82,6 +86,8 @@ pub fn sums_of(
   proved require plan.is_for(sale) and stops.fit(sale)
   proved require start <= end <= min(start + largest_batch, carts.size)
   claim are_sums_of(sale, carts, start, end, stops, result)
+  claim (result is not none) == every at in start..end { can_price(sale, alone(carts[at])) }
+  claim never panics
   claim terminates
 
   books = Books(sale, plan, carts[start..end], start, stops) catch _ { return none }
@@ -103,6 +109,8 @@ fn Books.of_blocks(
 
   claim result.are_right(sale, visits, plan.words)
   claim every basket in batch.baskets { result.have(sale, visits, basket.place) }
+  claim result.large_count() == 0
+  claim never panics
 
   var books = Books {}, block = Block(sale, plan)
   books.spent.entries.reserve_exact(carts.size)
@@ -134,11 +142,17 @@ simd fn Books.add_block(
 ) {
   proved require is_from(block, words, carts, cargo) and @are_right(cargo.sale, carts, words)
   proved require @sums.has_totals_of(cargo.sale, cargo.earlier)
+  proved require leave_room(cargo.sale, cargo.earlier)
   claim @sums.has_totals_of(cargo.sale, cargo.earlier + cargo.carts)
   claim @are_right(cargo.sale, carts, words) and @keep(cargo.sale, carts, old self)
   claim every lane in 0..block.size { @have(cargo.sale, carts, block.places[lane]) }
+  claim never panics
 
   @sums.add_block(block, cargo)
+  prove every lane in 0..lane_count { block.total[lane] <= block.full_price[lane] } by {
+    rules.amounts_fit(cargo.sale, cargo.cart(lane))
+  }
+
   entries = entries_of(block, note_sets(edit @sets, block, words, carts, cargo))
 
   @spent.entries.extend(entries[..block.size])
@@ -155,10 +169,13 @@ inline fn note_sets(
   cargo: ProofOnly<Cargo>,
 ) -> [u64; lane_count] {
   proved require is_from(block, words, carts, cargo)
+  proved require words == 1 or table.size == carts.size * words
   claim keeps_words(cargo.sale, carts, words, old table, table)
   claim every lane in 0..block.size {
     is_key_for(cargo.sale, carts, table, words, block.places[lane], result[lane])
   }
+
+  claim never panics
 
   if words == 1 { return block.applied_in(0) }
 
@@ -181,12 +198,18 @@ inline fn note_sets(
 
 // Returns an entry for what each cart was given.
 inline fn entries_of(block: Block, key: [u64; lane_count]) -> [Entry; lane_count] {
+  proved require every lane in 0..lane_count {
+    block.total[lane] <= block.full_price[lane] and block.line_count[lane] <= u16.max_value()
+  }
+
   claim every lane, entry in result {
     entry.key == key[lane]
       and entry.place == block.places[lane]
       and entry.lines == block.line_count[lane]
       and entry.paise == block.full_price[lane] - block.total[lane]
   }
+
+  claim never panics
 
   var entries = [Entry {}; lane_count]
   for lane in 0..lane_count {
@@ -228,8 +251,13 @@ fn Books.enter_from_till(
 ) {
   proved require place < visits.size and till.has_priced(sale, visits[place])
   proved require @are_right(sale, visits, till.applied.size)
+  proved require place < carts.size
+    and can_price(sale, visits[place])
+    and @large_count() <= largest_batch
   claim @are_right(sale, visits, till.applied.size) and @keep(sale, visits, old self)
   claim @have(sale, visits, place)
+  claim @large_count() <= (old self).large_count() + 1
+  claim never panics
 
   words = till.applied.size
   prove every word, applied in till.applied { is_word_of(sale, visits[place], word, applied) } by {
@@ -251,6 +279,8 @@ fn Books.enter_from_till(
     if words > 1 { put_word(edit @sets, words, place, word, applied) }
   }
 
+  proof rules.stays_in_bounds(sale, visits[place], sale.promotions.size)
+  proof pricing.savings_add_up(sale, visits[place], sale.promotions.size, till.savings, 0)
   lines = carts[place].lines.size
   @spent.add(key, till.saved(), place, lines)
   if till.total() < till.cost { @lost.add(key, till.cost - till.total(), place, lines) }

@@ -41,6 +41,7 @@ pub inline fn Journal.add(edit self, key: u64, paise: Int, place: u16, lines: Si
     and entry.key == key
     and entry.place == place
     and @paise(entry) == paise
+  claim @large_count() <= (old self).large_count() + 1
 
   if u32.of(paise) is some(small) and lines < see_large {
     @entries.push(Entry { key, paise: small, place, lines: u16(lines) })

@@ -90,7 +90,9 @@ pub fn Stops.withdraw_from_batch(self, edit offers: [u64], words: Size, start: S
 // Returns a set for each cart of a batch, of the promotions that go off at it. The first cart's
 // also has those that were off already.
 fn Stops.newly_off(self, words: Size, start: Size, count: Size) -> List<u64> {
-  proved require count > 0 and count * words <= 1 << 56 and @by_promotion.size <= words * word_bits
+  proved require count > 0
+    and count * words <= Size.largest()
+    and @by_promotion.size <= words * word_bits
   claim @lists_newly_off(result, words, start, count, @by_promotion.size)
   claim never panics
 

@@ -1,10 +1,12 @@
 // What a batch's carts come to. Sums are in paise, and are wide enough for any number of carts.
 
+part proofs/sums
+
 import ./batch { Usage }
 import ./block { Block, Cargo }
 import ./pricing { Saving, given_in, savings_add_up, times_in }
 import ./rows { lane_count }
-import ./rules { Visit, full_cost, saved_on, total_of }
+import ./rules { Visit, can_price, full_cost, gift, saved_on, total_of }
 import ./sale { Sale }
 import ./till { Till }
 
@@ -18,7 +20,9 @@ pub data Sums {
 // This leaves out `by_promotion`, which the block adds up by itself.
 pub inline fn Sums.add_block(edit self, block: Block, cargo: ProofOnly<Cargo>) {
   proved require block.has_priced(cargo) and @has_totals_of(cargo.sale, cargo.earlier)
+  proved require leave_room(cargo.sale, cargo.earlier)
   claim @has_totals_of(cargo.sale, cargo.earlier + cargo.carts)
+  claim never panics
 
   var full_price = 0, revenue = 0, cost = 0, discounted = 0
   for lane in 0..lane_count {
@@ -36,6 +40,7 @@ pub inline fn Sums.add_block(edit self, block: Block, cargo: ProofOnly<Cargo>) {
     discounted += Int(block.total[lane] < block.full_price[lane])
   }
 
+  proof sums_are_within(cargo.sale, cargo.earlier)
   @add(revenue, cost, Usage { carts: discounted, spent: full_price - revenue })
 }
 
@@ -47,7 +52,20 @@ pub fn Sums.add_from_till(
   cart: ProofOnly<Visit>,
 ) {
   proved require till.has_priced(sale, cart) and @are_of(sale, earlier)
+  proved require leave_room(sale, earlier) and can_price(sale, cart)
   claim @are_of(sale, earlier + [cart])
+  claim never panics
+
+  proof {
+    sums_are_within(sale, earlier)
+    rules.amounts_fit(sale, cart)
+    rules.stays_in_bounds(sale, cart, sale.promotions.size)
+    rules.applied_are_the_givers(sale, cart, sale.promotions.size)
+    savings_add_up(sale, cart, sale.promotions.size, till.savings, 0)
+    prove every position, usage in @by_promotion { can_add(usage, till.savings, position) } by {
+      savings_add_up(sale, cart, sale.promotions.size, till.savings, position)
+    }
+  }
 
   spent = till.saved()
   @add(till.total(), till.cost, Usage { carts: Int(spent > 0), spent })
@@ -77,9 +95,14 @@ pub fn Sums.add_batch(
 }
 
 inline fn add_savings(edit by_promotion: [Usage], savings: [Saving]) {
+  proved require every saving in savings { saving.promotion < by_promotion.size }
+  proved require every position, usage in by_promotion { can_add(usage, savings, position) }
   claim has_added(old by_promotion, by_promotion, savings)
+  claim never panics
 
-  for saving in savings {
+  for at, saving in savings {
+    invariant has_added(old by_promotion, by_promotion, savings[..at])
+
     by_promotion[saving.promotion].carts += 1
     by_promotion[saving.promotion].spent += saving.amount.units
   }

@@ -105,6 +105,7 @@ fn tally_batch(
 ) -> Outcome<Part> {
   spec visits = stops.visits(carts, start)
   proved require plan.is_for(sale) and stops.fit(sale) and carts.size <= largest_batch
+  proved require start + carts.size <= Size.largest()
   claim is_outcome_of(sale, carts, visits, start, plan.words, pile_count, result)
 
   books = Books(sale, plan, carts, start, stops) catch bad { return :refused(bad) }

@@ -69,6 +69,7 @@ fn total_batch(
 ) -> Outcome<List<Amount>> {
   spec visits = stops.visits(carts, start)
   proved require plan.is_for(sale) and stops.fit(sale) and carts.size <= largest_batch
+  proved require start + carts.size <= Size.largest()
   claim is_outcome_of(sale, carts, visits, start, result)
   claim terminates
 

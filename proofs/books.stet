@@ -20,6 +20,8 @@ pub spec fn Books.have(self, sale: Sale, carts: [Visit], place: Int) -> Bool {
   @spent.has(place) and if sells_below_cost(sale, cart_at(carts, place)) { @lost.has(place) }
 }
 
+spec fn Books.large_count(self) -> Int { max(@spent.large_count(), @lost.large_count()) }
+
 spec fn Books.keep(self, sale: Sale, carts: [Visit], before: Books) -> Bool {
   every place in 0..carts.size {
     if before.have(sale, carts, place) { @have(sale, carts, place) }

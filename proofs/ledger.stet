@@ -12,6 +12,8 @@ pub spec fn Journal.has(self, place: Int) -> Bool {
   any entry in @entries { entry.place == place }
 }
 
+pub spec fn Journal.large_count(self) -> Int { @large.size }
+
 pub spec fn Journal.extends(self, before: Journal) -> Bool {
   before.entries.is_prefix_of(@entries) and before.large.is_prefix_of(@large)
 }

@@ -95,6 +95,22 @@ pub proof fn gift_is_in_bounds(sale: Sale, cart: Visit, turn: Int) {
   stays_in_bounds(sale, cart, turn)
 }
 
+pub proof fn amounts_fit(sale: Sale, cart: Visit) {
+  require can_price(sale, cart)
+  claim 0 <= total_of(sale, cart) <= full_price(sale, cart) <= Int.max_value()
+  claim 0 <= saved_on(sale, cart) <= full_price(sale, cart)
+  claim 0 <= full_cost(sale, cart) <= Int.max_value()
+  claim every turn in 0..sale.promotions.size {
+    0 <= gift(sale, cart, turn) <= Int.max_value()
+  } by {
+    gift_is_in_bounds(sale, cart, turn)
+    stays_in_bounds(sale, cart, turn)
+    spend_is_part(sale, cart, turn, 0, cart.lines.size)
+  }
+
+  stays_in_bounds(sale, cart, sale.promotions.size)
+}
+
 pub proof fn applied_are_the_givers(sale: Sale, cart: Visit, turn: Int) {
   spec applied = applied_by(sale, cart, turn)
   claim every position in applied { 0 <= position < turn and gift(sale, cart, position) > 0 }
