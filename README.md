@@ -187,7 +187,7 @@ A cart that any of them refuses really has the problem that's named.
 
 **Proved along the way:**
 - A lane's fractions are exact up to a crore, and its sums and differences never wrap. A batch's count of carts and its paise both fit in the number that they share (given.stet).
-- The lanes, the till and the shrinker always finish. So do the searches for where unenforced budgets ran out, through the sums and at the till, but the loops that share them among the cores aren't covered.
+- The lanes, the till and the shrinker always finish. So does the whole search for where reported budgets ran out, including the loops that share it among the cores.
 - A search at the till prices no more carts than it's given, however many budgets it looks for.
 - When the shrinker takes units away, it tries at most 830,000 smaller carts for each line, whatever the quantities.
 

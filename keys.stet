@@ -23,6 +23,16 @@ pub spec fn SparseSets.kind(self, words: Int, key: u64, place: Int) -> [Int] {
   if words == 1 { members_below([key], 1, 0, word_bits) } else { @listed(place) }
 }
 
+// Whether it can say which of the first `count` promotions this cart got.
+pub spec fn Keys.know(self, cart: Int, count: Int) -> Bool {
+  @sets_by_batch.get(cart / @batch_size) is some(sparse)
+    and sparse.know(@words, cart % @batch_size, count)
+}
+
+pub spec fn SparseSets.know(self, words: Int, place: Int, count: Int) -> Bool {
+  if words == 1 { count <= word_bits } else { @has_set(place) }
+}
+
 // Whether two carts that have the same key got the same promotions.
 pub inline fn Keys.are_alike(self, cart: Size, other: Size) -> Bool {
   claim if result {
@@ -39,10 +49,13 @@ pub inline fn Keys.promotions(self, key: u64, cart: Size) -> List<Size> {
 }
 
 pub inline fn Keys.has(self, key: u64, cart: Size, promotion: Size) -> Bool {
+  proved require @know(cart, promotion + 1)
   claim result == @kind(key, cart).has(promotion)
+  claim never panics
 
   proof has_its_members([key], promotion, word_bits)
-  if @words == 1 { is_in_set([key], promotion) } else { @set_of(cart).has(u32(promotion)) }
+  if @words == 1 { return is_in_set([key], promotion) }
+  u32.of(promotion) is some(position) and @set_of(cart).has(position)
 }
 
 fn Keys.set_of(self, cart: Size) -> [u32] {
@@ -82,10 +95,15 @@ pub spec fn SparseSets.listed(self, number: Int) -> [Int] {
   if start <= end <= @positions.size { @positions[start..end] } else { [] }
 }
 
+pub spec fn SparseSets.has_set(self, number: Int) -> Bool {
+  0 <= number < @starts.size - 1 and @starts[number] <= @starts[number + 1] <= @positions.size
+}
+
 pub fn SparseSets.new(table: [u64], words: Size) -> SparseSets {
   require words > 0
   claim every number in 0..table.size / words {
-    result.listed(number) == members_below(table, words, number, words * word_bits)
+    result.has_set(number)
+      and result.listed(number) == members_below(table, words, number, words * word_bits)
   }
 
   var sparse = SparseSets {}

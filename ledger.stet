@@ -93,8 +93,10 @@ pub inline fn Sheet.read(self, entry: Entry) -> Posting {
 // Returns the entries in the carts' order, for a sheet that has one for each cart of its batch.
 pub fn Sheet.in_order(self, carts: Size) -> List<Entry> {
   proved require every place in 0..carts { @has(place) }
+  proved require every entry in @all() { entry.place < carts }
   claim result.size == carts
     and every place, entry in result { entry.place == place and @all().has(entry) }
+  claim never panics
 
   var by_place = List.filled(carts, Entry {})
   for at, entry in @entries.items {

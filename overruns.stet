@@ -2,6 +2,9 @@
 //
 // The batches' sums show which batch that's in. The budgets that share a batch are looked for
 // together, so that no cart goes through the till once for each of them.
+//
+// A parallel loop can only be proved to finish if none of its passes can panic. That's why the
+// search, and the lanes and the till that it calls, claim that they never do.
 
 part proofs/overruns
 
@@ -15,7 +18,7 @@ import ./ledger { Posting }
 import ./plan { Plan }
 import ./pricing { savings_add_up }
 import ./rows { lane_count }
-import ./rules { Visit, alone, each_alone, kind_of, saved_on }
+import ./rules { Visit, alone, can_price, each_alone, kind_of, saved_on }
 import ./sale { Cart, Sale }
 import ./stops { Stops }
 import ./sums { Sums }
@@ -45,6 +48,8 @@ pub fn find_overruns(sale: Sale, plan: Plan, carts: [Cart], tally: Tally) -> Ove
   spec visits = each_alone(carts)
   proved require plan.is_for(sale) and tally.is_of(sale, visits)
   claim are_the_overruns(sale, visits, result)
+  claim never panics
+  claim terminates
 
   span: ProofOnly<Span> = proof_only(span_of(sale, carts, 0, carts.size))
   full = full_balances(sale)
@@ -91,6 +96,7 @@ fn by_account(sale: Sale, found: [Overrun], visits: ProofOnly<List<Visit>>) -> O
   }
 
   claim are_the_overruns(sale, visits, result)
+  claim never panics
 
   var overruns = Overruns { by_promotion: List<Size?>.filled(sale.promotions.size, none) }
   for at, overrun in found {
@@ -143,6 +149,8 @@ fn joined(
     if span.overspends(balance.account) { has_overrun(result, balance.account) }
   }
 
+  claim never panics
+
   all = found.flatten()
   proof flatten_keeps_members(found, all)
   all
@@ -159,6 +167,7 @@ fn deal(
   proved require span.has_parts(parts, size)
   proved require every balance in balances { balance.is_at(span, span.start) }
   claim result.size == parts.size and span.deals(balances, result, size)
+  claim never panics
   claim terminates
 
   var dealt = List.filled(parts.size, List<Balance>())
@@ -191,6 +200,8 @@ fn Balance.spend_on(
     not span.overspends(@account)
   }
 
+  claim never panics
+
   var unspent = @unspent
   for number, sums in parts {
     invariant 0
@@ -198,6 +209,7 @@ fn Balance.spend_on(
       == @account.left_before(span.sale, span.visits, span.part_start(number, size))
 
     proof span.part(number, size).is_charged_to(@account)
+    prove sums.are_of(span.sale, span.part(number, size).carts()) and @account.is_in(span.sale)
     spent = @account.usage(sums).spent
     if spent > unspent { return (number, Balance { account: @account, unspent }) }
     unspent -= Int(spent)
@@ -219,6 +231,8 @@ fn search_batch(
   proved require plan.is_for(sale) and tally.is_of(sale, span.visits)
   proved require batch < tally.sums.size and span.exhausts(balances)
   claim settles(sale, span.visits, result, balances)
+  claim never panics
+  claim terminates
 
   if balances.is_empty() { return [] }
 
@@ -236,6 +250,7 @@ fn postings_of(sale: Sale, carts: [Cart], tally: Tally, batch: Size) -> List<Pos
   proved require tally.is_of(sale, each_alone(carts)) and batch < tally.sums.size
   claim 0 < result.size == min(tally.keys.batch_size, carts.size - start)
   claim span_of(sale, carts, start, result.size).has_postings(result, tally.keys)
+  claim never panics
   claim terminates
 
   proof tally.has_each_cart(sale, each_alone(carts), batch)
@@ -247,12 +262,18 @@ fn postings_of(sale: Sale, carts: [Cart], tally: Tally, batch: Size) -> List<Pos
 // The lanes have to price the whole batch to divide it, which only pays if the till would otherwise
 // get many long carts.
 fn is_worth_dividing(postings: [Posting], sums: Sums, balances: [Balance]) -> Bool {
+  proved require every balance in balances {
+    if balance.account is :promotion(position) { position < sums.by_promotion.size }
+  }
+
+  claim never panics
+
   is_any_popular = balances.any(balance => {
     balance.account is :promotion(position)
       and sums.by_promotion[position].carts > postings.size / lane_speedup
   })
 
-  is_any_popular and postings.sum(posting => Int(posting.lines)) > short_cart * postings.size
+  is_any_popular and postings.sum(posting => i128(posting.lines)) > short_cart * postings.size
 }
 
 // Adds up small parts of a batch in the lanes, and then searches them side by side.
@@ -269,12 +290,18 @@ fn search_parts(
   proved require plan.is_for(sale) and span.has_postings(postings, keys) and span.exhausts(balances)
   proved require 0 < postings.size <= largest_batch and span.end <= carts.size
   claim settles(sale, span.visits, result, balances)
+  claim never panics
+  claim terminates
 
   size = postings.size.ceil_div(most_parts).round_up(lane_count)
   no_stops = Stops {}
   parts = parallel.filled_by(postings.size.ceil_div(size), number => {
     first = start + number * size
     end = min(first + size, start + postings.size)
+    prove every at in first..end { can_price(sale, alone(carts[at])) } by {
+      prove postings[at - start].cart == at
+    }
+
     proof no_stops.may_be_none(carts[first..end], first)
     sums_of(sale, plan, carts, first, end, no_stops) else panic("the run priced these carts")
   })
@@ -303,6 +330,7 @@ fn search_at_till(
   spec span = span_of(sale, carts, start, postings.size)
   proved require plan.is_for(sale) and span.has_postings(postings, keys) and span.exhausts(balances)
   claim settles(sale, span.visits, result, balances)
+  claim never panics
   claim terminates
 
   // More budgets don't mean more pricing.
@@ -350,11 +378,13 @@ inline fn charge_all(
 ) {
   spec visit = alone(cart)
   proved require plan.is_for(sale) and till.fits(plan) and is_posting_of(sale, visit, posting, keys)
-  proved require every balance in balances { balance.account.is_in(sale) }
+  proved require every balance in balances { balance.account.is_in(sale) and balance.unspent >= 0 }
   claim till.fits(plan) and every at, before in old balances {
     balances[at].account == before.account
       and balances[at].unspent == before.unspent - before.account.charge(sale, visit)
   }
+
+  claim never panics
 
   got_any = balances.any(balance => {
     balance.account is :promotion(position) and keys.has(posting.key, posting.cart, position)
@@ -365,6 +395,7 @@ inline fn charge_all(
   }
 
   proof rules.applied_are_the_givers(sale, visit, sale.promotions.size)
+  proof rules.amounts_fit(sale, visit)
   for edit balance in balances {
     proof if balance.account is :promotion(position) {
       rules.gift_is_in_bounds(sale, visit, position)

@@ -53,7 +53,9 @@ pub fn Till.saved(self) -> Int {
 }
 
 pub fn Till.given_by(self, position: Size) -> Int {
+  proved require pricing.given_in(@savings, position) <= Int.max_value()
   claim result == pricing.given_in(@savings, position)
+  claim never panics
 
   @savings.sum(saving => if saving.promotion == position { saving.amount.units } else { 0 })
 }

@@ -88,4 +88,10 @@ pub proof fn Keys.find_the_batch(self, number: Size) {
       @kind(key, cart) == @sets_by_batch[number].kind(@words, key, cart - start)
     }
   }
+
+  claim every count: Int {
+    every cart in start..start + @batch_size {
+      @know(cart, count) == @sets_by_batch[number].know(@words, cart - start, count)
+    }
+  }
 }

@@ -35,7 +35,9 @@ spec fn Span.has_postings(self, postings: [Posting], keys: Keys) -> Bool {
 }
 
 spec fn is_posting_of(sale: Sale, visit: Visit, posting: Posting, keys: Keys) -> Bool {
-  posting.paise == saved_on(sale, visit)
+  can_price(sale, visit)
+    and posting.paise == saved_on(sale, visit)
+    and keys.know(posting.cart, sale.promotions.size)
     and keys.kind(posting.key, posting.cart) == kind_of(sale, visit)
 }
 
@@ -97,6 +99,12 @@ proof fn Span.is_charged_to(self, account: Account) {
   require 0 <= @start <= @end <= @visits.size, account.limit(@sale) is not none
   claim account.left_before(@sale, @visits, @end)
     == account.left_before(@sale, @visits, @start) - account.spent_on(@sale, @carts())
+  claim account.spent_on(@sale, @carts()) >= 0
+
+  prove every cart in @carts() { account.charge(@sale, cart) >= 0 } by {
+    rules.stays_in_bounds(@sale, cart, @sale.promotions.size)
+    if account is :promotion(position) { rules.gift_is_in_bounds(@sale, cart, position) }
+  }
 }
 
 proof fn flatten_keeps_members(lists: [List<Overrun>], all: [Overrun]) {

@@ -55,6 +55,7 @@ spec fn has_its_kind(
   entry: Entry,
 ) -> Bool {
   entry.place < batch.size
+    and sets.know(words, entry.place, sale.promotions.size)
     and sets.kind(words, entry.key, entry.place) == kind_of(sale, batch[entry.place])
 }
 
@@ -109,6 +110,7 @@ pub proof fn Tally.has_each_cart(self, sale: Sale, carts: [Visit], number: Size)
   claim every place in 0..batch.size { sheet.has(place) }
   claim every entry in sheet.all() {
     entry.place < batch.size
+      and @keys.know(sheet.start + entry.place, sale.promotions.size)
       and @keys.kind(entry.key, sheet.start + entry.place) == kind_of(sale, batch[entry.place])
       and sheet.paise(entry) is some(paise)
       and paise == saved_on(sale, batch[entry.place])
