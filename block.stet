@@ -295,6 +295,7 @@ inline fn Block.run_page(
       cargo.is_waiting(lane, number, open[lane], applied[lane], @lines, balances, @allowed)
     }
 
+    // A step leaves the categories alone, so the next page can look them up too.
     invariant cargo.can_look_up(@lines)
 
     // Each step takes every lane that's still busy past at least one promotion.

@@ -132,6 +132,7 @@ inline fn deal_and_search(
   joined(found, proof_only(balances), proof_only(dealt), span, size)
 }
 
+// The parts' overruns, put together, are those of the whole span.
 fn joined(
   found: [List<Overrun>],
   balances: ProofOnly<List<Balance>>,
@@ -151,9 +152,7 @@ fn joined(
 
   claim never panics
 
-  all = found.flatten()
-  proof flatten_keeps_members(found, all)
-  all
+  found.flatten()
 }
 
 // Spends the balances on the parts in order. For each part, it returns those that run out there, as

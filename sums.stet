@@ -58,7 +58,6 @@ pub fn Sums.add_from_till(
 
   proof {
     sums_are_within(sale, earlier)
-    rules.amounts_fit(sale, cart)
     rules.stays_in_bounds(sale, cart, sale.promotions.size)
     rules.applied_are_the_givers(sale, cart, sale.promotions.size)
     savings_add_up(sale, cart, sale.promotions.size, till.savings, 0)

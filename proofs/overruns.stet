@@ -106,14 +106,3 @@ proof fn Span.is_charged_to(self, account: Account) {
     if account is :promotion(position) { rules.gift_is_in_bounds(@sale, cart, position) }
   }
 }
-
-proof fn flatten_keeps_members(lists: [List<Overrun>], all: [Overrun]) {
-  require all == lists.flat_map(list => list)
-  claim every overrun in all {
-    any list in lists { list.has(overrun) }
-  }
-
-  claim every list in lists {
-    every overrun in list { all.has(overrun) }
-  }
-}

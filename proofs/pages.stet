@@ -107,7 +107,6 @@ pub proof fn covers_the_item(sale: Sale, plan: Plan, number: Int, item: Int) {
   }
 
   unfold plan.pages[number].is_for(plan, number)
-  unfold are_covers_of(sale, plan.words, plan.goods, plan.categories.sets)
 }
 
 pub proof fn has_the_rule(sale: Sale, plan: Plan, number: Int, place: Int) {
@@ -126,10 +125,5 @@ pub proof fn keeps_to_the_plan(sale: Sale, plan: Plan, number: Int) {
   claim every rivals in page.rivals { rivals.page < plan.pages.size }
   claim every category: u32 {
     if plan.has_category(category) { page.categories.has_set_for(category) }
-  } by {
-    unfold page.is_for(plan, number)
-    unfold plan.has_category(category)
   }
-
-  unfold page.is_for(plan, number)
 }

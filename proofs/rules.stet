@@ -103,7 +103,6 @@ pub proof fn amounts_fit(sale: Sale, cart: Visit) {
   claim every turn in 0..sale.promotions.size {
     0 <= gift(sale, cart, turn) <= Int.max_value()
   } by {
-    gift_is_in_bounds(sale, cart, turn)
     stays_in_bounds(sale, cart, turn)
     spend_is_part(sale, cart, turn, 0, cart.lines.size)
   }
