@@ -3,7 +3,7 @@
 
 part proofs/pages
 
-import ./plan { Gate, Plan, Rule, are_covers_of, for_lanes }
+import ./plan { Gate, Plan, Rule, for_lanes }
 import ./pricing { hundred_percent }
 import ./rows { Fraction, Row, is_ratio_of, lane_count, zeros }
 import ./rules { are_rivals, covers_item }
