@@ -13,9 +13,7 @@
 10. A program that makes any of the package's calls can be released.
 
 ## Other rules
-- Rounding up stops at what's left on the covered items, even if the cart has other items or a delivery fee.
-- Enforcing budgets has to take at most about twice the memory of only reporting them.
-- With long carts, reporting budgets has to take at most about twice as long as enforcing them.
+- Enforcing budgets has to take at most about twice the memory of only reporting them. With long carts, reporting them has to take at most about twice as long as enforcing them.
 - A position past the last cart isn't refused. It gives what was off when the carts ended.
 - The sums that can be too large are those of what the carts really paid and got, so enforcing budgets can change whether a report is refused.
 - The shop pays for all of a card offer. Where a bank pays part, losses and spending are overstated.

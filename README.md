@@ -212,7 +212,7 @@ These hold of enforced budgets, in both `run` and `totals`:
 - `price` and `price_without` always finish, and never panic. They fail just if the cart has an unknown item or is too large, or if `off` has a position that the sale lacks.
 - `totals` fails just if some cart can't be priced, and names the first. So does `run`, which also fails if the revenue, the cost or the whole sale's spending is too large.
 - A cart that any call refuses really has the problem that's named.
-- Pricing and adding up a batch of carts always finishes and never panics, and none of its amounts overflows.
+- `run` prices and adds up the carts in batches. That work on a batch always finishes and never panics, and none of its amounts overflows.
 - The whole search for where reported budgets ran out always finishes and never panics, including the loops that share it among the cores. When it goes through carts one at a time, it prices no more than it's given, however many budgets it looks for.
 - Shrinking an example always finishes. When it takes units away, it tries at most 830,000 smaller carts for each line, whatever the quantities.
 
